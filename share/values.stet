@@ -1,0 +1,30 @@
+// The values that people type. A form shows the message that follows each `where`.
+
+pub type PackSize = Int where 1 <= it <= 100_000, "Enter a whole number from 1 to 100,000."
+
+pub type Description = Text
+  where not it.is_blank() and it.char_count() <= 120, "Describe it in up to 120 characters."
+
+// A part number as a person wrote it. `part_number` gives the spelling that the catalog uses.
+pub type TypedNumber = Text
+  where is_part_number(it),
+    "Enter up to 40 letters, digits, spaces or - . / _ + #, starting with a letter or a digit."
+
+const letters_and_digits = ascii_set_where(c => c is 'a'..='z' | 'A'..='Z' | '0'..='9')
+const punctuation = ascii_set(" -./_+#")
+
+pub fn is_part_number(typed: Str) -> Bool {
+  number = part_number(typed)
+  1 <= number.size <= 40
+    and letters_and_digits.has(number[0])
+    and number.bytes.all(c => letters_and_digits.has(c) or punctuation.has(c))
+}
+
+// Case and spare spaces never tell two parts apart. Punctuation may, as in M1.6 and M16.
+pub fn part_number(typed: Str) -> Text {
+  typed.upper_ascii().split(' ').list().filter(word => not word.is_empty()).join(" ")
+}
+
+expect part_number("  brg 6204  2rs ") == "BRG 6204 2RS"
+expect is_part_number(each("a", " m8x1.25 ", "3/4-NPT #2"))
+expect not is_part_number(each("", " ", "..", "=A1", "A,B", "Ø20", "A".repeat(41)))
