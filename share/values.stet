@@ -2,6 +2,14 @@
 
 pub type PackSize = Int where 1 <= it <= 100_000, "Enter a whole number from 1 to 100,000."
 
+// How many of a new part stand in for one old part.
+pub type Ratio = Int where 1 <= it <= 1_000, "Enter a whole number from 1 to 1,000."
+
+pub const max_replacements = 20
+
+pub type Reason = Text
+  where not it.is_blank() and it.char_count() <= 500, "Tell buyers why, in up to 500 characters."
+
 pub type Description = Text
   where not it.is_blank() and it.char_count() <= 120, "Describe it in up to 120 characters."
 

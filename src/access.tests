@@ -3,6 +3,8 @@ import server/scenarios { anonymous }
 import server/two_worlds
 import ./account { joined, signed_in }
 import ./main { play }
+import ./notices { replacing }
+import ./parts { add_part }
 import ./people { invited }
 
 // This finds each export by itself, and fails if a user can see or change what's another's, or use
@@ -12,6 +14,7 @@ test "each route keeps users apart" with scenarios {
   access_test.run(play, set_up_users, [
     :shared("/_calls/account/join"),
     :shared("/_calls/reset/*"),
+    :shared("/_calls/notices/*"),
     :shared("/_calls/parts/*"),
   ])
 }
@@ -32,7 +35,7 @@ test "only an admin can tell what a member's email address is" with scenarios {
 }
 
 // This lists what a buyer may use after `except`, so that a route that's added later is refused.
-const only_for_editors = "/_calls/parts/* except /_calls/parts/browse"
+const only_for_editors = "/_calls/parts/* /_calls/notices/* except /_calls/parts/browse"
 
 // This is called for each of two users, on one server.
 fn set_up_users(name: Str) -> Customer {
@@ -40,6 +43,8 @@ fn set_up_users(name: Str) -> Customer {
   expect signed_out.post("/_calls/sign_out", "").status() == 204
   ((editor, _), (leaver, leaver_id)) =
     (invited("editor-{name}", :editor), invited("left-{name}", :admin))
+  for number in ["OLD-{name}", "NEW-{name}"] { add_part(editor, number) }
+  _ = editor.send(replacing("OLD-{name}".upper_ascii(), [("NEW-{name}", 2)]))
   Customer {
     people: [copy buyer],
     staff: [copy admin, copy editor],

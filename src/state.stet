@@ -3,19 +3,54 @@
 import server/members
 import server/saved_state
 import server/store
-import ../share/values { Description, PackSize }
+import ../share/values { Description, PackSize, Ratio, Reason, max_replacements }
+import ./loops
 import ./roles { Role }
 
 // A form shows the message that follows each `where`.
 pub type UserName = Text
   where not it.is_blank() and it.char_count() <= 100, "Enter a name of up to 100 characters."
 
-pub data Part { description: Description, pack_size: PackSize }
+pub data Replacement { key number: Text, quantity: Ratio }
+
+// All of these together stand in for one old part.
+pub type Replacements = List<Replacement> where 1 <= it.size <= max_replacements
+
+// Nothing replaces a part that's discontinued.
+pub type Status = current | replaced(Replacements) | discontinued
+
+pub fn Status.replacements(self) -> List<Replacement> {
+  if self is :replaced(replacements) { replacements } else { [] }
+}
+
+// `status` is what its latest notice says, and `notice_id` is that notice's.
+pub data Part {
+  description: Description,
+  pack_size: PackSize,
+  status: Status = :current,
+  notice_id: Int? = none,
+}
+
+pub type Parts = store.Table<Text, Part>
+
+// Gives the part that has this `number` a new status.
+pub data Notice { number: Text, status: Status, reason: Reason, editor_id: Text, at: Moment }
+
+// `named` finds a notice by its own part, and by each of that part's replacements.
+pub data NoticeIndexes { named: store.Index<Text> }
+
+pub NoticeIndexes is store.Indexes<Int, Notice> {
+  fn add_keys(edit self, _id: Int, notice: Notice) {
+    @named.add(notice.number)
+    for replacement in notice.status.replacements() { @named.add(replacement.number) }
+  }
+}
 
 pub type State {
   // By user id. Show these to others, and not email addresses.
   pub names: store.Table<Text, UserName> = store.Table(),
-  pub parts: store.Table<Text, Part> = store.Table(),  // by number
+  pub parts: Parts = store.Table(),  // by number
+  pub notices: store.Table<Int, Notice, store.InMemory, NoticeIndexes> = store.Table(),  // from 1
 }
 
 pub State is store.Tables
@@ -39,7 +74,7 @@ pub State is saved_state.Stored {
 
   // This runs after every change. If a rule is broken, nothing is saved.
   fn rules(before: State, after: State, edit tx: saved_state.Tx) {
-    State { names, parts } = after
+    State { names, parts, notices } = after
 
     only_own_name = names.all_changes(before.names, (member_id, _, _) => member_id == tx.user_id)
     tx.guard_rule(
@@ -48,10 +83,71 @@ pub State is saved_state.Stored {
     )
 
     is_catalog_unchanged = parts.all_changes(before.parts, (_, _, _) => false)
+      and notices.all_changes(before.notices, (_, _, _) => false)
     kept_editors_only = tx.keeps_rule(
       "only an editor changes the catalog",
       is_catalog_unchanged or tx.role >= Role.editor.rank(),
     )
     proved require kept_editors_only
+
+    are_notices_final = notices.all_old_rows(before.notices, _ => false)
+    kept_notices = tx.keeps_rule("a notice is never changed or removed", are_notices_final)
+    proved require kept_notices
+
+    is_signed = notices.all_new_values(before.notices, it => it.editor_id, id => id == tx.user_id)
+    kept_signatures = tx.keeps_rule("a notice is in its own editor's name", is_signed)
+    proved require kept_signatures
+  }
+
+  // These run after every change too, and on all the rows when a new release starts.
+  fn invariants(before: State, after: State, edit checks: saved_state.Checks) {
+    State { parts, notices, .. } = after
+
+    is_one_way = parts.all_changes(before.parts, (number, _, _) => {
+      not loops.leads_to_itself(parts, number)
+    })
+
+    checks.guard_rule("replacements never loop", is_one_way)
+
+    are_statuses_right = parts.all_changes(
+      before.parts,
+      (number, _, _) => after.follows_latest_notice(number),
+    )
+      and notices.all_new_values(
+        before.notices,
+        it => it,
+        it => { after.follows_latest_notice(it.number) },
+      )
+    checks.guard_rule("a part's status is what its latest notice says", are_statuses_right)
+
+    are_parts_there = notices.all_new_values(
+      before.notices,
+      it => it,
+      notice => {
+        parts.has(notice.number) and notice.status.replacements().all(it => parts.has(it.number))
+      },
+    )
+      and parts.all_changes(before.parts, (number, _, _) => {
+        parts.has(number) or not after.is_named_by_notice(number)
+      })
+
+    checks.guard_rule("every part that a notice names is in the catalog", are_parts_there)
+  }
+}
+
+// The notices that name a part, as the old one or as a replacement, newest first.
+pub fn State.notices_naming(self, number: Text) -> List<(Int, Notice)> {
+  @notices.all_with_key(it => it.named, number).reversed().to_list()
+}
+
+pub fn State.is_named_by_notice(self, number: Text) -> Bool {
+  @notices.count_by(it => it.named, number) > 0
+}
+
+fn State.follows_latest_notice(self, number: Text) -> Bool {
+  part = @parts.get(number) else return true
+  match @notices_naming(number).first_where(((_, notice)) => notice.number == number) {
+    some((id, notice)) => part.notice_id == id and part.status == notice.status
+    none => part.notice_id is none and part.status is :current
   }
 }

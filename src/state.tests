@@ -1,10 +1,12 @@
 // These tests break each rule on purpose. The mutations never do, so nothing else would notice if a
 // rule were weakened or removed.
 
-// Returns the name of the rule that refuses this edit of a small catalog, or "" if none does.
+// Returns the name of the rule that refuses this edit, or "" if none does. The catalog begins with
+// the parts A, B and C, and B replaces A.
 fn refusal(user_id: Str, role: Role, make_edit: fn(edit State)) -> Text {
   var before = State {}
   for number in ["A", "B", "C"] { before.parts.insert(number, a_part()) }
+  force_notice(edit before, "A", replaced_by("B"))
   var after = copy before, tx = saved_state.fake_tx(user_id, Moment.epoch(), role.rank())
   make_edit(edit after)
   saved_state.run_rules(before, after, edit tx)
@@ -23,4 +25,62 @@ test "only an editor changes the catalog" {
   expect refusal("ed", :editor, db => db.parts.put("D", a_part())) == ""
   expect refusal("bo", :buyer, db => db.parts.put("D", a_part())).contains("only an editor")
   expect refusal("bo", :buyer, db => db.parts.remove("C")).contains("only an editor")
+}
+
+// Saves a notice and its part's status, with none of the mutation's checks.
+pub fn force_notice(edit db: State, number: Text, status: Status) {
+  id = db.notices.size() + 1
+  db.notices.insert(id, Notice {
+    number,
+    status,
+    reason: "Old",
+    editor_id: "ed",
+    at: Moment.epoch(),
+  })
+
+  _ = db.parts.update(number, part => {
+    part.status = status
+    part.notice_id = id
+  })
+}
+
+fn replaced_by(number: Text) -> Status { :replaced([Replacement { number, quantity: 1 }]) }
+
+test "a notice is never changed or removed" {
+  expect refusal("ed", :editor, db => db.notices.remove(1)).contains("never changed")
+  expect refusal("ed", :editor, db => {
+    _ = db.notices.update(1, it => { it.reason = "New" })
+  }).contains("never changed")
+}
+
+test "a notice is in its own editor's name" {
+  expect refusal("ed", :editor, db => force_notice(edit db, "C", :discontinued)) == ""
+  expect refusal("flo", :editor, db => force_notice(edit db, "C", :discontinued)).contains("name")
+}
+
+test "replacements never loop" {
+  expect refusal("ed", :editor, db => force_notice(edit db, "B", replaced_by("C"))) == ""
+  expect refusal("ed", :editor, db => force_notice(edit db, "B", replaced_by(each("A", "B"))))
+    .contains("never loop")
+  expect refusal("ed", :editor, db => {
+    force_notice(edit db, "B", replaced_by("C"))
+    force_notice(edit db, "C", replaced_by("A"))
+  }).contains("never loop")
+}
+
+test "a part's status is what its latest notice says" {
+  expect refusal("ed", :editor, db => db.parts.put("A", a_part())).contains("latest notice")
+  expect refusal("ed", :editor, db => db.parts.put("C", Part { ..a_part(), status: :discontinued }))
+    .contains("latest notice")
+  expect refusal("ed", :editor, db => {
+    force_notice(edit db, "C", :discontinued)
+    db.parts.put("C", a_part())
+  }).contains("latest notice")
+}
+
+test "every part that a notice names is in the catalog" {
+  expect refusal("ed", :editor, db => db.parts.remove("C")) == ""
+  expect refusal("ed", :editor, db => db.parts.remove(each("A", "B"))).contains("in the catalog")
+  expect refusal("ed", :editor, db => force_notice(edit db, "C", replaced_by("Z")))
+    .contains("in the catalog")
 }

@@ -1,0 +1,79 @@
+// The notices by which editors replace a part, discontinue it or bring it back.
+import calls { Seen }
+import server/backend { Tx }
+import ../share/values { Ratio, Reason, TypedNumber, max_replacements, part_number }
+import ./access
+import ./loops
+import ./state { Notice, Replacement, Replacements, State, Status }
+
+pub type Verdict = replaced | discontinued | current
+
+pub data TypedReplacement { key id: Int, number: TypedNumber, quantity: Ratio = 1 }
+
+// What an editor fills in. `replacements` only counts if the part is `:replaced`.
+pub data NewNotice { verdict: Verdict, replacements: List<TypedReplacement>, reason: Reason }
+
+// `latest_notice` is the part's as the editor saw it, so they can't overrule one they haven't read.
+export mutation publish(
+  edit db: State,
+  edit tx: Tx,
+  number: Text,
+  latest_notice: Seen<Int?>,
+  notice: NewNotice,
+) -> Int {
+  access.check_editor(tx.role)
+  latest_notice.check_unchanged(
+    access.part(db, number).notice_id,
+    message: "Another notice for {number} has just been published. Read it before you publish yours.",
+  )
+  status: Status = match notice.verdict {
+    :replaced => :replaced(checked_replacements(db, number, notice.replacements))
+    :discontinued => :discontinued
+    :current => :current
+  }
+
+  record(edit db, tx, number, status, notice.reason)
+}
+
+fn checked_replacements(db: State, old_number: Str, typed: [TypedReplacement]) -> Replacements {
+  var replacements = List<Replacement>()
+  for i, it in typed {
+    (number, field) = (part_number(it.number), "replacements[{i}].number")
+    if number == old_number {
+      fail calls.invalid("A part can't replace itself.", field: field)
+    }
+
+    if not db.parts.has(number) {
+      fail calls.invalid("{number} isn't in the catalog. Enter it as a part first.", field: field)
+    }
+
+    if replacements.any(other => other.number == number) {
+      fail calls.invalid("{number} is listed twice. Raise its quantity instead.", field: field)
+    }
+
+    replacements.push(Replacement { number, quantity: it.quantity })
+  }
+
+  Replacements.of(replacements)
+    else fail calls.invalid("Name from 1 to {max_replacements} parts that replace it.")
+}
+
+// Saves a notice and gives its part that status. Changes happen one at a time, so of two notices
+// that would make a loop together, the second always finds it.
+pub fn record(edit db: State, tx: Tx, number: Text, status: Status, reason: Reason) -> Int {
+  var part = access.part(db, number)
+  if status is :current and part.status is :current {
+    fail calls.invalid("{number} is already a current part.")
+  }
+
+  id = db.notices.size() + 1
+  db.notices.insert(id, Notice { number, status, reason, editor_id: tx.user_id, at: tx.now })
+  part.status = status
+  part.notice_id = id
+  db.parts.put(number, part)
+  if loops.loop_through(db.parts, number) is some(chain) {
+    fail calls.invalid("That would make a loop: {chain.join(" → ")}. Replacements run one way.")
+  }
+
+  id
+}
