@@ -61,6 +61,9 @@ fn checked_replacements(db: State, old_number: Str, typed: [TypedReplacement]) -
 // Saves a notice and gives its part that status. Changes happen one at a time, so of two notices
 // that would make a loop together, the second always finds it.
 pub fn record(edit db: State, tx: Tx, number: Text, status: Status, reason: Reason) -> Int {
+  claim if succeeds and loops.has_no_loop(old db.parts) { loops.has_no_loop(db.parts) }
+
+  spec parts_before = db.parts
   var part = access.part(db, number)
   if status is :current and part.status is :current {
     fail calls.invalid("{number} is already a current part.")
@@ -75,5 +78,6 @@ pub fn record(edit db: State, tx: Tx, number: Text, status: Status, reason: Reas
     fail calls.invalid("That would make a loop: {chain.join(" → ")}. Replacements run one way.")
   }
 
+  proof loops.new_loop_has_changed_part(parts_before, db.parts, number)
   id
 }

@@ -97,6 +97,11 @@ pub State is saved_state.Stored {
     is_signed = notices.all_new_values(before.notices, it => it.editor_id, id => id == tx.user_id)
     kept_signatures = tx.keeps_rule("a notice is in its own editor's name", is_signed)
     proved require kept_signatures
+
+    // No mutation makes a loop, even without the guard in `invariants`.
+    if not tx.skips_proof {
+      proved require if loops.has_no_loop(before.parts) { loops.has_no_loop(parts) }
+    }
   }
 
   // These run after every change too, and on all the rows when a new release starts.
@@ -104,7 +109,7 @@ pub State is saved_state.Stored {
     State { parts, notices, .. } = after
 
     is_one_way = parts.all_changes(before.parts, (number, _, _) => {
-      not loops.leads_to_itself(parts, number)
+      loops.loop_through(parts, number) is none
     })
 
     checks.guard_rule("replacements never loop", is_one_way)
@@ -151,3 +156,5 @@ fn State.follows_latest_notice(self, number: Text) -> Bool {
     none => part.notice_id is none and part.status is :current
   }
 }
+
+pub proof fn new_catalog_has_no_loop() { claim loops.has_no_loop(State {}.parts) }
