@@ -20,3 +20,9 @@
 .sign-in-again > .row { order: -1 }
 .sign-in-again::backdrop { background: var(--background) }
 fieldset[name=code] { display: contents }
+
+a.part-number { color: var(--primary-text); text-decoration: none }
+a.part-number:hover { text-decoration: underline }
+h1 .part-number { white-space: normal; overflow-wrap: anywhere }
+.part-links { display: inline-flex; flex-wrap: wrap; gap: 0 0.9rem }
+.back { display: inline-flex; gap: 0.25rem; align-items: center; color: var(--muted-foreground); text-decoration: none }

@@ -35,7 +35,9 @@ test "only an admin can tell what a member's email address is" with scenarios {
 }
 
 // This lists what a buyer may use after `except`, so that a route that's added later is refused.
-const only_for_editors = "/_calls/parts/* /_calls/notices/* except /_calls/parts/browse"
+const only_for_editors = """
+  /_calls/parts/* /_calls/notices/* except /_calls/parts/browse /_calls/parts/sheet
+  """
 
 // This is called for each of two users, on one server.
 fn set_up_users(name: Str) -> Customer {
@@ -43,7 +45,7 @@ fn set_up_users(name: Str) -> Customer {
   expect signed_out.post("/_calls/sign_out", "").status() == 204
   ((editor, _), (leaver, leaver_id)) =
     (invited("editor-{name}", :editor), invited("left-{name}", :admin))
-  for number in ["OLD-{name}", "NEW-{name}"] { add_part(editor, number) }
+  for number in ["OLD-{name}", "NEW-{name}", "SPARE-{name}"] { add_part(editor, number) }
   _ = editor.send(replacing("OLD-{name}".upper_ascii(), [("NEW-{name}", 2)]))
   Customer {
     people: [copy buyer],

@@ -1,29 +1,61 @@
 // The catalog's parts, which everyone reads and editors enter.
-import calls
+import calls { Edit, Seen }
 import fields
 import text_search
 import extra/data_table { Query, ServerPage }
 import server/backend { Tx, User }
 import ../share/values { Description, PackSize, TypedNumber, part_number }
 import ./access
+import ./shown { ShownNotice, Standing }
 import ./state { Part, State }
 
 pub data NewPart { number: TypedNumber, description: Description, pack_size: PackSize }
 
-pub data PartRow { key number: Text, description: Text, pack_size: Int }
+pub data Details { description: Description, pack_size: PackSize }
+
+pub data PartRow {
+  key number: Text,
+  description: Text,
+  pack_size: Int,
+  standing: Standing,
+  replaced_by: List<Text>,
+}
 
 pub PartRow is fields.Fields
 
+// `notices` are the part's own, newest first, and `replaces` has those in force that lead to it.
+pub data PartSheet {
+  number: Text,
+  details: Details,
+  standing: Standing,
+  notices: List<ShownNotice>,
+  replaces: List<ShownNotice>,
+  can_be_deleted: Bool,
+}
+
+fn Details.new(part: Part) -> Details {
+  Details { description: part.description, pack_size: part.pack_size }
+}
+
 fn PartRow.new(number: Str, part: Part) -> PartRow {
-  PartRow { number, description: part.description, pack_size: part.pack_size }
+  PartRow {
+    number,
+    description: part.description,
+    pack_size: part.pack_size,
+    standing: Standing.of(part.status),
+    replaced_by: part.status.replacements().map(it => it.number),
+  }
 }
 
 export query browse(_: User, db: State, query: Query) -> ServerPage<PartRow> {
   var rows = search(db, query.search_words())
+  standings = query.filter_values("standing")
+  rows.retain(row => standings.is_empty() or standings.has(row.standing.name))
   order = query.order("number")
   match order.field {
     "description" => rows.sort_by(row => text_search.fold(row.description))
     "pack_size" => rows.sort_by(row => row.pack_size)
+    "standing" => rows.sort_by(row => Int(row.standing))
     else => {}
   }
 
@@ -40,6 +72,20 @@ fn search(db: State, words: [Text]) -> List<PartRow> {
   rows
 }
 
+export query sheet(_: User, db: State, typed: Text) -> PartSheet {
+  number = part_number(typed)
+  part = access.part(db, number)
+  notices = db.notices_naming(number).map(((id, notice)) => shown.notice(db, id, notice))
+  PartSheet {
+    number,
+    details: Details(part),
+    standing: Standing.of(part.status),
+    notices: notices.filter(it => it.number == number),
+    replaces: notices.filter(it => it.number != number and it.is_in_force),
+    can_be_deleted: notices.is_empty(),
+  }
+}
+
 // Returns the number as the catalog spells it.
 export mutation add(edit db: State, edit tx: Tx, part: NewPart) -> Text {
   access.check_editor(tx.role)
@@ -50,4 +96,34 @@ export mutation add(edit db: State, edit tx: Tx, part: NewPart) -> Text {
 
   db.parts.insert(number, Part { description: part.description, pack_size: part.pack_size })
   number
+}
+
+export mutation update(
+  edit db: State,
+  edit tx: Tx,
+  number: Text,
+  change: Edit<Details>,
+) -> Details {
+  access.check_editor(tx.role)
+  part = access.part(db, number)
+  details = change.over(Details(part))
+  db.parts.put(number, Part {
+    ..part,
+    description: details.description,
+    pack_size: details.pack_size,
+  })
+
+  details
+}
+
+// This is for a part that was entered by mistake. It doesn't look at anyone's lists, since a
+// refusal would tell the editor what's on them.
+export mutation delete(edit db: State, edit tx: Tx, number: Text, seen: Seen<Details>) {
+  access.check_editor(tx.role)
+  seen.check_unchanged(Details(access.part(db, number)))
+  if db.is_named_by_notice(number) {
+    fail calls.invalid("A notice names {number}, so it has to stay in the catalog.")
+  }
+
+  db.parts.remove(number)
 }

@@ -2,6 +2,7 @@ import test_tabs { BrowserTab, css }
 import server/scenarios { TestClient, anonymous }
 import ./account { joined, signed_in }
 import ./main { play }
+import ./notices { declaring, replacing }
 import ./people { invited }
 
 with scenarios
@@ -32,7 +33,7 @@ test "an editor enters a part, but not twice, or with an empty pack" with test_t
 
     expect tab.is_visible("BLT-M8 is already in the catalog.")
     tab.click("Cancel")
-    expect tab.texts(css("tbody td")) == ["BLT-M8", "Hex bolt", "50"]
+    expect tab.texts(css("tbody td")) == ["BLT-M8", "Hex bolt", "50", "Current", ""]
   })
 }
 
@@ -59,5 +60,77 @@ test "a buyer can't enter a part, and a visitor can't read the catalog" with tes
     expect not bo.open_tab("/").is_visible("New part")
     expect add_part(bo, "A") fails e and e.message == "Only an editor can change the catalog."
     expect anonymous().send(Server.parts.browse(Query {})) fails e and e.kind is :signed_out
+  })
+}
+
+test "the catalog shows what has become of each part, and filters by that" with test_tabs {
+  play(() => {
+    admin = signed_in("admin")
+    for number in ["A", "B", "C"] { add_part(admin, number) }
+    _ = admin.send(replacing("A", [("C", 1)]))
+    _ = admin.send(declaring("B", :discontinued))
+    tab = joined("bo").open_tab("/")
+    expect column(tab, 4) == ["Replaced", "Discontinued", "Current"]
+    expect column(tab, 5) == ["C", "", ""]
+    tab.visit("/?filter=standing:current,standing:replaced&sort=standing")
+    expect column(tab, 1) == ["C", "A"]
+  })
+}
+
+test "a part's page has its notices, and the parts that it replaces now" with test_tabs {
+  play(() => {
+    admin = signed_in("admin")
+    for number in ["3/4-A #1", "B", "C"] { add_part(admin, number) }
+    first = admin.send(replacing("3/4-A #1", [("B", 1)]))
+    _ = admin.send(replacing("3/4-A #1", [("C", 2)], seen: first))
+    tab = joined("bo").open_tab("/parts/c")
+    expect tab.texts(css(".replaces li")) == ["3/4-A #1 A part"]
+    tab.click("3/4-A #1")
+    expect tab.texts(css(".notice h3"))
+      == ["3/4-A #1 is replaced by 2 × C", "3/4-A #1 is replaced by 1 × B"]
+    expect tab.texts(css(".notice .badge")) == ["No longer in force"]
+    expect not tab.is_visible("Edit")
+    tab.visit("/parts/B")
+    expect tab.count(css(".replaces li")) == 0
+    tab.visit("/parts/Z")
+    expect tab.is_visible("Z isn't in the catalog.")
+  })
+}
+
+test "an editor changes a pack size, and is asked before overwriting another's" with test_tabs {
+  play(() => {
+    (admin, (ed, _)) = (signed_in("admin"), invited("ed", :editor))
+    add_part(admin, "A", 10)
+    tab = ed.open_tab("/parts/A")
+    tab.click("Edit")
+    tab.type("Pieces in a pack", "25")
+    before = Details { description: "A part", pack_size: 10 }
+    _ = admin.send(Server.parts.update("A", Edit.of(before, Details { ..before, pack_size: 12 })))
+    tab.click("Save")
+    expect admin.send(Server.parts.sheet("A")).details.pack_size == 12
+    tab.click("Keep mine")
+    tab.click("Save")
+    expect tab.is_visible("A part · Packs of 25")
+  })
+}
+
+test "an editor deletes a mistaken part, but not one that a notice names" with test_tabs {
+  play(() => {
+    (admin, bo) = (signed_in("admin"), joined("bo"))
+    for number in ["A", "B", "TYPO"] { add_part(admin, number) }
+    _ = admin.send(replacing("A", [("B", 1)]))
+    details = Details { description: "A part", pack_size: 1 }
+    expect admin.send(Server.parts.delete(each("A", "B"), Seen.of(details))) fails e
+      and e.message.contains("has to stay in the catalog")
+    expect bo.send(Server.parts.delete("TYPO", Seen.of(details))) fails e and e.kind is :forbidden
+    expect bo.send(Server.parts.update("A", Edit.of(details, details))) fails e
+      and e.kind is :forbidden
+
+    tab = admin.open_tab("/parts/B")
+    expect not tab.is_visible("Delete")
+    tab.visit("/parts/TYPO")
+    tab.click("Delete")
+    tab.click("Delete part")
+    expect column(tab, 1) == ["A", "B"]
   })
 }

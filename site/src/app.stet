@@ -4,6 +4,7 @@ import site
 import ./layout { Layout, Plain }
 import ./account_screen
 import ./catalog_screen
+import ./part_screen
 import ./people_screen
 import ./reset_screens
 import ./welcome { Welcome }

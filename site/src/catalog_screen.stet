@@ -3,8 +3,10 @@ import icons { Icon }
 import extra/data_table { Query }
 import ../../src/account
 import ../../src/parts
+import ../../src/shown { Standing }
 import ./layout { Shell }
 import ./part_forms { NewPartDialog }
+import ./part_views { PartLink, StandingBadge }
 
 view CatalogScreen(
   edit search: Text = "",
@@ -30,10 +32,17 @@ view CatalogScreen(
     page_size: @page_size,
   }
 
+  live standings = [Standing.current, :replaced, :discontinued].map(it => data_table.FilterOption {
+    value: it.name,
+    label: it.label,
+  })
+
   live columns = [
     data_table.column("number", "Part"),
     data_table.column("description", "Description", cell_class: "wrap"),
     data_table.column("pack_size", "Pack size"),
+    data_table.column("standing", "Status", options: @standings),
+    data_table.column("replaced_by", "Replaced by", sortable: false, cell_class: "wrap"),
   ]
   live table = data_table.table(
     @found.rows,
@@ -63,7 +72,11 @@ view CatalogScreen(
   >
     view cell(part, field) {
       match field {
-        "number" => <span class="part-number">{part.number}</span>
+        "number" => <PartLink number={part.number}/>
+        "standing" => <StandingBadge standing={part.standing}/>
+        "replaced_by" => <span class="part-links">
+          for number in part.replaced_by { <PartLink number={number}/> }
+        </span>
         else => "{@table.cell_text(part, field)}"
       }
     }

@@ -1,7 +1,8 @@
 // The dialogs in which editors enter parts.
+import editing { Draft }
 import widgets/dialog
 import widgets/toasts
-import ../../src/parts
+import ../../src/parts { PartSheet }
 import ./layout { Field }
 
 pub view NewPartDialog(on.close) {
@@ -20,6 +21,29 @@ pub view NewPartDialog(on.close) {
       <footer>
         <button type="button" on.click={on.close()}>"Cancel"</button>
         <button class="primary">"Add part"</button>
+      </footer>
+    </form>
+  </dialog.Dialog>
+}
+
+pub view EditPartDialog(part: PartSheet, on.close) {
+  var draft = Draft.of(part.details)
+
+  <dialog.Dialog aria-label="Edit part" on.close={on.close()}>
+    <form
+      edits={edit @draft}
+      key={part.number}
+      on.submit={
+        await Server.parts.update(part.number, form)
+        await on.close()
+      }
+    >
+      <h2>"Edit {part.number}"</h2>
+      <Field label="Description" value={edit @draft.description} required autofocus/>
+      <Field label="Pieces in a pack" value={edit @draft.pack_size} inputmode="numeric" required/>
+      <footer>
+        <button type="button" on.click={on.close()}>"Cancel"</button>
+        <button class="primary">"Save"</button>
       </footer>
     </form>
   </dialog.Dialog>

@@ -1,0 +1,17 @@
+.notice {
+  display: grid;
+  gap: 0.3rem;
+  padding: 0.8rem 1rem;
+  border: 1px solid var(--border);
+  border-inline-start: 3px solid var(--primary);
+  border-radius: var(--radius);
+  background: var(--card);
+}
+
+.discontinued { border-inline-start-color: var(--destructive) }
+.current { border-inline-start-color: var(--success) }
+.lapsed { border-inline-start-color: var(--border); background: none; color: var(--muted-foreground) }
+
+h3 { margin: 0; font-size: 1rem; font-weight: 500; color: inherit }
+.reason { margin: 0; overflow-wrap: anywhere; white-space: pre-line }
+footer { display: flex; flex-wrap: wrap; gap: 0.25rem 0.75rem; align-items: center; color: var(--muted-foreground) }

@@ -1,0 +1,36 @@
+// The small pieces that name a part.
+import ../../src/shown { ShownAmount, Standing }
+
+pub view PartLink(number: Str) { <a class="part-number" href="/parts/{number}">{number}</a> }
+
+// As in "12 × BRG-204". A number that isn't in the catalog has no page to link to.
+pub view Pieces(amount: ShownAmount) {
+  <span class="pieces">
+    "{amount.pieces.with_commas()} × "
+    if amount.standing is :unknown {
+      <span class="part-number">{amount.number}</span>
+    } else {
+      <PartLink number={amount.number}/>
+    }
+  </span>
+}
+
+// As in "1 × VLV-20 + 2 × ADP-12".
+pub view PiecesTogether(amounts: [ShownAmount]) {
+  for i, amount in amounts {
+    if i > 0 { " + " }
+    <Pieces amount={amount}/>
+  }
+}
+
+pub view StandingBadge(standing: Standing) {
+  <span
+    class="badge"
+    class.success={standing is :current}
+    class.primary={standing is :replaced}
+    class.danger={standing is :discontinued}
+    class.warning={standing is :unknown}
+  >
+    {standing.label}
+  </span>
+}

@@ -1,0 +1,57 @@
+// Parts and notices as the page shows them, with names and descriptions filled in.
+import ./account
+import ./state { Notice, State, Status }
+
+pub table Standing | label: Str {
+  current          | "Current"
+  replaced         | "Replaced"
+  discontinued     | "Discontinued"
+  unknown          | "Not in the catalog"
+}
+
+pub table Standing.of(status: Status?) -> Standing {
+  some(:current)      => :current
+  some(:replaced(_))  => :replaced
+  some(:discontinued) => :discontinued
+  none                => :unknown
+}
+
+pub data ShownAmount { key number: Text, description: Text, pieces: Int, standing: Standing }
+
+pub fn amount(db: State, number: Text, pieces: Int) -> ShownAmount {
+  part = db.parts.get(number)
+  ShownAmount {
+    number,
+    description: part?.description else "",
+    pieces,
+    standing: Standing.of(part?.status),
+  }
+}
+
+// `is_in_force` is false once a newer notice for the same part has been published.
+pub data ShownNotice {
+  key id: Int,
+  number: Text,
+  description: Text,
+  standing: Standing,
+  replacements: List<ShownAmount>,
+  reason: Text,
+  editor: Text,
+  at: Moment,
+  is_in_force: Bool,
+}
+
+pub fn notice(db: State, id: Int, saved: Notice) -> ShownNotice {
+  part = db.parts.get(saved.number) else panic("a notice's part is in the catalog")
+  ShownNotice {
+    id,
+    number: saved.number,
+    description: part.description,
+    standing: Standing.of(saved.status),
+    replacements: saved.status.replacements().map(it => amount(db, it.number, it.quantity)),
+    reason: saved.reason,
+    editor: account.name_of(db, saved.editor_id),
+    at: saved.at,
+    is_in_force: part.notice_id == id,
+  }
+}
