@@ -26,3 +26,10 @@ a.part-number:hover { text-decoration: underline }
 h1 .part-number { white-space: normal; overflow-wrap: anywhere }
 .part-links { display: inline-flex; flex-wrap: wrap; gap: 0 0.9rem }
 .back { display: inline-flex; gap: 0.25rem; align-items: center; color: var(--muted-foreground); text-decoration: none }
+
+.amount-fields { display: grid; grid-template-columns: 5.5rem auto minmax(0, 1fr) auto; gap: 0.5rem; align-items: start }
+.amount-fields > span { padding-top: 0.4rem; color: var(--muted-foreground) }
+.amount-fields input, .part-field input { width: 100% }
+.suggestion { display: flex; flex-wrap: wrap; gap: 0 0.6rem; align-items: baseline }
+.field-and-buttons { display: flex; gap: 0.5rem; align-items: start }
+.field-and-buttons > :first-child { flex: 1; min-width: 0 }

@@ -3,7 +3,7 @@ import server/scenarios { anonymous }
 import server/two_worlds
 import ./account { joined, signed_in }
 import ./main { play }
-import ./notices { replacing }
+import ./notices { declaring, replacing }
 import ./parts { add_part }
 import ./people { invited }
 
@@ -37,6 +37,7 @@ test "only an admin can tell what a member's email address is" with scenarios {
 // This lists what a buyer may use after `except`, so that a route that's added later is refused.
 const only_for_editors = """
   /_calls/parts/* /_calls/notices/* except /_calls/parts/browse /_calls/parts/sheet
+  /_calls/parts/suggest /_calls/notices/newest
   """
 
 // This is called for each of two users, on one server.
@@ -46,7 +47,10 @@ fn set_up_users(name: Str) -> Customer {
   ((editor, _), (leaver, leaver_id)) =
     (invited("editor-{name}", :editor), invited("left-{name}", :admin))
   for number in ["OLD-{name}", "NEW-{name}", "SPARE-{name}"] { add_part(editor, number) }
-  _ = editor.send(replacing("OLD-{name}".upper_ascii(), [("NEW-{name}", 2)]))
+  old_number = "OLD-{name}".upper_ascii()
+  first = editor.send(declaring(old_number, :discontinued))
+  second = editor.send(declaring(old_number, :current, seen: first))
+  _ = editor.send(replacing(old_number, [("NEW-{name}", 2)], seen: second))
   Customer {
     people: [copy buyer],
     staff: [copy admin, copy editor],

@@ -1,14 +1,29 @@
 // The notices by which editors replace a part, discontinue it or bring it back.
 import calls { Seen }
-import server/backend { Tx }
+import server/backend { Tx, User }
 import ../share/values { Ratio, Reason, TypedNumber, max_replacements, part_number }
 import ./access
 import ./loops
+import ./shown { ShownNotice }
 import ./state { Notice, Replacement, Replacements, State, Status }
+
+const page_size = 20
+
+pub data NoticePage { notices: List<ShownNotice>, page: Size, page_count: Size }
+
+// Pages count from 1. If there's no such page, this gives the nearest.
+export query newest(_: User, db: State, page: Int) -> NoticePage {
+  page_count = max(1, db.notices.size().ceil_div(page_size))
+  nearest = page.clamp(1, page_count)
+  newest_id = db.notices.size() - (nearest - 1) * page_size
+  saved = db.notices.all().through(newest_id).reversed().limit(page_size).to_list()
+  notices = saved.map(((id, notice)) => shown.notice(db, id, notice))
+  NoticePage { notices, page: nearest, page_count }
+}
 
 pub type Verdict = replaced | discontinued | current
 
-pub data TypedReplacement { key id: Int, number: TypedNumber, quantity: Ratio = 1 }
+pub data TypedReplacement { number: TypedNumber, quantity: Ratio = 1 }
 
 // What an editor fills in. `replacements` only counts if the part is `:replaced`.
 pub data NewNotice { verdict: Verdict, replacements: List<TypedReplacement>, reason: Reason }

@@ -1,6 +1,7 @@
 import calls { ExportCall }
 import tasks
-import server/scenarios { TestClient, kill, start }
+import test_tabs { css }
+import server/scenarios { TestClient, becomes_true, kill, start, wait }
 import ./account { joined, signed_in }
 import ./main { play }
 import ./parts { add_part }
@@ -10,11 +11,8 @@ with scenarios
 
 // `seen` is the part's latest notice, as the editor saw it.
 pub fn replacing(number: Str, by: [(Text, Int)], seen: Int? = none) -> ExportCall<Int> {
-  var replacements = List<TypedReplacement>()
-  for id, (new_number, quantity) in by {
-    replacements.push(TypedReplacement { id, number: new_number, quantity })
-  }
-
+  replacements =
+    by.map(((new_number, quantity)) => TypedReplacement { number: new_number, quantity })
   notice = NewNotice { verdict: :replaced, replacements, reason: "Redesigned" }
   Server.notices.publish(number, Seen.of(seen), notice)
 }
@@ -104,5 +102,76 @@ test "a notice is published once, even if the server crashes, and still stops a 
     start([])
     expect refusal(ed, replacing("B", [("A", 1)])).contains("loop")
     expect ed.send(declaring("B", :discontinued)) == 2
+  })
+}
+
+// ## Through the page
+
+test "an editor replaces a part with two others, and a buyer sees it at once" with test_tabs {
+  play(() => {
+    (tab, buyer) = (editor_with_parts().open_tab("/notices"), joined("bo").open_tab("/notices"))
+    expect buyer.is_visible("No notices have been published yet.")
+    tab.click("New notice")
+    tab.type("Old part", "z")
+    tab.click("Continue")
+    expect tab.is_visible("Z isn't in the catalog.")
+    tab.type("Old part", "a")
+    tab.click("Continue")
+    expect not tab.is_visible("It's current again")
+
+    tab.type("Replacement 1", "b")
+    tab.click(css("[role=option] .part-number", text: "B"))
+    for _ in 0..2 { tab.click("Add another part") }
+    tab.type("Replacement 3", "nope")
+    tab.type("Quantity of replacement 3", "4")
+    tab.click("Remove replacement 2")
+    tab.type("Reason", "Now in two pieces")
+    tab.click("Publish")
+    expect tab.is_visible("NOPE isn't in the catalog. Enter it as a part first.")
+    expect tab.attribute("Replacement 2", "aria-invalid") == "true"
+
+    tab.type("Replacement 2", "C")
+    tab.set_network(each(:ok, :lost_reply(1)), only: "/_calls/notices/publish")
+    tab.click("Publish")
+    wait(45s)
+    expect tab.address() == "/parts/A"
+    expect buyer.texts(css(".notice > *"))
+      == ["A is replaced by 1 × B + 4 × C", "Now in two pieces", "Notice 1 · Mar 1, 2027 · Admin"]
+  })
+}
+
+test "an editor who is writing a notice is stopped once if another gets in first" with test_tabs {
+  play(() => {
+    admin = editor_with_parts()
+    tab = invited("ed", :editor).0.open_tab("/parts/A/notice")
+    tab.click("Nothing replaces it")
+    tab.type("Reason", "No stock")
+    _ = admin.send(replacing("A", [("B", 1)]))
+    expect becomes_true(5s, () => tab.is_visible("A is replaced by 1 × B"))
+    wait(1s)
+    tab.click("Publish")
+    expect admin.send(Server.parts.sheet("A")).standing is :replaced
+    tab.click("Publish")
+    expect tab.texts(css(".notice h3"))[0] == "A is discontinued, and nothing replaces it"
+  })
+}
+
+test "a buyer reads the notices a page at a time, and can't write one" with test_tabs {
+  play(() => {
+    ed = editor_with_parts()
+    var latest: Int? = none
+    for _ in 0..22 {
+      latest = ed.send(declaring("A", :discontinued, seen: latest))
+    }
+
+    tab = joined("bo").open_tab("/notices")
+    ids = tab.texts(css(".notice small")).map(line => Text(line.cut_text(" · ").0))
+    expect ids.size == 20 and ids[0] == "Notice 22" and ids[19] == "Notice 3"
+    expect not tab.is_visible("New notice")
+    tab.visit("/notices?page={each(2, 99)}")
+    expect tab.texts(css(".notice small")).map(line => Text(line.cut_text(" · ").0))
+      == ["Notice 2", "Notice 1"]
+    tab.visit("/parts/A/notice")
+    expect tab.is_visible("Only an editor can publish a notice.")
   })
 }

@@ -72,6 +72,16 @@ fn search(db: State, words: [Text]) -> List<PartRow> {
   rows
 }
 
+// A few parts for what has been typed so far, with those whose numbers begin that way first.
+export query suggest(_: User, db: State, typed: Text) -> List<PartRow> {
+  if typed.is_blank() { return [] }
+  start = part_number(typed)
+  var rows = search(db, Query { search: typed }.search_words())
+  rows.sort_by(row => not row.number.starts_with(start))
+  rows.truncate(8)
+  rows
+}
+
 export query sheet(_: User, db: State, typed: Text) -> PartSheet {
   number = part_number(typed)
   part = access.part(db, number)

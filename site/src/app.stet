@@ -4,8 +4,10 @@ import site
 import ./layout { Layout, Plain }
 import ./account_screen
 import ./catalog_screen
+import ./notices_screen
 import ./part_screen
 import ./people_screen
+import ./publish_screen
 import ./reset_screens
 import ./welcome { Welcome }
 

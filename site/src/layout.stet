@@ -35,6 +35,9 @@ pub view Shell(children: view()) in Layout {
         <a href="/" aria-current={if @section == "parts" { "page" }}>
           <Icon name={icons.book_open}/>"Catalog"
         </a>
+        <a href="/notices" aria-current={if @section == "notices" { "page" }}>
+          <Icon name={icons.megaphone}/>"Notices"
+        </a>
         if @me.role is :admin {
           <a href="/people" aria-current={if @section == "people" { "page" }}>
             <Icon name={icons.users}/>"People"

@@ -77,6 +77,9 @@ view EditorButtons(part: PartSheet) {
       <button class="ghost" on.click={delete()}><Icon name={icons.trash}/>"Delete"</button>
     }
     <button class="ghost" on.click={@is_editing = true}><Icon name={icons.pencil}/>"Edit"</button>
+    <a class="button primary" href="/parts/{part.number}/notice">
+      <Icon name={icons.megaphone}/>"Write a notice"
+    </a>
   </div>
   if @is_editing {
     <EditPartDialog part={part} on.close={@is_editing = false}/>
