@@ -16,6 +16,7 @@ test "each route keeps users apart" with scenarios {
     :shared("/_calls/reset/*"),
     :shared("/_calls/notices/*"),
     :shared("/_calls/parts/*"),
+    :shared("/_calls/sample/*"),
   ])
 }
 
@@ -54,11 +55,11 @@ fn set_up_users(name: Str) -> Customer {
   Customer {
     people: [copy buyer],
     staff: [copy admin, copy editor],
-    staff_only: ["/_calls/people/*"],
+    staff_only: ["/_calls/people/*", "/_calls/sample/*"],
     refused: [
       (signed_out, "/_calls/account/me"),
       (buyer, only_for_editors),
-      (editor, "/_calls/people/*"),
+      (editor, "/_calls/people/* /_calls/sample/*"),
     ],
     leavers: [(leaver, admin.new_call(Server.people.set_disabled(leaver_id, true)))],
   }

@@ -1,8 +1,10 @@
 // Every part, current or not, a page at a time.
 import icons { Icon }
 import extra/data_table { Query }
+import widgets/dialog
 import ../../src/account
 import ../../src/parts
+import ../../src/sample
 import ../../src/shown { Standing }
 import ./layout { Shell }
 import ./part_forms { NewPartDialog }
@@ -65,6 +67,7 @@ view CatalogScreen(
       </button>
     }
   </header>
+  if @me.role is :admin and @found.total == 0 and not @found.query.is_filtered() { <SampleOffer/> }
   <data_table.DataTable
     table={@table}
     label="Parts"
@@ -82,4 +85,21 @@ view CatalogScreen(
     }
   </data_table.DataTable>
   if @is_adding { <NewPartDialog on.close={@is_adding = false}/> }
+}
+
+view SampleOffer() {
+  <div class="card row">
+    <p>"Just trying it out? There's a sample with 18 parts and 9 notices."</p>
+    <button
+      class="end"
+      on.click={
+        detail = "Notices are never deleted, so don't load it into a catalog that you mean to keep."
+        if await dialog.confirm("Load the sample?", detail: detail, accept: "Load it") {
+          await Server.sample.load()
+        }
+      }
+    >
+      "Load a sample catalog"
+    </button>
+  </div>
 }
