@@ -1,5 +1,6 @@
 // The values that people type. A form shows the message that follows each `where`.
 
+pub type Quantity = Int where 1 <= it <= 1_000_000, "Enter a whole number from 1 to 1,000,000."
 pub type PackSize = Int where 1 <= it <= 100_000, "Enter a whole number from 1 to 100,000."
 
 // How many of a new part stand in for one old part.

@@ -33,3 +33,9 @@ h1 .part-number { white-space: normal; overflow-wrap: anywhere }
 .suggestion { display: flex; flex-wrap: wrap; gap: 0 0.6rem; align-items: baseline }
 .field-and-buttons { display: flex; gap: 0.5rem; align-items: start }
 .field-and-buttons > :first-child { flex: 1; min-width: 0 }
+
+.two-lines { display: grid; justify-items: start }
+.two-lines small { color: var(--muted-foreground) }
+.pieces { white-space: nowrap }
+.inline-field { display: flex; gap: 0.6rem; align-items: center; white-space: nowrap }
+.inline-field input { width: 7rem; text-align: end }

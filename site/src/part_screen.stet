@@ -8,6 +8,7 @@ import ../../src/parts { PartSheet }
 import ./layout { Shell }
 import ./notice_card { NoticeCard }
 import ./part_forms { EditPartDialog }
+import ./part_lookup { PartLookup }
 import ./part_views { PartLink, StandingBadge }
 
 view PartScreen(number: Text) at "/parts/{number}" in Shell {
@@ -25,6 +26,7 @@ view PartScreen(number: Text) at "/parts/{number}" in Shell {
     </hgroup>
     if @me.may_edit_catalog { <EditorButtons part={@part}/> }
   </header>
+  <PartLookup number={@part.number}/>
   <div class="columns">
     <section class="wide">
       <h2>"Notices"</h2>

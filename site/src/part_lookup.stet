@@ -1,0 +1,33 @@
+// What to order for some quantity of one part.
+import calls
+import ../../share/values { Quantity }
+import ../../src/explaining
+import ./order_table { Gaps, OrderTable }
+import ./steps { Steps }
+
+pub view PartLookup(number: Str) {
+  var quantity: Quantity? = 1
+  live fresh = Server.explaining.one_part(number, @quantity else 1)
+  live order = calls.keep_previous(@fresh)
+
+  <section class="lookup">
+    <header>
+      <h2>"What to order"</h2>
+      <label class="inline-field">
+        "Pieces needed" <input inputmode="numeric" value={edit @quantity}/>
+      </label>
+    </header>
+    if @quantity is none {
+      <p class="muted">"Enter a whole number from 1 to 1,000,000."</p>
+    } else if @order.value is some(found) {
+      <div class="stack" aria-busy={@order.is_stale}>
+        <Gaps gaps={found.gaps}/>
+        if not found.rows.is_empty() { <OrderTable rows={found.rows} shows_sources={false}/> }
+        for line in found.lines key line.asked.number {
+          if not line.steps.is_empty() { <h3>"The steps that lead there"</h3> }
+          <Steps line={line}/>
+        }
+      </div>
+    }
+  </section>
+}

@@ -1,0 +1,72 @@
+import test_tabs { BrowserTab, css }
+import server/scenarios
+import ./account { joined, signed_in }
+import ./main { play }
+import ./notices { replacing }
+import ./parts { add_part }
+import ./sample { with_sample }
+
+with scenarios
+
+// Each row of the order, as its part's number and then the figures that are shown for it.
+pub fn order_rows(tab: BrowserTab) -> List<Text> {
+  numbers = tab.texts(css(".order tbody .part-number"))
+  figures = tab.texts(css(".order tbody td:nth-last-child(-n + 4)"))
+  List.filled_by(numbers.size, i => "{numbers[i]}: {figures[4 * i..4 * i + 4].join(" ")}")
+}
+
+test "a buyer looks up an old kit, and sees the packs and each step" with test_tabs {
+  play(() => {
+    _ = with_sample()
+    tab = joined("bo").open_tab("/parts/KIT-P200")
+    tab.type("Pieces needed", "7")
+    expect tab.texts(css(".order th"))
+      == ["Current part", "Needed", "Pack size", "Packs to order", "Surplus"]
+    expect order_rows(tab) == [
+      "BLT-M8-30-ZN: 56 50 2 44",
+      "BRG-6204-2RS: 14 10 2 6",
+      "ORG-20-FKM: 28 25 2 22",
+      "SEAL-20-M: 7 2 4 1",
+      "WSH-M8: 56 200 1 144",
+    ]
+    expect tab.texts(css(".substitution")) == [
+      "7 × KIT-P200 → 14 × BRG-204 + 7 × SEAL-20 + 14 × ORG-20-NBR + 56 × BLT-M8-30",
+      "14 × BRG-204 → 14 × BRG-6204-Z",
+      "7 × SEAL-20 → 7 × SEAL-20-M + 14 × ORG-20-NBR",
+      "14 × ORG-20-NBR → 14 × ORG-20-FKM",
+      "56 × BLT-M8-30 → 56 × BLT-M8-30-ZN + 56 × WSH-M8",
+      "14 × BRG-6204-Z → 14 × BRG-6204-2RS",
+      "14 × ORG-20-NBR → 14 × ORG-20-FKM",
+    ]
+    expect tab.texts(css(".why"))[3] == "Nitrile swells in synthetic oils. Notice 9, Mar 1, 2027"
+
+    tab.type("Pieces needed", each("", "0", "2.5"))
+    expect order_rows(tab).is_empty()
+      and tab.is_visible("Enter a whole number from 1 to 1,000,000.")
+  })
+}
+
+test "a part that nothing replaces has no packs, and says why" with test_tabs {
+  play(() => {
+    tab = with_sample().open_tab("/parts/SW-HG-3")
+    expect order_rows(tab).is_empty()
+    expect tab.texts(css(".gaps li")) == ["1 × SW-HG-3 is discontinued, and nothing replaces it."]
+    expect tab.texts(css(".substitution")) == ["1 × SW-HG-3 → nothing replaces it"]
+    expect tab.has_text(css(".why"), "Mercury switches are banned")
+  })
+}
+
+test "a quantity that grows past a billion is refused, and one that reaches it isn't"
+    with test_tabs {
+  play(() => {
+    admin = signed_in("admin")
+    for number in ["A", "B", "C"] { add_part(admin, number, 3) }
+    _ = admin.send(replacing("A", [("B", 1000)]))
+    _ = admin.send(replacing("B", [("C", 1000)]))
+    tab = admin.open_tab("/parts/A")
+    tab.type("Pieces needed", "1000")
+    expect order_rows(tab) == ["C: 1,000,000,000 3 333,333,334 2"]
+    tab.type("Pieces needed", "1001")
+    expect order_rows(tab).is_empty() and tab.has_text(css(".lookup"), "more than a billion")
+  })
+}
