@@ -6,7 +6,7 @@ import ./amounts { Amount }
 import ./ordering { Order, Purchase }
 import ./shown { ShownAmount }
 import ./state { State }
-import ./tracing { Trace }
+import ./tracing { Step, Trace }
 
 // One substitution, and the notice behind it. It gives nothing if the part is discontinued.
 pub data ShownStep {
@@ -69,7 +69,24 @@ fn line(db: State, asked: Amount, trace: Trace?) -> ShownLine {
 
 fn steps(db: State, trace: Trace) -> List<ShownStep> {
   dead_ends = trace.ends.filter(it => db.parts.get(it.number)?.status is some(:discontinued))
-  trace.steps.map(it => step(db, it.takes, it.gives)) + dead_ends.map(it => step(db, it, []))
+  each_part_once(trace.steps).map(it => step(db, it.takes, it.gives))
+    + dead_ends.map(it => step(db, it, []))
+}
+
+// A part that's reached by chains of different lengths is replaced more than once. That reads
+// better as one step, in the place of the last, by when all of its pieces have arrived.
+fn each_part_once(all: [Step]) -> List<Step> {
+  var merged = Map<Text, Step>()
+  for it in all.reversed() {
+    if edit merged.get(it.takes.number) is some(later) {
+      later.takes.pieces += it.takes.pieces
+      later.gives = amounts.combined(later.gives + it.gives)
+    } else {
+      merged[it.takes.number] = it
+    }
+  }
+
+  merged.values().reversed()
 }
 
 fn step(db: State, takes: Amount, gives: [Amount]) -> ShownStep {

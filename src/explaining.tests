@@ -33,12 +33,11 @@ test "a buyer looks up an old kit, and sees the packs and each step" with test_t
       "7 × KIT-P200 → 14 × BRG-204 + 7 × SEAL-20 + 14 × ORG-20-NBR + 56 × BLT-M8-30",
       "14 × BRG-204 → 14 × BRG-6204-Z",
       "7 × SEAL-20 → 7 × SEAL-20-M + 14 × ORG-20-NBR",
-      "14 × ORG-20-NBR → 14 × ORG-20-FKM",
       "56 × BLT-M8-30 → 56 × BLT-M8-30-ZN + 56 × WSH-M8",
       "14 × BRG-6204-Z → 14 × BRG-6204-2RS",
-      "14 × ORG-20-NBR → 14 × ORG-20-FKM",
+      "28 × ORG-20-NBR → 28 × ORG-20-FKM",
     ]
-    expect tab.texts(css(".why"))[3] == "Nitrile swells in synthetic oils. Notice 9, Mar 1, 2027"
+    expect tab.texts(css(".why"))[5] == "Nitrile swells in synthetic oils. Notice 9, Mar 1, 2027"
 
     tab.type("Pieces needed", each("", "0", "2.5"))
     expect order_rows(tab).is_empty()
