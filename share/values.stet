@@ -14,6 +14,15 @@ pub type Reason = Text
 pub type Description = Text
   where not it.is_blank() and it.char_count() <= 120, "Describe it in up to 120 characters."
 
+pub type ListName = Text
+  where not it.is_blank() and it.char_count() <= 80, "Enter a name of up to 80 characters."
+
+// Lists are held in memory and worked out afresh, so these keep one buyer from slowing the rest.
+pub const max_lines = 1_000
+pub const max_lists = 100
+
+pub data TypedLine { number: TypedNumber, quantity: Quantity }
+
 // A part number as a person wrote it. `part_number` gives the spelling that the catalog uses.
 pub type TypedNumber = Text
   where is_part_number(it),

@@ -4,6 +4,7 @@ import server/http
 import ./account
 import ./account_mail
 import ./explaining
+import ./lists
 import ./notices
 import ./parts
 import ./people
@@ -22,6 +23,7 @@ pub fn config() -> http.Config {
 pub fn add(edit router: backend.Router) {
   account.add_routes(edit router)
   explaining.add_routes(edit router)
+  lists.add_routes(edit router)
   notices.add_routes(edit router)
   parts.add_routes(edit router)
   people.add_routes(edit router)

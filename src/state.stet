@@ -1,9 +1,12 @@
 // What the server saves, and the rules that it follows. Rows are held in memory, and each change is
 // synced to a log on disk before the reply is sent.
 import server/members
+import server/private_rows { Private }
 import server/saved_state
 import server/store
-import ../share/values { Description, PackSize, Ratio, Reason, max_replacements }
+import ../share/values {
+  Description, ListName, PackSize, Quantity, Ratio, Reason, max_replacements,
+}
 import ./loops
 import ./roles { Role }
 
@@ -46,11 +49,24 @@ pub NoticeIndexes is store.Indexes<Int, Notice> {
   }
 }
 
+// The number needn't be in the catalog, since an old list may have anything on it.
+pub data Line { key id: Int, number: Text, quantity: Quantity }
+
+// `revision` goes up with each change.
+pub data PartsList {
+  name: ListName,
+  lines: List<Line> = [],
+  last_line_id: Int = 0,
+  revision: Int = 0,
+  changed_at: Moment,
+}
+
 pub type State {
   // By user id. Show these to others, and not email addresses.
   pub names: store.Table<Text, UserName> = store.Table(),
   pub parts: Parts = store.Table(),  // by number
   pub notices: store.Table<Int, Notice, store.InMemory, NoticeIndexes> = store.Table(),  // from 1
+  pub lists: store.Table<(Text, Text), Private<PartsList>> = store.Table(),  // by owner and id
 }
 
 pub State is store.Tables
@@ -74,13 +90,21 @@ pub State is saved_state.Stored {
 
   // This runs after every change. If a rule is broken, nothing is saved.
   fn rules(before: State, after: State, edit tx: saved_state.Tx) {
-    State { names, parts, notices } = after
+    State { names, parts, notices, lists } = after
 
     only_own_name = names.all_changes(before.names, (member_id, _, _) => member_id == tx.user_id)
     tx.guard_rule(
       "only an admin can set someone else's name",
       only_own_name or tx.role >= Role.admin.rank(),
     )
+
+    only_own_lists = lists.all_changes(before.lists, (key, _, list) => {
+      key.0 == tx.user_id and (list is none or list?.owner == tx.user_id)
+    })
+
+    kept_own_lists =
+      tx.keeps_rule("only its owner makes, changes or deletes a list", only_own_lists)
+    proved require kept_own_lists
 
     is_catalog_unchanged = parts.all_changes(before.parts, (_, _, _) => false)
       and notices.all_changes(before.notices, (_, _, _) => false)

@@ -2,15 +2,20 @@
 // rule were weakened or removed.
 
 // Returns the name of the rule that refuses this edit, or "" if none does. The catalog begins with
-// the parts A, B and C, and B replaces A.
+// the parts A, B and C, and B replaces A. Ann has one list.
 fn refusal(user_id: Str, role: Role, make_edit: fn(edit State)) -> Text {
   var before = State {}
   for number in ["A", "B", "C"] { before.parts.insert(number, a_part()) }
   force_notice(edit before, "A", replaced_by("B"))
+  before.lists.insert(("ann", "1"), list_of("ann"))
   var after = copy before, tx = saved_state.fake_tx(user_id, Moment.epoch(), role.rank())
   make_edit(edit after)
   saved_state.run_rules(before, after, edit tx)
   if tx.broken_rule is some(broken) { "{broken.text()}" } else { "" }
+}
+
+fn list_of(owner: Str) -> Private<PartsList> {
+  Private(owner, PartsList { name: "Pumps", changed_at: Moment.epoch() })
 }
 
 fn a_part() -> Part { Part { description: "A part", pack_size: 1 } }
@@ -19,6 +24,15 @@ test "only an admin can set someone else's name" {
   expect refusal("ann", :buyer, db => db.names.put("ann", "Ann")) == ""
   expect refusal("bo", :admin, db => db.names.put("ann", "Ann")) == ""
   expect refusal("bo", :editor, db => db.names.put("ann", "Ann")).contains("only an admin")
+}
+
+test "only its owner makes, changes or deletes a list" {
+  expect refusal("ann", :buyer, db => db.lists.remove(("ann", "1"))) == ""
+  expect refusal("bo", :admin, db => db.lists.remove(("ann", "1"))).contains("only its owner")
+  expect refusal("bo", :buyer, db => db.lists.put(("bo", "2"), list_of("bo"))) == ""
+  expect refusal("bo", :buyer, db => db.lists.put(("bo", "2"), list_of("ann"))).contains("owner")
+  expect refusal("bo", :admin, db => db.lists.put(("ann", each("1", "2")), list_of("bo")))
+    .contains("only its owner")
 }
 
 test "only an editor changes the catalog" {

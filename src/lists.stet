@@ -1,0 +1,143 @@
+// A buyer's saved lists. A list keeps its old numbers, and its order is worked out from the catalog
+// each time that it's shown.
+import calls { Edit, Seen }
+import fields
+import server/backend { Tx, User }
+import ../share/values { ListName, TypedLine, max_lines, max_lists, part_number }
+import ./access
+import ./amounts { Amount }
+import ./explaining { ShownOrder }
+import ./ordering
+import ./state { Line, PartsList, State }
+
+pub data ListSummary {
+  key id: Text,
+  name: Text,
+  line_count: Int,
+  part_count: Int,
+  left_out_count: Int,
+  changed_at: Moment,
+}
+
+pub ListSummary is fields.Fields
+
+// `order.lines` has an item for each of `lines`.
+pub data OpenList { id: Text, name: ListName, lines: List<Line>, order: ShownOrder, revision: Int }
+
+fn asked(list: PartsList) -> List<Amount> {
+  list.lines.map(line => Amount { number: line.number, pieces: line.quantity })
+}
+
+export query mine(user: User, db: State) -> List<ListSummary> {
+  access.own_list_ids(db, user.id).map(id => summary(db, id, access.own_list(db, user.id, id)))
+}
+
+fn summary(db: State, id: Text, list: PartsList) -> ListSummary {
+  order = ordering.order_for(db.parts, asked(list))
+  ListSummary {
+    id,
+    name: list.name,
+    line_count: list.lines.size,
+    part_count: order.purchases.size,
+    left_out_count: order.left_out.size + order.traces.count(it => it is none),
+    changed_at: list.changed_at,
+  }
+}
+
+export query open(user: User, db: State, id: Text) -> OpenList {
+  list = access.own_list(db, user.id, id)
+  order = explaining.explain(db, asked(list))
+  OpenList { id, name: list.name, lines: list.lines, order, revision: list.revision }
+}
+
+// Returns the new list's id.
+export mutation create(
+  edit db: State,
+  edit tx: Tx,
+  name: ListName,
+  lines: List<TypedLine>,
+) -> Text {
+  if access.own_list_ids(db, tx.user_id).size >= max_lists {
+    fail calls.invalid("You can keep up to {max_lists} lists. Delete one to make room.")
+  }
+
+  var list = PartsList { name, changed_at: tx.now }
+  append(edit list, lines)
+  id = tx.new_id()
+  save(edit db, tx, id, list)
+  id
+}
+
+export mutation rename(edit db: State, edit tx: Tx, id: Text, name: Edit<ListName>) -> ListName {
+  var list = access.own_list(db, tx.user_id, id)
+  list.name = name.over(list.name)
+  save(edit db, tx, id, list)
+  list.name
+}
+
+export mutation delete(edit db: State, edit tx: Tx, id: Text, revision: Seen<Int>) {
+  revision.check_unchanged(access.own_list(db, tx.user_id, id).revision)
+  access.remove_own_list(edit db, tx, id)
+}
+
+export mutation add_lines(edit db: State, edit tx: Tx, id: Text, lines: List<TypedLine>) {
+  var list = access.own_list(db, tx.user_id, id)
+  append(edit list, lines)
+  save(edit db, tx, id, list)
+}
+
+export mutation change_line(
+  edit db: State,
+  edit tx: Tx,
+  id: Text,
+  line_id: Int,
+  change: Edit<TypedLine>,
+) -> TypedLine {
+  var list = access.own_list(db, tx.user_id, id)
+  at = position_of(list, line_id)
+  typed =
+    change.over(TypedLine { number: list.lines[at].number, quantity: list.lines[at].quantity })
+  number = part_number(typed.number)
+  list.lines[at] = Line { id: line_id, number, quantity: typed.quantity }
+  save(edit db, tx, id, list)
+  TypedLine { number, quantity: typed.quantity }
+}
+
+export mutation remove_line(edit db: State, edit tx: Tx, id: Text, line: Seen<Line>) {
+  var list = access.own_list(db, tx.user_id, id)
+  at = position_of(list, line.value.id)
+  line.check_unchanged(list.lines[at])
+  _ = list.lines.remove(at)
+  save(edit db, tx, id, list)
+}
+
+fn position_of(list: PartsList, line_id: Int) -> Int {
+  list.lines.find_where(line => line.id == line_id)
+    else fail calls.not_found("That line has been removed from the list.")
+}
+
+fn append(edit list: PartsList, lines: [TypedLine]) {
+  total = list.lines.size + lines.size
+  if total > max_lines {
+    fail calls.invalid(
+      "A list can have {max_lines.with_commas()} lines, and this one would have {total.with_commas()}."
+    )
+  }
+
+  for line in lines {
+    list.last_line_id += 1
+    list.lines.push(Line {
+      id: list.last_line_id,
+      number: part_number(line.number),
+      quantity: line.quantity,
+    })
+  }
+}
+
+fn save(edit db: State, tx: Tx, id: Text, list: PartsList) {
+  access.put_own_list(edit db, tx, id, PartsList {
+    ..list,
+    revision: list.revision + 1,
+    changed_at: tx.now,
+  })
+}
