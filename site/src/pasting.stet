@@ -1,0 +1,139 @@
+// Reads what's pasted from a spreadsheet, a CSV file or an email. A row that could mean two things
+// is a problem and is never guessed at, since a wrong quantity would be ordered unnoticed.
+import csv
+import unicode
+import ../../share/values { Quantity, TypedLine, TypedNumber, part_number }
+
+// Lines count from 1.
+pub data Problem { line: Int, message: Text }
+
+pub data Pasted<T: Owned> { items: List<T>, problems: List<Problem> }
+
+// `headings` has the names that the column may go by, best first, in lower-case letters alone.
+data Column { label: Text, headings: List<Text> }
+
+const number_column = Column {
+  label: "a part number",
+  headings: ["partnumber", "partno", "pn", "sku", "part", "number"],
+}
+
+const quantity_column = Column {
+  label: "a quantity",
+  headings: ["quantity", "qty", "pieces", "pcs"],
+}
+
+data Unreadable { message: Text }
+
+pub fn read_lines(text: Str) -> Pasted<TypedLine> {
+  read_rows(text, [number_column, quantity_column], cells => TypedLine {
+    number: number_in(cells[0]),
+    quantity: Quantity.of(digits_in(cells[1]))
+      else fail Unreadable { message: "A quantity has to be from 1 to 1,000,000." },
+  })
+}
+
+fn number_in(cell: Str) -> TypedNumber {
+  TypedNumber.of(part_number(cell))
+    else fail Unreadable { message: "“{cell}” isn't a part number." }
+}
+
+// 1,500 and 1.500 are each one and a half in some countries, so only digits will do.
+fn digits_in(cell: Str) -> Int {
+  cell.parse_digits(10)
+    else fail Unreadable { message: "“{cell}” has to be a whole number, in digits alone." }
+}
+
+// `read_item` is given a cell for each of `columns`, in their order.
+fn read_rows<T: Owned>(
+  text: Str,
+  columns: [Column],
+  read_item: fn([Text]) -> T fails Unreadable,
+) -> Pasted<T> {
+  var items = List<T>(), problems = List<Problem>()
+  rows = split_rows(text) catch error {
+    problems.push(Problem { line: error.line, message: "Here {error.kind.message()}." })
+    return Pasted { items, problems }
+  }
+
+  header = if rows.first() is some(first) { read_header(first.cells, columns) } else { none }
+  for row in rows[if header is none { 0 } else { 1 }..] {
+    items.push(read_item(pick_cells(row, header, columns))) catch unreadable {
+      problems.push(Problem { line: row.line, message: unreadable.message })
+    }
+  }
+
+  Pasted { items, problems }
+}
+
+data Row { line: Int, cells: List<Text>, is_ambiguous: Bool }
+
+// Leaves out blank rows, and the blank cells at the end of a row.
+fn split_rows(text: Str) -> List<Row> fails csv.ParseError {
+  separator: csv.Separator = if text.has('\t') { '\t' } else { csv.guess_separator(text) }
+
+  // A quote in the middle of a cell is usually inches.
+  repaired = csv.repair(text, separator, csv.Leniency { quotes: :allow_bare })
+  var reader = csv.reader(repaired, separator), rows = List<Row>()
+  while reader.next() {
+    cells = reader.row.map(cell => Text(unicode.trim(cell)))
+    last = cells.find_last_where(cell => not cell.is_empty()) else continue
+    is_ambiguous = separator == ',' and may_be_thousands(reader.row)
+    rows.push(Row { line: reader.line, cells: cells[..last + 1], is_ambiguous })
+  }
+
+  rows
+}
+
+// "A 1,500" could be 1,500 of the part A, or 500 of the part "A 1".
+fn may_be_thousands(cells: [Text]) -> Bool {
+  [before, after] = cells else return false
+  last_word = before.cut_last(' ').1 else return false
+  last_word.size <= 3 and after.size == 3 and "{last_word}{after}".parse_digits(10) is not none
+}
+
+// Where each column is, and how many columns there are in all.
+data Header { positions: List<Int>, width: Int }
+
+fn read_header(cells: [Text], columns: [Column]) -> Header? {
+  headings = cells.map(cell => cell.lower_ascii().bytes.filter(c => c is 'a'..='z').utf8_lossy())
+  var positions = List<Int>()
+  for column in columns {
+    positions.push(try column.headings.filter_map(name => headings.find(name)).first())
+  }
+
+  Header { positions, width: cells.size }
+}
+
+fn pick_cells(row: Row, header: Header?, columns: [Column]) -> List<Text> {
+  cells = row.cells
+  if header is some(known) {
+    if cells.size > known.width or known.positions.any(at => at >= cells.size) {
+      fail Unreadable { message: "This doesn't fit the headings in the first row." }
+    }
+
+    return known.positions.map(at => copy cells[at])
+  }
+
+  if row.is_ambiguous {
+    fail Unreadable {
+      message: "Put a space after the comma, or take it out if it marks thousands.",
+    }
+  }
+
+  if cells.size == columns.size { return copy cells }
+
+  // People who type a list often put just a space before each quantity.
+  words = cells[0].split(' ').list().filter(word => not word.is_empty())
+  if cells.size == 1 and words.size == 2 and columns.size == 2 {
+    return words.map(word => Text(word))
+  }
+
+  wanted = columns.map(column => column.label).join(", a comma and ")
+  hint = if cells.size > columns.size {
+    " For more columns, put headings in the first row."
+  } else {
+    ""
+  }
+
+  fail Unreadable { message: "Write {wanted}.{hint}" }
+}
