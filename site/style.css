@@ -2,10 +2,13 @@
 
 @palette { color: #1f5a96; gray: cool }
 
-:root { --radius: 6px }
+:root {
+  --radius: 6px;
+  --font-code: ui-monospace, "SF Mono", Menlo, Consolas, "DejaVu Sans Mono", monospace;
+}
 
 .part-number {
-  font-family: ui-monospace, "SF Mono", Menlo, Consolas, "DejaVu Sans Mono", monospace;
+  font-family: var(--font-code);
   font-size: 0.94em;
   font-weight: 600;
   white-space: nowrap;
@@ -25,7 +28,7 @@ a.part-number { color: var(--primary-text); text-decoration: none }
 a.part-number:hover { text-decoration: underline }
 h1 .part-number { white-space: normal; overflow-wrap: anywhere }
 .part-links { display: inline-flex; flex-wrap: wrap; gap: 0 0.9rem }
-.back { display: inline-flex; gap: 0.25rem; align-items: center; color: var(--muted-foreground); text-decoration: none }
+.badges { display: inline-flex; flex-wrap: wrap; gap: 0.4rem }
 
 .amount-fields { display: grid; grid-template-columns: 5.5rem auto minmax(0, 1fr) auto; gap: 0.5rem; align-items: start }
 .amount-fields > span { padding-top: 0.4rem; color: var(--muted-foreground) }

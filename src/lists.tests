@@ -1,7 +1,11 @@
 import tasks
-import server/scenarios { TestClient, anonymous, kill, start }
+import test_tabs { css }
+import server/scenarios { TestClient, anonymous, kill, start, wait }
 import ./account { joined }
+import ./explaining { order_rows }
 import ./main { play }
+import ./notices { declaring }
+import ./parts { column }
 import ./people { invited }
 import ./sample { with_sample }
 
@@ -98,5 +102,81 @@ test "a buyer can keep 100 lists of 1,000 lines, and is told when they have no m
     for i in 1..100 { _ = save_list(ann, "List {i}", []) }
     expect save_list(ann, "Too many", []) fails e and e.message.contains("up to 100 lists")
     _ = save_list(joined("bo"), "Someone else's", [])
+  })
+}
+
+// ## Through the page
+
+test "a buyer pastes an old list, corrects it, and gets one combined order" with test_tabs {
+  play(() => {
+    _ = with_sample()
+    ann = joined("ann")
+    tab = ann.open_tab("/")
+    tab.click("Paste your first list")
+    tab.type("Name", "Pump house")
+    tab.type("Parts and quantities", "kit-p200, 2\nBRG-204, three")
+    tab.click("Save and find current parts")
+    expect tab.texts(css(".problems li"))
+      == ["Line 2: “three” has to be a whole number, in digits alone."]
+    expect tab.is_visible("Nothing was saved. Correct or delete 1 line first.")
+
+    tab.type(
+      "Parts and quantities",
+      "kit-p200, 2\nBRG-204, 3\nBRG-6204-2RS, 1\nBRG-204, 1\nSW-HG-3, 2\nX9, 5",
+    )
+    expect tab.is_visible("6 lines read") and tab.texts(css(".preview li"))[0] == "KIT-P200 × 2"
+    tab.set_network(each(:ok, :lost_reply(1)), only: "/_calls/lists/create")
+    tab.click("Save and find current parts")
+    wait(45s)
+    expect ann.send(Server.lists.mine()).size == 1
+
+    // Rounded up one at a time, the four lines that have bearings would take four packs.
+    expect order_rows(tab) == [
+      "BLT-M8-30-ZN: 16 50 1 34",
+      "BRG-6204-2RS: 9 10 1 1",
+      "ORG-20-FKM: 8 25 1 17",
+      "SEAL-20-M: 2 2 1 0",
+      "WSH-M8: 16 200 1 184",
+    ]
+    expect tab.texts(css(".sources"))[1] == "4 for KIT-P200 + 4 for BRG-204 + 1 as listed"
+    expect tab.texts(css(".gaps li"))
+      == ["2 × SW-HG-3 is discontinued, and nothing replaces it.", "5 × X9 isn't in the catalog."]
+  })
+}
+
+test "a list is read from a file, and its figures add up" with test_tabs {
+  play(() => {
+    admin = with_sample()
+    _ = admin.send(declaring("ADP-12-34", :discontinued))
+    tab = admin.open_tab("/lists/new")
+    tab.type("Name", "Valves")
+    tab.add_file(
+      "old.csv",
+      "text/csv",
+      "Qty;Note;Part\r\n9;Inlet;VLV-12-G\r\n13;;FLT-10\r\n1;;SW-HG-3\r\n",
+    )
+    tab.drop_files("Parts and quantities", ["old.csv"])
+    tab.click("Save and find current parts")
+    expect order_rows(tab) == ["FLT-10: 13 6 3 5", "VLV-34-B: 9 4 3 3"]
+    expect tab.texts(css(".stats dd")) == ["3", "1 replaced", "2", "6", "8"]
+    expect tab.texts(css(".gaps li"))[0]
+      == "18 × ADP-12-34 is discontinued, and nothing replaces it. That's 18 for VLV-12-G."
+  })
+}
+
+test "the first screen has a buyer's own lists, with the latest first" with test_tabs {
+  play(() => {
+    _ = with_sample()
+    (ann, bo) = (joined("ann"), joined("bo"))
+    _ = save_list(ann, "Kits", [("KIT-P200", 1), ("BRG-204", 1)])
+    wait(24h)
+    _ = save_list(ann, "Odds", [("SW-HG-3", 1), ("X9", 1), ("FLT-10", 1)])
+    secret = save_list(bo, "Bo's", [])
+    tab = ann.open_tab("/")
+    expect column(tab, 1) == ["Odds", "Kits"] and column(tab, 2) == ["2 left out", "Ready to order"]
+    expect column(tab, 3) == ["3", "2"] and column(tab, 4) == ["1", "5"]
+    expect column(tab, 5) == ["Mar 2, 2027", "Mar 1, 2027"]
+    tab.visit("/lists/{secret}")
+    expect tab.is_visible("You have no such list. It may have been deleted.")
   })
 }

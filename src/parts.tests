@@ -18,7 +18,7 @@ pub fn column(tab: BrowserTab, position: Int) -> List<Text> {
 
 test "an editor enters a part, but not twice, or with an empty pack" with test_tabs {
   play(() => {
-    tab = invited("ed", :editor).0.open_tab("/")
+    tab = invited("ed", :editor).0.open_tab("/parts")
     expect tab.is_visible("The editors haven't entered any parts yet.")
     for attempt in 1..=2 {
       tab.click("New part")
@@ -43,13 +43,13 @@ test "a buyer searches and sorts the catalog" with test_tabs {
     add_part(admin, "B-2", 100, "Steel bolt")
     add_part(admin, "A-1", 20, "Steel nut")
     add_part(admin, "C-3", 5, "brass nut")
-    tab = joined("bo").open_tab("/")
+    tab = joined("bo").open_tab("/parts")
     expect column(tab, 1) == ["A-1", "B-2", "C-3"]
     tab.click("Description")
     expect column(tab, 1) == ["C-3", "B-2", "A-1"]
     tab.click("Pack size")
     expect column(tab, 1) == ["C-3", "A-1", "B-2"]
-    tab.visit("/?search=NUT+a-")
+    tab.visit("/parts?search=NUT+a-")
     expect column(tab, 1) == ["A-1"]
   })
 }
@@ -57,7 +57,7 @@ test "a buyer searches and sorts the catalog" with test_tabs {
 test "a buyer can't enter a part, and a visitor can't read the catalog" with test_tabs {
   play(() => {
     bo = joined("bo")
-    expect not bo.open_tab("/").is_visible("New part")
+    expect not bo.open_tab("/parts").is_visible("New part")
     expect add_part(bo, "A") fails e and e.message == "Only an editor can change the catalog."
     expect anonymous().send(Server.parts.browse(Query {})) fails e and e.kind is :signed_out
   })
@@ -69,10 +69,10 @@ test "the catalog shows what has become of each part, and filters by that" with 
     for number in ["A", "B", "C"] { add_part(admin, number) }
     _ = admin.send(replacing("A", [("C", 1)]))
     _ = admin.send(declaring("B", :discontinued))
-    tab = joined("bo").open_tab("/")
+    tab = joined("bo").open_tab("/parts")
     expect column(tab, 4) == ["Replaced", "Discontinued", "Current"]
     expect column(tab, 5) == ["C", "", ""]
-    tab.visit("/?filter=standing:current,standing:replaced&sort=standing")
+    tab.visit("/parts?filter=standing:current,standing:replaced&sort=standing")
     expect column(tab, 1) == ["C", "A"]
   })
 }

@@ -4,6 +4,9 @@ import site
 import ./layout { Layout, Plain }
 import ./account_screen
 import ./catalog_screen
+import ./list_screen
+import ./lists_screen
+import ./new_list_screen
 import ./notices_screen
 import ./part_screen
 import ./people_screen
@@ -23,7 +26,7 @@ view ErrorPage(error: CallError) at else in Layout {
   } else {
     <Plain>
       <h1>{error.message}</h1>
-      <a href="/">"Go to the start"</a>
+      <a href="/">"Go to my lists"</a>
     </Plain>
   }
 }

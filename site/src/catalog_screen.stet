@@ -16,7 +16,7 @@ view CatalogScreen(
   edit sort: Text = "",
   edit page: Int = 1,
   edit page_size: Int = 25,
-) at "/" in Shell {
+) at "/parts" in Shell {
   live me = await Server.account.me()
   live found = await Server.parts.browse(Query {
     search: @search,

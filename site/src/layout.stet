@@ -24,7 +24,7 @@ pub view Layout(children: view()) {
 // Goes around the screens that need an account.
 pub view Shell(children: view()) in Layout {
   live me = await Server.account.me()
-  live section = router.segments().first() else "parts"
+  live section = router.segments().first() else "lists"
 
   task live { await Server.follow_changes() }
 
@@ -32,7 +32,10 @@ pub view Shell(children: view()) in Layout {
     <header>
       <a class="brand" href="/"><Icon name={icons.replace}/>"Replacement Parts"</a>
       <nav>
-        <a href="/" aria-current={if @section == "parts" { "page" }}>
+        <a href="/" aria-current={if @section == "lists" { "page" }}>
+          <Icon name={icons.clipboard_list}/>"My lists"
+        </a>
+        <a href="/parts" aria-current={if @section == "parts" { "page" }}>
           <Icon name={icons.book_open}/>"Catalog"
         </a>
         <a href="/notices" aria-current={if @section == "notices" { "page" }}>

@@ -1,7 +1,7 @@
 // The packs to order, and what can't be ordered.
 import icons { Icon }
 import extra/data_table
-import ../../src/explaining { Gap, OrderRow, Source }
+import ../../src/explaining { Gap, OrderRow, ShownOrder, Source }
 import ./part_views { PartLink, Pieces }
 
 pub view OrderTable(rows: List<OrderRow>, shows_sources: Bool = true) {
@@ -51,24 +51,31 @@ fn origin(number: Str, source: Source) -> Text {
   if source.number == number { "as listed" } else { "for {source.number}" }
 }
 
-pub view Gaps(gaps: [Gap]) {
-  if gaps.is_empty() { return }
+pub view Gaps(order: ShownOrder) {
+  live too_large = order.lines.filter(line => line.is_too_large)
+
+  if order.gaps.is_empty() and @too_large.is_empty() { return }
   <div class="gaps">
     <h3><Icon name={icons.triangle_alert}/>"Left out of the order"</h3>
     <ul>
-      for gap in gaps key gap.missing.number {
-        <li>
-          <Pieces amount={gap.missing}/>
-          if gap.missing.standing is :unknown {
-            " isn't in the catalog."
-          } else {
-            " is discontinued, and nothing replaces it."
-          }
-          if gap.sources.any(it => it.number != gap.missing.number) {
-            <small>" That's {sources_text(gap.missing.number, gap.sources)}."</small>
-          }
-        </li>
+      for gap in order.gaps key gap.missing.number { <GapRow gap={gap}/> }
+      for i, line in @too_large key i {
+        <li><Pieces amount={line.asked}/>" comes to more than a billion pieces of one part."</li>
       }
     </ul>
   </div>
+}
+
+view GapRow(gap: Gap) {
+  <li>
+    <Pieces amount={gap.missing}/>
+    if gap.missing.standing is :unknown {
+      " isn't in the catalog."
+    } else {
+      " is discontinued, and nothing replaces it."
+    }
+    if gap.sources.any(it => it.number != gap.missing.number) {
+      <small>" That's {sources_text(gap.missing.number, gap.sources)}."</small>
+    }
+  </li>
 }

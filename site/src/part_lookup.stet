@@ -21,7 +21,7 @@ pub view PartLookup(number: Str) {
       <p class="muted">"Enter a whole number from 1 to 1,000,000."</p>
     } else if @order.value is some(found) {
       <div class="stack" aria-busy={@order.is_stale}>
-        <Gaps gaps={found.gaps}/>
+        <Gaps order={found}/>
         if not found.rows.is_empty() { <OrderTable rows={found.rows} shows_sources={false}/> }
         for line in found.lines key line.asked.number {
           if not line.steps.is_empty() { <h3>"The steps that lead there"</h3> }

@@ -71,7 +71,7 @@ view EditorButtons(part: PartSheet) {
     )
     if not is_sure { return }
     await Server.parts.delete(part.number, @decision.seen)
-    router.replace("/")
+    router.replace("/parts")
   }
 
   <div class="row">

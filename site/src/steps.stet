@@ -4,11 +4,7 @@ import ../../src/explaining { ShownLine, ShownStep }
 import ./part_views { Pieces, PiecesTogether }
 
 pub view Steps(line: ShownLine) {
-  if line.is_too_large {
-    <p class="alert danger">
-      "This comes to more than a billion pieces of one part, so it's left out of the order."
-    </p>
-  } else if not line.steps.is_empty() {
+  if not line.steps.is_empty() {
     <ol class="steps" aria-label="Steps from {line.asked.number}">
       for i, step in line.steps key i { <Step step={step}/> }
     </ol>

@@ -1,0 +1,63 @@
+// The first screen: a buyer's own lists.
+import icons { Icon }
+import locale
+import extra/data_table
+import ../../src/lists { ListSummary }
+import ./layout { Shell }
+
+view ListsScreen() at "/" in Shell {
+  live mine = await Server.lists.mine()
+
+  <title>"My lists"</title>
+  <header>
+    <hgroup>
+      <h1>"My lists"</h1>
+      <p>"Each keeps its old numbers, and follows the catalog as that changes."</p>
+    </hgroup>
+    <a class="button primary" href="/lists/new"><Icon name={icons.plus}/>"New list"</a>
+  </header>
+  if @mine.is_empty() {
+    <div class="empty">
+      <Icon name={icons.clipboard_list}/>
+      <h2>"Bring an old parts list"</h2>
+      <p>"Paste it from a spreadsheet or an email, and see what to order today."</p>
+      <a class="button" href="/lists/new">"Paste your first list"</a>
+    </div>
+  } else {
+    <ListsTable mine={@mine}/>
+  }
+}
+
+view ListsTable(mine: List<ListSummary>) {
+  live columns = [
+    data_table.column("name", "List", cell_class: "wrap"),
+    data_table.column("attention", "Status", has_data: false),
+    data_table.column("line_count", "Lines"),
+    data_table.column("part_count", "Parts to order"),
+    data_table.column("changed_at", "Changed"),
+  ]
+  live table = data_table.table(mine, list => list.id, @columns, default_sort: "-changed_at")
+
+  <data_table.DataTable table={@table} label="My lists">
+    view cell(list, field) {
+      match field {
+        "name" => <a class="row-link" href="/lists/{list.id}"><strong>{list.name}</strong></a>
+        "attention" => <ListBadges list={list}/>
+        "changed_at" => "{locale.moment_date(list.changed_at)}"
+        else => "{@table.cell_text(list, field)}"
+      }
+    }
+  </data_table.DataTable>
+}
+
+view ListBadges(list: ListSummary) {
+  <span class="badges">
+    if list.left_out_count > 0 {
+      <span class="badge warning">"{list.left_out_count} left out"</span>
+    } else if list.line_count > 0 {
+      <span class="badge success">"Ready to order"</span>
+    } else {
+      <span class="badge">"Empty"</span>
+    }
+  </span>
+}

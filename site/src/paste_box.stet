@@ -1,0 +1,69 @@
+// A field for rows that are pasted in or read from a file, with what's wrong with them.
+import calls
+import icons { Icon }
+import page { Files }
+import uploads
+import ./pasting { Problem }
+
+const max_file_bytes = 2_000_000
+const max_problems_shown = 8
+
+// `children` says how to lay the rows out.
+pub view PasteBox(
+  label: Str,
+  example: Str,
+  edit text: Text,
+  problems: [Problem],
+  children: view(),
+) {
+  action read(files: List<File>) {
+    restart if running
+
+    file = files.first() else return
+    if Files.size(file) > max_file_bytes { fail calls.invalid("That file is over 2 MB.") }
+    @text = await Files.read_text(file) else fail calls.invalid(
+      "That file can't be read. Save it as CSV UTF-8, or paste its cells in."
+    )
+  }
+
+  <uploads.DropZone class="stack" on.files={read(value)}>
+    <label>
+      {label}
+      <textarea
+        class="pasted"
+        placeholder={example}
+        spellcheck="false"
+        value={edit @text}
+      ></textarea>
+    </label>
+    <div class="row">
+      <small class="muted">children()</small>
+      <uploads.FileButton
+        class="small end"
+        accept=".csv,.tsv,.txt"
+        multiple={false}
+        on.files={read(value)}
+      >
+        <Icon name={icons.file_up}/>"Read a CSV file"
+      </uploads.FileButton>
+    </div>
+  </uploads.DropZone>
+  if not problems.is_empty() {
+    <ul class="problems">
+      for problem in problems[..min(problems.size, max_problems_shown)] key problem.line {
+        <li><strong>"Line {problem.line}: "</strong>{problem.message}</li>
+      }
+      if problems.size > max_problems_shown {
+        <li>"And {problems.size - max_problems_shown} more."</li>
+      }
+    </ul>
+  }
+}
+
+// A row that was quietly dropped would be missing from the order, so none is saved until all read.
+pub fn check_all_read(problems: [Problem]) {
+  if problems.is_empty() { return }
+  fail calls.invalid(
+    "Nothing was saved. Correct or delete {problems.size.with_noun("line", "lines")} first."
+  )
+}
