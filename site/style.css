@@ -42,3 +42,8 @@ h1 .part-number { white-space: normal; overflow-wrap: anywhere }
 .pieces { white-space: nowrap }
 .inline-field { display: flex; gap: 0.6rem; align-items: center; white-space: nowrap }
 .inline-field input { width: 7rem; text-align: end }
+.list-name { min-width: 0; overflow-wrap: anywhere }
+
+@media print {
+  .screen-only { display: none !important }
+}

@@ -180,3 +180,53 @@ test "the first screen has a buyer's own lists, with the latest first" with test
     expect tab.is_visible("You have no such list. It may have been deleted.")
   })
 }
+
+test "each line has its own steps, and the order follows the buyer's changes" with test_tabs {
+  play(() => {
+    _ = with_sample()
+    ann = joined("ann")
+    tab = ann.open_tab("/lists/{save_list(ann, "Pumps", [("BRG-204", 4), ("FLT-10", 1)])}")
+    tab.click("Your list, step by step")
+    expect tab.texts(css(".asked .badge")) == ["Replaced", "Current"]
+    expect tab.texts(css(".line:first-child .substitution"))
+      == ["4 × BRG-204 → 4 × BRG-6204-Z", "4 × BRG-6204-Z → 4 × BRG-6204-2RS"]
+    expect tab.count(css(".line:last-child .substitution")) == 0
+
+    tab.click("Change BRG-204")
+    tab.type("Quantity", "11")
+    tab.click("Save")
+    tab.click("Remove FLT-10")
+    tab.click("Remove")
+    tab.type("Quantity to add", "3")
+    tab.type("Part to add", "seal-20-m")
+    tab.press("enter")
+    expect tab.value("Part to add") == "" and tab.value("Quantity to add") == "1"
+    tab.click("Paste more")
+    tab.type("Parts and quantities", "BRG-6204-Z 9\nWSH-M8 201")
+    tab.click("Add 2 lines")
+    expect tab.texts(css(".asked .pieces"))
+      == ["11 × BRG-204", "3 × SEAL-20-M", "9 × BRG-6204-Z", "201 × WSH-M8"]
+
+    tab.click("What to order")
+    expect order_rows(tab)
+      == ["BRG-6204-2RS: 20 10 2 0", "SEAL-20-M: 3 2 2 1", "WSH-M8: 201 200 2 199"]
+  })
+}
+
+test "a buyer starts an empty list, renames it and deletes it" with test_tabs {
+  play(() => {
+    tab = joined("ann").open_tab("/lists/new")
+    tab.type("Name", "Pumps")
+    tab.click("Save and find current parts")
+    expect tab.is_visible("This list has no lines yet.")
+    tab.click("More")
+    tab.click("Rename")
+    tab.type("Name", "Valves")
+    tab.click("Save")
+    expect tab.texts(css("h1")) == ["Valves"]
+    tab.click("More")
+    tab.click("Delete")
+    tab.click("Delete list")
+    expect tab.is_visible("Bring an old parts list")
+  })
+}

@@ -1,17 +1,50 @@
 // One saved list, and the order that it comes to today.
+import calls
+import editing { Draft }
+import icons { Icon }
+import router
+import widgets/dialog
+import widgets/menus
+import widgets/tabs
 import ../../src/explaining { ShownOrder }
-import ../../src/lists
-import ./layout { Shell }
+import ../../src/lists { OpenList }
+import ./layout { Field, Shell }
+import ./list_lines { ListLines }
 import ./order_table { Gaps, OrderTable }
 
-view ListScreen(id: Text) at "/lists/{id}" in Shell {
+table ListTab | label: Str {
+  order       | "What to order"
+  lines       | "Your list, step by step"
+}
+
+view ListScreen(id: Text, edit show: ListTab = :order) at "/lists/{id}" in Shell {
   live list = await Server.lists.open(id)
 
   <title>{@list.name}</title>
-  <header><h1>{@list.name}</h1></header>
+  <header>
+    <h1 class="list-name">{@list.name}</h1>
+    <div class="row screen-only"><ListMenu list={@list}/></div>
+  </header>
   <Figures order={@list.order}/>
-  <Gaps order={@list.order}/>
-  <OrderTable rows={@list.order.rows}/>
+  <tabs.Tabs
+    id="list"
+    class="screen-only"
+    aria-label="Views"
+    items={ListTab.all}
+    selected={@show}
+    on.select={@show = value}
+  >
+    view label(tab) { {tab.label} }
+  </tabs.Tabs>
+  <tabs.Panel id="list" class="stack">
+    match @show {
+      :order => {
+        <Gaps order={@list.order}/>
+        <OrderTable rows={@list.order.rows}/>
+      }
+      :lines => <ListLines list={@list}/>
+    }
+  </tabs.Panel>
 }
 
 view Figures(order: ShownOrder) {
@@ -27,4 +60,49 @@ view Figures(order: ShownOrder) {
     <div><dt>"Packs to order"</dt><dd>{order.rows.sum(row => row.packs).with_commas()}</dd></div>
     <div><dt>"Surplus pieces"</dt><dd>{order.rows.sum(row => row.surplus).with_commas()}</dd></div>
   </dl>
+}
+
+view ListMenu(list: OpenList) {
+  live decision = calls.deciding_on(list.revision)
+  var is_renaming = false
+
+  action delete() {
+    skip if running
+
+    if await dialog.confirm("Delete “{list.name}”?", accept: "Delete list", is_destructive: true) {
+      await Server.lists.delete(list.id, @decision.seen)
+      router.replace("/")
+    }
+  }
+
+  <menus.Menu class="ghost icon" aria-label="More">
+    view label() { <Icon name={icons.ellipsis}/> }
+    <menus.MenuItem on.click={@is_renaming = true}>"Rename"</menus.MenuItem>
+    <menus.MenuItem on.click={delete()}>"Delete"</menus.MenuItem>
+  </menus.Menu>
+  if @is_renaming {
+    <RenameDialog list={list} on.close={@is_renaming = false}/>
+  }
+}
+
+view RenameDialog(list: OpenList, on.close) {
+  var draft = Draft.of(list.name)
+
+  <dialog.Dialog aria-label="Rename list" on.close={on.close()}>
+    <form
+      edits={edit @draft}
+      key={list.id}
+      on.submit={
+        await Server.lists.rename(list.id, form)
+        await on.close()
+      }
+    >
+      <h2>"Rename this list"</h2>
+      <Field label="Name" value={edit @draft} required autofocus/>
+      <footer>
+        <button type="button" on.click={on.close()}>"Cancel"</button>
+        <button class="primary">"Save"</button>
+      </footer>
+    </form>
+  </dialog.Dialog>
 }

@@ -15,7 +15,7 @@ view NewListScreen() at "/lists/new" in Shell {
   fn save(name: ListName) {
     check_all_read(@pasted.problems)
     id = await Server.lists.create(name, @pasted.items)
-    router.replace("/lists/{id}")
+    router.replace(if @pasted.items.is_empty() { "/lists/{id}?show=lines" } else { "/lists/{id}" })
   }
 
   <title>"New list"</title>
