@@ -42,11 +42,11 @@ pub data ShownOrder { lines: List<ShownLine>, rows: List<OrderRow>, gaps: List<G
 
 // What to order in place of one part, with no list.
 export query one_part(_: User, db: State, typed: Text, quantity: Quantity) -> ShownOrder {
-  explain(db, [Amount { number: part_number(typed), pieces: quantity }])
+  lines = [Amount { number: part_number(typed), pieces: quantity }]
+  explain(db, lines, ordering.order_for(db.parts, lines))
 }
 
-pub fn explain(db: State, lines: [Amount]) -> ShownOrder {
-  order = ordering.order_for(db.parts, lines)
+pub fn explain(db: State, lines: [Amount], order: Order) -> ShownOrder {
   sources = sources_by_part(lines, order)
   ShownOrder {
     lines: List.filled_by(lines.size, i => line(db, lines[i], order.traces[i])),

@@ -7,7 +7,9 @@ import ../share/values { ListName, TypedLine, max_lines, max_lists, part_number 
 import ./access
 import ./amounts { Amount }
 import ./explaining { ShownOrder }
+import ./news
 import ./ordering
+import ./shown { ShownNotice }
 import ./state { Line, PartsList, State }
 
 pub data ListSummary {
@@ -16,13 +18,21 @@ pub data ListSummary {
   line_count: Int,
   part_count: Int,
   left_out_count: Int,
+  news_count: Int,
   changed_at: Moment,
 }
 
 pub ListSummary is fields.Fields
 
 // `order.lines` has an item for each of `lines`.
-pub data OpenList { id: Text, name: ListName, lines: List<Line>, order: ShownOrder, revision: Int }
+pub data OpenList {
+  id: Text,
+  name: ListName,
+  lines: List<Line>,
+  order: ShownOrder,
+  news: List<ShownNotice>,
+  revision: Int,
+}
 
 fn asked(list: PartsList) -> List<Amount> {
   list.lines.map(line => Amount { number: line.number, pieces: line.quantity })
@@ -33,21 +43,39 @@ export query mine(user: User, db: State) -> List<ListSummary> {
 }
 
 fn summary(db: State, id: Text, list: PartsList) -> ListSummary {
-  order = ordering.order_for(db.parts, asked(list))
+  lines = asked(list)
+  order = ordering.order_for(db.parts, lines)
   ListSummary {
     id,
     name: list.name,
     line_count: list.lines.size,
     part_count: order.purchases.size,
     left_out_count: order.left_out.size + order.traces.count(it => it is none),
+    news_count: news.since(db, list.last_read_notice, lines, order).size,
     changed_at: list.changed_at,
   }
 }
 
 export query open(user: User, db: State, id: Text) -> OpenList {
   list = access.own_list(db, user.id, id)
-  order = explaining.explain(db, asked(list))
-  OpenList { id, name: list.name, lines: list.lines, order, revision: list.revision }
+  lines = asked(list)
+  order = ordering.order_for(db.parts, lines)
+  unread = db.notices.get_all(news.since(db, list.last_read_notice, lines, order))
+  OpenList {
+    id,
+    name: list.name,
+    lines: list.lines,
+    order: explaining.explain(db, lines, order),
+    news: unread.map(((notice_id, notice)) => shown.notice(db, notice_id, notice)),
+    revision: list.revision,
+  }
+}
+
+// `newest` is the latest notice that the buyer was shown, so one that has come since stays unread.
+export mutation mark_read(edit db: State, edit tx: Tx, id: Text, newest: Int) {
+  var list = access.own_list(db, tx.user_id, id)
+  list.last_read_notice = max(list.last_read_notice, min(newest, db.notices.size()))
+  access.put_own_list(edit db, tx, id, list)
 }
 
 // Returns the new list's id.
@@ -61,7 +89,7 @@ export mutation create(
     fail calls.invalid("You can keep up to {max_lists} lists. Delete one to make room.")
   }
 
-  var list = PartsList { name, changed_at: tx.now }
+  var list = PartsList { name, last_read_notice: db.notices.size(), changed_at: tx.now }
   append(edit list, lines)
   id = tx.new_id()
   save(edit db, tx, id, list)

@@ -38,6 +38,7 @@ test "nobody else can see or change a list, not even an editor or an admin" {
         other.post_call(Server.lists.add_lines(id, [copy line])).status(),
         other.post_call(Server.lists.change_line(id, 1, Edit.of(line, line))).status(),
         other.post_call(Server.lists.remove_line(id, Seen.of(list.lines[0]))).status(),
+        other.post_call(Server.lists.mark_read(id, 1)).status(),
         other.post_call(Server.lists.delete(id, Seen.of(list.revision))).status(),
       ]
       expect statuses.all(status => status == 404)

@@ -52,11 +52,12 @@ pub NoticeIndexes is store.Indexes<Int, Notice> {
 // The number needn't be in the catalog, since an old list may have anything on it.
 pub data Line { key id: Int, number: Text, quantity: Quantity }
 
-// `revision` goes up with each change.
+// `revision` goes up with each change to its name or its lines.
 pub data PartsList {
   name: ListName,
   lines: List<Line> = [],
   last_line_id: Int = 0,
+  last_read_notice: Int = 0,
   revision: Int = 0,
   changed_at: Moment,
 }

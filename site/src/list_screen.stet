@@ -10,6 +10,7 @@ import ../../src/explaining { ShownOrder }
 import ../../src/lists { OpenList }
 import ./layout { Field, Shell }
 import ./list_lines { ListLines }
+import ./list_news { ListNews }
 import ./order_table { Gaps, OrderTable }
 
 table ListTab | label: Str {
@@ -25,6 +26,7 @@ view ListScreen(id: Text, edit show: ListTab = :order) at "/lists/{id}" in Shell
     <h1 class="list-name">{@list.name}</h1>
     <div class="row screen-only"><ListMenu list={@list}/></div>
   </header>
+  <ListNews list={@list}/>
   <Figures order={@list.order}/>
   <tabs.Tabs
     id="list"

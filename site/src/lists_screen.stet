@@ -59,5 +59,8 @@ view ListBadges(list: ListSummary) {
     } else {
       <span class="badge">"Empty"</span>
     }
+    if list.news_count > 0 {
+      <span class="badge primary">{list.news_count.with_noun("new notice", "new notices")}</span>
+    }
   </span>
 }
