@@ -43,6 +43,11 @@ pub fn part_number(typed: Str) -> Text {
   typed.upper_ascii().split(' ').list().filter(word => not word.is_empty()).join(" ")
 }
 
+// Old lists often have a number with other punctuation, which is worth suggesting but not assuming.
+pub fn without_punctuation(number: Str) -> Text {
+  number.bytes.filter(c => letters_and_digits.has(c)).utf8_lossy()
+}
+
 expect part_number("  brg 6204  2rs ") == "BRG 6204 2RS"
 expect is_part_number(each("a", " m8x1.25 ", "3/4-NPT #2"))
 expect not is_part_number(each("", " ", "..", "=A1", "A,B", "Ø20", "A".repeat(41)))

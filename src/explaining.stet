@@ -1,7 +1,7 @@
 // An order as the page shows it, with where each quantity came from.
 import fields
 import server/backend { User }
-import ../share/values { Quantity, part_number }
+import ../share/values { Quantity, part_number, without_punctuation }
 import ./amounts { Amount }
 import ./ordering { Order, Purchase }
 import ./shown { ShownAmount }
@@ -35,8 +35,9 @@ pub data OrderRow {
 
 pub OrderRow is fields.Fields
 
-// A part that's needed and can't be ordered.
-pub data Gap { missing: ShownAmount, sources: List<Source> }
+// A part that's needed and can't be ordered. If it isn't in the catalog, `lookalikes` has the
+// numbers that differ from it only in punctuation.
+pub data Gap { missing: ShownAmount, sources: List<Source>, lookalikes: List<Text> }
 
 pub data ShownOrder { lines: List<ShownLine>, rows: List<OrderRow>, gaps: List<Gap> }
 
@@ -51,7 +52,7 @@ pub fn explain(db: State, lines: [Amount], order: Order) -> ShownOrder {
   ShownOrder {
     lines: List.filled_by(lines.size, i => line(db, lines[i], order.traces[i])),
     rows: order.purchases.map(it => row(db, it, sources[it.number])).sorted_by(it => it.number[..]),
-    gaps: order.left_out.map(it => Gap { missing: described(db, it), sources: sources[it.number] }),
+    gaps: order.left_out.map(it => gap(db, it, sources[it.number])),
   }
 }
 
@@ -105,6 +106,12 @@ fn row(db: State, purchase: Purchase, sources: [Source]) -> OrderRow {
   Purchase { number, needed, pack_size, packs, surplus } = purchase
   part = db.parts.get(number) else panic("only the catalog's parts are bought")
   OrderRow { number, description: part.description, sources, needed, pack_size, packs, surplus }
+}
+
+fn gap(db: State, missing: Amount, sources: [Source]) -> Gap {
+  similar = db.parts.all_with_key(it => it.unpunctuated, without_punctuation(missing.number))
+  lookalikes = if db.parts.has(missing.number) { [] } else { similar.limit(3).keys() }
+  Gap { missing: described(db, missing), sources, lookalikes }
 }
 
 // Lines that have the same number count as one source.

@@ -3,7 +3,7 @@
 import calls { Edit, Seen }
 import fields
 import server/backend { Tx, User }
-import ../share/values { ListName, TypedLine, max_lines, max_lists, part_number }
+import ../share/values { ListName, TypedLine, TypedNumber, max_lines, max_lists, part_number }
 import ./access
 import ./amounts { Amount }
 import ./explaining { ShownOrder }
@@ -129,6 +129,16 @@ export mutation change_line(
   list.lines[at] = Line { id: line_id, number, quantity: typed.quantity }
   save(edit db, tx, id, list)
   TypedLine { number, quantity: typed.quantity }
+}
+
+// Corrects a number on every line that has it.
+export mutation correct(edit db: State, edit tx: Tx, id: Text, wrong: Text, right: TypedNumber) {
+  var list = access.own_list(db, tx.user_id, id)
+  for edit line in list.lines {
+    if line.number == wrong { line.number = part_number(right) }
+  }
+
+  save(edit db, tx, id, list)
 }
 
 export mutation remove_line(edit db: State, edit tx: Tx, id: Text, line: Seen<Line>) {

@@ -39,6 +39,7 @@ test "nobody else can see or change a list, not even an editor or an admin" {
         other.post_call(Server.lists.change_line(id, 1, Edit.of(line, line))).status(),
         other.post_call(Server.lists.remove_line(id, Seen.of(list.lines[0]))).status(),
         other.post_call(Server.lists.mark_read(id, 1)).status(),
+        other.post_call(Server.lists.correct(id, "BRG-204", "X")).status(),
         other.post_call(Server.lists.delete(id, Seen.of(list.revision))).status(),
       ]
       expect statuses.all(status => status == 404)
@@ -229,5 +230,18 @@ test "a buyer starts an empty list, renames it and deletes it" with test_tabs {
     tab.click("Delete")
     tab.click("Delete list")
     expect tab.is_visible("Bring an old parts list")
+  })
+}
+
+test "a number with other punctuation is only ordered once the buyer confirms it" with test_tabs {
+  play(() => {
+    _ = with_sample()
+    ann = joined("ann")
+    id = save_list(ann, "Pumps", [("brg 204", 4), ("FLT-10", 1), ("BRG 204", 7), ("SW-HG-3", 1)])
+    tab = ann.open_tab("/lists/{id}")
+    expect order_rows(tab) == ["FLT-10: 1 6 1 5"]
+    expect tab.texts(css(".gaps button")) == ["Change it to BRG-204"]
+    tab.click("Change it to BRG-204")
+    expect order_rows(tab) == ["BRG-6204-2RS: 11 10 2 9", "FLT-10: 1 6 1 5"]
   })
 }

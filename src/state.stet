@@ -5,7 +5,7 @@ import server/private_rows { Private }
 import server/saved_state
 import server/store
 import ../share/values {
-  Description, ListName, PackSize, Quantity, Ratio, Reason, max_replacements,
+  Description, ListName, PackSize, Quantity, Ratio, Reason, max_replacements, without_punctuation,
 }
 import ./loops
 import ./roles { Role }
@@ -34,7 +34,15 @@ pub data Part {
   notice_id: Int? = none,
 }
 
-pub type Parts = store.Table<Text, Part>
+pub data PartIndexes { unpunctuated: store.Index<Text> }
+
+pub PartIndexes is store.Indexes<Text, Part> {
+  fn add_keys(edit self, number: Text, _part: Part) {
+    @unpunctuated.add(without_punctuation(number))
+  }
+}
+
+pub type Parts = store.Table<Text, Part, store.InMemory, PartIndexes>
 
 // Gives the part that has this `number` a new status.
 pub data Notice { number: Text, status: Status, reason: Reason, editor_id: Text, at: Moment }

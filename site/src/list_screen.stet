@@ -41,7 +41,7 @@ view ListScreen(id: Text, edit show: ListTab = :order) at "/lists/{id}" in Shell
   <tabs.Panel id="list" class="stack">
     match @show {
       :order => {
-        <Gaps order={@list.order}/>
+        <Gaps order={@list.order} on.correct={await Server.lists.correct(id, value.0, value.1)}/>
         <OrderTable rows={@list.order.rows}/>
       }
       :lines => <ListLines list={@list}/>

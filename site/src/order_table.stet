@@ -51,14 +51,17 @@ fn origin(number: Str, source: Source) -> Text {
   if source.number == number { "as listed" } else { "for {source.number}" }
 }
 
-pub view Gaps(order: ShownOrder) {
+// `on.correct` is given a number that isn't in the catalog, and the one that the buyer meant.
+pub view Gaps(order: ShownOrder, on.correct: (Text, Text)) {
   live too_large = order.lines.filter(line => line.is_too_large)
 
   if order.gaps.is_empty() and @too_large.is_empty() { return }
   <div class="gaps">
     <h3><Icon name={icons.triangle_alert}/>"Left out of the order"</h3>
     <ul>
-      for gap in order.gaps key gap.missing.number { <GapRow gap={gap}/> }
+      for gap in order.gaps key gap.missing.number {
+        <GapRow gap={gap} on.pick={await on.correct((copy gap.missing.number, value))}/>
+      }
       for i, line in @too_large key i {
         <li><Pieces amount={line.asked}/>" comes to more than a billion pieces of one part."</li>
       }
@@ -66,7 +69,7 @@ pub view Gaps(order: ShownOrder) {
   </div>
 }
 
-view GapRow(gap: Gap) {
+view GapRow(gap: Gap, on.pick: Text) {
   <li>
     <Pieces amount={gap.missing}/>
     if gap.missing.standing is :unknown {
@@ -76,6 +79,12 @@ view GapRow(gap: Gap) {
     }
     if gap.sources.any(it => it.number != gap.missing.number) {
       <small>" That's {sources_text(gap.missing.number, gap.sources)}."</small>
+    }
+    for number in gap.lookalikes {
+      " "
+      <button class="small screen-only" on.click={await on.pick(number)}>
+        "Change it to {number}"
+      </button>
     }
   </li>
 }
