@@ -1,3 +1,4 @@
+import csv
 import tasks
 import test_tabs { css }
 import server/scenarios { TestClient, anonymous, kill, start, wait }
@@ -5,7 +6,7 @@ import ./account { joined }
 import ./explaining { order_rows }
 import ./main { play }
 import ./notices { declaring }
-import ./parts { column }
+import ./parts { add_part, column }
 import ./people { invited }
 import ./sample { with_sample }
 
@@ -243,5 +244,24 @@ test "a number with other punctuation is only ordered once the buyer confirms it
     expect tab.texts(css(".gaps button")) == ["Change it to BRG-204"]
     tab.click("Change it to BRG-204")
     expect order_rows(tab) == ["BRG-6204-2RS: 11 10 2 9", "FLT-10: 1 6 1 5"]
+  })
+}
+
+test "the downloaded order has the packs and what's left out, and no formula" with test_tabs {
+  play(() => {
+    admin = with_sample()
+    add_part(admin, "ZED", 4, "=1+1")
+    lines: List<(Text, Int)> = [("BRG-204", 1205), ("ZED", 5), ("SW-HG-3", 2), ("X9", 1)]
+    tab = admin.open_tab("/lists/{save_list(admin, "Pumps", lines)}")
+    tab.click("Download order")
+    file = copy tab.downloads()[0]
+    expect file.name == "Pumps.csv"
+    expect csv.rows(file.text(), ',').map(row => row.join("|")) == [
+      "Part|Description|Needed|Pack size|Packs to order|Surplus|Note",
+      "BRG-6204-2RS|Ball bearing, 20 × 47 mm, rubber sealed|1205|10|121|5|1,205 for BRG-204",
+      "ZED|'=1+1|5|4|2|3|5 as listed",
+      "SW-HG-3|Mercury level switch|2||||Left out: Discontinued",
+      "X9||1||||Left out: Not in the catalog",
+    ]
   })
 }

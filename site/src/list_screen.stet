@@ -11,6 +11,7 @@ import ../../src/lists { OpenList }
 import ./layout { Field, Shell }
 import ./list_lines { ListLines }
 import ./list_news { ListNews }
+import ./order_sheet
 import ./order_table { Gaps, OrderTable }
 
 table ListTab | label: Str {
@@ -24,7 +25,13 @@ view ListScreen(id: Text, edit show: ListTab = :order) at "/lists/{id}" in Shell
   <title>{@list.name}</title>
   <header>
     <h1 class="list-name">{@list.name}</h1>
-    <div class="row screen-only"><ListMenu list={@list}/></div>
+    <div class="row screen-only">
+      <ListMenu list={@list}/>
+      <button class="ghost" on.click={Window.print()}><Icon name={icons.printer}/>"Print"</button>
+      <button class="primary" on.click={order_sheet.download(@list.name, @list.order)}>
+        <Icon name={icons.download}/>"Download order"
+      </button>
+    </div>
   </header>
   <ListNews list={@list}/>
   <Figures order={@list.order}/>

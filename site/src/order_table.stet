@@ -43,7 +43,7 @@ pub view OrderTable(rows: List<OrderRow>, shows_sources: Bool = true) {
 }
 
 // As in "6 for KIT-P200 + 2 as listed".
-fn sources_text(number: Str, sources: [Source]) -> Text {
+pub fn sources_text(number: Str, sources: [Source]) -> Text {
   sources.map(it => "{it.pieces.with_commas()} {origin(number, it)}").join(" + ")
 }
 

@@ -1,0 +1,45 @@
+// An order as a file for a spreadsheet or a purchasing system.
+import csv
+import page { Files }
+import ../../src/explaining { ShownOrder }
+import ../../src/shown { ShownAmount }
+import ./order_table { sources_text }
+
+pub fn download(list_name: Str, order: ShownOrder) {
+  // Without the byte-order mark, Excel garbles letters that aren't ASCII.
+  Files.download(Files.from_bytes("{list_name}.csv", "text/csv", "\u{feff}{sheet(order)}"))
+}
+
+// What's left out has rows too, with no packs, so that it isn't forgotten once the file is sent on.
+fn sheet(order: ShownOrder) -> Text {
+  var out = csv.Writer.for_people(',', [:words, :words])
+  out.write_row(["Part", "Description", "Needed", "Pack size", "Packs to order", "Surplus", "Note"])
+  for row in order.rows {
+    figures = [row.needed, row.pack_size, row.packs, row.surplus].map(figure => "{figure}")
+    out.write_row([row.number, row.description] + figures + [sources_text(row.number, row.sources)])
+  }
+
+  for gap in order.gaps {
+    write_left_out(edit out, gap.missing, gap.missing.standing.label)
+  }
+
+  for line in order.lines {
+    if line.is_too_large {
+      write_left_out(edit out, line.asked, "Comes to too many pieces")
+    }
+  }
+
+  out.take_text()
+}
+
+fn write_left_out(edit out: csv.Writer, amount: ShownAmount, why: Str) {
+  out.write_row([
+    amount.number,
+    amount.description,
+    "{amount.pieces}",
+    "",
+    "",
+    "",
+    "Left out: {why}",
+  ])
+}
