@@ -21,6 +21,7 @@ pub type ListName = Text
 pub const max_lines = 1_000
 pub const max_lists = 100
 
+pub data NewPart { number: TypedNumber, description: Description, pack_size: PackSize }
 pub data TypedLine { number: TypedNumber, quantity: Quantity }
 
 // A part number as a person wrote it. `part_number` gives the spelling that the catalog uses.

@@ -14,6 +14,7 @@
   white-space: nowrap;
 }
 
+.wide-dialog { width: 44rem }
 .short-form { max-width: 28rem }
 
 .sign-in { width: 100%; max-width: 24rem; margin-inline: auto }

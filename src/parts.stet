@@ -4,12 +4,10 @@ import fields
 import text_search
 import extra/data_table { Query, ServerPage }
 import server/backend { Tx, User }
-import ../share/values { Description, PackSize, TypedNumber, part_number }
+import ../share/values { Description, NewPart, PackSize, part_number }
 import ./access
 import ./shown { ShownNotice, Standing }
 import ./state { Part, State }
-
-pub data NewPart { number: TypedNumber, description: Description, pack_size: PackSize }
 
 pub data Details { description: Description, pack_size: PackSize }
 
@@ -106,6 +104,27 @@ export mutation add(edit db: State, edit tx: Tx, part: NewPart) -> Text {
 
   db.parts.insert(number, Part { description: part.description, pack_size: part.pack_size })
   number
+}
+
+// Adds all of the new parts or none, and returns how many were new. A part that's there already
+// with the same details is passed over, so a sheet can be pasted again when it has grown.
+export mutation add_many(edit db: State, edit tx: Tx, parts: List<NewPart>) -> Int {
+  access.check_editor(tx.role)
+  size_before = db.parts.size()
+  for it in parts {
+    (number, part) =
+      (part_number(it.number), Part { description: it.description, pack_size: it.pack_size })
+    if db.parts.get(number) is some(saved) {
+      if Details(saved) == Details(part) { continue }
+      fail calls.invalid(
+        "Nothing was added, since {number} would have two descriptions or pack sizes."
+      )
+    }
+
+    db.parts.insert(number, part)
+  }
+
+  db.parts.size() - size_before
 }
 
 export mutation update(

@@ -37,6 +37,24 @@ test "an editor enters a part, but not twice, or with an empty pack" with test_t
   })
 }
 
+test "an import adds all of its new parts or none, and never overwrites one" with test_tabs {
+  play(() => {
+    admin = signed_in("admin")
+    add_part(admin, "B", 10, "Bolt")
+    tab = admin.open_tab("/parts")
+    tab.click("Import")
+    tab.type("Parts to add", "a, Nut, 5\nb, Bolt, 20\nc, Washer, 100")
+    tab.click("Import 3 parts")
+    expect tab.is_visible("Nothing was added, since B would have two descriptions or pack sizes.")
+    expect admin.send(Server.parts.browse(Query {})).total == 1
+
+    tab.type("Parts to add", "a, Nut, 5\nb, Bolt, 10\nc, Washer, 100")
+    tab.click("Import 3 parts")
+    expect tab.is_visible("Added 2 new parts.")
+    expect column(tab, 1) == ["A", "B", "C"] and column(tab, 3) == ["5", "10", "100"]
+  })
+}
+
 test "a buyer searches and sorts the catalog" with test_tabs {
   play(() => {
     admin = signed_in("admin")
@@ -59,6 +77,7 @@ test "a buyer can't enter a part, and a visitor can't read the catalog" with tes
     bo = joined("bo")
     expect not bo.open_tab("/parts").is_visible("New part")
     expect add_part(bo, "A") fails e and e.message == "Only an editor can change the catalog."
+    expect bo.send(Server.parts.add_many([])) fails e and e.kind is :forbidden
     expect anonymous().send(Server.parts.browse(Query {})) fails e and e.kind is :signed_out
   })
 }

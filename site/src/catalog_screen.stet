@@ -7,7 +7,7 @@ import ../../src/parts
 import ../../src/sample
 import ../../src/shown { Standing }
 import ./layout { Shell }
-import ./part_forms { NewPartDialog }
+import ./part_forms { ImportPartsDialog, NewPartDialog }
 import ./part_views { PartLink, StandingBadge }
 
 view CatalogScreen(
@@ -56,16 +56,11 @@ view CatalogScreen(
     is_loading: @found.query != @query,
     on.query: (@search, @filter, @sort, @page, @page_size) = value.parts(),
   )
-  var is_adding = false
 
   <title>"Catalog"</title>
   <header>
     <hgroup><h1>"Catalog"</h1><p>"Look up any part number, however old."</p></hgroup>
-    if @me.may_edit_catalog {
-      <button class="primary" on.click={@is_adding = true}>
-        <Icon name={icons.plus}/>"New part"
-      </button>
-    }
+    if @me.may_edit_catalog { <EditorButtons/> }
   </header>
   if @me.role is :admin and @found.total == 0 and not @found.query.is_filtered() { <SampleOffer/> }
   <data_table.DataTable
@@ -84,7 +79,22 @@ view CatalogScreen(
       }
     }
   </data_table.DataTable>
+}
+
+view EditorButtons() {
+  var is_adding = false
+  var is_importing = false
+
+  <div class="row">
+    <button class="ghost" on.click={@is_importing = true}>
+      <Icon name={icons.file_up}/>"Import"
+    </button>
+    <button class="primary" on.click={@is_adding = true}>
+      <Icon name={icons.plus}/>"New part"
+    </button>
+  </div>
   if @is_adding { <NewPartDialog on.close={@is_adding = false}/> }
+  if @is_importing { <ImportPartsDialog on.close={@is_importing = false}/> }
 }
 
 view SampleOffer() {

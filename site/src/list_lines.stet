@@ -125,7 +125,7 @@ view PasteDialog(list_id: Text, on.close) {
   var text = ""
   live pasted = pasting.read_lines(@text)
 
-  <dialog.AlertDialog aria-label="Paste more lines" on.close={on.close()}>
+  <dialog.AlertDialog aria-label="Paste more lines" class="wide-dialog" on.close={on.close()}>
     <form
       on.submit={
         check_all_read(@pasted.problems)

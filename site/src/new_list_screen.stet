@@ -26,6 +26,7 @@ view NewListScreen() at "/lists/new" in Shell {
   </header>
   <div class="columns">
     <section class="wide">
+      // allow(unchecked-edit): This makes a new list, so it replaces nothing.
       <form key={1} on.submit={await save(form)}>
         <Field
           label="Name"

@@ -4,6 +4,8 @@ import widgets/dialog
 import widgets/toasts
 import ../../src/parts { PartSheet }
 import ./layout { Field }
+import ./paste_box { PasteBox, check_all_read }
+import ./pasting
 
 pub view NewPartDialog(on.close) {
   <dialog.Dialog aria-label="New part" on.close={on.close()}>
@@ -24,6 +26,38 @@ pub view NewPartDialog(on.close) {
       </footer>
     </form>
   </dialog.Dialog>
+}
+
+pub view ImportPartsDialog(on.close) {
+  var text = ""
+  live pasted = pasting.read_parts(@text)
+
+  <dialog.AlertDialog aria-label="Import parts" class="wide-dialog" on.close={on.close()}>
+    <form
+      on.submit={
+        check_all_read(@pasted.problems)
+        added = await Server.parts.add_many(@pasted.items)
+        toasts.show("Added {added.with_noun("new part", "new parts")}.", kind: :success)
+        await on.close()
+      }
+    >
+      <h2>"Import parts"</h2>
+      <PasteBox
+        label="Parts to add"
+        example="BLT-M8-30, Hex bolt, 100"
+        text={edit @text}
+        problems={@pasted.problems}
+      >
+        "A number, a description and a pack size on each line. Or paste a sheet that has the headings Part, Description and Pack size."
+      </PasteBox>
+      <footer>
+        <button type="button" on.click={on.close()}>"Cancel"</button>
+        <button class="primary" disabled={@text.is_blank()}>
+          "Import {@pasted.items.size.with_noun("part", "parts")}"
+        </button>
+      </footer>
+    </form>
+  </dialog.AlertDialog>
 }
 
 pub view EditPartDialog(part: PartSheet, on.close) {

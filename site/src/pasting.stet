@@ -2,7 +2,9 @@
 // is a problem and is never guessed at, since a wrong quantity would be ordered unnoticed.
 import csv
 import unicode
-import ../../share/values { Quantity, TypedLine, TypedNumber, part_number }
+import ../../share/values {
+  Description, NewPart, PackSize, Quantity, TypedLine, TypedNumber, part_number,
+}
 
 // Lines count from 1.
 pub data Problem { line: Int, message: Text }
@@ -22,6 +24,9 @@ const quantity_column = Column {
   headings: ["quantity", "qty", "pieces", "pcs"],
 }
 
+const description_column = Column { label: "a description", headings: ["description", "name"] }
+const pack_column = Column { label: "a pack size", headings: ["packsize", "pack"] }
+
 data Unreadable { message: Text }
 
 pub fn read_lines(text: Str) -> Pasted<TypedLine> {
@@ -29,6 +34,16 @@ pub fn read_lines(text: Str) -> Pasted<TypedLine> {
     number: number_in(cells[0]),
     quantity: Quantity.of(digits_in(cells[1]))
       else fail Unreadable { message: "A quantity has to be from 1 to 1,000,000." },
+  })
+}
+
+pub fn read_parts(text: Str) -> Pasted<NewPart> {
+  read_rows(text, [number_column, description_column, pack_column], cells => NewPart {
+    number: number_in(cells[0]),
+    description: Description.of(cells[1])
+      else fail Unreadable { message: "A description has to be from 1 to 120 characters." },
+    pack_size: PackSize.of(digits_in(cells[2]))
+      else fail Unreadable { message: "A pack size has to be from 1 to 100,000." },
   })
 }
 
@@ -128,7 +143,7 @@ fn pick_cells(row: Row, header: Header?, columns: [Column]) -> List<Text> {
     return words.map(word => Text(word))
   }
 
-  wanted = columns.map(column => column.label).join(", a comma and ")
+  wanted = columns.map(column => column.label).join(", a comma, ")
   hint = if cells.size > columns.size {
     " For more columns, put headings in the first row."
   } else {

@@ -28,7 +28,7 @@ test "headings say which of several columns to read" {
 test "a row that's unclear is a problem, with its line's number" {
   expect read("A,1\n\nB\nC,0\n=D,1\nE,two") == [
     "1 × A",
-    "line 3: Write a part number, a comma and a quantity.",
+    "line 3: Write a part number, a comma, a quantity.",
     "line 4: A quantity has to be from 1 to 1,000,000.",
     "line 5: “=D” isn't a part number.",
     "line 6: “two” has to be a whole number, in digits alone.",
@@ -51,4 +51,11 @@ test "a quantity with a comma or a point in it is never read as another number" 
   expect read_lines(text).items.is_empty() and read_lines(text).problems.size == 1
 }
 
-test "any text can be pasted" (text: Text) { _ = read_lines(text) }
+test "parts are read with their descriptions and pack sizes" {
+  bolt = NewPart { number: "B-1", description: "Bolt, long", pack_size: 50 }
+  text = each("b-1,\"Bolt, long\",50", "Pack size\tSKU\tName\n50\tb-1\tBolt, long")
+  expect read_parts(text).items == [bolt]
+  expect read_parts(each("B-1,Bolt, long,50", "B-1,,50", "B-1,Bolt,0", "B-1 50")).problems.size == 1
+}
+
+test "any text can be pasted" (text: Text) { _ = (read_lines(text), read_parts(text)) }
