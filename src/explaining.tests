@@ -69,3 +69,33 @@ test "a quantity that grows past a billion is refused, and one that reaches it i
     expect order_rows(tab).is_empty() and tab.has_text(css(".lookup"), "more than a billion")
   })
 }
+
+test "the map has each part once, after all that leads to it, and an arrow for each link"
+    with test_tabs {
+  play(() => {
+    tab = with_sample().open_tab("/parts/KIT-P200")
+    tab.type("Pieces needed", "3")
+    (numbers, captions) = (tab.texts(css(".box .part-number")), tab.texts(css(".box .caption")))
+    places = tab.bounding_boxes(css(".box rect"))
+    lefts = Set.of(places.map(it => it.x.to_int_clamped(0, 9999))).keys().sorted()
+    drawn = List.filled_by(numbers.size, i => {
+      "{lefts.find(places[i].x.to_int_clamped(0, 9999)) else -1}: {numbers[i]}, {captions[i]}"
+    })
+
+    expect drawn.sorted() == [
+      "0: KIT-P200, 3 replaced",
+      "1: BLT-M8-30, 24 replaced",
+      "1: BRG-204, 6 replaced",
+      "1: SEAL-20, 3 replaced",
+      "2: BLT-M8-30-ZN, 24 current",
+      "2: BRG-6204-Z, 6 replaced",
+      "2: ORG-20-NBR, 12 replaced",
+      "2: SEAL-20-M, 3 current",
+      "2: WSH-M8, 24 current",
+      "3: BRG-6204-2RS, 6 current",
+      "3: ORG-20-FKM, 12 current",
+    ]
+    expect places.all(place => places.count(other => other.overlaps(place)) == 1)
+    expect tab.count(css(".map path")) == 11
+  })
+}

@@ -2,6 +2,7 @@
 import calls
 import ../../share/values { Quantity }
 import ../../src/explaining
+import ./chain_map { ChainMap }
 import ./order_table { Gaps, OrderTable }
 import ./steps { Steps }
 
@@ -25,6 +26,7 @@ pub view PartLookup(number: Str) {
         if not found.rows.is_empty() { <OrderTable rows={found.rows} shows_sources={false}/> }
         for line in found.lines key line.asked.number {
           if not line.steps.is_empty() { <h3>"The steps that lead there"</h3> }
+          <ChainMap line={line}/>
           <Steps line={line}/>
         }
       </div>
