@@ -43,6 +43,9 @@ h1 .part-number { white-space: normal; overflow-wrap: anywhere }
 .pieces { white-space: nowrap }
 .inline-field { display: flex; gap: 0.6rem; align-items: center; white-space: nowrap }
 .inline-field input { width: 7rem; text-align: end }
+.map-and-steps { display: flex; flex-wrap: wrap; gap: 0.75rem 2.5rem; align-items: center }
+.map-and-steps > ol { flex: 1 1 24rem }
+.outlined { background: var(--card); box-shadow: inset 0 0 0 1px var(--input) }
 .list-name { min-width: 0; overflow-wrap: anywhere }
 
 @media print {

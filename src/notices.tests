@@ -135,8 +135,12 @@ test "an editor replaces a part with two others, and a buyer sees it at once" wi
     tab.click("Publish")
     wait(45s)
     expect tab.address() == "/parts/A"
-    expect buyer.texts(css(".notice > *"))
-      == ["A is replaced by 1 × B + 4 × C", "Now in two pieces", "Notice 1 · Mar 1, 2027 · Admin"]
+    expect buyer.texts(css(".notice > *")) == [
+      "A is replaced by 1 × B + 4 × C",
+      "A part",
+      "Now in two pieces",
+      "Notice 1 · Mar 1, 2027 · Admin",
+    ]
   })
 }
 

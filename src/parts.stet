@@ -4,7 +4,7 @@ import fields
 import text_search
 import extra/data_table { Query, ServerPage }
 import server/backend { Tx, User }
-import ../share/values { Description, NewPart, PackSize, part_number }
+import ../share/values { Description, NewPart, PackSize, part_number, without_punctuation }
 import ./access
 import ./shown { ShownNotice, Standing }
 import ./state { Part, State }
@@ -61,13 +61,21 @@ export query browse(_: User, db: State, query: Query) -> ServerPage<PartRow> {
   query.page_of(rows)
 }
 
-// The parts that have all of the words, in the order of their numbers.
+// The parts that have all of the words, in the order of their numbers. The words are already
+// folded.
 fn search(db: State, words: [Text]) -> List<PartRow> {
-  var rows = db.parts.all().map(row => PartRow(row.key(), row.value()))
-  rows.retain(
-    row => words.all(word => text_search.contains("{row.number} {row.description}", word))
-  )
+  var rows = List<PartRow>()
+  for row in db.parts.all() {
+    (number, part) = (row.key(), row.value())
+    if words.is_empty() or has_all(words, number, part) { rows.push(PartRow(number, part)) }
+  }
+
   rows
+}
+
+fn has_all(words: [Text], number: Str, part: Part) -> Bool {
+  text = text_search.fold("{number} {without_punctuation(number)} {part.description}")
+  words.all(word => text.contains(word))
 }
 
 // A few parts for what has been typed so far, with those whose numbers begin that way first.

@@ -69,6 +69,10 @@ test "a buyer searches and sorts the catalog" with test_tabs {
     expect column(tab, 1) == ["C-3", "A-1", "B-2"]
     tab.visit("/parts?search=NUT+a-")
     expect column(tab, 1) == ["A-1"]
+    tab.click("My lists")
+    tab.type("Part to look up", "b2")
+    tab.click("Look it up")
+    expect column(tab, 1) == ["B-2"]
   })
 }
 

@@ -30,7 +30,7 @@ pub view Shell(children: view()) in Layout {
 
   <div class="shell">
     <header>
-      <a class="brand" href="/"><Icon name={icons.replace}/>"Replacement Parts"</a>
+      <a class="brand" href="/"><Icon name={icons.cog}/>"Replacement Parts"</a>
       <nav>
         <a href="/" aria-current={if @section == "lists" { "page" }}>
           <Icon name={icons.clipboard_list}/>"My lists"

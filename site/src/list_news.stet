@@ -12,7 +12,10 @@ pub view ListNews(list: OpenList) {
         <Icon name={icons.megaphone}/>
         "{list.news.size.with_noun("new notice affects", "new notices affect")} this list"
       </h2>
-      <button class="small end" on.click={await Server.lists.mark_read(list.id, newest.id)}>
+      <button
+        class="small outlined end"
+        on.click={await Server.lists.mark_read(list.id, newest.id)}
+      >
         "Mark as read"
       </button>
     </div>

@@ -1,6 +1,7 @@
 // The first screen: a buyer's own lists.
 import icons { Icon }
 import locale
+import router
 import extra/data_table
 import ../../src/lists { ListSummary }
 import ./layout { Shell }
@@ -26,7 +27,23 @@ view ListsScreen() at "/" in Shell {
   } else {
     <ListsTable mine={@mine}/>
   }
+  <section>
+    <h2>"Just one part?"</h2>
+    <form class="field-and-buttons short-form" role="search" on.submit={look_up(form)}>
+      <div class="part-field">
+        <input
+          name="search"
+          aria-label="Part to look up"
+          placeholder="An old number, or a description"
+          required
+        />
+      </div>
+      <button><Icon name={icons.search}/>"Look it up"</button>
+    </form>
+  </section>
 }
+
+fn look_up(search: Text) { router.push("/parts?search={search}") }
 
 view ListsTable(mine: List<ListSummary>) {
   live columns = [
@@ -37,8 +54,10 @@ view ListsTable(mine: List<ListSummary>) {
     data_table.column("changed_at", "Changed"),
   ]
   live table = data_table.table(mine, list => list.id, @columns, default_sort: "-changed_at")
+  live is_long = mine.size > 10
 
-  <data_table.DataTable table={@table} label="My lists">
+  if @is_long { <data_table.Toolbar table={@table}/> }
+  <data_table.Table table={@table} label="My lists">
     view cell(list, field) {
       match field {
         "name" => <a class="row-link" href="/lists/{list.id}"><strong>{list.name}</strong></a>
@@ -47,7 +66,8 @@ view ListsTable(mine: List<ListSummary>) {
         else => "{@table.cell_text(list, field)}"
       }
     }
-  </data_table.DataTable>
+  </data_table.Table>
+  if @is_long { <data_table.Footer table={@table}/> }
 }
 
 view ListBadges(list: ListSummary) {

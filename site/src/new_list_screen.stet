@@ -25,7 +25,7 @@ view NewListScreen() at "/lists/new" in Shell {
     </hgroup>
   </header>
   <div class="columns">
-    <section class="wide">
+    <section>
       // allow(unchecked-edit): This makes a new list, so it replaces nothing.
       <form key={1} on.submit={await save(form)}>
         <Field

@@ -13,5 +13,6 @@
 .lapsed { border-inline-start-color: var(--border); background: none; color: var(--muted-foreground) }
 
 h3 { margin: 0; font-size: 1rem; font-weight: 500; color: inherit }
+.description { margin: -0.2rem 0 0; color: var(--muted-foreground); font-size: 0.85rem }
 .reason { margin: 0; overflow-wrap: anywhere; white-space: pre-line }
 footer { display: flex; flex-wrap: wrap; gap: 0.25rem 0.75rem; align-items: center; color: var(--muted-foreground) }

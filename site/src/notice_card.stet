@@ -16,6 +16,7 @@ pub view NoticeCard(notice: ShownNotice) {
         else => " is current again"
       }
     </h3>
+    <p class="description">{notice.description}</p>
     <p class="reason">{notice.reason}</p>
     <footer>
       <small>"Notice {notice.id} · {locale.moment_date(notice.at)} · {notice.editor}"</small>

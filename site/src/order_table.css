@@ -13,10 +13,10 @@
 
 .gaps {
   padding: 0.8rem 1rem;
-  border: 1px solid color-mix(in srgb, var(--warning) 45%, transparent);
+  border: 1px solid rgb(232 160 20 / 55%);
   border-radius: var(--radius);
-  background: color-mix(in srgb, var(--warning) 9%, transparent);
+  background: light-dark(#fff8e6, #2a2110);
 }
 
 .gaps h3 { display: flex; gap: 0.5rem; align-items: center; margin: 0 0 0.3rem; font-size: 1rem }
-.gaps ul { margin: 0; padding: 0; list-style: none }
+.gaps ul { display: grid; gap: 0.3rem; margin: 0; padding: 0; list-style: none }

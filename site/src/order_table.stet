@@ -9,7 +9,7 @@ pub view OrderTable(rows: List<OrderRow>, shows_sources: Bool = true) {
     data_table.column("number", "Current part", cell_class: "wrap", also_shows: ["description"]),
     data_table.column(
       "sources",
-      "Where the need comes from",
+      "Comes from",
       hidden: not shows_sources,
       cell_class: "wrap",
       has_data: false,
@@ -82,7 +82,7 @@ view GapRow(gap: Gap, on.pick: Text) {
     }
     for number in gap.lookalikes {
       " "
-      <button class="small screen-only" on.click={await on.pick(number)}>
+      <button class="small outlined screen-only" on.click={await on.pick(number)}>
         "Change it to {number}"
       </button>
     }

@@ -23,7 +23,7 @@ view PublishScreen(number: Text) at "/parts/{number}/notice" in Shell {
     </hgroup>
   </header>
   <div class="columns">
-    <section class="wide">
+    <section>
       if @me.may_edit_catalog {
         <NoticeForm part={@part}/>
       } else {

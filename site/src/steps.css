@@ -32,5 +32,4 @@ li:not(:last-child)::after {
 p { margin: 0 }
 .arrow { margin-inline: 0.2rem; color: var(--muted-foreground) }
 .why { color: var(--muted-foreground); font-size: 0.9rem; overflow-wrap: anywhere }
-.why small { white-space: nowrap }
-.why small::before { content: "· " }
+.why small { font-style: italic; white-space: nowrap }

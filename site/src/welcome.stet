@@ -5,7 +5,7 @@ import ./sign_in { SignInForm }
 pub view Welcome() {
   <main class="welcome">
     <div class="stack">
-      <p class="product"><Icon name={icons.replace}/>"Replacement Parts Catalog"</p>
+      <p class="product"><Icon name={icons.cog}/>"Replacement Parts Catalog"</p>
       <h1>"That part number disappeared years ago."</h1>
       <p class="muted">
         "Paste in your old parts list. Get back the current parts, the packs to order, and every step that led there."
