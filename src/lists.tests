@@ -2,6 +2,7 @@ import csv
 import tasks
 import test_tabs { css }
 import server/scenarios { TestClient, anonymous, kill, start, wait }
+import ../share/values { NewPart }
 import ./account { joined }
 import ./explaining { order_rows }
 import ./main { play }
@@ -263,5 +264,23 @@ test "the downloaded order has the packs and what's left out, and no formula" wi
       "SW-HG-3|Mercury level switch|2||||Left out: Discontinued",
       "X9||1||||Left out: Not in the catalog",
     ]
+  })
+}
+
+test "the order of the longest list has every row, with no pages" with test_tabs {
+  set_time_limit(3m)
+  play(() => {
+    admin = with_sample()
+    parts = List.filled_by(999, i => NewPart {
+      number: "Z{i.zero_pad(3)}",
+      description: "A part",
+      pack_size: 2,
+    })
+
+    _ = admin.send(Server.parts.add_many(parts))
+    lines = parts.map(part => (Text(part.number), 3)) + [("KIT-P200", 1)]
+    tab = admin.open_tab("/lists/{save_list(admin, "Long", lines)}")
+    rows = order_rows(tab)
+    expect rows.size == 1004 and rows[1003] == "Z998: 3 2 2 1"
   })
 }
