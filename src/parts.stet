@@ -64,10 +64,13 @@ export query browse(_: User, db: State, query: Query) -> ServerPage<PartRow> {
 // The parts that have all of the words, in the order of their numbers. The words are already
 // folded.
 fn search(db: State, words: [Text]) -> List<PartRow> {
+  different_words = Set.of(words).keys()  // A word that's repeated mustn't multiply the work.
   var rows = List<PartRow>()
   for row in db.parts.all() {
     (number, part) = (row.key(), row.value())
-    if words.is_empty() or has_all(words, number, part) { rows.push(PartRow(number, part)) }
+    if words.is_empty() or has_all(different_words, number, part) {
+      rows.push(PartRow(number, part))
+    }
   }
 
   rows

@@ -43,6 +43,10 @@ test "an import adds all of its new parts or none, and never overwrites one" wit
     add_part(admin, "B", 10, "Bolt")
     tab = admin.open_tab("/parts")
     tab.click("Import")
+    tab.paste("Parts to add", "a, Nut, 5\n".repeat(5001))
+    tab.click("Import 5,001 parts")
+    expect tab.is_visible("Import up to 5,000 parts at a time.")
+
     tab.type("Parts to add", "a, Nut, 5\nb, Bolt, 20\nc, Washer, 100")
     tab.click("Import 3 parts")
     expect tab.is_visible("Nothing was added, since B would have two descriptions or pack sizes.")

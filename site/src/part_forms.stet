@@ -1,4 +1,5 @@
 // The dialogs in which editors enter parts.
+import calls
 import editing { Draft }
 import widgets/dialog
 import widgets/toasts
@@ -6,6 +7,9 @@ import ../../src/parts { PartSheet }
 import ./layout { Field }
 import ./paste_box { PasteBox, check_all_read }
 import ./pasting
+
+// Many more wouldn't fit in one request.
+const max_imported = 5_000
 
 pub view NewPartDialog(on.close) {
   <dialog.Dialog aria-label="New part" on.close={on.close()}>
@@ -36,6 +40,10 @@ pub view ImportPartsDialog(on.close) {
     <form
       on.submit={
         check_all_read(@pasted.problems)
+        if @pasted.items.size > max_imported {
+          fail calls.invalid("Import up to {max_imported.with_commas()} parts at a time.")
+        }
+
         added = await Server.parts.add_many(@pasted.items)
         toasts.show("Added {added.with_noun("new part", "new parts")}.", kind: :success)
         await on.close()
