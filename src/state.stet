@@ -147,29 +147,25 @@ pub State is saved_state.Stored {
 
     checks.guard_rule("replacements never loop", is_one_way)
 
-    are_statuses_right = parts.all_changes(
-      before.parts,
-      (number, _, _) => after.follows_latest_notice(number),
+    are_statuses_backed =
+      parts.all_changes(before.parts, (number, _, _) => after.follows_latest_notice(number))
+    are_notices_followed =
+      notices.all_new_values(before.notices, it => it, it => after.follows_latest_notice(it.number))
+    checks.guard_rule(
+      "a part's status is what its latest notice says",
+      are_statuses_backed and are_notices_followed,
     )
-      and notices.all_new_values(
-        before.notices,
-        it => it,
-        it => { after.follows_latest_notice(it.number) },
-      )
-    checks.guard_rule("a part's status is what its latest notice says", are_statuses_right)
 
-    are_parts_there = notices.all_new_values(
-      before.notices,
-      it => it,
-      notice => {
-        parts.has(notice.number) and notice.status.replacements().all(it => parts.has(it.number))
-      },
+    are_named_parts_there =
+      notices.all_new_values(before.notices, it => it, it => after.has_parts_named_by(it))
+    are_named_parts_kept = parts.all_changes(before.parts, (number, _, _) => {
+      parts.has(number) or not after.is_named_by_notice(number)
+    })
+
+    checks.guard_rule(
+      "every part that a notice names is in the catalog",
+      are_named_parts_there and are_named_parts_kept,
     )
-      and parts.all_changes(before.parts, (number, _, _) => {
-        parts.has(number) or not after.is_named_by_notice(number)
-      })
-
-    checks.guard_rule("every part that a notice names is in the catalog", are_parts_there)
   }
 }
 
@@ -180,6 +176,10 @@ pub fn State.notices_naming(self, number: Text) -> List<(Int, Notice)> {
 
 pub fn State.is_named_by_notice(self, number: Text) -> Bool {
   @notices.count_by(it => it.named, number) > 0
+}
+
+fn State.has_parts_named_by(self, notice: Notice) -> Bool {
+  @parts.has(notice.number) and notice.status.replacements().all(it => @parts.has(it.number))
 }
 
 fn State.follows_latest_notice(self, number: Text) -> Bool {

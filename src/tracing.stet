@@ -3,7 +3,7 @@ import ./amounts { Amount, combined, pieces_of }
 import ./state { Parts }
 
 // Quantities multiply along a chain, so a long one could give a number that's too large to count.
-pub const max_pieces = 1_000_000_000
+const max_pieces = 1_000_000_000
 
 // One substitution.
 pub data Step { takes: Amount, gives: List<Amount> }
@@ -11,11 +11,11 @@ pub data Step { takes: Amount, gives: List<Amount> }
 // A part among the `ends` is current, discontinued or not in the catalog.
 pub data Trace { steps: List<Step>, ends: List<Amount> }
 
+// Each step is what the catalog says, and the chain is followed to its ends. No piece is lost or
+// made up, since all that comes in of each part is either replaced or left at an end.
 pub spec fn is_trace_of(parts: Parts, start: Amount, trace: Trace) -> Bool {
   (every step in trace.steps { follows_catalog(parts, step) })
     and (every end in trace.ends { not is_replaced(parts, end.number) })
-    // No piece is lost or made up. What comes in of each part is either replaced or left at the
-    // end.
     and every number: Text {
       pieces_of([start], number) + net_gain(trace.steps, number) == pieces_of(trace.ends, number)
     }
