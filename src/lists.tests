@@ -6,7 +6,7 @@ import ../share/values { NewPart }
 import ./account { joined }
 import ./explaining { order_rows }
 import ./main { play }
-import ./notices { declaring }
+import ./notices { declaring, replacing }
 import ./parts { add_part, column }
 import ./people { invited }
 import ./sample { with_sample }
@@ -282,5 +282,22 @@ test "the order of the longest list has every row, with no pages" with test_tabs
     tab = admin.open_tab("/lists/{save_list(admin, "Long", lines)}")
     rows = order_rows(tab)
     expect rows.size == 1004 and rows[1003] == "Z998: 3 2 2 1"
+  })
+}
+
+test "a line that comes to too many pieces is reported everywhere, and spoils no other"
+    with test_tabs {
+  play(() => {
+    admin = with_sample()
+    _ = admin.send(replacing("FLT-10", [("KIT-P200", 1000)]))
+    _ = save_list(admin, "Huge", [("FLT-10", 1_000_000), ("WSH-M8", 1)])
+    tab = admin.open_tab("/")
+    expect column(tab, 2) == ["1 left out"]
+    tab.click("Huge")
+    expect order_rows(tab) == ["WSH-M8: 1 200 1 199"]
+    expect tab.texts(css(".gaps li"))
+      == ["1,000,000 × FLT-10 comes to more than a billion pieces of one part."]
+    tab.click("Download order")
+    expect tab.downloads()[0].text().contains("1000000,,,,Left out: Comes to too many pieces")
   })
 }

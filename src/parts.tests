@@ -71,12 +71,24 @@ test "a buyer searches and sorts the catalog" with test_tabs {
     expect column(tab, 1) == ["C-3", "B-2", "A-1"]
     tab.click("Pack size")
     expect column(tab, 1) == ["C-3", "A-1", "B-2"]
+    tab.click("Pack size")
+    expect column(tab, 1) == ["B-2", "A-1", "C-3"]
     tab.visit("/parts?search=NUT+a-")
     expect column(tab, 1) == ["A-1"]
     tab.click("My lists")
     tab.type("Part to look up", "b2")
     tab.click("Look it up")
     expect column(tab, 1) == ["B-2"]
+  })
+}
+
+test "a number that begins with what's typed is suggested before other matches" {
+  play(() => {
+    admin = signed_in("admin")
+    for i in 0..9 { add_part(admin, "A-{i}", 1, "Seal") }
+    add_part(admin, "SEAL-1")
+    suggested = admin.send(Server.parts.suggest("seal")).map(it => it.number)
+    expect suggested.size == 8 and suggested[..2] == ["SEAL-1", "A-0"]
   })
 }
 
