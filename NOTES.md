@@ -26,3 +26,17 @@
 - Nothing on a list is lost on the way. Whatever can't be ordered is shown, with the reason.
 - Quantities of the same part are combined before they're rounded up to whole packs.
 - The packs always cover what's needed, and the surplus is always less than one pack.
+
+## Other rules that a user would notice
+- Case and spare spaces in a part number are ignored, but punctuation isn't. A list's number that differs from the catalog's only in punctuation is left out until the buyer accepts the correction.
+- A part number has up to 40 ASCII letters, digits, spaces or `- . / _ + #`, and can't be changed once it's entered.
+- A list's quantities are pieces and not packs, from 1 to 1,000,000. A pack has up to 100,000 pieces.
+- A notice needs a reason, and takes effect at once. It names up to 20 replacements, with up to 1,000 of each, and they may have been replaced themselves.
+- If only some of a part's replacements can be ordered, those are, and the rest are shown as left out.
+- A line is left out, and the buyer is told, if one of its steps would give over a billion pieces of a part.
+- A list may have numbers that aren't in the catalog, and the same number on several lines.
+- A buyer can keep 100 lists of 1,000 lines each.
+- Pasted text is only saved if every row can be read. A quantity has to be digits alone, so "1,500" is never guessed at.
+- A notice is new to a list if it came after the list was made or last marked as read. A changed pack size shows in the order at once, but isn't announced.
+- An import takes up to 5,000 parts, adds all of its new ones or none, and never changes a part that's there.
+- A part can only be deleted while no notice names it.
