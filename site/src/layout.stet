@@ -47,7 +47,7 @@ pub view Shell(children: view()) in Layout {
           </a>
         }
       </nav>
-      <div class="row">
+      <div class="row screen-only">
         <a href="/account" aria-label="Your account"><Avatar name={@me.name}/></a>
         <button class="ghost small" on.click={Server.sign_out("/")}>"Sign out"</button>
       </div>
