@@ -1,5 +1,5 @@
 // Finds a chain of replacements that comes back to where it began.
-import ./state { Parts }
+import ./state { Parts, Status }
 
 // Each part in a chain is one of the replacements of the part before it.
 spec fn is_chain(parts: Parts, chain: [Text]) -> Bool {
@@ -17,6 +17,19 @@ spec fn is_loop(parts: Parts, chain: [Text]) -> Bool {
 
 spec fn is_on_loop(parts: Parts, number: Text) -> Bool {
   any chain: List<Text> { is_loop(parts, chain) and chain.has(number) }
+}
+
+pub spec fn goes_round_once(parts: Parts, chain: [Text], number: Text) -> Bool {
+  is_loop(parts, chain)
+    and chain[0] == number
+    and every i in 1..chain.size - 1 { chain[i] != number }
+}
+
+// Whether `from` is `to`, or a chain of replacements runs from one to the other.
+pub spec fn leads_to(parts: Parts, from: Text, to: Text) -> Bool {
+  any chain: List<Text> {
+    chain.size >= 1 and chain[0] == from and chain[chain.size - 1] == to and is_chain(parts, chain)
+  }
 }
 
 pub spec fn has_no_loop(parts: Parts) -> Bool {
@@ -42,6 +55,7 @@ spec fn is_closed(parts: Parts, start: Text, reached: Map<Text, Text>) -> Bool {
 // Every part that `start` leads to, each with the part from which it was first reached.
 fn later_parts(parts: Parts, start: Text) -> Map<Text, Text> {
   claim is_closed(parts, start, result)
+  claim every later, earlier in result { is_replaced_by(parts, earlier, later) }
 
   var reached = Map<Text, Text>(), waiting: List<Text> = [copy start]
   while waiting.pop() is some(number) {
@@ -75,6 +89,9 @@ pub fn loop_through(parts: Parts, number: Text) -> List<Text>? {
   // The search misses no loop, however long.
   claim if is_on_loop(parts, number) { result is not none }
 
+  // What it finds is a real loop, which goes round just once.
+  claim if result is some(found) { goes_round_once(parts, found, number) }
+
   reached = later_parts(parts, number)
   prove every chain: List<Text> {
     if is_loop(parts, chain) and chain.has(number) { reached.has(number) }
@@ -84,6 +101,12 @@ pub fn loop_through(parts: Parts, number: Text) -> List<Text>? {
 
   var chain: List<Text> = [copy number], earlier = try reached.get(number)
   while earlier != number {
+    invariant chain.size >= 1 and chain[0] == number
+    invariant is_replaced_by(parts, earlier, chain[chain.size - 1])
+    invariant every i in 1..chain.size {
+      chain[i] != number and is_replaced_by(parts, chain[i], chain[i - 1])
+    }
+
     chain.push(earlier)
     earlier = reached[earlier]
   }
@@ -111,4 +134,21 @@ pub proof fn new_loop_has_changed_part(before: Parts, after: Parts, number: Text
   prove every chain: List<Text> {
     if is_loop(after, chain) { is_loop(before, chain) }
   }
+}
+
+// Apart from its first link, a loop through the part that has changed was there before.
+pub proof fn loop_led_back(
+  before: Parts,
+  after: Parts,
+  number: Text,
+  status: Status,
+  found: List<Text>,
+) {
+  require after.differs_only_at(before, number) and after.row(number)?.status == status
+  require goes_round_once(after, found, number) and found.size <= Size.max_items()
+  claim status.replacements().any(it => leads_to(before, it.number, number))
+
+  prove is_replaced_by(after, found[0], found[1])
+  prove is_chain(before, found[1..])
+  prove leads_to(before, found[1], number)
 }

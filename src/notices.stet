@@ -4,8 +4,9 @@ import server/backend { Tx, User }
 import ../share/values { Ratio, Reason, TypedNumber, max_replacements, part_number }
 import ./access
 import ./loops
+import ./roles { Role }
 import ./shown { ShownNotice }
-import ./state { Notice, Replacement, Replacements, State, Status }
+import ./state { Notice, Parts, Replacement, Replacements, State, Status }
 
 const page_size = 20
 
@@ -36,6 +37,13 @@ export mutation publish(
   latest_notice: Seen<Int?>,
   notice: NewNotice,
 ) -> Int {
+  // It never overrules a notice that the editor hasn't seen, and never refuses a good one.
+  spec part = (old db.parts).row(number)
+  spec may_publish =
+    (old tx).role >= Role.editor.rank() and part is some(it) and it.notice_id == latest_notice.value
+  claim if succeeds { may_publish }
+  claim if may_publish and is_good(old db.parts, number, notice) { succeeds }
+
   access.check_editor(tx.role)
   latest_notice.check_unchanged(
     access.part(db, number).notice_id,
@@ -50,7 +58,34 @@ export mutation publish(
   record(edit db, tx, number, status, notice.reason)
 }
 
+spec fn is_good(parts: Parts, number: Text, notice: NewNotice) -> Bool {
+  match notice.verdict {
+    :replaced => are_other_parts(parts, number, notice.replacements)
+      and every it in notice.replacements {
+        not loops.leads_to(parts, part_number(it.number), number)
+      }
+    :discontinued => true
+    :current => parts.row(number)?.status is not some(:current)
+  }
+}
+
+// From 1 to 20 of the catalog's other parts, with none listed twice.
+spec fn are_other_parts(parts: Parts, old_number: Str, typed: [TypedReplacement]) -> Bool {
+  1 <= typed.size <= 20 and every i in 0..typed.size {
+    part_number(typed[i].number) != old_number
+      and parts.row(part_number(typed[i].number)) is not none
+      and every j in 0..i { part_number(typed[j].number) != part_number(typed[i].number) }
+  }
+}
+
 fn checked_replacements(db: State, old_number: Str, typed: [TypedReplacement]) -> Replacements {
+  claim succeeds == are_other_parts(db.parts, old_number, typed)
+  claim if succeeds {
+    result.size == typed.size and every i in 0..typed.size {
+      result[i].number == part_number(typed[i].number) and result[i].quantity == typed[i].quantity
+    }
+  }
+
   var replacements = List<Replacement>()
   for i, it in typed {
     (number, field) = (part_number(it.number), "replacements[{i}].number")
@@ -73,10 +108,18 @@ fn checked_replacements(db: State, old_number: Str, typed: [TypedReplacement]) -
     else fail calls.invalid("Name from 1 to {max_replacements} parts that replace it.")
 }
 
+spec fn has_fault(parts: Parts, number: Text, status: Status) -> Bool {
+  parts.row(number) is none
+    or (status is :current and parts.row(number)?.status is some(:current))
+    or status.replacements().any(it => loops.leads_to(parts, it.number, number))
+}
+
 // Saves a notice and gives its part that status. Changes happen one at a time, so of two notices
 // that would make a loop together, the second always finds it.
 pub fn record(edit db: State, tx: Tx, number: Text, status: Status, reason: Reason) -> Int {
   claim if succeeds and loops.has_no_loop(old db.parts) { loops.has_no_loop(db.parts) }
+  claim if fails { has_fault(old db.parts, number, status) }
+  claim if succeeds { db.parts.row(number)?.status == status }
 
   spec parts_before = db.parts
   var part = access.part(db, number)
@@ -90,6 +133,7 @@ pub fn record(edit db: State, tx: Tx, number: Text, status: Status, reason: Reas
   part.notice_id = id
   db.parts.put(number, part)
   if loops.loop_through(db.parts, number) is some(chain) {
+    proof loops.loop_led_back(parts_before, db.parts, number, status, chain)
     fail calls.invalid("That would make a loop: {chain.join(" → ")}. Replacements run one way.")
   }
 

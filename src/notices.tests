@@ -1,6 +1,7 @@
 import calls { ExportCall }
 import tasks
 import test_tabs { css }
+import extra/data_table { Query }
 import server/scenarios { TestClient, becomes_true, kill, start, wait }
 import ./account { joined, signed_in }
 import ./main { play }
@@ -54,6 +55,55 @@ test "a replacement can be turned round once the old part is current again" {
     expect refusal(ed, replacing("B", [("A", 1)])).contains("loop")
     _ = ed.send(declaring("A", :current, seen: first))
     expect ed.send(replacing("B", [("A", 1)])) == 3
+  })
+}
+
+type Letter = a | b | c | d
+type Ruling = replace(Letter, Letter?) | discontinue | bring_back
+
+fn Letter.number(self) -> Text { @name.upper_ascii() }
+
+// The slow way to look for a loop: follow every path by itself.
+fn has_path(links: Map<Letter, List<Letter>>, from: Letter, to: Letter) -> Bool {
+  from == to or (links.get(from) else []).any(next => has_path(links, next, to))
+}
+
+// The proof stops at `publish`. This also goes through the store's rules, which could refuse too.
+test "a drawn notice is refused as a loop just when a replacement leads back to its part" (
+  rulings: List<(Letter, Ruling)>,
+) {
+  play(() => {
+    ed = editor_with_parts()
+    var links = Map<Letter, List<Letter>>(), latest = Map<Letter, Int>()
+    for (part, ruling) in rulings {
+      seen = latest.get(part)
+      match ruling {
+        :replace(first, second) => {
+          by: List<Letter> = if second is some(it) and it != first { [first, it] } else { [first] }
+          call = replacing(part.number(), by.map(it => (it.number(), 1)), seen: seen)
+          if by.has(part) {
+            expect refusal(ed, call) == "A part can't replace itself."
+          } else if by.any(it => has_path(links, it, part)) {
+            expect refusal(ed, call).starts_with("That would make a loop: {part.number()} → ")
+          } else {
+            latest[part] = ed.send(call)
+            links[part] = by
+          }
+        }
+        :discontinue => {
+          latest[part] = ed.send(declaring(part.number(), :discontinued, seen: seen))
+          links[part] = []
+        }
+        :bring_back => if links.swap_remove(part) is not none {
+          latest[part] = ed.send(declaring(part.number(), :current, seen: seen))
+        }
+      }
+    }
+
+    for row in ed.send(Server.parts.browse(Query {})).rows {
+      part = Letter.from_name(row.number.lower_ascii()) else panic("there are no others")
+      expect row.replaced_by == (links.get(part) else []).map(it => it.number())
+    }
   })
 }
 
