@@ -2,7 +2,7 @@
 import ../share/values { PackSize }
 import ./amounts { Amount, Pieces, combined, has_each_part_once, pieces_of }
 import ./state { Parts }
-import ./tracing { Trace, is_trace_of }
+import ./tracing { Trace, is_too_large, is_trace_of }
 
 pub data Purchase { number: Text, needed: Pieces, pack_size: PackSize, packs: Int, surplus: Int }
 
@@ -22,7 +22,11 @@ spec fn total_needed(traces: [Trace?], number: Text) -> Int {
 pub fn order_for(parts: Parts, lines: [Amount]) -> Order {
   claim result.traces.size == lines.size
   claim every i in 0..lines.size {
-    if result.traces[i] is some(trace) { is_trace_of(parts, lines[i], trace) }
+    if result.traces[i] is some(trace) {
+      is_trace_of(parts, lines[i], trace)
+    } else {
+      is_too_large(parts, lines[i])
+    }
   }
 
   // Only current parts are bought, each just once, for what all the lines need together.

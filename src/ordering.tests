@@ -51,6 +51,17 @@ test "a chain that splits and meets 29 times takes few steps, and one more is to
   expect order.purchases.map(it => it.needed) == [1 << 29]
 }
 
+test "the limit is on the whole of a step, even if its pieces arrive by chains of two lengths" {
+  var parts = Parts()
+  put(edit parts, "A", replaced([("B", 1), ("C", 1)]))
+  put(edit parts, "B", replaced([("C", 1)]))
+  put(edit parts, "C", replaced([("D", 1000)]))
+  put(edit parts, "D")
+  order = order_for(parts, [amount(500_000, "A"), amount(500_001, "A")])
+  expect order.traces[1] is none
+  expect order.purchases.map(it => it.needed) == [1_000_000_000]
+}
+
 type Index = Int where 0 <= it < 7
 type Few = Int where 1 <= it <= 12
 

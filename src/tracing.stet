@@ -1,9 +1,12 @@
 // Follows an amount of one part through its replacements, to the parts that nothing has replaced.
 import ./amounts { Amount, combined, pieces_of }
-import ./state { Parts }
+import ./state { Parts, Replacement }
 
 // Quantities multiply along a chain, so a long one could give a number that's too large to count.
 const max_pieces = 1_000_000_000
+
+// Even the largest Ratio can't take this many pieces over the limit.
+const always_few_enough = max_pieces / 1_000
 
 // One substitution.
 pub data Step { takes: Amount, gives: List<Amount> }
@@ -34,13 +37,48 @@ spec fn follows_catalog(parts: Parts, step: Step) -> Bool {
     }
 }
 
+pub spec fn pieces_given(steps: [Step], number: Text) -> Int {
+  steps.sum(step => pieces_of(step.gives, number))
+}
+
+pub spec fn pieces_taken(steps: [Step], number: Text) -> Int {
+  steps.sum(step => if step.takes.number == number { step.takes.pieces } else { 0 })
+}
+
 spec fn net_gain(steps: [Step], number: Text) -> Int {
-  steps.sum(step => pieces_of(step.gives, number) - pieces_of([step.takes], number))
+  pieces_given(steps, number) - pieces_taken(steps, number)
+}
+
+// Whether so many pieces of some part arrive that replacing them would be over the limit.
+pub spec fn is_too_large(parts: Parts, start: Amount) -> Bool {
+  any steps: List<Step>, number: Text {
+    can_follow(parts, start, steps)
+      and is_over_limit(parts, number, pieces_of([start], number) + pieces_given(steps, number))
+  }
+}
+
+// The steps are what the catalog says, and take no more of any part than there is.
+spec fn can_follow(parts: Parts, start: Amount, steps: [Step]) -> Bool {
+  (every step in steps { follows_catalog(parts, step) })
+    and every number: Text { pieces_of([start], number) + net_gain(steps, number) >= 0 }
+}
+
+// This spells out the billion, so that a slip in `max_pieces` can't change it too.
+pub spec fn is_over_limit(parts: Parts, number: Text, pieces: Int) -> Bool {
+  parts.row(number)?.status is some(:replaced(replacements))
+    and replacements.any(it => pieces * it.quantity > 1_000_000_000)
 }
 
 // Returns none if a step would give more than `max_pieces` of a part.
 pub fn trace(parts: Parts, start: Amount) -> Trace? {
   claim if result is some(found) { is_trace_of(parts, start, found) }
+  claim if result is some(found) {
+    every number: Text {
+      not is_over_limit(parts, number, pieces_taken(found.steps, number))
+    }
+  } else {
+    is_too_large(parts, start)
+  }
 
   // Each round makes one substitution on every branch. Branches that meet are combined, since
   // otherwise their number could double in each round.
@@ -59,7 +97,13 @@ pub fn trace(parts: Parts, start: Amount) -> Trace? {
       }
 
       if parts.get(amount.number)?.status is some(:replaced(replacements)) {
-        if replacements.any(it => amount.pieces > max_pieces / it.quantity) { return none }
+        if gives_too_many(replacements, amount.pieces) {
+          prove pieces_of(round[..done], amount.number) + amount.pieces
+            <= pieces_of(round, amount.number)
+          proof shows_too_large(parts, start, steps, amount.number, amount.pieces)
+          return none
+        }
+
         gives =
           replacements.map(it => Amount { number: it.number, pieces: amount.pieces * it.quantity })
         next_round.extend(gives)
@@ -72,9 +116,57 @@ pub fn trace(parts: Parts, start: Amount) -> Trace? {
     round = combined(next_round)
   }
 
+  if oversized_part(parts, steps) is some(number) {
+    proof shows_too_large(parts, start, steps, number, pieces_taken(steps, number))
+    return none
+  }
+
   totals = combined(ends)
   prove every step in steps { follows_catalog(parts, step) }
   prove every end in ends { not is_replaced(parts, end.number) }
   prove every end in totals { not is_replaced(parts, end.number) }
   Trace { steps, ends: totals }
+}
+
+fn gives_too_many(replacements: [Replacement], pieces: Int) -> Bool {
+  claim result == replacements.any(it => pieces * it.quantity > 1_000_000_000)
+
+  replacements.any(it => pieces > max_pieces / it.quantity)
+}
+
+// A part that's replaced in several rounds is shown as one step, so the limit is on its total too.
+fn oversized_part(parts: Parts, steps: [Step]) -> Text? {
+  claim if result is some(number) {
+    is_over_limit(parts, number, pieces_taken(steps, number))
+  } else {
+    every number: Text {
+      not is_over_limit(parts, number, pieces_taken(steps, number))
+    }
+  }
+
+  // Nearly every line is too small for its totals to be worth working out.
+  if steps.sum(it => it.takes.pieces) <= always_few_enough { return none }
+  for total in combined(steps.map(it => copy it.takes)) {
+    if parts.get(total.number)?.status is some(:replaced(replacements))
+        and gives_too_many(replacements, total.pieces) {
+      return copy total.number
+    }
+  }
+
+  none
+}
+
+proof fn shows_too_large(
+  parts: Parts,
+  start: Amount,
+  steps: List<Step>,
+  number: Text,
+  pieces: Int,
+) {
+  require can_follow(parts, start, steps) and is_over_limit(parts, number, pieces)
+  require pieces <= pieces_of([start], number) + pieces_given(steps, number)
+  require steps.size <= Size.max_items() and number.size <= Size.max_items()
+  claim is_too_large(parts, start)
+
+  prove is_over_limit(parts, number, pieces_of([start], number) + pieces_given(steps, number))
 }
