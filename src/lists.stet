@@ -51,7 +51,7 @@ fn summary(db: State, id: Text, list: PartsList) -> ListSummary {
     line_count: list.lines.size,
     part_count: order.purchases.size,
     left_out_count: order.left_out.size + order.traces.count(it => it is none),
-    news_count: news.since(db, list.last_read_notice, lines, order).size,
+    news_count: news.since(db.parts, list.last_read_notice, lines).size,
     changed_at: list.changed_at,
   }
 }
@@ -60,7 +60,7 @@ export query open(user: User, db: State, id: Text) -> OpenList {
   list = access.own_list(db, user.id, id)
   lines = asked(list)
   order = ordering.order_for(db.parts, lines)
-  unread = db.notices.get_all(news.since(db, list.last_read_notice, lines, order))
+  unread = db.notices.get_all(news.since(db.parts, list.last_read_notice, lines))
   OpenList {
     id,
     name: list.name,

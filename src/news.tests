@@ -47,3 +47,14 @@ test "marking notices as read never hides one that the buyer hasn't been shown" 
     expect ann.send(Server.lists.open(id)).news.map(it => it.id) == [later]
   })
 }
+
+test "a buyer is told of a notice that makes a line too large, however far along its chain" {
+  play(() => {
+    (admin, ann) = (with_sample(), joined("ann"))
+    id = save_list(ann, "Kits", [("KIT-P200", 1_000_000)])
+    notice = admin.send(replacing("WSH-M8", [("FLT-10", 1000)]))
+    list = ann.send(Server.lists.open(id))
+    expect list.order.lines[0].is_too_large and list.news.map(it => it.id) == [notice]
+    expect ann.send(Server.lists.mine())[0].news_count == 1
+  })
+}

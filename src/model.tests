@@ -1,0 +1,286 @@
+// Compares what buyers read with a slow, plain model, while editors and buyers make drawn changes.
+// The model is written from NOTES.md, and calls none of the code that it checks.
+import calls { Edit, Seen }
+import server/scenarios { TestClient }
+import ../share/values { TypedLine }
+import ./account { joined, signed_in }
+import ./explaining { ShownLine, ShownOrder, Source }
+import ./lists { save_list }
+import ./main { play }
+import ./notices { declaring, replacing }
+import ./parts { add_part }
+import ./shown { ShownAmount }
+import ./state { Line }
+
+// ## What's drawn
+// A part is only replaced by those below it, so there's no loop. The last two are never entered.
+table Name | number: Str | pack_size: Int? {
+  kit      | "KIT"       | 1
+  pump     | "PUMP"      | 2
+  seal     | "SEAL"      | 3
+  bolt     | "BOLT"      | 50
+  washer   | "WASHER"    | 7
+  nut      | "NUT"       | 10
+  typo     | "NU-T"      | none
+  stranger | "X9"        | none
+}
+
+// A million of a part come to just a billion by 200 and then 5.
+table Times | value: Int {
+  once      | 1
+  twice     | 2
+  five      | 5
+  many      | 200
+}
+
+table Count | value: Int {
+  one       | 1
+  three     | 3
+  seven     | 7
+  million   | 1_000_000
+}
+
+// `by` has a place for each of the catalog's parts. If it names none, the part is discontinued.
+data Ruling { by: [Times?; 6], brings_back: Bool }
+
+type Buyer = ann | bo
+type Change = add(Name, Count) | edit_last(Name, Count) | remove_first | correct(Name, Name) | read
+type Action = publish(Name, Ruling) | change(Buyer, Change)
+type Actions = List<Action> where it.size <= 10
+
+// ## The model
+data Notice { part: Name, by: List<(Name, Int)>, is_current: Bool }
+data Wanted { id: Int, part: Name, pieces: Int }
+data ModelList { id: Text, lines: List<Wanted> = [], last_line_id: Int = 0, last_read: Int }
+
+// A notice's id is its position, from 1.
+data Catalog { notices: List<Notice> = [] }
+
+fn Catalog.latest_id(self, part: Name) -> Int? {
+  @notices.find_last_where(it => it.part == part).map(at => at + 1)
+}
+
+fn Catalog.replacements(self, part: Name) -> List<(Name, Int)> {
+  @notices.last_where(it => it.part == part)?.by else []
+}
+
+fn Catalog.is_retired(self, part: Name) -> Bool {
+  @notices.last_where(it => it.part == part)?.is_current == false
+}
+
+fn Catalog.standing(self, part: Name) -> Str {
+  if part.pack_size is none { return "unknown" }
+  if not @is_retired(part) { return "current" }
+  if @replacements(part).is_empty() { "discontinued" } else { "replaced" }
+}
+
+// How many of `to` one piece of `from` comes to on its way, following every path by itself.
+fn Catalog.reaching(self, from: Name, to: Name) -> Int {
+  if from == to { return 1 }
+  @replacements(from).sum(((next, times)) => times * @reaching(next, to))
+}
+
+fn Catalog.is_too_large(self, line: Wanted) -> Bool {
+  Name.all.any(part => {
+    pieces = line.pieces * @reaching(line.part, part)
+    @replacements(part).any(((_, times)) => pieces * times > 1_000_000_000)
+  })
+}
+
+// Each listed part that ends in `part`, with how many pieces it needs.
+fn Catalog.sources(self, lines: [Wanted], part: Name) -> Map<Name, Int> {
+  var sources = Map<Name, Int>()
+  for line in lines {
+    pieces = line.pieces * @reaching(line.part, part)
+    if pieces == 0 or @is_too_large(line) or @standing(part) == "replaced" { continue }
+    sources.get_or_insert(line.part, 0) += pieces
+  }
+
+  sources
+}
+
+fn Catalog.amount(self, part: Name, pieces: Int) -> Text {
+  "{pieces} {part.number} ({@standing(part)})"
+}
+
+fn Catalog.steps(self, line: Wanted) -> List<Text> {
+  if @is_too_large(line) { return [] }
+  Name.all.filter(part => @is_retired(part) and @reaching(line.part, part) > 0).map(part => {
+    pieces = line.pieces * @reaching(line.part, part)
+    gives = @replacements(part).map(((next, times)) => @amount(next, pieces * times))
+    "{@amount(part, pieces)} → {gives.join(" + ")} by {@latest_id(part) else 0}"
+  })
+}
+
+// The order's rows by their numbers, and its gaps.
+fn Catalog.order(self, lines: [Wanted]) -> (List<Text>, List<Text>) {
+  var rows = List<Text>(), gaps = List<Text>()
+  for part in Name.all {
+    sources = @sources(lines, part)
+    needed = sources.values().sum()
+    if needed == 0 { continue }
+    from = sources.map((listed, pieces) => "{pieces} for {listed.number}").join(" + ")
+    if part.pack_size is some(size) and not @is_retired(part) {
+      surplus = (size - needed % size) % size
+      rows.push(
+        "{part.number}: {needed} = {(needed + surplus) / size} × {size} - {surplus}, {from}"
+      )
+    } else {
+      gaps.push("{@amount(part, needed)} like [{if part is :typo { "NUT" } else { "" }}], {from}")
+    }
+  }
+
+  (rows.sorted(), gaps.sorted())
+}
+
+fn Catalog.news(self, list: ModelList) -> List<Int> {
+  reached = Name.all.filter(part => list.lines.any(line => @reaching(line.part, part) > 0))
+  reached.filter_map(part => @latest_id(part)).filter(id => id > list.last_read).sorted().reversed()
+}
+
+// ## The same changes on both
+fn publish(editor: TestClient, edit catalog: Catalog, part: Name, ruling: Ruling) {
+  if part.pack_size is none { return }
+  var by = List<(Name, Int)>()
+  for i in Int(part) + 1..ruling.by.size {
+    if ruling.by[i] is some(times) { by.push((Name.all[i], times.value)) }
+  }
+
+  (seen, is_current) = (catalog.latest_id(part), ruling.brings_back and catalog.is_retired(part))
+  call = if is_current or by.is_empty() {
+    declaring(part.number, if is_current { :current } else { :discontinued }, seen: seen)
+  } else {
+    replacing(part.number, by.map(((next, times)) => (Text(next.number), times)), seen: seen)
+  }
+
+  catalog.notices.push(Notice { part, by: if is_current { [] } else { by }, is_current })
+  expect editor.send(call) == catalog.notices.size
+}
+
+fn typed(part: Name, pieces: Int) -> TypedLine {
+  TypedLine { number: part.number.lower_ascii(), quantity: pieces }
+}
+
+fn Wanted.saved(self) -> Line { Line { id: @id, number: @part.number, quantity: @pieces } }
+
+fn change(buyer: TestClient, catalog: Catalog, edit list: ModelList, what: Change) {
+  match what {
+    :add(part, count) => {
+      buyer.send(Server.lists.add_lines(list.id, [typed(part, count.value)]))
+      list.last_line_id += 1
+      list.lines.push(Wanted { id: list.last_line_id, part, pieces: count.value })
+    }
+    :edit_last(part, count) => if list.lines.pop() is some(last) {
+      was = TypedLine { number: last.part.number, quantity: last.pieces }
+      edited = Edit.of(was, typed(part, count.value))
+      _ = buyer.send(Server.lists.change_line(list.id, last.id, edited))
+      list.lines.push(Wanted { id: last.id, part, pieces: count.value })
+    }
+    :remove_first => if not list.lines.is_empty() {
+      buyer.send(Server.lists.remove_line(list.id, Seen.of(list.lines.remove(0).saved())))
+    }
+    :correct(wrong, right) => {
+      buyer.send(Server.lists.correct(list.id, wrong.number, right.number.lower_ascii()))
+      for edit line in list.lines {
+        if line.part == wrong { line.part = right }
+      }
+    }
+    :read => if catalog.news(list).first() is some(newest) {
+      buyer.send(Server.lists.mark_read(list.id, newest))
+      list.last_read = newest
+    }
+  }
+}
+
+// ## What the buyer reads
+fn amount_text(it: ShownAmount) -> Text { "{it.pieces} {it.number} ({it.standing.name})" }
+
+fn sources_text(sources: [Source]) -> Text {
+  sources.map(it => "{it.pieces} for {it.number}").join(" + ")
+}
+
+fn order_texts(order: ShownOrder) -> (List<Text>, List<Text>) {
+  rows = order.rows.map(it => {
+    "{it.number}: {it.needed} = {it.packs} × {it.pack_size} - {it.surplus}, {sources_text(it.sources)}"
+  })
+
+  gaps = order.gaps.map(it => {
+    "{amount_text(it.missing)} like [{it.lookalikes.join(" ")}], {sources_text(it.sources)}"
+  })
+
+  (rows, gaps.sorted())
+}
+
+fn check_line(catalog: Catalog, line: Wanted, shown: ShownLine) {
+  expect amount_text(shown.asked) == catalog.amount(line.part, line.pieces)
+  expect shown.is_too_large == catalog.is_too_large(line)
+  steps = shown.steps.map(it => {
+    "{amount_text(it.takes)} → {it.gives.map(amount_text).join(" + ")} by {it.notice_id}"
+  })
+
+  expect steps.sorted() == catalog.steps(line).sorted()
+
+  // A part's step comes after every step that gives some of it.
+  for i, step in shown.steps {
+    expect shown.steps[i..].all(later => later.gives.all(it => it.number != step.takes.number))
+  }
+}
+
+fn check_list(buyer: TestClient, catalog: Catalog, list: ModelList) {
+  shown = buyer.send(Server.lists.open(list.id))
+  expect shown.lines == list.lines.map(line => line.saved())
+  expect shown.order.lines.size == list.lines.size
+  for i, line in list.lines { check_line(catalog, line, shown.order.lines[i]) }
+  (rows, gaps) = catalog.order(list.lines)
+  expect order_texts(shown.order) == (rows, gaps)
+
+  // No notice changes what a list comes to without the buyer being told.
+  when_read = Catalog { notices: catalog.notices[..list.last_read] }
+  expect when_read.order(list.lines) == (rows, gaps) or not shown.news.is_empty()
+  expect shown.news.map(it => it.id) == catalog.news(list)
+
+  left_out = gaps.size + list.lines.count(line => catalog.is_too_large(line))
+  counts = buyer.send(Server.lists.mine()).map(it => {
+    (copy it.id, it.line_count, it.part_count, it.left_out_count, it.news_count)
+  })
+
+  expect counts == [(copy list.id, list.lines.size, rows.size, left_out, shown.news.size)]
+}
+
+// Each run begins with a notice for most parts and a few lines, since short runs seldom get far.
+test "each buyer reads what a plain model says, whatever anyone changes" (
+  first_rulings: [Ruling?; 5],
+  first_lines: [(Name, Count); 3],
+  actions: Actions,
+) with scenarios {
+  set_time_limit(5m)
+  play(() => {
+    (editor, buyers) = (signed_in("admin"), Buyer.all.map(it => joined(it.name)))
+    for part in Name.all {
+      if part.pack_size is some(size) { add_part(editor, part.number, size) }
+    }
+
+    // All of these notices are new to Ann's list, and none is to Bo's.
+    var catalog = Catalog {}
+    anns = ModelList { id: save_list(buyers[0], "Ann's", []), last_read: 0 }
+    for i, drawn in first_rulings {
+      if drawn is some(ruling) { publish(editor, edit catalog, Name.all[i], ruling) }
+    }
+
+    bos = ModelList { id: save_list(buyers[1], "Bo's", []), last_read: catalog.notices.size }
+    var lists = [anns, bos]
+    for i, buyer in buyers {
+      for (part, count) in first_lines { change(buyer, catalog, edit lists[i], :add(part, count)) }
+      check_list(buyer, catalog, lists[i])
+    }
+
+    for action in actions {
+      match action {
+        :publish(part, ruling) => publish(editor, edit catalog, part, ruling)
+        :change(who, what) => change(buyers[Int(who)], catalog, edit lists[Int(who)], what)
+      }
+
+      for i, buyer in buyers { check_list(buyer, catalog, lists[i]) }
+    }
+  })
+}
