@@ -1,4 +1,4 @@
-// Finds a chain of replacements that comes back to where it began.
+// Says where chains of replacements lead, and finds one that comes back to where it began.
 import ./state { Parts, Status }
 
 // Each part in a chain is one of the replacements of the part before it.
@@ -6,7 +6,7 @@ spec fn is_chain(parts: Parts, chain: [Text]) -> Bool {
   every i in 1..chain.size { is_replaced_by(parts, chain[i - 1], chain[i]) }
 }
 
-spec fn is_replaced_by(parts: Parts, earlier: Text, later: Text) -> Bool {
+pub spec fn is_replaced_by(parts: Parts, earlier: Text, later: Text) -> Bool {
   parts.row(earlier)?.status is some(:replaced(replacements))
     and replacements.any(it => it.number == later)
 }
@@ -25,11 +25,19 @@ pub spec fn goes_round_once(parts: Parts, chain: [Text], number: Text) -> Bool {
     and every i in 1..chain.size - 1 { chain[i] != number }
 }
 
+// Unlike a List, this has no limit on its length.
+spec data Chain { numbers: List<Text> }
+
 // Whether `from` is `to`, or a chain of replacements runs from one to the other.
 pub spec fn leads_to(parts: Parts, from: Text, to: Text) -> Bool {
-  any chain: List<Text> {
-    chain.size >= 1 and chain[0] == from and chain[chain.size - 1] == to and is_chain(parts, chain)
-  }
+  any chain: Chain { runs(parts, chain, from, to) }
+}
+
+spec fn runs(parts: Parts, chain: Chain, from: Text, to: Text) -> Bool {
+  chain.numbers.first() == from
+    and chain.numbers.last() == to
+    and chain.numbers.all(it => it.size <= Size.max_items())
+    and is_chain(parts, chain.numbers)
 }
 
 pub spec fn has_no_loop(parts: Parts) -> Bool {
@@ -145,10 +153,45 @@ pub proof fn loop_led_back(
   found: List<Text>,
 ) {
   require after.differs_only_at(before, number) and after.row(number)?.status == status
-  require goes_round_once(after, found, number) and found.size <= Size.max_items()
+  require found.all(it => it.size <= Size.max_items()) and goes_round_once(after, found, number)
   claim status.replacements().any(it => leads_to(before, it.number, number))
 
   prove is_replaced_by(after, found[0], found[1])
-  prove is_chain(before, found[1..])
+  prove runs(before, Chain { numbers: found[1..] }, found[1], number)
   prove leads_to(before, found[1], number)
+}
+
+pub proof fn leads_to_itself(parts: Parts, number: Text) {
+  require number.size <= Size.max_items()
+  claim leads_to(parts, number, number)
+
+  prove runs(parts, Chain { numbers: [number] }, number, number)
+}
+
+pub proof fn leads_further(parts: Parts, from: Text, earlier: Text, later: Text) {
+  require max(earlier.size, later.size) <= Size.max_items()
+    and is_replaced_by(parts, earlier, later)
+  claim if leads_to(parts, from, earlier) { leads_to(parts, from, later) }
+
+  prove every chain: Chain {
+    if runs(parts, chain, from, earlier) { leads_to(parts, from, later) }
+  } by {
+    prove runs(parts, Chain { numbers: chain.numbers + [later] }, from, later)
+  }
+}
+
+// No chain leaves a set that has the replacements of each of its parts.
+pub proof fn stays_within(parts: Parts, reached: Set<Text>, from: Text, to: Text) {
+  require reached.has(from)
+  require every earlier: Text, later: Text {
+    if reached.has(earlier) and is_replaced_by(parts, earlier, later) { reached.has(later) }
+  }
+
+  claim if leads_to(parts, from, to) { reached.has(to) }
+
+  prove every chain: Chain {
+    if runs(parts, chain, from, to) { reached.has(to) }
+  } by {
+    prove every i in 0..chain.numbers.size { reached.has(chain.numbers[i]) }
+  }
 }
