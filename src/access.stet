@@ -22,6 +22,11 @@ pub fn part(db: State, number: Text) -> Part {
 // A list is only for its owner, whatever anyone else's role is.
 
 pub fn own_list_ids(db: State, user_id: Text) -> List<Text> {
+  claim every id: Text { result.has(id) == (db.lists.row((user_id, id)) is not none) }
+  claim every i in 0..result.size {
+    every j in 0..i { result[j] < result[i] }
+  }
+
   db.lists.all().under(user_id).keys().map(key => key.1)
 }
 

@@ -155,6 +155,8 @@ fn position_of(list: PartsList, line_id: Int) -> Int {
 }
 
 fn append(edit list: PartsList, lines: [TypedLine]) {
+  claim succeeds == ((old list).lines.size + lines.size <= 1_000)
+
   total = list.lines.size + lines.size
   if total > max_lines {
     fail calls.invalid(

@@ -7,7 +7,7 @@ import server/backend { Tx, User }
 import ../share/values { Description, NewPart, PackSize, part_number, without_punctuation }
 import ./access
 import ./shown { ShownNotice, Standing }
-import ./state { Part, State }
+import ./state { Part, Parts, State }
 
 pub data Details { description: Description, pack_size: PackSize }
 
@@ -121,21 +121,25 @@ export mutation add(edit db: State, edit tx: Tx, part: NewPart) -> Text {
 // with the same details is passed over, so a sheet can be pasted again when it has grown.
 export mutation add_many(edit db: State, edit tx: Tx, parts: List<NewPart>) -> Int {
   access.check_editor(tx.role)
-  size_before = db.parts.size()
+  add_new(edit db.parts, parts)
+}
+
+fn add_new(edit catalog: Parts, parts: [NewPart]) -> Int {
+  size_before = catalog.size()
   for it in parts {
     (number, part) =
       (part_number(it.number), Part { description: it.description, pack_size: it.pack_size })
-    if db.parts.get(number) is some(saved) {
+    if catalog.get(number) is some(saved) {
       if Details(saved) == Details(part) { continue }
       fail calls.invalid(
         "Nothing was added, since {number} would have two descriptions or pack sizes."
       )
     }
 
-    db.parts.insert(number, part)
+    catalog.insert(number, part)
   }
 
-  db.parts.size() - size_before
+  catalog.size() - size_before
 }
 
 export mutation update(
