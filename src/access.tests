@@ -1,15 +1,16 @@
-import calls { Edit }
+import calls { Edit, Seen }
 import server/access_test { Customer }
-import server/scenarios { TestClient, anonymous }
+import server/scenarios { Reply, TestClient, anonymous }
 import server/two_worlds
 import ../share/values { TypedLine }
 import ./account { joined, signed_in }
 import ./lists { save_list }
 import ./main { play }
 import ./notices { declaring, replacing }
-import ./parts { add_part }
+import ./parts { Details, add_part }
 import ./people { invited }
 import ./sample { with_sample }
+import ./state { Line }
 
 // This finds each export by itself, and fails if a user can see or change what's another's, or use
 // what's for a higher role. The catalog is meant to be shared.
@@ -53,6 +54,56 @@ test "nobody can tell what's on another person's list" with scenarios {
       () => ann.post_call(Server.lists.create("Nothing much", [])),
     )
   })
+}
+
+type Secret = made | changed | deleted
+
+test "nobody can tell that another person has made, changed or deleted a list" with scenarios {
+  set_time_limit(10m)
+  secret = each(Secret.made, :changed, :deleted)
+  two_worlds.run(play, worlds => {
+    (admin, ann, bo) = (with_sample(), joined("ann"), joined("bo"))
+    add_part(admin, "RARE")
+    id = save_list(ann, "Pumps", [("FLT-10", 2), ("BRG 204", 4), ("X9", 1)])
+    notice = admin.send(declaring("FLT-10", :discontinued))
+    outsiders = [copy bo, copy admin, anonymous()]
+    _ = worlds.secretly(owner: ann, outsiders: outsiders, () => match secret {
+      :made => ann.post_call(Server.lists.create("Secret project", [line_of("RARE", 7)]))
+      :changed => {
+        replies = change_in_every_way(ann, id, notice)
+        expect replies.all(reply => reply.status() < 300)
+        copy replies[0]
+      }
+      :deleted => ann.post_call(Server.lists.delete(id, Seen.of(1)))
+    })
+
+    // The test changes one input at a time, so it wouldn't find these by itself.
+    for outsider in outsiders {
+      _ = change_in_every_way(outsider, id, notice)
+      _ = outsider.post_call(Server.lists.delete(id, Seen.of(1)))
+      _ = outsider.post_call(Server.lists.create("Secret project", [line_of("RARE", 7)]))
+    }
+
+    details = Details { description: "A part", pack_size: 1 }
+    _ = admin.post_call(Server.parts.sheet("RARE"))
+    _ = admin.post_call(Server.parts.delete("RARE", Seen.of(details)))
+    _ = admin.post_call(declaring("FLT-10", :current, seen: notice))
+  })
+}
+
+fn line_of(number: Str, quantity: Int) -> TypedLine { TypedLine { number, quantity } }
+
+fn change_in_every_way(client: TestClient, id: Text, notice: Int) -> List<Reply> {
+  more = Edit.of(line_of("FLT-10", 2), line_of("FLT-10", 9))
+  last = Line { id: 3, number: "X9", quantity: 1 }
+  [
+    client.post_call(Server.lists.rename(id, Edit.of("Pumps", "Secret project"))),
+    client.post_call(Server.lists.change_line(id, 1, more)),
+    client.post_call(Server.lists.correct(id, "BRG 204", "BRG-204")),
+    client.post_call(Server.lists.remove_line(id, Seen.of(last))),
+    client.post_call(Server.lists.mark_read(id, notice)),
+    client.post_call(Server.lists.add_lines(id, [line_of("RARE", 7)])),
+  ]
 }
 
 // This lists what a buyer may use after `except`, so that a route that's added later is refused.
