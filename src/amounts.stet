@@ -20,6 +20,8 @@ pub fn combined(amounts: [Amount]) -> List<Amount> {
   claim every number: Text { pieces_of(result, number) == pieces_of(amounts, number) }
   claim every total in result { total.pieces == pieces_of(amounts, total.number) }
   claim every total in result { amounts.any(it => it.number == total.number) }
+  claim result.sum(it => it.pieces) == amounts.sum(it => it.pieces)
+  claim every amount in amounts { result.any(it => it.number == amount.number) }
   claim every number: Text {
     if pieces_of(amounts, number) > 0 { result.any(it => it.number == number) }
   }
@@ -35,6 +37,7 @@ pub fn combined(amounts: [Amount]) -> List<Amount> {
       pieces_of(totals, number) == pieces_of(amounts[..done], number)
     }
 
+    invariant totals.sum(it => it.pieces) == amounts[..done].sum(it => it.pieces)
     invariant every total in totals { total.pieces == pieces_of(amounts[..done], total.number) }
     invariant every number: Text {
       positions.has(number) == amounts[..done].any(it => it.number == number)
@@ -53,4 +56,11 @@ pub fn combined(amounts: [Amount]) -> List<Amount> {
   }
 
   totals
+}
+
+pub proof fn counts_its_own(amounts: [Amount]) {
+  require has_each_part_once(amounts)
+  claim every it in amounts { pieces_of(amounts, it.number) == it.pieces }
+
+  if amounts.size > 0 { counts_its_own(amounts[..amounts.size - 1]) }
 }

@@ -2,11 +2,17 @@
 import fields
 import server/backend { User }
 import ../share/values { Quantity, part_number, without_punctuation }
-import ./amounts { Amount }
-import ./ordering { Order, Purchase }
+import ./amounts { Amount, pieces_of }
+import ./merging
+import ./ordering { Purchase }
+import ./right_order {
+  are_right_steps, given_by, is_by_notice, is_right_gap, is_right_line, is_right_order,
+  is_right_row, pieces_in, shows,
+}
 import ./shown { ShownAmount }
-import ./state { State }
-import ./tracing { Step, Trace }
+import ./sourcing { are_ends_of, has_ends, needs_the_same, sources_by_part }
+import ./state { Notices, Parts, State }
+import ./tracing { Step, Trace, is_replaced, is_too_large, is_trace_of, pieces_given }
 
 // One substitution, and the notice behind it. It gives nothing if the part is discontinued.
 pub data ShownStep {
@@ -43,88 +49,104 @@ pub data ShownOrder { lines: List<ShownLine>, rows: List<OrderRow>, gaps: List<G
 
 // What to order in place of one part, with no list.
 export query one_part(_: User, db: State, typed: Text, quantity: Quantity) -> ShownOrder {
-  lines = [Amount { number: part_number(typed), pieces: quantity }]
-  explain(db, lines, ordering.order_for(db.parts, lines))
-}
-
-pub fn explain(db: State, lines: [Amount], order: Order) -> ShownOrder {
-  sources = sources_by_part(lines, order)
-  ShownOrder {
-    lines: List.filled_by(lines.size, i => line(db, lines[i], order.traces[i])),
-    rows: order.purchases.map(it => row(db, it, sources[it.number])).sorted_by(it => it.number[..]),
-    gaps: order.left_out.map(it => gap(db, it, sources[it.number])),
+  claim if succeeds {
+    is_right_order(db.parts, [Amount { number: part_number(typed), pieces: quantity }], result)
   }
+
+  explain(db.parts, db.notices, [Amount { number: part_number(typed), pieces: quantity }])
 }
 
-fn described(db: State, amount: Amount) -> ShownAmount {
-  shown.amount(db, amount.number, amount.pieces)
+pub fn explain(parts: Parts, notices: Notices, lines: [Amount]) -> ShownOrder {
+  claim is_right_order(parts, lines, result)
+
+  order = ordering.order_for(parts, lines)
+  shown_lines = List.filled_by(lines.size, i => line(parts, notices, lines[i], order.traces[i]))
+  prove are_ends_of(parts, shown_lines, order.traces)
+  proof needs_the_same(parts, shown_lines, order.traces)
+  sources = sources_by_part(parts, shown_lines, order.traces)
+  rows = order.purchases.map(it => row(parts, it, sources[it.number]))
+  gaps = order.left_out.map(it => gap(parts, it, sources[it.number]))
+  prove every it in rows { is_right_row(parts, shown_lines, it) }
+  prove every it in gaps { is_right_gap(parts, shown_lines, it) }
+  prove rows.all_distinct(it => it.number)
+  prove gaps.all_distinct(it => it.missing.number)
+  prove every number: Text {
+    if not is_replaced(parts, number) and right_order.needed(shown_lines, number) > 0 {
+      rows.any(it => it.number == number) or gaps.any(it => it.missing.number == number)
+    }
+  }
+
+  ShownOrder { lines: shown_lines, rows: rows.sorted_by(it => it.number[..]), gaps }
 }
 
-fn line(db: State, asked: Amount, trace: Trace?) -> ShownLine {
+fn described(parts: Parts, amount: Amount) -> ShownAmount {
+  claim shows(parts, result, amount.number, amount.pieces)
+
+  shown.amount(parts, amount.number, amount.pieces)
+}
+
+fn line(parts: Parts, notices: Notices, asked: Amount, trace: Trace?) -> ShownLine {
+  proved require if trace is some(found) {
+    is_trace_of(parts, asked, found)
+  } else {
+    is_too_large(parts, asked)
+  }
+
+  claim is_right_line(parts, asked, result) and result.is_too_large == (trace is none)
+  claim has_ends(parts, result, trace)
+
   ShownLine {
-    asked: described(db, asked),
-    steps: if trace is some(found) { steps(db, found) } else { [] },
+    asked: described(parts, asked),
+    steps: if trace is some(found) { steps(parts, notices, asked, found) } else { [] },
     is_too_large: trace is none,
   }
 }
 
-fn steps(db: State, trace: Trace) -> List<ShownStep> {
-  dead_ends = trace.ends.filter(it => db.parts.get(it.number)?.status is some(:discontinued))
-  each_part_once(trace.steps).map(it => step(db, it.takes, it.gives))
-    + dead_ends.map(it => step(db, it, []))
-}
-
-// A part that's reached by chains of different lengths is replaced more than once. That reads
-// better as one step, in the place of the last, by when all of its pieces have arrived.
-fn each_part_once(all: [Step]) -> List<Step> {
-  var merged = Map<Text, Step>()
-  for it in all.reversed() {
-    if edit merged.get(it.takes.number) is some(later) {
-      later.takes.pieces += it.takes.pieces
-      later.gives = amounts.combined(later.gives + it.gives)
-    } else {
-      merged[it.takes.number] = it
-    }
+fn steps(parts: Parts, notices: Notices, asked: Amount, trace: Trace) -> List<ShownStep> {
+  proved require is_trace_of(parts, asked, trace)
+  claim are_right_steps(parts, asked, result)
+  claim every number: Text {
+    given_by(result, number) == pieces_given(trace.steps, number)
   }
 
-  merged.values().reversed()
+  merged = merging.steps_of(parts, asked, trace)
+  all = merged.map(it => step(parts, notices, it))
+  prove every number: Text { given_by(all, number) == pieces_given(merged, number) }
+  prove every it in all { is_by_notice(parts, it) }
+  prove every it in all { it.gives.all(given => given.pieces <= 1_000_000_000) }
+  all
 }
 
-fn step(db: State, takes: Amount, gives: [Amount]) -> ShownStep {
-  notice_id = db.parts.get(takes.number)?.notice_id else panic("only a notice retires a part")
-  notice = db.notices.get(notice_id) else panic("a notice is never removed")
+fn step(parts: Parts, notices: Notices, it: Step) -> ShownStep {
+  claim shows(parts, result.takes, it.takes.number, it.takes.pieces)
+  claim parts.row(it.takes.number)?.notice_id == result.notice_id
+  claim result.gives.size == it.gives.size and every i in 0..it.gives.size {
+    shows(parts, result.gives[i], it.gives[i].number, it.gives[i].pieces)
+  }
+
+  claim every number: Text {
+    pieces_in(result.gives, number) == pieces_of(it.gives, number)
+  }
+
+  notice_id = parts.get(it.takes.number)?.notice_id else panic("only a notice retires a part")
+  notice = notices.get(notice_id) else panic("a notice is never removed")
   ShownStep {
-    takes: described(db, takes),
-    gives: gives.map(it => described(db, it)),
+    takes: described(parts, it.takes),
+    gives: it.gives.map(given => described(parts, given)),
     notice_id,
     reason: notice.reason,
     at: notice.at,
   }
 }
 
-fn row(db: State, purchase: Purchase, sources: [Source]) -> OrderRow {
+fn row(parts: Parts, purchase: Purchase, sources: [Source]) -> OrderRow {
   Purchase { number, needed, pack_size, packs, surplus } = purchase
-  part = db.parts.get(number) else panic("only the catalog's parts are bought")
+  part = parts.get(number) else panic("only the catalog's parts are bought")
   OrderRow { number, description: part.description, sources, needed, pack_size, packs, surplus }
 }
 
-fn gap(db: State, missing: Amount, sources: [Source]) -> Gap {
-  similar = db.parts.all_with_key(it => it.unpunctuated, without_punctuation(missing.number))
-  lookalikes = if db.parts.has(missing.number) { [] } else { similar.limit(3).keys() }
-  Gap { missing: described(db, missing), sources, lookalikes }
-}
-
-// Lines that have the same number count as one source.
-fn sources_by_part(lines: [Amount], order: Order) -> Map<Text, List<Source>> {
-  var shares = Map<Text, List<Amount>>()
-  for i, asked in lines {
-    trace = order.traces[i] else continue
-    for end in trace.ends {
-      shares.get_or_insert(end.number, []).push(Amount { number: asked.number, pieces: end.pieces })
-    }
-  }
-
-  Map.of_pairs(shares.map((number, all) => {
-    (copy number, amounts.combined(all).map(it => Source { number: it.number, pieces: it.pieces }))
-  }))
+fn gap(parts: Parts, missing: Amount, sources: [Source]) -> Gap {
+  similar = parts.all_with_key(it => it.unpunctuated, without_punctuation(missing.number))
+  lookalikes = if parts.has(missing.number) { [] } else { similar.limit(3).keys() }
+  Gap { missing: described(parts, missing), sources, lookalikes }
 }

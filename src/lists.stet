@@ -59,13 +59,12 @@ fn summary(db: State, id: Text, list: PartsList) -> ListSummary {
 export query open(user: User, db: State, id: Text) -> OpenList {
   list = access.own_list(db, user.id, id)
   lines = asked(list)
-  order = ordering.order_for(db.parts, lines)
   unread = db.notices.get_all(news.since(db.parts, list.last_read_notice, lines))
   OpenList {
     id,
     name: list.name,
     lines: list.lines,
-    order: explaining.explain(db, lines, order),
+    order: explaining.explain(db.parts, db.notices, lines),
     news: unread.map(((notice_id, notice)) => shown.notice(db, notice_id, notice)),
     revision: list.revision,
   }

@@ -2,7 +2,7 @@
 import ../share/values { PackSize }
 import ./amounts { Amount, Pieces, combined, has_each_part_once, pieces_of }
 import ./state { Parts }
-import ./tracing { Trace, is_too_large, is_trace_of }
+import ./tracing { Trace, is_replaced, is_too_large, is_trace_of }
 
 pub data Purchase { number: Text, needed: Pieces, pack_size: PackSize, packs: Int, surplus: Int }
 
@@ -10,12 +10,12 @@ pub data Purchase { number: Text, needed: Pieces, pack_size: PackSize, packs: In
 // `left_out` are discontinued or not in the catalog.
 pub data Order { traces: List<Trace?>, purchases: List<Purchase>, left_out: List<Amount> }
 
-spec fn is_current(parts: Parts, number: Text) -> Bool {
+pub spec fn is_current(parts: Parts, number: Text) -> Bool {
   parts.row(number)?.status is some(:current)
 }
 
 // How many of a part all the lines together end in.
-spec fn total_needed(traces: [Trace?], number: Text) -> Int {
+pub spec fn total_needed(traces: [Trace?], number: Text) -> Int {
   traces.sum(it => if it is some(trace) { pieces_of(trace.ends, number) } else { 0 })
 }
 
@@ -52,6 +52,9 @@ pub fn order_for(parts: Parts, lines: [Amount]) -> Order {
   claim every it in result.left_out {
     not is_current(parts, it.number) and it.pieces == total_needed(result.traces, it.number)
   }
+
+  claim has_each_part_once(result.left_out)
+    and result.left_out.all(it => not is_replaced(parts, it.number))
 
   var traces = List<Trace?>(), ends = List<Amount>()
   for line in lines {

@@ -1,6 +1,6 @@
 // Parts and notices as the page shows them, with names and descriptions filled in.
 import ./account
-import ./state { Notice, State, Status }
+import ./state { Notice, Parts, State, Status }
 
 pub table Standing | label: Str {
   current          | "Current"
@@ -18,8 +18,8 @@ pub table Standing.of(status: Status?) -> Standing {
 
 pub data ShownAmount { key number: Text, description: Text, pieces: Int, standing: Standing }
 
-pub fn amount(db: State, number: Text, pieces: Int) -> ShownAmount {
-  part = db.parts.get(number)
+pub fn amount(parts: Parts, number: Text, pieces: Int) -> ShownAmount {
+  part = parts.get(number)
   ShownAmount {
     number,
     description: part?.description else "",
@@ -48,7 +48,7 @@ pub fn notice(db: State, id: Int, saved: Notice) -> ShownNotice {
     number: saved.number,
     description: part.description,
     standing: Standing.of(saved.status),
-    replacements: saved.status.replacements().map(it => amount(db, it.number, it.quantity)),
+    replacements: saved.status.replacements().map(it => amount(db.parts, it.number, it.quantity)),
     reason: saved.reason,
     editor: account.name_of(db, saved.editor_id),
     at: saved.at,

@@ -57,6 +57,8 @@ pub NoticeIndexes is store.Indexes<Int, Notice> {
   }
 }
 
+pub type Notices = store.Table<Int, Notice, store.InMemory, NoticeIndexes>
+
 // The number needn't be in the catalog, since an old list may have anything on it.
 pub data Line { key id: Int, number: Text, quantity: Quantity }
 
@@ -73,8 +75,8 @@ pub data PartsList {
 pub type State {
   // By user id. Show these to others, and not email addresses.
   pub names: store.Table<Text, UserName> = store.Table(),
-  pub parts: Parts = store.Table(),  // by number
-  pub notices: store.Table<Int, Notice, store.InMemory, NoticeIndexes> = store.Table(),  // from 1
+  pub parts: Parts = store.Table(),                                          // by number
+  pub notices: Notices = store.Table(),                                      // from 1
   pub lists: store.Table<(Text, Text), Private<PartsList>> = store.Table(),  // by owner and id
 }
 

@@ -1,5 +1,5 @@
 // Follows an amount of one part through its replacements, to the parts that nothing has replaced.
-import ./amounts { Amount, combined, pieces_of }
+import ./amounts { Amount, combined, has_each_part_once, pieces_of }
 import ./state { Parts, Replacement }
 
 // Quantities multiply along a chain, so a long one could give a number that's too large to count.
@@ -18,17 +18,33 @@ pub data Trace { steps: List<Step>, ends: List<Amount> }
 // made up, since all that comes in of each part is either replaced or left at an end.
 pub spec fn is_trace_of(parts: Parts, start: Amount, trace: Trace) -> Bool {
   (every step in trace.steps { follows_catalog(parts, step) })
+    and is_followed_up(parts, trace.steps, [])
+    and (every number: Text {
+      not is_over_limit(parts, number, pieces_taken(trace.steps, number))
+    })
+    and has_each_part_once(trace.ends)
     and (every end in trace.ends { not is_replaced(parts, end.number) })
     and every number: Text {
       pieces_of([start], number) + net_gain(trace.steps, number) == pieces_of(trace.ends, number)
     }
 }
 
-spec fn is_replaced(parts: Parts, number: Text) -> Bool {
+// If a step gives a part that has been replaced too, a later step takes it, or it is `waiting`.
+pub spec fn is_followed_up(parts: Parts, steps: [Step], waiting: [Amount]) -> Bool {
+  every i in 0..steps.size {
+    every given in steps[i].gives {
+      not is_replaced(parts, given.number)
+        or waiting.any(it => it.number == given.number)
+        or any j in i + 1..steps.size { steps[j].takes.number == given.number }
+    }
+  }
+}
+
+pub spec fn is_replaced(parts: Parts, number: Text) -> Bool {
   parts.row(number)?.status is some(:replaced(_))
 }
 
-spec fn follows_catalog(parts: Parts, step: Step) -> Bool {
+pub spec fn follows_catalog(parts: Parts, step: Step) -> Bool {
   parts.row(step.takes.number)?.status is some(:replaced(replacements))
     and step.gives.size == replacements.size
     and every i in 0..replacements.size {
@@ -45,6 +61,10 @@ pub spec fn pieces_taken(steps: [Step], number: Text) -> Int {
   steps.sum(step => if step.takes.number == number { step.takes.pieces } else { 0 })
 }
 
+pub spec fn arrived(start: Amount, steps: [Step], number: Text) -> Int {
+  pieces_of([start], number) + pieces_given(steps, number)
+}
+
 spec fn net_gain(steps: [Step], number: Text) -> Int {
   pieces_given(steps, number) - pieces_taken(steps, number)
 }
@@ -52,8 +72,7 @@ spec fn net_gain(steps: [Step], number: Text) -> Int {
 // Whether so many pieces of some part arrive that replacing them would be over the limit.
 pub spec fn is_too_large(parts: Parts, start: Amount) -> Bool {
   any steps: List<Step>, number: Text {
-    can_follow(parts, start, steps)
-      and is_over_limit(parts, number, pieces_of([start], number) + pieces_given(steps, number))
+    can_follow(parts, start, steps) and is_over_limit(parts, number, arrived(start, steps, number))
   }
 }
 
@@ -71,11 +90,8 @@ pub spec fn is_over_limit(parts: Parts, number: Text, pieces: Int) -> Bool {
 
 // Returns none if a step would give more than `max_pieces` of a part.
 pub fn trace(parts: Parts, start: Amount) -> Trace? {
-  claim if result is some(found) { is_trace_of(parts, start, found) }
   claim if result is some(found) {
-    every number: Text {
-      not is_over_limit(parts, number, pieces_taken(found.steps, number))
-    }
+    is_trace_of(parts, start, found)
   } else {
     is_too_large(parts, start)
   }
@@ -84,6 +100,7 @@ pub fn trace(parts: Parts, start: Amount) -> Trace? {
   // otherwise their number could double in each round.
   var steps = List<Step>(), ends = List<Amount>(), round: List<Amount> = [copy start]
   while not round.is_empty() {
+    invariant is_followed_up(parts, steps, round)
     invariant every number: Text {
       pieces_of([start], number) + net_gain(steps, number)
         == pieces_of(ends, number) + pieces_of(round, number)
@@ -91,6 +108,7 @@ pub fn trace(parts: Parts, start: Amount) -> Trace? {
 
     var next_round = List<Amount>()
     for done, amount in round {
+      invariant is_followed_up(parts, steps, round[done..] + next_round)
       invariant every number: Text {
         pieces_of([start], number) + net_gain(steps, number) + pieces_of(round[..done], number)
           == pieces_of(ends, number) + pieces_of(round, number) + pieces_of(next_round, number)
@@ -164,9 +182,9 @@ proof fn shows_too_large(
   pieces: Int,
 ) {
   require can_follow(parts, start, steps) and is_over_limit(parts, number, pieces)
-  require pieces <= pieces_of([start], number) + pieces_given(steps, number)
+  require pieces <= arrived(start, steps, number)
   require steps.size <= Size.max_items() and number.size <= Size.max_items()
   claim is_too_large(parts, start)
 
-  prove is_over_limit(parts, number, pieces_of([start], number) + pieces_given(steps, number))
+  prove is_over_limit(parts, number, arrived(start, steps, number))
 }
