@@ -59,6 +59,13 @@ export query one_part(_: User, db: State, typed: Text, quantity: Quantity) -> Sh
 pub fn explain(parts: Parts, notices: Notices, lines: [Amount]) -> ShownOrder {
   claim is_right_order(parts, lines, result)
 
+  // "My lists" takes its counts straight from `order_for`, which is quicker.
+  claim if ordering.order_for(parts, lines) returns found {
+    result.rows.size == found.purchases.size
+      and result.gaps.size == found.left_out.size
+      and result.lines.count(it => it.is_too_large) == found.traces.count(it => it is none)
+  }
+
   order = ordering.order_for(parts, lines)
   shown_lines = List.filled_by(lines.size, i => line(parts, notices, lines[i], order.traces[i]))
   prove are_ends_of(parts, shown_lines, order.traces)

@@ -9,6 +9,7 @@ import ./amounts { Amount }
 import ./explaining { ShownOrder }
 import ./news
 import ./ordering
+import ./right_order { is_right_order }
 import ./shown { ShownNotice }
 import ./state { Line, PartsList, State }
 
@@ -35,11 +36,32 @@ pub data OpenList {
 }
 
 fn asked(list: PartsList) -> List<Amount> {
+  claim result.size == list.lines.size
+  claim every i, line in list.lines {
+    result[i].number == line.number and result[i].pieces == line.quantity
+  }
+
   list.lines.map(line => Amount { number: line.number, pieces: line.quantity })
 }
 
 export query mine(user: User, db: State) -> List<ListSummary> {
+  claim if succeeds {
+    result.map(it => it.id) == access.own_list_ids(db, user.id) and every it in result {
+      if open(user, db, it.id) returns opened { sums_up(it, opened) }
+    }
+  }
+
   access.own_list_ids(db, user.id).map(id => summary(db, id, access.own_list(db, user.id, id)))
+}
+
+// The figures on "My lists" are those that the buyer finds on opening the list.
+spec fn sums_up(summary: ListSummary, opened: OpenList) -> Bool {
+  summary.name == opened.name
+    and summary.line_count == opened.lines.size
+    and summary.part_count == opened.order.rows.size
+    and summary.left_out_count
+      == opened.order.gaps.size + opened.order.lines.count(it => it.is_too_large)
+    and summary.news_count == opened.news.size
 }
 
 fn summary(db: State, id: Text, list: PartsList) -> ListSummary {
@@ -57,15 +79,29 @@ fn summary(db: State, id: Text, list: PartsList) -> ListSummary {
 }
 
 export query open(user: User, db: State, id: Text) -> OpenList {
+  claim if succeeds {
+    access.own_list(db, user.id, id) returns saved
+      and result.lines == saved.lines
+      and is_right_order(db.parts, asked(saved), result.order)
+      and news.are_news(
+        db.parts,
+        saved.last_read_notice,
+        asked(saved),
+        result.news.map(it => it.id),
+      )
+  }
+
   list = access.own_list(db, user.id, id)
   lines = asked(list)
-  unread = db.notices.get_all(news.since(db.parts, list.last_read_notice, lines))
+  unread = news.since(db.parts, list.last_read_notice, lines)
   OpenList {
     id,
     name: list.name,
     lines: list.lines,
     order: explaining.explain(db.parts, db.notices, lines),
-    news: unread.map(((notice_id, notice)) => shown.notice(db, notice_id, notice)),
+    news: unread.map(
+      it => shown.notice(db, it, db.notices.get(it) else panic("a notice is never removed"))
+    ),
     revision: list.revision,
   }
 }
