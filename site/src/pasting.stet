@@ -4,6 +4,7 @@ import csv
 import unicode
 import ../../share/values {
   Description, NewPart, PackSize, Quantity, TypedLine, TypedNumber, part_number,
+  without_punctuation,
 }
 
 // Lines count from 1.
@@ -65,12 +66,17 @@ fn read_rows<T: Owned>(
   read_item: fn([Text]) -> T fails Unreadable,
 ) -> Pasted<T> {
   var items = List<T>(), problems = List<Problem>()
-  rows = split_rows(text) catch error {
+  rows = split_rows(text, separator_of(text, columns)) catch error {
     problems.push(Problem { line: error.line, message: "Here {error.kind.message()}." })
     return Pasted { items, problems }
   }
 
-  header = if rows.first() is some(first) { read_header(first.cells, columns) } else { none }
+  header = if rows.first() is some(first) {
+    read_header(first.cells, first.width, columns)
+  } else {
+    none
+  }
+
   for row in rows[if header is none { 0 } else { 1 }..] {
     items.push(read_item(pick_cells(row, header, columns))) catch unreadable {
       problems.push(Problem { line: row.line, message: unreadable.message })
@@ -80,56 +86,106 @@ fn read_rows<T: Owned>(
   Pasted { items, problems }
 }
 
-data Row { line: Int, cells: List<Text>, is_ambiguous: Bool }
+// `width` also counts the blank cells at its end, which `cells` leaves out.
+data Row {
+  line: Int,
+  cells: List<Text>,
+  width: Int,
+  quotes_separator: Bool,
+  may_be_thousands: Bool,
+  may_be_several: Bool,
+}
 
-// Leaves out blank rows, and the blank cells at the end of a row.
-fn split_rows(text: Str) -> List<Row> fails csv.ParseError {
-  separator: csv.Separator = if text.has('\t') { '\t' } else { csv.guess_separator(text) }
+const separators: List<csv.Separator> = ['\t', ',', ';', '|']
 
+// Headings settle it, whatever the cells below them have.
+fn separator_of(text: Str, columns: [Column]) -> csv.Separator {
+  first_line = text.lines().first_where(line => not line.is_blank()) else ""
+  for separator in separators {
+    cells = first_line.split(separator).list().map(cell => Text(cell))
+    if read_header(cells, cells.size, columns) is not none { return separator }
+  }
+
+  if text.has('\t') { '\t' } else { csv.guess_separator(text) }
+}
+
+// Leaves out blank rows.
+fn split_rows(text: Str, separator: csv.Separator) -> List<Row> fails csv.ParseError {
   // A quote in the middle of a cell is usually inches.
   repaired = csv.repair(text, separator, csv.Leniency { quotes: :allow_bare })
   var reader = csv.reader(repaired, separator), rows = List<Row>()
   while reader.next() {
     cells = reader.row.map(cell => Text(unicode.trim(cell)))
     last = cells.find_last_where(cell => not cell.is_empty()) else continue
-    is_ambiguous = separator == ',' and may_be_thousands(reader.row)
-    rows.push(Row { line: reader.line, cells: cells[..last + 1], is_ambiguous })
+    rows.push(Row {
+      line: reader.line,
+      cells: cells[..last + 1],
+      width: cells.size,
+      quotes_separator: reader.row.any(cell => cell.has(separator)),
+      may_be_thousands: separator == ',' and may_be_thousands(reader.row[..last + 1]),
+      may_be_several: reader.row.any(cell => may_hide_rows(cell, separator)),
+    })
   }
 
   rows
 }
 
+// Two ditto marks read as the quotes round one cell, which takes in all that's between them.
+fn may_hide_rows(cell: Str, separator: csv.Separator) -> Bool {
+  (cell.has('\n') or cell.has('\r')) and cell.has(separator)
+}
+
 // "A 1,500" could be 1,500 of the part A, or 500 of the part "A 1".
 fn may_be_thousands(cells: [Text]) -> Bool {
   [before, after] = cells else return false
-  last_word = before.cut_last(' ').1 else return false
-  last_word.size <= 3 and after.size == 3 and "{last_word}{after}".parse_digits(10) is not none
+  (last_word, digits) = (before.cut_last(' ').1 else return false, unicode.trim(after))
+  1 <= last_word.size <= 3
+    and digits.size == 3
+    and after.starts_with(digits)
+    and "{last_word}{digits}".parse_digits(10) is not none
 }
 
-// Where each column is, and how many columns there are in all.
-data Header { positions: List<Int>, width: Int }
+// Where each column is, and how many columns there are in all. `repeated` is a column that two
+// headings name alike.
+data Header { positions: List<Int>, width: Int, repeated: Text? }
 
-fn read_header(cells: [Text], columns: [Column]) -> Header? {
-  headings = cells.map(cell => cell.lower_ascii().bytes.filter(c => c is 'a'..='z').utf8_lossy())
-  var positions = List<Int>()
+// Digits count, or else the row "PN-100, 5 pcs" would be taken for headings, and never ordered.
+fn read_header(cells: [Text], width: Int, columns: [Column]) -> Header? {
+  headings = cells.map(cell => without_punctuation(cell.lower_ascii()))
+  var positions = List<Int>(), repeated: Text? = none
   for column in columns {
-    positions.push(try column.headings.filter_map(name => headings.find(name)).first())
+    at = try column.headings.filter_map(name => headings.find(name)).first()
+    if headings[at + 1..].has(headings[at]) { repeated = copy cells[at] }
+    positions.push(at)
   }
 
-  Header { positions, width: cells.size }
+  Header { positions, width, repeated }
 }
 
 fn pick_cells(row: Row, header: Header?, columns: [Column]) -> List<Text> {
+  if row.may_be_several {
+    fail Unreadable {
+      message: "A quote here takes in the next line too. Take out the quote, or the line break.",
+    }
+  }
+
   cells = row.cells
   if header is some(known) {
-    if cells.size > known.width or known.positions.any(at => at >= cells.size) {
+    if known.repeated is some(heading) {
+      fail Unreadable { message: "Two columns have the heading “{heading}”." }
+    }
+
+    // A stray separator moves cells along, and then all that sticks out may be a blank one. Stray
+    // quotes move them back, by joining two cells.
+    may_have_moved = row.width > known.width or (row.width < known.width and row.quotes_separator)
+    if may_have_moved or known.positions.any(at => at >= cells.size) {
       fail Unreadable { message: "This doesn't fit the headings in the first row." }
     }
 
     return known.positions.map(at => copy cells[at])
   }
 
-  if row.is_ambiguous {
+  if row.may_be_thousands {
     fail Unreadable {
       message: "Put a space after the comma, or take it out if it marks thousands.",
     }
@@ -137,9 +193,10 @@ fn pick_cells(row: Row, header: Header?, columns: [Column]) -> List<Text> {
 
   if cells.size == columns.size { return copy cells }
 
-  // People who type a list often put just a space before each quantity.
+  // People who type a list often put just a space before each quantity. But if a blank cell follows
+  // "BRG 204", that's a part whose quantity is missing.
   words = cells[0].split(' ').list().filter(word => not word.is_empty())
-  if cells.size == 1 and words.size == 2 and columns.size == 2 {
+  if row.width == 1 and words.size == 2 and columns.size == 2 {
     return words.map(word => Text(word))
   }
 

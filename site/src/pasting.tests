@@ -51,6 +51,26 @@ test "a quantity with a comma or a point in it is never read as another number" 
   expect read_lines(text).items.is_empty() and read_lines(text).problems.size == 1
 }
 
+test "a row is never dropped or misread without a problem" {
+  text = each(
+    "PN-100, 5 pcs",
+    "BRG 204\t",
+    "BRG 204,",
+    "A 1,500 ",
+    "A 1,500,",
+    "Part,Qty,Note\nA,1,500,",
+    "Qty,Part\n1,500,",
+    "Qty,Size,Part,Note\n1,\",3/4\",spare",
+    "Part\tQty\tNote\nA\t1\t\"\nB\t2\t\"",
+    "Part,Qty,Part,Qty\nA,1,B,2",
+  )
+  expect read_lines(text).items.is_empty() and read_lines(text).problems.size == 1
+}
+
+test "a note may have a line break, or another sheet's separator" {
+  expect read(each("Part,Note,Qty\nA,\"big\nred\",1", "Part,Qty,Note\nA,1,big\tred")) == ["1 × A"]
+}
+
 test "parts are read with their descriptions and pack sizes" {
   bolt = NewPart { number: "B-1", description: "Bolt, long", pack_size: 50 }
   text = each("b-1,\"Bolt, long\",50", "Pack size\tSKU\tName\n50\tb-1\tBolt, long")
@@ -59,3 +79,156 @@ test "parts are read with their descriptions and pack sizes" {
 }
 
 test "any text can be pasted" (text: Text) { _ = (read_lines(text), read_parts(text)) }
+
+// ## Drawn sheets
+// Each cell is given with what it should be read as, or none if it makes its row a problem.
+
+table NumberCell | text: Str   | read: Str? {
+  plain          | "A-1"       | "A-1"
+  spaced         | " brg  204" | "BRG 204"
+  digits         | "500"       | "500"
+  like_a_heading | "PN-100"    | "PN-100"
+  with_comma     | "A,B"       | none
+  inches         | "3/4\""     | none
+  blank          | ""          | none
+}
+
+table QuantityCell | text: Str | read: Int? {
+  one              | "1"       | 1
+  padded           | " 012 "   | 12
+  hundreds         | "500 "    | 500
+  most             | "1000000" | 1_000_000
+  too_many         | "1000001" | none
+  zero             | "0"       | none
+  thousands        | "1,500"   | none
+  with_unit        | "5 pcs"   | none
+  blank            | ""        | none
+}
+
+table Scrap  | text: Str {
+  word       | "spare"
+  number     | "7"
+  space      | " "
+  comma      | ","
+  semicolon  | ";"
+  bar        | "|"
+  tab        | "\t"
+  quote      | "\""
+  line_break | "\n"
+}
+
+type Note = List<Scrap> where it.size <= 3
+
+data DrawnRow { number: NumberCell, quantity: QuantityCell, notes: [Note; 2], has_gap_above: Bool }
+
+type Rows = List<DrawnRow> where it.size <= 6
+
+// The digits stand for the notes. Only the first has no headings.
+table Layout    | columns: Str {
+  bare          | "pq"
+  headed        | "qp"
+  notes_last    | "pq01"
+  notes_between | "q0p1"
+  notes_first   | "01pq"
+}
+
+table Mark  | text: Str {
+  comma     | ","
+  semicolon | ";"
+  tab       | "\t"
+}
+
+// A spreadsheet's clipboard leaves a cell's quotes bare, and a person leaves its separators bare.
+type Quoting = where_needed | always | bare_quotes | bare_separators
+
+data Sheet { layout: Layout, mark: Mark, quoting: Quoting, has_crlf: Bool, rows: Rows }
+
+fn Sheet.cells(self, row: DrawnRow) -> List<Text> {
+  @layout.columns.bytes.map(column => match column {
+    'p' => Text(row.number.text)
+    'q' => Text(row.quantity.text)
+    else => row.notes[column - '0'].map(it => it.text).join("")
+  })
+}
+
+fn Sheet.line(self, cells: [Text]) -> Text {
+  written = cells.map(cell => {
+    is_quoted = cell.has('\n') or match @quoting {
+      :where_needed => cell.contains(@mark.text) or cell.has('"')
+      :always => true
+      :bare_quotes => cell.contains(@mark.text)
+      :bare_separators => cell.has('"')
+    }
+
+    if is_quoted { "\"{cell.replace("\"", "\"\"")}\"" } else { copy cell }
+  })
+
+  written.join(@mark.text) + if @has_crlf { "\r\n" } else { "\n" }
+}
+
+// The text, and each row that isn't blank with the line that it begins on.
+fn Sheet.write(self) -> (Text, List<(Int, DrawnRow)>) {
+  headings = @layout.columns.bytes.map(column => match column {
+    'p' => Text("Part No.")
+    'q' => Text("Qty")
+    else => "Note {Char(column)}"
+  })
+
+  var text = if @layout is :bare { "" } else { @line(headings) }, placed = List<(Int, DrawnRow)>()
+  for row in @rows {
+    if row.has_gap_above { text.add("\n") }
+    if not @cells(row).join("").is_blank() {
+      placed.push((text.bytes.count(c => c == '\n') + 1, copy row))
+    }
+
+    text.add(@line(@cells(row)))
+  }
+
+  (text, placed)
+}
+
+fn DrawnRow.meaning(self) -> TypedLine? {
+  TypedLine { number: try @number.read, quantity: try @quantity.read }
+}
+
+// "BRG 204,500" could have a thousands mark, and a cell of several lines could be several rows.
+fn Sheet.is_unclear(self, row: DrawnRow) -> Bool {
+  (@layout is :bare and @mark is :comma and row.number is :spaced and row.quantity is :hundreds)
+    or @cells(row).any(cell => cell.has('\n') and cell.contains(@mark.text))
+}
+
+test "each row of a sheet becomes its own line, or a problem at its own place" (drawn: Sheet) {
+  sheet = Sheet { ..drawn, quoting: if drawn.quoting is :always { :always } else { :where_needed } }
+
+  (text, rows) = sheet.write()
+  var items = List<TypedLine>(), problems = List<Int>()
+  for (line, row) in rows {
+    if row.meaning() is some(item) and not sheet.is_unclear(row) {
+      items.push(item)
+    } else {
+      problems.push(line)
+    }
+  }
+
+  pasted = read_lines(text)
+  expect pasted.items == items and pasted.problems.map(it => it.line) == problems
+}
+
+// Text is only saved if it has no problems, so a user would take out each row that's reported.
+test "however a sheet is written, a row that isn't reported is saved as it was meant" (
+  drawn: Sheet,
+) {
+  var sheet = copy drawn
+  loop {
+    (text, rows) = sheet.write()
+    pasted = read_lines(text)
+    problem = pasted.problems.first() else {
+      meant = rows.filter(((_, row)) => not (row.number is :blank and row.quantity is :blank))
+      expect pasted.items.map(it => some(copy it)) == meant.map(((_, row)) => row.meaning())
+      return
+    }
+
+    at = rows.find_last_where(((line, _)) => line <= problem.line) else 0
+    sheet.rows = (rows[..at] + rows[at + 1..]).map(((_, row)) => copy row)
+  }
+}
