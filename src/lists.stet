@@ -79,6 +79,7 @@ fn summary(db: State, id: Text, list: PartsList) -> ListSummary {
 }
 
 export query open(user: User, db: State, id: Text) -> OpenList {
+  claim succeeds == (db.lists.row((user.id, id))?.owner == user.id)
   claim if succeeds {
     access.own_list(db, user.id, id) returns saved
       and result.lines == saved.lines

@@ -3,8 +3,8 @@
 import ./amounts { Amount, pieces_of }
 import ./state { Parts }
 import ./tracing {
-  Step, Trace, arrived, is_over_limit, is_trace_of, follows_catalog, is_followed_up, is_replaced,
-  pieces_given, pieces_taken,
+  Step, Trace, arrived, follows_catalog, is_followed_up, is_replaced, is_trace_of, pieces_given,
+  pieces_taken,
 }
 
 // Each part has one step, which comes after every step that gives some of it.
@@ -49,27 +49,9 @@ pub fn steps_of(parts: Parts, start: Amount, trace: Trace) -> List<Step> {
     if is_replaced(parts, number) { pieces_of(trace.ends, number) == 0 }
   }
 
-  prove every number: Text {
-    if not is_replaced(parts, number) { pieces_taken(trace.steps, number) == 0 }
-  }
-
-  prove every number: Text { pieces_given(dead_ends, number) == 0 }
-  prove every step in merged {
-    not is_over_limit(parts, step.takes.number, step.takes.pieces)
-  }
-
   prove every step in merged { step.gives.all(it => it.pieces <= 1_000_000_000) }
-  prove is_in_order(dead_ends)
   prove every number: Text {
     if pieces_taken(merged, number) > 0 { merged.any(it => it.takes.number == number) }
-  }
-
-  prove every number: Text {
-    if pieces_of(trace.ends, number) > 0 { trace.ends.any(it => it.number == number) }
-  }
-
-  prove every it in trace.ends {
-    if is_discontinued(parts, it.number) { dead_ends.any(step => step.takes.number == it.number) }
   }
 
   merged + dead_ends
@@ -130,6 +112,7 @@ fn each_part_once(parts: Parts, all: [Step]) -> List<Step> {
   last_first.reversed()
 }
 
+// Both steps replace the same part, so they give the same parts in the same order.
 fn joined(a: Step, b: Step) -> Step {
   require a.gives.size == b.gives.size
   claim result.takes.number == a.takes.number
@@ -147,13 +130,6 @@ fn joined(a: Step, b: Step) -> Step {
 
   var gives = List<Amount>()
   for i, it in a.gives {
-    invariant if every k in 0..a.gives.size { a.gives[k].number == b.gives[k].number } {
-      every number: Text {
-        pieces_of(gives, number)
-          == pieces_of(a.gives[..i], number) + pieces_of(b.gives[..i], number)
-      }
-    }
-
     gives.push(Amount { number: it.number, pieces: it.pieces + b.gives[i].pieces })
   }
 

@@ -201,7 +201,8 @@ fn sources_text(sources: [Source]) -> Text {
 
 fn order_texts(order: ShownOrder) -> (List<Text>, List<Text>) {
   rows = order.rows.map(it => {
-    "{it.number}: {it.needed} = {it.packs} × {it.pack_size} - {it.surplus}, {sources_text(it.sources)}"
+    from = sources_text(it.sources)
+    "{it.number}: {it.needed} = {it.packs} × {it.pack_size} - {it.surplus}, {from}"
   })
 
   gaps = order.gaps.map(it => {

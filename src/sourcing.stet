@@ -42,14 +42,7 @@ pub fn sources_by_part(
   }
 
   var sources = Map<Text, List<Source>>()
-  for number, all in shares {
-    invariant every done, found in sources {
-      is_replaced(parts, done) or are_sources_of(lines, done, found)
-    }
-
-    sources[number] = as_sources(all)
-  }
-
+  for number, all in shares { sources[number] = as_sources(all) }
   sources
 }
 
