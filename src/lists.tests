@@ -73,6 +73,10 @@ test "a screen that's out of date can't overwrite or delete what it hasn't shown
     expect ann.send(Server.lists.delete(id, Seen.of(stale.revision))) fails e
       and e.code == "changed_elsewhere"
 
+    _ = ann.send(Server.lists.rename(id, Edit.of("Pumps", "Valves")))
+    expect ann.send(Server.lists.rename(id, Edit.of("Pumps", "Seals"))) fails e
+      and e.code == "changed_elsewhere"
+
     // A line that's added later never takes a removed one's id.
     ann.send(Server.lists.remove_line(id, Seen.of(stale.lines[1])))
     ann.send(Server.lists.add_lines(id, typed([("b", 1)])))

@@ -1,3 +1,4 @@
+import tasks
 import test_tabs { BrowserTab, css }
 import server/scenarios { TestClient, anonymous }
 import ./account { joined, signed_in }
@@ -150,6 +151,26 @@ test "an editor changes a pack size, and is asked before overwriting another's" 
     tab.click("Keep mine")
     tab.click("Save")
     expect tab.is_visible("A part · Packs of 25")
+  })
+}
+
+test "of two editors who change and delete a part at once, the second is refused" {
+  play(() => {
+    (admin, (ed, _)) = (signed_in("admin"), invited("ed", :editor))
+    add_part(admin, "A", 10)
+    seen = Details { description: "A part", pack_size: 10 }
+    statuses = simulate(only: [], () => tasks.map_index(2, i => {
+      if i == 0 {
+        admin.post_call(Server.parts.update("A", Edit.of(seen, Details { ..seen, pack_size: 12 })))
+          .status()
+      } else {
+        ed.post_call(Server.parts.delete("A", Seen.of(seen))).status()
+      }
+    }))
+
+    pack_sizes = admin.send(Server.parts.browse(Query {})).rows.map(it => it.pack_size)
+    expect (statuses == [200, 400] and pack_sizes == [12])
+      or (statuses == [404, 200] and pack_sizes.is_empty())
   })
 }
 
