@@ -20,31 +20,49 @@ Open http://127.0.0.1:8081 and sign in. While the catalog is empty, its screen o
     stet accept           # records the saved types, after they change
     stet release          # writes the server, with the page in it, to out/
 
-The server is in src/. Start with state.stet, which has the data and its rules, then access.stet, loops.stet, tracing.stet and ordering.stet. The page is in site/src/, and share/ has the limits that both use.
+The server is in src/. Start with state.stet, which has the data and its rules, then access.stet, loops.stet, tracing.stet, ordering.stet and explaining.stet. The page is in site/src/, and share/ has the limits that both use.
 
 ## What's proved
-For every mutation, including any that's added later:
-- A new catalog has no loop of replacements, and no change makes one. That changes take effect one at a time is the store's job, and is tested with editors who publish at once. That only real loops are refused is tested.
+The proofs take the word of Stet's libraries for what the store does, and of sign-in for who is calling. They cover the calls that end with a reply or a refusal. That none crashes or hangs is only tested.
+
+**For every mutation,** including any that's added later:
+- A new catalog has no loop of replacements, and no change makes one. That changes take effect one at a time is the store's job, and is tested with editors who publish at once.
 - Only an editor or an admin changes a part or publishes a notice. A notice is in its own editor's name, and is never changed or removed.
 - Only its owner makes, changes or deletes a list.
 
-For the function that works out an order, whenever it returns:
-- Each step is what the catalog says, each chain is followed to its end, and no piece is lost or made up.
-- Only current parts are ordered, each once, for what all the lines need together.
-- The packs cover that need, one pack fewer wouldn't, and the surplus is the difference.
-- Every other part that's needed is listed as left out, with its quantity.
-- These don't cover a line that's set aside for coming to over a billion pieces. That only such lines are set aside is tested.
+**For publishing a notice:**
+- It never overrules a notice that the editor hasn't seen.
+- An editor's good notice isn't refused. A loop is only reported if a replacement really leads back to the part. That the checks on every change, below, let it through too is tested.
 
-Only one function can look inside a saved list, and it only opens one for the user id that owns it. That each query passes it the caller's own id is tested.
+**For the order that the server sends,** for a list or for one part. src/right_order.stet has the exact words.
+- Each retired part that a line reaches has one step. It takes all of that part's pieces, gives what the catalog says, names the part's latest notice, and comes after every step that leads to it.
+- Only current parts are ordered, each once, for what all the lines need together. The packs cover that need, and the surplus is the difference, which is less than one pack.
+- Every other part that a chain ends in is listed as left out, with its quantity.
+- Where each quantity is said to come from is right, and adds up to it.
+- A line is set aside just when one of its steps would give over a billion pieces of a part.
+
+**For a buyer's lists:**
+- Its owner can always open a list, and gets the order for the lines that are saved.
+- Its new notices are the unread latest notices of the parts that its lines lead to, and no others.
+- "My lists" has each of their lists, with the same counts as they'd find on opening it.
+
+**For privacy,** in src/privacy.stet:
+- No reply or refusal about lists, parts, notices or a person's own profile depends on anyone else's lists, or on whether they have any. That holds for editors and admins too, and after any of the caller's own changes.
+- Changing a list copies nothing into the catalog or people's names.
+- Only one function can look inside a saved list, and only for the user id that owns it.
+- The first two cover the exports that the file lists, so add any new one there. They leave out the other exports for accounts and people, loading the sample, how long a reply takes, and when an open page is told to refresh. A new list's id is taken as given, and comes from the clock and random digits.
 
 ## What's checked on every change
-A part's status is what its latest notice says, and every part that a notice names is in the catalog. A change that breaks either isn't saved.
+A part's status is what its latest notice says, every part that a notice names is in the catalog, and only an admin sets someone else's name. A change that breaks one of these isn't saved.
 
 ## What's only tested
-- That no reply gives away another person's list, or an email address.
-- Turning a worked-out order into what's shown: the merged steps, where each quantity comes from, the totals, the map, the CSV file and the new notices.
-- Reading pasted text, searching, stale screens, lost replies and restarts.
-- Everything else on the page.
+- That the exports which the privacy proof leaves out give away nothing when a list is made, changed or deleted, and that no reply gives away an email address. These tests find each export by themselves, but say that they can't call a few, such as those that set a password.
+- That a buyer's edits and "Mark as read" save what they asked for, and a notice what its editor wrote. src/model.tests compares those, and the order, with a plain model on drawn changes.
+- How a part number's case and spaces are tidied, which the claims take as given, and the suggestions for a mistyped one.
+- The descriptions, reasons, names and dates beside the figures.
+- That each pasted row becomes its own line or a problem, and that none is lost. That's tried on drawn sheets with extra columns, quotes and separators.
+- Importing, searching, other stale screens, lost replies and restarts.
+- Everything on the page, including its totals, the map and the CSV file.
 
 ## Stet's parts
 The page uses the starter's look, data_table, combobox, dialog, menus, tabs, toasts, uploads and icons. It leaves out three that might fit:
