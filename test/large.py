@@ -4,35 +4,14 @@
 It compares an order with one that's worked out here, and prints how long each screen's query takes.
 """
 import collections
-import json
-import os
 import random
-import subprocess
-import tempfile
 import time
-import urllib.error
-import urllib.request
-import uuid
 
-URL = os.environ["URL"]
+from served import as_admin, call
+
 PARTS, NOTICES, LISTS, LINES = 20_000, 2_000, 100, 1_000
-ADMIN = {"email": "admin@example.com", "password": "a-long-password"}
 
-session = {}
 rng = random.Random(1)
-
-
-def call(name, /, **arguments):
-    headers = {"Content-Type": "application/json", "Origin": URL, **session}
-    headers["Idempotency-Key"] = str(uuid.uuid4())
-    request = urllib.request.Request(f"{URL}/_calls/{name}", json.dumps(arguments).encode(), headers)
-    try:
-        with urllib.request.urlopen(request, timeout=60) as reply:
-            if cookie := reply.headers["Set-Cookie"]:
-                session["Cookie"] = cookie.split(";")[0]
-            return json.loads(reply.read() or "null")
-    except urllib.error.HTTPError as error:
-        raise SystemExit(f"{name}: {error.code} {error.read().decode()}")
 
 
 def timed(name, **arguments):
@@ -40,15 +19,6 @@ def timed(name, **arguments):
     result = call(name, **arguments)
     print(f"{name}: {time.monotonic() - began:.3f} s")
     return result
-
-
-def wait_for_server():
-    for _ in range(300):
-        try:
-            return urllib.request.urlopen(f"{URL}/healthz").close()
-        except OSError:
-            time.sleep(0.1)
-    raise SystemExit("The server didn't start.")
 
 
 def fill_catalog():
@@ -80,7 +50,6 @@ def expected_rows(lines, pack_sizes, replacements):
 
 
 def check():
-    call("account/sign_in", **ADMIN)
     pack_sizes, replacements = fill_catalog()
     for i in range(LISTS):
         lines = [{"number": f"P-{rng.randrange(4_000)}", "quantity": rng.randint(1, 500)} for _ in range(LINES)]
@@ -94,12 +63,5 @@ def check():
     assert timed("parts/suggest", typed="p-19999")[0]["number"] == "P-19999"
 
 
-with tempfile.TemporaryDirectory() as data:
-    settings = {"DATA": data, "ADMIN_EMAIL": ADMIN["email"], "ADMIN_PASSWORD": ADMIN["password"]}
-    server = subprocess.Popen([os.environ["PROGRAM"]], env=os.environ | settings, stderr=subprocess.DEVNULL)
-    try:
-        wait_for_server()
-        check()
-    finally:
-        server.terminate()
-        server.wait()
+with as_admin():
+    check()

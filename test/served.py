@@ -1,0 +1,60 @@
+"""Starts the built server and calls it, for the scripts beside this file."""
+import contextlib
+import json
+import os
+import subprocess
+import tempfile
+import time
+import urllib.error
+import urllib.request
+import uuid
+
+URL = os.environ["URL"]
+ADMIN = {"email": "admin@example.com", "password": "a-long-password"}
+
+session = {}
+
+
+def post(name, arguments):
+    """Returns the reply's status and its body."""
+    headers = {"Content-Type": "application/json", "Origin": URL, **session}
+    headers["Idempotency-Key"] = str(uuid.uuid4())
+    request = urllib.request.Request(f"{URL}/_calls/{name}", json.dumps(arguments).encode(), headers)
+    try:
+        with urllib.request.urlopen(request, timeout=60) as reply:
+            if cookie := reply.headers["Set-Cookie"]:
+                session["Cookie"] = cookie.split(";")[0]
+            return reply.status, reply.read()
+    except urllib.error.HTTPError as error:
+        return error.code, error.read()
+
+
+def call(name, /, **arguments):
+    status, body = post(name, arguments)
+    if status >= 300:
+        raise SystemExit(f"{name}: {status} {body.decode()}")
+    return json.loads(body or "null")
+
+
+def wait_for_server():
+    for _ in range(300):
+        try:
+            return urllib.request.urlopen(f"{URL}/healthz").close()
+        except OSError:
+            time.sleep(0.1)
+    raise SystemExit("The server didn't start.")
+
+
+@contextlib.contextmanager
+def as_admin():
+    """Runs a server that has no data yet, and signs in to it."""
+    with tempfile.TemporaryDirectory() as data:
+        settings = {"DATA": data, "ADMIN_EMAIL": ADMIN["email"], "ADMIN_PASSWORD": ADMIN["password"]}
+        server = subprocess.Popen([os.environ["PROGRAM"]], env=os.environ | settings, stderr=subprocess.DEVNULL)
+        try:
+            wait_for_server()
+            call("account/sign_in", **ADMIN)
+            yield
+        finally:
+            server.terminate()
+            server.wait()
