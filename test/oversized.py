@@ -1,28 +1,107 @@
 #!/usr/bin/env python3
 """Checks that a request that's as large as the server takes is answered or refused promptly.
 
-Changes are made one at a time, so while one is slow nobody else can save.
+Changes are made one at a time, so while one is slow nobody else can save. This takes a good call of
+each export, and swells each of its texts and lists in turn.
 """
+import itertools
+import json
+import pathlib
+import re
 import time
 
 from served import as_admin, call, post
 
 # A request may have 2,000,000 bytes. These take under 0.2 s, which leaves room for a slow machine.
 SIZE, MAX_SECONDS = 1_900_000, 3
+PARTS = 60_000
+
+# Their exports hand their arguments to Stet's library for accounts, or have none.
+LEFT_OUT = {"account", "people", "reset", "sample"}
 
 
-def check_prompt(name, **arguments):
+def good_calls(part, list_id):
+    """The list has `part` on each of its lines."""
+    line, details = {"number": part, "quantity": 1}, {"description": "A part", "pack_size": 1}
+    new_part = {"number": f"{part}-NEW", **details}
+    notice = {"verdict": "replaced", "replacements": [{"number": "0", "quantity": 1}], "reason": "Old"}
+    return {
+        "explaining/one_part": {"typed": part, "quantity": 1},
+        "lists/add_lines": {"id": list_id, "lines": [line]},
+        "lists/change_line": {"id": list_id, "line_id": 1, "change": {"was": line, "now": line}},
+        "lists/correct": {"id": list_id, "wrong": part, "right": "0"},
+        "lists/create": {"name": "New", "lines": [line]},
+        "lists/delete": {"id": list_id, "revision": 1},
+        "lists/mark_read": {"id": list_id, "newest": 1},
+        "lists/mine": {},
+        "lists/open": {"id": list_id},
+        "lists/remove_line": {"id": list_id, "line": {"id": 1, **line}},
+        "lists/rename": {"id": list_id, "name": {"was": "Long", "now": "New"}},
+        "notices/newest": {"page": 1},
+        "notices/publish": {"number": part, "latest_notice": None, "notice": notice},
+        "parts/add": {"part": new_part},
+        "parts/add_many": {"parts": [new_part]},
+        "parts/browse": {"query": {"search": "part", "filter": "standing:current", "sort": "number"}},
+        "parts/delete": {"number": part, "seen": details},
+        "parts/sheet": {"typed": part},
+        "parts/suggest": {"typed": "part"},
+        "parts/update": {"number": part, "change": {"was": details, "now": details}},
+    }
+
+
+def exports():
+    for file in (pathlib.Path(__file__).parent.parent / "src").glob("*.stet"):
+        if file.stem not in LEFT_OUT:
+            yield from (f"{file.stem}/{name}" for name in re.findall(r"^export \w+ (\w+)", file.read_text(), re.M))
+
+
+def swellings(value):
+    """Yields functions, each of which swells a different part of a value that has this shape."""
+    if isinstance(value, str):
+        yield lambda text: text.ljust(SIZE)
+        yield lambda text: f"{text} " * (SIZE // (len(text) + 1))
+        for mark in " ,":
+            yield lambda text, mark=mark: mark.join(f"{text}{i}" for i in range(SIZE // (len(text) + 7)))
+    elif isinstance(value, list):
+        yield lambda items: [{**items[0], "number": f"{i}"} for i in range(SIZE // (len(json.dumps(items)) + 4))]
+        for swell in swellings(value[0]):
+            yield lambda items, swell=swell: [swell(items[0])]
+    elif isinstance(value, dict):
+        for key in value:
+            for swell in swellings(value[key]):
+                yield lambda record, key=key, swell=swell: {**record, key: swell(record[key])}
+
+
+def timed(name, part, swell):
+    """Makes one call, with a part and a list that no earlier call has changed."""
+    call("parts/add", part={"number": part, "description": "A part", "pack_size": 1})
+    list_id = call("lists/create", name="Long", lines=[{"number": part, "quantity": 1}] * 999)
+    arguments = swell(good_calls(part, list_id)[name])
     began = time.monotonic()
-    post(name, arguments)
+    status, _ = post(name, arguments)
     seconds = time.monotonic() - began
-    if seconds > MAX_SECONDS:
-        slow.append(f"{name} took {seconds:.1f} s: {str(arguments)[:150]}")
+    for it in call("lists/mine"):
+        call("lists/delete", id=it["id"], revision=call("lists/open", id=it["id"])["revision"])
+    return status, seconds, re.sub(" {3,}", " …", json.dumps(arguments))[:150]
 
 
-slow = []
+def check():
+    shapes = good_calls("", "")
+    assert set(shapes) == set(exports()), "Give each export a call in good_calls."
+    for start in range(0, PARTS, 5_000):
+        parts = [{"number": f"{i}", "description": "A part", "pack_size": 1} for i in range(start, start + 5_000)]
+        call("parts/add_many", parts=parts)
+
+    fresh_parts, slow = (f"P{i}" for i in itertools.count()), []
+    for name, shape in shapes.items():
+        assert timed(name, next(fresh_parts), lambda same: same)[0] == 200, f"{name} has no good call."
+        for swell in swellings(shape):
+            status, seconds, sent = timed(name, next(fresh_parts), swell)
+            assert status < 500 and status != 413, f"{name} gave {status}: {sent}"
+            if seconds > MAX_SECONDS:
+                slow.append(f"{name} took {seconds:.1f} s: {sent}")
+    assert not slow, "\n".join(slow)
+
+
 with as_admin():
-    list_id = call("lists/create", name="Full", lines=[{"number": "A", "quantity": 1}] * 1_000)
-    check_prompt("lists/correct", id=list_id, wrong="A", right="A" + " " * SIZE)
-    check_prompt("parts/browse", query={"search": " ".join(f"w{i}" for i in range(SIZE // 8))})
-
-assert not slow, "\n".join(slow)
+    check()
