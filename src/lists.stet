@@ -170,8 +170,9 @@ export mutation change_line(
 // Corrects a number on every line that has it.
 export mutation correct(edit db: State, edit tx: Tx, id: Text, wrong: Text, right: TypedNumber) {
   var list = access.own_list(db, tx.user_id, id)
+  number = part_number(right)
   for edit line in list.lines {
-    if line.number == wrong { line.number = part_number(right) }
+    if line.number == wrong { line.number = number }
   }
 
   save(edit db, tx, id, list)

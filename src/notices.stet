@@ -86,6 +86,10 @@ fn checked_replacements(db: State, old_number: Str, typed: [TypedReplacement]) -
     }
   }
 
+  if not (1 <= typed.size <= max_replacements) {
+    fail calls.invalid("Name from 1 to {max_replacements} parts that replace it.")
+  }
+
   var replacements = List<Replacement>()
   for i, it in typed {
     (number, field) = (part_number(it.number), "replacements[{i}].number")
@@ -104,8 +108,7 @@ fn checked_replacements(db: State, old_number: Str, typed: [TypedReplacement]) -
     replacements.push(Replacement { number, quantity: it.quantity })
   }
 
-  Replacements.of(replacements)
-    else fail calls.invalid("Name from 1 to {max_replacements} parts that replace it.")
+  replacements
 }
 
 spec fn has_fault(parts: Parts, number: Text, status: Status) -> Bool {

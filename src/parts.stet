@@ -46,7 +46,7 @@ fn PartRow.new(number: Str, part: Part) -> PartRow {
 }
 
 export query browse(_: User, db: State, query: Query) -> ServerPage<PartRow> {
-  var rows = search(db, query.search_words())
+  var rows = search(db, query)
   standings = query.filter_values("standing")
   rows.retain(row => standings.is_empty() or standings.has(row.standing.name))
   order = query.order("number")
@@ -61,16 +61,20 @@ export query browse(_: User, db: State, query: Query) -> ServerPage<PartRow> {
   query.page_of(rows)
 }
 
-// The parts that have all of the words, in the order of their numbers. The words are already
-// folded.
-fn search(db: State, words: [Text]) -> List<PartRow> {
-  different_words = Set.of(words).keys()  // A word that's repeated mustn't multiply the work.
+// The work of reading a Query grows with the square of its size. No more fits in a page's address.
+const max_query_bytes = 4_096
+
+// The parts that have all of the search's words, in the order of their numbers.
+fn search(db: State, query: Query) -> List<PartRow> {
+  if query.search.size + query.filter.size + query.sort.size > max_query_bytes {
+    fail calls.invalid("That's too long to search for.")
+  }
+
+  words = Set.of(query.search_words()).keys()  // A word that's repeated mustn't multiply the work.
   var rows = List<PartRow>()
   for row in db.parts.all() {
     (number, part) = (row.key(), row.value())
-    if words.is_empty() or has_all(different_words, number, part) {
-      rows.push(PartRow(number, part))
-    }
+    if words.is_empty() or has_all(words, number, part) { rows.push(PartRow(number, part)) }
   }
 
   rows
@@ -85,7 +89,7 @@ fn has_all(words: [Text], number: Str, part: Part) -> Bool {
 export query suggest(_: User, db: State, typed: Text) -> List<PartRow> {
   if typed.is_blank() { return [] }
   start = part_number(typed)
-  var rows = search(db, Query { search: typed }.search_words())
+  var rows = search(db, Query { search: typed })
   rows.sort_by(row => not row.number.starts_with(start))
   rows.truncate(8)
   rows

@@ -93,6 +93,17 @@ test "a number that begins with what's typed is suggested before other matches" 
   })
 }
 
+test "a search may be as long as a page's address, and no longer" {
+  play(() => {
+    admin = signed_in("admin")
+    add_part(admin, "A")
+    longest = "a ".repeat(2048)
+    expect admin.send(Server.parts.browse(Query { search: longest })).total == 1
+    expect admin.send(Server.parts.suggest("{longest}a")) fails e
+      and e.message == "That's too long to search for."
+  })
+}
+
 test "a buyer can't enter a part, and a visitor can't read the catalog" with test_tabs {
   play(() => {
     bo = joined("bo")
