@@ -51,6 +51,17 @@ test "a quantity with a comma or a point in it is never read as another number" 
   expect read_lines(text).items.is_empty() and read_lines(text).problems.size == 1
 }
 
+test "a thousands mark is a problem even if the headings have room for another cell" {
+  text = each(
+    "Part,Qty,Note\nA,1,500",
+    "Part,Qty,Note\nA,1,500 pcs",
+    "Qty,Part,Note\n1,500,A",
+    "Part,Price,Qty,Note\nA,1,200,5",
+  )
+  expect read_lines(text).items.is_empty() and read_lines(text).problems.size == 1
+  expect read_parts("Part,Description,Pack size,Note\nA,Bolt,1,000").items.is_empty()
+}
+
 test "a row is never dropped or misread without a problem" {
   text = each(
     "PN-100, 5 pcs",
