@@ -243,3 +243,51 @@ test "however a sheet is written, a row that isn't reported is saved as it was m
     sheet.rows = (rows[..at] + rows[at + 1..]).map(((_, row)) => copy row)
   }
 }
+
+// ## Sheets that are typed by hand
+// Commas mark thousands as well as cells, and the blank notes at the end of a row are left off.
+
+type Filling = number | count | description | price | note
+
+data TypedRow { count: PackSize, price: Quantity, has_unit: Bool, has_spaces: Bool }
+
+// `extras` go in among the columns that are needed, each at the place that's given with it.
+fn typed_sheet(needed: [Filling], extras: [(Filling, u8)], row: TypedRow) -> Text {
+  var columns: List<Filling> = copy needed
+  for (filling, place) in extras {
+    if filling is :price | :note { columns.insert(Int(place) % (columns.size + 1), filling) }
+  }
+
+  headings = columns.map(column => match column {
+    :count => Text(if needed.has(:description) { "Pack" } else { "Qty" })
+    else => Text(column.name)
+  })
+
+  var cells = columns.map(column => match column {
+    :number => Text("A")
+    :count => "{row.count.with_commas()}{if row.has_unit { " pcs" } else { "" }}"
+    :description => Text("Bolt")
+    :price => row.price.with_commas()
+    :note => Text("")
+  })
+
+  while cells.last() == "" { _ = cells.pop() }
+  "{headings.join(",")}\n{cells.join(if row.has_spaces { ", " } else { "," })}"
+}
+
+test "a typed quantity or pack size is read as it was meant, or else is a problem" (
+  extras: [(Filling, u8); 3],
+  row: TypedRow,
+  is_count_first: Bool,
+) {
+  needed: List<Filling> = if is_count_first { [:count, :number] } else { [:number, :count] }
+  lines = read_lines(typed_sheet(needed, extras, row))
+  expect lines.items.size + lines.problems.size == 1
+  expect lines.items.all(it => it == TypedLine { number: "A", quantity: row.count })
+
+  parts = read_parts(typed_sheet(needed + [:description], extras, row))
+  expect parts.items.size + parts.problems.size == 1
+  expect parts.items.all(
+    it => it == NewPart { number: "A", description: "Bolt", pack_size: row.count }
+  )
+}
