@@ -59,7 +59,8 @@ fn digits_in(cell: Str) -> Int {
     else fail Unreadable { message: "“{cell}” has to be a whole number, in digits alone." }
 }
 
-// `read_item` is given a cell for each of `columns`, in their order.
+// `read_item` is given a cell for each of `columns`, in their order. The first is the part number,
+// and the last is a count of pieces.
 fn read_rows<T: Owned>(
   text: Str,
   columns: [Column],
@@ -86,13 +87,15 @@ fn read_rows<T: Owned>(
   Pasted { items, problems }
 }
 
-// `width` also counts the blank cells at its end, which `cells` leaves out.
+// `width` also counts the blank cells at its end, which `cells` leaves out. `thousands_marks` has
+// the position of each cell that could make one number with the next, as in 1,500.
 data Row {
   line: Int,
   cells: List<Text>,
   width: Int,
   quotes_separator: Bool,
   may_be_thousands: Bool,
+  thousands_marks: List<Int>,
   may_be_several: Bool,
 }
 
@@ -123,6 +126,7 @@ fn split_rows(text: Str, separator: csv.Separator) -> List<Row> fails csv.ParseE
       width: cells.size,
       quotes_separator: reader.row.any(cell => cell.has(separator)),
       may_be_thousands: separator == ',' and may_be_thousands(reader.row[..last + 1]),
+      thousands_marks: if separator == ',' { thousands_marks(reader.row) } else { [] },
       may_be_several: reader.row.any(cell => may_hide_rows(cell, separator)),
     })
   }
@@ -139,11 +143,38 @@ fn may_hide_rows(cell: Str, separator: csv.Separator) -> Bool {
 fn may_be_thousands(cells: [Text]) -> Bool {
   [before, after] = cells else return false
   (last_word, digits) = (before.cut_last(' ').1 else return false, unicode.trim(after))
-  1 <= last_word.size <= 3
-    and digits.size == 3
-    and after.starts_with(digits)
-    and "{last_word}{digits}".parse_digits(10) is not none
+  after.starts_with(digits) and make_thousands(last_word, digits)
 }
+
+fn thousands_marks(cells: [Text]) -> List<Int> {
+  var marks = List<Int>()
+  for i in 1..cells.size {
+    if make_thousands(cells[i - 1].trim_start(), cells[i].cut(' ').0) { marks.push(i - 1) }
+  }
+
+  marks
+}
+
+fn make_thousands(before: Str, after: Str) -> Bool {
+  1 <= before.size <= 3 and after.size == 3 and is_digits("{before}{after}")
+}
+
+// A row that leaves off its last cells has room for a thousands mark, which would split its count
+// or move another cell into a needed column. Returns the number that may have been split.
+fn split_number(row: Row, positions: [Int]) -> Text? {
+  (number_at, count_at) = (positions[0], positions[positions.size - 1])
+  last_at = try positions.max()
+  if row.cells.size <= last_at + 1 { return none }
+  has_other_count = row.cells[count_at + 1..].any(cell => is_digits(cell.cut(' ').0))
+  for at in row.thousands_marks {
+    moves_cells = at != number_at and at < last_at and (at > count_at or has_other_count)
+    if at == count_at or moves_cells { return "{row.cells[at]},{row.cells[at + 1]}" }
+  }
+
+  none
+}
+
+fn is_digits(text: Str) -> Bool { text.parse_digits(10) is not none }
 
 // Where each column is, and how many columns there are in all. `repeated` is a column that two
 // headings name alike.
@@ -180,6 +211,12 @@ fn pick_cells(row: Row, header: Header?, columns: [Column]) -> List<Text> {
     may_have_moved = row.width > known.width or (row.width < known.width and row.quotes_separator)
     if may_have_moved or known.positions.any(at => at >= cells.size) {
       fail Unreadable { message: "This doesn't fit the headings in the first row." }
+    }
+
+    if split_number(row, known.positions) is some(number) {
+      fail Unreadable {
+        message: "If “{number}” is one number, take out its comma. If not, put a space after it, or paste the cells from a spreadsheet.",
+      }
     }
 
     return known.positions.map(at => copy cells[at])

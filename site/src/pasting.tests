@@ -62,6 +62,19 @@ test "a thousands mark is a problem even if the headings have room for another c
   expect read_parts("Part,Description,Pack size,Note\nA,Bolt,1,000").items.is_empty()
 }
 
+test "three digits after a comma are read if they can't be the end of a number that matters" {
+  text = each(
+    "Part,Qty,Note\nA,100, 500",
+    "Part,Qty,Price\nA,100,250.00",
+    "Part,Qty,Note,Bin,Row\nA,100,spare,1,500",
+    "Part,Bin,Qty\nA,1,100",
+    "Line,Qty,Part,Note\n1,100,A,spare",
+    "Part\tQty\tPrice\nA\t100\t250",
+  )
+  expect read(text) == ["100 × A"]
+  expect read("Part,Qty,Bin\n608,100,7") == ["100 × 608"]
+}
+
 test "a row is never dropped or misread without a problem" {
   text = each(
     "PN-100, 5 pcs",
@@ -206,6 +219,19 @@ fn DrawnRow.meaning(self) -> TypedLine? {
 fn Sheet.is_unclear(self, row: DrawnRow) -> Bool {
   (@layout is :bare and @mark is :comma and row.number is :spaced and row.quantity is :hundreds)
     or @cells(row).any(cell => cell.has('\n') and cell.contains(@mark.text))
+    or (@mark is :comma and @has_thousands_with_note(row))
+}
+
+// As in "A,1,777" or "1,7,500,spare", either of which might have left off its last note.
+fn Sheet.has_thousands_with_note(self, row: DrawnRow) -> Bool {
+  notes = row.notes.map(note => note.map(it => it.text).join(""))
+  joins_quantity = row.quantity is :one and notes[0] == "777"
+  joins_number = row.number is :digits and notes[0].trim_start() is "7" | "77" | "777"
+  match @layout {
+    :notes_last => joins_quantity
+    :notes_between => (joins_quantity or joins_number) and not notes[1].is_blank()
+    else => false
+  }
 }
 
 test "each row of a sheet becomes its own line, or a problem at its own place" (drawn: Sheet) {
