@@ -86,6 +86,7 @@ test "a row is never dropped or misread without a problem" {
     "Qty,Part\n1,500,",
     "Qty,Size,Part,Note\n1,\",3/4\",spare",
     "Part\tQty\tNote\nA\t1\t\"\nB\t2\t\"",
+    "Part\tQty\t\"Size\nA\t1\t3/4\"",
     "Part,Qty,Part,Qty\nA,1,B,2",
   )
   expect read_lines(text).items.is_empty() and read_lines(text).problems.size == 1
