@@ -166,7 +166,22 @@ table Mark  | text: Str {
 // A spreadsheet's clipboard leaves a cell's quotes bare, and a person leaves its separators bare.
 type Quoting = where_needed | always | bare_quotes | bare_separators
 
-data Sheet { layout: Layout, mark: Mark, quoting: Quoting, has_crlf: Bool, rows: Rows }
+// The heading of a column of notes.
+table Heading | text: Str {
+  plain       | "Note"
+  inches      | "Size \""
+  open_quote  | "\"Size"
+  two_lines   | "Shelf\nmark"
+}
+
+data Sheet {
+  layout: Layout,
+  mark: Mark,
+  quoting: Quoting,
+  has_crlf: Bool,
+  headings: [Heading; 2],
+  rows: Rows,
+}
 
 fn Sheet.cells(self, row: DrawnRow) -> List<Text> {
   @layout.columns.bytes.map(column => match column {
@@ -196,7 +211,7 @@ fn Sheet.write(self) -> (Text, List<(Int, DrawnRow)>) {
   headings = @layout.columns.bytes.map(column => match column {
     'p' => Text("Part No.")
     'q' => Text("Qty")
-    else => "Note {Char(column)}"
+    else => Text(@headings[column - '0'].text)
   })
 
   var text = if @layout is :bare { "" } else { @line(headings) }, placed = List<(Int, DrawnRow)>()
@@ -236,7 +251,8 @@ fn Sheet.has_thousands_with_note(self, row: DrawnRow) -> Bool {
 }
 
 test "each row of a sheet becomes its own line, or a problem at its own place" (drawn: Sheet) {
-  sheet = Sheet { ..drawn, quoting: if drawn.quoting is :always { :always } else { :where_needed } }
+  quoting: Quoting = if drawn.quoting is :always { :always } else { :where_needed }
+  sheet = Sheet { ..drawn, quoting, headings: [:plain, :plain] }
 
   (text, rows) = sheet.write()
   var items = List<TypedLine>(), problems = List<Int>()
@@ -252,7 +268,8 @@ test "each row of a sheet becomes its own line, or a problem at its own place" (
   expect pasted.items == items and pasted.problems.map(it => it.line) == problems
 }
 
-// Text is only saved if it has no problems, so a user would take out each row that's reported.
+// Text is only saved if it has no problems, so a user would take out each row that's reported, or
+// put the headings right.
 test "however a sheet is written, a row that isn't reported is saved as it was meant" (
   drawn: Sheet,
 ) {
@@ -264,6 +281,11 @@ test "however a sheet is written, a row that isn't reported is saved as it was m
       meant = rows.filter(((_, row)) => not (row.number is :blank and row.quantity is :blank))
       expect pasted.items.map(it => some(copy it)) == meant.map(((_, row)) => row.meaning())
       return
+    }
+
+    if problem.line == 1 and sheet.layout is not :bare and sheet.headings != [:plain, :plain] {
+      sheet.headings = [:plain, :plain]
+      continue
     }
 
     at = rows.find_last_where(((line, _)) => line <= problem.line) else 0
