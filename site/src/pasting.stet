@@ -78,6 +78,11 @@ fn read_rows<T: Owned>(
     none
   }
 
+  if header is not none and headings_may_hide_row(rows[0], rows[1..]) {
+    message = "A quote in the headings may take in a row. Take out the quote, or the line break."
+    problems.push(Problem { line: rows[0].line, message })
+  }
+
   for row in rows[if header is none { 0 } else { 1 }..] {
     items.push(read_item(pick_cells(row, header, columns))) catch unreadable {
       problems.push(Problem { line: row.line, message: unreadable.message })
@@ -94,6 +99,7 @@ data Row {
   cells: List<Text>,
   width: Int,
   quotes_separator: Bool,
+  has_line_break: Bool,
   may_be_thousands: Bool,
   thousands_marks: List<Int>,
   may_be_several: Bool,
@@ -125,6 +131,7 @@ fn split_rows(text: Str, separator: csv.Separator) -> List<Row> fails csv.ParseE
       cells: cells[..last + 1],
       width: cells.size,
       quotes_separator: reader.row.any(cell => cell.has(separator)),
+      has_line_break: reader.row.any(has_line_break),
       may_be_thousands: separator == ',' and may_be_thousands(reader.row[..last + 1]),
       thousands_marks: if separator == ',' { thousands_marks(reader.row) } else { [] },
       may_be_several: reader.row.any(cell => may_hide_rows(cell, separator)),
@@ -136,7 +143,15 @@ fn split_rows(text: Str, separator: csv.Separator) -> List<Row> fails csv.ParseE
 
 // Two ditto marks read as the quotes round one cell, which takes in all that's between them.
 fn may_hide_rows(cell: Str, separator: csv.Separator) -> Bool {
-  (cell.has('\n') or cell.has('\r')) and cell.has(separator)
+  has_line_break(cell) and cell.has(separator)
+}
+
+fn has_line_break(cell: Str) -> Bool { cell.has('\n') or cell.has('\r') }
+
+// If a heading's quote ends in the next row's first cell, its other cells widen the headings.
+fn headings_may_hide_row(headings: Row, others: [Row]) -> Bool {
+  headings.may_be_several
+    or (headings.has_line_break and others.all(row => row.width < headings.width))
 }
 
 // "A 1,500" could be 1,500 of the part A, or 500 of the part "A 1".

@@ -87,6 +87,7 @@ test "a row is never dropped or misread without a problem" {
     "Qty,Size,Part,Note\n1,\",3/4\",spare",
     "Part\tQty\tNote\nA\t1\t\"\nB\t2\t\"",
     "Part\tQty\t\"Size\nA\t1\t3/4\"",
+    "Size\tPart\tQty\t\"Note\n3/4\"\tA\t1\t",
     "Part,Qty,Part,Qty\nA,1,B,2",
   )
   expect read_lines(text).items.is_empty() and read_lines(text).problems.size == 1
@@ -94,6 +95,7 @@ test "a row is never dropped or misread without a problem" {
 
 test "a note may have a line break, or another sheet's separator" {
   expect read(each("Part,Note,Qty\nA,\"big\nred\",1", "Part,Qty,Note\nA,1,big\tred")) == ["1 × A"]
+  expect read("Part,Qty,\"Shelf\nmark\",Note\nA,1,,") == ["1 × A"]
 }
 
 test "parts are read with their descriptions and pack sizes" {
@@ -283,7 +285,7 @@ test "however a sheet is written, a row that isn't reported is saved as it was m
       return
     }
 
-    if problem.line == 1 and sheet.layout is not :bare and sheet.headings != [:plain, :plain] {
+    if rows.all(((line, _)) => problem.line < line) and sheet.headings != [:plain, :plain] {
       sheet.headings = [:plain, :plain]
       continue
     }
