@@ -88,6 +88,7 @@ test "a row is never dropped or misread without a problem" {
     "Part\tQty\tNote\nA\t1\t\"\nB\t2\t\"",
     "Part\tQty\t\"Size\nA\t1\t3/4\"",
     "Size\tPart\tQty\t\"Note\n3/4\"\tA\t1\t",
+    "Size\tNote\tPart\tQty\n\"\t\"\t\t\"\t3/4\"\t5",
     "Part,Qty,Part,Qty\nA,1,B,2",
   )
   expect read_lines(text).items.is_empty() and read_lines(text).problems.size == 1
