@@ -124,7 +124,7 @@ fn split_rows(text: Str, separator: csv.Separator) -> List<Row> fails csv.ParseE
   repaired = csv.repair(text, separator, csv.Leniency { quotes: :allow_bare })
   var reader = csv.reader(repaired, separator), rows = List<Row>()
   while reader.next() {
-    cells = reader.row.map(cell => Text(unicode.trim(cell)))
+    cells = reader.row.map(cell => Text(trimmed(cell, separator)))
     last = cells.find_last_where(cell => not cell.is_empty()) else continue
     rows.push(Row {
       line: reader.line,
@@ -139,6 +139,12 @@ fn split_rows(text: Str, separator: csv.Separator) -> List<Row> fails csv.ParseE
   }
 
   rows
+}
+
+// A tab that stray quotes have taken into a cell stays there, so that the cell isn't misread.
+fn trimmed(cell: Str, separator: csv.Separator) -> Str {
+  rest = unicode.trim(cell)
+  if separator == '\t' and cell.has('\t') and not rest.is_empty() { cell } else { rest }
 }
 
 // Two ditto marks read as the quotes round one cell, which takes in all that's between them.
