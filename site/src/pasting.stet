@@ -156,8 +156,8 @@ fn has_line_break(cell: Str) -> Bool { cell.has('\n') or cell.has('\r') }
 
 // If a heading's quote ends in the next row's first cell, its other cells widen the headings.
 fn headings_may_hide_row(headings: Row, others: [Row]) -> Bool {
-  headings.may_be_several
-    or (headings.has_line_break and others.all(row => row.width < headings.width))
+  is_width_confirmed = others.any(row => row.width >= headings.width and not row.has_line_break)
+  headings.may_be_several or (headings.has_line_break and not is_width_confirmed)
 }
 
 // "A 1,500" could be 1,500 of the part A, or 500 of the part "A 1".

@@ -94,6 +94,11 @@ test "a row is never dropped or misread without a problem" {
   expect read_lines(text).items.is_empty() and read_lines(text).problems.size == 1
 }
 
+test "headings that hide a row are a problem even if the next row hides one too" {
+  text = "Size\tPart\tQty\t\"Note\n3/4\"\tA\t1\t\n\tB\t2\t\"\n3/4\"\tC\t3\t"
+  expect read_lines(text).problems.map(it => it.line) == [1]
+}
+
 test "a note may have a line break, or another sheet's separator" {
   expect read(each("Part,Note,Qty\nA,\"big\nred\",1", "Part,Qty,Note\nA,1,big\tred")) == ["1 × A"]
   expect read("Part,Qty,\"Shelf\nmark\",Note\nA,1,,") == ["1 × A"]
