@@ -90,6 +90,8 @@ test "a row is never dropped or misread without a problem" {
     "Size\tPart\tQty\t\"Note\n3/4\"\tA\t1\t",
     "Size\tNote\tPart\tQty\n\"\t\"\t\t\"\t3/4\"\t5",
     "Part,Qty,Part,Qty\nA,1,B,2",
+    "Part,Qty,Pieces\nA,2,200",
+    "Part,Qty,Part No.,Quantity\nA,1,B,2",
   )
   expect read_lines(text).items.is_empty() and read_lines(text).problems.size == 1
 }
