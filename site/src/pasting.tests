@@ -101,6 +101,16 @@ test "headings that hide a row are a problem even if the next row hides one too"
   expect read_lines(text).problems.map(it => it.line) == [1]
 }
 
+test "no column is chosen from two that could each be the quantity" {
+  names: List<Text> = quantity_column.headings
+  (first, second) = (names[each(0..names.size)], names[each(0..names.size)])
+  text = each(
+    "Part,{first},{second}\nA,1,2",
+    "{first}\tNote\tPart\t{second.upper_ascii()}.\n1\tspare\tA\t2",
+  )
+  expect read_lines(text).items.is_empty() and read_lines(text).problems.size == 1
+}
+
 test "a note may have a line break, or another sheet's separator" {
   expect read(each("Part,Note,Qty\nA,\"big\nred\",1", "Part,Qty,Note\nA,1,big\tred")) == ["1 × A"]
   expect read("Part,Qty,\"Shelf\nmark\",Note\nA,1,,") == ["1 × A"]
