@@ -12,8 +12,9 @@ pub data Problem { line: Int, message: Text }
 
 pub data Pasted<T: Owned> { items: List<T>, problems: List<Problem> }
 
-// `headings` has the names that the column may go by, best first, in lower-case letters alone.
-data Column { label: Text, headings: List<Text> }
+// `headings` has the names that the column may go by, in lower-case letters alone. If it
+// `takes_best`, a sheet may have several of them, and the earliest here is the one that's read.
+data Column { label: Text, headings: List<Text>, takes_best: Bool = true }
 
 const number_column = Column {
   label: "a part number",
@@ -23,6 +24,7 @@ const number_column = Column {
 const quantity_column = Column {
   label: "a quantity",
   headings: ["quantity", "qty", "pieces", "pcs"],
+  takes_best: false,
 }
 
 const description_column = Column { label: "a description", headings: ["description", "name"] }
@@ -197,8 +199,8 @@ fn split_number(row: Row, positions: [Int]) -> Text? {
 
 fn is_digits(text: Str) -> Bool { text.parse_digits(10) is not none }
 
-// Where each column is, and how many columns there are in all. `repeated` is a column that two
-// headings name alike.
+// Where each column is, and how many columns there are in all. `repeated` is the label of a column
+// that could be in either of two places.
 data Header { positions: List<Int>, width: Int, repeated: Text? }
 
 // Digits count, or else the row "PN-100, 5 pcs" would be taken for headings, and never ordered.
@@ -207,7 +209,13 @@ fn read_header(cells: [Text], width: Int, columns: [Column]) -> Header? {
   var positions = List<Int>(), repeated: Text? = none
   for column in columns {
     at = try column.headings.filter_map(name => headings.find(name)).first()
-    if headings[at + 1..].has(headings[at]) { repeated = copy cells[at] }
+    rivals = headings.count(it => if column.takes_best {
+      it == headings[at]
+    } else {
+      column.headings.has(it)
+    })
+
+    if rivals > 1 { repeated = copy column.label }
     positions.push(at)
   }
 
@@ -223,8 +231,8 @@ fn pick_cells(row: Row, header: Header?, columns: [Column]) -> List<Text> {
 
   cells = row.cells
   if header is some(known) {
-    if known.repeated is some(heading) {
-      fail Unreadable { message: "Two columns have the heading “{heading}”." }
+    if known.repeated is some(label) {
+      fail Unreadable { message: "Two columns could hold {label}. Change one of their headings." }
     }
 
     // A stray separator moves cells along, and then all that sticks out may be a blank one. Stray
