@@ -172,6 +172,22 @@ test "a list is read from a file, and its figures add up" with test_tabs {
   })
 }
 
+test "a file never silently takes the place of typed lines, or of another file" with test_tabs {
+  play(() => {
+    tab = joined("ann").open_tab("/lists/new")
+    tab.add_file("b.csv", "text/csv", "B,2")
+    tab.add_file("c.csv", "text/csv", "C,3")
+    if each(true, false) {
+      tab.drop_files("Parts and quantities", ["b.csv", "c.csv"])
+      expect tab.is_visible("Read one file at a time.")
+    } else {
+      tab.type("Parts and quantities", "A,1")
+      tab.drop_files("Parts and quantities", ["b.csv"])
+      expect tab.value("Parts and quantities") == "A,1"
+    }
+  })
+}
+
 test "the first screen has a buyer's own lists, with the latest first" with test_tabs {
   play(() => {
     _ = with_sample()
