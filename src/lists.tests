@@ -3,7 +3,7 @@ import tasks
 import test_tabs { css }
 import server/scenarios { TestClient, anonymous, kill, start, wait }
 import ../share/values { NewPart }
-import ./account { joined }
+import ./account { joined, signed_in }
 import ./explaining { order_rows }
 import ./main { play }
 import ./notices { declaring, replacing }
@@ -172,19 +172,42 @@ test "a list is read from a file, and its figures add up" with test_tabs {
   })
 }
 
-test "a file never silently takes the place of typed lines, or of another file" with test_tabs {
+test "in every box for pasting, lines only go if the person agrees, and no file is skipped"
+    with test_tabs {
+  set_time_limit(3m)
+  (screen, typed_first, file_count) =
+    (each("new list", "more lines", "import"), each("", "A,1"), each(1, 2))
   play(() => {
-    tab = joined("ann").open_tab("/lists/new")
-    tab.add_file("b.csv", "text/csv", "B,2")
-    tab.add_file("c.csv", "text/csv", "C,3")
-    if each(true, false) {
-      tab.drop_files("Parts and quantities", ["b.csv", "c.csv"])
-      expect tab.is_visible("Read one file at a time.")
-    } else {
-      tab.type("Parts and quantities", "A,1")
-      tab.drop_files("Parts and quantities", ["b.csv"])
-      expect tab.value("Parts and quantities") == "A,1"
+    admin = signed_in("admin")
+    tab = admin.open_tab(match screen {
+      "new list" => "/lists/new"
+      "more lines" => "/lists/{save_list(admin, "Pumps", [])}?show=lines"
+      else => "/parts"
+    })
+
+    if screen != "new list" {
+      tab.click(if screen == "import" { "Import" } else { "Paste more" })
     }
+
+    box = css("textarea")
+    tab.type(box, typed_first)
+    names: List<Text> = List.filled_by(file_count, i => "{i}.csv")
+    for name in names { tab.add_file(name, "text/csv", "B,2") }
+    tab.drop_files(box, names)
+    if file_count > 1 {
+      expect tab.is_visible("Read one file at a time.") and tab.value(box) == typed_first
+      return
+    }
+
+    if not typed_first.is_empty() {
+      expect tab.value(box) == typed_first
+      tab.click("Keep them")
+      expect tab.value(box) == typed_first
+      tab.drop_files(box, names)
+      tab.click("Replace them")
+    }
+
+    expect tab.value(box) == "B,2"
   })
 }
 
