@@ -38,6 +38,7 @@
 - A buyer can keep 100 lists of 1,000 lines each.
 - Pasted text is only saved if every row can be read. A quantity has to be digits alone, so "1,500" is never guessed at. So under the headings Part,Qty,Note, the row `A,1,500` is a problem, and `A,1, 500` is 1 of A with a note.
 - A pasted row is a problem if it may hide another row or its cells may have moved: it has more cells than the headings, or a quoted cell with a separator in it either runs over several lines or leaves the row short. So are headings that run over several lines and are wider than every row of one line.
+- Files are read one at a time, and the person is asked before one replaces what's in the box.
 - A needed column's heading has no digits, and can't be there twice. Nor can two headings for a quantity, such as Qty and Pieces.
 - A notice is new to a list if it came after the list was made or last marked as read, and is the latest for a part that one of its lines leads to, even a line that's left out. A changed pack size shows in the order at once, but isn't announced.
 - An import takes up to 5,000 parts, adds all of its new ones or none, and never changes a part that's there.

@@ -3,6 +3,7 @@ import calls
 import icons { Icon }
 import page { Files }
 import uploads
+import widgets/dialog
 import ./pasting { Problem }
 
 const max_file_bytes = 2_000_000
@@ -19,11 +20,17 @@ pub view PasteBox(
   action read(files: List<File>) {
     restart if running
 
+    if files.size > 1 { fail calls.invalid("Read one file at a time.") }
     file = files.first() else return
     if Files.size(file) > max_file_bytes { fail calls.invalid("That file is over 2 MB.") }
-    @text = await Files.read_text(file) else fail calls.invalid(
+    contents = await Files.read_text(file) else fail calls.invalid(
       "That file can't be read. Save it as CSV UTF-8, or paste its cells in."
     )
+
+    question = "Replace the lines in the box with this file's?"
+    if @text.is_blank() or await dialog.confirm(question, accept: "Replace them", decline: "Keep them", is_destructive: true) {
+      @text = contents
+    }
   }
 
   <uploads.DropZone class="stack" on.files={read(value)}>
