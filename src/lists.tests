@@ -342,5 +342,7 @@ test "a line that comes to too many pieces is reported everywhere, and spoils no
       == ["1,000,000 × FLT-10 comes to more than a billion pieces of one part."]
     tab.click("Download order")
     expect tab.downloads()[0].text().contains("1000000,,,,Left out: Comes to too many pieces")
+    tab.click("Your list, step by step")
+    expect tab.has_text(css(".line:first-child"), "more than a billion pieces")
   })
 }
