@@ -346,3 +346,29 @@ test "a line that comes to too many pieces is reported everywhere, and spoils no
     expect tab.has_text(css(".line:first-child"), "more than a billion pieces")
   })
 }
+
+// Each is on a list for 1,000,000 pieces. FLT-10 is replaced by 1,000 kits.
+table LeftOut       | number: Str  | reason: Str {
+  unknown           | "X9"         | "in the catalog"
+  discontinued      | "SW-HG-3"    | "nothing replaces it"
+  ends_discontinued | "GSK-50-ASB" | "nothing replaces it"
+  too_large         | "FLT-10"     | "more than a billion pieces"
+}
+
+test "whichever view of a list is printed, it says why a line is left out" with test_tabs {
+  set_time_limit(3m)
+  play(() => {
+    admin = with_sample()
+    _ = admin.send(replacing("FLT-10", [("KIT-P200", 1000)]))
+    _ = admin.send(declaring("GSK-50-GR", :discontinued))
+    for case in LeftOut.all {
+      id = save_list(admin, "Odd", [(Text(case.number), 1_000_000)])
+      for show in ["order", "lines"] {
+        tab = admin.open_tab("/lists/{id}?show={show}")
+        tab.set_printing(true)
+        expect tab.has_text(css("main"), case.reason)
+        tab.close()
+      }
+    }
+  })
+}
