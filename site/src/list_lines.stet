@@ -60,6 +60,9 @@ view LineRow(list_id: Text, line: Line, shown: ShownLine) {
         </button>
       </div>
     }
+    if shown.is_too_large {
+      <p class="danger">"Left out of the order. It comes to more than a billion pieces of one part."</p>
+    }
     <Steps line={shown}/>
   </li>
 }
