@@ -45,6 +45,15 @@ test "a buyer looks up an old kit, and sees the packs and each step" with test_t
   })
 }
 
+test "the packs for one quantity aren't shown beside another" with test_tabs {
+  play(() => {
+    tab = with_sample().open_tab("/parts/BRG-204")
+    tab.set_network(:offline)
+    tab.type("Pieces needed", "500")
+    expect order_rows(tab).is_empty()
+  })
+}
+
 test "a part that nothing replaces has no packs, and says why" with test_tabs {
   play(() => {
     tab = with_sample().open_tab("/parts/SW-HG-3")
