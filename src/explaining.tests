@@ -54,6 +54,38 @@ test "the packs for one quantity aren't shown beside another" with test_tabs {
   })
 }
 
+type Network = working | down | late | lossy
+
+test "however the network behaves, a lookup shows the packs for what's typed, or none" (
+  typings: [(Network, Quantity); 3],
+) with test_tabs {
+  play(() => {
+    tab = with_sample().open_tab("/parts/BRG-204")
+    var right = ""
+    for (network, pieces) in typings {
+      tab.set_network(
+        match network {
+          :working => :ok
+          :down => :offline
+          :late => :late_reply(5s)
+          :lossy => :lost_reply(2)
+        },
+        optional: true,
+      )
+      tab.type("Pieces needed", "{pieces}")
+      packs = (pieces + 9) / 10
+      right = "BRG-6204-2RS: {pieces.with_commas()} 10 {packs.with_commas()} {packs * 10 - pieces}"
+      for _ in 0..2 {
+        expect order_rows(tab).all(row => row == right)
+        scenarios.wait(3s)
+      }
+    }
+
+    tab.set_network(:ok)
+    expect scenarios.becomes_true(1m, () => order_rows(tab) == [copy right])
+  })
+}
+
 test "a part that nothing replaces has no packs, and says why" with test_tabs {
   play(() => {
     tab = with_sample().open_tab("/parts/SW-HG-3")
