@@ -43,6 +43,7 @@ h1 .part-number { white-space: normal; overflow-wrap: anywhere }
 .pieces { white-space: nowrap }
 .inline-field { display: flex; gap: 0.6rem; align-items: center; white-space: nowrap }
 .inline-field input { width: 7rem; text-align: end }
+.is-stale { visibility: hidden }
 .map-and-steps { display: flex; flex-wrap: wrap; gap: 0.75rem 2.5rem; align-items: center }
 .map-and-steps > ol { flex: 1 1 24rem }
 .outlined { background: var(--card); box-shadow: inset 0 0 0 1px var(--input) }

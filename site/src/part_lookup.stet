@@ -21,7 +21,8 @@ pub view PartLookup(number: Str) {
     if @quantity is none {
       <p class="muted">"Enter a whole number from 1 to 1,000,000."</p>
     } else if @order.value is some(found) {
-      <div class="stack" aria-busy={@order.is_stale}>
+      // The answer for an earlier quantity is invisible, and only keeps the page from jumping.
+      <div class="stack" class.is-stale={@order.is_stale} aria-busy={@order.is_stale}>
         <Gaps order={found}/>
         if not found.rows.is_empty() { <OrderTable rows={found.rows} shows_sources={false}/> }
         for line in found.lines key line.asked.number {
