@@ -194,6 +194,20 @@ test "an editor replaces a part with two others, and a buyer sees it at once" wi
   })
 }
 
+test "an editor who picks another verdict and goes back still has their replacements"
+    with test_tabs {
+  play(() => {
+    tab = editor_with_parts().open_tab("/parts/A/notice")
+    tab.type("Replacement 1", "B")
+    tab.click("Add another part")
+    tab.type("Replacement 2", "C")
+    tab.press("escape")
+    tab.click("Nothing replaces it")
+    tab.click("Other parts replace it")
+    expect tab.value("Replacement 1") == "B" and tab.value("Replacement 2") == "C"
+  })
+}
+
 test "an editor who is writing a notice is stopped once if another gets in first" with test_tabs {
   play(() => {
     admin = editor_with_parts()
