@@ -208,6 +208,36 @@ test "an editor who picks another verdict and goes back still has their replacem
   })
 }
 
+test "whichever verdicts an editor tries, the notice has the last, with all that they entered for it"
+    with test_tabs {
+  set_time_limit(3m)
+  verdicts = ["Other parts replace it", "Nothing replaces it", "It's current again"]
+  (tried, last, is_filled_in) = (each(0..3), each(0..3), each(true, false))
+  if last == 0 and not is_filled_in { return }
+  play(() => {
+    ed = editor_with_parts()
+    _ = ed.send(replacing("A", [("D", 1)]))
+    tab = ed.open_tab("/parts/A/notice")
+    tab.click("Add another part")
+    if is_filled_in {
+      tab.type("Replacement 1", "B")
+      tab.type("Replacement 2", "C")
+    }
+
+    tab.type("Quantity of replacement 2", "4")
+    tab.type("Reason", "Redesigned")
+    for at in [tried, last] { tab.click(verdicts[at]) }
+    expect tab.is_visible("Add another part") == (last == 0)
+    tab.click("Publish")
+    headings = [
+      "A is replaced by 1 × B + 4 × C",
+      "A is discontinued, and nothing replaces it",
+      "A is current again",
+    ]
+    expect tab.texts(css(".notice h3")) == [headings[last], "A is replaced by 1 × D"]
+  })
+}
+
 test "an editor who is writing a notice is stopped once if another gets in first" with test_tabs {
   play(() => {
     admin = editor_with_parts()
