@@ -75,7 +75,7 @@ view NoticeForm(part: PartSheet) {
         </label>
       }
     </fieldset>
-    if @verdict is :replaced { <ReplacementRows old_number={part.number}/> }
+    <ReplacementRows old_number={part.number} is_in_use={@verdict is :replaced}/>
     <label>
       "Reason"
       <textarea name="reason" required></textarea>
@@ -90,11 +90,12 @@ view NoticeForm(part: PartSheet) {
   </form>
 }
 
-view ReplacementRows(old_number: Str) {
+// Rows that aren't in use keep what was typed, but aren't shown or sent.
+view ReplacementRows(old_number: Str, is_in_use: Bool) {
   var rows: List<Int> = [0]
   var last_row = 0
 
-  <fieldset>
+  <fieldset hidden={not is_in_use} disabled={not is_in_use}>
     <legend>"For each {old_number}, order all of these"</legend>
     for i, row in @rows key row {
       <div class="amount-fields">
