@@ -1,9 +1,9 @@
 import calls { Edit, Seen }
 import server/access_test { Customer }
-import server/scenarios { Reply, TestClient, anonymous }
+import server/scenarios { Reply, TestClient, anonymous, checkpoint }
 import server/two_worlds
 import ../share/values { TypedLine }
-import ./account { joined, signed_in }
+import ./account { joined, mailed_code, signed_in }
 import ./lists { save_list }
 import ./main { play }
 import ./notices { declaring, replacing }
@@ -11,6 +11,7 @@ import ./parts { Details, add_part }
 import ./people { invited }
 import ./sample { with_sample }
 import ./state { Line }
+import ./reset
 
 // This finds each export by itself, and fails if a user can see or change what's another's, or use
 // what's for a higher role. The catalog is meant to be shared.
@@ -38,6 +39,11 @@ test "only an admin can tell what a member's email address is" with scenarios {
       () => admin.post_call(Server.people.invite("Ann", "ann@example.com", :buyer)),
       () => admin.post_call(Server.people.invite("Ann", "amy@example.com", :buyer)),
     )
+
+    // The test changes one input at a time, so it wouldn't find these by itself.
+    admin.send(Server.sample.load())
+    _ = bo.send(declaring("FLT-10", :discontinued))
+    change_a_password("cy")
   })
 }
 
@@ -53,6 +59,8 @@ test "nobody can tell what's on another person's list" with scenarios {
       () => ann.post_call(Server.lists.create("Secret project", [copy line])),
       () => ann.post_call(Server.lists.create("Nothing much", [])),
     )
+
+    change_a_password("cy")
   })
 }
 
@@ -88,6 +96,34 @@ test "nobody can tell that another person has made, changed or deleted a list" w
     _ = admin.post_call(Server.parts.sheet("RARE"))
     _ = admin.post_call(Server.parts.delete("RARE", Seen.of(details)))
     _ = admin.post_call(declaring("FLT-10", :current, seen: notice))
+    change_a_password("cy")
+  })
+}
+
+// A new outsider does this, since it ends their sessions.
+fn change_a_password(name: Str) {
+  joined(name).send(Server.account.change_password("a-password", "a-second-password"))
+  since = checkpoint()
+  anonymous().send(Server.reset.send_link("{name}@example.com"))
+  anonymous().send(Server.reset.set_password(mailed_code(name, since), "a-third-password"))
+}
+
+const privacy_proof: Str = embed "privacy.stet"
+
+// README.md says that the proof leaves these out. None of them looks at a list.
+const left_out_of_proof: List<Text> = [
+  "account.join", "account.sign_in", "account.change_password", "people.list", "people.invite",
+  "people.withdraw", "people.set_role", "people.set_disabled", "reset.send_link",
+  "reset.set_password", "sample.load",
+]
+
+test "the proof of privacy has every export, apart from those that it's known to leave out"
+    with scenarios {
+  play(() => {
+    names = scenarios.served_routes()
+      .filter_map(((_, path)) => path.strip_prefix("/_calls/").map(it => it.replace("/", ".")))
+    unproved = names.filter(name => name.has('.') and not privacy_proof.contains(" {name}("))
+    expect unproved.sorted() == left_out_of_proof.sorted()
   })
 }
 
