@@ -43,6 +43,8 @@ test "only an admin can tell what a member's email address is" with scenarios {
     // The test changes one input at a time, so it wouldn't find these by itself.
     admin.send(Server.sample.load())
     _ = bo.send(declaring("FLT-10", :discontinued))
+    add_part(bo, "TYPO")
+    bo.send(Server.parts.delete("TYPO", Seen.of(Details { description: "A part", pack_size: 1 })))
     change_a_password("cy")
   })
 }
