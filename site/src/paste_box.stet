@@ -27,10 +27,13 @@ pub view PasteBox(
       "That file can't be read. Save it as CSV UTF-8, or paste its cells in."
     )
 
-    question = "Replace the lines in the box with this file's?"
-    if @text.is_blank() or await dialog.confirm(question, accept: "Replace them", decline: "Keep them", is_destructive: true) {
-      @text = contents
-    }
+    may_replace = @text.is_blank() or await dialog.confirm(
+      "Replace the lines in the box with this file's?",
+      accept: "Replace them",
+      decline: "Keep them",
+      is_destructive: true,
+    )
+    if may_replace { @text = contents }
   }
 
   <uploads.DropZone class="stack" on.files={read(value)}>
