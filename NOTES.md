@@ -3,7 +3,13 @@
 ## Open questions
 - **Does "one or more others" mean all of them, or a choice?** Here it means all of them together, each in a whole quantity for one old part, as in "1 old valve becomes 1 valve and 2 adapters". There are no alternatives, and no "2 old for 1 new".
 - **May a notice be taken back?** The brief is silent. Here a notice is never edited or deleted. A newer notice for the same part takes its place, and may say that the part is current again.
-- **Who may be a buyer?** Here anyone who confirms an email address, and every buyer can read the whole catalog. To have the admin invite them instead, change share/joining.stet.
+- **Who may be a buyer?** Here anyone who confirms an email address, and every buyer can read the whole catalog. To have the admin invite them instead, change share/joining.stet. The limits below are for each account, so someone with many addresses gets many times as much.
+- **Should a buyer be told when a part changes with no notice?** Here they aren't. An editor can change a pack size, or delete a part and enter another under its number, and the order just follows. The alternative is to announce those, or to forbid deleting.
+- **How strict should pasting be with commas?** Under Part,Qty,Price the row `A,10,250` is refused, since it may mean 10,250 of A, and that also stops some true CSV files. These rows are still read as written, though the buyer may have meant otherwise. Taking only tabs or semicolons would rule them out.
+  - `A,1,500.00` under Part,Qty,Note is 1 of A.
+  - `A,Bolt, 8,5` under Part,Description,Qty,Note is 8 of A.
+  - `BRG 204` by itself on a line is 204 of BRG.
+- **Will a list ever have about 300,000 steps in all,** as 1,000 lines of a kit with 300 substitutions would? Here all of its steps are sent at once, so such a list can't be opened, or deleted on the page, and 100 of them slow "My lists" to over ten seconds. The alternative is to fetch each line's steps when they're asked for.
 
 ## Rules that always hold
 

@@ -16,14 +16,14 @@ It needs Node 22.15 or later.
 Open http://127.0.0.1:8081 and sign in. While the catalog is empty, its screen offers the admin a sample. Then try a list such as `KIT-P200, 3` and `BRG-204, 4`. Anyone else can join as a buyer, with a code that's mailed to them, and `stet run` prints that mail. The server also starts with no settings, but then it has no admin, and so no editors.
 
     stet prove            # proves the claims
-    stet test --scripts   # runs the tests, and the built server with a large catalog
+    stet test --scripts   # runs the tests, and the built server with a large catalog and large requests
     stet accept           # records the saved types, after they change
     stet release          # writes the server, with the page in it, to out/
 
 The server is in src/. Start with state.stet, which has the data and its rules, then access.stet, loops.stet, tracing.stet, ordering.stet and explaining.stet. The page is in site/src/, and share/ has the limits that both use.
 
 ## What's proved
-The proofs take the word of Stet's libraries for what the store does, and of sign-in for who is calling. They cover the calls that end with a reply or a refusal. That none crashes or hangs is only tested.
+The proofs take the word of Stet's libraries for what the store does, and of sign-in for who is calling. They cover the calls that end with a reply or a refusal. That none crashes, hangs or runs out of time or memory is only tested.
 
 **For every mutation,** including any that's added later:
 - A new catalog has no loop of replacements, and no change makes one. That changes take effect one at a time is the store's job, and is tested with editors who publish at once.
@@ -42,25 +42,26 @@ The proofs take the word of Stet's libraries for what the store does, and of sig
 - A line is set aside just when one of its steps would give over a billion pieces of a part.
 
 **For a buyer's lists:**
-- Its owner can always open a list, and gets the order for the lines that are saved.
+- The app never refuses a list to its owner, who gets the order for the lines that are saved. But one with about 300,000 steps needs more memory than a request is given (NOTES.md).
 - Its new notices are the unread latest notices of the parts that its lines lead to, and no others.
 - "My lists" has each of their lists, with the same counts as they'd find on opening it.
 
 **For privacy,** in src/privacy.stet:
 - No reply or refusal about lists, parts, notices or a person's own profile depends on anyone else's lists, or on whether they have any. That holds for editors and admins too, and after any of the caller's own changes.
 - Changing a list copies nothing into the catalog or people's names.
-- Only one function can look inside a saved list, and only for the user id that owns it.
-- The first two cover the exports that the file lists, so add any new one there. They leave out the other exports for accounts and people, loading the sample, how long a reply takes, and when an open page is told to refresh. A new list's id is taken as given, and comes from the clock and random digits.
+- Only one function can look inside a saved list, and only if it's given the id of that list's owner. This doesn't stop code from giving it someone else's id, which is the first claim's job.
+- The first two cover the exports that the file lists, and a test fails if a new one isn't there. They leave out the other exports for accounts and people, loading the sample, how long a reply takes, and when an open page is told to refresh. A new list's id is taken as given, and comes from the clock and random digits.
 
 ## What's checked on every change
 A part's status is what its latest notice says, every part that a notice names is in the catalog, and only an admin sets someone else's name. A change that breaks one of these isn't saved.
 
 ## What's only tested
-- That the exports which the privacy proof leaves out give away nothing when a list is made, changed or deleted, and that no reply gives away an email address. These tests find each export by themselves, but say that they can't call a few, such as those that set a password.
+- That the exports which the privacy proof leaves out give away nothing when a list is made, changed or deleted, and that no reply gives away an email address. These tests find each export by themselves.
 - That a buyer's edits and "Mark as read" save what they asked for, and a notice what its editor wrote. src/model.tests compares those, and the order, with a plain model on drawn changes.
 - How a part number's case and spaces are tidied, which the claims take as given, and the suggestions for a mistyped one.
 - The descriptions, reasons, names and dates beside the figures.
-- That each pasted row becomes its own line or a problem, and that none is lost. That's tried on drawn sheets with extra columns, quotes and separators.
+- That each pasted row becomes its own line or a problem, and that none is lost. That's tried on drawn sheets with extra columns, quotes, separators and thousands marks. NOTES.md has the rows that can still be misread.
+- That the largest request for lists, parts or notices is answered or refused promptly, and that one person can only keep a few calls open.
 - Importing, searching, other stale screens, lost replies and restarts.
 - Everything on the page, including its totals, the map and the CSV file.
 
