@@ -1,29 +1,23 @@
 # Notes
 
 ## Open questions
-- **Does "one or more others" mean all of them, or a choice?** Here it means all of them together, each in a whole quantity for one old part, as in "1 old valve becomes 1 valve and 2 adapters". There are no alternatives, and no "2 old for 1 new".
-- **May a notice be taken back?** The brief is silent. Here a notice is never edited or deleted. A newer notice for the same part takes its place, and may say that the part is current again.
-- **Who may be a buyer?** Here anyone who confirms an email address, and every buyer can read the whole catalog. To have the admin invite them instead, change share/joining.stet. The limits below are for each account, so someone with many addresses gets many times as much.
 - **Should a buyer be told when a part changes with no notice?** Here they aren't. An editor can change a pack size, or delete a part and enter another under its number, and the order just follows. The alternative is to announce those, or to forbid deleting.
-- **How strict should pasting be with commas?** Under Part,Qty,Price the row `A,10,250` is refused, since it may mean 10,250 of A, and that also stops some true CSV files. These rows are still read as written, though the buyer may have meant otherwise. Taking only tabs or semicolons would rule them out.
-  - `A,1,500.00` under Part,Qty,Note is 1 of A.
-  - `A,Bolt, 8,5` under Part,Description,Qty,Note is 8 of A.
-  - `BRG 204` by itself on a line is 204 of BRG.
 - **Will a list ever have about 300,000 steps in all,** as 1,000 lines of a kit with 300 substitutions would? Here all of its steps are sent at once, so such a list can't be opened, or deleted on the page, and 100 of them slow "My lists" to over ten seconds. The alternative is to fetch each line's steps when they're asked for.
 
 ## Rules that always hold
 
 ### Who may see and do what
 - A **visitor** can only join, sign in or reset a password.
-- A **buyer** reads the catalog and its notices, and keeps lists of their own.
+- A **buyer** reads the catalog and its notices, and keeps lists of their own. Anyone who confirms an email address may join as one, and the limits are for each account.
 - An **editor** is a buyer who also enters parts and publishes notices. Nobody else changes the catalog.
 - An **admin** is an editor who also invites people, gives out roles and disables accounts. Nobody else sees email addresses.
 - Nobody sees or changes another person's lists, not even an editor or an admin.
 
 ### The catalog
 - Replacements run one way and never loop, even when two editors publish at once.
+- A notice's replacements stand in for the old part all together, and aren't a choice. Each is a whole quantity for one old part.
 - A part is only replaced, discontinued or brought back by a notice, and its latest notice is the one that counts.
-- A notice is never changed or removed, and is in the name of the editor who published it.
+- A notice is never changed or removed, and is in the name of the editor who published it. It's only corrected by a newer one, which may say that the part is current again.
 - Every part that a notice names is in the catalog.
 - No editor's notice or edit overwrites another's that they haven't seen.
 
@@ -43,6 +37,7 @@
 - A list may have numbers that aren't in the catalog, and the same number on several lines.
 - A buyer can keep 100 lists of 1,000 lines each.
 - Pasted text is only saved if every row can be read. A quantity has to be digits alone, so "1,500" is never guessed at. So under the headings Part,Qty,Note, the row `A,1,500` is a problem, and `A,1, 500` is 1 of A with a note.
+- A doubtful pasted row is refused, even `A,10,250` under Part,Qty,Price. Two are read as written: `A,1,500.00` under Part,Qty,Note is 1 of A, and `A,Bolt, 8,5` under Part,Description,Qty,Note is 8 of A.
 - A pasted row is a problem if it may hide another row or its cells may have moved: it has more cells than the headings, or a quoted cell with a separator in it either runs over several lines or leaves the row short. So are headings that run over several lines and are wider than every row of one line.
 - Files are read one at a time, and the person is asked before one replaces what's in the box.
 - A needed column's heading has no digits, and can't be there twice. Nor can two headings for a quantity, such as Qty and Pieces.

@@ -6,7 +6,10 @@ A web app, written in Stet, that turns a buyer's old parts list into current par
 - **Editors** enter or import parts, and publish notices that replace a part, discontinue it or bring it back.
 - **Admins** also invite people and give out roles. Any admin can demote or disable any other.
 
-NOTES.md has the rules, and the questions that the brief left open.
+NOTES.md has the rules.
+
+## Pasting and limits
+- A row that could mean two things is refused, as `A,10,250` is under Part,Qty,Price. Cells that are pasted from a spreadsheet avoid these doubts about commas.
 
 ## Starting it
 It needs Node 22.15 or later.
