@@ -36,6 +36,13 @@ test "a row that's unclear is a problem, with its line's number" {
   expect read("A,1\n\"B,2") == ["line 2: Here a quote isn't closed."]
 }
 
+test "a part number with a space isn't taken for a quantity among rows that have commas" {
+  pasted = read_lines("BRG 204\nSEAL-20,3")
+  expect pasted.problems.map(it => it.line) == [1]
+    and pasted.items.map(it => it.number) == ["SEAL-20"]
+  expect read("BRG-204 4\nSEAL-20   3") == ["4 × BRG-204", "3 × SEAL-20"]
+}
+
 test "a quantity with a comma or a point in it is never read as another number" {
   text = each(
     "A,1,500",
