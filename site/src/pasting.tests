@@ -367,3 +367,31 @@ test "a typed quantity or pack size is read as it was meant, or else is a proble
     it => it == NewPart { number: "A", description: "Bolt", pack_size: row.count }
   )
 }
+
+// ## Rows that have only a space
+// Another row, anywhere in the text, and whether it has a comma, a tab, a semicolon or a bar.
+table OtherRow | text: Str   | has_separator: Bool {
+  spaced       | "A-1  3"    | false
+  blank        | " "         | false
+  unreadable   | "see below" | false
+  comma        | "A-1,3"     | true
+  tab          | "A-1\t3"    | true
+  semicolon    | "A-1;3"     | true
+  bar          | "A-1|3"     | true
+  empty_cells  | "\t"        | true
+  quoted       | "\"A;1\" 3" | true
+  headings     | "Part,Qty"  | true
+}
+
+// The gap can put a row past those from which the separator is guessed.
+test "a space sets off a quantity just when no row of the text has a separator" (
+  above: List<OtherRow>,
+  below: List<OtherRow>,
+  gap: u8,
+) {
+  rows = above.map(it => it.text) + ["BRG 204"] + List.filled(gap, "B 1") + below.map(it => it.text)
+  pasted = read_lines(rows.join("\n"))
+  is_refused = (above + below).any(it => it.has_separator)
+  expect pasted.problems.any(it => it.line == above.size + 1) == is_refused
+  expect pasted.items.has(TypedLine { number: "BRG", quantity: 204 }) == not is_refused
+}
