@@ -9,6 +9,7 @@ A web app, written in Stet, that turns a buyer's old parts list into current par
 NOTES.md has the rules.
 
 ## Pasting and limits
+- A space only sets off a quantity, as in `BRG-204 4`, if no row of the text has a comma, tab, semicolon or bar. Otherwise such a row is a problem, so a list can't mix the two ways.
 - A row that could mean two things is refused, as `A,10,250` is under Part,Qty,Price. Cells that are pasted from a spreadsheet avoid these doubts about commas.
 
 ## Starting it

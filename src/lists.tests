@@ -128,6 +128,11 @@ test "a buyer pastes an old list, corrects it, and gets one combined order" with
       == ["Line 2: “three” has to be a whole number, in digits alone."]
     expect tab.is_visible("Nothing was saved. Correct or delete 1 line first.")
 
+    tab.type("Parts and quantities", "BRG 204\nSEAL-20,3")
+    tab.click("Save and find current parts")
+    expect tab.texts(css(".problems li")) == ["Line 1: Write a part number, a comma, a quantity."]
+    expect ann.send(Server.lists.mine()).is_empty()
+
     tab.type(
       "Parts and quantities",
       "kit-p200, 2\nBRG-204, 3\nBRG-6204-2RS, 1\nBRG-204, 1\nSW-HG-3, 2\nX9, 5",

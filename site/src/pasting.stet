@@ -85,8 +85,9 @@ fn read_rows<T: Owned>(
     problems.push(Problem { line: rows[0].line, message })
   }
 
+  has_separator = separators.any(it => text.has(it))
   for row in rows[if header is none { 0 } else { 1 }..] {
-    items.push(read_item(pick_cells(row, header, columns))) catch unreadable {
+    items.push(read_item(pick_cells(row, header, columns, has_separator))) catch unreadable {
       problems.push(Problem { line: row.line, message: unreadable.message })
     }
   }
@@ -222,7 +223,8 @@ fn read_header(cells: [Text], width: Int, columns: [Column]) -> Header? {
   Header { positions, width, repeated }
 }
 
-fn pick_cells(row: Row, header: Header?, columns: [Column]) -> List<Text> {
+// `has_separator` is about the whole text, and not just this row.
+fn pick_cells(row: Row, header: Header?, columns: [Column], has_separator: Bool) -> List<Text> {
   if row.may_be_several {
     fail Unreadable {
       message: "A quote here takes in the next line too. Take out the quote, or the line break.",
@@ -259,10 +261,10 @@ fn pick_cells(row: Row, header: Header?, columns: [Column]) -> List<Text> {
 
   if cells.size == columns.size { return copy cells }
 
-  // People who type a list often put just a space before each quantity. But if a blank cell follows
-  // "BRG 204", that's a part whose quantity is missing.
+  // People who type a list often put just a space before each quantity. But in a text that has
+  // separators, "BRG 204" may be a part whose quantity is missing.
   words = cells[0].split(' ').list().filter(word => not word.is_empty())
-  if row.width == 1 and words.size == 2 and columns.size == 2 {
+  if not has_separator and words.size == 2 and columns.size == 2 {
     return words.map(word => Text(word))
   }
 

@@ -11,7 +11,6 @@ test "two columns are read, however they're separated" {
     "BRG 204, 12\r\n\r\n A-1 , 3 \r\n",
     "BRG 204\t12\t\n\t\t\nA-1\t3\u{a0}\t",
     "\u{feff}BRG 204;12\nA-1;3",
-    "BRG 204, 12\nA-1   3",
     "\"BRG 204\",\"12\"\nA-1,3",
   )
   expect read(text) == ["12 × BRG 204", "3 × A-1"]
@@ -379,7 +378,7 @@ table OtherRow | text: Str   | has_separator: Bool {
   semicolon    | "A-1;3"     | true
   bar          | "A-1|3"     | true
   empty_cells  | "\t"        | true
-  quoted       | "\"A;1\" 3" | true
+  quoted       | "\"A;1 3\"" | true
   headings     | "Part,Qty"  | true
 }
 
