@@ -83,6 +83,25 @@ test "a buyer searches and sorts the catalog" with test_tabs {
   })
 }
 
+test "a number is found and suggested when it's typed with other punctuation" with test_tabs {
+  play(() => {
+    admin = signed_in("admin")
+    add_part(admin, "BRG-204", 1, "Bearing")
+    add_part(admin, "VLV-12", 1, "Valve")
+    tab = admin.open_tab("/")
+    for typed in ["brg.204", "BRG/204", "brg#204", "1/2"] {
+      tab.click("My lists")
+      tab.type("Part to look up", typed)
+      tab.click("Look it up")
+      expect tab.texts(css("tbody .part-number")) == if typed == "1/2" { [] } else { ["BRG-204"] }
+    }
+
+    tab.visit("/parts/VLV-12/notice")
+    tab.type(css(".part-field input"), "brg.204")
+    expect tab.texts(css(".suggestion .part-number")) == ["BRG-204"]
+  })
+}
+
 test "a number that begins with what's typed is suggested before other matches" {
   play(() => {
     admin = signed_in("admin")
