@@ -102,6 +102,39 @@ test "a number is found and suggested when it's typed with other punctuation" wi
   })
 }
 
+// What may be typed beside each character of a number.
+table Filler | text: Str | is_ignored: Bool {
+  nothing    | ""        | true
+  space      | " "       | true
+  hard_space | "\u{a0}"  | true
+  point      | "."       | true
+  slash      | "/"       | true
+  plus       | "+"       | true
+  quote      | "\""      | true
+  long_dash  | " – "     | true
+  letter     | "x"       | false
+  kanji      | "軸"      | false
+}
+
+test "a number is found whatever its case, spaces and punctuation, even among many matches" (
+  fillers: [Filler; 4],
+  is_lower: Bool,
+) {
+  written = "{fillers[0].text}B{fillers[1].text}R{fillers[2].text}2{fillers[3].text}"
+  typed = if is_lower { written.lower_ascii() } else { copy written }
+  play(() => {
+    admin = signed_in("admin")
+    crowd = List.filled_by(8, i => NewPart { number: "BR2{i}", description: typed, pack_size: 1 })
+    _ = admin.send(Server.parts.add_many(crowd))
+    for number in ["B-R 2", "BR_2"] { add_part(admin, number) }
+    expected: List<Text> = if fillers.all(it => it.is_ignored) { ["B-R 2", "BR_2"] } else { [] }
+    found = admin.send(Server.parts.browse(Query { search: typed })).rows
+    for rows in [found, admin.send(Server.parts.suggest(typed))] {
+      expect rows.filter(it => it.description == "A part").map(it => it.number).sorted() == expected
+    }
+  })
+}
+
 test "a number that begins with what's typed is suggested before other matches" {
   play(() => {
     admin = signed_in("admin")
