@@ -44,5 +44,6 @@
 - A notice is new to a list if it came after the list was made or last marked as read, and is the latest for a part that one of its lines leads to, even a line that's left out. A changed pack size shows in the order at once, but isn't announced.
 - An import takes up to 5,000 parts, adds all of its new ones or none, and never changes a part that's there.
 - One person can have 16 calls under way at once. Their page waits and tries any others again.
+- A search or a part field also finds a part whose whole number differs from what's typed only in case, spaces and punctuation, and the field suggests it first.
 - A search of over 4,096 bytes is refused.
 - A part can only be deleted while no notice names it.

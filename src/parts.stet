@@ -2,6 +2,7 @@
 import calls { Edit, Seen }
 import fields
 import text_search
+import unicode
 import extra/data_table { Query, ServerPage }
 import server/backend { Tx, User }
 import ../share/values { Description, NewPart, PackSize, part_number, without_punctuation }
@@ -64,33 +65,42 @@ export query browse(_: User, db: State, query: Query) -> ServerPage<PartRow> {
 // The work of reading a Query grows with the square of its size. No more fits in a page's address.
 const max_query_bytes = 4_096
 
-// The parts that have all of the search's words, in the order of their numbers.
+// The parts that have all of the search's words or are its number, in the order of their numbers.
 fn search(db: State, query: Query) -> List<PartRow> {
   if query.search.size + query.filter.size + query.sort.size > max_query_bytes {
     fail calls.invalid("That's too long to search for.")
   }
 
   words = Set.of(query.search_words()).keys()  // A word that's repeated mustn't multiply the work.
+  bare = as_bare_number(query.search)
   var rows = List<PartRow>()
   for row in db.parts.all() {
     (number, part) = (row.key(), row.value())
-    if words.is_empty() or has_all(words, number, part) { rows.push(PartRow(number, part)) }
+    if words.is_empty() or matches(words, bare, number, part) { rows.push(PartRow(number, part)) }
   }
 
   rows
 }
 
-fn has_all(words: [Text], number: Str, part: Part) -> Bool {
-  text = text_search.fold("{number} {without_punctuation(number)} {part.description}")
-  words.all(word => text.contains(word))
+// Unlike a part number, a search may have any script's letters, and those mustn't be dropped.
+fn as_bare_number(search: Str) -> Text {
+  pieces = unicode.split_where(search, unicode.is_punctuation_or_symbol)
+  unicode.words(pieces.join("")).join("").upper_ascii()
 }
 
-// A few parts for what has been typed so far, with those whose numbers begin that way first.
+fn matches(words: [Text], bare_search: Str, number: Str, part: Part) -> Bool {
+  bare_number = without_punctuation(number)
+  text = text_search.fold("{number} {bare_number} {part.description}")
+  bare_number == bare_search or words.all(word => text.contains(word))
+}
+
+// A few parts for what has been typed so far. Those that have it as their whole number come first,
+// and then those whose numbers begin that way.
 export query suggest(_: User, db: State, typed: Text) -> List<PartRow> {
   if typed.is_blank() { return [] }
-  start = part_number(typed)
   var rows = search(db, Query { search: typed })
-  rows.sort_by(row => not row.number.starts_with(start))
+  (bare, start) = (as_bare_number(typed), part_number(typed))
+  rows.sort_by(row => (without_punctuation(row.number) != bare, not row.number.starts_with(start)))
   rows.truncate(8)
   rows
 }
