@@ -60,6 +60,26 @@ test "an import adds all of its new parts or none, and never overwrites one" wit
   })
 }
 
+// A sheet of new parts, each of which has the longest description that's allowed.
+fn long_sheet(count: Int, character: Str) -> Text {
+  List.filled_by(count, i => "P-{i},{character.repeat(120)},1\n").join("")
+}
+
+test "an editor whose import is too large to send is told to split the sheet" with test_tabs {
+  set_time_limit(3m)
+  play(() => {
+    admin = signed_in("admin")
+    tab = admin.open_tab("/parts")
+    tab.click("Import")
+    sheet = long_sheet(5000, "軸")
+    tab.paste("Parts to add", sheet)
+    tab.click("Import 5,000 parts")
+    expect tab.is_visible("Nothing was added, since this is too much at once. Split the sheet.")
+    expect admin.send(Server.parts.browse(Query {})).total == 0
+    expect tab.value("Parts to add") == sheet
+  })
+}
+
 test "a buyer searches and sorts the catalog" with test_tabs {
   play(() => {
     admin = signed_in("admin")
