@@ -80,6 +80,34 @@ test "an editor whose import is too large to send is told to split the sheet" wi
   })
 }
 
+// These characters take 1, 3, 4 and 6 bytes in a request.
+test "a sheet within the limits is added whole, or else the editor is told to split it"
+    with test_tabs {
+  set_time_limit(5m)
+  (character, count, is_file) =
+    (each("a", "軸", "𠮷", "\u{1}"), each(2000, 5000), each(false, true))
+  play(() => {
+    admin = signed_in("admin")
+    tab = admin.open_tab("/parts")
+    tab.click("Import")
+    if is_file {
+      tab.add_file("parts.csv", "text/csv", long_sheet(count, character))
+      tab.drop_files("Parts to add", ["parts.csv"])
+    } else {
+      tab.paste("Parts to add", long_sheet(count, character))
+    }
+
+    if not tab.is_visible("Import 0 parts") { tab.click("Import {count.with_commas()} parts") }
+    added = admin.send(Server.parts.browse(Query {})).total
+    if count == 2000 or character == "a" {
+      expect added == count
+    } else {
+      expect added == 0 and tab.has_text(css("main"), "Nothing was added")
+      expect tab.has_text(css("main"), "Split the sheet.")
+    }
+  })
+}
+
 test "a buyer searches and sorts the catalog" with test_tabs {
   play(() => {
     admin = signed_in("admin")
