@@ -8,8 +8,9 @@ import ./layout { Field }
 import ./paste_box { PasteBox, check_all_read }
 import ./pasting
 
-// Many more wouldn't fit in one request.
+// Many more wouldn't fit in one request, and with long descriptions these may not either.
 const max_imported = 5_000
+const status_too_large = 413
 
 pub view NewPartDialog(on.close) {
   <dialog.Dialog aria-label="New part" on.close={on.close()}>
@@ -44,7 +45,11 @@ pub view ImportPartsDialog(on.close) {
           fail calls.invalid("Import up to {max_imported.with_commas()} parts at a time.")
         }
 
-        added = await Server.parts.add_many(@pasted.items)
+        added = await Server.parts.add_many(@pasted.items) catch error {
+          if error.status != status_too_large { fail error }
+          fail calls.invalid("Nothing was added, since this is too much at once. Split the sheet.")
+        }
+
         toasts.show("Added {added.with_noun("new part", "new parts")}.", kind: :success)
         await on.close()
       }

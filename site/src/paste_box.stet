@@ -22,7 +22,7 @@ pub view PasteBox(
 
     if files.size > 1 { fail calls.invalid("Read one file at a time.") }
     file = files.first() else return
-    if Files.size(file) > max_file_bytes { fail calls.invalid("That file is over 2 MB.") }
+    if Files.size(file) > max_file_bytes { fail calls.invalid("Nothing was added, since that file is over 2 MB. Split the sheet.") }
     contents = await Files.read_text(file) else fail calls.invalid(
       "That file can't be read. Save it as CSV UTF-8, or paste its cells in."
     )
