@@ -283,6 +283,29 @@ test "a buyer starts an empty list, renames it and deletes it" with test_tabs {
   })
 }
 
+test "a list is deleted from My lists, but not if another tab has just changed it" with test_tabs {
+  play(() => {
+    ann = joined("ann")
+    (id, _) = (save_list(ann, "Pumps", [("A", 1)]), save_list(ann, "Seals", []))
+    tab = ann.open_tab("/")
+    tab.click("Delete Pumps")
+    expect tab.is_visible("Delete “Pumps”?")
+    tab.click("Cancel")
+
+    // The page may or may not have heard of the new name by the time that it's asked to delete.
+    tab.click("Delete Pumps")
+    _ = ann.send(Server.lists.rename(id, Edit.of("Pumps", "Valves")))
+    if each(false, true) { wait(5s) }
+    tab.click("Delete list")
+    expect column(tab, 1) == ["Valves", "Seals"] and tab.has_text(css("body"), "changed")
+
+    wait(1s)
+    tab.click("Delete Valves")
+    tab.click("Delete list")
+    expect column(tab, 1) == ["Seals"]
+  })
+}
+
 test "a number with other punctuation is only ordered once the buyer confirms it" with test_tabs {
   play(() => {
     _ = with_sample()
