@@ -5,6 +5,9 @@ Only the built server has real limits on a request's memory and time.
 """
 from served import as_admin, call
 
+# README.md's limit, on how many parts a list's steps name.
+LIMIT = 600_000
+
 
 def enter(numbers, description="A part"):
     call("parts/add_many", parts=[{"number": n, "description": description, "pack_size": 1} for n in numbers])
@@ -36,5 +39,62 @@ def check_long_chain():
     delete_all()
 
 
+# Each shape enters its parts, and returns a line's number and how many parts that line's steps name.
+def longest(name):
+    return name.ljust(40, "X")
+
+
+def chain_of(name, length, **reason):
+    numbers = [longest(f"{name}-{i}") for i in range(length + 1)]
+    enter(numbers, "𠮷" * 120)
+    for old, new in zip(numbers, numbers[1:]):
+        replace(old, [new], **reason)
+    return numbers
+
+
+def wordy_chain():
+    return chain_of("WORDY", 400, reason="𠮷" * 500)[0], 2 * 400
+
+
+def kit_of_dead_ends():
+    boxes = [longest(f"BOX-{i}") for i in range(20)]
+    enter([longest("KIT"), *boxes])
+    replace(longest("KIT"), boxes)
+    for i, box in enumerate(boxes):
+        contents = [longest(f"GONE-{i}-{j}") for j in range(20)]
+        enter(contents)
+        replace(box, contents)
+        for number in contents:
+            replace(number, [])
+    enter([longest("CRATE")])
+    replace(longest("CRATE"), [longest("KIT")])
+    return longest("CRATE"), 2 + 21 * 21 + 400
+
+
+def chains_that_meet():
+    """Each tooth leads to the same chain, one step later than the last, so that's followed 30 times."""
+    start, teeth = chain_of("BACK", 30)[0], [longest(f"TOOTH-{i}") for i in range(31)]
+    enter(teeth)
+    for old, new in zip(teeth, teeth[1:]):
+        replace(old, [new, start])
+    return teeth[0], 30 * (3 + 2 * 30)
+
+
+def check_limit(number, named):
+    most = LIMIT // named
+    order = call("lists/open", id=save([number] * most))["order"]
+    assert len(order["lines"]) == most and all(line["steps"] for line in order["lines"])
+    for count in [most + 1, 1_000]:
+        assert call("lists/open", id=save([number] * count)).get("order") is None
+
+    # "My lists" still has to come when a buyer has all the lists that they may, at the limit or over it.
+    for i in range(97):
+        save([number] * (most + i % 2))
+    assert len(call("lists/mine")) == 100
+    delete_all()
+
+
 with as_admin():
     check_long_chain()
+    for shape in [wordy_chain, kit_of_dead_ends, chains_that_meet]:
+        check_limit(*shape())
