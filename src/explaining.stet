@@ -15,16 +15,19 @@ import ./state { Notices, Parts, State }
 import ./tracing { Step, Trace, is_replaced, is_too_large, is_trace_of, pieces_given }
 
 // One substitution, and the notice behind it. It gives nothing if the part is discontinued.
-pub data ShownStep {
-  takes: ShownAmount,
-  gives: List<ShownAmount>,
-  notice_id: Int,
-  reason: Text,
-  at: Moment,
-}
+// There can be very many, so a step has no text that's longer than a part number.
+pub data ShownStep { takes: ShownAmount, gives: List<ShownAmount>, notice_id: Int }
+
+// What a step shows of its notice.
+pub data Why { reason: Text, at: Moment }
 
 // A line that `is_too_large` has no steps, and isn't counted in the order.
-pub data ShownLine { asked: ShownAmount, steps: List<ShownStep>, is_too_large: Bool }
+pub data ShownLine {
+  asked: ShownAmount,
+  description: Text,
+  steps: List<ShownStep>,
+  is_too_large: Bool,
+}
 
 // How many pieces of a part are needed because this `number` is on the list.
 pub data Source { key number: Text, pieces: Int }
@@ -43,9 +46,20 @@ pub OrderRow is fields.Fields
 
 // A part that's needed and can't be ordered. If it isn't in the catalog, `lookalikes` has the
 // numbers that differ from it only in punctuation.
-pub data Gap { missing: ShownAmount, sources: List<Source>, lookalikes: List<Text> }
+pub data Gap {
+  missing: ShownAmount,
+  description: Text,
+  sources: List<Source>,
+  lookalikes: List<Text>,
+}
 
-pub data ShownOrder { lines: List<ShownLine>, rows: List<OrderRow>, gaps: List<Gap> }
+// `whys` has the notice of each step, by its id.
+pub data ShownOrder {
+  lines: List<ShownLine>,
+  rows: List<OrderRow>,
+  gaps: List<Gap>,
+  whys: Map<Int, Why>,
+}
 
 // What to order in place of one part, with no list.
 export query one_part(_: User, db: State, typed: Text, quantity: Quantity) -> ShownOrder {
@@ -67,7 +81,7 @@ pub fn explain(parts: Parts, notices: Notices, lines: [Amount]) -> ShownOrder {
   }
 
   order = ordering.order_for(parts, lines)
-  shown_lines = List.filled_by(lines.size, i => line(parts, notices, lines[i], order.traces[i]))
+  shown_lines = List.filled_by(lines.size, i => line(parts, lines[i], order.traces[i]))
   prove are_ends_of(parts, shown_lines, order.traces)
   proof needs_the_same(parts, shown_lines, order.traces)
   sources = sources_by_part(parts, shown_lines, order.traces)
@@ -83,16 +97,30 @@ pub fn explain(parts: Parts, notices: Notices, lines: [Amount]) -> ShownOrder {
     }
   }
 
-  ShownOrder { lines: shown_lines, rows: rows.sorted_by(it => it.number[..]), gaps }
+  whys = whys_of(notices, shown_lines)
+  ShownOrder { lines: shown_lines, rows: rows.sorted_by(it => it.number[..]), gaps, whys }
 }
 
-fn described(parts: Parts, amount: Amount) -> ShownAmount {
-  claim shows(parts, result, amount.number, amount.pieces)
+fn whys_of(notices: Notices, lines: [ShownLine]) -> Map<Int, Why> {
+  var whys = Map<Int, Why>()
+  for it in lines {
+    for ShownStep { notice_id, .. } in it.steps {
+      if whys.has(notice_id) { continue }
+      notice = notices.get(notice_id) else panic("a notice is never removed")
+      whys[notice_id] = Why { reason: notice.reason, at: notice.at }
+    }
+  }
 
-  shown.amount(parts, amount.number, amount.pieces)
+  whys
 }
 
-fn line(parts: Parts, notices: Notices, asked: Amount, trace: Trace?) -> ShownLine {
+fn amount(parts: Parts, it: Amount) -> ShownAmount {
+  claim shows(parts, result, it.number, it.pieces)
+
+  shown.amount(parts, it.number, it.pieces)
+}
+
+fn line(parts: Parts, asked: Amount, trace: Trace?) -> ShownLine {
   proved require if trace is some(found) {
     is_trace_of(parts, asked, found)
   } else {
@@ -103,13 +131,14 @@ fn line(parts: Parts, notices: Notices, asked: Amount, trace: Trace?) -> ShownLi
   claim has_ends(parts, result, trace)
 
   ShownLine {
-    asked: described(parts, asked),
-    steps: if trace is some(found) { steps(parts, notices, asked, found) } else { [] },
+    asked: amount(parts, asked),
+    description: shown.description(parts, asked.number),
+    steps: if trace is some(found) { steps(parts, asked, found) } else { [] },
     is_too_large: trace is none,
   }
 }
 
-fn steps(parts: Parts, notices: Notices, asked: Amount, trace: Trace) -> List<ShownStep> {
+fn steps(parts: Parts, asked: Amount, trace: Trace) -> List<ShownStep> {
   proved require is_trace_of(parts, asked, trace)
   claim are_right_steps(parts, asked, result)
   claim every number: Text {
@@ -117,14 +146,14 @@ fn steps(parts: Parts, notices: Notices, asked: Amount, trace: Trace) -> List<Sh
   }
 
   merged = merging.steps_of(parts, asked, trace)
-  all = merged.map(it => step(parts, notices, it))
+  all = merged.map(it => step(parts, it))
   prove every number: Text { given_by(all, number) == pieces_given(merged, number) }
   prove every it in all { is_by_notice(parts, it) }
   prove every it in all { it.gives.all(given => given.pieces <= 1_000_000_000) }
   all
 }
 
-fn step(parts: Parts, notices: Notices, it: Step) -> ShownStep {
+fn step(parts: Parts, it: Step) -> ShownStep {
   claim shows(parts, result.takes, it.takes.number, it.takes.pieces)
   claim parts.row(it.takes.number)?.notice_id == result.notice_id
   claim result.gives.size == it.gives.size and every i in 0..it.gives.size {
@@ -136,13 +165,10 @@ fn step(parts: Parts, notices: Notices, it: Step) -> ShownStep {
   }
 
   notice_id = parts.get(it.takes.number)?.notice_id else panic("only a notice retires a part")
-  notice = notices.get(notice_id) else panic("a notice is never removed")
   ShownStep {
-    takes: described(parts, it.takes),
-    gives: it.gives.map(given => described(parts, given)),
+    takes: amount(parts, it.takes),
+    gives: it.gives.map(given => amount(parts, given)),
     notice_id,
-    reason: notice.reason,
-    at: notice.at,
   }
 }
 
@@ -155,5 +181,6 @@ fn row(parts: Parts, purchase: Purchase, sources: [Source]) -> OrderRow {
 fn gap(parts: Parts, missing: Amount, sources: [Source]) -> Gap {
   similar = parts.all_with_key(it => it.unpunctuated, without_punctuation(missing.number))
   lookalikes = if parts.has(missing.number) { [] } else { similar.limit(3).keys() }
-  Gap { missing: described(parts, missing), sources, lookalikes }
+  description = shown.description(parts, missing.number)
+  Gap { missing: amount(parts, missing), description, sources, lookalikes }
 }

@@ -240,6 +240,10 @@ test "each line has its own steps, and the order follows the buyer's changes" wi
     tab = ann.open_tab("/lists/{save_list(ann, "Pumps", [("BRG-204", 4), ("FLT-10", 1)])}")
     tab.click("Your list, step by step")
     expect tab.texts(css(".asked .badge")) == ["Replaced", "Current"]
+    expect tab.texts(css(".asked .muted"))
+      == ["Ball bearing, 20 × 47 mm, open", "Oil filter element, 25 micron"]
+    expect tab.texts(css(".why"))[1]
+      == "The sealed bearing lasts longer in wet service. Notice 8, Mar 1, 2027"
     expect tab.texts(css(".line:first-child .substitution"))
       == ["4 × BRG-204 → 4 × BRG-6204-Z", "4 × BRG-6204-Z → 4 × BRG-6204-2RS"]
     expect tab.count(css(".line:last-child .substitution")) == 0

@@ -16,17 +16,14 @@ pub table Standing.of(status: Status?) -> Standing {
   none                => :unknown
 }
 
-pub data ShownAmount { key number: Text, description: Text, pieces: Int, standing: Standing }
+pub data ShownAmount { key number: Text, pieces: Int, standing: Standing }
 
 pub fn amount(parts: Parts, number: Text, pieces: Int) -> ShownAmount {
-  part = parts.get(number)
-  ShownAmount {
-    number,
-    description: part?.description else "",
-    pieces,
-    standing: Standing.of(part?.status),
-  }
+  ShownAmount { number, pieces, standing: Standing.of(parts.get(number)?.status) }
 }
+
+// It's empty if the part isn't in the catalog.
+pub fn description(parts: Parts, number: Text) -> Text { parts.get(number)?.description else "" }
 
 // `is_in_force` is false once a newer notice for the same part has been published.
 pub data ShownNotice {

@@ -5,7 +5,7 @@ import icons { Icon }
 import widgets/dialog
 import widgets/toasts
 import ../../share/values { TypedLine }
-import ../../src/explaining { ShownLine }
+import ../../src/explaining { ShownLine, Why }
 import ../../src/lists { OpenList }
 import ../../src/state { Line }
 import ./new_list_screen { LinesBox }
@@ -20,12 +20,12 @@ pub view ListLines(list: OpenList) {
   if list.lines.is_empty() { <p class="empty">"This list has no lines yet."</p> }
   <ul class="lines" tabindex="-1">
     for i, line in list.lines {
-      <LineRow list_id={list.id} line={line} shown={list.order.lines[i]}/>
+      <LineRow list_id={list.id} line={line} shown={list.order.lines[i]} whys={list.order.whys}/>
     }
   </ul>
 }
 
-view LineRow(list_id: Text, line: Line, shown: ShownLine) {
+view LineRow(list_id: Text, line: Line, shown: ShownLine, whys: Map<Int, Why>) {
   live decision = calls.deciding_on(line)
   var is_editing = false
 
@@ -37,7 +37,7 @@ view LineRow(list_id: Text, line: Line, shown: ShownLine) {
         <div class="asked">
           <Pieces amount={shown.asked}/>" "
           <StandingBadge standing={shown.asked.standing}/>" "
-          <span class="muted">{shown.asked.description}</span>
+          <span class="muted">{shown.description}</span>
         </div>
         <button
           class="ghost icon small screen-only"
@@ -63,7 +63,7 @@ view LineRow(list_id: Text, line: Line, shown: ShownLine) {
     if shown.is_too_large {
       <p class="danger">"Left out of the order. It comes to more than a billion pieces of one part."</p>
     }
-    <Steps line={shown}/>
+    <Steps line={shown} whys={whys}/>
   </li>
 }
 

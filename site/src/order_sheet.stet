@@ -20,26 +20,18 @@ fn sheet(order: ShownOrder) -> Text {
   }
 
   for gap in order.gaps {
-    write_left_out(edit out, gap.missing, gap.missing.standing.label)
+    write_left_out(edit out, gap.missing, gap.description, gap.missing.standing.label)
   }
 
   for line in order.lines {
     if line.is_too_large {
-      write_left_out(edit out, line.asked, "Comes to too many pieces")
+      write_left_out(edit out, line.asked, line.description, "Comes to too many pieces")
     }
   }
 
   out.take_text()
 }
 
-fn write_left_out(edit out: csv.Writer, amount: ShownAmount, why: Str) {
-  out.write_row([
-    amount.number,
-    amount.description,
-    "{amount.pieces}",
-    "",
-    "",
-    "",
-    "Left out: {why}",
-  ])
+fn write_left_out(edit out: csv.Writer, amount: ShownAmount, description: Str, why: Str) {
+  out.write_row([amount.number, description, "{amount.pieces}", "", "", "", "Left out: {why}"])
 }

@@ -1,17 +1,17 @@
 // The substitutions that lead from one line to current parts.
 import locale
-import ../../src/explaining { ShownLine, ShownStep }
+import ../../src/explaining { ShownLine, ShownStep, Why }
 import ./part_views { Pieces, PiecesTogether }
 
-pub view Steps(line: ShownLine) {
+pub view Steps(line: ShownLine, whys: Map<Int, Why>) {
   if not line.steps.is_empty() {
     <ol class="steps" aria-label="Steps from {line.asked.number}">
-      for i, step in line.steps key i { <Step step={step}/> }
+      for i, step in line.steps key i { <Step step={step} why={whys[step.notice_id]}/> }
     </ol>
   }
 }
 
-view Step(step: ShownStep) {
+view Step(step: ShownStep, why: Why) {
   <li class.dead-end={step.gives.is_empty()}>
     <p class="substitution">
       <Pieces amount={step.takes}/>
@@ -23,8 +23,8 @@ view Step(step: ShownStep) {
       }
     </p>
     <p class="why">
-      "{step.reason} "
-      <small>"Notice {step.notice_id}, {locale.moment_date(step.at)}"</small>
+      "{why.reason} "
+      <small>"Notice {step.notice_id}, {locale.moment_date(why.at)}"</small>
     </p>
   </li>
 }
