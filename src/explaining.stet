@@ -1,4 +1,5 @@
 // An order as the page shows it, with where each quantity came from.
+import calls
 import fields
 import server/backend { User }
 import ../share/values { Quantity, part_number, without_punctuation }
@@ -68,19 +69,24 @@ export query one_part(_: User, db: State, typed: Text, quantity: Quantity) -> Sh
   }
 
   explain(db.parts, db.notices, [Amount { number: part_number(typed), pieces: quantity }])
+    else fail calls.invalid("This part has too many steps to show.")
 }
 
-pub fn explain(parts: Parts, notices: Notices, lines: [Amount]) -> ShownOrder {
-  claim is_right_order(parts, lines, result)
+// Returns none if there are too many steps to show.
+pub fn explain(parts: Parts, notices: Notices, lines: [Amount]) -> ShownOrder? {
+  claim if result is some(it) { is_right_order(parts, lines, it) }
 
   // "My lists" takes its counts straight from `order_for`, which is quicker.
   claim if ordering.order_for(parts, lines) returns found {
-    result.rows.size == found.purchases.size
-      and result.gaps.size == found.left_out.size
-      and result.lines.count(it => it.is_too_large) == found.traces.count(it => it is none)
+    result is some(sent)
+      and sent.rows.size == found.purchases.size
+      and sent.gaps.size == found.left_out.size
+      and sent.lines.count(it => it.is_too_large) == found.traces.count(it => it is none)
   }
 
-  order = ordering.order_for(parts, lines)
+  claim if result is not none { ordering.order_for(parts, lines) returns _ }
+
+  order = ordering.order_for(parts, lines) catch _ { return none }
   shown_lines = List.filled_by(lines.size, i => line(parts, lines[i], order.traces[i]))
   prove are_ends_of(parts, shown_lines, order.traces)
   proof needs_the_same(parts, shown_lines, order.traces)

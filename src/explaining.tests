@@ -1,6 +1,8 @@
 import test_tabs { BrowserTab, css }
 import server/scenarios
+import ../share/values { NewPart }
 import ./account { joined, signed_in }
+import ./lists { with_wide_kit }
 import ./main { play }
 import ./notices { replacing }
 import ./parts { add_part }
@@ -108,6 +110,23 @@ test "a quantity that grows past a billion is refused, and one that reaches it i
     expect order_rows(tab) == ["C: 1,000,000,000 3 333,333,334 2"]
     tab.type("Pieces needed", "1001")
     expect order_rows(tab).is_empty() and tab.has_text(css(".lookup"), "more than a billion")
+  })
+}
+
+// Each part is replaced by the next and by the kit, whose steps are therefore followed 699 times.
+test "a part that has too many steps by itself says so" with test_tabs {
+  set_time_limit(5m)
+  play(() => {
+    admin = with_wide_kit()
+    teeth = List.filled_by(700, i => "T-{i}")
+    new_parts = teeth.map(number => NewPart { number, description: "A part", pack_size: 1 })
+    _ = admin.send(Server.parts.add_many(new_parts))
+    for i in 1..teeth.size {
+      _ = admin.send(replacing(teeth[i - 1], [(copy teeth[i], 1), ("TOP", 1)]))
+    }
+
+    tab = admin.open_tab("/parts/T-0")
+    expect tab.is_visible("This part has too many steps to show.")
   })
 }
 

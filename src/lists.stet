@@ -13,11 +13,12 @@ import ./right_order { is_right_order }
 import ./shown { ShownNotice }
 import ./state { Line, PartsList, State }
 
+// `part_count` is none if there are too many steps to show.
 pub data ListSummary {
   key id: Text,
   name: Text,
   line_count: Int,
-  part_count: Int,
+  part_count: Int?,
   left_out_count: Int,
   news_count: Int,
   changed_at: Moment,
@@ -25,12 +26,13 @@ pub data ListSummary {
 
 pub ListSummary is fields.Fields
 
-// `order.lines` has an item for each of `lines`.
+// `order` is none if there are too many steps to show, and otherwise has an item for each of
+// `lines`.
 pub data OpenList {
   id: Text,
   name: ListName,
   lines: List<Line>,
-  order: ShownOrder,
+  order: ShownOrder?,
   news: List<ShownNotice>,
   revision: Int,
 }
@@ -58,21 +60,25 @@ export query mine(user: User, db: State) -> List<ListSummary> {
 spec fn sums_up(summary: ListSummary, opened: OpenList) -> Bool {
   summary.name == opened.name
     and summary.line_count == opened.lines.size
-    and summary.part_count == opened.order.rows.size
-    and summary.left_out_count
-      == opened.order.gaps.size + opened.order.lines.count(it => it.is_too_large)
     and summary.news_count == opened.news.size
+    and if opened.order is some(order) {
+      summary.part_count == order.rows.size
+        and summary.left_out_count == order.gaps.size + order.lines.count(it => it.is_too_large)
+    } else {
+      summary.part_count is none
+    }
 }
 
 fn summary(db: State, id: Text, list: PartsList) -> ListSummary {
   lines = asked(list)
-  order = ordering.order_for(db.parts, lines)
+  order = some(ordering.order_for(db.parts, lines)) catch _ { none }
   ListSummary {
     id,
     name: list.name,
     line_count: list.lines.size,
-    part_count: order.purchases.size,
-    left_out_count: order.left_out.size + order.traces.count(it => it is none),
+    part_count: order?.purchases.size,
+    left_out_count: order.map(found => found.left_out.size + found.traces.count(it => it is none))
+      else 0,
     news_count: news.since(db.parts, list.last_read_notice, lines).size,
     changed_at: list.changed_at,
   }
@@ -83,7 +89,7 @@ export query open(user: User, db: State, id: Text) -> OpenList {
   claim if succeeds {
     access.own_list(db, user.id, id) returns saved
       and result.lines == saved.lines
-      and is_right_order(db.parts, asked(saved), result.order)
+      and (if result.order is some(order) { is_right_order(db.parts, asked(saved), order) })
       and news.are_news(
         db.parts,
         saved.last_read_notice,

@@ -379,6 +379,44 @@ test "a line that comes to too many pieces is reported everywhere, and spoils no
   })
 }
 
+// TOP is replaced by 20 parts, each of those by the same 20 others, and those by 20 more. So a line
+// of TOP has 41 steps, which name 861 parts.
+pub fn with_wide_kit() -> TestClient {
+  admin = signed_in("admin")
+  layers = List.filled_by(3, layer => List.filled_by(20, i => "L{layer}-{i}"))
+  for number in layers.flat_map(it => it) + ["TOP"] { add_part(admin, number) }
+  for i, layer in layers {
+    for number in if i == 0 { ["TOP"] } else { layers[i - 1] } {
+      _ = admin.send(replacing(number, layer.map(it => (copy it, 1))))
+    }
+  }
+
+  admin
+}
+
+test "a list with too many steps says so, and keeps its lines so that it can be split"
+    with test_tabs {
+  set_time_limit(5m)
+  play(() => {
+    admin = with_wide_kit()
+    id = save_list(admin, "Kits", List.filled(697, ("TOP", 1)) + [("X9", 5)])
+    tab = admin.open_tab("/")
+    expect column(tab, 2) == ["Too many steps"] and column(tab, 4) == [""]
+    tab.click("Kits")
+    expect tab.is_visible("This list has too many steps to show")
+    expect tab.has_text(css(".gaps"), "Split it") and not tab.is_visible("Download order")
+    expect tab.texts(css(".asked"))[696..] == ["1 × TOP", "5 × X9"]
+
+    tab.click("Remove X9")
+    tab.click("Remove")
+    expect tab.count(css(".line")) == 697
+
+    // A scene's CPU limit is too tight for a list that's just within the limit. test/ has those.
+    admin.send(Server.lists.correct(id, "TOP", "L2-0"))
+    expect scenarios.becomes_true(10s, () => order_rows(tab) == ["L2-0: 697 1 697 0"])
+  })
+}
+
 // Each is on a list for 1,000,000 pieces. FLT-10 is replaced by 1,000 kits.
 table LeftOut       | number: Str  | reason: Str {
   unknown           | "X9"         | "in the catalog"

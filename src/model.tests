@@ -230,10 +230,11 @@ fn check_line(catalog: Catalog, line: Wanted, shown: ShownLine) {
 fn check_list(buyer: TestClient, catalog: Catalog, list: ModelList) {
   shown = buyer.send(Server.lists.open(list.id))
   expect shown.lines == list.lines.map(line => line.saved())
-  expect shown.order.lines.size == list.lines.size
-  for i, line in list.lines { check_line(catalog, line, shown.order.lines[i]) }
+  order = shown.order else panic("a short list has few steps")
+  expect order.lines.size == list.lines.size
+  for i, line in list.lines { check_line(catalog, line, order.lines[i]) }
   (rows, gaps) = catalog.order(list.lines)
-  expect order_texts(shown.order) == (rows, gaps)
+  expect order_texts(order) == (rows, gaps)
 
   // No notice changes what a list comes to without the buyer being told.
   when_read = Catalog { notices: catalog.notices[..list.last_read] }
@@ -245,7 +246,7 @@ fn check_list(buyer: TestClient, catalog: Catalog, list: ModelList) {
     (copy it.id, it.line_count, it.part_count, it.left_out_count, it.news_count)
   })
 
-  expect counts == [(copy list.id, list.lines.size, rows.size, left_out, shown.news.size)]
+  expect counts == [(copy list.id, list.lines.size, some(rows.size), left_out, shown.news.size)]
 }
 
 // Each run begins with a notice for most parts and a few lines, since short runs seldom get far.

@@ -54,7 +54,7 @@ test "a buyer is told of a notice that makes a line too large, however far along
     id = save_list(ann, "Kits", [("KIT-P200", 1_000_000)])
     notice = admin.send(replacing("WSH-M8", [("FLT-10", 1000)]))
     list = ann.send(Server.lists.open(id))
-    expect list.order.lines[0].is_too_large and list.news.map(it => it.id) == [notice]
+    expect list.order?.lines[0].is_too_large == true and list.news.map(it => it.id) == [notice]
     expect ann.send(Server.lists.mine())[0].news_count == 1
   })
 }

@@ -19,48 +19,61 @@ pub spec fn total_needed(traces: [Trace?], number: Text) -> Int {
   traces.sum(it => if it is some(trace) { pieces_of(trace.ends, number) } else { 0 })
 }
 
+// Fails with TooManySteps if the lines have more than can be shown.
 pub fn order_for(parts: Parts, lines: [Amount]) -> Order {
-  claim result.traces.size == lines.size
-  claim every i in 0..lines.size {
-    if result.traces[i] is some(trace) {
-      is_trace_of(parts, lines[i], trace)
-    } else {
-      is_too_large(parts, lines[i])
+  claim if succeeds { result.traces.size == lines.size }
+  claim if succeeds {
+    every i in 0..lines.size {
+      if result.traces[i] is some(trace) {
+        is_trace_of(parts, lines[i], trace)
+      } else {
+        is_too_large(parts, lines[i])
+      }
     }
   }
 
   // Only current parts are bought, each just once, for what all the lines need together.
-  claim every it in result.purchases {
-    is_current(parts, it.number)
-      and parts.row(it.number)?.pack_size == it.pack_size
-      and it.needed == total_needed(result.traces, it.number)
-      and is_whole_packs(it)
-  }
-
-  claim every i in 0..result.purchases.size {
-    every j in 0..i { result.purchases[i].number != result.purchases[j].number }
-  }
-
-  // Nothing that's needed goes unmentioned, and nothing that could be bought is left out.
-  claim every number: Text {
-    if total_needed(result.traces, number) > 0 {
-      result.purchases.any(it => it.number == number)
-        or result.left_out.any(it => it.number == number)
+  claim if succeeds {
+    every it in result.purchases {
+      is_current(parts, it.number)
+        and parts.row(it.number)?.pack_size == it.pack_size
+        and it.needed == total_needed(result.traces, it.number)
+        and is_whole_packs(it)
     }
   }
 
-  claim every it in result.left_out {
-    not is_current(parts, it.number) and it.pieces == total_needed(result.traces, it.number)
+  claim if succeeds {
+    every i in 0..result.purchases.size {
+      every j in 0..i { result.purchases[i].number != result.purchases[j].number }
+    }
   }
 
-  claim has_each_part_once(result.left_out)
-    and result.left_out.all(it => not is_replaced(parts, it.number))
+  // Nothing that's needed goes unmentioned, and nothing that could be bought is left out.
+  claim if succeeds {
+    every number: Text {
+      if total_needed(result.traces, number) > 0 {
+        result.purchases.any(it => it.number == number)
+          or result.left_out.any(it => it.number == number)
+      }
+    }
+  }
 
-  var traces = List<Trace?>(), ends = List<Amount>()
+  claim if succeeds {
+    every it in result.left_out {
+      not is_current(parts, it.number) and it.pieces == total_needed(result.traces, it.number)
+    }
+  }
+
+  claim if succeeds {
+    has_each_part_once(result.left_out)
+      and result.left_out.all(it => not is_replaced(parts, it.number))
+  }
+
+  var traces = List<Trace?>(), ends = List<Amount>(), named = 0
   for line in lines {
     invariant every number: Text { pieces_of(ends, number) == total_needed(traces, number) }
 
-    found = tracing.trace(parts, line)
+    found = tracing.trace(parts, line, edit named)
     if found is some(trace) { ends.extend(trace.ends) }
     traces.push(found)
   }

@@ -1,5 +1,5 @@
 import ./state { Part, Replacement, Status }
-import ./tracing { Step }
+import ./tracing { Step, TooManySteps }
 
 fn put(edit parts: Parts, number: Text, status: Status = :current, pack_size: Int = 1) {
   parts.put(number, Part { description: "A part", pack_size, status })
@@ -60,6 +60,17 @@ test "the limit is on the whole of a step, even if its pieces arrive by chains o
   order = order_for(parts, [amount(500_000, "A"), amount(500_001, "A")])
   expect order.traces[1] is none
   expect order.purchases.map(it => it.needed) == [1_000_000_000]
+}
+
+test "an order's steps may name 600,000 parts, and no more" {
+  set_time_limit(2m)
+  var parts = Parts()
+  for i in 0..300 { put(edit parts, "D-{i}", replaced([("D-{i + 1}", 1)])) }
+  put(edit parts, "D-300")
+  put(edit parts, "GONE", :discontinued)
+  lines = List.filled(1000, amount(1, "D-0")) + [amount(1, "D-300"), amount(1, "TYPO")]
+  expect order_for(parts, lines).purchases.map(it => it.needed) == [1001]
+  expect order_for(parts, lines + [amount(1, "GONE")]) fails TooManySteps {}
 }
 
 type Index = Int where 0 <= it < 7

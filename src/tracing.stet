@@ -1,12 +1,17 @@
 // Follows an amount of one part through its replacements, to the parts that nothing has replaced.
 import ./amounts { Amount, combined, has_each_part_once, pieces_of }
-import ./state { Parts, Replacement }
+import ./state { Parts, Replacement, Status }
 
 // Quantities multiply along a chain, so a long one could give a number that's too large to count.
 const max_pieces = 1_000_000_000
 
 // Even the largest Ratio can't take this many pieces over the limit.
 const always_few_enough = max_pieces / 1_000
+
+// An order's steps are all in memory at once, so there's a limit on how many parts they name.
+pub const max_named = 600_000
+
+pub data TooManySteps {}
 
 // One substitution.
 pub data Step { takes: Amount, gives: List<Amount> }
@@ -88,12 +93,15 @@ pub spec fn is_over_limit(parts: Parts, number: Text, pieces: Int) -> Bool {
     and replacements.any(it => pieces * it.quantity > 1_000_000_000)
 }
 
-// Returns none if a step would give more than `max_pieces` of a part.
-pub fn trace(parts: Parts, start: Amount) -> Trace? {
-  claim if result is some(found) {
-    is_trace_of(parts, start, found)
-  } else {
-    is_too_large(parts, start)
+// Returns none if a step would give more than `max_pieces` of a part. `named` counts the parts in
+// all of an order's steps, and this gives up as soon as they're too many.
+pub fn trace(parts: Parts, start: Amount, edit named: Int) -> Trace? {
+  claim if succeeds {
+    if result is some(found) {
+      is_trace_of(parts, start, found)
+    } else {
+      is_too_large(parts, start)
+    }
   }
 
   // Each round makes one substitution on every branch. Branches that meet are combined, since
@@ -114,7 +122,10 @@ pub fn trace(parts: Parts, start: Amount) -> Trace? {
           == pieces_of(ends, number) + pieces_of(round, number) + pieces_of(next_round, number)
       }
 
-      if parts.get(amount.number)?.status is some(:replaced(replacements)) {
+      status = parts.get(amount.number)?.status
+      named += named_in_step(status)
+      if named > max_named { fail TooManySteps {} }
+      if status is some(:replaced(replacements)) {
         if gives_too_many(replacements, amount.pieces) {
           prove pieces_of(round[..done], amount.number) + amount.pieces
             <= pieces_of(round, amount.number)
@@ -144,6 +155,13 @@ pub fn trace(parts: Parts, start: Amount) -> Trace? {
   prove every end in ends { not is_replaced(parts, end.number) }
   prove every end in totals { not is_replaced(parts, end.number) }
   Trace { steps, ends: totals }
+}
+
+// A step names its own part, and each replacement.
+table named_in_step(status: Status?) -> Int {
+  some(:replaced(replacements)) => 1 + replacements.size
+  some(:discontinued) => 1
+  else => 0
 }
 
 fn gives_too_many(replacements: [Replacement], pieces: Int) -> Bool {

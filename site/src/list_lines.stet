@@ -5,7 +5,7 @@ import icons { Icon }
 import widgets/dialog
 import widgets/toasts
 import ../../share/values { TypedLine }
-import ../../src/explaining { ShownLine, Why }
+import ../../src/explaining { ShownLine }
 import ../../src/lists { OpenList }
 import ../../src/state { Line }
 import ./new_list_screen { LinesBox }
@@ -20,12 +20,15 @@ pub view ListLines(list: OpenList) {
   if list.lines.is_empty() { <p class="empty">"This list has no lines yet."</p> }
   <ul class="lines" tabindex="-1">
     for i, line in list.lines {
-      <LineRow list_id={list.id} line={line} shown={list.order.lines[i]} whys={list.order.whys}/>
+      <LineRow list_id={list.id} line={line} shown={list.order?.lines[i]}>
+        if list.order is some(order) { <Steps line={order.lines[i]} whys={order.whys}/> }
+      </LineRow>
     }
   </ul>
 }
 
-view LineRow(list_id: Text, line: Line, shown: ShownLine, whys: Map<Int, Why>) {
+// `shown` is none if the list has too many steps to show.
+view LineRow(list_id: Text, line: Line, shown: read ShownLine?, children: view()) {
   live decision = calls.deciding_on(line)
   var is_editing = false
 
@@ -35,9 +38,15 @@ view LineRow(list_id: Text, line: Line, shown: ShownLine, whys: Map<Int, Why>) {
     } else {
       <div class="heading">
         <div class="asked">
-          <Pieces amount={shown.asked}/>" "
-          <StandingBadge standing={shown.asked.standing}/>" "
-          <span class="muted">{shown.description}</span>
+          if shown is some(it) {
+            <Pieces amount={it.asked}/>" "
+            <StandingBadge standing={it.asked.standing}/>" "
+            <span class="muted">{it.description}</span>
+          } else {
+            <span class="pieces">
+              "{line.quantity.with_commas()} × " <span class="part-number">{line.number}</span>
+            </span>
+          }
         </div>
         <button
           class="ghost icon small screen-only"
@@ -60,10 +69,10 @@ view LineRow(list_id: Text, line: Line, shown: ShownLine, whys: Map<Int, Why>) {
         </button>
       </div>
     }
-    if shown.is_too_large {
+    if shown?.is_too_large == true {
       <p class="danger">"Left out of the order. It comes to more than a billion pieces of one part."</p>
     }
-    <Steps line={shown} whys={whys}/>
+    children()
   </li>
 }
 

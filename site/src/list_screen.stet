@@ -12,7 +12,7 @@ import ./layout { Field, Shell }
 import ./list_lines { ListLines }
 import ./list_news { ListNews }
 import ./order_sheet
-import ./order_table { Gaps, OrderTable }
+import ./order_table { Gaps, OrderTable, TooManySteps }
 
 table ListTab | label: Str {
   order       | "What to order"
@@ -28,13 +28,21 @@ view ListScreen(id: Text, edit show: ListTab = :order) at "/lists/{id}" in Shell
     <div class="row screen-only">
       <ListMenu list={@list}/>
       <button class="ghost" on.click={Window.print()}><Icon name={icons.printer}/>"Print"</button>
-      <button class="primary" on.click={order_sheet.download(@list.name, @list.order)}>
-        <Icon name={icons.download}/>"Download order"
-      </button>
+      if @list.order is some(order) {
+        <button class="primary" on.click={order_sheet.download(@list.name, order)}>
+          <Icon name={icons.download}/>"Download order"
+        </button>
+      }
     </div>
   </header>
   <ListNews list={@list}/>
-  <Figures order={@list.order}/>
+  if @list.order is none {
+    <TooManySteps/>
+    <ListLines list={@list}/>
+  }
+  order = @list.order else return
+
+  <Figures order={order}/>
   <tabs.Tabs
     id="list"
     class="screen-only"
@@ -48,8 +56,8 @@ view ListScreen(id: Text, edit show: ListTab = :order) at "/lists/{id}" in Shell
   <tabs.Panel id="list" class="stack">
     match @show {
       :order => {
-        <Gaps order={@list.order} on.correct={await Server.lists.correct(id, value.0, value.1)}/>
-        <OrderTable rows={@list.order.rows}/>
+        <Gaps order={order} on.correct={await Server.lists.correct(id, value.0, value.1)}/>
+        <OrderTable rows={order.rows}/>
       }
       :lines => <ListLines list={@list}/>
     }

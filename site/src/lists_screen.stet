@@ -72,7 +72,9 @@ view ListsTable(mine: List<ListSummary>) {
 
 view ListBadges(list: ListSummary) {
   <span class="badges">
-    if list.left_out_count > 0 {
+    if list.part_count is none {
+      <span class="badge warning">"Too many steps"</span>
+    } else if list.left_out_count > 0 {
       <span class="badge warning">"{list.left_out_count} left out"</span>
     } else if list.line_count > 0 {
       <span class="badge success">"Ready to order"</span>

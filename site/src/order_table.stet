@@ -88,3 +88,10 @@ view GapRow(gap: Gap, on.pick: Text) {
     }
   </li>
 }
+
+pub view TooManySteps() {
+  <div class="gaps">
+    <h3><Icon name={icons.triangle_alert}/>"This list has too many steps to show"</h3>
+    "Split it into shorter lists to see what to order. Its lines are all below."
+  </div>
+}

@@ -20,6 +20,8 @@ pub view PartLookup(number: Str) {
     </header>
     if @quantity is none {
       <p class="muted">"Enter a whole number from 1 to 1,000,000."</p>
+    } else if @fresh.failure is some(error) and error.kind is :invalid {
+      <p class="muted">{error.message}</p>
     } else if @order.value is some(found) {
       // The answer for an earlier quantity is invisible, and only keeps the page from jumping.
       <div class="stack" class.is-stale={@order.is_stale} aria-busy={@order.is_stale}>
