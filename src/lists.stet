@@ -11,17 +11,23 @@ import ./news
 import ./ordering
 import ./right_order { is_right_order }
 import ./shown { ShownNotice }
-import ./state { Line, PartsList, State }
+import ./state { Line, Parts, PartsList, State }
+import ./tracing
 
-// `part_count` is none if there are too many steps to show.
+// Whether "My lists" has a list's order. It's `skipped` if the lists before it took too much work.
+pub type Tally = counted | too_many_steps | skipped
+
+// `part_count` and `left_out_count` are only there if the order was `counted`.
 pub data ListSummary {
   key id: Text,
   name: Text,
   line_count: Int,
-  part_count: Int?,
-  left_out_count: Int,
+  tally: Tally,
+  part_count: Int? = none,
+  left_out_count: Int? = none,
   news_count: Int,
   changed_at: Moment,
+  revision: Int,
 }
 
 pub ListSummary is fields.Fields
@@ -53,7 +59,8 @@ export query mine(user: User, db: State) -> List<ListSummary> {
     }
   }
 
-  access.own_list_ids(db, user.id).map(id => summary(db, id, access.own_list(db, user.id, id)))
+  ids = access.own_list_ids(db, user.id)
+  summaries(db.parts, ids.map(id => (copy id, access.own_list(db, user.id, id))))
 }
 
 // The figures on "My lists" are those that the buyer finds on opening the list.
@@ -61,26 +68,49 @@ spec fn sums_up(summary: ListSummary, opened: OpenList) -> Bool {
   summary.name == opened.name
     and summary.line_count == opened.lines.size
     and summary.news_count == opened.news.size
-    and if opened.order is some(order) {
-      summary.part_count == order.rows.size
+    and summary.revision == opened.revision
+    and match summary.tally {
+      :counted => opened.order is some(order)
+        and summary.part_count == order.rows.size
         and summary.left_out_count == order.gaps.size + order.lines.count(it => it.is_too_large)
-    } else {
-      summary.part_count is none
+      :too_many_steps => opened.order is none
+      :skipped => true
     }
 }
 
-fn summary(db: State, id: Text, list: PartsList) -> ListSummary {
+// "My lists" is where any list can be deleted, so it mustn't run out of time. This much takes a few
+// seconds at most.
+const max_named_in_all = 20 * tracing.max_named
+
+fn summaries(parts: Parts, lists: [(Text, PartsList)]) -> List<ListSummary> {
+  var named = 0
+  lists.map(((id, list)) => summary(parts, id, list, edit named))
+}
+
+fn summary(parts: Parts, id: Text, list: PartsList, edit named: Int) -> ListSummary {
   lines = asked(list)
-  order = some(ordering.order_for(db.parts, lines)) catch _ { none }
-  ListSummary {
+  skipped = ListSummary {
     id,
     name: list.name,
     line_count: list.lines.size,
-    part_count: order?.purchases.size,
-    left_out_count: order.map(found => found.left_out.size + found.traces.count(it => it is none))
-      else 0,
-    news_count: news.since(db.parts, list.last_read_notice, lines).size,
+    tally: :skipped,
+    news_count: news.since(parts, list.last_read_notice, lines).size,
     changed_at: list.changed_at,
+    revision: list.revision,
+  }
+
+  if named >= max_named_in_all { return skipped }
+  order = ordering.order_for(parts, lines) catch _ {
+    named += tracing.max_named
+    return ListSummary { ..skipped, tally: :too_many_steps }
+  }
+
+  named += order.named
+  ListSummary {
+    ..skipped,
+    tally: :counted,
+    part_count: order.purchases.size,
+    left_out_count: order.left_out.size + order.traces.count(it => it is none),
   }
 }
 

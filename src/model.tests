@@ -246,7 +246,8 @@ fn check_list(buyer: TestClient, catalog: Catalog, list: ModelList) {
     (copy it.id, it.line_count, it.part_count, it.left_out_count, it.news_count)
   })
 
-  expect counts == [(copy list.id, list.lines.size, some(rows.size), left_out, shown.news.size)]
+  expect counts
+    == [(copy list.id, list.lines.size, some(rows.size), some(left_out), shown.news.size)]
 }
 
 // Each run begins with a notice for most parts and a few lines, since short runs seldom get far.

@@ -7,8 +7,13 @@ import ./tracing { Trace, is_replaced, is_too_large, is_trace_of }
 pub data Purchase { number: Text, needed: Pieces, pack_size: PackSize, packs: Int, surplus: Int }
 
 // `traces` has one for each line, or none if that comes to too many pieces. The parts that are
-// `left_out` are discontinued or not in the catalog.
-pub data Order { traces: List<Trace?>, purchases: List<Purchase>, left_out: List<Amount> }
+// `left_out` are discontinued or not in the catalog. `named` counts the parts in its steps.
+pub data Order {
+  traces: List<Trace?>,
+  purchases: List<Purchase>,
+  left_out: List<Amount>,
+  named: Int,
+}
 
 pub spec fn is_current(parts: Parts, number: Text) -> Bool {
   parts.row(number)?.status is some(:current)
@@ -93,7 +98,7 @@ pub fn order_for(parts: Parts, lines: [Amount]) -> Order {
     }
   }
 
-  Order { traces, purchases, left_out }
+  Order { traces, purchases, left_out, named }
 }
 
 // The buyer is never short, and never buys a pack that they could do without.

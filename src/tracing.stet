@@ -160,8 +160,8 @@ pub fn trace(parts: Parts, start: Amount, edit named: Int) -> Trace? {
 // A step names its own part, and each replacement.
 table named_in_step(status: Status?) -> Int {
   some(:replaced(replacements)) => 1 + replacements.size
-  some(:discontinued) => 1
-  else => 0
+  some(:discontinued)           => 1
+  else                          => 0
 }
 
 fn gives_too_many(replacements: [Replacement], pieces: Int) -> Bool {

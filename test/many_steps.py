@@ -90,7 +90,9 @@ def check_limit(number, named):
     # "My lists" still has to come when a buyer has all the lists that they may, at the limit or over it.
     for i in range(97):
         save([number] * (most + i % 2))
-    assert len(call("lists/mine")) == 100
+    tallies = [it["tally"] for it in call("lists/mine")]
+    assert tallies[:5] == ["counted", "too_many_steps", "too_many_steps", "counted", "too_many_steps"]
+    assert "skipped" not in tallies[:20] and tallies[21:] == ["skipped"] * 79
     delete_all()
 
 

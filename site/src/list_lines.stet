@@ -70,7 +70,9 @@ view LineRow(list_id: Text, line: Line, shown: read ShownLine?, children: view()
       </div>
     }
     if shown?.is_too_large == true {
-      <p class="danger">"Left out of the order. It comes to more than a billion pieces of one part."</p>
+      <p class="danger">
+        "Left out of the order. It comes to more than a billion pieces of one part."
+      </p>
     }
     children()
   </li>

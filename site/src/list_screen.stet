@@ -40,6 +40,7 @@ view ListScreen(id: Text, edit show: ListTab = :order) at "/lists/{id}" in Shell
     <TooManySteps/>
     <ListLines list={@list}/>
   }
+
   order = @list.order else return
 
   <Figures order={order}/>

@@ -72,10 +72,12 @@ view ListsTable(mine: List<ListSummary>) {
 
 view ListBadges(list: ListSummary) {
   <span class="badges">
-    if list.part_count is none {
+    if list.tally is :too_many_steps {
       <span class="badge warning">"Too many steps"</span>
-    } else if list.left_out_count > 0 {
-      <span class="badge warning">"{list.left_out_count} left out"</span>
+    } else if list.tally is :skipped {
+      <span class="badge">"Open it to see its order"</span>
+    } else if list.left_out_count is some(count) and count > 0 {
+      <span class="badge warning">"{count} left out"</span>
     } else if list.line_count > 0 {
       <span class="badge success">"Ready to order"</span>
     } else {

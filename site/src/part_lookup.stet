@@ -29,7 +29,9 @@ pub view PartLookup(number: Str) {
         if not found.rows.is_empty() { <OrderTable rows={found.rows} shows_sources={false}/> }
         for line in found.lines key line.asked.number {
           if not line.steps.is_empty() { <h3>"The steps that lead there"</h3> }
-          <div class="map-and-steps"><ChainMap line={line}/><Steps line={line} whys={found.whys}/></div>
+          <div class="map-and-steps">
+            <ChainMap line={line}/><Steps line={line} whys={found.whys}/>
+          </div>
         }
       </div>
     }

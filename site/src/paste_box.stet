@@ -22,17 +22,21 @@ pub view PasteBox(
 
     if files.size > 1 { fail calls.invalid("Read one file at a time.") }
     file = files.first() else return
-    if Files.size(file) > max_file_bytes { fail calls.invalid("Nothing was added, since that file is over 2 MB. Split the sheet.") }
+    if Files.size(file) > max_file_bytes {
+      fail calls.invalid("Nothing was added, since that file is over 2 MB. Split the sheet.")
+    }
+
     contents = await Files.read_text(file) else fail calls.invalid(
       "That file can't be read. Save it as CSV UTF-8, or paste its cells in."
     )
 
-    may_replace = @text.is_blank() or await dialog.confirm(
-      "Replace the lines in the box with this file's?",
-      accept: "Replace them",
-      decline: "Keep them",
-      is_destructive: true,
-    )
+    may_replace = @text.is_blank()
+      or await dialog.confirm(
+        "Replace the lines in the box with this file's?",
+        accept: "Replace them",
+        decline: "Keep them",
+        is_destructive: true,
+      )
     if may_replace { @text = contents }
   }
 
