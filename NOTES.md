@@ -2,7 +2,6 @@
 
 ## Open questions
 - **Should a buyer be told when a part changes with no notice?** Here they aren't. An editor can change a pack size, or delete a part and enter another under its number, and the order just follows. The alternative is to announce those, or to forbid deleting.
-- **Will a list ever have about 300,000 steps in all,** as 1,000 lines of a kit with 300 substitutions would? Here all of its steps are sent at once, so such a list can't be opened, or deleted on the page, and 100 of them slow "My lists" to over ten seconds. The alternative is to fetch each line's steps when they're asked for.
 
 ## Rules that always hold
 
@@ -12,6 +11,7 @@
 - An **editor** is a buyer who also enters parts and publishes notices. Nobody else changes the catalog.
 - An **admin** is an editor who also invites people, gives out roles and disables accounts. Nobody else sees email addresses.
 - Nobody sees or changes another person's lists, not even an editor or an admin.
+- A buyer can delete any list of theirs.
 
 ### The catalog
 - Replacements run one way and never loop, even when two editors publish at once.
@@ -36,6 +36,8 @@
 - A line is left out, and the buyer is told, if one of its steps would give over a billion pieces of a part, and no other line is. A step takes all of a part's pieces, by whichever chain they came.
 - A list may have numbers that aren't in the catalog, and the same number on several lines.
 - A buyer can keep 100 lists of 1,000 lines each.
+- The limit on a list's steps also counts those of a line that's left out as too large, and counts a step again for each length of chain that leads to it. A part's own lookup has the same limit.
+- "My lists" works out orders, oldest list first, until it has followed as many steps as 20 lists at the limit have. Later lists say "Open it to see its order", and still count their news.
 - Pasted text is only saved if every row can be read. A quantity has to be digits alone, so "1,500" is never guessed at. So under the headings Part,Qty,Note, the row `A,1,500` is a problem, and `A,1, 500` is 1 of A with a note.
 - A doubtful pasted row is refused, even `A,10,250` under Part,Qty,Price. Two are read as written: `A,1,500.00` under Part,Qty,Note is 1 of A, and `A,Bolt, 8,5` under Part,Description,Qty,Note is 8 of A.
 - A pasted row is a problem if it may hide another row or its cells may have moved: it has more cells than the headings, or a quoted cell with a separator in it either runs over several lines or leaves the row short. So are headings that run over several lines and are wider than every row of one line.

@@ -11,6 +11,7 @@ NOTES.md has the rules.
 ## Pasting and limits
 - A space only sets off a quantity, as in `BRG-204 4`, if no row of the text has a comma, tab, semicolon or bar. Otherwise such a row is a problem, so a list can't mix the two ways.
 - A row that could mean two things is refused, as `A,10,250` is under Part,Qty,Price. Cells that are pasted from a spreadsheet avoid these doubts about commas.
+- A list's steps may name 600,000 parts in all. A step names the old part and each replacement, so that's 300,000 steps of one part for another. Over that, the list's page has its lines and its news but no order, and says to split it. Any list can be deleted from "My lists".
 - An import takes up to 5,000 parts and 2 MB, counting about 45 bytes for each part besides its text. With long descriptions in a script such as Japanese, 2 MB comes first. Then nothing is added, and the editor is told to split the sheet. 2,000 parts always fit.
 
 ## Starting it

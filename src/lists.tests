@@ -297,10 +297,19 @@ test "a list is deleted from My lists, but not if another tab has just changed i
     tab.click("Cancel")
 
     // The page may or may not have heard of the new name by the time that it's asked to delete.
-    tab.click("Delete Pumps")
+    (is_asking, has_heard) = (each(false, true), each(false, true))
+    if is_asking { tab.click("Delete Pumps") }
+    if not has_heard { tab.set_network(:offline) }
+
     _ = ann.send(Server.lists.rename(id, Edit.of("Pumps", "Valves")))
-    if each(false, true) { wait(5s) }
+    wait(5s)
+    if not is_asking {
+      tab.click(if has_heard { "Delete Valves" } else { "Delete Pumps" })
+    }
+
     tab.click("Delete list")
+    tab.set_network(:ok)
+    wait(10s)
     expect column(tab, 1) == ["Valves", "Seals"] and tab.has_text(css("body"), "changed")
 
     wait(1s)

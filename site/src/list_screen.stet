@@ -9,6 +9,7 @@ import widgets/tabs
 import ../../src/explaining { ShownOrder }
 import ../../src/lists { OpenList }
 import ./layout { Field, Shell }
+import ./list_deleting { confirm_deleting }
 import ./list_lines { ListLines }
 import ./list_news { ListNews }
 import ./order_sheet
@@ -87,7 +88,7 @@ view ListMenu(list: OpenList) {
   action delete() {
     skip if running
 
-    if await dialog.confirm("Delete “{list.name}”?", accept: "Delete list", is_destructive: true) {
+    if await confirm_deleting(list.name) {
       await Server.lists.delete(list.id, @decision.seen)
       router.replace("/")
     }

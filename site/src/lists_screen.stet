@@ -1,10 +1,12 @@
 // The first screen: a buyer's own lists.
+import calls
 import icons { Icon }
 import locale
 import router
 import extra/data_table
 import ../../src/lists { ListSummary }
 import ./layout { Shell }
+import ./list_deleting { confirm_deleting }
 
 view ListsScreen() at "/" in Shell {
   live mine = await Server.lists.mine()
@@ -52,6 +54,7 @@ view ListsTable(mine: List<ListSummary>) {
     data_table.column("line_count", "Lines"),
     data_table.column("part_count", "Parts to order"),
     data_table.column("changed_at", "Changed"),
+    data_table.actions_column("Delete"),
   ]
   live table = data_table.table(mine, list => list.id, @columns, default_sort: "-changed_at")
   live is_long = mine.size > 10
@@ -63,11 +66,26 @@ view ListsTable(mine: List<ListSummary>) {
         "name" => <a class="row-link" href="/lists/{list.id}"><strong>{list.name}</strong></a>
         "attention" => <ListBadges list={list}/>
         "changed_at" => "{locale.moment_date(list.changed_at)}"
+        "actions" => <DeleteButton list={list}/>
         else => "{@table.cell_text(list, field)}"
       }
     }
   </data_table.Table>
   if @is_long { <data_table.Footer table={@table}/> }
+}
+
+view DeleteButton(list: ListSummary) {
+  live decision = calls.deciding_on(list.revision)
+
+  <button
+    class="ghost icon small"
+    aria-label="Delete {list.name}"
+    on.click={
+      if await confirm_deleting(list.name) { await Server.lists.delete(list.id, @decision.seen) }
+    }
+  >
+    <Icon name={icons.trash}/>
+  </button>
 }
 
 view ListBadges(list: ListSummary) {
