@@ -1,10 +1,12 @@
 import test_tabs { css }
 import server/scenarios { becomes_true, wait }
-import ./account { joined }
+import ./account { joined, signed_in }
 import ./explaining { order_rows }
 import ./lists { save_list }
 import ./main { play }
 import ./notices { declaring, replacing }
+import ./parts { add_part, column, delete_part, edit_part }
+import ./people { invited }
 import ./sample { with_sample }
 
 with scenarios
@@ -56,5 +58,53 @@ test "a buyer is told of a notice that makes a line too large, however far along
     list = ann.send(Server.lists.open(id))
     expect list.order?.lines[0].is_too_large == true and list.news.map(it => it.id) == [notice]
     expect ann.send(Server.lists.mine())[0].news_count == 1
+  })
+}
+
+// ## Changes to parts
+
+test "a buyer is told that their oil filter was deleted, and is now a float switch" with test_tabs {
+  play(() => {
+    (admin, (ed, _), ann) = (signed_in("admin"), invited("ed", :editor), joined("ann"))
+    add_part(admin, "FLT-10", 10, "Oil filter")
+    tab = ann.open_tab("/lists/{save_list(ann, "Pumps", [("FLT-10", 12)])}")
+    expect order_rows(tab) == ["FLT-10: 12 10 2 8"] and tab.count(css(".news")) == 0
+
+    delete_part(admin, "FLT-10")
+    wait(24h)
+    expect tab.texts(css(".gaps li")) == ["12 × FLT-10 isn't in the catalog."]
+    expect tab.is_visible("1 new change affects this list")
+
+    add_part(ed, "FLT-10", 1, "Float switch")
+    wait(5s)
+    expect order_rows(tab) == ["FLT-10: 12 1 12 0"]
+    expect tab.texts(css(".news h3")) == ["FLT-10 was entered again", "FLT-10 was deleted"]
+    expect tab.texts(css(".news dd")) == [
+      "Not in the catalog",
+      "Float switch · Sold singly",
+      "Oil filter · Packs of 10",
+      "Not in the catalog",
+    ]
+    expect tab.texts(css(".news footer")) == ["Mar 2, 2027 · ed", "Mar 1, 2027 · Admin"]
+    expect column(ann.open_tab("/"), 2)[0].ends_with("2 new changes")
+  })
+}
+
+test "a new pack size is news to just the older lists that lead to its part" with test_tabs {
+  play(() => {
+    (admin, ann) = (signed_in("admin"), joined("ann"))
+    for number in ["OLD-1", "BRG-204", "VLV-12"] { add_part(admin, number, 10) }
+    _ = admin.send(replacing("OLD-1", [("BRG-204", 2)]))
+    _ = save_list(ann, "Valves", [("VLV-12", 1)])
+    tab = ann.open_tab("/lists/{save_list(ann, "Pumps", [("OLD-1", 6)])}")
+    expect order_rows(tab) == ["BRG-204: 12 10 2 8"]
+
+    edit_part(admin, "BRG-204", 500)
+    _ = save_list(ann, "Later", [("BRG-204", 1)])
+    wait(5s)
+    expect order_rows(tab) == ["BRG-204: 12 500 1 488"]
+    expect tab.texts(css(".news h3")) == ["BRG-204 has a new pack size"]
+    expect tab.texts(css(".news dd")) == ["A part · Packs of 10", "A part · Packs of 500"]
+    expect ann.send(Server.lists.mine()).map(it => it.news_count) == [0, 1, 0]
   })
 }

@@ -12,6 +12,15 @@ pub fn add_part(editor: TestClient, number: Str, pack_size: Int = 1, description
   _ = editor.send(Server.parts.add(NewPart { number, description, pack_size }))
 }
 
+pub fn edit_part(editor: TestClient, number: Str, pack_size: Int, description: Str = "A part") {
+  was = editor.send(Server.parts.sheet(number)).details
+  _ = editor.send(Server.parts.update(number, Edit.of(was, Details { description, pack_size })))
+}
+
+pub fn delete_part(editor: TestClient, number: Str) {
+  editor.send(Server.parts.delete(number, Seen.of(editor.send(Server.parts.sheet(number)).details)))
+}
+
 // The texts of one of a table's columns, which count from 1.
 pub fn column(tab: BrowserTab, position: Int) -> List<Text> {
   tab.texts(css("tbody td:nth-child({position})"))
