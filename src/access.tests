@@ -7,10 +7,10 @@ import ./account { joined, mailed_code, signed_in }
 import ./lists { save_list }
 import ./main { play }
 import ./notices { declaring, replacing }
-import ./parts { Details, add_part }
+import ./parts { add_part }
 import ./people { invited }
 import ./sample { with_sample }
-import ./state { Line }
+import ./state { Details, Line }
 import ./reset
 
 // This finds each export by itself, and fails if a user can see or change what's another's, or use

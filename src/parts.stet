@@ -5,12 +5,10 @@ import text_search
 import unicode
 import extra/data_table { Query, ServerPage }
 import server/backend { Tx, User }
-import ../share/values { Description, NewPart, PackSize, part_number, without_punctuation }
+import ../share/values { NewPart, part_number, without_punctuation }
 import ./access
 import ./shown { ShownNotice, Standing }
-import ./state { Part, Parts, State }
-
-pub data Details { description: Description, pack_size: PackSize }
+import ./state { Details, Part, Parts, State }
 
 pub data PartRow {
   key number: Text,
@@ -30,10 +28,6 @@ pub data PartSheet {
   notices: List<ShownNotice>,
   replaces: List<ShownNotice>,
   can_be_deleted: Bool,
-}
-
-fn Details.new(part: Part) -> Details {
-  Details { description: part.description, pack_size: part.pack_size }
 }
 
 fn PartRow.new(number: Str, part: Part) -> PartRow {
@@ -111,7 +105,7 @@ export query sheet(_: User, db: State, typed: Text) -> PartSheet {
   notices = db.notices_naming(number).map(((id, notice)) => shown.notice(db, id, notice))
   PartSheet {
     number,
-    details: Details(part),
+    details: part.details(),
     standing: Standing.of(part.status),
     notices: notices.filter(it => it.number == number),
     replaces: notices.filter(it => it.number != number and it.is_in_force),
@@ -144,7 +138,7 @@ fn add_new(edit catalog: Parts, parts: [NewPart]) -> Int {
     (number, part) =
       (part_number(it.number), Part { description: it.description, pack_size: it.pack_size })
     if catalog.get(number) is some(saved) {
-      if Details(saved) == Details(part) { continue }
+      if saved.details() == part.details() { continue }
       fail calls.invalid(
         "Nothing was added, since {number} would have two descriptions or pack sizes."
       )
@@ -164,7 +158,7 @@ export mutation update(
 ) -> Details {
   access.check_editor(tx.role)
   part = access.part(db, number)
-  details = change.over(Details(part))
+  details = change.over(part.details())
   db.parts.put(number, Part {
     ..part,
     description: details.description,
@@ -178,7 +172,7 @@ export mutation update(
 // refusal would tell the editor what's on them.
 export mutation delete(edit db: State, edit tx: Tx, number: Text, seen: Seen<Details>) {
   access.check_editor(tx.role)
-  seen.check_unchanged(Details(access.part(db, number)))
+  seen.check_unchanged(access.part(db, number).details())
   if db.is_named_by_notice(number) {
     fail calls.invalid("A notice names {number}, so it has to stay in the catalog.")
   }

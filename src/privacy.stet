@@ -9,8 +9,8 @@ import ./account
 import ./explaining
 import ./lists
 import ./notices { NewNotice }
-import ./parts { Details }
-import ./state { Line, State }
+import ./parts
+import ./state { Details, Line, State }
 
 // The two are the same, except that everyone else may have any lists at all in each, or none.
 spec fn look_alike(user_id: Text, db: State, other: State) -> Bool {
@@ -21,10 +21,11 @@ spec fn look_alike(user_id: Text, db: State, other: State) -> Bool {
 
 spec fn shares_the_same(db: State, other: State) -> Bool {
   // A new table won't compile until it's listed here.
-  State { names, parts: catalog, notices: published, lists: _ } = db
+  State { names, parts: catalog, notices: published, changes, lists: _ } = db
   identical(names, other.names)
     and identical(catalog, other.parts)
     and identical(published, other.notices)
+    and identical(changes, other.changes)
 }
 
 // A refusal could give a list away too, so it's compared as a reply is.

@@ -34,6 +34,12 @@ pub data Part {
   notice_id: Int? = none,
 }
 
+pub data Details { description: Description, pack_size: PackSize }
+
+pub fn Part.details(self) -> Details {
+  Details { description: @description, pack_size: @pack_size }
+}
+
 pub data PartIndexes { unpunctuated: store.Index<Text> }
 
 pub PartIndexes is store.Indexes<Text, Part> {
@@ -59,6 +65,18 @@ pub NoticeIndexes is store.Indexes<Int, Notice> {
 
 pub type Notices = store.Table<Int, Notice, store.InMemory, NoticeIndexes>
 
+// A part's new details, its deletion, or its entry under a number that was once deleted. `was` or
+// `became` is none where the number isn't in the catalog.
+pub data Change { number: Text, was: Details?, became: Details?, editor_id: Text, at: Moment }
+
+pub data ChangeIndexes { number: store.Index<Text> }
+
+pub ChangeIndexes is store.Indexes<Int, Change> {
+  fn add_keys(edit self, _id: Int, change: Change) { @number.add(change.number) }
+}
+
+pub type Changes = store.Table<Int, Change, store.InMemory, ChangeIndexes>
+
 // The number needn't be in the catalog, since an old list may have anything on it.
 pub data Line { key id: Int, number: Text, quantity: Quantity }
 
@@ -77,6 +95,7 @@ pub type State {
   pub names: store.Table<Text, UserName> = store.Table(),
   pub parts: Parts = store.Table(),                                          // by number
   pub notices: Notices = store.Table(),                                      // from 1
+  pub changes: Changes = store.Table(),                                      // from 1
   pub lists: store.Table<(Text, Text), Private<PartsList>> = store.Table(),  // by owner and id
 }
 
@@ -101,7 +120,7 @@ pub State is saved_state.Stored {
 
   // This runs after every change. If a rule is broken, nothing is saved.
   fn rules(before: State, after: State, edit tx: saved_state.Tx) {
-    State { names, parts, notices, lists } = after
+    State { names, parts, notices, changes, lists } = after
 
     only_own_name = names.all_changes(before.names, (member_id, _, _) => member_id == tx.user_id)
     tx.guard_rule(
@@ -119,6 +138,7 @@ pub State is saved_state.Stored {
 
     is_catalog_unchanged = parts.all_changes(before.parts, (_, _, _) => false)
       and notices.all_changes(before.notices, (_, _, _) => false)
+      and changes.all_changes(before.changes, (_, _, _) => false)
     kept_editors_only = tx.keeps_rule(
       "only an editor changes the catalog",
       is_catalog_unchanged or tx.role >= Role.editor.rank(),
@@ -132,6 +152,21 @@ pub State is saved_state.Stored {
     is_signed = notices.all_new_values(before.notices, it => it.editor_id, id => id == tx.user_id)
     kept_signatures = tx.keeps_rule("a notice is in its own editor's name", is_signed)
     proved require kept_signatures
+
+    are_changes_recorded = parts.all_changes(before.parts, (number, old_part, new_part) => {
+      (was, became) = (old_part?.details(), new_part?.details())
+      is_first_entry = was is none and before.changes.count_by(it => it.number, number) == 0
+      due = Change { number, was, became, editor_id: tx.user_id, at: tx.now }
+      recorded = changes.all_with_key(it => it.number, number).after(before.changes.size()).values()
+      was == became or is_first_entry or recorded.has(due)
+    })
+
+    kept_record = tx.keeps_rule("each change to a part is recorded", are_changes_recorded)
+    proved require kept_record
+
+    are_changes_final = changes.all_old_rows(before.changes, _ => false)
+    kept_changes = tx.keeps_rule("a recorded change is never altered or removed", are_changes_final)
+    proved require kept_changes
 
     // No mutation makes a loop, even without the guard in `invariants`.
     if not tx.skips_proof {

@@ -2,11 +2,12 @@
 // rule were weakened or removed.
 
 // Returns the name of the rule that refuses this edit, or "" if none does. The catalog begins with
-// the parts A, B and C, and B replaces A. Ann has one list.
+// the parts A, B and C, and B replaces A. GONE was deleted. Ann has one list.
 fn refusal(user_id: Str, role: Role, make_edit: fn(edit State)) -> Text {
   var before = State {}
   for number in ["A", "B", "C"] { before.parts.insert(number, a_part()) }
   force_notice(edit before, "A", replaced_by("B"))
+  before.changes.insert(1, deletion("GONE"))
   before.lists.insert(("ann", "1"), list_of("ann"))
   var after = copy before, tx = saved_state.fake_tx(user_id, Moment.epoch(), role.rank())
   make_edit(edit after)
@@ -39,6 +40,7 @@ test "only an editor changes the catalog" {
   expect refusal("ed", :editor, db => db.parts.put("D", a_part())) == ""
   expect refusal("bo", :buyer, db => db.parts.put("D", a_part())).contains("only an editor")
   expect refusal("bo", :buyer, db => db.parts.remove("C")).contains("only an editor")
+  expect refusal("bo", :buyer, db => db.changes.put(2, deletion("C"))).contains("only an editor")
 }
 
 // Saves a notice and its part's status, with none of the mutation's checks.
@@ -93,8 +95,35 @@ test "a part's status is what its latest notice says" {
 }
 
 test "every part that a notice names is in the catalog" {
-  expect refusal("ed", :editor, db => db.parts.remove("C")) == ""
-  expect refusal("ed", :editor, db => db.parts.remove(each("A", "B"))).contains("in the catalog")
+  expect refusal("ed", :editor, db => delete(edit db, "C")) == ""
+  expect refusal("ed", :editor, db => delete(edit db, each("A", "B"))).contains("in the catalog")
   expect refusal("ed", :editor, db => force_notice(edit db, "C", replaced_by("Z")))
     .contains("in the catalog")
+}
+
+fn deletion(number: Text) -> Change {
+  Change { number, was: a_part().details(), became: none, editor_id: "ed", at: Moment.epoch() }
+}
+
+fn delete(edit db: State, number: Text) {
+  db.parts.remove(number)
+  db.changes.insert(2, deletion(number))
+}
+
+test "each change to a part is recorded" {
+  changed = each(Part { ..a_part(), pack_size: 2 }, Part { ..a_part(), description: "Another" })
+  expect refusal("ed", :editor, db => db.parts.put(each("C", "NEW"), a_part())) == ""
+  expect refusal("ed", :editor, db => db.parts.put("C", changed)).contains("is recorded")
+  expect refusal("ed", :editor, db => db.parts.remove("C")).contains("is recorded")
+  expect refusal("ed", :editor, db => db.parts.put("GONE", a_part())).contains("is recorded")
+  expect refusal("flo", :editor, db => delete(edit db, "C")).contains("is recorded")
+  expect refusal("ed", :editor, db => {
+    db.parts.put("C", changed)
+    db.changes.insert(2, deletion("C"))
+  }).contains("is recorded")
+}
+
+test "a recorded change is never altered or removed" {
+  expect refusal("ed", :editor, db => db.changes.remove(1)).contains("never altered")
+  expect refusal("ed", :editor, db => db.changes.put(1, deletion("X"))).contains("never altered")
 }
