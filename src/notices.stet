@@ -3,6 +3,7 @@ import calls { Seen }
 import server/backend { Tx, User }
 import ../share/values { Ratio, Reason, TypedNumber, max_replacements, part_number }
 import ./access
+import ./changes
 import ./loops
 import ./roles { Role }
 import ./shown { ShownNotice }
@@ -123,6 +124,7 @@ pub fn record(edit db: State, tx: Tx, number: Text, status: Status, reason: Reas
   claim if succeeds and loops.has_no_loop(old db.parts) { loops.has_no_loop(db.parts) }
   claim if fails { has_fault(old db.parts, number, status) }
   claim if succeeds { db.parts.row(number)?.status == status }
+  claim changes.keeps_details(old db, db)
 
   spec parts_before = db.parts
   var part = access.part(db, number)

@@ -7,8 +7,10 @@ import extra/data_table { Query, ServerPage }
 import server/backend { Tx, User }
 import ../share/values { NewPart, part_number, without_punctuation }
 import ./access
+import ./changes { are_recorded, has_grown, set_part }
+import ./loops
 import ./shown { ShownNotice, Standing }
-import ./state { Details, Part, Parts, State }
+import ./state { Changes, Details, Part, Parts, State }
 
 pub data PartRow {
   key number: Text,
@@ -121,7 +123,8 @@ export mutation add(edit db: State, edit tx: Tx, part: NewPart) -> Text {
     fail calls.invalid("{number} is already in the catalog.", field: "number")
   }
 
-  db.parts.insert(number, Part { description: part.description, pack_size: part.pack_size })
+  entered = Part { description: part.description, pack_size: part.pack_size }
+  set_part(edit db.parts, edit db.changes, tx, number, entered)
   number
 }
 
@@ -129,12 +132,22 @@ export mutation add(edit db: State, edit tx: Tx, part: NewPart) -> Text {
 // with the same details is passed over, so a sheet can be pasted again when it has grown.
 export mutation add_many(edit db: State, edit tx: Tx, parts: List<NewPart>) -> Int {
   access.check_editor(tx.role)
-  add_new(edit db.parts, parts)
+  add_new(edit db.parts, edit db.changes, tx, parts)
 }
 
-fn add_new(edit catalog: Parts, parts: [NewPart]) -> Int {
+pub fn add_new(edit catalog: Parts, edit changes: Changes, tx: Tx, parts: [NewPart]) -> Int {
+  claim are_recorded(old catalog, old changes, catalog, changes, tx)
+  claim has_grown(old changes, changes)
+  claim if loops.has_no_loop(old catalog) { loops.has_no_loop(catalog) }
+
   size_before = catalog.size()
   for it in parts {
+    invariant are_recorded(old catalog, old changes, catalog, changes, tx)
+    invariant has_grown(old changes, changes)
+    invariant every number: Text {
+      if (old catalog).row(number) is some(saved) { identical(catalog.row(number), some(saved)) }
+    }
+
     (number, part) =
       (part_number(it.number), Part { description: it.description, pack_size: it.pack_size })
     if catalog.get(number) is some(saved) {
@@ -144,7 +157,7 @@ fn add_new(edit catalog: Parts, parts: [NewPart]) -> Int {
       )
     }
 
-    catalog.insert(number, part)
+    set_part(edit catalog, edit changes, tx, number, part)
   }
 
   catalog.size() - size_before
@@ -159,12 +172,8 @@ export mutation update(
   access.check_editor(tx.role)
   part = access.part(db, number)
   details = change.over(part.details())
-  db.parts.put(number, Part {
-    ..part,
-    description: details.description,
-    pack_size: details.pack_size,
-  })
-
+  edited = Part { ..part, description: details.description, pack_size: details.pack_size }
+  set_part(edit db.parts, edit db.changes, tx, number, edited)
   details
 }
 
@@ -177,5 +186,5 @@ export mutation delete(edit db: State, edit tx: Tx, number: Text, seen: Seen<Det
     fail calls.invalid("A notice names {number}, so it has to stay in the catalog.")
   }
 
-  db.parts.remove(number)
+  set_part(edit db.parts, edit db.changes, tx, number, none)
 }

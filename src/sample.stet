@@ -1,8 +1,11 @@
 // A small catalog of pump-house parts, for trying the app out.
 import calls
 import server/backend { Staff, Tx }
+import ../share/values { NewPart }
+import ./changes { keeps_details }
 import ./notices
-import ./state { Part, Replacement, State, Status }
+import ./parts
+import ./state { Replacement, State, Status }
 
 // Each has a number, a description and a pack size.
 const sample_parts: List<(Text, Text, Int)> = [
@@ -48,9 +51,18 @@ export mutation load(_: Staff, edit db: State, edit tx: Tx) {
     fail calls.invalid("The sample can only go in an empty catalog.")
   }
 
-  for (number, description, pack_size) in sample_parts {
-    db.parts.insert(number, Part { description, pack_size })
-  }
+  new_parts = sample_parts.map(((number, description, pack_size)) => NewPart {
+    number,
+    description,
+    pack_size,
+  })
+
+  _ = parts.add_new(edit db.parts, edit db.changes, tx, new_parts)
+  publish_notices(edit db, tx)
+}
+
+fn publish_notices(edit db: State, tx: Tx) {
+  claim keeps_details(old db, db)
 
   for (number, by, reason) in sample_notices {
     replacements = by.map(((quantity, new_number)) => Replacement { number: new_number, quantity })

@@ -7,6 +7,7 @@ import server/store
 import ../share/values {
   Description, ListName, PackSize, Quantity, Ratio, Reason, max_replacements, without_punctuation,
 }
+import ./changes { are_recorded }
 import ./loops
 import ./roles { Role }
 
@@ -161,15 +162,15 @@ pub State is saved_state.Stored {
       was == became or is_first_entry or recorded.has(due)
     })
 
-    kept_record = tx.keeps_rule("each change to a part is recorded", are_changes_recorded)
-    proved require kept_record
+    tx.guard_rule("each change to a part is recorded", are_changes_recorded)
 
     are_changes_final = changes.all_old_rows(before.changes, _ => false)
     kept_changes = tx.keeps_rule("a recorded change is never altered or removed", are_changes_final)
     proved require kept_changes
 
-    // No mutation makes a loop, even without the guard in `invariants`.
+    // No mutation leaves a change unrecorded or makes a loop, even without the guards for those.
     if not tx.skips_proof {
+      proved require are_recorded(before.parts, before.changes, parts, changes, tx)
       proved require if loops.has_no_loop(before.parts) { loops.has_no_loop(parts) }
     }
   }
