@@ -6,6 +6,7 @@ import ../share/values { TypedLine }
 import ./account { joined, mailed_code, signed_in }
 import ./lists { save_list }
 import ./main { play }
+import ./news { reading }
 import ./notices { declaring, replacing }
 import ./parts { add_part }
 import ./people { invited }
@@ -139,7 +140,7 @@ fn change_in_every_way(client: TestClient, id: Text, notice: Int) -> List<Reply>
     client.post_call(Server.lists.change_line(id, 1, more)),
     client.post_call(Server.lists.correct(id, "BRG 204", "BRG-204")),
     client.post_call(Server.lists.remove_line(id, Seen.of(last))),
-    client.post_call(Server.lists.mark_read(id, notice)),
+    client.post_call(reading(id, notices: [notice])),
     client.post_call(Server.lists.add_lines(id, [line_of("RARE", 7)])),
   ]
 }

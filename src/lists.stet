@@ -7,11 +7,11 @@ import ../share/values { ListName, TypedLine, TypedNumber, max_lines, max_lists,
 import ./access
 import ./amounts { Amount }
 import ./explaining { ShownOrder }
-import ./news
+import ./news { News }
 import ./ordering
 import ./right_order { is_right_order }
-import ./shown { ShownNotice }
-import ./state { Line, Parts, PartsList, State }
+import ./shown { ShownChange, ShownNotice }
+import ./state { Changes, Line, Parts, PartsList, State }
 import ./tracing
 
 // Whether "My lists" has a list's order. It's `skipped` if the lists before it took too much work.
@@ -25,7 +25,8 @@ pub data ListSummary {
   tally: Tally,
   part_count: Int? = none,
   left_out_count: Int? = none,
-  news_count: Int,
+  notice_count: Int,
+  change_count: Int,
   changed_at: Moment,
   revision: Int,
 }
@@ -39,7 +40,8 @@ pub data OpenList {
   name: ListName,
   lines: List<Line>,
   order: ShownOrder?,
-  news: List<ShownNotice>,
+  notices: List<ShownNotice>,
+  changes: List<ShownChange>,
   revision: Int,
 }
 
@@ -60,14 +62,15 @@ export query mine(user: User, db: State) -> List<ListSummary> {
   }
 
   ids = access.own_list_ids(db, user.id)
-  summaries(db.parts, ids.map(id => (copy id, access.own_list(db, user.id, id))))
+  summaries(db.parts, db.changes, ids.map(id => (copy id, access.own_list(db, user.id, id))))
 }
 
 // The figures on "My lists" are those that the buyer finds on opening the list.
 spec fn sums_up(summary: ListSummary, opened: OpenList) -> Bool {
   summary.name == opened.name
     and summary.line_count == opened.lines.size
-    and summary.news_count == opened.news.size
+    and summary.notice_count == opened.notices.size
+    and summary.change_count == opened.changes.size
     and summary.revision == opened.revision
     and match summary.tally {
       :counted => opened.order is some(order)
@@ -82,25 +85,32 @@ spec fn sums_up(summary: ListSummary, opened: OpenList) -> Bool {
 // seconds at most.
 const max_named_in_all = 20 * tracing.max_named
 
-fn summaries(parts: Parts, lists: [(Text, PartsList)]) -> List<ListSummary> {
+fn summaries(parts: Parts, changes: Changes, lists: [(Text, PartsList)]) -> List<ListSummary> {
   var named = 0
-  lists.map(((id, list)) => summary(parts, id, list, edit named))
+  lists.map(((id, list)) => summary(parts, changes, id, list, edit named))
 }
 
-fn summary(parts: Parts, id: Text, list: PartsList, edit named: Int) -> ListSummary {
-  lines = asked(list)
+fn summary(
+  parts: Parts,
+  changes: Changes,
+  id: Text,
+  list: PartsList,
+  edit named: Int,
+) -> ListSummary {
+  unread = news.unread(parts, changes, list)
   skipped = ListSummary {
     id,
     name: list.name,
     line_count: list.lines.size,
     tally: :skipped,
-    news_count: news.since(parts, list.last_read_notice, lines).size,
+    notice_count: unread.notices.size,
+    change_count: unread.changes.size,
     changed_at: list.changed_at,
     revision: list.revision,
   }
 
   if named >= max_named_in_all { return skipped }
-  order = ordering.order_for(parts, lines) catch _ {
+  order = ordering.order_for(parts, asked(list)) catch _ {
     named += tracing.max_named
     return ListSummary { ..skipped, tally: :too_many_steps }
   }
@@ -122,31 +132,42 @@ export query open(user: User, db: State, id: Text) -> OpenList {
       and (if result.order is some(order) { is_right_order(db.parts, asked(saved), order) })
       and news.are_news(
         db.parts,
-        saved.last_read_notice,
-        asked(saved),
-        result.news.map(it => it.id),
+        db.changes,
+        saved,
+        result.notices.map(it => it.id),
+        result.changes.map(it => it.id),
       )
   }
 
+  claim if succeeds {
+    every it in result.changes {
+      db.changes.row(it.id) is some(saved)
+        and (it.number, it.was, it.became) == (saved.number, saved.was, saved.became)
+    }
+  }
+
   list = access.own_list(db, user.id, id)
-  lines = asked(list)
-  unread = news.since(db.parts, list.last_read_notice, lines)
+  unread = news.unread(db.parts, db.changes, list)
   OpenList {
     id,
     name: list.name,
     lines: list.lines,
-    order: explaining.explain(db.parts, db.notices, lines),
-    news: unread.map(
+    order: explaining.explain(db.parts, db.notices, asked(list)),
+    notices: unread.notices.map(
       it => shown.notice(db, it, db.notices.get(it) else panic("a notice is never removed"))
+    ),
+    changes: unread.changes.map(
+      it => shown.change(db, it, db.changes.get(it) else panic("a change is never removed"))
     ),
     revision: list.revision,
   }
 }
 
-// `newest` is the latest notice that the buyer was shown, so one that has come since stays unread.
-export mutation mark_read(edit db: State, edit tx: Tx, id: Text, newest: Int) {
+export mutation mark_read(edit db: State, edit tx: Tx, id: Text, seen: News) {
   var list = access.own_list(db, tx.user_id, id)
+  newest = seen.notices.max() else 0
   list.last_read_notice = max(list.last_read_notice, min(newest, db.notices.size()))
+  news.mark_read(db.parts, db.changes, edit list, seen)
   access.put_own_list(edit db, tx, id, list)
 }
 
@@ -161,7 +182,13 @@ export mutation create(
     fail calls.invalid("You can keep up to {max_lists} lists. Delete one to make room.")
   }
 
-  var list = PartsList { name, last_read_notice: db.notices.size(), changed_at: tx.now }
+  var list = PartsList {
+    name,
+    last_read_notice: db.notices.size(),
+    last_read_change: db.changes.size(),
+    changed_at: tx.now,
+  }
+
   append(edit list, lines)
   id = tx.new_id()
   save(edit db, tx, id, list)

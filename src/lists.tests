@@ -6,6 +6,7 @@ import ../share/values { NewPart }
 import ./account { joined, signed_in }
 import ./explaining { order_rows }
 import ./main { play }
+import ./news { reading }
 import ./notices { declaring, replacing }
 import ./parts { add_part, column }
 import ./people { invited }
@@ -40,7 +41,7 @@ test "nobody else can see or change a list, not even an editor or an admin" {
         other.post_call(Server.lists.add_lines(id, [copy line])).status(),
         other.post_call(Server.lists.change_line(id, 1, Edit.of(line, line))).status(),
         other.post_call(Server.lists.remove_line(id, Seen.of(list.lines[0]))).status(),
-        other.post_call(Server.lists.mark_read(id, 1)).status(),
+        other.post_call(reading(id, notices: [1])).status(),
         other.post_call(Server.lists.correct(id, "BRG-204", "X")).status(),
         other.post_call(Server.lists.delete(id, Seen.of(list.revision))).status(),
       ]

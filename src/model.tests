@@ -7,6 +7,7 @@ import ./account { joined, signed_in }
 import ./explaining { ShownLine, ShownOrder, Source }
 import ./lists { save_list }
 import ./main { play }
+import ./news { reading }
 import ./notices { declaring, replacing }
 import ./parts { add_part }
 import ./shown { ShownAmount }
@@ -186,7 +187,7 @@ fn change(buyer: TestClient, catalog: Catalog, edit list: ModelList, what: Chang
       }
     }
     :read => if catalog.news(list).first() is some(newest) {
-      buyer.send(Server.lists.mark_read(list.id, newest))
+      buyer.send(reading(list.id, notices: catalog.news(list)))
       list.last_read = newest
     }
   }
@@ -238,16 +239,16 @@ fn check_list(buyer: TestClient, catalog: Catalog, list: ModelList) {
 
   // No notice changes what a list comes to without the buyer being told.
   when_read = Catalog { notices: catalog.notices[..list.last_read] }
-  expect when_read.order(list.lines) == (rows, gaps) or not shown.news.is_empty()
-  expect shown.news.map(it => it.id) == catalog.news(list)
+  expect when_read.order(list.lines) == (rows, gaps) or not shown.notices.is_empty()
+  expect shown.notices.map(it => it.id) == catalog.news(list)
 
   left_out = gaps.size + list.lines.count(line => catalog.is_too_large(line))
   counts = buyer.send(Server.lists.mine()).map(it => {
-    (copy it.id, it.line_count, it.part_count, it.left_out_count, it.news_count)
+    (copy it.id, it.line_count, it.part_count, it.left_out_count, it.notice_count)
   })
 
   expect counts
-    == [(copy list.id, list.lines.size, some(rows.size), some(left_out), shown.news.size)]
+    == [(copy list.id, list.lines.size, some(rows.size), some(left_out), shown.notices.size)]
 }
 
 // Each run begins with a notice for most parts and a few lines, since short runs seldom get far.

@@ -1,31 +1,89 @@
-// The notices that have affected a list since its owner last looked.
-import ./amounts { Amount }
+// The notices and changes that have affected a list since its owner last looked.
 import ./loops { is_replaced_by, leads_to }
-import ./state { Parts }
+import ./state { Changes, Line, Parts, PartsList }
 
-// `ids` has the latest notice of each part that a line leads to, if that's unread, and no others.
-pub spec fn are_news(parts: Parts, last_read: Int, lines: [Amount], ids: [Int]) -> Bool {
-  (every id: Int { ids.has(id) == is_news(parts, last_read, lines, id) })
-    and every i in 1..ids.size { ids[i - 1] >= ids[i] }
+// Their ids, newest first.
+pub data News { notices: List<Int>, changes: List<Int> }
+
+pub spec fn are_news(
+  parts: Parts,
+  changes: Changes,
+  list: PartsList,
+  notice_ids: [Int],
+  change_ids: [Int],
+) -> Bool {
+  (every id: Int { notice_ids.has(id) == is_new_notice(parts, list, id) })
+    and (every id: Int {
+      change_ids.has(id) == is_new_change(parts, changes, list, id)
+    })
+    and is_newest_first(notice_ids)
+    and is_newest_first(change_ids)
 }
 
-spec fn is_news(parts: Parts, last_read: Int, lines: [Amount], id: Int) -> Bool {
-  id > last_read and any number: Text {
-    is_reached(parts, lines, number) and parts.row(number)?.notice_id == id
+// It's unread, and is the latest notice of a part that a line leads to.
+spec fn is_new_notice(parts: Parts, list: PartsList, id: Int) -> Bool {
+  id > list.last_read_notice and any number: Text {
+    is_reached(parts, list.lines, number) and parts.row(number)?.notice_id == id
   }
 }
 
-spec fn is_reached(parts: Parts, lines: [Amount], number: Text) -> Bool {
+// It's unread, and a line names its number or leads to it.
+spec fn is_new_change(parts: Parts, changes: Changes, list: PartsList, id: Int) -> Bool {
+  (id > list.last_read_change or list.unread_changes.has(id))
+    and changes.row(id) is some(change)
+    and is_reached(parts, list.lines, change.number)
+}
+
+spec fn is_newest_first(ids: [Int]) -> Bool {
+  every i in 1..ids.size { ids[i - 1] >= ids[i] }
+}
+
+spec fn is_reached(parts: Parts, lines: [Line], number: Text) -> Bool {
   lines.any(line => leads_to(parts, line.number, number))
 }
 
-// Returns their ids, newest first. Only the parts that the lines lead to now need looking at, since
-// wherever a chain has changed, it still reaches the part whose notice changed it. They come from
-// the catalog and not from the order, which has no steps for a line that's too large.
-pub fn since(parts: Parts, last_read: Int, lines: [Amount]) -> List<Int> {
-  claim are_news(parts, last_read, lines, result)
+// Only the parts that the lines lead to now need looking at, since wherever a chain has changed, it
+// still reaches the part whose notice changed it.
+pub fn unread(parts: Parts, changes: Changes, list: PartsList) -> News {
+  claim are_news(parts, changes, list, result.notices, result.changes)
 
-  var reached = Set.of(lines.map(line => line.number)), ids = List<Int>()
+  numbers = reached_by(parts, list.lines).keys()
+  notice_ids = numbers
+    .filter_map(number => parts.get(number)?.notice_id)
+    .filter(id => id > list.last_read_notice)
+  change_ids = numbers
+    .flat_map(number => changes.all_with_key(it => it.number, number).keys())
+    .filter(id => id > list.last_read_change or list.unread_changes.has(id))
+  News { notices: notice_ids.sorted_by(id => -id), changes: change_ids.sorted_by(id => -id) }
+}
+
+// The buyer's screen may be out of date, so any news that it hasn't `shown` stays unread.
+pub fn mark_read(parts: Parts, changes: Changes, edit list: PartsList, shown: News) {
+  claim every id: Int {
+    if is_new_change(parts, changes, old list, id) and not shown.changes.has(id) {
+      is_new_change(parts, changes, list, id)
+    }
+  }
+
+  claim every id in shown.changes {
+    id > changes.size() or not is_new_change(parts, changes, list, id)
+  }
+
+  news = unread(parts, changes, list)
+  list.last_read_change = changes.size()
+  list.unread_changes = left_over(news.changes, shown.changes)
+}
+
+fn left_over(ids: [Int], shown: [Int]) -> Set<Int> {
+  cleared = Set.of(shown)
+  Set.of(ids.filter(id => not cleared.has(id)))
+}
+
+// This goes by the catalog and not by the order, which has no steps for a line that's too large.
+fn reached_by(parts: Parts, lines: [Line]) -> Set<Text> {
+  claim every number: Text { result.has(number) == is_reached(parts, lines, number) }
+
+  var reached = Set.of(lines.map(line => line.number))
   var waiting = reached.keys()
   prove every line in lines { is_reached(parts, lines, line.number) } by {
     loops.leads_to_itself(parts, line.number)
@@ -34,13 +92,13 @@ pub fn since(parts: Parts, last_read: Int, lines: [Amount]) -> List<Int> {
   while waiting.pop() is some(number) {
     invariant lines.all(line => reached.has(line.number)) and waiting.all(it => reached.has(it))
     invariant every it in reached { is_reached(parts, lines, it) }
-    invariant every id in ids { is_news(parts, last_read, lines, id) }
     invariant every it in reached {
-      waiting.has(it) or is_done(parts, last_read, it, reached, ids)
+      waiting.has(it) or every later: Text {
+        if is_replaced_by(parts, it, later) { reached.has(later) }
+      }
     }
 
     part = parts.get(number) else continue
-    if part.notice_id is some(id) and id > last_read { ids.push(id) }
     :replaced(replacements) = part.status else continue
     fresh = replacements.map(it => it.number).filter(it => not reached.has(it))
     prove every it in fresh { is_reached(parts, lines, it) } by {
@@ -61,26 +119,10 @@ pub fn since(parts: Parts, last_read: Int, lines: [Amount]) -> List<Int> {
     }
   }
 
-  prove every id: Int { ids.has(id) == is_news(parts, last_read, lines, id) }
-  ids.sort_by(id => -id)
-  ids
+  reached
 }
 
-// The search has this part's notice, if that's unread, and has reached its replacements.
-spec fn is_done(
-  parts: Parts,
-  last_read: Int,
-  number: Text,
-  reached: Set<Text>,
-  ids: [Int],
-) -> Bool {
-  (if parts.row(number)?.notice_id is some(id) and id > last_read { ids.has(id) })
-    and every later: Text {
-      if is_replaced_by(parts, number, later) { reached.has(later) }
-    }
-}
-
-proof fn reaches_further(parts: Parts, lines: [Amount], earlier: Text, later: Text) {
+proof fn reaches_further(parts: Parts, lines: [Line], earlier: Text, later: Text) {
   require max(earlier.size, later.size) <= Size.max_items()
     and is_replaced_by(parts, earlier, later)
   claim if is_reached(parts, lines, earlier) { is_reached(parts, lines, later) }

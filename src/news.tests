@@ -1,5 +1,6 @@
+import calls { ExportCall }
 import test_tabs { css }
-import server/scenarios { becomes_true, wait }
+import server/scenarios { becomes_true, kill, start, wait }
 import ./account { joined, signed_in }
 import ./explaining { order_rows }
 import ./lists { save_list }
@@ -10,6 +11,11 @@ import ./people { invited }
 import ./sample { with_sample }
 
 with scenarios
+
+// "Mark as read", from a screen that showed just these.
+pub fn reading(list_id: Text, notices: List<Int> = [], changes: List<Int> = []) -> ExportCall<()> {
+  Server.lists.mark_read(list_id, News { notices, changes })
+}
 
 test "an open list follows a new notice, and says so until the buyer has read it" with test_tabs {
   play(() => {
@@ -39,14 +45,14 @@ test "marking notices as read never hides one that the buyer hasn't been shown" 
     id = save_list(ann, "Pumps", [("BRG-204", 7), ("FLT-10", 1)])
     shown = admin.send(declaring("FLT-10", :discontinued))
     comeback = admin.send(declaring("BRG-6204-Z", :current, seen: 8))
-    expect ann.send(Server.lists.open(id)).news.map(it => it.id) == [comeback, shown]
-    ann.send(Server.lists.mark_read(id, shown))
-    ann.send(Server.lists.mark_read(id, 0))
-    expect ann.send(Server.lists.open(id)).news.map(it => it.id) == [comeback]
+    expect ann.send(Server.lists.open(id)).notices.map(it => it.id) == [comeback, shown]
+    ann.send(reading(id, notices: [shown]))
+    ann.send(reading(id, notices: [0]))
+    expect ann.send(Server.lists.open(id)).notices.map(it => it.id) == [comeback]
 
-    ann.send(Server.lists.mark_read(id, 999))
+    ann.send(reading(id, notices: [999]))
     later = admin.send(declaring("FLT-10", :current, seen: shown))
-    expect ann.send(Server.lists.open(id)).news.map(it => it.id) == [later]
+    expect ann.send(Server.lists.open(id)).notices.map(it => it.id) == [later]
   })
 }
 
@@ -56,8 +62,8 @@ test "a buyer is told of a notice that makes a line too large, however far along
     id = save_list(ann, "Kits", [("KIT-P200", 1_000_000)])
     notice = admin.send(replacing("WSH-M8", [("FLT-10", 1000)]))
     list = ann.send(Server.lists.open(id))
-    expect list.order?.lines[0].is_too_large == true and list.news.map(it => it.id) == [notice]
-    expect ann.send(Server.lists.mine())[0].news_count == 1
+    expect list.order?.lines[0].is_too_large == true and list.notices.map(it => it.id) == [notice]
+    expect ann.send(Server.lists.mine())[0].notice_count == 1
   })
 }
 
@@ -105,6 +111,74 @@ test "a new pack size is news to just the older lists that lead to its part" wit
     expect order_rows(tab) == ["BRG-204: 12 500 1 488"]
     expect tab.texts(css(".news h3")) == ["BRG-204 has a new pack size"]
     expect tab.texts(css(".news dd")) == ["A part · Packs of 10", "A part · Packs of 500"]
-    expect ann.send(Server.lists.mine()).map(it => it.news_count) == [0, 1, 0]
+    expect ann.send(Server.lists.mine()).map(it => it.change_count) == [0, 1, 0]
+  })
+}
+
+test "a change that comes just before Mark as read is still news after a restart" with test_tabs {
+  play(() => {
+    (admin, ann) = (signed_in("admin"), joined("ann"))
+    for number in ["OLD-1", "BRG-204"] { add_part(admin, number, 10) }
+    _ = admin.send(replacing("OLD-1", [("BRG-204", 2)]))
+    id = save_list(ann, "Pumps", [("OLD-1", 6)])
+    edit_part(admin, "BRG-204", 500)
+    tab = ann.open_tab("/lists/{id}")
+    tab.set_network(:offline)
+    edit_part(admin, "BRG-204", 50)
+    tab.click("Mark as read")
+    tab.set_network(:ok)
+    wait(30s)
+    kill()
+    start([])
+    tab.reload()
+    expect tab.texts(css(".news dd")) == ["A part · Packs of 500", "A part · Packs of 50"]
+    tab.click("Mark as read")
+    expect tab.count(css(".news")) == 0
+  })
+}
+
+test "a number's first entry isn't news, and nor is saving the same details" {
+  play(() => {
+    (admin, ann) = (signed_in("admin"), joined("ann"))
+    id = save_list(ann, "Pumps", [("NEW-1", 3)])
+    add_part(admin, "NEW-1", 2)
+    edit_part(admin, "NEW-1", 2)
+    list = ann.send(Server.lists.open(id))
+    expect list.order?.rows[0].packs == 2 and list.changes.is_empty() and list.notices.is_empty()
+  })
+}
+
+test "the sample announces a number that was once deleted" {
+  play(() => {
+    admin = signed_in("admin")
+    add_part(admin, "FLT-10")
+    delete_part(admin, "FLT-10")
+    id = save_list(admin, "Pumps", [("FLT-10", 3), ("WSH-M8", 1)])
+    admin.send(Server.sample.load())
+    expect admin.send(Server.lists.open(id)).changes.map(it => it.became?.pack_size) == [6]
+  })
+}
+
+test "notices and changes are shown and counted together, newest first" with test_tabs {
+  play(() => {
+    admin = signed_in("admin")
+    for number in ["A", "B"] { add_part(admin, number) }
+    id = save_list(admin, "Pumps", [("A", 1)])
+    edit_part(admin, "A", 1, "Bolt")
+    wait(1m)
+    _ = admin.send(replacing("A", [("B", 2)]))
+    wait(1m)
+    edit_part(admin, "B", 5, "Stud")
+    tab = admin.open_tab("/")
+    expect tab.is_visible("3 new notices and changes")
+    tab.visit("/lists/{id}")
+    expect tab.texts(css(".news h2")) == ["3 new notices and changes affect this list"]
+    expect tab.texts(css(".news h3")) == [
+      "B has a new description and pack size",
+      "A is replaced by 2 × B",
+      "A has a new description",
+    ]
+    tab.click("Mark as read")
+    expect tab.count(css(".news")) == 0
   })
 }

@@ -8,6 +8,7 @@ import ./access
 import ./account
 import ./explaining
 import ./lists
+import ./news { News }
 import ./notices { NewNotice }
 import ./parts
 import ./state { Details, Line, State }
@@ -110,7 +111,7 @@ pub type ListWrite =
   | change_line(Text, Int, Edit<TypedLine>)
   | correct(Text, Text, TypedNumber)
   | remove_line(Text, Seen<Line>)
-  | mark_read(Text, Int)
+  | mark_read(Text, News)
 
 pub fn writes_lists_alike(edit a: World, edit b: World, asked: ListWrite) -> ProofOnly<Bool>
     fails nothing {
@@ -136,8 +137,8 @@ pub fn writes_lists_alike(edit a: World, edit b: World, asked: ListWrite) -> Pro
       agree_on(edit a, edit b, (db, tx) => lists.correct(edit db, edit tx, id, wrong, right))
     :remove_line(id, seen) =>
       agree_on(edit a, edit b, (db, tx) => lists.remove_line(edit db, edit tx, id, seen))
-    :mark_read(id, newest) =>
-      agree_on(edit a, edit b, (db, tx) => lists.mark_read(edit db, edit tx, id, newest))
+    :mark_read(id, seen) =>
+      agree_on(edit a, edit b, (db, tx) => lists.mark_read(edit db, edit tx, id, seen))
   }
 }
 

@@ -1,6 +1,6 @@
-// Parts and notices as the page shows them, with names and descriptions filled in.
+// Parts, notices and changes as the page shows them, with names and descriptions filled in.
 import ./account
-import ./state { Notice, Parts, State, Status }
+import ./state { Change, Details, Notice, Parts, State, Status }
 
 pub table Standing | label: Str {
   current          | "Current"
@@ -51,4 +51,19 @@ pub fn notice(db: State, id: Int, saved: Notice) -> ShownNotice {
     at: saved.at,
     is_in_force: part.notice_id == id,
   }
+}
+
+// `was` or `became` is none where the number isn't in the catalog.
+pub data ShownChange {
+  key id: Int,
+  number: Text,
+  was: Details?,
+  became: Details?,
+  editor: Text,
+  at: Moment,
+}
+
+pub fn change(db: State, id: Int, saved: Change) -> ShownChange {
+  Change { number, was, became, editor_id, at } = saved
+  ShownChange { id, number, was, became, editor: account.name_of(db, editor_id), at }
 }

@@ -32,7 +32,7 @@ def good_calls(part, list_id):
         "lists/correct": {"id": list_id, "wrong": part, "right": "0"},
         "lists/create": {"name": "New", "lines": [line]},
         "lists/delete": {"id": list_id, "revision": 1},
-        "lists/mark_read": {"id": list_id, "newest": 1},
+        "lists/mark_read": {"id": list_id, "seen": {"notices": [1], "changes": [1]}},
         "lists/mine": {},
         "lists/open": {"id": list_id},
         "lists/remove_line": {"id": list_id, "line": {"id": 1, **line}},
@@ -62,6 +62,8 @@ def swellings(value):
         yield lambda text: f"{text} " * (SIZE // (len(text) + 1))
         for mark in " ,":
             yield lambda text, mark=mark: mark.join(f"{text}{i}" for i in range(SIZE // (len(text) + 7)))
+    elif isinstance(value, list) and isinstance(value[0], int):
+        yield lambda _: list(range(SIZE // 8))
     elif isinstance(value, list):
         yield lambda items: [{**items[0], "number": f"{i}"} for i in range(SIZE // (len(json.dumps(items)) + 4))]
         for swell in swellings(value[0]):

@@ -1,25 +1,52 @@
-// Tells a buyer which notices have changed their order since they last looked.
+// Tells a buyer which notices and changes have affected their list since they last looked.
 import icons { Icon }
 import ../../src/lists { OpenList }
-import ./notice_card { NoticeCard }
+import ../../src/news { News }
+import ../../src/shown { ShownChange, ShownNotice }
+import ./notice_card { ChangeCard, NoticeCard }
+
+type Item = notice(ShownNotice) | change(ShownChange)
+
+table Item.at(self) -> Moment {
+  :notice(it) => it.at
+  :change(it) => it.at
+}
 
 pub view ListNews(list: OpenList) {
-  newest = list.news.first() else return
+  live items = (
+    list.changes.map(it => Item.change(it)) + list.notices.map(it => Item.notice(it))
+  ).sorted_by(it => -it.at().ms())
+  live seen = News {
+    notices: list.notices.map(it => it.id),
+    changes: list.changes.map(it => it.id),
+  }
 
+  if @items.is_empty() { return }
   <div class="news stack screen-only">
     <div class="row">
       <h2>
         <Icon name={icons.megaphone}/>
-        "{list.news.size.with_noun("new notice affects", "new notices affect")} this list"
+        {news_text(list.notices.size, list.changes.size)}
+        if @items.size == 1 { " affects this list" } else { " affect this list" }
       </h2>
-      <button
-        class="small outlined end"
-        on.click={await Server.lists.mark_read(list.id, newest.id)}
-      >
+      <button class="small outlined end" on.click={await Server.lists.mark_read(list.id, @seen)}>
         "Mark as read"
       </button>
     </div>
-    for notice in list.news { <NoticeCard notice={notice}/> }
-    <small class="muted">"The order below already takes this into account."</small>
+    for i, item in @items key i {
+      match item {
+        :notice(it) => <NoticeCard notice={it}/>
+        :change(it) => <ChangeCard change={it}/>
+      }
+    }
+    if list.order is not none {
+      <small class="muted">"The order below already takes this into account."</small>
+    }
   </div>
+}
+
+pub fn news_text(notice_count: Int, change_count: Int) -> Text {
+  if change_count == 0 { return notice_count.with_noun("new notice", "new notices") }
+  if notice_count == 0 { return change_count.with_noun("new change", "new changes") }
+  "{(notice_count + change_count).with_commas()} new notices and changes"
 }

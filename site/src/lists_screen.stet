@@ -7,6 +7,7 @@ import extra/data_table
 import ../../src/lists { ListSummary }
 import ./layout { Shell }
 import ./list_deleting { confirm_deleting }
+import ./list_news { news_text }
 
 view ListsScreen() at "/" in Shell {
   live mine = await Server.lists.mine()
@@ -101,8 +102,8 @@ view ListBadges(list: ListSummary) {
     } else {
       <span class="badge">"Empty"</span>
     }
-    if list.news_count > 0 {
-      <span class="badge primary">{list.news_count.with_noun("new notice", "new notices")}</span>
+    if list.notice_count + list.change_count > 0 {
+      <span class="badge primary">{news_text(list.notice_count, list.change_count)}</span>
     }
   </span>
 }

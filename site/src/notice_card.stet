@@ -1,7 +1,8 @@
-// One published notice.
+// One published notice, or one change to a part.
 import locale
-import ../../src/shown { ShownNotice }
-import ./part_views { PartLink, PiecesTogether }
+import ../../src/shown { ShownChange, ShownNotice }
+import ../../src/state { Details }
+import ./part_views { PartLink, PiecesTogether, details_text }
 
 pub view NoticeCard(notice: ShownNotice) {
   <article class="notice {notice.standing.name}" class.lapsed={not notice.is_in_force}>
@@ -24,3 +25,25 @@ pub view NoticeCard(notice: ShownNotice) {
     </footer>
   </article>
 }
+
+// The number isn't a link, since its part may have gone.
+pub view ChangeCard(change: ShownChange) {
+  <article class="notice change">
+    <h3><span class="part-number">{change.number}</span>" {what_happened(change)}"</h3>
+    <dl>
+      <dt>"Was"</dt><dd>{side_text(change.was)}</dd>
+      <dt>"Became"</dt><dd>{side_text(change.became)}</dd>
+    </dl>
+    <footer><small>"{locale.moment_date(change.at)} · {change.editor}"</small></footer>
+  </article>
+}
+
+fn what_happened(change: ShownChange) -> Text {
+  was = change.was else return "was entered again"
+  became = change.became else return "was deleted"
+  if was.description == became.description { return "has a new pack size" }
+  if was.pack_size == became.pack_size { return "has a new description" }
+  "has a new description and pack size"
+}
+
+fn side_text(details: Details?) -> Text { details.map(details_text) else "Not in the catalog" }

@@ -9,7 +9,7 @@ import ./layout { Shell }
 import ./notice_card { NoticeCard }
 import ./part_forms { EditPartDialog }
 import ./part_lookup { PartLookup }
-import ./part_views { PartLink, StandingBadge }
+import ./part_views { PartLink, StandingBadge, details_text }
 
 view PartScreen(number: Text) at "/parts/{number}" in Shell {
   live me = await Server.account.me()
@@ -22,7 +22,7 @@ view PartScreen(number: Text) at "/parts/{number}" in Shell {
         <span class="part-number">{@part.number}</span>
         <StandingBadge standing={@part.standing}/>
       </h1>
-      <p>"{@part.details.description} · {packing(@part.details.pack_size)}"</p>
+      <p>{details_text(@part.details)}</p>
     </hgroup>
     if @me.may_edit_catalog { <EditorButtons part={@part}/> }
   </header>
@@ -50,10 +50,6 @@ view PartScreen(number: Text) at "/parts/{number}" in Shell {
       }
     </section>
   </div>
-}
-
-fn packing(pack_size: Int) -> Text {
-  if pack_size == 1 { "Sold singly" } else { "Packs of {pack_size.with_commas()}" }
 }
 
 view EditorButtons(part: PartSheet) {

@@ -1,5 +1,6 @@
 // The small pieces that name a part.
 import ../../src/shown { ShownAmount, Standing }
+import ../../src/state { Details }
 
 pub view PartLink(number: Str) { <a class="part-number" href="/parts/{number}">{number}</a> }
 
@@ -33,4 +34,10 @@ pub view StandingBadge(standing: Standing) {
   >
     {standing.label}
   </span>
+}
+
+// As in "Oil filter · Packs of 10".
+pub fn details_text(details: Details) -> Text {
+  size = details.pack_size
+  "{details.description} · {if size == 1 { "Sold singly" } else { "Packs of {size.with_commas()}" }}"
 }
