@@ -1,6 +1,7 @@
 import calls { ExportCall }
 import test_tabs { css }
 import server/scenarios { becomes_true, kill, start, wait }
+import ../share/values { TypedLine }
 import ./account { joined, signed_in }
 import ./explaining { order_rows }
 import ./lists { save_list }
@@ -53,6 +54,18 @@ test "marking notices as read never hides one that the buyer hasn't been shown" 
     ann.send(reading(id, notices: [999]))
     later = admin.send(declaring("FLT-10", :current, seen: shown))
     expect ann.send(Server.lists.open(id)).notices.map(it => it.id) == [later]
+  })
+}
+
+test "marking as read never hides an older notice that has only just become news" {
+  play(() => {
+    (admin, ann) = (with_sample(), joined("ann"))
+    id = save_list(ann, "Pumps", [("FLT-10", 1)])
+    older = admin.send(declaring("WSH-M8", :discontinued))
+    shown = admin.send(declaring("FLT-10", :discontinued))
+    ann.send(Server.lists.add_lines(id, [TypedLine { number: "WSH-M8", quantity: 1 }]))
+    ann.send(reading(id, notices: [shown]))
+    expect ann.send(Server.lists.open(id)).notices.map(it => it.id) == [older]
   })
 }
 
