@@ -2,19 +2,20 @@
 // The model is written from NOTES.md, and calls none of the code that it checks.
 import calls { Edit, Seen }
 import server/scenarios { TestClient }
-import ../share/values { TypedLine }
+import ../share/values { NewPart, TypedLine }
 import ./account { joined, signed_in }
 import ./explaining { ShownLine, ShownOrder, Source }
 import ./lists { save_list }
 import ./main { play }
-import ./news { reading }
+import ./news { News }
 import ./notices { declaring, replacing }
-import ./parts { add_part }
+import ./parts { add_part, delete_part, edit_part }
 import ./shown { ShownAmount }
-import ./state { Line }
+import ./state { Details, Line }
 
 // ## What's drawn
-// A part is only replaced by those below it, so there's no loop. The last two are never entered.
+// A part is only replaced by those below it, so there's no loop. The last two aren't entered
+// at first, and no notice names them.
 table Name | number: Str | pack_size: Int? {
   kit      | "KIT"       | 1
   pump     | "PUMP"      | 2
@@ -44,18 +45,44 @@ table Count | value: Int {
 // `by` has a place for each of the catalog's parts. If it names none, the part is discontinued.
 data Ruling { by: [Times?; 6], brings_back: Bool }
 
+// What an editor does to a part. Saving enters it if it isn't there, by itself or in an import.
+type Entry = save(Times, is_renamed: Bool, is_imported: Bool) | delete
+
 type Buyer = ann | bo
-type Change = add(Name, Count) | edit_last(Name, Count) | remove_first | correct(Name, Name) | read
-type Action = publish(Name, Ruling) | change(Buyer, Change)
+type Change = add(Name, Count) | edit_last(Name, Count) | remove_first | correct(Name, Name)
+
+// Unless it `is_fresh`, a list is marked as read from a screen that was drawn some time before.
+type Action =
+  | publish(Name, Ruling)
+  | enter(Name, Entry)
+  | change(Buyer, Change)
+  | read(Buyer, is_fresh: Bool)
+
 type Actions = List<Action> where it.size <= 10
 
 // ## The model
 data Notice { part: Name, by: List<(Name, Int)>, is_current: Bool }
 data Wanted { id: Int, part: Name, pieces: Int }
-data ModelList { id: Text, lines: List<Wanted> = [], last_line_id: Int = 0, last_read: Int }
+data PartChange { part: Name, was: Details?, became: Details? }
 
-// A notice's id is its position, from 1.
-data Catalog { notices: List<Notice> = [] }
+// `notices` and `changes` have the ids of all that are unread, whether or not a line leads to them.
+data ModelList {
+  id: Text,
+  lines: List<Wanted> = [],
+  last_line_id: Int = 0,
+  notices: List<Int> = [],
+  changes: List<Int> = [],
+  screen: News = News { notices: [], changes: [] },
+  when_read: Catalog,
+}
+
+// A notice's or a change's id is its position, from 1.
+data Catalog {
+  parts: Map<Name, Details> = Map(),
+  deleted: Set<Name> = Set(),
+  notices: List<Notice> = [],
+  changes: List<PartChange> = [],
+}
 
 fn Catalog.latest_id(self, part: Name) -> Int? {
   @notices.find_last_where(it => it.part == part).map(at => at + 1)
@@ -70,7 +97,7 @@ fn Catalog.is_retired(self, part: Name) -> Bool {
 }
 
 fn Catalog.standing(self, part: Name) -> Str {
-  if part.pack_size is none { return "unknown" }
+  if not @parts.has(part) { return "unknown" }
   if not @is_retired(part) { return "current" }
   if @replacements(part).is_empty() { "discontinued" } else { "replaced" }
 }
@@ -121,30 +148,61 @@ fn Catalog.order(self, lines: [Wanted]) -> (List<Text>, List<Text>) {
     needed = sources.values().sum()
     if needed == 0 { continue }
     from = sources.map((listed, pieces) => "{pieces} for {listed.number}").join(" + ")
-    if part.pack_size is some(size) and not @is_retired(part) {
+    if @parts.get(part)?.pack_size is some(size) and not @is_retired(part) {
       surplus = (size - needed % size) % size
       rows.push(
         "{part.number}: {needed} = {(needed + surplus) / size} × {size} - {surplus}, {from}"
       )
     } else {
-      gaps.push("{@amount(part, needed)} like [{if part is :typo { "NUT" } else { "" }}], {from}")
+      twin: Name? = match part {
+        :typo => :nut
+        :nut => :typo
+        else => none
+      }
+
+      like = if twin is some(it) and @parts.has(it) and not @parts.has(part) {
+        it.number
+      } else {
+        ""
+      }
+
+      gaps.push("{@amount(part, needed)} like [{like}], {from}")
     }
   }
 
   (rows.sorted(), gaps.sorted())
 }
 
-fn Catalog.news(self, list: ModelList) -> List<Int> {
+// The order with its descriptions, and without the suggestions for numbers that aren't there.
+fn Catalog.outcome(self, lines: [Wanted]) -> List<Text> {
+  (rows, gaps) = @order(lines)
+  ends = Name.all.filter(part => not @sources(lines, part).is_empty())
+  rows
+    + gaps.map(gap => gap.replace("[NUT]", "[]").replace("[NU-T]", "[]"))
+    + ends.filter_map(part => @parts.get(part).map(it => Text(it.description)))
+}
+
+fn Catalog.news(self, list: ModelList) -> News {
   reached = Name.all.filter(part => list.lines.any(line => @reaching(line.part, part) > 0))
-  reached.filter_map(part => @latest_id(part)).filter(id => id > list.last_read).sorted().reversed()
+  notices = list.notices.filter(id => reached.any(part => @latest_id(part) == id))
+  changes = list.changes.filter(id => reached.has(@changes[id - 1].part))
+  News { notices: notices.reversed(), changes: changes.reversed() }
 }
 
 // ## The same changes on both
-fn publish(editor: TestClient, edit catalog: Catalog, part: Name, ruling: Ruling) {
-  if part.pack_size is none { return }
+fn publish(
+  editor: TestClient,
+  edit catalog: Catalog,
+  edit lists: List<ModelList>,
+  part: Name,
+  ruling: Ruling,
+) {
+  if part.pack_size is none or not catalog.parts.has(part) { return }
   var by = List<(Name, Int)>()
   for i in Int(part) + 1..ruling.by.size {
-    if ruling.by[i] is some(times) { by.push((Name.all[i], times.value)) }
+    if ruling.by[i] is some(times) and catalog.parts.has(Name.all[i]) {
+      by.push((Name.all[i], times.value))
+    }
   }
 
   (seen, is_current) = (catalog.latest_id(part), ruling.brings_back and catalog.is_retired(part))
@@ -156,6 +214,59 @@ fn publish(editor: TestClient, edit catalog: Catalog, part: Name, ruling: Ruling
 
   catalog.notices.push(Notice { part, by: if is_current { [] } else { by }, is_current })
   expect editor.send(call) == catalog.notices.size
+  for edit list in lists { list.notices.push(catalog.notices.size) }
+}
+
+fn enter(
+  editor: TestClient,
+  edit catalog: Catalog,
+  edit lists: List<ModelList>,
+  part: Name,
+  entry: Entry,
+) {
+  was = copy catalog.parts.get(part)
+  match entry {
+    :delete => {
+      is_named = catalog.notices.any(it => it.part == part or it.by.any(by => by.0 == part))
+      if was is none or is_named { return }
+      delete_part(editor, part.number)
+      _ = catalog.parts.swap_remove(part)
+      _ = catalog.deleted.add(part)
+    }
+    :save(times, is_renamed, is_imported) => {
+      (description, pack_size) = (if is_renamed { "Another" } else { "A part" }, times.value)
+      if was is not none {
+        edit_part(editor, part.number, pack_size, description)
+      } else if is_imported {
+        _ = editor.send(Server.parts.add_many([
+          NewPart { number: part.number, description, pack_size },
+        ]))
+      } else {
+        add_part(editor, part.number, pack_size, description)
+      }
+
+      catalog.parts[part] = Details { description, pack_size }
+    }
+  }
+
+  became = catalog.parts.get(part)
+  if was is none and not catalog.deleted.has(part) {
+    for edit list in lists { list.when_read.parts[part] = catalog.parts[part] }
+  } else if was != became {
+    catalog.changes.push(PartChange { part, was, became })
+    for edit list in lists { list.changes.push(catalog.changes.size) }
+  }
+}
+
+fn read(buyer: TestClient, catalog: Catalog, edit list: ModelList, is_fresh: Bool) {
+  news = catalog.news(list)
+  seen = if is_fresh { copy news } else { copy list.screen }
+  buyer.send(Server.lists.mark_read(list.id, seen))
+  newest = seen.notices.first() else 0
+  list.notices.retain(id => id > newest or (news.notices.has(id) and not seen.notices.has(id)))
+  list.changes.retain(id => news.changes.has(id) and not seen.changes.has(id))
+  list.screen = catalog.news(list)
+  list.when_read = catalog
 }
 
 fn typed(part: Name, pieces: Int) -> TypedLine {
@@ -164,7 +275,7 @@ fn typed(part: Name, pieces: Int) -> TypedLine {
 
 fn Wanted.saved(self) -> Line { Line { id: @id, number: @part.number, quantity: @pieces } }
 
-fn change(buyer: TestClient, catalog: Catalog, edit list: ModelList, what: Change) {
+fn change(buyer: TestClient, edit list: ModelList, what: Change) {
   match what {
     :add(part, count) => {
       buyer.send(Server.lists.add_lines(list.id, [typed(part, count.value)]))
@@ -185,10 +296,6 @@ fn change(buyer: TestClient, catalog: Catalog, edit list: ModelList, what: Chang
       for edit line in list.lines {
         if line.part == wrong { line.part = right }
       }
-    }
-    :read => if catalog.news(list).first() is some(newest) {
-      buyer.send(reading(list.id, notices: catalog.news(list)))
-      list.last_read = newest
     }
   }
 }
@@ -237,22 +344,29 @@ fn check_list(buyer: TestClient, catalog: Catalog, list: ModelList) {
   (rows, gaps) = catalog.order(list.lines)
   expect order_texts(order) == (rows, gaps)
 
-  // No notice changes what a list comes to without the buyer being told.
-  when_read = Catalog { notices: catalog.notices[..list.last_read] }
-  expect when_read.order(list.lines) == (rows, gaps) or not shown.notices.is_empty()
-  expect shown.notices.map(it => it.id) == catalog.news(list)
+  // No editor changes what a list comes to without the buyer being told, apart from first entries.
+  is_told = not shown.notices.is_empty() or not shown.changes.is_empty()
+  expect list.when_read.outcome(list.lines) == catalog.outcome(list.lines) or is_told
+
+  news = catalog.news(list)
+  expect shown.notices.map(it => it.id) == news.notices
+  expect shown.changes.map(it => (copy it.number, copy it.was, copy it.became))
+    == news.changes.map(id => {
+      PartChange { part, was, became } = copy catalog.changes[id - 1]
+      (Text(part.number), was, became)
+    })
 
   left_out = gaps.size + list.lines.count(line => catalog.is_too_large(line))
-  counts = buyer.send(Server.lists.mine()).map(it => {
-    (copy it.id, it.line_count, it.part_count, it.left_out_count, it.notice_count)
-  })
-
-  expect counts
-    == [(copy list.id, list.lines.size, some(rows.size), some(left_out), shown.notices.size)]
+  [summary] = buyer.send(Server.lists.mine()) else panic("each buyer has one list")
+  expect (summary.id, summary.line_count) == (list.id, list.lines.size)
+  expect summary.part_count == rows.size and summary.left_out_count == left_out
+  expect (summary.notice_count, summary.change_count) == (news.notices.size, news.changes.size)
 }
 
-// Each run begins with a notice for most parts and a few lines, since short runs seldom get far.
+// Each run begins with some changes, a notice for most parts and a few lines, since short runs
+// seldom get far.
 test "each buyer reads what a plain model says, whatever anyone changes" (
+  first_entries: [(Name, Entry); 4],
   first_rulings: [Ruling?; 5],
   first_lines: [(Name, Count); 3],
   actions: Actions,
@@ -260,28 +374,40 @@ test "each buyer reads what a plain model says, whatever anyone changes" (
   set_time_limit(5m)
   play(() => {
     (editor, buyers) = (signed_in("admin"), Buyer.all.map(it => joined(it.name)))
-    for part in Name.all {
-      if part.pack_size is some(size) { add_part(editor, part.number, size) }
-    }
-
-    // All of these notices are new to Ann's list, and none is to Bo's.
     var catalog = Catalog {}
-    anns = ModelList { id: save_list(buyers[0], "Ann's", []), last_read: 0 }
-    for i, drawn in first_rulings {
-      if drawn is some(ruling) { publish(editor, edit catalog, Name.all[i], ruling) }
+    for part in Name.all {
+      pack_size = part.pack_size else continue
+      add_part(editor, part.number, pack_size)
+      catalog.parts[part] = Details { description: "A part", pack_size }
     }
 
-    bos = ModelList { id: save_list(buyers[1], "Bo's", []), last_read: catalog.notices.size }
-    var lists = [anns, bos]
+    // All of these notices and changes are new to Ann's list, and none is to Bo's.
+    var lists: List<ModelList> = [
+      ModelList { id: save_list(buyers[0], "Ann's", []), when_read: catalog },
+    ]
+    for (part, entry) in first_entries { enter(editor, edit catalog, edit lists, part, entry) }
+    for i, drawn in first_rulings {
+      if drawn is some(ruling) {
+        publish(editor, edit catalog, edit lists, Name.all[i], ruling)
+      }
+    }
+
+    lists.push(ModelList { id: save_list(buyers[1], "Bo's", []), when_read: catalog })
     for i, buyer in buyers {
-      for (part, count) in first_lines { change(buyer, catalog, edit lists[i], :add(part, count)) }
+      for (part, count) in first_lines {
+        lists[i].screen = catalog.news(lists[i])
+        change(buyer, edit lists[i], :add(part, count))
+      }
+
       check_list(buyer, catalog, lists[i])
     }
 
     for action in actions {
       match action {
-        :publish(part, ruling) => publish(editor, edit catalog, part, ruling)
-        :change(who, what) => change(buyers[Int(who)], catalog, edit lists[Int(who)], what)
+        :publish(part, ruling) => publish(editor, edit catalog, edit lists, part, ruling)
+        :enter(part, entry) => enter(editor, edit catalog, edit lists, part, entry)
+        :change(who, what) => change(buyers[Int(who)], edit lists[Int(who)], what)
+        :read(who, is_fresh) => read(buyers[Int(who)], catalog, edit lists[Int(who)], is_fresh)
       }
 
       for i, buyer in buyers { check_list(buyer, catalog, lists[i]) }
