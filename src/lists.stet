@@ -165,9 +165,7 @@ export query open(user: User, db: State, id: Text) -> OpenList {
 
 export mutation mark_read(edit db: State, edit tx: Tx, id: Text, seen: News) {
   var list = access.own_list(db, tx.user_id, id)
-  newest = seen.notices.max() else 0
-  list.last_read_notice = max(list.last_read_notice, min(newest, db.notices.size()))
-  news.mark_read(db.parts, db.changes, edit list, seen)
+  news.mark_read(db.parts, db.notices, db.changes, edit list, seen)
   access.put_own_list(edit db, tx, id, list)
 }
 

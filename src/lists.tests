@@ -8,7 +8,7 @@ import ./explaining { order_rows }
 import ./main { play }
 import ./news { reading }
 import ./notices { declaring, replacing }
-import ./parts { add_part, column }
+import ./parts { add_part, column, edit_part }
 import ./people { invited }
 import ./sample { with_sample }
 
@@ -410,10 +410,12 @@ test "a list with too many steps says so, and keeps its lines so that it can be 
   play(() => {
     admin = with_wide_kit()
     id = save_list(admin, "Kits", List.filled(697, ("TOP", 1)) + [("X9", 5)])
+    edit_part(admin, "L2-19", 5)
     tab = admin.open_tab("/")
-    expect column(tab, 2) == ["Too many steps"] and column(tab, 4) == [""]
+    expect tab.texts(css(".badge")) == ["Too many steps", "1 new change"] and column(tab, 4) == [""]
     tab.click("Kits")
     expect tab.is_visible("This list has too many steps to show")
+    expect tab.texts(css(".news h3")) == ["L2-19 has a new pack size"]
     expect tab.has_text(css(".gaps"), "Split it") and not tab.is_visible("Download order")
     expect tab.texts(css(".asked"))[696..] == ["1 × TOP", "5 × X9"]
 

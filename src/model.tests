@@ -72,6 +72,7 @@ data ModelList {
   last_line_id: Int = 0,
   notices: List<Int> = [],
   changes: List<Int> = [],
+  newest_read: Int = 0,
   screen: News = News { notices: [], changes: [] },
   when_read: Catalog,
 }
@@ -262,8 +263,10 @@ fn read(buyer: TestClient, catalog: Catalog, edit list: ModelList, is_fresh: Boo
   news = catalog.news(list)
   seen = if is_fresh { copy news } else { copy list.screen }
   buyer.send(Server.lists.mark_read(list.id, seen))
-  newest = seen.notices.first() else 0
-  list.notices.retain(id => id > newest or (news.notices.has(id) and not seen.notices.has(id)))
+  list.newest_read = max(list.newest_read, seen.notices.first() else 0)
+  list.notices.retain(
+    id => id > list.newest_read or (news.notices.has(id) and not seen.notices.has(id))
+  )
   list.changes.retain(id => news.changes.has(id) and not seen.changes.has(id))
   list.screen = catalog.news(list)
   list.when_read = catalog

@@ -1,6 +1,6 @@
 // The notices and changes that have affected a list since its owner last looked.
 import ./loops { is_replaced_by, leads_to }
-import ./state { Changes, Line, Parts, PartsList }
+import ./state { Changes, Line, Notices, Parts, PartsList }
 
 // Their ids, newest first.
 pub data News { notices: List<Int>, changes: List<Int> }
@@ -22,7 +22,7 @@ pub spec fn are_news(
 
 // It's unread, and is the latest notice of a part that a line leads to.
 spec fn is_new_notice(parts: Parts, list: PartsList, id: Int) -> Bool {
-  id > list.last_read_notice and any number: Text {
+  (id > list.last_read_notice or list.unread_notices.has(id)) and any number: Text {
     is_reached(parts, list.lines, number) and parts.row(number)?.notice_id == id
   }
 }
@@ -48,29 +48,74 @@ pub fn unread(parts: Parts, changes: Changes, list: PartsList) -> News {
   claim are_news(parts, changes, list, result.notices, result.changes)
 
   numbers = reached_by(parts, list.lines).keys()
-  notice_ids = numbers
-    .filter_map(number => parts.get(number)?.notice_id)
-    .filter(id => id > list.last_read_notice)
-  change_ids = numbers
-    .flat_map(number => changes.all_with_key(it => it.number, number).keys())
+  notice_ids = latest_notices(parts, numbers)
+    .filter(id => id > list.last_read_notice or list.unread_notices.has(id))
+  change_ids = changes_to(changes, numbers)
     .filter(id => id > list.last_read_change or list.unread_changes.has(id))
+  prove every id: Int { notice_ids.has(id) == is_new_notice(parts, list, id) }
+  prove every id: Int {
+    change_ids.has(id) == is_new_change(parts, changes, list, id)
+  }
+
   News { notices: notice_ids.sorted_by(id => -id), changes: change_ids.sorted_by(id => -id) }
 }
 
+fn latest_notices(parts: Parts, numbers: [Text]) -> List<Int> {
+  claim every id: Int {
+    result.has(id) == numbers.any(it => parts.row(it)?.notice_id == id)
+  }
+
+  var ids = List<Int>()
+  for number in numbers {
+    if parts.get(number)?.notice_id is some(id) { ids.push(id) }
+  }
+
+  ids
+}
+
+fn changes_to(changes: Changes, numbers: [Text]) -> List<Int> {
+  claim every id: Int {
+    result.has(id) == (changes.row(id) is some(it) and numbers.has(it.number))
+  }
+
+  var ids = List<Int>()
+  for number in numbers {
+    ids.append(changes.all_with_key(it => it.number, number).keys())
+  }
+
+  ids
+}
+
 // The buyer's screen may be out of date, so any news that it hasn't `shown` stays unread.
-pub fn mark_read(parts: Parts, changes: Changes, edit list: PartsList, shown: News) {
+pub fn mark_read(
+  parts: Parts,
+  notices: Notices,
+  changes: Changes,
+  edit list: PartsList,
+  shown: News,
+) {
+  claim every id: Int {
+    if is_new_notice(parts, old list, id) and not shown.notices.has(id) {
+      is_new_notice(parts, list, id)
+    }
+  }
+
   claim every id: Int {
     if is_new_change(parts, changes, old list, id) and not shown.changes.has(id) {
       is_new_change(parts, changes, list, id)
     }
   }
 
+  claim every id in shown.notices { id > notices.size() or not is_new_notice(parts, list, id) }
   claim every id in shown.changes {
     id > changes.size() or not is_new_change(parts, changes, list, id)
   }
 
   news = unread(parts, changes, list)
+  newest = shown.notices.max() else 0
+  list.last_read_notice = max(list.last_read_notice, min(newest, notices.size()))
   list.last_read_change = changes.size()
+  list.unread_notices = left_over(news.notices, shown.notices)
   list.unread_changes = left_over(news.changes, shown.changes)
 }
 

@@ -1,4 +1,5 @@
 import calls { ExportCall }
+import tasks
 import test_tabs { css }
 import server/scenarios { becomes_true, kill, start, wait }
 import ../share/values { TypedLine }
@@ -51,7 +52,7 @@ test "marking notices as read never hides one that the buyer hasn't been shown" 
     ann.send(reading(id, notices: [0]))
     expect ann.send(Server.lists.open(id)).notices.map(it => it.id) == [comeback]
 
-    ann.send(reading(id, notices: [999]))
+    ann.send(reading(id, notices: [comeback, 999]))
     later = admin.send(declaring("FLT-10", :current, seen: shown))
     expect ann.send(Server.lists.open(id)).notices.map(it => it.id) == [later]
   })
@@ -147,6 +148,26 @@ test "a change that comes just before Mark as read is still news after a restart
     expect tab.texts(css(".news dd")) == ["A part · Packs of 500", "A part · Packs of 50"]
     tab.click("Mark as read")
     expect tab.count(css(".news")) == 0
+  })
+}
+
+test "two editors' changes at the same time as Mark as read are both still news" {
+  play(() => {
+    (admin, (ed, _), ann) = (signed_in("admin"), invited("ed", :editor), joined("ann"))
+    for number in ["A", "B"] { add_part(admin, number) }
+    id = save_list(ann, "Pumps", [("A", 1), ("B", 1)])
+    edit_part(admin, "A", 2)
+    simulate(only: [], () => {
+      _ = tasks.map_index(3, i => match i {
+        0 => ann.send(reading(id, changes: [1]))
+        1 => edit_part(admin, "A", 3)
+        else => delete_part(ed, "B")
+      })
+    })
+
+    changes = ann.send(Server.lists.open(id)).changes
+    expect changes.map(it => it.id) == [3, 2]
+      and changes.map(it => it.number).sorted() == ["A", "B"]
   })
 }
 

@@ -81,14 +81,16 @@ pub type Changes = store.Table<Int, Change, store.InMemory, ChangeIndexes>
 // The number needn't be in the catalog, since an old list may have anything on it.
 pub data Line { key id: Int, number: Text, quantity: Quantity }
 
-// `revision` goes up with each change to its name or its lines. `unread_changes` has any up to
-// `last_read_change` that were news when the list was marked as read, but hadn't been shown.
+// `revision` goes up with each change to its name or its lines. A notice or a change is unread if it
+// came after the last that was read, or if it's in one of the sets, which have what was news when
+// the list was marked as read but hadn't been shown.
 pub data PartsList {
   name: ListName,
   lines: List<Line> = [],
   last_line_id: Int = 0,
   last_read_notice: Int = 0,
   last_read_change: Int = 0,
+  unread_notices: Set<Int> = Set(),
   unread_changes: Set<Int> = Set(),
   revision: Int = 0,
   changed_at: Moment,

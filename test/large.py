@@ -9,7 +9,7 @@ import time
 
 from served import as_admin, call
 
-PARTS, NOTICES, LISTS, LINES = 20_000, 2_000, 100, 1_000
+PARTS, NOTICES, CHANGES, LISTS, LINES = 20_000, 2_000, 1_000, 100, 1_000
 
 rng = random.Random(1)
 
@@ -55,10 +55,20 @@ def check():
         lines = [{"number": f"P-{rng.randrange(4_000)}", "quantity": rng.randint(1, 500)} for _ in range(LINES)]
         list_id = call("lists/create", name=f"List {i}", lines=lines)
 
-    rows = timed("lists/open", id=list_id)["order"]["rows"]
+    for number in rng.sample(sorted(pack_sizes)[:10_000], CHANGES):
+        was = {"description": f"Flange {number}", "pack_size": pack_sizes[number]}
+        pack_sizes[number] += 1
+        call("parts/update", number=number, change={"was": was, "now": {**was, "pack_size": pack_sizes[number]}})
+
+    opened = timed("lists/open", id=list_id)
+    rows = opened["order"]["rows"]
     shown = [(row["number"], row["needed"], row["packs"], row["surplus"]) for row in rows]
     assert shown == expected_rows(lines, pack_sizes, replacements)
-    assert len(timed("lists/mine")) == LISTS
+    assert opened["changes"]
+    timed("lists/mark_read", id=list_id, seen={"notices": [], "changes": [it["id"] for it in opened["changes"]]})
+    mine = timed("lists/mine")
+    assert [it["tally"] for it in mine] == ["counted"] * LISTS
+    assert [it["id"] for it in mine if it["change_count"] == 0] == [list_id]
     assert timed("parts/browse", query={"search": "flange", "sort": "description"})["total"] == PARTS
     assert timed("parts/suggest", typed="p-19999")[0]["number"] == "P-19999"
 
