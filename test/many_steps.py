@@ -96,7 +96,19 @@ def check_limit(number, named):
     delete_all()
 
 
+def check_whole_catalog():
+    """Even counting the news is slow if each of 100 lists leads to 100,000 parts."""
+    for start in range(0, 100_000, 5_000):
+        enter(f"T-{i}" for i in range(start, start + 5_000))
+    for i in range(4_999):
+        replace(f"T-{i}", [f"T-{20 * i + j}" for j in range(1, 21)])
+    for i in range(100):
+        save(["T-0"] * (1_000 if i % 2 else 5))
+    delete_all()
+
+
 with as_admin():
     check_long_chain()
     for shape in [wordy_chain, kit_of_dead_ends, chains_that_meet]:
         check_limit(*shape())
+    check_whole_catalog()
