@@ -17,16 +17,17 @@ import ./tracing
 // Whether "My lists" has a list's order. It's `skipped` if the lists before it took too much work.
 pub type Tally = counted | too_many_steps | skipped
 
-// `part_count` and `left_out_count` are only there if the order was `counted`.
+// `part_count` and `left_out_count` are only there if the order was `counted`. If it was `skipped`,
+// the news may have been too.
 pub data ListSummary {
   key id: Text,
   name: Text,
   line_count: Int,
-  tally: Tally,
+  tally: Tally = :skipped,
   part_count: Int? = none,
   left_out_count: Int? = none,
-  notice_count: Int,
-  change_count: Int,
+  notice_count: Int? = none,
+  change_count: Int? = none,
   changed_at: Moment,
   revision: Int,
 }
@@ -69,8 +70,9 @@ export query mine(user: User, db: State) -> List<ListSummary> {
 spec fn sums_up(summary: ListSummary, opened: OpenList) -> Bool {
   summary.name == opened.name
     and summary.line_count == opened.lines.size
-    and summary.notice_count == opened.notices.size
-    and summary.change_count == opened.changes.size
+    and ((summary.notice_count == opened.notices.size
+        and summary.change_count == opened.changes.size)
+      or (summary.tally is :skipped and summary.notice_count is none))
     and summary.revision == opened.revision
     and match summary.tally {
       :counted => opened.order is some(order)
@@ -81,13 +83,16 @@ spec fn sums_up(summary: ListSummary, opened: OpenList) -> Bool {
     }
 }
 
-// "My lists" is where any list can be deleted, so it mustn't run out of time. This much takes a few
-// seconds at most.
-const max_named_in_all = 20 * tracing.max_named
+// "My lists" is where any list can be deleted, so it mustn't run out of time. It stops working out
+// orders once their steps have named so many parts, and news once it has reached so many.
+const max_named_in_all = 10 * tracing.max_named
+const max_reached_in_all = 2_000_000
+
+data Work { named: Int = 0, reached: Int = 0 }
 
 fn summaries(parts: Parts, changes: Changes, lists: [(Text, PartsList)]) -> List<ListSummary> {
-  var named = 0
-  lists.map(((id, list)) => summary(parts, changes, id, list, edit named))
+  var work = Work {}
+  lists.map(((id, list)) => summary(parts, changes, id, list, edit work))
 }
 
 fn summary(
@@ -95,29 +100,31 @@ fn summary(
   changes: Changes,
   id: Text,
   list: PartsList,
-  edit named: Int,
+  edit work: Work,
 ) -> ListSummary {
-  unread = news.unread(parts, changes, list)
-  skipped = ListSummary {
+  var row = ListSummary {
     id,
     name: list.name,
     line_count: list.lines.size,
-    tally: :skipped,
-    notice_count: unread.notices.size,
-    change_count: unread.changes.size,
     changed_at: list.changed_at,
     revision: list.revision,
   }
 
-  if named >= max_named_in_all { return skipped }
+  if work.reached >= max_reached_in_all { return row }
+  unread = news.unread(parts, changes, list)
+  work.reached += unread.reached
+  row.notice_count = unread.notices.size
+  row.change_count = unread.changes.size
+
+  if work.named >= max_named_in_all { return row }
   order = ordering.order_for(parts, asked(list)) catch _ {
-    named += tracing.max_named
-    return ListSummary { ..skipped, tally: :too_many_steps }
+    work.named += tracing.max_named
+    return ListSummary { ..row, tally: :too_many_steps }
   }
 
-  named += order.named
+  work.named += order.named
   ListSummary {
-    ..skipped,
+    ..row,
     tally: :counted,
     part_count: order.purchases.size,
     left_out_count: order.left_out.size + order.traces.count(it => it is none),

@@ -363,7 +363,7 @@ fn check_list(buyer: TestClient, catalog: Catalog, list: ModelList) {
   [summary] = buyer.send(Server.lists.mine()) else panic("each buyer has one list")
   expect (summary.id, summary.line_count) == (list.id, list.lines.size)
   expect summary.part_count == rows.size and summary.left_out_count == left_out
-  expect (summary.notice_count, summary.change_count) == (news.notices.size, news.changes.size)
+  expect summary.notice_count == news.notices.size and summary.change_count == news.changes.size
 }
 
 // Each run begins with some changes, a notice for most parts and a few lines, since short runs

@@ -2,8 +2,11 @@
 import ./loops { is_replaced_by, leads_to }
 import ./state { Changes, Line, Notices, Parts, PartsList }
 
-// Their ids, newest first.
+// The ids of the notices and changes that a screen showed.
 pub data News { notices: List<Int>, changes: List<Int> }
+
+// The ids are newest first. `reached` is how many parts had to be looked at.
+pub data Unread { notices: List<Int>, changes: List<Int>, reached: Int }
 
 pub spec fn are_news(
   parts: Parts,
@@ -44,7 +47,7 @@ spec fn is_reached(parts: Parts, lines: [Line], number: Text) -> Bool {
 
 // Only the parts that the lines lead to now need looking at, since wherever a chain has changed, it
 // still reaches the part whose notice changed it.
-pub fn unread(parts: Parts, changes: Changes, list: PartsList) -> News {
+pub fn unread(parts: Parts, changes: Changes, list: PartsList) -> Unread {
   claim are_news(parts, changes, list, result.notices, result.changes)
 
   numbers = reached_by(parts, list.lines).keys()
@@ -57,7 +60,11 @@ pub fn unread(parts: Parts, changes: Changes, list: PartsList) -> News {
     change_ids.has(id) == is_new_change(parts, changes, list, id)
   }
 
-  News { notices: notice_ids.sorted_by(id => -id), changes: change_ids.sorted_by(id => -id) }
+  Unread {
+    notices: notice_ids.sorted_by(id => -id),
+    changes: change_ids.sorted_by(id => -id),
+    reached: numbers.size,
+  }
 }
 
 fn latest_notices(parts: Parts, numbers: [Text]) -> List<Int> {

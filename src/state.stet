@@ -81,9 +81,9 @@ pub type Changes = store.Table<Int, Change, store.InMemory, ChangeIndexes>
 // The number needn't be in the catalog, since an old list may have anything on it.
 pub data Line { key id: Int, number: Text, quantity: Quantity }
 
-// `revision` goes up with each change to its name or its lines. A notice or a change is unread if it
-// came after the last that was read, or if it's in one of the sets, which have what was news when
-// the list was marked as read but hadn't been shown.
+// `revision` goes up with each change to its name or its lines. A notice or a change is unread if
+// it came after the last that was read, or if it's in one of the sets, which have what was news
+// when the list was marked as read but hadn't been shown.
 pub data PartsList {
   name: ListName,
   lines: List<Line> = [],

@@ -90,9 +90,11 @@ def check_limit(number, named):
     # "My lists" still has to come when a buyer has all the lists that they may, at the limit or over it.
     for i in range(97):
         save([number] * (most + i % 2))
-    tallies = [it["tally"] for it in call("lists/mine")]
+    mine = call("lists/mine")
+    assert all(it["notice_count"] == 0 for it in mine)
+    tallies = [it["tally"] for it in mine]
     assert tallies[:5] == ["counted", "too_many_steps", "too_many_steps", "counted", "too_many_steps"]
-    assert "skipped" not in tallies[:20] and tallies[21:] == ["skipped"] * 79
+    assert "skipped" not in tallies[:10] and tallies[11:] == ["skipped"] * 89
     delete_all()
 
 

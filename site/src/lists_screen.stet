@@ -94,7 +94,9 @@ view ListBadges(list: ListSummary) {
     if list.tally is :too_many_steps {
       <span class="badge warning">"Too many steps"</span>
     } else if list.tally is :skipped {
-      <span class="badge">"Open it to see its order"</span>
+      <span class="badge">
+        "Open it to see its {if list.notice_count is none { "order and news" } else { "order" }}"
+      </span>
     } else if list.left_out_count is some(count) and count > 0 {
       <span class="badge warning">"{count} left out"</span>
     } else if list.line_count > 0 {
@@ -102,8 +104,9 @@ view ListBadges(list: ListSummary) {
     } else {
       <span class="badge">"Empty"</span>
     }
-    if list.notice_count + list.change_count > 0 {
-      <span class="badge primary">{news_text(list.notice_count, list.change_count)}</span>
+    if (list.notice_count, list.change_count) is (some(notices), some(changes))
+        and notices + changes > 0 {
+      <span class="badge primary">{news_text(notices, changes)}</span>
     }
   </span>
 }
