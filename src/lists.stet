@@ -72,7 +72,9 @@ spec fn sums_up(summary: ListSummary, opened: OpenList) -> Bool {
     and summary.line_count == opened.lines.size
     and ((summary.notice_count == opened.notices.size
         and summary.change_count == opened.changes.size)
-      or (summary.tally is :skipped and summary.notice_count is none))
+      or (summary.tally is :skipped
+        and summary.notice_count is none
+        and summary.change_count is none))
     and summary.revision == opened.revision
     and match summary.tally {
       :counted => opened.order is some(order)
@@ -81,6 +83,8 @@ spec fn sums_up(summary: ListSummary, opened: OpenList) -> Bool {
       :too_many_steps => opened.order is none
       :skipped => true
     }
+    and (summary.tally is :counted
+      or (summary.part_count is none and summary.left_out_count is none))
 }
 
 // "My lists" is where any list can be deleted, so it mustn't run out of time. It stops working out
