@@ -1,7 +1,7 @@
 # Notes
 
 ## Open questions
-- **Should a buyer be told when a part changes with no notice?** Here they aren't. An editor can change a pack size, or delete a part and enter another under its number, and the order just follows. The alternative is to announce those, or to forbid deleting.
+- **Is a change still news once a list no longer leads to its part,** because the line was removed or a newer notice leads elsewhere? Here it isn't shown then, just as that part's notice isn't. It's back if the list leads there again before it's next marked as read. The alternative is to keep showing it until it has been marked.
 
 ## Rules that always hold
 
@@ -11,6 +11,7 @@
 - An **editor** is a buyer who also enters parts and publishes notices. Nobody else changes the catalog.
 - An **admin** is an editor who also invites people, gives out roles and disables accounts. Nobody else sees email addresses.
 - Nobody sees or changes another person's lists, not even an editor or an admin.
+- Nothing that an editor is shown or refused depends on anyone else's lists.
 - A buyer can delete any list of theirs.
 
 ### The catalog
@@ -20,6 +21,11 @@
 - A notice is never changed or removed, and is in the name of the editor who published it. It's only corrected by a newer one, which may say that the part is current again.
 - Every part that a notice names is in the catalog.
 - No editor's notice or edit overwrites another's that they haven't seen.
+
+### News
+- A *change* is a part's new description or pack size, its deletion, or the entry of a part under a number that was once deleted. A number's first entry isn't one, nor is saving the same details.
+- Whenever a part that a list leads to is changed, the list says so until its owner has marked that change as read.
+- "Mark as read" clears only the news that the buyer was shown.
 
 ### The order
 - A buyer is only told to order current parts.
@@ -37,14 +43,16 @@
 - A list may have numbers that aren't in the catalog, and the same number on several lines.
 - A buyer can keep 100 lists of 1,000 lines each.
 - The limit on a list's steps also counts those of a line that's left out as too large, and counts a step again for each length of chain that leads to it. A part's own lookup has the same limit.
-- "My lists" works out orders, oldest list first, until it has followed as many steps as 20 lists at the limit have. Later lists say "Open it to see its order", and still count their news.
+- "My lists" works out orders, oldest list first, until it has followed as many steps as 10 lists at the limit have, and counts news until the lists have led to 2,000,000 parts in all. Later lists say to open them for what's missing.
 - Pasted text is only saved if every row can be read. A quantity has to be digits alone, so "1,500" is never guessed at. So under the headings Part,Qty,Note, the row `A,1,500` is a problem, and `A,1, 500` is 1 of A with a note.
 - A doubtful pasted row is refused, even `A,10,250` under Part,Qty,Price. Two are read as written: `A,1,500.00` under Part,Qty,Note is 1 of A, and `A,Bolt, 8,5` under Part,Description,Qty,Note is 8 of A.
 - A pasted row is a problem if it may hide another row or its cells may have moved: it has more cells than the headings, or a quoted cell with a separator in it either runs over several lines or leaves the row short. So are headings that run over several lines and are wider than every row of one line.
 - Files are read one at a time, and the person is asked before one replaces what's in the box.
 - A needed column's heading has no digits, and can't be there twice. Nor can two headings for a quantity, such as Qty and Pieces.
-- A notice is new to a list if it came after the list was made or last marked as read, and is the latest for a part that one of its lines leads to, even a line that's left out. A changed pack size shows in the order at once, but isn't announced.
-- An import takes up to 5,000 parts, adds all of its new ones or none, and never changes a part that's there.
+- A notice is new to a list if it came after the list was made and after the newest notice that was marked as read there, and is the latest for a part that one of its lines leads to, even a line that's left out.
+- A change is news to a list that was made or last marked as read before it, if a line names that number or leads to it. Each is shown among the new notices, newest first, with the number, what it was and became, the editor and the date. "My lists" counts them with the notices.
+- A number that was deleted before changes were first recorded counts as never entered.
+- An import adds all of its new ones or none, and never changes a part that's there.
 - One person can have 16 calls under way at once. Their page waits and tries any others again.
 - A search or a part field also finds a part whose whole number differs from what's typed only in case, spaces and punctuation, and the field suggests it first.
 - A search of over 4,096 bytes is refused.

@@ -2,11 +2,11 @@
 
 A web app, written in Stet, that turns a buyer's old parts list into current parts and whole packs, and explains each substitution.
 
-- **Buyers** paste in a list or read it from a CSV file. They get the packs to order, the surplus, what can't be ordered and each step that led there, to read, print or download. A list follows the catalog, and says which new notices have affected it.
+- **Buyers** paste in a list or read it from a CSV file. They get the packs to order, the surplus, what can't be ordered and each step that led there, to read, print or download. A list follows the catalog, and says which new notices have affected it, and which of its parts have been edited, deleted or entered again.
 - **Editors** enter or import parts, and publish notices that replace a part, discontinue it or bring it back.
 - **Admins** also invite people and give out roles. Any admin can demote or disable any other.
 
-NOTES.md has the rules.
+NOTES.md has the rules, and any question that's still open.
 
 ## Pasting and limits
 - A space only sets off a quantity, as in `BRG-204 4`, if no row of the text has a comma, tab, semicolon or bar. Otherwise such a row is a problem, so a list can't mix the two ways.
@@ -22,11 +22,11 @@ It needs Node 22.15 or later.
 Open http://127.0.0.1:8081 and sign in. While the catalog is empty, its screen offers the admin a sample. Then try a list such as `KIT-P200, 3` and `BRG-204, 4`. Anyone else can join as a buyer, with a code that's mailed to them, and `stet run` prints that mail. The server also starts with no settings, but then it has no admin, and so no editors.
 
     stet prove            # proves the claims
-    stet test --scripts   # runs the tests, and the built server with a large catalog and large requests
+    stet test --scripts   # runs the tests, and the built server with a large catalog, long chains and large requests
     stet accept           # records the saved types, after they change
     stet release          # writes the server, with the page in it, to out/
 
-The server is in src/. Start with state.stet, which has the data and its rules, then access.stet, loops.stet, tracing.stet, ordering.stet and explaining.stet. The page is in site/src/, and share/ has the limits that both use.
+The server is in src/. Start with state.stet, which has the data and its rules, then access.stet, loops.stet, tracing.stet, ordering.stet, explaining.stet and news.stet. The page is in site/src/, and share/ has the limits that both use.
 
 ## What's proved
 The proofs take the word of Stet's libraries for what the store does, and of sign-in for who is calling. They cover the calls that end with a reply or a refusal. That none crashes, hangs or runs out of time or memory is only tested.
@@ -34,13 +34,14 @@ The proofs take the word of Stet's libraries for what the store does, and of sig
 **For every mutation,** including any that's added later:
 - A new catalog has no loop of replacements, and no change makes one. That changes take effect one at a time is the store's job, and is tested with editors who publish at once.
 - Only an editor or an admin changes a part or publishes a notice. A notice is in its own editor's name, and is never changed or removed.
+- Each new description or pack size, each deletion and each entry under a number that has a recorded change is recorded, with what the part was and became, the editor and the time. A record is never altered or removed.
 - Only its owner makes, changes or deletes a list.
 
 **For publishing a notice:**
 - It never overrules a notice that the editor hasn't seen.
 - An editor's good notice isn't refused. A loop is only reported if a replacement really leads back to the part. That the checks on every change, below, let it through too is tested.
 
-**For the order that the server sends,** for a list or for one part. src/right_order.stet has the exact words.
+**For the order that the server sends,** for a list or for one part, unless it has too many steps to show. src/right_order.stet has the exact words.
 - Each retired part that a line reaches has one step. It takes all of that part's pieces, gives what the catalog says, names the part's latest notice, and comes after every step that leads to it.
 - Only current parts are ordered, each once, for what all the lines need together. The packs cover that need, and the surplus is the difference, which is less than one pack.
 - Every other part that a chain ends in is listed as left out, with its quantity.
@@ -48,9 +49,10 @@ The proofs take the word of Stet's libraries for what the store does, and of sig
 - A line is set aside just when one of its steps would give over a billion pieces of a part.
 
 **For a buyer's lists:**
-- The app never refuses a list to its owner, who gets the order for the lines that are saved. But one with about 300,000 steps needs more memory than a request is given (NOTES.md).
-- Its new notices are the unread latest notices of the parts that its lines lead to, and no others.
-- "My lists" has each of their lists, with the same counts as they'd find on opening it.
+- The app never refuses a list to its owner, and any order that they get is for the lines that are saved.
+- Its new notices are the unread latest notices of the parts that its lines lead to, and no others. Its changes are all the unread ones to the numbers that its lines name or lead to, and no others, each with the details that were recorded. That a new record starts out unread, on just the older lists, is only tested.
+- The step that marks a list as read leaves unread all the news that it isn't told was shown, and clears what was. That the page tells it just what was shown, and that it's saved, is only tested.
+- "My lists" has each of their lists, and any count that it gives is the one that they'd find on opening it. Which counts it leaves out is only tested.
 
 **For privacy,** in src/privacy.stet:
 - No reply or refusal about lists, parts, notices or a person's own profile depends on anyone else's lists, or on whether they have any. That holds for editors and admins too, and after any of the caller's own changes.
@@ -63,7 +65,8 @@ A part's status is what its latest notice says, every part that a notice names i
 
 ## What's only tested
 - That the exports which the privacy proof leaves out give away nothing when a list is made, changed or deleted, and that no reply gives away an email address. These tests find each export by themselves.
-- That a buyer's edits and "Mark as read" save what they asked for, and a notice what its editor wrote. src/model.tests compares those, and the order, with a plain model on drawn changes.
+- That an order is only withheld over the limit on steps, that a list at the limit fits in memory, and that "My lists" comes in time, so that any list can be deleted.
+- That a buyer's edits and "Mark as read" save what they asked for, that a notice saves what its editor wrote, and that nothing else is recorded as a change. src/model.tests compares those, the order and the news with a plain model on drawn changes.
 - How a part number's case and spaces are tidied, which the claims take as given, and the suggestions for a mistyped one.
 - The descriptions, reasons, names and dates beside the figures.
 - That each pasted row becomes its own line or a problem, and that none is lost. That's tried on drawn sheets with extra columns, quotes, separators and thousands marks. NOTES.md has the rows that can still be misread.
