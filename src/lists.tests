@@ -320,6 +320,23 @@ test "a list is deleted from My lists, but not if another tab has just changed i
   })
 }
 
+test "a search of My lists can still be cleared once deleting has left only a few" with test_tabs {
+  play(() => {
+    ann = joined("ann")
+    for i in 0..11 {
+      _ = save_list(ann, "{if i < 2 { "Pumps" } else { "Seals" }} {i}", [])
+    }
+
+    tab = ann.open_tab("/")
+    tab.type(css("input[type=search]"), "pumps")
+    tab.click("Delete Pumps 0")
+    tab.click("Delete list")
+    expect column(tab, 1) == ["Pumps 1"]
+    tab.type(css("input[type=search]"), "")
+    expect column(tab, 1).size == 10
+  })
+}
+
 test "a number with other punctuation is only ordered once the buyer confirms it" with test_tabs {
   play(() => {
     _ = with_sample()

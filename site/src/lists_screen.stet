@@ -58,7 +58,9 @@ view ListsTable(mine: List<ListSummary>) {
     data_table.actions_column("Delete"),
   ]
   live table = data_table.table(mine, list => list.id, @columns, default_sort: "-changed_at")
-  live is_long = mine.size > 10
+
+  // A search has to stay in reach when deleting leaves only a few lists.
+  live is_long = mine.size > 10 or @table.shown_query.is_filtered()
 
   if @is_long { <data_table.Toolbar table={@table}/> }
   <data_table.Table table={@table} label="My lists">
