@@ -1,30 +1,37 @@
 # Notes
 
 ## Open questions
-- **Is a change still news once a list no longer leads to its part,** because the line was removed or a newer notice leads elsewhere? Here it isn't shown then, just as that part's notice isn't. It's back if the list leads there again before it's next marked as read. The alternative is to keep showing it until it has been marked.
+- **Does an old part that's passed over still need a reason?** A sheet's old part has to have one, but is passed over "whatever the reasons". Here it needs none, since no notice is made for it, though two that disagree are still a problem. The alternative is to ask for a reason that's never used.
 
 ## Rules that always hold
 
 ### Who may see and do what
 - A **visitor** can only join, sign in or reset a password.
 - A **buyer** reads the catalog and its notices, and keeps lists of their own. Anyone who confirms an email address may join as one, and the limits are for each account.
-- An **editor** is a buyer who also enters parts and publishes notices. Nobody else changes the catalog.
+- An **editor** is a buyer who also enters parts and publishes notices, singly or from a sheet. Nobody else changes the catalog or previews a sheet.
 - An **admin** is an editor who also invites people, gives out roles and disables accounts. Nobody else sees email addresses.
 - Nobody sees or changes another person's lists, not even an editor or an admin.
 - Nothing that an editor is shown or refused depends on anyone else's lists.
 - A buyer can delete any list of theirs.
 
 ### The catalog
-- Replacements run one way and never loop, even when two editors publish at once.
+- Replacements run one way and never loop, even when sheets and single notices are published at once.
 - A notice's replacements stand in for the old part all together, and aren't a choice. Each is a whole quantity for one old part.
 - A part is only replaced, discontinued or brought back by a notice, and its latest notice is the one that counts.
 - A notice is never changed or removed, and is in the name of the editor who published it. It's only corrected by a newer one, which may say that the part is current again.
 - Every part that a notice names is in the catalog.
 - No editor's notice or edit overwrites another's that they haven't seen.
 
+### A maker's sheet
+- A sheet does exactly what its preview showed, or nothing at all. A preview saves nothing.
+- A sheet with a problem can't be published. Otherwise its parts and notices take effect at one moment, as ordinary ones, and its notices are numbered in the order of their first rows.
+- Nothing is saved if, since the preview, a part that the sheet names has been entered, changed or given a notice, or the sheet has gained a problem. Nothing else in the catalog stops it.
+- Loops are judged on the catalog as the whole sheet would leave it, whatever the order of its rows.
+- A sheet never changes the details of a part that's there, and never brings a part back.
+
 ### News
 - A *change* is a part's new description or pack size, its deletion, or the entry of a part under a number that was once deleted. A number's first entry isn't one, nor is saving the same details.
-- Whenever a part that a list leads to is changed, the list says so until its owner has marked that change as read.
+- Whenever a part that a list leads to is changed, the list says so until its owner has marked that change as read. A change only shows while the list leads to its part.
 - "Mark as read" clears only the news that the buyer was shown.
 
 ### The order
@@ -50,9 +57,15 @@
 - Files are read one at a time, and the person is asked before one replaces what's in the box.
 - A needed column's heading has no digits, and can't be there twice. Nor can two headings for a quantity, such as Qty and Pieces.
 - A notice is new to a list if it came after the list was made and after the newest notice that was marked as read there, and is the latest for a part that one of its lines leads to, even a line that's left out.
-- A change is news to a list that was made or last marked as read before it, if a line names that number or leads to it. Each is shown among the new notices, newest first, with the number, what it was and became, the editor and the date. "My lists" counts them with the notices.
+- A change is news to a list that was made or last marked as read before it, if a line names that number or leads to it. Each is shown among the new notices, newest first, with the number, what it was and became, the editor and the date. The number links to its part, if that's in the catalog. "My lists" counts them with the notices.
 - A number that was deleted before changes were first recorded counts as never entered.
 - An import adds all of its new ones or none, and never changes a part that's there.
+- All of an old part's rows in a sheet make one notice. Its reasons have to agree, apart from blank ones, and so do its descriptions, even if the part is in the catalog. With no reason it takes the one that's typed for the sheet.
+- A sheet enters each old part that isn't in the catalog, in packs of 1, and needs its description. Each new part has to be in the catalog, or be one of the sheet's old parts.
+- An old part is passed over if the notice in force has the same replacements and quantities, in any order, or both discontinue it.
+- A sheet's rows that can't be read are reported first, alone. An old part that has a problem in its own rows is only listed among the problems. Of several loops that share a part, one is shown at a time.
+- A part that was changed and changed back, or entered and deleted, since a sheet's preview still stops that sheet. So does one that only its passed-over rows name.
+- A sheet's Description or Reason heading can't be there twice, and its Qty may go by any heading that a list's quantity may.
 - One person can have 16 calls under way at once. Their page waits and tries any others again.
 - A search or a part field also finds a part whose whole number differs from what's typed only in case, spaces and punctuation, and the field suggests it first.
 - A search of over 4,096 bytes is refused.
