@@ -110,6 +110,22 @@ test "a buyer is told that their oil filter was deleted, and is now a float swit
   })
 }
 
+test "a change's number links to its part, while that's in the catalog" with test_tabs {
+  play(() => {
+    admin = signed_in("admin")
+    for number in ["3/4-A #1", "B"] { add_part(admin, number) }
+    id = save_list(admin, "Pumps", [("3/4-A #1", 1), ("B", 1)])
+    edit_part(admin, "B", 5)
+    for number in ["3/4-A #1", "B"] { delete_part(admin, number) }
+    add_part(admin, "3/4-A #1", 1, "Valve")
+    tab = admin.open_tab("/lists/{id}")
+    expect tab.texts(css(".news .part-number")) == ["3/4-A #1", "B", "3/4-A #1", "B"]
+    expect tab.texts(css(".news a")) == ["3/4-A #1", "3/4-A #1"]
+    tab.click(css(".news article:first-of-type a"))
+    expect tab.is_visible("Valve · Sold singly")
+  })
+}
+
 test "a new pack size is news to just the older lists that lead to its part" with test_tabs {
   play(() => {
     (admin, ann) = (signed_in("admin"), joined("ann"))

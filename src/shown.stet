@@ -57,6 +57,7 @@ pub fn notice(db: State, id: Int, saved: Notice) -> ShownNotice {
 pub data ShownChange {
   key id: Int,
   number: Text,
+  is_in_catalog: Bool,
   was: Details?,
   became: Details?,
   editor: Text,
@@ -65,5 +66,6 @@ pub data ShownChange {
 
 pub fn change(db: State, id: Int, saved: Change) -> ShownChange {
   Change { number, was, became, editor_id, at } = saved
-  ShownChange { id, number, was, became, editor: account.name_of(db, editor_id), at }
+  (is_in_catalog, editor) = (db.parts.has(number), account.name_of(db, editor_id))
+  ShownChange { id, number, is_in_catalog, was, became, editor, at }
 }

@@ -2,7 +2,7 @@
 import locale
 import ../../src/shown { ShownChange, ShownNotice }
 import ../../src/state { Details }
-import ./part_views { PartLink, PiecesTogether, details_text }
+import ./part_views { PartLink, PartNumber, PiecesTogether, details_text }
 
 pub view NoticeCard(notice: ShownNotice) {
   <article class="notice {notice.standing.name}" class.lapsed={not notice.is_in_force}>
@@ -26,10 +26,12 @@ pub view NoticeCard(notice: ShownNotice) {
   </article>
 }
 
-// The number isn't a link, since its part may have gone.
 pub view ChangeCard(change: ShownChange) {
   <article class="notice change">
-    <h3><span class="part-number">{change.number}</span>" {what_happened(change)}"</h3>
+    <h3>
+      <PartNumber number={change.number} is_in_catalog={change.is_in_catalog}/>
+      " {what_happened(change)}"
+    </h3>
     <dl>
       <dt>"Was"</dt><dd>{side_text(change.was)}</dd>
       <dt>"Became"</dt><dd>{side_text(change.became)}</dd>

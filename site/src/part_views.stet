@@ -4,15 +4,16 @@ import ../../src/state { Details }
 
 pub view PartLink(number: Str) { <a class="part-number" href="/parts/{number}">{number}</a> }
 
-// As in "12 × BRG-204". A number that isn't in the catalog has no page to link to.
+// A number that isn't in the catalog has no page to link to.
+pub view PartNumber(number: Str, is_in_catalog: Bool) {
+  if is_in_catalog { <PartLink number={number}/> } else { <span class="part-number">{number}</span> }
+}
+
+// As in "12 × BRG-204".
 pub view Pieces(amount: ShownAmount) {
   <span class="pieces">
     "{amount.pieces.with_commas()} × "
-    if amount.standing is :unknown {
-      <span class="part-number">{amount.number}</span>
-    } else {
-      <PartLink number={amount.number}/>
-    }
+    <PartNumber number={amount.number} is_in_catalog={amount.standing is not :unknown}/>
   </span>
 }
 
