@@ -143,19 +143,29 @@ test "the map has each part once, after all that leads to it, and an arrow for e
     })
 
     expect drawn.sorted() == [
-      "0: KIT-P200, 3 replaced",
-      "1: BLT-M8-30, 24 replaced",
-      "1: BRG-204, 6 replaced",
-      "1: SEAL-20, 3 replaced",
-      "2: BLT-M8-30-ZN, 24 current",
-      "2: BRG-6204-Z, 6 replaced",
-      "2: ORG-20-NBR, 12 replaced",
-      "2: SEAL-20-M, 3 current",
-      "2: WSH-M8, 24 current",
-      "3: BRG-6204-2RS, 6 current",
-      "3: ORG-20-FKM, 12 current",
+      "0: KIT-P200, 3 pieces, replaced",
+      "1: BLT-M8-30, 24 pieces, replaced",
+      "1: BRG-204, 6 pieces, replaced",
+      "1: SEAL-20, 3 pieces, replaced",
+      "2: BLT-M8-30-ZN, 24 pieces, current",
+      "2: BRG-6204-Z, 6 pieces, replaced",
+      "2: ORG-20-NBR, 12 pieces, replaced",
+      "2: SEAL-20-M, 3 pieces, current",
+      "2: WSH-M8, 24 pieces, current",
+      "3: BRG-6204-2RS, 6 pieces, current",
+      "3: ORG-20-FKM, 12 pieces, current",
     ]
     expect places.all(place => places.count(other => other.overlaps(place)) == 1)
     expect tab.count(css(".map path")) == 11
+  })
+}
+
+test "the map's captions are quantities of pieces" with test_tabs {
+  play(() => {
+    tab = with_sample().open_tab("/parts/VLV-12-G")
+    expect tab.texts(css(".box .caption"))
+      == ["1 piece, replaced", "1 piece, current", "2 pieces, current"]
+    tab.type("Pieces needed", "600")
+    expect tab.texts(css(".box .caption"))[2] == "1,200 pieces, current"
   })
 }

@@ -41,7 +41,7 @@ pub view ChainMap(line: ShownLine) {
 }
 
 fn caption(box: Box) -> Text {
-  "{box.amount.pieces.with_commas()} {box.amount.standing.name}"
+  "{box.amount.pieces.with_noun("piece", "pieces")}, {box.amount.standing.name}"
 }
 
 fn left(box: Box, box_width: Int) -> Int { box.column * (box_width + column_gap) }
