@@ -52,7 +52,7 @@ The proofs take the word of Stet's libraries for what the store does, and of sig
 - The app never refuses a list to its owner, and any order that they get is for the lines that are saved.
 - Its new notices are the unread latest notices of the parts that its lines lead to, and no others. Its changes are all the unread ones to the numbers that its lines name or lead to, and no others, each with the details that were recorded. That a new record starts out unread, on just the older lists, is only tested.
 - The step that marks a list as read leaves unread all the news that it isn't told was shown, and clears what was. That the page tells it just what was shown, and that it's saved, is only tested.
-- "My lists" has each of their lists, and any count that it gives is the one that they'd find on opening it. Which counts it leaves out is only tested.
+- "My lists" has each of their lists, and any count that it gives is the one that they'd find on opening it. It gives a list's counts of news until the lists before it have led to 2,000,000 parts. Until then it also works out the list's order, unless ten or more lists before it have steps that name 6,000,000 parts in all. Adding up the parts that one list's steps name is only tested.
 
 **For privacy,** in src/privacy.stet:
 - No reply or refusal about lists, parts, notices or a person's own profile depends on anyone else's lists, or on whether they have any. That holds for editors and admins too, and after any of the caller's own changes.

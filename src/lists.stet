@@ -62,8 +62,50 @@ export query mine(user: User, db: State) -> List<ListSummary> {
     }
   }
 
-  ids = access.own_list_ids(db, user.id)
-  summaries(db.parts, db.changes, ids.map(id => (copy id, access.own_list(db, user.id, id))))
+  claim if succeeds {
+    own_lists(db, user.id) returns lists and gives_counts(db.parts, lists, result)
+  }
+
+  summaries(db.parts, db.changes, own_lists(db, user.id))
+}
+
+// Each of their lists with its id, oldest first.
+fn own_lists(db: State, user_id: Text) -> List<(Text, PartsList)> {
+  claim if succeeds {
+    result.map(it => it.0) == access.own_list_ids(db, user_id) and every it in result {
+      access.own_list(db, user_id, it.0) returns saved and identical(it.1, saved)
+    }
+  }
+
+  access.own_list_ids(db, user_id).map(id => (copy id, access.own_list(db, user_id, id)))
+}
+
+// A list's counts are only withheld once those before it have used up a bound. This spells out the
+// bounds, so that a slip in the constants can't change them too.
+spec fn gives_counts(parts: Parts, lists: [(Text, PartsList)], rows: [ListSummary]) -> Bool {
+  rows.size == lists.size and every i in 0..rows.size {
+    if parts_reached(parts, lists[..i]) < 2_000_000 {
+      rows[i].notice_count is not none
+        and rows[i].change_count is not none
+        and (rows[i].tally is not :skipped
+          or (i >= 10 and parts_named(parts, lists[..i]) >= 6_000_000))
+    }
+  }
+}
+
+spec fn parts_reached(parts: Parts, lists: [(Text, PartsList)]) -> Int {
+  lists.sum(it => news.count_reached(parts, it.1.lines))
+}
+
+// A list that has too many steps counts as one at the limit.
+spec fn parts_named(parts: Parts, lists: [(Text, PartsList)]) -> Int {
+  lists.sum(it => named_in_order(parts, it.1) else 600_000)
+}
+
+// Only the claims call this. It isn't a spec function, so that they needn't show that it returns.
+fn named_in_order(parts: Parts, list: PartsList) -> Size? {
+  order = ordering.order_for(parts, asked(list)) catch _ { return none }
+  order.named
 }
 
 // The figures on "My lists" are those that the buyer finds on opening the list.
@@ -95,8 +137,18 @@ const max_reached_in_all = 2_000_000
 data Work { named: Int = 0, reached: Int = 0 }
 
 fn summaries(parts: Parts, changes: Changes, lists: [(Text, PartsList)]) -> List<ListSummary> {
-  var work = Work {}
-  lists.map(((id, list)) => summary(parts, changes, id, list, edit work))
+  claim gives_counts(parts, lists, result)
+
+  var work = Work {}, rows = List<ListSummary>()
+  for done, (id, list) in lists {
+    invariant gives_counts(parts, lists[..done], rows)
+    invariant work.reached <= parts_reached(parts, lists[..done])
+    invariant work.named <= min(parts_named(parts, lists[..done]), done * 600_000)
+
+    rows.push(summary(parts, changes, id, list, edit work))
+  }
+
+  rows
 }
 
 fn summary(
@@ -106,6 +158,8 @@ fn summary(
   list: PartsList,
   edit work: Work,
 ) -> ListSummary {
+  claim work.named - (old work).named <= min(named_in_order(parts, list) else 600_000, 600_000)
+
   var row = ListSummary {
     id,
     name: list.name,

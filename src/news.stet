@@ -45,10 +45,13 @@ spec fn is_reached(parts: Parts, lines: [Line], number: Text) -> Bool {
   lines.any(line => leads_to(parts, line.number, number))
 }
 
+pub spec fn count_reached(parts: Parts, lines: [Line]) -> Int { reached_by(parts, lines).size }
+
 // Only the parts that the lines lead to now need looking at, since wherever a chain has changed, it
 // still reaches the part whose notice changed it.
 pub fn unread(parts: Parts, changes: Changes, list: PartsList) -> Unread {
   claim are_news(parts, changes, list, result.notices, result.changes)
+  claim result.reached == count_reached(parts, list.lines)
 
   numbers = reached_by(parts, list.lines).keys()
   notice_ids = latest_notices(parts, numbers)

@@ -26,7 +26,10 @@ pub spec fn total_needed(traces: [Trace?], number: Text) -> Int {
 
 // Fails with TooManySteps if the lines have more than can be shown.
 pub fn order_for(parts: Parts, lines: [Amount]) -> Order {
-  claim if succeeds { result.traces.size == lines.size }
+  claim if succeeds {
+    result.traces.size == lines.size and 0 <= result.named <= 600_000
+  }
+
   claim if succeeds {
     every i in 0..lines.size {
       if result.traces[i] is some(trace) {

@@ -104,6 +104,8 @@ pub fn trace(parts: Parts, start: Amount, edit named: Int) -> Trace? {
     }
   }
 
+  claim if succeeds and 0 <= old named <= max_named { 0 <= named <= max_named }
+
   // Each round makes one substitution on every branch. Branches that meet are combined, since
   // otherwise their number could double in each round.
   var steps = List<Step>(), ends = List<Amount>(), round: List<Amount> = [copy start]

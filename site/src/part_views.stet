@@ -6,7 +6,11 @@ pub view PartLink(number: Str) { <a class="part-number" href="/parts/{number}">{
 
 // A number that isn't in the catalog has no page to link to.
 pub view PartNumber(number: Str, is_in_catalog: Bool) {
-  if is_in_catalog { <PartLink number={number}/> } else { <span class="part-number">{number}</span> }
+  if is_in_catalog {
+    <PartLink number={number}/>
+  } else {
+    <span class="part-number">{number}</span>
+  }
 }
 
 // As in "12 × BRG-204".
