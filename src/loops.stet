@@ -134,6 +134,42 @@ proof fn goes_round(parts: Parts, start: Text, reached: Map<Text, Text>, chain: 
   prove every i in 1..chain.size { reached.has(chain[i]) }
 }
 
+// A part on the way that's being followed, with those of its replacements that are still to try.
+data Stop { number: Text, untried: List<Text> }
+
+// The loops that `starts` lead to, each of which ends with the part that it began with. Of those
+// that share a part it gives just one. Unlike `loop_through` for each start, it looks at a part
+// once.
+pub fn loops_from(parts: Parts, starts: [Text]) -> List<List<Text>> {
+  var found = List<List<Text>>(), finished = Map<Text, Int>()
+  var way = List<Stop>(), depths = Map<Text, Int>()
+  for start in starts {
+    if finished.has(start) { continue }
+    depths[start] = 0
+    way.push(Stop { number: start, untried: next_numbers(parts, start) })
+    while not way.is_empty() {
+      last = way.size - 1
+      next = way[last].untried.pop() else {
+        finished[way[last].number] = finished.size
+        way.truncate(last)
+        continue
+      }
+
+      if finished.has(next) { continue }
+      if depths.get(next) is some(depth) {
+        found.push(way[depth..].map(it => it.number) + [next])
+        for stop in way[depth..] { finished[stop.number] = finished.size }
+        way.truncate(depth)
+      } else {
+        depths[next] = way.size
+        way.push(Stop { number: next, untried: next_numbers(parts, next) })
+      }
+    }
+  }
+
+  found
+}
+
 // When one part changes, any new loop has to go through it.
 pub proof fn new_loop_has_changed_part(before: Parts, after: Parts, number: Text) {
   require after.differs_only_at(before, number) and not is_on_loop(after, number)

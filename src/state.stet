@@ -184,11 +184,14 @@ pub State is saved_state.Stored {
   fn invariants(before: State, after: State, edit checks: saved_state.Checks) {
     State { parts, notices, .. } = after
 
-    is_one_way = parts.all_changes(before.parts, (number, _, _) => {
-      loops.loop_through(parts, number) is none
+    // One search covers them all, since a sheet can change each of a long chain's parts.
+    var changed = List<Text>()
+    _ = parts.all_changes(before.parts, (number, _, _) => {
+      changed.push(number)
+      true
     })
 
-    checks.guard_rule("replacements never loop", is_one_way)
+    checks.guard_rule("replacements never loop", loops.loops_from(parts, changed).is_empty())
 
     are_statuses_backed =
       parts.all_changes(before.parts, (number, _, _) => after.follows_latest_notice(number))
