@@ -23,6 +23,16 @@ pub const max_lists = 100
 
 pub data NewPart { number: TypedNumber, description: Description, pack_size: PackSize }
 pub data TypedLine { number: TypedNumber, quantity: Quantity }
+pub data TypedReplacement { number: TypedNumber, quantity: Ratio = 1 }
+
+// A row of a maker's sheet. `replacement` is none if it says that nothing replaces the old part.
+pub data SheetRow {
+  line: Int,
+  old_part: TypedNumber,
+  description: Description?,
+  replacement: TypedReplacement?,
+  reason: Reason?,
+}
 
 // A part number as a person wrote it. `part_number` gives the spelling that the catalog uses.
 pub type TypedNumber = Text

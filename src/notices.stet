@@ -1,7 +1,7 @@
 // The notices by which editors replace a part, discontinue it or bring it back.
 import calls { Seen }
 import server/backend { Tx, User }
-import ../share/values { Ratio, Reason, TypedNumber, max_replacements, part_number }
+import ../share/values { Reason, TypedReplacement, max_replacements, part_number }
 import ./access
 import ./changes
 import ./loops
@@ -24,8 +24,6 @@ export query newest(_: User, db: State, page: Int) -> NoticePage {
 }
 
 pub type Verdict = replaced | discontinued | current
-
-pub data TypedReplacement { number: TypedNumber, quantity: Ratio = 1 }
 
 // What an editor fills in. `replacements` only counts if the part is `:replaced`.
 pub data NewNotice { verdict: Verdict, replacements: List<TypedReplacement>, reason: Reason }

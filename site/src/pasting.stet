@@ -3,8 +3,8 @@
 import csv
 import unicode
 import ../../share/values {
-  Description, NewPart, PackSize, Quantity, TypedLine, TypedNumber, part_number,
-  without_punctuation,
+  Description, NewPart, PackSize, Quantity, Ratio, Reason, SheetRow, TypedLine, TypedNumber,
+  TypedReplacement, part_number, without_punctuation,
 }
 
 // Lines count from 1.
@@ -12,13 +12,24 @@ pub data Problem { line: Int, message: Text }
 
 pub data Pasted<T: Owned> { items: List<T>, problems: List<Problem> }
 
+// What a sheet has to have of a column. If that's just its heading, or nothing, a cell may be
+// blank.
+type Need = every_cell | heading | nothing
+
 // `headings` has the names that the column may go by, in lower-case letters alone. If it
 // `takes_best`, a sheet may have several of them, and the earliest here is the one that's read.
-data Column { label: Text, headings: List<Text>, takes_best: Bool = true }
+data Column {
+  label: Text,
+  headings: List<Text>,
+  takes_best: Bool = true,
+  need: Need = :every_cell,
+  has_part_numbers: Bool = false,
+}
 
 const number_column = Column {
   label: "a part number",
   headings: ["partnumber", "partno", "pn", "sku", "part", "number"],
+  has_part_numbers: true,
 }
 
 const quantity_column = Column {
@@ -30,10 +41,18 @@ const quantity_column = Column {
 const description_column = Column { label: "a description", headings: ["description", "name"] }
 const pack_column = Column { label: "a pack size", headings: ["packsize", "pack"] }
 
+const notice_columns: List<Column> = [
+  Column { label: "an old part", headings: ["oldpart"], has_part_numbers: true },
+  Column { label: "a new part", headings: ["newpart"], need: :heading, has_part_numbers: true },
+  Column { label: "a description", headings: ["description"], need: :nothing },
+  Column { label: "a reason", headings: ["reason"], need: :nothing },
+  quantity_column,
+]
+
 data Unreadable { message: Text }
 
 pub fn read_lines(text: Str) -> Pasted<TypedLine> {
-  read_rows(text, [number_column, quantity_column], cells => TypedLine {
+  read_rows(text, [number_column, quantity_column], (_, cells) => TypedLine {
     number: number_in(cells[0]),
     quantity: Quantity.of(digits_in(cells[1]))
       else fail Unreadable { message: "A quantity has to be from 1 to 1,000,000." },
@@ -41,13 +60,49 @@ pub fn read_lines(text: Str) -> Pasted<TypedLine> {
 }
 
 pub fn read_parts(text: Str) -> Pasted<NewPart> {
-  read_rows(text, [number_column, description_column, pack_column], cells => NewPart {
+  read_rows(text, [number_column, description_column, pack_column], (_, cells) => NewPart {
     number: number_in(cells[0]),
-    description: Description.of(cells[1])
-      else fail Unreadable { message: "A description has to be from 1 to 120 characters." },
+    description: description_in(cells[1]),
     pack_size: PackSize.of(digits_in(cells[2]))
       else fail Unreadable { message: "A pack size has to be from 1 to 100,000." },
   })
+}
+
+// A maker's sheet of replacements.
+pub fn read_notices(text: Str) -> Pasted<SheetRow> {
+  no_headings = "The first row needs the headings Old part, New part and Qty."
+  read_rows(text, notice_columns, no_headings: no_headings, (line, cells) => SheetRow {
+    line,
+    old_part: number_in(cells[0]),
+    description: if cells[2].is_empty() { none } else { description_in(cells[2]) },
+    replacement: replacement_in(cells[1], digits_in(cells[4])),
+    reason: if cells[3].is_empty() { none } else { reason_in(cells[3]) },
+  })
+}
+
+// A slip in one cell mustn't discontinue a part, so it takes both.
+fn replacement_in(new_part: Str, quantity: Int) -> TypedReplacement? {
+  if new_part.is_empty() and quantity == 0 { return none }
+  if new_part.is_empty() or quantity == 0 {
+    fail Unreadable {
+      message: "If nothing replaces it, leave New part blank and put a Qty of 0. Otherwise give a new part and how many.",
+    }
+  }
+
+  TypedReplacement {
+    number: number_in(new_part),
+    quantity: Ratio.of(quantity)
+      else fail Unreadable { message: "A quantity has to be from 1 to 1,000." },
+  }
+}
+
+fn description_in(cell: Str) -> Description {
+  Description.of(cell)
+    else fail Unreadable { message: "A description has to be from 1 to 120 characters." }
+}
+
+fn reason_in(cell: Str) -> Reason {
+  Reason.of(cell) else fail Unreadable { message: "A reason can have up to 500 characters." }
 }
 
 fn number_in(cell: Str) -> TypedNumber {
@@ -61,12 +116,13 @@ fn digits_in(cell: Str) -> Int {
     else fail Unreadable { message: "“{cell}” has to be a whole number, in digits alone." }
 }
 
-// `read_item` is given a cell for each of `columns`, in their order. The first is the part number,
-// and the last is a count of pieces.
+// `read_item` is given a row's line, and a cell for each of `columns`, in their order. The last is
+// a count of pieces. If the rows can't be read without headings, `no_headings` is what to say.
 fn read_rows<T: Owned>(
   text: Str,
   columns: [Column],
-  read_item: fn([Text]) -> T fails Unreadable,
+  no_headings: Str? = none,
+  read_item: fn(Int, [Text]) -> T fails Unreadable,
 ) -> Pasted<T> {
   var items = List<T>(), problems = List<Problem>()
   rows = split_rows(text, separator_of(text, columns)) catch error {
@@ -80,6 +136,11 @@ fn read_rows<T: Owned>(
     none
   }
 
+  if header is none and no_headings is some(message) {
+    problems.push(Problem { line: rows.first()?.line else 1, message })
+    return Pasted { items, problems }
+  }
+
   if header is not none and headings_may_hide_row(rows[0], rows[1..]) {
     message = "A quote in the headings may take in a row. Take out the quote, or the line break."
     problems.push(Problem { line: rows[0].line, message })
@@ -87,7 +148,9 @@ fn read_rows<T: Owned>(
 
   has_separator = separators.any(it => text.has(it))
   for row in rows[if header is none { 0 } else { 1 }..] {
-    items.push(read_item(pick_cells(row, header, columns, has_separator))) catch unreadable {
+    items.push(
+      read_item(row.line, pick_cells(row, header, columns, has_separator))
+    ) catch unreadable {
       problems.push(Problem { line: row.line, message: unreadable.message })
     }
   }
@@ -184,14 +247,16 @@ fn make_thousands(before: Str, after: Str) -> Bool {
 }
 
 // A row that leaves off its last cells has room for a thousands mark, which would split its count
-// or move another cell into a needed column. Returns the number that may have been split.
-fn split_number(row: Row, positions: [Int]) -> Text? {
-  (number_at, count_at) = (positions[0], positions[positions.size - 1])
-  last_at = try positions.max()
-  if row.cells.size <= last_at + 1 { return none }
+// or move another cell into a column that's read. Returns the number that may have been split.
+fn split_number(row: Row, header: Header, columns: [Column]) -> Text? {
+  last_needed_at = try header.positions_of(columns, it => it.need is not :nothing).max()
+  if row.cells.size <= last_needed_at + 1 { return none }
+  count_at = try header.positions[columns.size - 1]
+  last_at = try header.positions_of(columns, _ => true).max()
+  numbers_at = header.positions_of(columns, it => it.has_part_numbers)
   has_other_count = row.cells[count_at + 1..].any(cell => is_digits(cell.cut(' ').0))
   for at in row.thousands_marks {
-    moves_cells = at != number_at and at < last_at and (at > count_at or has_other_count)
+    moves_cells = not numbers_at.has(at) and at < last_at and (at > count_at or has_other_count)
     if at == count_at or moves_cells { return "{row.cells[at]},{row.cells[at + 1]}" }
   }
 
@@ -200,16 +265,30 @@ fn split_number(row: Row, positions: [Int]) -> Text? {
 
 fn is_digits(text: Str) -> Bool { text.parse_digits(10) is not none }
 
-// Where each column is, and how many columns there are in all. `repeated` is the label of a column
-// that could be in either of two places.
-data Header { positions: List<Int>, width: Int, repeated: Text? }
+// Where each column is, if it's there, and how many columns there are in all. `repeated` is the
+// label of a column that could be in either of two places.
+data Header { positions: List<Int?>, width: Int, repeated: Text? }
+
+fn Header.positions_of(self, columns: [Column], is_wanted: fn(Column) -> Bool) -> List<Int> {
+  var found = List<Int>()
+  for i, column in columns {
+    if @positions[i] is some(at) and is_wanted(column) { found.push(at) }
+  }
+
+  found
+}
 
 // Digits count, or else the row "PN-100, 5 pcs" would be taken for headings, and never ordered.
 fn read_header(cells: [Text], width: Int, columns: [Column]) -> Header? {
   headings = cells.map(cell => without_punctuation(cell.lower_ascii()))
-  var positions = List<Int>(), repeated: Text? = none
+  var positions = List<Int?>(), repeated: Text? = none
   for column in columns {
-    at = try column.headings.filter_map(name => headings.find(name)).first()
+    at = column.headings.filter_map(name => headings.find(name)).first() else {
+      if column.need is not :nothing { return none }
+      positions.push(none)
+      continue
+    }
+
     rivals = headings.count(it => if column.takes_best {
       it == headings[at]
     } else {
@@ -240,17 +319,22 @@ fn pick_cells(row: Row, header: Header?, columns: [Column], has_separator: Bool)
     // A stray separator moves cells along, and then all that sticks out may be a blank one. Stray
     // quotes move them back, by joining two cells.
     may_have_moved = row.width > known.width or (row.width < known.width and row.quotes_separator)
-    if may_have_moved or known.positions.any(at => at >= cells.size) {
+    filled = known.positions_of(columns, it => it.need is :every_cell)
+    if may_have_moved or filled.any(at => at >= cells.size) {
       fail Unreadable { message: "This doesn't fit the headings in the first row." }
     }
 
-    if split_number(row, known.positions) is some(number) {
+    if split_number(row, known, columns) is some(number) {
       fail Unreadable {
         message: "If “{number}” is one number, take out its comma. If not, put a space after it, or paste the cells from a spreadsheet.",
       }
     }
 
-    return known.positions.map(at => copy cells[at])
+    return known.positions.map(it => if it is some(at) and at < cells.size {
+      copy cells[at]
+    } else {
+      ""
+    })
   }
 
   if row.may_be_thousands {

@@ -129,7 +129,9 @@ test "parts are read with their descriptions and pack sizes" {
   expect read_parts(each("B-1,Bolt, long,50", "B-1,,50", "B-1,Bolt,0", "B-1 50")).problems.size == 1
 }
 
-test "any text can be pasted" (text: Text) { _ = (read_lines(text), read_parts(text)) }
+test "any text can be pasted" (text: Text) {
+  _ = (read_lines(text), read_parts(text), read_notices(text))
+}
 
 // ## Drawn sheets
 // Each cell is given with what it should be read as, or none if it makes its row a problem.
@@ -393,4 +395,87 @@ test "a space sets off a quantity just when no row of the text has a separator" 
   is_refused = (above + below).any(it => it.has_separator)
   expect pasted.problems.any(it => it.line == above.size + 1) == is_refused
   expect pasted.items.has(TypedLine { number: "BRG", quantity: 204 }) == not is_refused
+}
+
+// ## A maker's sheet
+
+// Each row that was read, and then each problem.
+fn read_sheet(text: Str) -> List<Text> {
+  pasted = read_notices(text)
+  pasted.items.map(it => {
+    by = it.replacement.map(new => "{new.quantity} × {new.number}") else "nothing"
+    "{it.line}: {it.old_part} [{it.description else ""}] by {by} [{it.reason else ""}]"
+  }) + pasted.problems.map(it => "line {it.line}: {it.message}")
+}
+
+const all_headings = "Old part,Description,New part,Qty,Reason"
+
+test "a maker's sheet is read by its headings, in any order, and other columns are ignored" {
+  text = each(
+    "{all_headings}\nkit-1,Pump kit,brg 204,2,Unpacked\n\nSW-3,,,0,",
+    "\u{feff}REASON;Qty.;Name;Old Part;description;New part\nUnpacked;2;x;KIT-1;Pump kit;BRG 204\n\n;0;;SW-3",
+    "New part\tQty\tOld part\tPrice\tDescription\tReason\nBRG 204\t2\tKIT-1\t1,5\tPump kit\tUnpacked\n\t\n\t0\tSW-3\t\t\t",
+  )
+  expect read_sheet(text)
+    == ["2: KIT-1 [Pump kit] by 2 × BRG 204 [Unpacked]", "4: SW-3 [] by nothing []"]
+  expect read_sheet("Old part,Qty,New part\nA,1000,B\nC,0")
+    == ["2: A [] by 1000 × B []", "3: C [] by nothing []"]
+}
+
+test "a maker's sheet needs its three headings" {
+  text = each("A,B,1", "Old part,Qty\nA,0", "Part,New part,Qty\nA,B,1", "Old part,New part\nA,B")
+  expect read_sheet("\n{text}")
+    == ["line 2: The first row needs the headings Old part, New part and Qty."]
+}
+
+test "a row of a maker's sheet that's doubtful or over a limit is a problem" {
+  text = each(
+    "{all_headings}\nA-1,Old,,1,",
+    "{all_headings}\nA-1,Old,ORG-20,0,",
+    "{all_headings}\nA-1,Old,,,",
+    "{all_headings}\nA-1,Old,ORG-20,,Worn",
+    "{all_headings}\n,Old,ORG-20,1,",
+    "{all_headings}\nA-1,Old,ORG-20,1,000",
+    "{all_headings}\nA-1,Old,ORG-20,1001,",
+    "{all_headings}\nA-1,Old,ORG-20,1,Worn, and costly",
+    "{all_headings}\nA-1,{"x".repeat(121)},ORG-20,1,",
+    "{all_headings}\nA-1,Old,ORG-20,1,{"x".repeat(501)}",
+    "Old part,Qty,New part,Description\nA,1,000,B",
+    "Old part,New part,Qty,Price,Reason\nA,B,1,1,200",
+    "Old part,Description,New part,Description,Qty\nA,Bolt,B,Stud,1",
+  )
+  pasted = read_notices(text)
+  expect pasted.items.is_empty() and pasted.problems.map(it => it.line) == [2]
+}
+
+test "part numbers that are digits aren't taken for thousands" {
+  expect read_sheet("Old part,New part,Qty,Reason\n607,608,100,2027 price book")
+    == ["2: 607 [] by 100 × 608 [2027 price book]"]
+}
+
+// The row has no description or reason, and its blank cells at the end are left off.
+test "a typed row of a maker's sheet is read as it was meant, or else is a problem" (
+  places: [u8; 6],
+  quantity: Ratio,
+  price: Quantity,
+) {
+  all: List<(Text, Text)> = [
+    ("Old part", "A"),
+    ("New part", "B"),
+    ("Qty", quantity.with_commas()),
+    ("Description", ""),
+    ("Reason", ""),
+    ("Price", price.with_commas()),
+  ]
+  var columns = List<(Text, Text)>()
+  for i, column in all { columns.insert(Int(places[i]) % (i + 1), column) }
+  var cells = columns.map(it => it.1)
+  while cells.last() == "" { _ = cells.pop() }
+  text = "{columns.map(it => it.0).join(",")}\n{cells.join(",")}"
+  read = read_sheet(text)
+
+  // A price of three digits just after the quantity could be the end of that.
+  is_doubtful = max(quantity, price) >= 1000 or (price >= 100 and text.contains("Qty,Price"))
+  expect read == ["2: A [] by {quantity} × B []"]
+    or (is_doubtful and read.size == 1 and read[0].starts_with("line 2"))
 }
