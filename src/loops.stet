@@ -123,6 +123,10 @@ pub fn loop_through(parts: Parts, number: Text) -> List<Text>? {
   chain.reversed()
 }
 
+pub fn refusal(chain: [Text]) -> Text {
+  "That would make a loop: {chain.join(" → ")}. Replacements run one way."
+}
+
 // A search from a part on a loop follows it to the chain's end, and from there to where it began.
 proof fn goes_round(parts: Parts, start: Text, reached: Map<Text, Text>, chain: [Text]) {
   require is_closed(parts, start, reached)

@@ -137,7 +137,7 @@ pub fn record(edit db: State, tx: Tx, number: Text, status: Status, reason: Reas
   db.parts.put(number, part)
   if loops.loop_through(db.parts, number) is some(chain) {
     proof loops.loop_led_back(parts_before, db.parts, number, status, chain)
-    fail calls.invalid("That would make a loop: {chain.join(" → ")}. Replacements run one way.")
+    fail calls.invalid(loops.refusal(chain))
   }
 
   proof loops.new_loop_has_changed_part(parts_before, db.parts, number)

@@ -1,0 +1,166 @@
+// Works out what a maker's sheet would do to the catalog, and what's wrong with it.
+import ../share/values { Description, Reason, SheetRow, max_replacements, part_number }
+import ./loops
+import ./state { Part, Parts, Replacement, Status }
+
+// `reason` is for the old parts whose rows have none.
+pub data Sheet { rows: List<SheetRow>, reason: Reason? }
+
+// Only a loop has several lines.
+pub data Problem { lines: List<Int>, message: Text }
+
+// In each of these, `line` is that of the old part's first row. `overrules` is a notice's id.
+pub data Draft { number: Text, line: Int, status: Status, reason: Reason, overrules: Int? }
+pub data Entry { number: Text, line: Int, description: Description }
+pub data PassedOver { number: Text, line: Int, notice_id: Int }
+
+// Each list is in the sheet's order. An old part whose own rows have a problem is in no other.
+pub data Plan {
+  problems: List<Problem> = [],
+  entries: List<Entry> = [],
+  notices: List<Draft> = [],
+  passed_over: List<PassedOver> = [],
+}
+
+// Each old part's rows, in the order of their first.
+type OldParts = Map<Text, List<SheetRow>>
+
+pub fn plan_for(parts: Parts, sheet: Sheet) -> Plan {
+  var old_parts: OldParts = Map(), plan = Plan {}
+  for row in sheet.rows {
+    old_parts.get_or_insert(part_number(row.old_part), []).push(row)
+  }
+
+  for number, rows in old_parts {
+    problems = replacement_problems(parts, old_parts, number, rows)
+      + disagreements(number, "descriptions", rows, it => it.description.map(text => Text(text)))
+      + disagreements(number, "reasons", rows, it => it.reason.map(text => Text(text)))
+    plan.add(parts.get(number), number, rows, sheet.reason, problems)
+  }
+
+  plan.problems.append(loop_problems(parts, old_parts))
+  plan.problems.sort_by(it => it.lines.first() else 0)
+  plan
+}
+
+// `saved` is the old part as the catalog has it.
+fn Plan.add(
+  edit self,
+  saved: Part?,
+  number: Text,
+  rows: [SheetRow],
+  sheet_reason: Reason?,
+  take problems: List<Problem>,
+) {
+  (line, status) = (rows[0].line, status_of(rows))
+  description = rows.filter_map(it => copy it.description).first()
+  reason = rows.filter_map(it => copy it.reason).first() else sheet_reason
+  repeated = if saved is some(part) and says_the_same(part.status, status) {
+    part.notice_id
+  } else {
+    none
+  }
+
+  if saved is none and description is none {
+    problems.push(problem(line, "{number} isn't in the catalog, so it needs a description."))
+  }
+
+  if repeated is none and reason is none {
+    problems.push(problem(line, "{number} needs a reason. Give it one, or type one for the sheet."))
+  }
+
+  if not problems.is_empty() {
+    @problems.append(problems)
+  } else if repeated is some(notice_id) {
+    @passed_over.push(PassedOver { number, line, notice_id })
+  } else if reason is some(why) {
+    @notices.push(Draft { number, line, status, reason: why, overrules: saved?.notice_id })
+    if saved is none and description is some(text) {
+      @entries.push(Entry { number, line, description: text })
+    }
+  }
+}
+
+fn problem(line: Int, message: Text) -> Problem { Problem { lines: [line], message } }
+
+fn new_part(row: SheetRow) -> Text? { row.replacement.map(it => part_number(it.number)) }
+
+// Too many replacements are a problem, and then the first few only serve to look for loops.
+fn status_of(rows: [SheetRow]) -> Status {
+  var replacements = rows.filter_map(row => row.replacement.map(it => Replacement {
+    number: part_number(it.number),
+    quantity: it.quantity,
+  }))
+
+  replacements.truncate(max_replacements)
+  if replacements.is_empty() { :discontinued } else { :replaced(replacements) }
+}
+
+fn says_the_same(saved: Status, status: Status) -> Bool {
+  saved is not :current
+    and saved.replacements().sorted_by(it => it.number[..])
+      == status.replacements().sorted_by(it => it.number[..])
+}
+
+fn replacement_problems(
+  parts: Parts,
+  old_parts: OldParts,
+  number: Str,
+  rows: [SheetRow],
+) -> List<Problem> {
+  var problems = List<Problem>(), lines = Map<Text, Int>()
+  for i, row in rows {
+    if i > 0 and (row.replacement is none or rows[0].replacement is none) {
+      message = "{number} is on line {rows[0].line} too. A part that nothing replaces can only have one row."
+      problems.push(problem(row.line, message))
+    } else if i == max_replacements {
+      problems.push(problem(row.line, "{number} can have up to {max_replacements} replacements."))
+    }
+
+    new = new_part(row) else continue
+    if lines.get(new) is some(line) {
+      problems.push(
+        problem(row.line, "{new} is listed twice for {number}, here and on line {line}.")
+      )
+      continue
+    }
+
+    lines[new] = row.line
+    if not parts.has(new) and not old_parts.has(new) {
+      problems.push(problem(row.line, "{new} isn't in the catalog. Enter it as a part first."))
+    }
+  }
+
+  problems
+}
+
+// The rows whose `cell` is neither blank nor the same as the first one that's filled in.
+fn disagreements(
+  number: Str,
+  what: Str,
+  rows: [SheetRow],
+  cell: fn(SheetRow) -> Text?,
+) -> List<Problem> {
+  first = rows.first_where(it => cell(it) is not none) else return []
+  rows
+    .filter(it => cell(it) is not none and cell(it) != cell(first))
+    .map(it => problem(it.line, "{number} has two {what}, here and on line {first.line}."))
+}
+
+fn loop_problems(parts: Parts, old_parts: OldParts) -> List<Problem> {
+  var trial = copy parts
+  for number, rows in old_parts {
+    // allow(lost-edit): This copy is only searched, and only its statuses count.
+    trial.put(number, Part { description: "On trial", pack_size: 1, status: status_of(rows) })
+  }
+
+  loops.loops_from(trial, old_parts.keys()).map(chain => {
+    var lines = List<Int>()
+    for i in 1..chain.size {
+      rows = old_parts.get(chain[i - 1]) else continue
+      if rows.first_where(it => new_part(it) == chain[i]) is some(row) { lines.push(row.line) }
+    }
+
+    Problem { lines: lines.sorted(), message: loops.refusal(chain) }
+  })
+}
