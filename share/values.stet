@@ -25,6 +25,9 @@ pub data NewPart { number: TypedNumber, description: Description, pack_size: Pac
 pub data TypedLine { number: TypedNumber, quantity: Quantity }
 pub data TypedReplacement { number: TypedNumber, quantity: Ratio = 1 }
 
+pub const max_sheet_rows = 5_000
+pub const too_many_rows = "A sheet can have up to 5,000 rows besides its headings. Split the sheet."
+
 // A row of a maker's sheet. `replacement` is none if it says that nothing replaces the old part.
 pub data SheetRow {
   line: Int,

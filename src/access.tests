@@ -22,6 +22,7 @@ test "each route keeps users apart" with scenarios {
     :shared("/_calls/account/join"),
     :shared("/_calls/reset/*"),
     :shared("/_calls/explaining/*"),
+    :shared("/_calls/importing/*"),
     :shared("/_calls/notices/*"),
     :shared("/_calls/parts/*"),
     :shared("/_calls/sample/*"),
@@ -147,8 +148,8 @@ fn change_in_every_way(client: TestClient, id: Text, notice: Int) -> List<Reply>
 
 // This lists what a buyer may use after `except`, so that a route that's added later is refused.
 const only_for_editors = """
-  /_calls/parts/* /_calls/notices/* except /_calls/parts/browse /_calls/parts/sheet
-  /_calls/parts/suggest /_calls/notices/newest
+  /_calls/parts/* /_calls/notices/* /_calls/importing/* except /_calls/parts/browse
+  /_calls/parts/sheet /_calls/parts/suggest /_calls/notices/newest
   """
 
 // This is called for each of two users, on one server.

@@ -2,7 +2,7 @@
 import calls
 import fields
 import server/backend { User }
-import ../share/values { Quantity, part_number, without_punctuation }
+import ../share/values { Quantity, part_number }
 import ./amounts { Amount, pieces_of }
 import ./merging
 import ./ordering { Purchase }
@@ -185,8 +185,7 @@ fn row(parts: Parts, purchase: Purchase, sources: [Source]) -> OrderRow {
 }
 
 fn gap(parts: Parts, missing: Amount, sources: [Source]) -> Gap {
-  similar = parts.all_with_key(it => it.unpunctuated, without_punctuation(missing.number))
-  lookalikes = if parts.has(missing.number) { [] } else { similar.limit(3).keys() }
+  lookalikes = shown.lookalikes(parts, missing.number)
   description = shown.description(parts, missing.number)
   Gap { missing: amount(parts, missing), description, sources, lookalikes }
 }

@@ -7,10 +7,12 @@ import ../share/values { ListName, NewPart, Quantity, TypedLine, TypedNumber }
 import ./access
 import ./account
 import ./explaining
+import ./importing
 import ./lists
 import ./news { News }
 import ./notices { NewNotice }
 import ./parts
+import ./planning { Sheet }
 import ./state { Details, Line, State }
 
 // The two are the same, except that everyone else may have any lists at all in each, or none.
@@ -44,6 +46,7 @@ pub type Read =
   | browse(Query)
   | suggest(Text)
   | sheet(Text)
+  | preview(Sheet)
   | mine
   | open(Text)
 
@@ -61,6 +64,7 @@ pub fn reads_alike(user: User, db: State, other: State, asked: Read) -> ProofOnl
     :browse(query) => agree(db, other, it => parts.browse(user, it, query))
     :suggest(typed) => agree(db, other, it => parts.suggest(user, it, typed))
     :sheet(typed) => agree(db, other, it => parts.sheet(user, it, typed))
+    :preview(sheet) => agree(db, other, it => importing.preview(user, it, sheet))
     :mine => agree(db, other, it => lists.mine(user, it))
     :open(id) => agree(db, other, it => lists.open(user, it, id))
   }

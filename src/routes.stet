@@ -4,6 +4,7 @@ import server/http
 import ./account
 import ./account_mail
 import ./explaining
+import ./importing
 import ./lists
 import ./notices
 import ./parts
@@ -23,6 +24,7 @@ pub fn config() -> http.Config {
 pub fn add(edit router: backend.Router) {
   account.add_routes(edit router)
   explaining.add_routes(edit router)
+  importing.add_routes(edit router)
   lists.add_routes(edit router)
   notices.add_routes(edit router)
   parts.add_routes(edit router)

@@ -1,4 +1,5 @@
 // Parts, notices and changes as the page shows them, with names and descriptions filled in.
+import ../share/values { without_punctuation }
 import ./account
 import ./state { Change, Details, Notice, Parts, State, Status }
 
@@ -24,6 +25,12 @@ pub fn amount(parts: Parts, number: Text, pieces: Int) -> ShownAmount {
 
 // It's empty if the part isn't in the catalog.
 pub fn description(parts: Parts, number: Text) -> Text { parts.get(number)?.description else "" }
+
+// A few of the catalog's numbers that differ only in punctuation from one that isn't there.
+pub fn lookalikes(parts: Parts, number: Text) -> List<Text> {
+  if parts.has(number) { return [] }
+  parts.all_with_key(it => it.unpunctuated, without_punctuation(number)).limit(3).keys()
+}
 
 // `is_in_force` is false once a newer notice for the same part has been published.
 pub data ShownNotice {

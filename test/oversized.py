@@ -25,8 +25,11 @@ def good_calls(part, list_id):
     line, details = {"number": part, "quantity": 1}, {"description": "A part", "pack_size": 1}
     new_part = {"number": f"{part}-NEW", **details}
     notice = {"verdict": "replaced", "replacements": [{"number": "0", "quantity": 1}], "reason": "Old"}
+    row = {"line": 2, "old_part": part, "description": "Old", "replacement": {"number": "0", "quantity": 1}, "reason": "Old"}
+    sheet = {"rows": [row], "reason": "Old"}
     return {
         "explaining/one_part": {"typed": part, "quantity": 1},
+        "importing/preview": {"sheet": sheet},
         "lists/add_lines": {"id": list_id, "lines": [line]},
         "lists/change_line": {"id": list_id, "line_id": 1, "change": {"was": line, "now": line}},
         "lists/correct": {"id": list_id, "wrong": part, "right": "0"},
