@@ -28,6 +28,9 @@ pub data TypedReplacement { number: TypedNumber, quantity: Ratio = 1 }
 pub const max_sheet_rows = 5_000
 pub const too_many_rows = "A sheet can have up to 5,000 rows besides its headings. Split the sheet."
 
+// The code of the refusal that a sheet gets if its preview is out of date.
+pub const stale_preview = "stale_preview"
+
 // A row of a maker's sheet. `replacement` is none if it says that nothing replaces the old part.
 pub data SheetRow {
   line: Int,

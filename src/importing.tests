@@ -1,10 +1,15 @@
+import calls { ExportCall }
+import tasks
 import extra/data_table { Query }
-import server/scenarios { TestClient }
+import server/scenarios { TestClient, kill, start }
 import ./account { joined, signed_in }
+import ./lists { save_list }
 import ./main { play }
 import ./notices { declaring, replacing }
-import ./parts { add_part }
+import ./parts { add_part, delete_part, edit_part }
+import ./people { invited }
 import ./planning { first_rows, plan_texts, sheet_of }
+import ./explaining
 
 with scenarios
 
@@ -71,5 +76,200 @@ test "only an editor previews a sheet, of up to 5,000 rows" {
     rows = List.filled_by(5001, i => "D-{i},Old,,0,")
     expect previewed(editor_with(), rows.map(it => it[..])) fails e
       and e.message == "A sheet can have up to 5,000 rows besides its headings. Split the sheet."
+  })
+}
+
+// ## Publishing
+
+// Previews the sheet now, and returns the call that would publish it.
+pub fn publishing(editor: TestClient, rows: [Str]) -> ExportCall<Int> {
+  Server.importing.publish(sheet_of(rows), Seen.of(previewed(editor, rows).fingerprint))
+}
+
+// "" if the call succeeds, and otherwise its refusal's code or message.
+fn outcome(editor: TestClient, call: ExportCall<Int>) -> Text {
+  _ = editor.send(call) catch error { return error.code else error.message }
+  ""
+}
+
+fn ordered(client: TestClient, number: Str) -> List<Text> {
+  client.send(Server.explaining.one_part(number, 1)).rows.map(it => "{it.needed} × {it.number}")
+}
+
+test "a sheet's notices are ordinary ones, in the order of their first rows, and are news" {
+  play(() => {
+    (_, (ed, _), ann) = (editor_with(), invited("ed", :editor), joined("ann"))
+    id = save_list(ann, "Pumps", [("KIT-1", 4), ("BRG-204", 3), ("SW-3", 1)])
+    expect ed.send(publishing(ed, first_rows())) == 3
+    list = ann.send(Server.lists.open(id))
+    expect list.notices.map(it => {
+      by = it.replacements.map(new => "{new.pieces} × {new.number}").join(" + ")
+      "{it.id}: {it.number} ({it.description}) → [{by}] {it.reason}, by {it.editor}"
+    })
+      == [
+        "3: SW-3 (Mercury switch) → [] Banned, by ed",
+        "2: BRG-204 (Open bearing) → [1 × BRG-6204] 2027 price book, by ed",
+        "1: KIT-1 (Pump kit) → [2 × BRG-204 + 3 × ORG-20] No longer packed, by ed",
+      ]
+    expect list.notices.all(it => it.at == list.notices[0].at) and list.changes.is_empty()
+    order = list.order else panic("a short list has few steps")
+    expect order.rows.map(it => "{it.number}: {it.needed} {it.packs} {it.surplus}")
+      == ["BRG-6204: 11 2 9", "ORG-20: 12 1 13"]
+    expect order.gaps.map(it => it.missing.number) == ["SW-3"]
+    expect ann.send(Server.parts.sheet("KIT-1")).details.pack_size == 1
+  })
+}
+
+test "a sheet that's imported again only publishes what differs" {
+  play(() => {
+    ed = editor_with()
+    _ = ed.send(publishing(ed, first_rows()))
+    again = [
+      "kit-1,,ORG-20,3,Split", "SW-3,Switch,,0,", "BRG-204,,BRG-6204,1,ISO", "KIT-1,,BRG-204,2,",
+    ]
+    expect plan_texts(previewed(ed, again).plan)
+      == ["pass over KIT-1, as in 1", "pass over SW-3, as in 3", "pass over BRG-204, as in 2"]
+    expect ed.send(publishing(ed, again)) == 0 and catalog_size(ed) == (5, 3)
+
+    expect ed.send(publishing(ed, ["kit-1,Renamed,ORG-20,4,"] + again[1..])) == 1
+    kit = ed.send(Server.parts.sheet("KIT-1"))
+    expect kit.notices.map(it => it.id) == [4, 1] and kit.details.description == "Pump kit"
+    expect ed.send(publishing(ed, ["BRG6204,Bearing,ORG-20,1,"])) == 1
+  })
+}
+
+test "a sheet with a problem saves nothing" {
+  play(() => {
+    ed = editor_with()
+    rows = first_rows() + [each("A-1,,ORG-20,1,", "A-1,Old,NOPE,1,", "ORG-20,,KIT-1,1,")]
+    expect outcome(ed, publishing(ed, rows)) == "A sheet with a problem can't be published."
+    expect catalog_size(ed) == (2, 0)
+  })
+}
+
+test "a sheet may turn a replacement round, with its rows in either order" {
+  play(() => {
+    ed = editor_with(["A", "B", "C"])
+    _ = ed.send(replacing("A", [("B", 1)]))
+    expect ed.send(publishing(ed, each(["B,,A,1,", "A,,C,1,"], ["A,,C,1,", "B,,A,1,"]))) == 2
+    expect ordered(ed, "B") == ["1 × C"]
+  })
+}
+
+test "a sheet's entry of a number that was once deleted is a change" {
+  play(() => {
+    (ed, ann) = (editor_with(["SW-3"]), joined("ann"))
+    delete_part(ed, "SW-3")
+    id = save_list(ann, "Switches", [("SW-3", 1)])
+    call = publishing(ed, first_rows())
+    expect ann.send(call) fails e and e.kind is :forbidden
+    _ = ed.send(call)
+    list = ann.send(Server.lists.open(id))
+    expect list.notices.map(it => it.id) == [3]
+    expect list.changes.map(it => (it.was is none, copy it.became?.description))
+      == [(true, "Mercury switch")]
+  })
+}
+
+// What another editor does between the preview and the publishing.
+table Meanwhile                | stops_it: Bool {
+  enters_old_part              | true
+  enters_and_deletes_old_part  | true
+  edits_new_part               | true
+  edits_and_restores_new_part  | true
+  deletes_new_part             | true
+  retires_new_part             | true
+  repeats_a_passed_over_notice | true
+  saves_same_details           | false
+  retires_another_part         | false
+  enters_lookalike             | false
+  replaces_another_by_new_part | false
+}
+
+fn Meanwhile.happen(self, editor: TestClient) {
+  match self {
+    :enters_old_part => add_part(editor, "SW-3", 1, "Mercury switch")
+    :enters_and_deletes_old_part => {
+      add_part(editor, "SW-3")
+      delete_part(editor, "SW-3")
+    }
+    :edits_new_part => edit_part(editor, "ORG-20", 5, "O-ring")
+    :edits_and_restores_new_part => for size in [5, 25] {
+      edit_part(editor, "ORG-20", size, "O-ring")
+    }
+    :deletes_new_part => delete_part(editor, "ORG-20")
+    :retires_new_part => _ = editor.send(declaring("ORG-20", :discontinued))
+    :repeats_a_passed_over_notice => _ = editor.send(declaring("A", :discontinued, seen: 1))
+    :saves_same_details => edit_part(editor, "ORG-20", 25, "O-ring")
+    :retires_another_part => {
+      add_part(editor, "ZZ-9")
+      edit_part(editor, "ZZ-9", 2)
+      _ = editor.send(declaring("ZZ-9", :discontinued))
+    }
+    :enters_lookalike => add_part(editor, "SW3")
+    :replaces_another_by_new_part => _ = editor.send(replacing("B", [("ORG-20", 1)]))
+  }
+}
+
+test "a sheet is stopped just when a part that it names has been touched since its preview" {
+  meanwhile = Meanwhile.all[each(0..Meanwhile.all.size)]
+  play(() => {
+    ed = editor_with(["A", "B"])
+    _ = ed.send(declaring("A", :discontinued))
+    call = publishing(ed, first_rows() + ["A,,,0,"])
+    meanwhile.happen(ed)
+    (part_count, notice_count) = catalog_size(ed)
+    expect outcome(ed, call) == if meanwhile.stops_it { stale_preview } else { "" }
+    added = if meanwhile.stops_it { 0 } else { 3 }
+    expect catalog_size(ed) == (part_count + added, notice_count + added)
+  })
+}
+
+test "a sheet can't be published on another's preview" {
+  play(() => {
+    ed = editor_with()
+    seen = Seen.of(previewed(ed, ["A,Old,ORG-20,1,"]).fingerprint)
+    other = sheet_of([each("A,Old,ORG-20,2,", "A,Older,ORG-20,1,", "A,Old,ORG-20,1,Worn")])
+    expect outcome(ed, Server.importing.publish(other, seen)) == stale_preview
+  })
+}
+
+test "of two sheets, or a sheet and a notice, that make a loop at once, just one is published" {
+  is_single = each(false, true)
+  play(() => {
+    editors = [editor_with(["P", "Q", "R", "S"]), invited("ed", :editor).0]
+    for call in [replacing("Q", [("R", 1)]), replacing("S", [("P", 1)])] {
+      _ = editors[0].send(call)
+    }
+
+    sheets: List<List<Str>> = [["P,,Q,1,", "OWN-0,Old,,0,"], ["R,,S,1,", "OWN-1,Old,,0,"]]
+    second = if is_single { replacing("R", [("S", 1)]) } else { publishing(editors[1], sheets[1]) }
+    both = [publishing(editors[0], sheets[0]), second]
+    outcomes = simulate(only: [], () => tasks.map_index(2, i => outcome(editors[i], both[i])))
+    expect outcomes.count(it => it == "") == 1
+    loser = if outcomes[0] == "" { 1 } else { 0 }
+    expect if is_single and loser == 1 {
+      outcomes[1].starts_with("That would make a loop")
+    } else {
+      outcomes[loser] == stale_preview
+    }
+
+    expect previewed(editors[loser], sheets[loser]).plan.problems.map(it => it.message) == [
+      "That would make a loop: {["P → Q → R → S → P", "R → S → P → Q → R"][loser]}. Replacements run one way.",
+    ]
+    expect editors[loser].send(Server.parts.sheet("OWN-{loser}")) fails e and e.kind is :not_found
+  })
+}
+
+test "a sheet is published whole and once, even if the server crashes" {
+  play(() => {
+    ed = editor_with()
+    (call, same_call) = (publishing(ed, first_rows()), ed.with_header("idempotency-key", "sheet"))
+    _ = simulate(() => same_call.post_call(call))
+    expect catalog_size(ed) is (2, 0) | (5, 3)
+    expect same_call.send(call) == 3
+    kill()
+    start([])
+    expect catalog_size(ed) == (5, 3) and outcome(ed, call) == stale_preview
   })
 }

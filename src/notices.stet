@@ -5,6 +5,7 @@ import ../share/values { Reason, TypedReplacement, max_replacements, part_number
 import ./access
 import ./changes
 import ./loops
+import ./planning { Draft }
 import ./roles { Role }
 import ./shown { ShownNotice }
 import ./state { Notice, Parts, Replacement, Replacements, State, Status }
@@ -125,6 +126,26 @@ pub fn record(edit db: State, tx: Tx, number: Text, status: Status, reason: Reas
   claim changes.keeps_details(old db, db)
 
   spec parts_before = db.parts
+  id = save(edit db, tx, number, status, reason)
+  if loops.loop_through(db.parts, number) is some(chain) {
+    proof loops.loop_led_back(parts_before, db.parts, number, status, chain)
+    fail calls.invalid(loops.refusal(chain))
+  }
+
+  proof loops.new_loop_has_changed_part(parts_before, db.parts, number)
+  id
+}
+
+// The same for a sheet's notices. Loops are only looked for after the last, since a later notice
+// may undo one.
+pub fn record_all(edit db: State, tx: Tx, drafts: [Draft]) {
+  for it in drafts { _ = save(edit db, tx, it.number, it.status, it.reason) }
+  if loops.loops_from(db.parts, drafts.map(it => copy it.number)).first() is some(chain) {
+    fail calls.invalid(loops.refusal(chain))
+  }
+}
+
+fn save(edit db: State, tx: Tx, number: Text, status: Status, reason: Reason) -> Int {
   var part = access.part(db, number)
   if status is :current and part.status is :current {
     fail calls.invalid("{number} is already a current part.")
@@ -135,11 +156,5 @@ pub fn record(edit db: State, tx: Tx, number: Text, status: Status, reason: Reas
   part.status = status
   part.notice_id = id
   db.parts.put(number, part)
-  if loops.loop_through(db.parts, number) is some(chain) {
-    proof loops.loop_led_back(parts_before, db.parts, number, status, chain)
-    fail calls.invalid(loops.refusal(chain))
-  }
-
-  proof loops.new_loop_has_changed_part(parts_before, db.parts, number)
   id
 }

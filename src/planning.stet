@@ -1,4 +1,5 @@
 // Works out what a maker's sheet would do to the catalog, and what's wrong with it.
+import json { Json }
 import ../share/values { Description, Reason, SheetRow, max_replacements, part_number }
 import ./loops
 import ./state { Part, Parts, Replacement, Status }
@@ -21,6 +22,21 @@ pub data Plan {
   notices: List<Draft> = [],
   passed_over: List<PassedOver> = [],
 }
+
+// No two plans have the same text. A Status is written out here, since it's a saved type.
+pub fn Plan.to_json(self) -> Text {
+  Plan { problems, entries, notices, passed_over } = self
+  drafts = notices.map(draft => {
+    Draft { number, line, status, reason, overrules } = draft
+    (copy number, line, status.replacements().map(it => (copy it.number, it.quantity)), copy reason, overrules)
+  })
+
+  json.encode((problems, entries, drafts, passed_over))
+}
+
+Problem is Json
+Entry is Json
+PassedOver is Json
 
 // Each old part's rows, in the order of their first.
 type OldParts = Map<Text, List<SheetRow>>
@@ -83,7 +99,7 @@ fn Plan.add(
 
 fn problem(line: Int, message: Text) -> Problem { Problem { lines: [line], message } }
 
-fn new_part(row: SheetRow) -> Text? { row.replacement.map(it => part_number(it.number)) }
+pub fn new_part(row: SheetRow) -> Text? { row.replacement.map(it => part_number(it.number)) }
 
 // Too many replacements are a problem, and then the first few only serve to look for loops.
 fn status_of(rows: [SheetRow]) -> Status {

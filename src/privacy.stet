@@ -152,6 +152,7 @@ pub type CatalogWrite =
   | update(Text, Edit<Details>)
   | delete(Text, Seen<Details>)
   | publish(Text, Seen<Int?>, NewNotice)
+  | publish_sheet(Sheet, Seen<Text>)
 
 pub fn writes_catalog_alike(edit a: World, edit b: World, asked: CatalogWrite) -> ProofOnly<Bool>
     fails nothing {
@@ -167,5 +168,7 @@ pub fn writes_catalog_alike(edit a: World, edit b: World, asked: CatalogWrite) -
       agree_on(edit a, edit b, (db, tx) => parts.delete(edit db, edit tx, number, seen))
     :publish(number, seen, notice) =>
       agree_on(edit a, edit b, (db, tx) => notices.publish(edit db, edit tx, number, seen, notice))
+    :publish_sheet(sheet, seen) =>
+      agree_on(edit a, edit b, (db, tx) => importing.publish(edit db, edit tx, sheet, seen))
   }
 }

@@ -30,6 +30,7 @@ def good_calls(part, list_id):
     return {
         "explaining/one_part": {"typed": part, "quantity": 1},
         "importing/preview": {"sheet": sheet},
+        "importing/publish": {"sheet": sheet, "previewed": call("importing/preview", sheet=sheet)["fingerprint"]},
         "lists/add_lines": {"id": list_id, "lines": [line]},
         "lists/change_line": {"id": list_id, "line_id": 1, "change": {"was": line, "now": line}},
         "lists/correct": {"id": list_id, "wrong": part, "right": "0"},
@@ -68,7 +69,8 @@ def swellings(value):
     elif isinstance(value, list) and isinstance(value[0], int):
         yield lambda _: list(range(SIZE // 8))
     elif isinstance(value, list):
-        yield lambda items: [{**items[0], "number": f"{i}"} for i in range(SIZE // (len(json.dumps(items)) + 4))]
+        number = "old_part" if "old_part" in value[0] else "number"
+        yield lambda items: [{**items[0], number: f"{i}"} for i in range(SIZE // (len(json.dumps(items)) + 4))]
         for swell in swellings(value[0]):
             yield lambda items, swell=swell: [swell(items[0])]
     elif isinstance(value, dict):
@@ -91,7 +93,7 @@ def timed(name, part, swell):
 
 
 def check():
-    shapes = good_calls("", "")
+    shapes = good_calls("P", "")
     assert set(shapes) == set(exports()), "Give each export a call in good_calls."
     for start in range(0, PARTS, 5_000):
         parts = [{"number": f"{i}", "description": "A part", "pack_size": 1} for i in range(start, start + 5_000)]
