@@ -1,7 +1,8 @@
 import calls { ExportCall }
 import tasks
+import test_tabs { BrowserTab, css }
 import extra/data_table { Query }
-import server/scenarios { TestClient, kill, start }
+import server/scenarios { TestClient, kill, start, wait }
 import ./account { joined, signed_in }
 import ./lists { save_list }
 import ./main { play }
@@ -9,7 +10,7 @@ import ./notices { declaring, replacing }
 import ./parts { add_part, delete_part, edit_part }
 import ./people { invited }
 import ./planning { first_rows, plan_texts, sheet_of }
-import ./explaining
+import ./explaining { order_rows }
 
 with scenarios
 
@@ -271,5 +272,177 @@ test "a sheet is published whole and once, even if the server crashes" {
     kill()
     start([])
     expect catalog_size(ed) == (5, 3) and outcome(ed, call) == stale_preview
+  })
+}
+
+// ## Through the page
+
+fn text_of(rows: [Str]) -> Text {
+  "Old part,Description,New part,Qty,Reason\n{rows.join("\n")}"
+}
+
+fn open_preview(editor: TestClient, rows: [Str]) -> BrowserTab {
+  tab = editor.open_tab("/notices")
+  tab.click("Import notices")
+  tab.paste("The maker's sheet", text_of(rows))
+  tab.type("Reason for parts that have none", "2027 price book")
+  tab.click("Preview")
+  tab
+}
+
+// The problems, the notices that overrule, the others, the parts to enter and those passed over.
+fn counts(tab: BrowserTab) -> Text { tab.texts(css(".stats dt + dd")).join(" ") }
+
+fn cells(tab: BrowserTab, title: Str) -> List<Text> {
+  tab.texts(css("section[aria-label='{title}'] tbody td"))
+}
+
+test "an editor reads a sheet's preview and publishes it, and a buyer's list follows"
+    with test_tabs {
+  play(() => {
+    (ed, ann) = (editor_with(), joined("ann"))
+    id = save_list(ann, "Pumps", [("KIT-1", 4), ("BRG-204", 3), ("SW-3", 1)])
+    (list, tab) = (ann.open_tab("/lists/{id}"), open_preview(ed, first_rows()))
+    expect counts(tab) == "0 0 3 3 0" and catalog_size(ed) == (2, 0)
+    expect cells(tab, "Other notices").chunks(4).map(it => it.join(" | ")) == [
+      "2 | KIT-1 Pump kit | 2 × BRG-204 Open bearing 3 × ORG-20 O-ring | No longer packed",
+      "3 | BRG-204 Open bearing | 1 × BRG-6204 Sealed bearing | 2027 price book",
+      "4 | SW-3 Mercury switch | Nothing. It's discontinued. | Banned",
+    ]
+    expect cells(tab, "Parts to enter")[..4] == ["2", "KIT-1 Pump kit", "1", ""]
+
+    tab.set_network(each(:ok, :lost_reply(1)), only: "/_calls/importing/publish")
+    tab.click("Publish 3 notices")
+    wait(45s)
+    expect tab.address() == "/notices" and tab.count(css(".notice")) == 3
+    expect not tab.screen().contains("Old part,Description")
+    expect order_rows(list) == ["BRG-6204: 11 10 2 9", "ORG-20: 12 25 1 13"]
+    expect list.is_visible("3 new notices affect this list")
+  })
+}
+
+test "a preview shows what's passed over, what's overruled, and a doubtful number" with test_tabs {
+  play(() => {
+    ed = editor_with()
+    _ = ed.send(publishing(ed, first_rows()))
+    tab = open_preview(ed, first_rows().reversed())
+    expect counts(tab) == "0 0 0 0 3" and tab.is_visible("There's nothing to publish.")
+    expect tab.count(css("button.primary")) == 0
+    expect cells(tab, "Parts passed over")[3..6]
+      == ["3", "SW-3 Mercury switch", "Notice 3 already says the same."]
+
+    more = ["kit-1,,ORG-20,4,", "X,Old,,0,", "BRG6204,Bearing,ORG-20,1,"]
+    tab.type("The maker's sheet", text_of(first_rows()[..3] + more))
+    tab.click("Preview")
+    expect counts(tab) == "0 1 2 2 2" and tab.is_visible("1 with a warning")
+    expect cells(tab, "Notices that overrule another")[2]
+      == "2 × BRG-204 Open bearing 4 × ORG-20 O-ring No longer packed"
+    expect tab.texts(css("td .notice h3")) == ["KIT-1 is replaced by 2 × BRG-204 + 3 × ORG-20"]
+    expect cells(tab, "Parts to enter")[..4]
+      == ["7", "BRG6204 Bearing", "1", "Differs only in punctuation from BRG-6204."]
+    tab.click("Publish 3 notices")
+    expect catalog_size(ed) == (7, 6)
+  })
+}
+
+test "a mistaken row is a problem that names its line, and can't be published" with test_tabs {
+  row = each(
+    "A-1,,ORG-20,1,",
+    "A-1,Old,NOPE,1,",
+    "A-1,Old,,1,",
+    "A-1,Old,ORG-20,0,",
+    "A-1,Old,ORG-20,1,000",
+    "KIT-1,,org-20,1,",
+    "KIT-1,,BRG-6204,1,Too costly",
+    "SW-3,,ORG-20,1,",
+  )
+  play(() => {
+    ed = editor_with()
+    tab = open_preview(ed, first_rows() + [row])
+    expect cells(tab, "Problems").size == 2 and cells(tab, "Problems")[0] == "6"
+    expect tab.count(css("button.primary")) == 0 and catalog_size(ed) == (2, 0)
+  })
+}
+
+test "a loop is shown with its parts and its lines" with test_tabs {
+  play(() => {
+    tab = open_preview(editor_with(), first_rows() + ["BRG-6204,,KIT-1,1,"])
+    expect cells(tab, "Problems") == [
+      "2",
+      "That would make a loop: KIT-1 → BRG-204 → BRG-6204 → KIT-1. Replacements run one way. It's on lines 2, 3, 6.",
+    ]
+  })
+}
+
+test "every problem can be read, however many there are" with test_tabs {
+  ending = each("Old,NOPE,1,", "Old,ORG-20,one,")
+  play(() => {
+    rows = List.filled_by(30, i => "A-{i},{ending}")
+    tab = open_preview(editor_with(), rows.map(it => it[..]))
+    expect tab.texts(css("section h2 .badge")) == ["30"]
+    tab.click("Next page")
+    expect cells(tab, "Problems").chunks(2).map(it => copy it[0]) == ["27", "28", "29", "30", "31"]
+  })
+}
+
+test "a preview goes once the sheet or its reason is changed" with test_tabs {
+  play(() => {
+    tab = open_preview(editor_with(), first_rows())
+    expect tab.is_visible("Publish 3 notices")
+    tab.type(each("The maker's sheet", "Reason for parts that have none"), "Another")
+    expect not tab.is_visible("Publish 3 notices") and counts(tab) == ""
+  })
+}
+
+test "an editor whose preview is out of date is told, keeps their text and gets a new one"
+    with test_tabs {
+  play(() => {
+    (admin, (ed, _)) = (editor_with(), invited("ed", :editor))
+    tab = open_preview(ed, first_rows())
+    add_part(admin, "SW-3", 1, "Float switch")
+    wait(5s)
+    tab.click("Publish 3 notices")
+    expect tab.screen().split_text("Nothing was saved, since the catalog has changed").list().size
+      == 2
+    expect tab.value("The maker's sheet") == text_of(first_rows()) and catalog_size(ed) == (3, 0)
+    expect counts(tab) == "0 0 3 2 0"
+    expect cells(tab, "Other notices")[9..11]
+      == ["SW-3 Float switch", "Nothing. It's discontinued."]
+    wait(1s)
+    tab.click("Publish 3 notices")
+    expect catalog_size(ed) == (5, 3)
+  })
+}
+
+test "a sheet is read from a file, and its reason has the usual limit" with test_tabs {
+  play(() => {
+    tab = editor_with().open_tab("/notices/import")
+    tab.add_file("maker.csv", "text/csv", text_of(first_rows()))
+    tab.drop_files("The maker's sheet", ["maker.csv"])
+    tab.click("Preview")
+    expect cells(tab, "Problems")
+      == ["3", "BRG-204 needs a reason. Give it one, or type one for the sheet."]
+    tab.type("Reason for parts that have none", "x".repeat(501))
+    tab.click("Preview")
+    expect tab.is_visible("Tell buyers why, in up to 500 characters.")
+  })
+}
+
+test "an editor is told to split a sheet that's too long or too large" with test_tabs {
+  set_time_limit(3m)
+  (count, reason) = each((5001, Text("")), (2000, "軸".repeat(400)))
+  play(() => {
+    rows = List.filled_by(count, i => "D-{i},Old,D-{i + 1},1,{reason}")
+    tab = open_preview(editor_with(), rows.map(it => it[..]))
+    expect tab.has_text(css("form"), "Split the sheet.") and counts(tab) == ""
+  })
+}
+
+test "a buyer isn't offered the import" with test_tabs {
+  play(() => {
+    tab = joined("bo").open_tab("/notices")
+    expect not tab.is_visible("Import notices")
+    tab.visit("/notices/import")
+    expect tab.is_visible("Only an editor can import notices.") and not tab.is_visible("Preview")
   })
 }

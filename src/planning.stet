@@ -28,10 +28,16 @@ pub fn Plan.to_json(self) -> Text {
   Plan { problems, entries, notices, passed_over } = self
   drafts = notices.map(draft => {
     Draft { number, line, status, reason, overrules } = draft
-    (copy number, line, status.replacements().map(it => (copy it.number, it.quantity)), copy reason, overrules)
+    (
+      copy number,
+      line,
+      status.replacements().map(it => (copy it.number, it.quantity)),
+      copy reason,
+      overrules,
+    )
   })
 
-  json.encode((problems, entries, drafts, passed_over))
+  json.encode(problems) + json.encode(entries) + json.encode(drafts) + json.encode(passed_over)
 }
 
 Problem is Json

@@ -4,6 +4,7 @@ import site
 import ./layout { Layout, Plain }
 import ./account_screen
 import ./catalog_screen
+import ./import_screen
 import ./list_screen
 import ./lists_screen
 import ./new_list_screen

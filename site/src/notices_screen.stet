@@ -20,9 +20,14 @@ view NoticesScreen(edit page: Int = 1) at "/notices" in Shell {
   <header>
     <hgroup><h1>"Notices"</h1><p>"What the editors have published, newest first."</p></hgroup>
     if @me.may_edit_catalog {
-      <button class="primary" on.click={@is_choosing = true}>
-        <Icon name={icons.plus}/>"New notice"
-      </button>
+      <div class="row">
+        <a class="button ghost" href="/notices/import">
+          <Icon name={icons.file_up}/>"Import notices"
+        </a>
+        <button class="primary" on.click={@is_choosing = true}>
+          <Icon name={icons.plus}/>"New notice"
+        </button>
+      </div>
     }
   </header>
   if @found.notices.is_empty() { <p class="empty">"No notices have been published yet."</p> }

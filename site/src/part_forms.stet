@@ -5,12 +5,11 @@ import widgets/dialog
 import widgets/toasts
 import ../../src/parts { PartSheet }
 import ./layout { Field }
-import ./paste_box { PasteBox, check_all_read }
+import ./paste_box { PasteBox, check_all_read, status_too_large }
 import ./pasting
 
 // Many more wouldn't fit in one request, and with long descriptions these may not either.
 const max_imported = 5_000
-const status_too_large = 413
 
 pub view NewPartDialog(on.close) {
   <dialog.Dialog aria-label="New part" on.close={on.close()}>

@@ -9,6 +9,9 @@ import ./pasting { Problem }
 const max_file_bytes = 2_000_000
 const max_problems_shown = 8
 
+// The server's answer to more rows than fit in one request.
+pub const status_too_large = 413
+
 // `children` says how to lay the rows out.
 pub view PasteBox(
   label: Str,
