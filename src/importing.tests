@@ -335,8 +335,8 @@ test "a preview shows what's passed over, what's overruled, and a doubtful numbe
     tab.type("The maker's sheet", text_of(first_rows()[..3] + more))
     tab.click("Preview")
     expect counts(tab) == "0 1 2 2 2" and tab.is_visible("1 with a warning")
-    expect cells(tab, "Notices that overrule another")[2]
-      == "2 × BRG-204 Open bearing 4 × ORG-20 O-ring No longer packed"
+    expect cells(tab, "Notices that overrule another")[2..4]
+      == ["2 × BRG-204 Open bearing 4 × ORG-20 O-ring", "No longer packed"]
     expect tab.texts(css("td .notice h3")) == ["KIT-1 is replaced by 2 × BRG-204 + 3 × ORG-20"]
     expect cells(tab, "Parts to enter")[..4]
       == ["7", "BRG6204 Bearing", "1", "Differs only in punctuation from BRG-6204."]

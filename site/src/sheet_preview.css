@@ -1,4 +1,3 @@
-.stack { --gap: 0.3rem }
 .why { overflow-wrap: anywhere; white-space: pre-line }
 
 /* On a phone's card, the notice in force has a row of its own. */

@@ -2,14 +2,20 @@
 import fields
 import extra/data_table { Column }
 import ../../src/importing { Preview }
-import ../../src/planning { Draft, Problem }
+import ../../src/planning { Draft, Plan, Problem }
 import ./notice_card { NoticeCard }
 
 pub view SheetPreview(preview: Preview, on.publish) {
   live plan = preview.plan
-  live overruling = @plan.notices.filter(it => it.overrules is not none)
-  live others = @plan.notices.filter(it => it.overrules is none)
-  live doubtful = preview.lookalikes.count((_, numbers) => not numbers.is_empty())
+  live notices = part_rows(preview, @plan.notices.map(it => (it.line, copy it.number)))
+  live overruling = @notices.filter(row => @plan.notices[row.at].overrules is not none)
+  live others = @notices.filter(row => @plan.notices[row.at].overrules is none)
+  live passed_over = part_rows(preview, @plan.passed_over.map(it => (it.line, copy it.number)))
+
+  // Those with a warning come first, so that none is left on a later page.
+  live entries = part_rows(preview, @plan.entries.map(it => (it.line, copy it.number)))
+    .sorted_by(row => not has_warning(preview, row))
+  live doubtful = @entries.count(row => has_warning(preview, row))
 
   <section>
     <header>
@@ -24,19 +30,34 @@ pub view SheetPreview(preview: Preview, on.publish) {
       <Count label="Problems" count={@plan.problems.size}/>
       <Count label="Notices that overrule" count={@overruling.size}/>
       <Count label="Other notices" count={@others.size}/>
-      <Count label="Parts to enter" count={@plan.entries.size}>
+      <Count label="Parts to enter" count={@entries.size}>
         if @doubtful > 0 {
           <dd class="warning">"{@doubtful.with_commas()} with a warning"</dd>
         }
       </Count>
-      <Count label="Parts passed over" count={@plan.passed_over.size}/>
+      <Count label="Parts passed over" count={@passed_over.size}/>
     </dl>
   </section>
   <Problems problems={@plan.problems}/>
-  <Overruling preview={preview} drafts={@overruling}/>
-  <OtherNotices preview={preview} drafts={@others}/>
-  <Entries preview={preview}/>
-  <PassedOver preview={preview}/>
+  <Parts
+    title="Notices that overrule another"
+    preview={preview}
+    rows={@overruling}
+    others={[("outcome", "Replaced by"), ("reason", "Reason"), ("in_force", "In force now")]}
+  />
+  <Parts
+    title="Other notices"
+    preview={preview}
+    rows={@others}
+    others={[("outcome", "Replaced by"), ("reason", "Reason")]}
+  />
+  <Parts
+    title="Parts to enter"
+    preview={preview}
+    rows={@entries}
+    others={[("pack_size", "Pack size"), ("warning", "Warning")]}
+  />
+  <Parts title="Parts passed over" preview={preview} rows={@passed_over} others={[("why", "Why")]}/>
 }
 
 fn verdict(preview: Preview) -> Str {
@@ -49,116 +70,110 @@ view Count(label: Str, count: Int, children: view()) {
   <div><dt>{label}</dt><dd>{count.with_commas()}</dd>children()</div>
 }
 
-// What a table sorts and searches by. `at` is the position of what the row shows.
+// What a table sorts and searches by. `at` is the position, in its own list, of what the row shows.
 data Row { at: Int, line: Int, number: Text = "", text: Text }
 
 Row is fields.Fields
 
-fn part_row(preview: Preview, at: Int, line: Int, number: Text) -> Row {
-  Row { at, line, number, text: preview.descriptions[number] }
+// Each of `parts` is a line and a number.
+fn part_rows(preview: Preview, parts: [(Int, Text)]) -> List<Row> {
+  List.filled_by(parts.size, at => {
+    (line, number) = parts[at]
+    Row { at, line, number, text: preview.descriptions[number] }
+  })
 }
 
+fn line_column() -> Column { data_table.column("line", "Line", width: 80) }
+
+// Each of `others` is a name that PartCell knows, and its heading.
 fn part_columns(others: [(Text, Text)]) -> List<Column> {
-  [
-    data_table.column("line", "Line", width: 80),
-    data_table.column("number", "Old part", cell_class: "wrap", also_shows: ["text"]),
-  ]
-    + others.map(
-      ((field, label)) => data_table.column(field, label, cell_class: "wrap", has_data: false)
-    )
+  part = data_table.column("number", "Old part", cell_class: "wrap", also_shows: ["text"])
+  rest = others.map(it => data_table.column(it.0, it.1, cell_class: "wrap", has_data: false))
+  [line_column(), part] + rest
 }
 
-// `other` draws the cells of every column but the line and the old part.
-view Listing(title: Str, rows: List<Row>, columns: List<Column>, other: view(Int, Text)) {
-  live table = data_table.table(rows, row => "{row.at}", columns)
+// `children` is the table itself.
+view Listing(title: Str, table: data_table.table<Row>, children: view()) {
+  count = table.records.size
 
-  if rows.is_empty() { return }
+  if count == 0 { return }
   <section aria-label={title}>
-    <h2>"{title} " <span class="badge">{rows.size.with_commas()}</span></h2>
-    if rows.size > 10 {
-      <data_table.Search table={@table} label="Search {title.lower_ascii()}"/>
+    <h2>"{title} " <span class="badge">{count.with_commas()}</span></h2>
+    if count > 10 {
+      <data_table.Search table={table} label="Search {title.lower_ascii()}"/>
     }
-    <data_table.Table table={@table} label={title}>
-      view cell(row, field) {
-        match field {
-          "line" => {
-            <span class="narrow-only">"Line "</span>
-            "{row.line}"
-          }
-          "number" => <div class="two-lines">
-            <span class="part-number">{row.number}</span>" "<small>{row.text}</small>
-          </div>
-          else => other(row.at, field)
-        }
-      }
-    </data_table.Table>
-    if rows.size > 10 {
-      <data_table.Footer table={@table} label="Pages of {title.lower_ascii()}"/>
+    children()
+    if count > 10 {
+      <data_table.Footer table={table} label="Pages of {title.lower_ascii()}"/>
     }
   </section>
 }
 
+view Line(line: Int) { <span class="narrow-only">"Line "</span>"{line}" }
+
 pub view Problems(problems: List<Problem>) {
-  live rows = List.filled_by(problems.size, at => Row {
-    at,
-    line: problems[at].lines[0],
-    text: problems[at].message,
+  live rows = List.filled_by(problems.size, at => {
+    Problem { lines, message } = problems[at]
+    where_all = if lines.size > 1 {
+      " It's on lines {lines.map(it => "{it}").join(", ")}."
+    } else {
+      ""
+    }
+
+    Row { at, line: lines[0], text: "{message}{where_all}" }
   })
 
-  live columns = [
-    data_table.column("line", "Line", width: 80),
-    data_table.column("text", "Problem", cell_class: "wrap"),
-  ]
+  live columns = [line_column(), data_table.column("text", "Problem", cell_class: "wrap")]
+  live table = data_table.table(@rows, row => "{row.at}", @columns)
 
-  <Listing title="Problems" rows={@rows} columns={@columns}>
-    view other(at, _) {
-      lines = problems[at].lines
-      <span class="danger">
-        {problems[at].message}
-        if lines.size > 1 { " It's on lines {lines.map(it => "{it}").join(", ")}." }
+  <Listing title="Problems" table={@table}>
+    <data_table.Table table={@table} label="Problems">
+      view cell(row, field) {
+        if field == "line" {
+          <Line line={row.line}/>
+        } else {
+          <span class="danger">{row.text}</span>
+        }
+      }
+    </data_table.Table>
+  </Listing>
+}
+
+view Parts(title: Str, preview: Preview, rows: List<Row>, others: List<(Text, Text)>) {
+  live columns = part_columns(others)
+  live table = data_table.table(rows, row => "{row.at}", @columns)
+
+  <Listing title={title} table={@table}>
+    <data_table.Table table={@table} label={title}>
+      view cell(row, field) { <PartCell preview={preview} row={row} field={field}/> }
+    </data_table.Table>
+  </Listing>
+}
+
+view PartCell(preview: Preview, row: Row, field: Str) {
+  Plan { notices, passed_over, .. } = preview.plan
+
+  match field {
+    "line" => <Line line={row.line}/>
+    "number" => <div class="two-lines">
+      <span class="part-number">{row.number}</span>" "<small>{row.text}</small>
+    </div>
+    "outcome" => <Outcome preview={preview} draft={notices[row.at]}/>
+    "reason" => <span class="why">{notices[row.at].reason}</span>
+    "in_force" => if notices[row.at].overrules is some(id) {
+      <NoticeCard notice={preview.overruled[id]}/>
+    }
+    "pack_size" => "1"
+    "warning" => if has_warning(preview, row) {
+      <span class="warning">
+        "Differs only in punctuation from {preview.lookalikes[row.number].join(", ")}."
       </span>
     }
-  </Listing>
+    else => "Notice {passed_over[row.at].notice_id} already says the same."
+  }
 }
 
-fn draft_rows(preview: Preview, drafts: [Draft]) -> List<Row> {
-  List.filled_by(drafts.size, at => part_row(preview, at, drafts[at].line, drafts[at].number))
-}
-
-view Overruling(preview: Preview, drafts: List<Draft>) {
-  <Listing
-    title="Notices that overrule another"
-    rows={draft_rows(preview, drafts)}
-    columns={part_columns([("proposed", "From the sheet"), ("in_force", "In force now")])}
-  >
-    view other(at, field) {
-      draft = drafts[at]
-      if field == "proposed" {
-        <div class="stack">
-          <Outcome preview={preview} draft={draft}/><span class="why">{draft.reason}</span>
-        </div>
-      } else if draft.overrules is some(id) {
-        <NoticeCard notice={preview.overruled[id]}/>
-      }
-    }
-  </Listing>
-}
-
-view OtherNotices(preview: Preview, drafts: List<Draft>) {
-  <Listing
-    title="Other notices"
-    rows={draft_rows(preview, drafts)}
-    columns={part_columns([("outcome", "Replaced by"), ("reason", "Reason")])}
-  >
-    view other(at, field) {
-      if field == "outcome" {
-        <Outcome preview={preview} draft={drafts[at]}/>
-      } else {
-        <span class="why">{drafts[at].reason}</span>
-      }
-    }
-  </Listing>
-}
+fn has_warning(preview: Preview, row: Row) -> Bool { not preview.lookalikes[row.number].is_empty() }
 
 view Outcome(preview: Preview, draft: Draft) {
   if draft.status is :replaced(replacements) {
@@ -175,38 +190,4 @@ view Outcome(preview: Preview, draft: Draft) {
   } else {
     <strong class="danger">"Nothing. It's discontinued."</strong>
   }
-}
-
-// Those with a warning come first, so that none is left on a later page.
-view Entries(preview: Preview) {
-  live entries = preview.plan.entries.sorted_by(it => preview.lookalikes[it.number].is_empty())
-  live rows = List.filled_by(
-    @entries.size,
-    at => part_row(preview, at, @entries[at].line, @entries[at].number),
-  )
-
-  <Listing
-    title="Parts to enter"
-    rows={@rows}
-    columns={part_columns([("pack_size", "Pack size"), ("warning", "Warning")])}
-  >
-    view other(at, field) {
-      similar = preview.lookalikes[@entries[at].number]
-      if field == "pack_size" {
-        "1"
-      } else if not similar.is_empty() {
-        <span class="warning">"Differs only in punctuation from {similar.join(", ")}."</span>
-      }
-    }
-  </Listing>
-}
-
-view PassedOver(preview: Preview) {
-  live passed = preview.plan.passed_over
-  live rows =
-    List.filled_by(@passed.size, at => part_row(preview, at, @passed[at].line, @passed[at].number))
-
-  <Listing title="Parts passed over" rows={@rows} columns={part_columns([("why", "Why")])}>
-    view other(at, _) { "Notice {@passed[at].notice_id} already says the same." }
-  </Listing>
 }
