@@ -428,6 +428,21 @@ test "a sheet is read from a file, and its reason has the usual limit" with test
   })
 }
 
+test "an editor reads to the end of a sheet of 5,000 rows, and publishes it" with test_tabs {
+  set_time_limit(3m)
+  play(() => {
+    (ed, rows) = (editor_with(["D-5000"]), List.filled_by(5000, i => "D-{i},Old,D-{i + 1},1,"))
+    tab = open_preview(ed, rows.map(it => it[..]))
+    expect counts(tab) == "0 0 5,000 5,000 0"
+    tab.type("Search other notices", "D-4999")
+    wait(1s)
+    expect cells(tab, "Other notices")
+      == ["5001", "D-4999 Old", "1 × D-5000 A part", "2027 price book"]
+    tab.click("Publish 5,000 notices")
+    expect ordered(ed, "D-0") == ["1 × D-5000"]
+  })
+}
+
 test "an editor is told to split a sheet that's too long or too large" with test_tabs {
   set_time_limit(3m)
   (count, reason) = each((5001, Text("")), (2000, "軸".repeat(400)))

@@ -46,13 +46,14 @@ def wait_for_server():
 
 
 @contextlib.contextmanager
-def as_admin():
-    """Runs a server that has no data yet, and signs in to it."""
-    with tempfile.TemporaryDirectory() as data:
-        settings = {"DATA": data, "ADMIN_EMAIL": ADMIN["email"], "ADMIN_PASSWORD": ADMIN["password"]}
+def as_admin(data=None):
+    """Runs a server and signs in to it. It has no data yet, unless that's in the folder `data`."""
+    with tempfile.TemporaryDirectory() as empty:
+        settings = {"DATA": data or empty, "ADMIN_EMAIL": ADMIN["email"], "ADMIN_PASSWORD": ADMIN["password"]}
         server = subprocess.Popen([os.environ["PROGRAM"]], env=os.environ | settings, stderr=subprocess.DEVNULL)
         try:
             wait_for_server()
+            session.clear()
             call("account/sign_in", **ADMIN)
             yield
         finally:
