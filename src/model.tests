@@ -5,6 +5,7 @@ import server/scenarios { TestClient }
 import ../share/values { NewPart, TypedLine }
 import ./account { joined, signed_in }
 import ./explaining { ShownLine, ShownOrder, Source }
+import ./importing { publishing }
 import ./lists { save_list }
 import ./main { play }
 import ./news { News }
@@ -54,6 +55,7 @@ type Change = add(Name, Count) | edit_last(Name, Count) | remove_first | correct
 // Unless it `is_fresh`, a list is marked as read from a screen that was drawn some time before.
 type Action =
   | publish(Name, Ruling)
+  | import_sheet([Ruling?; 6])
   | enter(Name, Entry)
   | change(Buyer, Change)
   | read(Buyer, is_fresh: Bool)
@@ -250,6 +252,11 @@ fn enter(
     }
   }
 
+  tell_lists(edit catalog, edit lists, part, was)
+}
+
+// Call this once the catalog has the part's new details.
+fn tell_lists(edit catalog: Catalog, edit lists: List<ModelList>, part: Name, was: Details?) {
   became = catalog.parts.get(part)
   if was is none and not catalog.deleted.has(part) {
     for edit list in lists { list.when_read.parts[part] = catalog.parts[part] }
@@ -257,6 +264,39 @@ fn enter(
     catalog.changes.push(PartChange { part, was, became })
     for edit list in lists { list.changes.push(catalog.changes.size) }
   }
+}
+
+// The sheet has rows for each part that has a ruling. It can't bring one back.
+fn import_sheet(
+  editor: TestClient,
+  edit catalog: Catalog,
+  edit lists: List<ModelList>,
+  rulings: [Ruling?],
+) {
+  var rows = List<Text>()
+  for i, drawn in rulings {
+    (part, ruling) = (Name.all[i], drawn else continue)
+    var by = List<(Name, Int)>()
+    for j in i + 1..ruling.by.size {
+      if ruling.by[j] is some(times)
+          and (catalog.parts.has(Name.all[j]) or rulings[j] is not none) {
+        by.push((Name.all[j], times.value))
+      }
+    }
+
+    if by.is_empty() { rows.push("{part.number},From a sheet,,0,") }
+    rows.append(by.map(((next, times)) => "{part.number},From a sheet,{next.number},{times},"))
+    if catalog.is_retired(part) and catalog.replacements(part) == by { continue }
+    if not catalog.parts.has(part) {
+      catalog.parts[part] = Details { description: "From a sheet", pack_size: 1 }
+      tell_lists(edit catalog, edit lists, part, none)
+    }
+
+    catalog.notices.push(Notice { part, by, is_current: false })
+    for edit list in lists { list.notices.push(catalog.notices.size) }
+  }
+
+  _ = editor.send(publishing(editor, rows.map(it => it[..])))
 }
 
 fn read(buyer: TestClient, catalog: Catalog, edit list: ModelList, is_fresh: Bool) {
@@ -408,6 +448,7 @@ test "each buyer reads what a plain model says, whatever anyone changes" (
     for action in actions {
       match action {
         :publish(part, ruling) => publish(editor, edit catalog, edit lists, part, ruling)
+        :import_sheet(rulings) => import_sheet(editor, edit catalog, edit lists, rulings)
         :enter(part, entry) => enter(editor, edit catalog, edit lists, part, entry)
         :change(who, what) => change(buyers[Int(who)], edit lists[Int(who)], what)
         :read(who, is_fresh) => read(buyers[Int(who)], catalog, edit lists[Int(who)], is_fresh)
