@@ -145,13 +145,33 @@ data Stop { number: Text, untried: List<Text> }
 // that share a part it gives just one. Unlike `loop_through` for each start, it looks at a part
 // once.
 pub fn loops_from(parts: Parts, starts: [Text]) -> List<List<Text>> {
+  // It misses no loop, and makes none up.
+  claim if result.is_empty() {
+    every start in starts { not is_on_loop(parts, start) }
+  }
+
+  claim every chain in result { is_loop(parts, chain) }
+
   var found = List<List<Text>>(), finished = Map<Text, Int>()
   var way = List<Stop>(), depths = Map<Text, Int>()
-  for start in starts {
+  for done, start in starts {
+    invariant way.is_empty() and is_way(parts, way, depths, finished)
+    invariant every chain in found { is_loop(parts, chain) }
+    invariant every i in 0..done { finished.has(starts[i]) }
+    invariant if found.is_empty() { is_ranked(parts, finished) }
+
     if finished.has(start) { continue }
     depths[start] = 0
     way.push(Stop { number: start, untried: next_numbers(parts, start) })
     while not way.is_empty() {
+      invariant is_way(parts, way, depths, finished)
+      invariant every chain in found { is_loop(parts, chain) }
+      invariant every i in 0..done { finished.has(starts[i]) }
+      invariant finished.has(start) or way.first()?.number == start
+      invariant if found.is_empty() {
+        is_ranked(parts, finished) and misses_none(parts, way, finished)
+      }
+
       last = way.size - 1
       next = way[last].untried.pop() else {
         finished[way[last].number] = finished.size
@@ -162,8 +182,7 @@ pub fn loops_from(parts: Parts, starts: [Text]) -> List<List<Text>> {
       if finished.has(next) { continue }
       if depths.get(next) is some(depth) {
         found.push(way[depth..].map(it => it.number) + [next])
-        for stop in way[depth..] { finished[stop.number] = finished.size }
-        way.truncate(depth)
+        give_up(parts, edit way, depths, edit finished, depth)
       } else {
         depths[next] = way.size
         way.push(Stop { number: next, untried: next_numbers(parts, next) })
@@ -171,7 +190,106 @@ pub fn loops_from(parts: Parts, starts: [Text]) -> List<List<Text>> {
     }
   }
 
+  prove every chain: List<Text> {
+    if found.is_empty() and is_loop(parts, chain) {
+      every start in starts { not chain.has(start) }
+    }
+  } by {
+    if found.is_empty() { ranked_have_no_loop(parts, finished, chain) }
+  }
+
   found
+}
+
+// Takes a loop's parts off the way and out of the search, so that no other loop has them.
+fn give_up(
+  parts: Parts,
+  edit way: List<Stop>,
+  depths: Map<Text, Int>,
+  edit finished: Map<Text, Int>,
+  from: Int,
+) {
+  proved require 0 <= from < way.size and is_way(parts, way, depths, finished)
+  claim is_way(parts, way, depths, finished) and way == (old way)[..from]
+  claim every number, _ in old finished { finished.has(number) }
+  claim finished.has((old way)[from].number)
+
+  while way.size > from and way.pop() is some(stop) {
+    invariant is_way(parts, way, depths, finished)
+    invariant from <= way.size <= (old way).size and way == (old way)[..way.size]
+    invariant every i in way.size..(old way).size { finished.has((old way)[i].number) }
+
+    finished[stop.number] = finished.size
+  }
+}
+
+// The way is a chain of unfinished parts, and `depths` finds each of them on it.
+spec fn is_way(
+  parts: Parts,
+  way: [Stop],
+  depths: Map<Text, Int>,
+  finished: Map<Text, Int>,
+) -> Bool {
+  (every i in 1..way.size { is_replaced_by(parts, way[i - 1].number, way[i].number) })
+    and (every i, stop in way {
+      depths.get(stop.number) == i
+        and not finished.has(stop.number)
+        and stop.untried.all(it => is_replaced_by(parts, stop.number, it))
+    })
+    and every number, at in depths {
+      finished.has(number) or (0 <= at < way.size and way[at].number == number)
+    }
+}
+
+// Each replacement of a part on the way is finished, still to try, or next on the way.
+spec fn misses_none(parts: Parts, way: [Stop], finished: Map<Text, Int>) -> Bool {
+  every i in 0..way.size {
+    every later: Text {
+      if is_replaced_by(parts, way[i].number, later) {
+        finished.has(later)
+          or way[i].untried.has(later)
+          or (i + 1 < way.size and way[i + 1].number == later)
+      }
+    }
+  }
+}
+
+// Each part was finished after all of its replacements.
+spec fn is_ranked(parts: Parts, finished: Map<Text, Int>) -> Bool {
+  every earlier, rank in finished {
+    rank < finished.size and every later: Text {
+      if is_replaced_by(parts, earlier, later) {
+        finished.get(later) is some(lower) and lower < rank
+      }
+    }
+  }
+}
+
+// The ranks would have to fall all the way round.
+proof fn ranked_have_no_loop(parts: Parts, finished: Map<Text, Int>, chain: [Text]) {
+  require is_ranked(parts, finished)
+  claim if is_loop(parts, chain) { chain.all(it => not finished.has(it)) }
+
+  if not is_loop(parts, chain) { return }
+  at = chain.find_where(it => finished.has(it)) else return
+  prove every i in at..chain.size { finished.has(chain[i]) }
+  prove every i in 1..chain.size {
+    finished.get(chain[i]) is some(rank) and rank < finished[chain[0]]
+  }
+}
+
+// When some parts change, any new loop has to go through one of them.
+pub proof fn new_loop_has_changed_parts(before: Parts, after: Parts, numbers: [Text]) {
+  require every number: Text {
+    numbers.has(number) or identical(after.row(number), before.row(number))
+  }
+
+  require every number in numbers { not is_on_loop(after, number) }
+  claim if has_no_loop(before) { has_no_loop(after) }
+
+  prove every chain: List<Text> {
+    if is_loop(after, chain) { is_loop(before, chain) }
+  }
 }
 
 // When one part changes, any new loop has to go through it.
