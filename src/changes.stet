@@ -40,7 +40,11 @@ pub spec fn has_grown(before: Changes, after: Changes) -> Bool {
 }
 
 pub spec fn keeps_details(before: State, after: State) -> Bool {
-  identical(after.changes, before.changes) and every number: Text {
-    identical(after.parts.row(number)?.details(), before.parts.row(number)?.details())
+  identical(after.changes, before.changes) and has_same_details(before.parts, after.parts)
+}
+
+pub spec fn has_same_details(before: Parts, after: Parts) -> Bool {
+  every number: Text {
+    identical(after.row(number)?.details(), before.row(number)?.details())
   }
 }

@@ -6,7 +6,8 @@ import sha256
 import server/backend { Tx, User }
 import ../share/values { max_sheet_rows, part_number, stale_preview, too_many_rows }
 import ./access
-import ./changes { set_part }
+import ./changes { are_recorded, has_grown, set_part }
+import ./loops
 import ./notices
 import ./planning { Entry, Plan, Sheet }
 import ./shown { ShownNotice }
@@ -23,6 +24,12 @@ pub data Preview {
 }
 
 export query preview(user: User, db: State, sheet: Sheet) -> Preview {
+  claim if succeeds {
+    access.may_edit_catalog(user.role)
+      and identical(result.plan, planning.plan_for(db.parts, sheet))
+      and result.fingerprint == fingerprint(db.parts, db.changes, sheet, result.plan)
+  }
+
   access.check_editor(user.role)
   check_length(sheet)
   plan = planning.plan_for(db.parts, sheet)
@@ -42,6 +49,23 @@ export query preview(user: User, db: State, sheet: Sheet) -> Preview {
 // `previewed` is the fingerprint of the preview that the editor saw. Returns how many notices it
 // made.
 export mutation publish(edit db: State, edit tx: Tx, sheet: Sheet, previewed: Seen<Text>) -> Int {
+  // It does what a preview would show now, and only if that has the fingerprint of the editor's.
+  claim if succeeds {
+    due = planning.plan_for(old db.parts, sheet)
+    due.problems.is_empty()
+      and fingerprint(old db.parts, old db.changes, sheet, due) == previewed.value
+      and carries_out(old db, db, old tx, due)
+  }
+
+  // It never changes the details of a part that's there, or brings one back.
+  claim every number: Text {
+    if succeeds and (old db.parts).row(number) is some(was) {
+      db.parts.row(number) is some(now)
+        and now.details() == was.details()
+        and (now.status is not :current or was.status is :current)
+    }
+  }
+
   access.check_editor(tx.role)
   check_length(sheet)
   plan = planning.plan_for(db.parts, sheet)
@@ -55,8 +79,28 @@ export mutation publish(edit db: State, edit tx: Tx, sheet: Sheet, previewed: Se
   }
 
   enter(edit db.parts, edit db.changes, tx, plan.entries)
-  notices.record_all(edit db, tx, plan.notices)
+  notices.record_all(edit db.parts, edit db.notices, tx, plan.notices)
   plan.notices.size
+}
+
+// The plan's parts have been entered and its notices published, and no other part has changed.
+spec fn carries_out(before: State, after: State, tx: Tx, plan: Plan) -> Bool {
+  notices.are_added(before.notices, after.notices, tx, plan.notices)
+    and are_entered(after.parts, plan.entries)
+    and (every it in plan.notices { after.parts.row(it.number)?.status == it.status })
+    and every number: Text {
+      plan.notices.any(it => it.number == number)
+        or plan.entries.any(it => it.number == number)
+        or identical(after.parts.row(number), before.parts.row(number))
+    }
+}
+
+spec fn are_entered(parts: Parts, entries: [Entry]) -> Bool {
+  every it in entries {
+    parts.row(it.number) is some(part)
+      and part.description == it.description
+      and part.pack_size == 1
+  }
 }
 
 // This differs once a part has been entered, changed or given a notice, even if that's then undone.
@@ -78,11 +122,31 @@ fn fingerprint(parts: Parts, changes: Changes, sheet: Sheet, plan: Plan) -> Text
 }
 
 fn enter(edit parts: Parts, edit changes: Changes, tx: Tx, entries: [Entry]) {
-  for it in entries {
+  proved require entries.all_distinct(it => it.number)
+    and entries.all(it => parts.row(it.number) is none)
+  claim are_entered(parts, entries) and only_adds(old parts, parts, entries)
+  claim are_recorded(old parts, old changes, parts, changes, tx) and has_grown(old changes, changes)
+  claim if loops.has_no_loop(old parts) { loops.has_no_loop(parts) }
+
+  for done, it in entries {
+    invariant are_entered(parts, entries[..done]) and only_adds(old parts, parts, entries[..done])
+    invariant are_recorded(old parts, old changes, parts, changes, tx)
+    invariant has_grown(old changes, changes)
+
     set_part(edit parts, edit changes, tx, it.number, Part {
       description: it.description,
       pack_size: 1,
     })
+  }
+}
+
+spec fn only_adds(before: Parts, after: Parts, entries: [Entry]) -> Bool {
+  every number: Text {
+    if entries.any(it => it.number == number) {
+      after.row(number)?.status is some(:current)
+    } else {
+      identical(after.row(number), before.row(number))
+    }
   }
 }
 

@@ -8,7 +8,7 @@ import ./loops
 import ./planning { Draft }
 import ./roles { Role }
 import ./shown { ShownNotice }
-import ./state { Notice, Parts, Replacement, Replacements, State, Status }
+import ./state { Notice, Notices, Parts, Replacement, Replacements, State, Status }
 
 const page_size = 20
 
@@ -126,7 +126,11 @@ pub fn record(edit db: State, tx: Tx, number: Text, status: Status, reason: Reas
   claim changes.keeps_details(old db, db)
 
   spec parts_before = db.parts
-  id = save(edit db, tx, number, status, reason)
+  if access.part(db, number).status is :current and status is :current {
+    fail calls.invalid("{number} is already a current part.")
+  }
+
+  id = save(edit db.parts, edit db.notices, tx, number, status, reason)
   if loops.loop_through(db.parts, number) is some(chain) {
     proof loops.loop_led_back(parts_before, db.parts, number, status, chain)
     fail calls.invalid(loops.refusal(chain))
@@ -138,23 +142,62 @@ pub fn record(edit db: State, tx: Tx, number: Text, status: Status, reason: Reas
 
 // The same for a sheet's notices. Loops are only looked for after the last, since a later notice
 // may undo one.
-pub fn record_all(edit db: State, tx: Tx, drafts: [Draft]) {
-  for it in drafts { _ = save(edit db, tx, it.number, it.status, it.reason) }
-  if loops.loops_from(db.parts, drafts.map(it => copy it.number)).first() is some(chain) {
+pub fn record_all(edit parts: Parts, edit notices: Notices, tx: Tx, drafts: [Draft]) {
+  proved require drafts.all_distinct(it => it.number)
+  claim if succeeds and loops.has_no_loop(old parts) { loops.has_no_loop(parts) }
+  claim if succeeds { are_added(old notices, notices, tx, drafts) }
+  claim if succeeds { are_in_force(old parts, parts, drafts) }
+  claim changes.has_same_details(old parts, parts)
+
+  for done, it in drafts {
+    invariant are_added(old notices, notices, tx, drafts[..done])
+    invariant are_in_force(old parts, parts, drafts[..done])
+    invariant changes.has_same_details(old parts, parts)
+
+    _ = save(edit parts, edit notices, tx, it.number, it.status, it.reason)
+  }
+
+  numbers = drafts.map(it => copy it.number)
+  if loops.loops_from(parts, numbers).first() is some(chain) {
     fail calls.invalid(loops.refusal(chain))
+  }
+
+  proof loops.new_loop_has_changed_parts(old parts, parts, numbers)
+}
+
+// Just these notices have been added, in this order, at one moment and in the editor's name.
+pub spec fn are_added(before: Notices, after: Notices, tx: Tx, drafts: [Draft]) -> Bool {
+  after.size() == before.size() + drafts.size and every i, it in drafts {
+    after.row(before.size() + i + 1) == Notice {
+      number: it.number,
+      status: it.status,
+      reason: it.reason,
+      editor_id: tx.user_id,
+      at: tx.now,
+    }
   }
 }
 
-fn save(edit db: State, tx: Tx, number: Text, status: Status, reason: Reason) -> Int {
-  var part = access.part(db, number)
-  if status is :current and part.status is :current {
-    fail calls.invalid("{number} is already a current part.")
+// Each of their parts has its new status, and no other part has changed.
+spec fn are_in_force(before: Parts, after: Parts, drafts: [Draft]) -> Bool {
+  drafts.all(it => after.row(it.number)?.status == it.status) and every number: Text {
+    drafts.any(it => it.number == number) or identical(after.row(number), before.row(number))
   }
+}
 
-  id = db.notices.size() + 1
-  db.notices.insert(id, Notice { number, status, reason, editor_id: tx.user_id, at: tx.now })
+fn save(
+  edit parts: Parts,
+  edit notices: Notices,
+  tx: Tx,
+  number: Text,
+  status: Status,
+  reason: Reason,
+) -> Int {
+  var part = parts.get(number) else panic("a notice's part is in the catalog")
+  id = notices.size() + 1
+  notices.insert(id, Notice { number, status, reason, editor_id: tx.user_id, at: tx.now })
   part.status = status
   part.notice_id = id
-  db.parts.put(number, part)
+  parts.put(number, part)
   id
 }

@@ -48,12 +48,19 @@ PassedOver is Json
 type OldParts = Map<Text, List<SheetRow>>
 
 pub fn plan_for(parts: Parts, sheet: Sheet) -> Plan {
-  var old_parts: OldParts = Map(), plan = Plan {}
-  for row in sheet.rows {
-    old_parts.get_or_insert(part_number(row.old_part), []).push(row)
-  }
+  claim is_true_to(parts, sheet, result)
 
+  // No row is dropped without a problem.
+  claim every row in sheet.rows { is_dealt_with(result, part_number(row.old_part)) }
+
+  old_parts = by_old_part(sheet.rows)
+  var plan = Plan {}
   for number, rows in old_parts {
+    invariant is_true_to(parts, sheet, plan)
+    invariant every it, _ in old_parts { _rest.has(it) or is_dealt_with(plan, it) }
+    invariant every it in plan.entries { not _rest.has(it.number) }
+    invariant every it in plan.notices { not _rest.has(it.number) }
+
     problems = replacement_problems(parts, old_parts, number, rows)
       + disagreements(number, "descriptions", rows, it => it.description.map(text => Text(text)))
       + disagreements(number, "reasons", rows, it => it.reason.map(text => Text(text)))
@@ -63,6 +70,56 @@ pub fn plan_for(parts: Parts, sheet: Sheet) -> Plan {
   plan.problems.append(loop_problems(parts, old_parts))
   plan.problems.sort_by(it => it.lines.first() else 0)
   plan
+}
+
+// Each old part has at most one notice, which says what its rows do and names the one that it
+// overrules. Only numbers that aren't in the catalog are entered.
+pub spec fn is_true_to(parts: Parts, sheet: Sheet, plan: Plan) -> Bool {
+  plan.notices.all_distinct(it => it.number)
+    and plan.entries.all_distinct(it => it.number)
+    and (every it in plan.notices {
+      is_said_by(rows_for(sheet.rows, it.number), it.status)
+        and it.overrules == parts.row(it.number)?.notice_id
+    })
+    and every it in plan.entries { parts.row(it.number) is none }
+}
+
+spec fn is_dealt_with(plan: Plan, number: Text) -> Bool {
+  not plan.problems.is_empty()
+    or plan.notices.any(it => it.number == number)
+    or plan.passed_over.any(it => it.number == number)
+}
+
+spec fn rows_for(rows: [SheetRow], number: Text) -> List<SheetRow> {
+  rows.filter(it => part_number(it.old_part) == number)
+}
+
+spec fn is_said_by(rows: [SheetRow], status: Status) -> Bool {
+  match status {
+    :replaced(replacements) => replacements.size == rows.size and every i in 0..rows.size {
+      rows[i].replacement is some(it)
+        and replacements[i].number == part_number(it.number)
+        and replacements[i].quantity == it.quantity
+    }
+    :discontinued => rows.size == 1 and rows[0].replacement is none
+    :current => false
+  }
+}
+
+fn by_old_part(rows: [SheetRow]) -> OldParts {
+  claim every number, own in result { own == rows_for(rows, number) and own.size > 0 }
+  claim every row in rows { result.has(part_number(row.old_part)) }
+
+  var old_parts: OldParts = Map()
+  for done, row in rows {
+    invariant every number: Text {
+      (old_parts.get(number) else []) == rows_for(rows[..done], number)
+    }
+
+    old_parts.get_or_insert(part_number(row.old_part), []).push(row)
+  }
+
+  old_parts
 }
 
 // `saved` is the old part as the catalog has it.
@@ -109,6 +166,8 @@ pub fn new_part(row: SheetRow) -> Text? { row.replacement.map(it => part_number(
 
 // Too many replacements are a problem, and then the first few only serve to look for loops.
 fn status_of(rows: [SheetRow]) -> Status {
+  claim if rows.size > 0 and make_one_notice(rows) { is_said_by(rows, result) }
+
   var replacements = rows.filter_map(row => row.replacement.map(it => Replacement {
     number: part_number(it.number),
     quantity: it.quantity,
@@ -116,6 +175,10 @@ fn status_of(rows: [SheetRow]) -> Status {
 
   replacements.truncate(max_replacements)
   if replacements.is_empty() { :discontinued } else { :replaced(replacements) }
+}
+
+spec fn make_one_notice(rows: [SheetRow]) -> Bool {
+  rows.size <= 20 and (rows.size == 1 or rows.all(it => it.replacement is not none))
 }
 
 fn says_the_same(saved: Status, status: Status) -> Bool {
@@ -130,8 +193,12 @@ fn replacement_problems(
   number: Str,
   rows: [SheetRow],
 ) -> List<Problem> {
+  claim if result.is_empty() { make_one_notice(rows) }
+
   var problems = List<Problem>(), lines = Map<Text, Int>()
   for i, row in rows {
+    invariant if problems.is_empty() { make_one_notice(rows[..i]) }
+
     if i > 0 and (row.replacement is none or rows[0].replacement is none) {
       message = "{number} is on line {rows[0].line} too. A part that nothing replaces can only have one row."
       problems.push(problem(row.line, message))
