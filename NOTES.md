@@ -64,6 +64,7 @@
 - A sheet enters each old part that isn't in the catalog, in packs of 1, and needs its description. Each new part has to be in the catalog, or be one of the sheet's old parts.
 - An old part is passed over if the notice in force has the same replacements and quantities, in any order, or both discontinue it.
 - A sheet's rows that can't be read are reported first, alone. An old part that has a problem in its own rows is only listed among the problems. Of several loops that share a part, one is shown at a time.
+- A part to enter is warned of up to three of the catalog's numbers that differ only in punctuation, and those with a warning are listed first. A preview goes once its sheet or reason is edited.
 - A part that was changed and changed back, or entered and deleted, since a sheet's preview still stops that sheet. So does one that only its passed-over rows name.
 - A sheet's Description or Reason heading can't be there twice, and its Qty may go by any heading that a list's quantity may.
 - One person can have 16 calls under way at once. Their page waits and tries any others again.

@@ -3,16 +3,30 @@
 A web app, written in Stet, that turns a buyer's old parts list into current parts and whole packs, and explains each substitution.
 
 - **Buyers** paste in a list or read it from a CSV file. They get the packs to order, the surplus, what can't be ordered and each step that led there, to read, print or download. A list follows the catalog, and says which new notices have affected it, and which of its parts have been edited, deleted or entered again.
-- **Editors** enter or import parts, and publish notices that replace a part, discontinue it or bring it back.
+- **Editors** enter or import parts, and publish notices that replace a part, discontinue it or bring it back. They can also import a maker's whole sheet of replacements.
 - **Admins** also invite people and give out roles. Any admin can demote or disable any other.
 
 NOTES.md has the rules, and any question that's still open.
+
+## A maker's sheet
+"Import notices", on the Notices screen, takes a sheet that's pasted or read from a file:
+
+    Old part,Description,New part,Qty,Reason
+    KIT-1,Pump kit,BRG-204,2,No longer packed
+    BRG-204,Open bearing,BRG-6204,1,
+    SW-3,Mercury switch,,0,Banned
+    kit-1,,ORG-20,3,
+
+If BRG-6204 and ORG-20 are in the catalog, this enters the three old parts and makes three notices. KIT-1 is replaced by 2 of BRG-204 and 3 of ORG-20, BRG-204 by 1 of BRG-6204, and SW-3 by nothing. BRG-204 takes the reason that the editor types for the whole sheet.
+
+Old part, New part and Qty are needed, in any order. Description and Reason may be left out, and other columns are ignored. The editor reads a preview first, and the sheet then does just that or nothing. A part that's already as the sheet says is passed over, so a growing sheet can be imported again.
 
 ## Pasting and limits
 - A space only sets off a quantity, as in `BRG-204 4`, if no row of the text has a comma, tab, semicolon or bar. Otherwise such a row is a problem, so a list can't mix the two ways.
 - A row that could mean two things is refused, as `A,10,250` is under Part,Qty,Price. Cells that are pasted from a spreadsheet avoid these doubts about commas.
 - A list's steps may name 600,000 parts in all. A step names the old part and each replacement, so that's 300,000 steps of one part for another. Over that, the list's page has its lines and its news but no order, and says to split it. Any list can be deleted from "My lists".
-- An import takes up to 5,000 parts and 2 MB, counting about 45 bytes for each part besides its text. With long descriptions in a script such as Japanese, 2 MB comes first. Then nothing is added, and the editor is told to split the sheet. 2,000 parts always fit.
+- An import of parts takes up to 5,000 parts and 2 MB, counting about 45 bytes for each part besides its text. With long descriptions in a script such as Japanese, 2 MB comes first. Then nothing is added, and the editor is told to split the sheet. 2,000 parts always fit.
+- A maker's sheet has up to 5,000 rows besides its headings, and 2 MB, counting about 100 bytes for each row besides its text. A file can have 2 MB too. Over any of those, the editor is told to split it. An old part has up to 20 replacements, with up to 1,000 of each. A description has up to 120 characters, and a reason 500.
 
 ## Starting it
 It needs Node 22.15 or later.
@@ -22,17 +36,17 @@ It needs Node 22.15 or later.
 Open http://127.0.0.1:8081 and sign in. While the catalog is empty, its screen offers the admin a sample. Then try a list such as `KIT-P200, 3` and `BRG-204, 4`. Anyone else can join as a buyer, with a code that's mailed to them, and `stet run` prints that mail. The server also starts with no settings, but then it has no admin, and so no editors.
 
     stet prove            # proves the claims
-    stet test --scripts   # runs the tests, and the built server with a large catalog, long chains and large requests
+    stet test --scripts   # runs the tests, and the built server with a large catalog, long chains, long sheets and large requests
     stet accept           # records the saved types, after they change
     stet release          # writes the server, with the page in it, to out/
 
-The server is in src/. Start with state.stet, which has the data and its rules, then access.stet, loops.stet, tracing.stet, ordering.stet, explaining.stet and news.stet. The page is in site/src/, and share/ has the limits that both use.
+The server is in src/. Start with state.stet, which has the data and its rules, then access.stet, loops.stet, tracing.stet, ordering.stet, explaining.stet and news.stet. A maker's sheet is in planning.stet and importing.stet. The page is in site/src/, and share/ has the limits that both use.
 
 ## What's proved
 The proofs take the word of Stet's libraries for what the store does, and of sign-in for who is calling. They cover the calls that end with a reply or a refusal. That none crashes, hangs or runs out of time or memory is only tested.
 
 **For every mutation,** including any that's added later:
-- A new catalog has no loop of replacements, and no change makes one. That changes take effect one at a time is the store's job, and is tested with editors who publish at once.
+- A new catalog has no loop of replacements, and no change makes one. That changes take effect one at a time is the store's job, and is tested with editors who publish notices and sheets at once.
 - Only an editor or an admin changes a part or publishes a notice. A notice is in its own editor's name, and is never changed or removed.
 - Each new description or pack size, each deletion and each entry under a number that has a recorded change is recorded, with what the part was and became, the editor and the time. A record is never altered or removed.
 - Only its owner makes, changes or deletes a list.
@@ -40,6 +54,12 @@ The proofs take the word of Stet's libraries for what the store does, and of sig
 **For publishing a notice:**
 - It never overrules a notice that the editor hasn't seen.
 - An editor's good notice isn't refused. A loop is only reported if a replacement really leads back to the part. That the checks on every change, below, let it through too is tested.
+
+**For a maker's sheet,** once its rows have been read:
+- Only an editor or an admin gets a preview. In it, an old part has at most one notice, which has just the replacements and quantities of that part's rows, and names the notice that it overrules. Unless there's a problem, every old part has a notice or is passed over. Which are passed over is only tested.
+- A sheet is only published if a preview at that moment would have no problem, and would have the fingerprint that the editor sent. It then enters just that preview's parts, in packs of 1, and publishes just its notices, in its order and at one moment. No other part changes.
+- It never changes the details of a part that's there, or brings one back.
+- The fingerprint is a SHA-256 hash of what the preview would do and of the parts that the sheet names. That it differs just when it should is only tested, and so is that a good sheet isn't refused.
 
 **For the order that the server sends,** for a list or for one part, unless it has too many steps to show. src/right_order.stet has the exact words.
 - Each retired part that a line reaches has one step. It takes all of that part's pieces, gives what the catalog says, names the part's latest notice, and comes after every step that leads to it.
@@ -67,18 +87,21 @@ A part's status is what its latest notice says, every part that a notice names i
 - That the exports which the privacy proof leaves out give away nothing when a list is made, changed or deleted, and that no reply gives away an email address. These tests find each export by themselves.
 - That an order is only withheld over the limit on steps, that a list at the limit fits in memory, and that "My lists" comes in time, so that any list can be deleted.
 - That a buyer's edits and "Mark as read" save what they asked for, that a notice saves what its editor wrote, and that nothing else is recorded as a change. src/model.tests compares those, the order and the news with a plain model on drawn changes.
+- Which of a sheet's rows are problems, which reason and description each old part takes, that its notices are in the order of their first rows, and which changes since its preview stop it. src/sheet_model.tests compares drawn sheets with a plain model, and test/long_sheets.py times the longest.
 - How a part number's case and spaces are tidied, which the claims take as given, and the suggestions for a mistyped one.
 - The descriptions, reasons, names and dates beside the figures.
 - That each pasted row becomes its own line or a problem, and that none is lost. That's tried on drawn sheets with extra columns, quotes, separators and thousands marks. NOTES.md has the rows that can still be misread.
 - That the largest request for lists, parts or notices is answered or refused promptly, and that one person can only keep a few calls open.
-- Importing, searching, other stale screens, lost replies and restarts.
+- Importing parts, searching, other stale screens, lost replies and restarts.
 - Everything on the page, including its totals, the map and the CSV file.
 
 ## Stet's parts
-The page uses the starter's look, data_table, combobox, dialog, menus, tabs, toasts, uploads and icons. It leaves out three that might fit:
+The page uses the starter's look, data_table, combobox, dialog, menus, tabs, toasts, uploads and icons. It leaves out these, which might fit:
 - tree_view, since chains of replacements can meet again, and a tree would repeat all that follows.
 - zoomable, since the map is only drawn for up to 30 steps, and reads best at its own size.
 - data_table's grid for a list's lines, since each line has its steps under it.
+- tabs for a sheet's preview, since a warning mustn't be out of sight when the editor publishes.
+- diff_view for a notice that overrules another, since it compares lines of text, and a notice is a few parts and quantities.
 
 ## Putting it online
 Stet's pages are experimental, and `stet doc KNOWN.pages` lists their known bugs.
