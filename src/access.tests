@@ -4,11 +4,12 @@ import server/scenarios { Reply, TestClient, anonymous, checkpoint }
 import server/two_worlds
 import ../share/values { TypedLine }
 import ./account { joined, mailed_code, signed_in }
+import ./importing { publishing }
 import ./lists { save_list }
 import ./main { play }
 import ./news { reading }
 import ./notices { declaring, replacing }
-import ./parts { add_part }
+import ./parts { add_part, delete_part }
 import ./people { invited }
 import ./sample { with_sample }
 import ./state { Details, Line }
@@ -47,6 +48,7 @@ test "only an admin can tell what a member's email address is" with scenarios {
     _ = bo.send(declaring("FLT-10", :discontinued))
     add_part(bo, "TYPO")
     bo.send(Server.parts.delete("TYPO", Seen.of(Details { description: "A part", pack_size: 1 })))
+    _ = bo.send(publishing(bo, ["FLT-10,,WSH-M8,1,"]))
     change_a_password("cy")
   })
 }
@@ -64,6 +66,8 @@ test "nobody can tell what's on another person's list" with scenarios {
       () => ann.post_call(Server.lists.create("Nothing much", [])),
     )
 
+    delete_part(admin, "FLT-10")
+    _ = admin.send(publishing(admin, ["FLT-10,Oil filter,WSH-M8,1,"]))
     change_a_password("cy")
   })
 }
@@ -100,6 +104,7 @@ test "nobody can tell that another person has made, changed or deleted a list" w
     _ = admin.post_call(Server.parts.sheet("RARE"))
     _ = admin.post_call(Server.parts.delete("RARE", Seen.of(details)))
     _ = admin.post_call(declaring("FLT-10", :current, seen: notice))
+    _ = admin.send(publishing(admin, ["RARE,Rare,FLT-10,1,", "X9,Unknown,,0,"]))
     change_a_password("cy")
   })
 }
