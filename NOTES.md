@@ -1,7 +1,7 @@
 # Notes
 
 ## Open questions
-- **Does an old part that's passed over still need a reason?** A sheet's old part has to have one, but is passed over "whatever the reasons". Here it needs none, since no notice is made for it, though two that disagree are still a problem. The alternative is to ask for a reason that's never used.
+- **Should "Mark as read" on folded news clear all of it?** Here it clears just the three cards on show, and the next three take their place, since it may only clear what the buyer was shown. To clear everything, the buyer presses "Show all" first. The alternative is one press, which would clear notices and changes that they never saw.
 
 ## Rules that always hold
 
@@ -32,7 +32,9 @@
 ### News
 - A *change* is a part's new description or pack size, its deletion, or the entry of a part under a number that was once deleted. A number's first entry isn't one, nor is saving the same details.
 - Whenever a part that a list leads to is changed, the list says so until its owner has marked that change as read. A change only shows while the list leads to its part.
-- "Mark as read" clears only the news that the buyer was shown.
+- "Mark as read" clears only the news that the buyer was shown. While the news is folded, that's the three cards on show.
+- A buyer can read all of a list's news on its page.
+- Folding or unfolding the news saves nothing, and never changes the order.
 
 ### The order
 - A buyer is only told to order current parts.
@@ -58,11 +60,13 @@
 - A needed column's heading has no digits, and can't be there twice. Nor can two headings for a quantity, such as Qty and Pieces.
 - A notice is new to a list if it came after the list was made and after the newest notice that was marked as read there, and is the latest for a part that one of its lines leads to, even a line that's left out.
 - A change is news to a list that was made or last marked as read before it, if a line names that number or leads to it. Each is shown among the new notices, newest first, with the number, what it was and became, the editor and the date. The number links to its part, if that's in the catalog. "My lists" counts them with the notices.
+- A list with more than three pieces of news shows the newest three, over a button such as "Show all 60", which then reads "Show fewer". That goes for a list with too many steps too. Among one sheet's notices, the highest number is the newest. The heading and "My lists" give the full count.
+- A list always opens folded. Once it's unfolded, it stays so until the buyer folds it, reloads or leaves that list, even on its other tab, or when more news comes after "Mark as read".
 - A number that was deleted before changes were first recorded counts as never entered.
 - An import adds all of its new ones or none, and never changes a part that's there.
 - All of an old part's rows in a sheet make one notice. Its reasons have to agree, apart from blank ones, and so do its descriptions, even if the part is in the catalog. With no reason it takes the one that's typed for the sheet.
 - A sheet enters each old part that isn't in the catalog, in packs of 1, and needs its description. Each new part has to be in the catalog, or be one of the sheet's old parts.
-- An old part is passed over if the notice in force has the same replacements and quantities, in any order, or both discontinue it.
+- An old part is passed over if the notice in force has the same replacements and quantities, in any order, or both discontinue it. It then needs no reason, though two that disagree are still a problem.
 - A sheet's rows that can't be read are reported first, alone. An old part that has a problem in its own rows is only listed among the problems. Of several loops that share a part, one is shown at a time.
 - A part to enter is warned of up to three of the catalog's numbers that differ only in punctuation, and those with a warning are listed first. A preview goes once its sheet or reason is edited.
 - A part that was changed and changed back, or entered and deleted, since a sheet's preview still stops that sheet. So does one that only its passed-over rows name.
