@@ -1,11 +1,12 @@
 import calls { ExportCall }
 import tasks
-import test_tabs { css }
-import server/scenarios { becomes_true, kill, start, wait }
+import test_tabs { BrowserTab, css }
+import server/scenarios { TestClient, becomes_true, kill, start, wait }
 import ../share/values { TypedLine }
 import ./account { joined, signed_in }
 import ./explaining { order_rows }
-import ./lists { save_list }
+import ./importing { publishing }
+import ./lists { save_list, with_wide_kit }
 import ./main { play }
 import ./notices { declaring, replacing }
 import ./parts { add_part, column, delete_part, edit_part }
@@ -119,6 +120,7 @@ test "a change's number links to its part, while that's in the catalog" with tes
     for number in ["3/4-A #1", "B"] { delete_part(admin, number) }
     add_part(admin, "3/4-A #1", 1, "Valve")
     tab = admin.open_tab("/lists/{id}")
+    tab.click("Show all 4")
     expect tab.texts(css(".news .part-number")) == ["3/4-A #1", "B", "3/4-A #1", "B"]
     expect tab.texts(css(".news a")) == ["3/4-A #1", "3/4-A #1"]
     tab.click(css(".news article:first-of-type a"))
@@ -230,5 +232,173 @@ test "notices and changes are shown and counted together, newest first" with tes
     ]
     tab.click("Mark as read")
     expect tab.count(css(".news")) == 0
+  })
+}
+
+// ## Folding
+
+// Ann has a list of OLD-1 to OLD-60, and then a sheet replaces each by WSH-M8, in that order.
+// Returns the editor, Ann and the list's address.
+fn with_sixty_notices() -> (TestClient, TestClient, Text) {
+  (admin, ann) = (signed_in("admin"), joined("ann"))
+  add_part(admin, "WSH-M8", 25)
+  id = save_list(ann, "Washers", List.filled_by(60, i => ("OLD-{i + 1}", 1)))
+  rows = List.filled_by(60, i => "OLD-{i + 1},Old washer,WSH-M8,1,")
+  _ = admin.send(publishing(admin, rows.map(it => it[..])))
+  (admin, ann, "/lists/{id}")
+}
+
+fn cards(tab: BrowserTab) -> List<Text> { tab.texts(css(".news h3")) }
+
+fn buttons(tab: BrowserTab) -> List<Text> { tab.texts(css(".news button")) }
+
+// The cards of that sheet's notices, from the first of these numbers down to the second.
+fn old_cards(newest: Int, oldest: Int) -> List<Text> {
+  List.filled_by(newest - oldest + 1, i => "OLD-{newest - i} is replaced by 1 × WSH-M8")
+}
+
+test "a list opens with its newest three cards, and its figures on the first screen"
+    with test_tabs {
+  play(() => {
+    (_, ann, address) = with_sixty_notices()
+    tab = ann.open_tab(address)
+    tab.resize(1280, 800)
+    expect tab.is_visible("60 new notices affect this list")
+    expect cards(tab) == old_cards(60, 58) and buttons(tab) == ["Mark as read", "Show all 60"]
+    expect tab.bounding_box("Show all 60").y > tab.bounding_boxes(css(".news article"))[2].y
+    figure = tab.bounding_boxes(css(".stats dd"))[0]
+    expect figure.y + figure.height <= 800.0
+    expect order_rows(tab) == ["WSH-M8: 60 25 3 15"]
+  })
+}
+
+test "a buyer unfolds the news for both tabs, and folds it, and nothing is saved" with test_tabs {
+  play(() => {
+    (_, ann, address) = with_sixty_notices()
+    id = ann.send(Server.lists.mine())[0].id
+    (tab, saved) = (ann.open_tab(address), ann.send(Server.lists.open(id)))
+    tab.click("Show all 60")
+    expect cards(tab) == old_cards(60, 1) and buttons(tab) == ["Mark as read", "Show fewer"]
+    expect tab.is_visible("60 new notices affect this list")
+    expect order_rows(tab) == ["WSH-M8: 60 25 3 15"] and tab.address() == address
+
+    tab.click("Your list, step by step")
+    expect cards(tab) == old_cards(60, 1) and tab.count(css(".line")) == 60
+    tab.click("Show fewer")
+    expect cards(tab) == old_cards(60, 58) and buttons(tab) == ["Mark as read", "Show all 60"]
+    tab.click("What to order")
+    expect order_rows(tab) == ["WSH-M8: 60 25 3 15"] and ann.send(Server.lists.open(id)) == saved
+  })
+}
+
+test "a list is folded again after a reload, or a visit elsewhere" with test_tabs {
+  way = each("reload", "link", "back")
+  play(() => {
+    (_, ann, address) = with_sixty_notices()
+    tab = ann.open_tab(address)
+    tab.click("Show all 60")
+    if way == "reload" { tab.reload() } else { tab.click("My lists") }
+    if way == "link" { tab.click("Washers") }
+    if way == "back" { tab.back() }
+    expect cards(tab) == old_cards(60, 58) and tab.is_visible("60 new notices affect this list")
+    tab.click("My lists")
+    expect tab.is_visible("60 new notices")
+  })
+}
+
+test "more news leaves an open list as folded or unfolded as it was" with test_tabs {
+  play(() => {
+    (admin, ann, address) = with_sixty_notices()
+    (folded, unfolded) = (ann.open_tab(address), ann.open_tab(address))
+    unfolded.click("Show all 60")
+    edit_part(admin, "WSH-M8", 50)
+    wait(5s)
+    change: List<Text> = ["WSH-M8 has a new pack size"]
+    expect cards(folded) == change + old_cards(60, 59) and folded.is_visible("Show all 61")
+    expect cards(unfolded) == change + old_cards(60, 1) and unfolded.is_visible("Show fewer")
+    for tab in [folded, unfolded] {
+      expect tab.is_visible("61 new notices and changes affect this list")
+      expect order_rows(tab) == ["WSH-M8: 60 50 2 40"]
+    }
+  })
+}
+
+test "Mark as read clears all the unfolded news, and later news comes unfolded" with test_tabs {
+  play(() => {
+    (admin, ann, address) = with_sixty_notices()
+    tab = ann.open_tab(address)
+    tab.click("Show all 60")
+    tab.click("Mark as read")
+    expect tab.count(css(".news")) == 0
+    expect not ann.open_tab("/").screen().contains("new notice")
+    expect ann.send(Server.lists.mine()).map(it => it.notice_count) == [0]
+
+    for size in 1..=4 { edit_part(admin, "WSH-M8", size) }
+    wait(5s)
+    expect cards(tab).size == 4 and buttons(tab) == ["Mark as read", "Show fewer"]
+  })
+}
+
+test "Mark as read leaves unread the notices and changes that are folded away" with test_tabs {
+  play(() => {
+    (admin, ann, address) = with_sixty_notices()
+    for size in 1..=4 { edit_part(admin, "WSH-M8", size) }
+    tab = ann.open_tab(address)
+    tab.click("Mark as read")
+    expect tab.is_visible("61 new notices and changes affect this list")
+    expect cards(tab) == ["WSH-M8 has a new pack size"] + old_cards(60, 59)
+    expect tab.texts(css(".news dd")) == ["A part · Packs of 25", "A part · Sold singly"]
+
+    wait(1s)
+    tab.click("Mark as read")
+    expect cards(tab) == old_cards(58, 56) and ann.open_tab("/").is_visible("58 new notices")
+    tab.click("Show all 58")
+    expect cards(tab) == old_cards(58, 1)
+  })
+}
+
+test "three cards have no button under them, and a fourth brings one" with test_tabs {
+  play(() => {
+    (admin, numbers) = (signed_in("admin"), ["A", "B", "C", "D"])
+    for number in numbers { add_part(admin, number) }
+    tab = admin.open_tab("/lists/{save_list(admin, "Four", numbers.map(it => (Text(it), 1)))}")
+    for number in numbers[..3] { _ = admin.send(declaring(number, :discontinued)) }
+    wait(5s)
+    expect tab.texts(css(".news a")) == ["C", "B", "A"] and buttons(tab) == ["Mark as read"]
+
+    _ = admin.send(declaring("D", :discontinued))
+    wait(5s)
+    expect tab.texts(css(".news a")) == ["D", "C", "B"]
+    expect buttons(tab) == ["Mark as read", "Show all 4"]
+  })
+}
+
+test "the news of a sheet of 5,000 rows is folded, and can be read to its end" with test_tabs {
+  set_time_limit(3m)
+  play(() => {
+    (admin, ann) = (signed_in("admin"), joined("ann"))
+    add_part(admin, "D-5000")
+    id = save_list(ann, "Chain", [("D-0", 1)])
+    rows = List.filled_by(5000, i => "D-{i},Old,D-{i + 1},1,")
+    _ = admin.send(publishing(admin, rows.map(it => it[..])))
+    all = List.filled_by(5000, i => "D-{4999 - i} is replaced by 1 × D-{5000 - i}")
+    tab = ann.open_tab("/lists/{id}")
+    expect cards(tab) == all[..3]
+    tab.click("Show all 5,000")
+    expect cards(tab) == all
+  })
+}
+
+test "a list with too many steps folds its news too" with test_tabs {
+  set_time_limit(5m)
+  play(() => {
+    admin = with_wide_kit()
+    id = save_list(admin, "Kits", List.filled(697, ("TOP", 1)))
+    for i in 1..=4 { edit_part(admin, "L2-{i}", 5) }
+    tab = admin.open_tab("/lists/{id}")
+    expect tab.is_visible("This list has too many steps to show")
+    expect tab.texts(css(".news a")) == ["L2-4", "L2-3", "L2-2"]
+    tab.click("Show all 4")
+    expect tab.texts(css(".news a")) == ["L2-4", "L2-3", "L2-2", "L2-1"]
   })
 }

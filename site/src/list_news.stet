@@ -5,6 +5,8 @@ import ../../src/news { News }
 import ../../src/shown { ShownChange, ShownNotice }
 import ./notice_card { ChangeCard, NoticeCard }
 
+const folded_size = 3
+
 type Item = notice(ShownNotice) | change(ShownChange)
 
 table Item.at(self) -> Moment {
@@ -13,12 +15,16 @@ table Item.at(self) -> Moment {
 }
 
 pub view ListNews(list: OpenList) {
+  var is_unfolded = false
   live items = (
     list.changes.map(it => Item.change(it)) + list.notices.map(it => Item.notice(it))
   ).sorted_by(it => -it.at().ms())
+  live cards = @items[..if @is_unfolded { @items.size } else { min(@items.size, folded_size) }]
+
+  // News that's folded away hasn't been shown, so it stays unread.
   live seen = News {
-    notices: list.notices.map(it => it.id),
-    changes: list.changes.map(it => it.id),
+    notices: @cards.filter_map(item => if item is :notice(it) { it.id } else { none }),
+    changes: @cards.filter_map(item => if item is :change(it) { it.id } else { none }),
   }
 
   if @items.is_empty() { return }
@@ -33,11 +39,22 @@ pub view ListNews(list: OpenList) {
         "Mark as read"
       </button>
     </div>
-    for i, item in @items key i {
+    for i, item in @cards key i {
       match item {
         :notice(it) => <NoticeCard notice={it}/>
         :change(it) => <ChangeCard change={it}/>
       }
+    }
+    if @items.size > folded_size {
+      <div class="row">
+        <button
+          class="small outlined"
+          aria-expanded={@is_unfolded}
+          on.click={@is_unfolded = not @is_unfolded}
+        >
+          if @is_unfolded { "Show fewer" } else { "Show all {@items.size.with_commas()}" }
+        </button>
+      </div>
     }
     if list.order is not none {
       <small class="muted">"The order below already takes this into account."</small>
