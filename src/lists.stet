@@ -66,11 +66,30 @@ export query mine(user: User, db: State) -> List<ListSummary> {
     own_lists(db, user.id) returns lists and gives_counts(db.parts, lists, result)
   }
 
-  summaries(db.parts, db.changes, own_lists(db, user.id))
+  summaries_in_turn(db, user.id)
 }
 
-// Each of their lists with its id, oldest first.
-fn own_lists(db: State, user_id: Text) -> List<(Text, PartsList)> {
+// This holds one list at a time, since each may keep the ids of very many unread notices.
+fn summaries_in_turn(db: State, user_id: Text) -> List<ListSummary> {
+  claim own_lists(db, user_id) returns lists
+    and identical(result, summaries(db.parts, db.changes, lists))
+
+  var work = Work {}, rows = List<ListSummary>()
+  for done, id in access.own_list_ids(db, user_id) {
+    invariant if own_lists(db, user_id) returns lists {
+      identical(rows, summaries.given(db.parts, db.changes, lists).after(done).rows)
+        and identical(work, summaries.given(db.parts, db.changes, lists).after(done).work)
+    }
+
+    list = access.own_list(db, user_id, id) catch _ { panic("a list is kept under its owner's id") }
+    rows.push(summary(db.parts, db.changes, id, list, edit work))
+  }
+
+  rows
+}
+
+// Each of their lists with its id, oldest first. Only the claims call this.
+pub fn own_lists(db: State, user_id: Text) -> List<(Text, PartsList)> {
   claim if succeeds {
     result.map(it => it.0) == access.own_list_ids(db, user_id) and every it in result {
       access.own_list(db, user_id, it.0) returns saved and identical(it.1, saved)
@@ -136,6 +155,8 @@ const max_reached_in_all = 2_000_000
 
 data Work { named: Int = 0, reached: Int = 0 }
 
+// The plain version of `summaries_in_turn`, which only the claims call. The privacy proof can't
+// follow a loop that reads the saved lists, so this is handed them all.
 fn summaries(parts: Parts, changes: Changes, lists: [(Text, PartsList)]) -> List<ListSummary> {
   claim gives_counts(parts, lists, result)
 

@@ -65,7 +65,14 @@ pub fn reads_alike(user: User, db: State, other: State, asked: Read) -> ProofOnl
     :suggest(typed) => agree(db, other, it => parts.suggest(user, it, typed))
     :sheet(typed) => agree(db, other, it => parts.sheet(user, it, typed))
     :preview(sheet) => agree(db, other, it => importing.preview(user, it, sheet))
-    :mine => agree(db, other, it => lists.mine(user, it))
+    :mine => {
+      prove if lists.own_lists(db, user.id) returns ours
+          and lists.own_lists(other, user.id) returns theirs {
+        identical(ours, theirs)
+      }
+
+      agree(db, other, it => lists.mine(user, it))
+    }
     :open(id) => agree(db, other, it => lists.open(user, it, id))
   }
 }

@@ -109,8 +109,28 @@ def check_whole_catalog():
     delete_all()
 
 
+def check_folded_news():
+    """Marking three cards as read leaves each of 100 lists with the ids of 99,997 unread notices."""
+    count = 100_000
+    enter([f"N-{count}"])
+    ids = [save(["N-0"]) for _ in range(100)]
+    for end in range(count, 0, -5_000):
+        rows = [
+            {"line": line, "old_part": f"N-{i}", "replacement": {"number": f"N-{i + 1}", "quantity": 1}, "description": "Old"}
+            for line, i in enumerate(range(end - 5_000, end), 2)
+        ]
+        sheet = {"rows": rows, "reason": "Redesigned"}
+        call("importing/publish", sheet=sheet, previewed=call("importing/preview", sheet=sheet)["fingerprint"])
+    newest = [it["id"] for it in call("lists/open", id=ids[0])["notices"][:3]]
+    for it in ids:
+        call("lists/mark_read", id=it, seen={"notices": newest, "changes": []})
+    assert [it.get("notice_count") for it in call("lists/mine")] == [count - 3] * 20 + [None] * 80
+    delete_all()
+
+
 with as_admin():
     check_long_chain()
     for shape in [wordy_chain, kit_of_dead_ends, chains_that_meet]:
         check_limit(*shape())
     check_whole_catalog()
+    check_folded_news()
