@@ -357,6 +357,16 @@ test "Mark as read leaves unread the notices and changes that are folded away" w
   })
 }
 
+test "a double click on Mark as read doesn't clear the three cards that come next" with test_tabs {
+  play(() => {
+    (_, ann, address) = with_sixty_notices()
+    tab = ann.open_tab(address)
+    tab.double_click("Mark as read")
+    wait(2s)
+    expect cards(tab) == old_cards(57, 55)
+  })
+}
+
 test "three cards have no button under them, and a fourth brings one" with test_tabs {
   play(() => {
     (admin, numbers) = (signed_in("admin"), ["A", "B", "C", "D"])
