@@ -2,7 +2,7 @@
 
 A web app, written in Stet, that turns a buyer's old parts list into current parts and whole packs, and explains each substitution.
 
-- **Buyers** paste in a list or read it from a CSV file. They get the packs to order, the surplus, what can't be ordered and each step that led there, to read, print or download. A list follows the catalog, and says which new notices have affected it, and which of its parts have been edited, deleted or entered again.
+- **Buyers** paste in a list or read it from a CSV file. They get the packs to order, the surplus, what can't be ordered and each step that led there, to read, print or download. A list follows the catalog, and says which new notices have affected it, and which of its parts have been edited, deleted or entered again. It shows the newest three pieces of that news until the buyer asks for all of it, and "Mark as read" clears just those on show.
 - **Editors** enter or import parts, and publish notices that replace a part, discontinue it or bring it back. They can also import a maker's whole sheet of replacements.
 - **Admins** also invite people and give out roles. Any admin can demote or disable any other.
 
@@ -85,7 +85,7 @@ A part's status is what its latest notice says, every part that a notice names i
 
 ## What's only tested
 - That the exports which the privacy proof leaves out give away nothing when a list is made, changed or deleted, and that no reply gives away an email address. These tests find each export by themselves.
-- That an order is only withheld over the limit on steps, that a list at the limit fits in memory, and that "My lists" comes in time, so that any list can be deleted.
+- That an order is only withheld over the limit on steps, that a list at the limit fits in memory, and that "My lists" comes in time and fits in memory, so that any list can be deleted.
 - That a buyer's edits and "Mark as read" save what they asked for, that a notice saves what its editor wrote, and that nothing else is recorded as a change. src/model.tests compares those, the order and the news with a plain model on drawn changes.
 - Which of a sheet's rows are problems, which reason and description each old part takes, that its notices are in the order of their first rows, and which changes since its preview stop it. src/sheet_model.tests compares drawn sheets with a plain model, and test/long_sheets.py times the longest.
 - How a part number's case and spaces are tidied, which the claims take as given, and the suggestions for a mistyped one.
@@ -93,7 +93,7 @@ A part's status is what its latest notice says, every part that a notice names i
 - That each pasted row becomes its own line or a problem, and that none is lost. That's tried on drawn sheets with extra columns, quotes, separators and thousands marks. NOTES.md has the rows that can still be misread.
 - That the largest request for lists, parts or notices is answered or refused promptly, and that one person can only keep a few calls open.
 - Importing parts, searching, other stale screens, lost replies and restarts.
-- Everything on the page, including its totals, the map and the CSV file.
+- Everything on the page, including its totals, folding the news, the map and the CSV file.
 
 ## Stet's parts
 The page uses the starter's look, data_table, combobox, dialog, menus, tabs, toasts, uploads and icons. It leaves out these, which might fit:
