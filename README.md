@@ -43,54 +43,55 @@ Open http://127.0.0.1:8081 and sign in. While the catalog is empty, its screen o
 The server is in src/. Start with state.stet, which has the data and its rules, then access.stet, loops.stet, tracing.stet, ordering.stet, explaining.stet and news.stet. A maker's sheet is in planning.stet and importing.stet. The page is in site/src/, and share/ has the limits that both use.
 
 ## What's proved
-The proofs take the word of Stet's libraries for what the store does, and of sign-in for who is calling. They cover the calls that end with a reply or a refusal. That none crashes, hangs or runs out of time or memory is only tested.
+The proofs take the word of Stet's libraries for what the store does, and of sign-in for who is calling. They're about the server, and cover the calls that end with a reply or a refusal. Only tests look for a call that crashes, hangs or runs out of time or memory.
 
-**For every mutation,** including any that's added later:
+**For everything that's saved,** even by code that's added later:
 - A new catalog has no loop of replacements, and no change makes one. That changes take effect one at a time is the store's job, and is tested with editors who publish notices and sheets at once.
 - Only an editor or an admin changes a part or publishes a notice. A notice is in its own editor's name, and is never changed or removed.
-- Each new description or pack size, each deletion and each entry under a number that has a recorded change is recorded, with what the part was and became, the editor and the time. A record is never altered or removed.
+- Editing a part, deleting it or entering it again is recorded, with what it was and became, the editor and the time. A record is never altered or removed.
 - Only its owner makes, changes or deletes a list.
 
 **For publishing a notice:**
 - It never overrules a notice that the editor hasn't seen.
-- An editor's good notice isn't refused. A loop is only reported if a replacement really leads back to the part. That the checks on every change, below, let it through too is tested.
+- An editor's good notice isn't refused, and a loop is only reported if a replacement really leads back to the part. That it also passes the checks on every change, below, is only tested.
 
 **For a maker's sheet,** once its rows have been read:
 - Only an editor or an admin gets a preview. In it, an old part has at most one notice, which has just the replacements and quantities of that part's rows, and names the notice that it overrules. Unless there's a problem, every old part has a notice or is passed over. Which are passed over is only tested.
-- A sheet is only published if a preview at that moment would have no problem, and would have the fingerprint that the editor sent. It then enters just that preview's parts, in packs of 1, and publishes just its notices, in its order and at one moment. No other part changes.
+- A sheet is only published if a fresh preview would have no problem, and would match the one that the editor saw. It then enters just that preview's parts, in packs of 1, and publishes just its notices, in its order and at one moment. No other part changes.
 - It never changes the details of a part that's there, or brings one back.
-- The fingerprint is a SHA-256 hash of what the preview would do and of the parts that the sheet names. That it differs just when it should is only tested, and so is that a good sheet isn't refused.
+- Previews are matched by a hash of what they would do and of the parts that the sheet names. That the hash differs just when it should is only tested, and so is that a good sheet isn't refused.
 
 **For the order that the server sends,** for a list or for one part, unless it has too many steps to show. src/right_order.stet has the exact words.
 - Each retired part that a line reaches has one step. It takes all of that part's pieces, gives what the catalog says, names the part's latest notice, and comes after every step that leads to it.
 - Only current parts are ordered, each once, for what all the lines need together. The packs cover that need, and the surplus is the difference, which is less than one pack.
 - Every other part that a chain ends in is listed as left out, with its quantity.
 - Where each quantity is said to come from is right, and adds up to it.
-- A line is set aside just when one of its steps would give over a billion pieces of a part.
+- A line is set aside just when one of its steps would give over a billion pieces of a part. It then has no steps, and adds nothing to the order.
 
 **For a buyer's lists:**
-- The app never refuses a list to its owner, and any order that they get is for the lines that are saved.
-- Its new notices are the unread latest notices of the parts that its lines lead to, and no others. Its changes are all the unread ones to the numbers that its lines name or lead to, and no others, each with the details that were recorded. That a new record starts out unread, on just the older lists, is only tested.
-- The step that marks a list as read leaves unread all the news that it isn't told was shown, and clears what was. That the page tells it just what was shown, and that it's saved, is only tested.
-- "My lists" has each of their lists, and any count that it gives is the one that they'd find on opening it. It gives a list's counts of news until the lists before it have led to 2,000,000 parts. Until then it also works out the list's order, unless ten or more lists before it have steps that name 6,000,000 parts in all. Adding up the parts that one list's steps name is only tested.
+- An owner is never denied access to their list, and any order that they get is for the lines that are saved. But a list with tens of thousands of new notices can run out of memory, and then doesn't open (REVIEWS.md, bug 3).
+- A list's news is just what's unread about the parts that its lines name or lead to: each part's latest notice, and all its changes. A change has the details that were recorded. What a notice's card says is only tested, and so is that news starts out unread on just the older lists.
+- "Mark as read" clears the news that was shown, and keeps the rest of the news that the list has at that moment. This doesn't cover a part that the list has stopped leading to, whose unread news can be lost (REVIEWS.md, bug 2). That the page reports just what it showed, and that the result is saved, is only tested.
+- "My lists" has each of their lists, and any count that it gives is the one that they'd find on opening it.
+- "My lists" only skips a list's counts when the older lists are very large. It may skip them all once those lead to 2,000,000 parts. It may skip the order's counts once there are ten or more older lists, and their steps name 6,000,000 parts in all. Counting the parts that one list's steps name is only tested.
 
 **For privacy,** in src/privacy.stet:
 - No reply or refusal about lists, parts, notices or a person's own profile depends on anyone else's lists, or on whether they have any. That holds for editors and admins too, and after any of the caller's own changes.
 - Changing a list copies nothing into the catalog or people's names.
-- Only one function can look inside a saved list, and only if it's given the id of that list's owner. This doesn't stop code from giving it someone else's id, which is the first claim's job.
-- The first two cover the exports that the file lists, and a test fails if a new one isn't there. They leave out the other exports for accounts and people, loading the sample, how long a reply takes, and when an open page is told to refresh. A new list's id is taken as given, and comes from the clock and random digits.
+- Those two cover the calls that the file lists, and a test fails if a new one isn't there. They leave out the other calls for accounts and people, loading the sample, how long a reply takes, and when an open page is told to refresh. A new list's id is taken as given, and comes from the clock and random digits.
+- In the whole server, only one function can look inside a saved list, and it has to be given the owner's id. This alone doesn't prove that the owner is the one who's asking.
 
 ## What's checked on every change
 A part's status is what its latest notice says, every part that a notice names is in the catalog, and only an admin sets someone else's name. A change that breaks one of these isn't saved.
 
 ## What's only tested
-- That the exports which the privacy proof leaves out give away nothing when a list is made, changed or deleted, and that no reply gives away an email address. These tests find each export by themselves.
-- That an order is only withheld over the limit on steps, that a list at the limit fits in memory, and that "My lists" comes in time and fits in memory, so that any list can be deleted.
+- That the calls which the privacy proof leaves out give away nothing when a list is made, changed or deleted, and that no reply gives away an email address. These tests find each call by themselves.
+- That an order is only withheld over the limit on steps, that a list at the limit fits in memory if it has little news, and that "My lists" comes in time and fits in memory, so that any list can be deleted.
 - That a buyer's edits and "Mark as read" save what they asked for, that a notice saves what its editor wrote, and that nothing else is recorded as a change. src/model.tests compares those, the order and the news with a plain model on drawn changes.
 - Which of a sheet's rows are problems, which reason and description each old part takes, that its notices are in the order of their first rows, and which changes since its preview stop it. src/sheet_model.tests compares drawn sheets with a plain model, and test/long_sheets.py times the longest.
 - How a part number's case and spaces are tidied, which the claims take as given, and the suggestions for a mistyped one.
 - The descriptions, reasons, names and dates beside the figures.
-- That each pasted row becomes its own line or a problem, and that none is lost. That's tried on drawn sheets with extra columns, quotes, separators and thousands marks. NOTES.md has the rows that can still be misread.
+- That each pasted row becomes its own line or a problem, and that none is lost. That's tried on drawn sheets with extra columns, quotes, separators and thousands marks. NOTES.md and REVIEWS.md have the rows that are known to be misread.
 - That the largest request for lists, parts or notices is answered or refused promptly, and that one person can only keep a few calls open.
 - Importing parts, searching, other stale screens, lost replies and restarts.
 - Everything on the page, including its totals, folding the news, the map and the CSV file.
