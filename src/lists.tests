@@ -158,6 +158,25 @@ test "a buyer pastes an old list, corrects it, and gets one combined order" with
   })
 }
 
+test "a list whose price may have moved its quantity isn't saved until that's quoted"
+    with test_tabs {
+  play(() => {
+    admin = with_sample()
+    tab = admin.open_tab("/lists/new")
+    tab.type("Name", "Seals")
+    tab.paste("Parts and quantities", "Part,Price,Qty,Note\nSEAL-20-M,$1,200,5")
+    tab.click("Save and find current parts")
+    expect admin.send(Server.lists.mine()).is_empty()
+    expect tab.texts(css(".problems li")) == [
+      "Line 2: If “$1,200” is one number, take out its comma. If not, put a space after it, or paste the cells from a spreadsheet.",
+    ]
+
+    tab.type("Parts and quantities", "Part,Price,Qty,Note\nSEAL-20-M,\"$1,200\",5,")
+    tab.click("Save and find current parts")
+    expect order_rows(tab) == ["SEAL-20-M: 5 2 3 1"]
+  })
+}
+
 test "a list is read from a file, and its figures add up" with test_tabs {
   play(() => {
     admin = with_sample()

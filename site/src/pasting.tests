@@ -81,6 +81,60 @@ test "three digits after a comma are read if they can't be the end of a number t
   expect read("Part,Qty,Bin\n608,100,7") == ["100 × 608"]
 }
 
+test "a price's comma, or a thousands mark before a unit, doesn't change a quantity" {
+  text = each(
+    "Part,Price,Qty,Note\nSEAL-20-M,$1,200,5",
+    "Part,Price,Qty,Note\nSEAL-20-M,EUR 1,200,5",
+    "Part,Price,Qty,Note\nSEAL-20-M,12,50,5",
+    "Part,Qty,Note\nWSH-M8,1,500pcs",
+    "Part,Qty,Note\nFLT-10,2,000ea",
+  )
+  expect read_lines(text).items.is_empty() and read_lines(text).problems.map(it => it.line) == [2]
+}
+
+test "nor does either change a pack size, or a quantity on a maker's sheet" {
+  parts = read_parts(
+    each(
+      "Part,Description,Price,Pack size,Note\nRIV-4,Rivet,$1,200,50",
+      "Part,Description,Pack size,Note\nRIV-4,Rivet,1,000pcs",
+    )
+  )
+  expect parts.items.is_empty() and parts.problems.map(it => it.line) == [2]
+  notices = read_notices(
+    each(
+      "Old part,New part,Price,Qty,Reason\nFLT-10,WSH-M8,$1,200,5",
+      "Old part,New part,Qty,Reason\nFLT-10,WSH-M8,1,500pcs",
+      "Old part,Price,Qty,New part\nFLT-10,$1,200,0",
+    )
+  )
+  expect notices.items.is_empty() and notices.problems.map(it => it.line) == [2]
+}
+
+test "a comma between digits is a separator if the row has no other whole quantity" {
+  text = each(
+    "Part,Price,Qty,Note\nSEAL-20-M,\"$1,200\",5,",
+    "Part,Price,Qty,Note\nSEAL-20-M,12,5,urgent",
+    "Part\tPrice\tQty\tNote\nSEAL-20-M\t$1,200\t5",
+    "Part,Qty,Price\nSEAL-20-M,5,12",
+    "Part,Qty,Price\nSEAL-20-M,5,12.50",
+    "Part,Qty,Price\nSEAL-20-M,5,125.50",
+    "Part,Description,Qty,Price\nSEAL-20-M,Seal 20,5,12",
+    "Part,Price,Qty,Note\nSEAL-20-M,\"12\",5,7",
+    "Part,Price,Qty,Note\nSEAL-20-M,12,5,5 pcs",
+    "Part,Price,Qty,Note\nSEAL-20-M,12,5,2027-01-09",
+    "Part,Weight,Qty,Price\nSEAL-20-M,12,5,30€",
+  )
+  expect read(text) == ["5 × SEAL-20-M"]
+  expect read("Part,Qty,Price\nBRG-204,5,12") == ["5 × BRG-204"]
+  expect read_sheet("Old part,Qty,New part\n607,1,608ZZ") == ["2: 607 [] by 1 × 608ZZ []"]
+}
+
+test "the three rows that README.md warns of are read as written" {
+  expect read("Part,Qty,Note\nA,1,500.00") == ["1 × A"]
+  expect read("Part,Description,Qty,Note\nA,Washer, 8,5") == ["8 × A"]
+  expect read("BRG 204") == ["204 × BRG"]
+}
+
 test "a row is never dropped or misread without a problem" {
   text = each(
     "PN-100, 5 pcs",
