@@ -380,7 +380,23 @@ test "however a sheet is written, a row that isn't reported is saved as it was m
 
 type Filling = number | count | description | price | note
 
-data TypedRow { count: PackSize, price: Quantity, has_unit: Bool, has_spaces: Bool }
+table Unit | text: Str {
+  bare     | ""
+  spaced   | " pcs"
+  joined   | "ea"
+  kanji    | "個"
+  feet     | "'"
+}
+
+table Money | before: Str | after: Str {
+  bare      | ""          | ""
+  dollars   | "$"         | ""
+  named     | "EUR "      | ""
+  cents     | ""          | ",50"
+  euros     | ""          | ",5 €"
+}
+
+data TypedRow { count: PackSize, unit: Unit, price: Quantity, money: Money, has_spaces: Bool }
 
 // `extras` go in among the columns that are needed, each at the place that's given with it.
 fn typed_sheet(needed: [Filling], extras: [(Filling, u8)], row: TypedRow) -> Text {
@@ -396,9 +412,9 @@ fn typed_sheet(needed: [Filling], extras: [(Filling, u8)], row: TypedRow) -> Tex
 
   var cells = columns.map(column => match column {
     :number => Text("A")
-    :count => "{row.count.with_commas()}{if row.has_unit { " pcs" } else { "" }}"
+    :count => "{row.count.with_commas()}{row.unit.text}"
     :description => Text("Bolt")
-    :price => row.price.with_commas()
+    :price => "{row.money.before}{row.price.with_commas()}{row.money.after}"
     :note => Text("")
   })
 
@@ -414,13 +430,130 @@ test "a typed quantity or pack size is read as it was meant, or else is a proble
   needed: List<Filling> = if is_count_first { [:count, :number] } else { [:number, :count] }
   lines = read_lines(typed_sheet(needed, extras, row))
   expect lines.items.size + lines.problems.size == 1
-  expect lines.items.all(it => it == TypedLine { number: "A", quantity: row.count })
+  expect lines.items.all(it => it.quantity == row.count)
 
   parts = read_parts(typed_sheet(needed + [:description], extras, row))
   expect parts.items.size + parts.problems.size == 1
-  expect parts.items.all(
-    it => it == NewPart { number: "A", description: "Bolt", pack_size: row.count }
-  )
+  expect parts.items.all(it => it.pack_size == row.count)
+
+  // Other prices can move the cells that come after the count, as README.md warns.
+  if row.money is :bare or not is_count_first {
+    expect lines.items.all(it => it.number == "A") and parts.items.all(it => it.number == "A")
+  }
+
+  if row.money is :bare { expect parts.items.all(it => it.description == "Bolt") }
+}
+
+// ## Every way to read a row's commas
+// A slow model of README.md's rule, which calls none of the code that it checks.
+
+table Import | headings: Str {
+  list       | "Part,Qty"
+  parts      | "Part,Description,Pack size"
+  notices    | "Old part,New part,Qty"
+}
+
+table Extra   | heading: Str {
+  price       | "Price"
+  note        | "Note"
+  description | "Description"
+}
+
+table Scribble | text: Str {
+  blank        | ""
+  word         | "spare"
+  five         | "5"
+  twelve       | "12"
+  hundreds     | "200"
+  dollars      | "$1"
+  with_unit    | "500pcs"
+  spaced_unit  | "5 pcs"
+  decimal      | "125.50"
+  euros        | "30€"
+  after_space  | " 7"
+  quoted       | "\"12\""
+  thousands    | "\"1,500\""
+}
+
+// A column goes in at `place`. If it's needed, `choice` picks a cell that suits it.
+data Placing { place: u8, choice: u8, extra: Extra, scribble: Scribble }
+
+fn is_count(heading: Str) -> Bool { heading is "Qty" | "Pack size" }
+
+// The headings, and a row that would be read if every comma were a separator.
+fn drawn_row(needed: [Text], placings: [Placing]) -> (List<Text>, List<Text>) {
+  var columns = List<(Text, Text)>()
+  for i, it in placings {
+    heading: Text = needed.get(i) else it.extra.heading
+    if heading == "Description" and columns.any(column => column.0 == heading) { continue }
+    choices = if is_count(heading) { ["1", "5", "200"] } else { ["A", "B 20", "608"] }
+    cell = if i < needed.size { choices[it.choice % 3] } else { it.scribble.text }
+    columns.insert(Int(it.place) % (columns.size + 1), (heading, cell))
+  }
+
+  var cells = columns.map(it => it.1)
+  while cells.last() == "" { _ = cells.pop() }
+  (columns.map(it => it.0), cells)
+}
+
+// The row's cells, for each choice of the commas that are inside numbers.
+fn readings(headings: [Text], cells: [Text]) -> List<List<Text>> {
+  [first, second, ..] = cells else return [copy cells]
+  apart = readings(headings[1..], cells[1..]).map(rest => [copy first] + rest)
+  is_between_digits =
+    first.bytes.last()?.is_digit() == true and second.bytes.first()?.is_digit() == true
+  if not is_between_digits or headings[0] is "Part" | "Old part" | "New part" | "Description" {
+    return apart
+  }
+
+  apart + readings(headings, ["{first},{second}"] + cells[2..])
+}
+
+fn meant_count(cell: Str) -> Int? {
+  groups = (cell.strip_suffix("pcs") else cell).replace("\"", "")
+    .trim()
+    .split(',')
+    .list()
+    .map(it => Text(it))
+  if groups.size > 1 and (groups[0].size > 3 or groups[1..].any(it => it.size != 3)) { return none }
+  groups.join("").parse_digits(10)
+}
+
+test "a row is a problem if its commas could give another count, and otherwise is read" (
+  kind: Import,
+  placings: [Placing; 7],
+) {
+  needed = kind.headings.split(',').list().map(it => Text(it))
+  (headings, cells) = drawn_row(needed, placings)
+  text = "{headings.join(",")}\n{cells.join(",")}"
+  (counts, problems) = match kind {
+    :list => (read_lines(text).items.map(it => Int(it.quantity)), read_lines(text).problems)
+    :parts => (read_parts(text).items.map(it => Int(it.pack_size)), read_parts(text).problems)
+    :notices => (
+      read_notices(text).items.filter_map(it => it.replacement.map(new => Int(new.quantity))),
+      read_notices(text).problems,
+    )
+  }
+
+  count_at = headings.find_where(it => is_count(it)) else panic("each import has a count")
+  last_needed = headings.find_last_where(it => needed.has(it)) else count_at
+  others = readings(headings, cells)
+    .filter(it => it.size > last_needed)
+    .filter_map(it => meant_count(it[count_at]))
+    .filter(it => it != meant_count(cells[count_at]))
+  if not others.is_empty() {
+    expect counts.is_empty() and problems.map(it => it.line) == [2]
+  } else if problems.is_empty() {
+    expect counts.map(it => "{it}") == [copy cells[count_at]]
+  } else {
+    // These two are refused by other rules, which the tests above cover.
+    looks_like_thousands = any i in 1..cells.size {
+      cells[i] is "200" | "608" and meant_count(cells[i - 1]) is not none
+    }
+
+    is_short_with_quoted_comma = cells.size < headings.size and cells.any(it => it.has(','))
+    expect looks_like_thousands or is_short_with_quoted_comma
+  }
 }
 
 // ## Rows that have only a space
