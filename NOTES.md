@@ -36,6 +36,9 @@
 - A buyer can read all of a list's news on its page.
 - Folding or unfolding the news saves nothing, and never changes the order.
 
+### Pasting
+- Pasted text saves nothing if any of it can't be read, or is doubtful by the rules in README.md.
+
 ### The order
 - A buyer is only told to order current parts.
 - Nothing on a list is lost on the way. Whatever can't be ordered is shown, with the reason.
@@ -53,8 +56,7 @@
 - A buyer can keep 100 lists of 1,000 lines each.
 - The limit on a list's steps also counts those of a line that's left out as too large, and counts a step again for each length of chain that leads to it. A part's own lookup has the same limit.
 - "My lists" works out orders, oldest list first, until it has followed as many steps as 10 lists at the limit have, and counts news until the lists have led to 2,000,000 parts in all. Later lists say to open them for what's missing.
-- Pasted text is only saved if every row can be read. A quantity has to be digits alone, so "1,500" is never guessed at. So under the headings Part,Qty,Note, the row `A,1,500` is a problem, and `A,1, 500` is 1 of A with a note.
-- A doubtful pasted row is refused, even `A,10,250` under Part,Qty,Price. Two are read as written: `A,1,500.00` under Part,Qty,Note is 1 of A, and `A,Bolt, 8,5` under Part,Description,Qty,Note is 8 of A.
+- A pasted quantity has to be digits alone, so "1,500" is never guessed at. So under the headings Part,Qty,Note, the row `A,1,500` is a problem, and `A,1, 500` is 1 of A with a note.
 - A pasted row is a problem if it may hide another row or its cells may have moved: it has more cells than the headings, or a quoted cell with a separator in it either runs over several lines or leaves the row short. So are headings that run over several lines and are wider than every row of one line.
 - Files are read one at a time, and the person is asked before one replaces what's in the box.
 - A needed column's heading has no digits, and can't be there twice. Nor can two headings for a quantity, such as Qty and Pieces.

@@ -21,9 +21,17 @@ If BRG-6204 and ORG-20 are in the catalog, this enters the three old parts and m
 
 Old part, New part and Qty are needed, in any order. Description and Reason may be left out, and other columns are ignored. The editor reads a preview first, and the sheet then does just that or nothing. A part that's already as the sheet says is passed over, so a growing sheet can be imported again.
 
-## Pasting and limits
-- A space only sets off a quantity, as in `BRG-204 4`, if no row of the text has a comma, tab, semicolon or bar. Otherwise such a row is a problem, so a list can't mix the two ways.
-- A row that could mean two things is refused, as `A,10,250` is under Part,Qty,Price. Cells that are pasted from a spreadsheet avoid these doubts about commas.
+## Pasting
+These rules are the same for a list, an import of parts and a maker's sheet. If the text has a problem, none of it is saved.
+
+**Commas.** Where commas separate the cells, an unquoted comma between two digits may be inside one number, unless it ends a part number or a description. If the row could then be read with another whole quantity or pack size, alone or before a unit, it's a problem. So `A,$1,200,5` and `A,12,50,5` are problems under Part,Price,Qty,Note, and so is `A,1,500pcs` under Part,Qty,Note.
+- The other reading has to leave a cell for each column that's needed. Its quantity is digits, perhaps with commas before groups of three, and may be over the limit. Whatever follows is taken for a unit, unless it's a currency sign or more of a number, as in `12.50` or `3/4`.
+- This refuses some good rows, such as `A,10,250` under Part,Qty,Price. What looks just like thousands is also refused between quoted cells or after a description, and where it would move another cell that's read. Put a space after the comma, or paste the cells from a spreadsheet, which avoids all these doubts.
+- These are read as written: `A,1,500.00` under Part,Qty,Note is 1 of A, and `A,Washer, 8,5` under Part,Description,Qty,Note is 8 of A. The rule only looks at the quantity, so `5,$1,200,A` under Qty,Price,Part,Note is 5 of the part 200.
+
+**Spaces.** A space only sets off a quantity, as in `BRG-204 4`, if no row of the text has a comma, tab, semicolon or bar. Otherwise such a row is a problem, so a list can't mix the two ways. A list of just `BRG 204` is read as 204 of BRG.
+
+## Limits
 - A list's steps may name 600,000 parts in all. A step names the old part and each replacement, so that's 300,000 steps of one part for another. Over that, the list's page has its lines and its news but no order, and says to split it. Any list can be deleted from "My lists".
 - An import of parts takes up to 5,000 parts and 2 MB, counting about 45 bytes for each part besides its text. With long descriptions in a script such as Japanese, 2 MB comes first. Then nothing is added, and the editor is told to split the sheet. 2,000 parts always fit.
 - A maker's sheet has up to 5,000 rows besides its headings, and 2 MB, counting about 100 bytes for each row besides its text. A file can have 2 MB too. Over any of those, the editor is told to split it. An old part has up to 20 replacements, with up to 1,000 of each. A description has up to 120 characters, and a reason 500.
@@ -91,7 +99,7 @@ A part's status is what its latest notice says, every part that a notice names i
 - Which of a sheet's rows are problems, which reason and description each old part takes, that its notices are in the order of their first rows, and which changes since its preview stop it. src/sheet_model.tests compares drawn sheets with a plain model, and test/long_sheets.py times the longest.
 - How a part number's case and spaces are tidied, which the claims take as given, and the suggestions for a mistyped one.
 - The descriptions, reasons, names and dates beside the figures.
-- That each pasted row becomes its own line or a problem, and that none is lost. That's tried on drawn sheets with extra columns, quotes, separators and thousands marks. NOTES.md and REVIEWS.md have the rows that are known to be misread.
+- That each pasted row becomes its own line or a problem, and that none is lost. That's tried on drawn sheets with extra columns, quotes, separators, prices and units, and against a plain model of the rule for commas. "Pasting" above has the rows that are known to be misread.
 - That the largest request for lists, parts or notices is answered or refused promptly, and that one person can only keep a few calls open.
 - Importing parts, searching, other stale screens, lost replies and restarts.
 - Everything on the page, including its totals, folding the news, the map and the CSV file.

@@ -159,7 +159,8 @@ fn read_rows<T: Owned>(
 }
 
 // `width` also counts the blank cells at its end, which `cells` leaves out. `thousands_marks` has
-// the position of each cell that could make one number with the next, as in 1,500.
+// the position of each cell that looks like thousands with the next, as in 1,500. `runs_on` says of
+// each cell whether it ends at an unquoted comma between two digits.
 data Row {
   line: Int,
   cells: List<Text>,
@@ -168,6 +169,7 @@ data Row {
   has_line_break: Bool,
   may_be_thousands: Bool,
   thousands_marks: List<Int>,
+  runs_on: List<Bool>,
   may_be_several: Bool,
 }
 
@@ -187,9 +189,12 @@ fn separator_of(text: Str, columns: [Column]) -> csv.Separator {
 // Leaves out blank rows.
 fn split_rows(text: Str, separator: csv.Separator) -> List<Row> fails csv.ParseError {
   // A quote in the middle of a cell is usually inches.
-  repaired = csv.repair(text, separator, csv.Leniency { quotes: :allow_bare })
-  var reader = csv.reader(repaired, separator), rows = List<Row>()
-  while reader.next() {
+  leniency = csv.Leniency { quotes: :allow_bare }
+  repaired = csv.repair(text, separator, leniency)
+  marked = csv.repair(with_digits_marked(text), separator, leniency)
+  var reader = csv.reader(repaired, separator), marks = csv.reader(marked, separator)
+  var rows = List<Row>()
+  while reader.next() and marks.next() {
     cells = reader.row.map(cell => Text(trimmed(cell, separator)))
     last = cells.find_last_where(cell => not cell.is_empty()) else continue
     rows.push(Row {
@@ -200,11 +205,25 @@ fn split_rows(text: Str, separator: csv.Separator) -> List<Row> fails csv.ParseE
       has_line_break: reader.row.any(has_line_break),
       may_be_thousands: separator == ',' and may_be_thousands(reader.row[..last + 1]),
       thousands_marks: if separator == ',' { thousands_marks(reader.row) } else { [] },
+      runs_on: marks.row.map(cell => separator == ',' and cell.ends_with("1")),
       may_be_several: reader.row.any(cell => may_hide_rows(cell, separator)),
     })
   }
 
   rows
+}
+
+// A reader doesn't say which cells were quoted. So this copy has the same cells, but a digit is 1
+// if a comma and another digit come straight after it, and otherwise 0.
+fn with_digits_marked(text: Str) -> Text {
+  var bytes: List<u8> = copy text.bytes
+  for i, byte in text.bytes {
+    if not byte.is_digit() { continue }
+    runs_on = i + 2 < text.size and text[i + 1] == ',' and text[i + 2].is_digit()
+    bytes[i] = if runs_on { '1' } else { '0' }
+  }
+
+  bytes.utf8_lossy()
 }
 
 // A tab that stray quotes have taken into a cell stays there, so that the cell isn't misread.
@@ -246,28 +265,83 @@ fn make_thousands(before: Str, after: Str) -> Bool {
   1 <= before.size <= 3 and after.size == 3 and is_digits("{before}{after}")
 }
 
-// A row that leaves off its last cells has room for a thousands mark, which would split its count
-// or move another cell into a column that's read. Returns the number that may have been split.
-fn split_number(row: Row, header: Header, columns: [Column]) -> Text? {
-  last_needed_at = try header.positions_of(columns, it => it.need is not :nothing).max()
-  if row.cells.size <= last_needed_at + 1 { return none }
+// A row that leaves off its last cells has room for commas inside numbers. Returns the position of
+// a cell whose comma is one of those, if the row could then have another count.
+fn comma_that_changes_count(row: Row, header: Header, columns: [Column]) -> Int? {
   count_at = try header.positions[columns.size - 1]
-  last_at = try header.positions_of(columns, _ => true).max()
-  numbers_at = header.positions_of(columns, it => it.has_part_numbers)
-  has_other_count = row.cells[count_at + 1..].any(cell => is_digits(cell.cut(' ').0))
-  for at in row.thousands_marks {
-    moves_cells = not numbers_at.has(at) and at < last_at and (at > count_at or has_other_count)
-    if at == count_at or moves_cells { return "{row.cells[at]},{row.cells[at + 1]}" }
+  written = try whole_number(row.cells[count_at])
+
+  // Each comma that's inside a number before the count moves that one cell along. Taking them all
+  // moves it furthest, and it could be at any cell up to there.
+  var joined = List<Int>()
+  for column in 0..count_at {
+    if header.holds_text[column] { continue }
+    while row.runs_on.get(column + joined.size) == true { joined.push(column + joined.size) }
+  }
+
+  // Only a row that has a count of 0 can leave off its new part.
+  room_with_zero = row.cells.size - 1 - header.last_of(columns, it => it.need is :every_cell)
+  room = row.cells.size - 1 - header.last_of(columns, it => it.need is not :nothing)
+  for moved in 0..=min(joined.size, room_with_zero) {
+    at = count_at + moved
+    count = whole_number(row.cells[at]) else continue
+    if count != written and (moved <= room or count == "0") { return joined[0] }
+    if moved < room and row.runs_on[at] and whole_number(row.pair_at(at)) is not none { return at }
   }
 
   none
 }
 
+fn Row.pair_at(self, at: Int) -> Text { "{@cells[at]},{@cells[at + 1]}" }
+
+// The digits of a whole number that's alone or before a unit, without its thousands marks or any
+// zeros in front. It may be of any size, since 1,500 isn't meant as 1 even where it's over a limit.
+fn whole_number(cell: Str) -> Text? {
+  (first, after_first) = cut_digits(cell)
+  var digits = Text(first), rest = after_first
+  while rest.strip_prefix(",").map(cut_digits) is some((group, after))
+      and make_thousands(first, group) {
+    digits.add(group)
+    rest = after
+  }
+
+  if first.is_empty() or not may_be_unit(rest) { return none }
+  significant = unicode.split_prefix_where(digits, c => c == '0').1
+  if significant.is_empty() { "0" } else { significant }
+}
+
+fn cut_digits(text: Str) -> (Str, Str) { unicode.split_prefix_where(text, c => c.is_digit()) }
+
+// Whatever follows a number may be its unit, unless it makes that a price, or goes on with it as
+// in 12.50, 3/4 or 2027-01-09.
+fn may_be_unit(rest: Str) -> Bool {
+  goes_on = rest.size > 1 and rest[0] is '.' | ',' | '/' | '-' | ':' and rest[1].is_digit()
+  not goes_on and rest.trim_start().chars.first().map(is_currency_sign) != true
+}
+
+fn is_currency_sign(c: Char) -> Bool { unicode.category(c) is :currency_symbol }
+
+// What looks just like thousands is doubted even between quotes or after a description, and also if
+// it would move another cell into a column that's read. Returns the position of its first half.
+fn doubtful_thousands_mark(row: Row, header: Header, columns: [Column]) -> Int? {
+  last_needed_at = header.last_of(columns, it => it.need is not :nothing)
+  if row.cells.size <= last_needed_at + 1 { return none }
+  count_at = try header.positions[columns.size - 1]
+  last_at = header.last_of(columns, _ => true)
+  numbers_at = header.positions_of(columns, it => it.has_part_numbers)
+  has_other_count = row.cells[count_at + 1..].any(cell => is_digits(cell.cut(' ').0))
+  row.thousands_marks.first_where(at => {
+    moves_cells = not numbers_at.has(at) and at < last_at and (at > count_at or has_other_count)
+    at == count_at or moves_cells
+  })
+}
+
 fn is_digits(text: Str) -> Bool { text.parse_digits(10) is not none }
 
 // Where each column is, if it's there, and how many columns there are in all. `repeated` is the
-// label of a column that could be in either of two places.
-data Header { positions: List<Int?>, width: Int, repeated: Text? }
+// label of a column that could be in either of two places. `holds_text` says of each heading
+// whether it's over part numbers that are read, or over descriptions.
+data Header { positions: List<Int?>, width: Int, repeated: Text?, holds_text: List<Bool> }
 
 fn Header.positions_of(self, columns: [Column], is_wanted: fn(Column) -> Bool) -> List<Int> {
   var found = List<Int>()
@@ -278,10 +352,15 @@ fn Header.positions_of(self, columns: [Column], is_wanted: fn(Column) -> Bool) -
   found
 }
 
+fn Header.last_of(self, columns: [Column], is_wanted: fn(Column) -> Bool) -> Int {
+  @positions_of(columns, is_wanted).max() else panic("each sheet needs a column of part numbers")
+}
+
 // Digits count, or else the row "PN-100, 5 pcs" would be taken for headings, and never ordered.
 fn read_header(cells: [Text], width: Int, columns: [Column]) -> Header? {
   headings = cells.map(cell => without_punctuation(cell.lower_ascii()))
   var positions = List<Int?>(), repeated: Text? = none
+  var holds_text = headings.map(it => description_column.headings.has(it))
   for column in columns {
     at = column.headings.filter_map(name => headings.find(name)).first() else {
       if column.need is not :nothing { return none }
@@ -296,10 +375,11 @@ fn read_header(cells: [Text], width: Int, columns: [Column]) -> Header? {
     })
 
     if rivals > 1 { repeated = copy column.label }
+    if column.has_part_numbers { holds_text[at] = true }
     positions.push(at)
   }
 
-  Header { positions, width, repeated }
+  Header { positions, width, repeated, holds_text }
 }
 
 // `has_separator` is about the whole text, and not just this row.
@@ -324,9 +404,11 @@ fn pick_cells(row: Row, header: Header?, columns: [Column], has_separator: Bool)
       fail Unreadable { message: "This doesn't fit the headings in the first row." }
     }
 
-    if split_number(row, known, columns) is some(number) {
+    comma = doubtful_thousands_mark(row, known, columns)
+      else comma_that_changes_count(row, known, columns)
+    if comma is some(at) {
       fail Unreadable {
-        message: "If “{number}” is one number, take out its comma. If not, put a space after it, or paste the cells from a spreadsheet.",
+        message: "If “{row.pair_at(at)}” is one number, take out its comma. If not, put a space after it, or paste the cells from a spreadsheet.",
       }
     }
 
