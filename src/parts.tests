@@ -69,6 +69,24 @@ test "an import adds all of its new parts or none, and never overwrites one" wit
   })
 }
 
+test "an import whose only pack heading is a price's adds nothing, and asks for Pack size"
+    with test_tabs {
+  play(() => {
+    admin = signed_in("admin")
+    tab = admin.open_tab("/parts")
+    tab.click("Import")
+    tab.paste("Parts to add", "Part\tDescription\tPack $\tPack qty\nRIV-4\tRivet\t12\t500")
+    tab.click(css("dialog button.primary"))
+    expect admin.send(Server.parts.browse(Query {})).total == 0
+    expect tab.texts(css(".problems li"))
+      == ["Line 1: Write the heading Pack size over the column that has a pack size."]
+
+    tab.type("Parts to add", "Part\tDescription\tPack $\tPack size\nRIV-4\tRivet\t12\t500")
+    tab.click("Import 1 part")
+    expect tab.texts(css("tbody td")) == ["RIV-4", "Rivet", "500", "Current", ""]
+  })
+}
+
 // A sheet of new parts, each of which has the longest description that's allowed.
 fn long_sheet(count: Int, character: Str) -> Text {
   List.filled_by(count, i => "P-{i},{character.repeat(120)},1\n").join("")

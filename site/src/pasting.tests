@@ -171,6 +171,53 @@ test "no column is chosen from two that could each be the quantity" {
   expect read_lines(text).items.is_empty() and read_lines(text).problems.size == 1
 }
 
+// As a spreadsheet's cells are pasted.
+fn with_tabs(text: Str) -> Text { text.replace(", ", "\t") }
+
+test "a price isn't read as the pack size, and the editor is told which heading to write" {
+  text = each(
+    "Part, Description, Pack $, Pack qty\nRIV-4, Rivet, 12, 500",
+    "Part, Description, Pack $\nRIV-4, Rivet, 12",
+  )
+  pasted = read_parts(with_tabs(text))
+  expect pasted.items.is_empty()
+  expect pasted.problems.map(it => (it.line, copy it.message))
+    == [(1, "Write the heading Pack size over the column that has a pack size.")]
+}
+
+test "a vague heading isn't read beside a column that would be ignored" {
+  expect read(with_tabs("Part, Pcs, Order qty\nWSH-M8, 200, 5"))
+    == ["line 1: Write the heading Qty over the column that has a quantity."]
+  expect read(with_tabs("Number, Item, Qty\n1, WSH-M8, 5"))
+    == ["line 1: Write the heading Part over the column that has a part number."]
+  expect read(with_tabs("\nSKU, , Pieces\n1, WSH-M8, 5")) == [
+    "line 2: Write the heading Part over the column that has a part number, and Qty over the column that has a quantity.",
+  ]
+  expect read_sheet("Old part,New part,Pcs,Per kit\nA,B,200,5")
+    == ["line 1: Write the heading Qty over the column that has a quantity."]
+}
+
+test "Part is read beside SKU, and a vague heading is read if nothing else could be meant" {
+  expect read_parts(with_tabs("Part, SKU, Description, Pack size\nPMP-1, 99812, Pump, 1")).items
+    == [NewPart { number: "PMP-1", description: "Pump", pack_size: 1 }]
+  expect read_parts(with_tabs("Number, Description, Pack\nRIV-4, Rivet, 500")).items
+    == [NewPart { number: "RIV-4", description: "Rivet", pack_size: 500 }]
+  text = each(
+    "SKU, Pcs\nWSH-M8, 5",
+    "SKU, Description, Qty\nWSH-M8, Washer, 5",
+    "Item, Part number, Qty\n1, WSH-M8, 5",
+    "Part #, Qty, Price\nWSH-M8, 5, 12",
+    ", SKU, Pcs, \n, WSH-M8, 5, ",
+  )
+  expect read(with_tabs(text)) == ["5 × WSH-M8"]
+}
+
+test "a first row whose part is named like a heading is still a row" {
+  expect read(each("PN,5", "pn 5")) == ["5 × PN"]
+  expect read_parts("PACK,Name,10").items
+    == [NewPart { number: "PACK", description: "Name", pack_size: 10 }]
+}
+
 test "a note may have a line break, or another sheet's separator" {
   expect read(each("Part,Note,Qty\nA,\"big\nred\",1", "Part,Qty,Note\nA,1,big\tred")) == ["1 × A"]
   expect read("Part,Qty,\"Shelf\nmark\",Note\nA,1,,") == ["1 × A"]
