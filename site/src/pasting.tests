@@ -453,7 +453,8 @@ fn typed_sheet(needed: [Filling], extras: [(Filling, u8)], row: TypedRow) -> Tex
   }
 
   headings = columns.map(column => match column {
-    :count => Text(if needed.has(:description) { "Pack" } else { "Qty" })
+    :number => Text("Part")
+    :count => Text(if needed.has(:description) { "Pack size" } else { "Qty" })
     else => Text(column.name)
   })
 
@@ -712,4 +713,93 @@ test "a typed row of a maker's sheet is read as it was meant, or else is a probl
   is_doubtful = max(quantity, price) >= 1000 or (price >= 100 and text.contains("Qty,Price"))
   expect read == ["2: A [] by {quantity} × B []"]
     or (is_doubtful and read.size == 1 and read[0].starts_with("line 2"))
+}
+
+// ## Drawn headings
+// A plain model of README.md's rule. Each column's cell is different, so it shows which was read.
+
+type Topic = part | count | pack | description | other
+
+// Of two plain headings for a part, the earlier here is read.
+table Title    | text: Str     | topic: Topic | is_vague: Bool {
+  part_number  | "Part No."    | :part        | false
+  part         | "part #"      | :part        | false
+  sku          | "SKU"         | :part        | true
+  number       | "Number"      | :part        | true
+  qty          | "Qty"         | :count       | false
+  pcs          | "Pcs."        | :count       | true
+  pieces       | "PIECES"      | :count       | true
+  pack_size    | "Pack size"   | :pack        | false
+  pack         | "Pack"        | :pack        | true
+  description  | "Description" | :description | false
+  item         | "Item"        | :other       | false
+  order_qty    | "Order qty"   | :other       | false
+  pack_dollars | "Pack $"      | :other       | false
+  qty_euros    | "Qty (€)"     | :other       | false
+  part_rupees  | "₹/part"      | :other       | false
+  kanji        | "数量"        | :other       | false
+  blank        | ""            | :other       | false
+}
+
+type Titles = List<Title> where it.size <= 3
+
+// The headings that have to be written, or else the position of each topic's column. If neither is
+// given, two columns could hold one topic.
+fn columns_meant(titles: [Title], topics: [(Topic, Text)]) -> (List<Text>, List<Int>) {
+  best = topics.map(((topic, _)) => titles.filter(it => it.topic == topic).min_by(it => Int(it)))
+  ignored = titles.count(it => it.topic is not :description)
+    - best.count(it => it is some(title) and title.topic is not :description)
+  var to_write = List<Text>(), positions = List<Int>()
+  for i, (topic, plain) in topics {
+    if best[i] is some(title) and not (title.is_vague and ignored > 0) {
+      rivals = titles.count(it => it == title or (topic is :count and it.topic is :count))
+      if rivals == 1 and titles.find(title) is some(at) { positions.push(at) }
+    } else {
+      to_write.push(plain)
+    }
+  }
+
+  (to_write, if positions.size == topics.size { positions } else { [] })
+}
+
+test "a column is read just when its heading is plain, or nothing else could be meant" (
+  is_list: Bool,
+  choices: [u8; 3],
+  others: Titles,
+  turn: u8,
+  mark: Mark,
+) {
+  topics: List<(Topic, Text)> = if is_list {
+    [(:part, "Part"), (:count, "Qty")]
+  } else {
+    [(:part, "Part"), (:description, "Description"), (:pack, "Pack size")]
+  }
+
+  // Most topics get a heading, or else few sheets would be read.
+  var drawn: List<Title> = copy others
+  for i, (topic, _) in topics {
+    fitting = Title.all.filter(it => it.topic == topic)
+    if choices[i] % 16 < 15 { drawn.push(fitting[Int(choices[i]) % fitting.size]) }
+  }
+
+  if drawn.all(it => topics.all(((topic, _)) => it.topic != topic)) { return }
+  titles = drawn[Int(turn) % drawn.size..] + drawn[..Int(turn) % drawn.size]
+  gap = "{mark.text} "
+  text =
+    "{titles.map(it => it.text).join(gap)}\n{List.filled_by(titles.size, i => "{i + 1}").join(gap)}"
+  (lines, parts) = (read_lines(text), read_parts(text))
+  (cells, problems) = if is_list {
+    (lines.items.map(it => "{it.number} {it.quantity}"), lines.problems)
+  } else {
+    (parts.items.map(it => "{it.number} {it.description} {it.pack_size}"), parts.problems)
+  }
+
+  (to_write, positions) = columns_meant(titles, topics)
+  if not positions.is_empty() {
+    expect problems.is_empty() and cells == [positions.map(at => "{at + 1}").join(" ")]
+    return
+  }
+
+  expect cells.is_empty() and problems.size == 1
+  expect topics.map(it => it.1).filter(it => problems[0].message.contains(" {it} over")) == to_write
 }
