@@ -59,7 +59,8 @@
 - A pasted quantity has to be digits alone, so "1,500" is never guessed at. So under the headings Part,Qty,Note, the row `A,1,500` is a problem, and `A,1, 500` is 1 of A with a note.
 - A pasted row is a problem if it may hide another row or its cells may have moved: it has more cells than the headings, or a quoted cell with a separator in it either runs over several lines or leaves the row short. So are headings that run over several lines and are wider than every row of one line.
 - Files are read one at a time, and the person is asked before one replaces what's in the box.
-- A needed column's heading has no digits, and can't be there twice. Nor can two headings for a quantity, such as Qty and Pieces.
+- A needed column's heading has no digits, and can't be there twice. Nor can two headings for a quantity, such as Qty and Pieces. Of the plain headings for a part, Part number comes first, then Part No., PN and Part.
+- A first row that has a known heading and no number is taken for headings, and any that it lacks are asked for.
 - A notice is new to a list if it came after the list was made and after the newest notice that was marked as read there, and is the latest for a part that one of its lines leads to, even a line that's left out.
 - A change is news to a list that was made or last marked as read before it, if a line names that number or leads to it. Each is shown among the new notices, newest first, with the number, what it was and became, the editor and the date. The number links to its part, if that's in the catalog. "My lists" counts them with the notices.
 - A list with more than three pieces of news shows the newest three, over a button such as "Show all 60", which then reads "Show fewer". That goes for a list with too many steps too. Among one sheet's notices, the highest number is the newest. The heading and "My lists" give the full count.

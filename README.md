@@ -24,6 +24,11 @@ Old part, New part and Qty are needed, in any order. Description and Reason may 
 ## Pasting
 These rules are the same for a list, an import of parts and a maker's sheet. If the text has a problem, none of it is saved.
 
+**Headings.** SKU, Number, Pcs, Pieces and Pack are vague, and are only read if no column but a description would be ignored. Otherwise that column needs a plain heading, such as Part, Qty or Pack size. If it has none, the message says which heading to write.
+- So Part is read beside SKU, and Pack size beside Pack. But Qty beside Pcs or Pieces is refused.
+- A heading with a currency sign, such as `Pack $`, is never read.
+- A description is a column that's headed Description or Name. A column with no heading counts as ignored, unless it's empty.
+
 **Commas.** Where commas separate the cells, an unquoted comma between two digits may be inside one number, unless it ends a part number or a description. If the row could then be read with another whole quantity or pack size, alone or before a unit, it's a problem. So `A,$1,200,5` and `A,12,50,5` are problems under Part,Price,Qty,Note, and so is `A,1,500pcs` under Part,Qty,Note.
 - The other reading has to leave a cell for each column that's needed. Its quantity is digits, perhaps with commas before groups of three, and may be over the limit. Whatever follows is taken for a unit, unless it's a currency sign or more of a number, as in `12.50` or `3/4`.
 - This refuses some good rows, such as `A,10,250` under Part,Qty,Price. What looks just like thousands is also refused between quoted cells or after a description, and where it would move another cell that's read. Put a space after the comma, or paste the cells from a spreadsheet, which avoids all these doubts.
@@ -99,7 +104,7 @@ A part's status is what its latest notice says, every part that a notice names i
 - Which of a sheet's rows are problems, which reason and description each old part takes, that its notices are in the order of their first rows, and which changes since its preview stop it. src/sheet_model.tests compares drawn sheets with a plain model, and test/long_sheets.py times the longest.
 - How a part number's case and spaces are tidied, which the claims take as given, and the suggestions for a mistyped one.
 - The descriptions, reasons, names and dates beside the figures.
-- That each pasted row becomes its own line or a problem, and that none is lost. That's tried on drawn sheets with extra columns, quotes, separators, prices and units, and against a plain model of the rule for commas. "Pasting" above has the rows that are known to be misread.
+- That each pasted row becomes its own line or a problem, and that none is lost. That's tried on drawn sheets with extra columns, quotes, separators, prices and units, and against plain models of the rules for headings and commas. "Pasting" above has the rows that are known to be misread.
 - That the largest request for lists, parts or notices is answered or refused promptly, and that one person can only keep a few calls open.
 - Importing parts, searching, other stale screens, lost replies and restarts.
 - Everything on the page, including its totals, folding the news, the map and the CSV file.

@@ -16,36 +16,61 @@ pub data Pasted<T: Owned> { items: List<T>, problems: List<Problem> }
 // blank.
 type Need = every_cell | heading | nothing
 
-// `headings` has the names that the column may go by, in lower-case letters alone. If it
-// `takes_best`, a sheet may have several of them, and the earliest here is the one that's read.
+// `headings` has the plain names that the column may go by, in lower-case letters alone, and
+// `title` is the one to suggest. Its `vague_headings` may mean something else. If it `takes_best`,
+// a sheet may have several of all those, and the earliest here is the one that's read.
 data Column {
   label: Text,
+  title: Text,
   headings: List<Text>,
+  vague_headings: List<Text> = [],
   takes_best: Bool = true,
   need: Need = :every_cell,
   has_part_numbers: Bool = false,
 }
 
+fn Column.goes_by(self, name: Text) -> Bool { @headings.has(name) or @vague_headings.has(name) }
+
 const number_column = Column {
   label: "a part number",
-  headings: ["partnumber", "partno", "pn", "sku", "part", "number"],
+  title: "Part",
+  headings: ["partnumber", "partno", "pn", "part"],
+  vague_headings: ["sku", "number"],
   has_part_numbers: true,
 }
 
 const quantity_column = Column {
   label: "a quantity",
-  headings: ["quantity", "qty", "pieces", "pcs"],
+  title: "Qty",
+  headings: ["quantity", "qty"],
+  vague_headings: ["pieces", "pcs"],
   takes_best: false,
 }
 
-const description_column = Column { label: "a description", headings: ["description", "name"] }
-const pack_column = Column { label: "a pack size", headings: ["packsize", "pack"] }
+const description_column = Column {
+  label: "a description",
+  title: "Description",
+  headings: ["description", "name"],
+}
+
+const pack_column = Column {
+  label: "a pack size",
+  title: "Pack size",
+  headings: ["packsize"],
+  vague_headings: ["pack"],
+}
 
 const notice_columns: List<Column> = [
-  Column { label: "an old part", headings: ["oldpart"], has_part_numbers: true },
-  Column { label: "a new part", headings: ["newpart"], need: :heading, has_part_numbers: true },
-  Column { label: "a description", headings: ["description"], need: :nothing },
-  Column { label: "a reason", headings: ["reason"], need: :nothing },
+  Column { label: "an old part", title: "Old part", headings: ["oldpart"], has_part_numbers: true },
+  Column {
+    label: "a new part",
+    title: "New part",
+    headings: ["newpart"],
+    need: :heading,
+    has_part_numbers: true,
+  },
+  Column { ..description_column, headings: ["description"], need: :nothing },
+  Column { label: "a reason", title: "Reason", headings: ["reason"], need: :nothing },
   quantity_column,
 ]
 
@@ -130,14 +155,8 @@ fn read_rows<T: Owned>(
     return Pasted { items, problems }
   }
 
-  header = if rows.first() is some(first) {
-    read_header(first.cells, first.width, columns)
-  } else {
-    none
-  }
-
-  if header is none and no_headings is some(message) {
-    problems.push(Problem { line: rows.first()?.line else 1, message })
+  header = read_header(rows, columns, no_headings) catch unreadable {
+    problems.push(Problem { line: rows.first()?.line else 1, message: unreadable.message })
     return Pasted { items, problems }
   }
 
@@ -180,7 +199,7 @@ fn separator_of(text: Str, columns: [Column]) -> csv.Separator {
   first_line = text.lines().first_where(line => not line.is_blank()) else ""
   for separator in separators {
     cells = first_line.split(separator).list().map(cell => Text(cell))
-    if read_header(cells, cells.size, columns) is not none { return separator }
+    if names_all(cells, columns) { return separator }
   }
 
   if text.has('\t') { '\t' } else { csv.guess_separator(text) }
@@ -357,29 +376,71 @@ fn Header.last_of(self, columns: [Column], is_wanted: fn(Column) -> Bool) -> Int
 }
 
 // Digits count, or else the row "PN-100, 5 pcs" would be taken for headings, and never ordered.
-fn read_header(cells: [Text], width: Int, columns: [Column]) -> Header? {
-  headings = cells.map(cell => without_punctuation(cell.lower_ascii()))
-  var positions = List<Int?>(), repeated: Text? = none
-  var holds_text = headings.map(it => description_column.headings.has(it))
-  for column in columns {
-    at = column.headings.filter_map(name => headings.find(name)).first() else {
-      if column.need is not :nothing { return none }
-      positions.push(none)
-      continue
-    }
+fn heading_name(cell: Str) -> Text { without_punctuation(cell.lower_ascii()) }
 
-    rivals = headings.count(it => if column.takes_best {
-      it == headings[at]
-    } else {
-      column.headings.has(it)
-    })
+fn is_named(column: Column, cells: [Text]) -> Bool {
+  cells.any(cell => column.goes_by(heading_name(cell)))
+}
 
-    if rivals > 1 { repeated = copy column.label }
-    if column.has_part_numbers { holds_text[at] = true }
-    positions.push(at)
+fn names_all(cells: [Text], columns: [Column]) -> Bool {
+  columns.all(it => it.need is :nothing or is_named(it, cells))
+}
+
+// Returns none if the first row isn't headings, and fails if they leave a needed column in doubt.
+fn read_header(rows: [Row], columns: [Column], no_headings: Str?) -> Header? {
+  cells = rows.first()?.cells else []
+  if not names_all(cells, columns) {
+    if no_headings is some(message) { fail Unreadable { message } }
+
+    // A row that has no count can't be an item, so if it has a heading then others are missing.
+    has_count = cells.any(cell => whole_number(cell) is not none)
+    if has_count or not columns.any(it => is_named(it, cells)) { return none }
   }
 
-  Header { positions, width, repeated, holds_text }
+  names = cells.map(cell => if cell.chars.any(is_currency_sign) { "" } else { heading_name(cell) })
+  var header = Header {
+    positions: [],
+    width: rows[0].width,
+    repeated: none,
+    holds_text: names.map(it => description_column.goes_by(it)),
+  }
+
+  for column in columns {
+    found = (column.headings + column.vague_headings).filter_map(name => names.find(name)).first()
+    header.positions.push(found)
+    at = found else continue
+    rivals = names.count(it => if column.takes_best { it == names[at] } else { column.goes_by(it) })
+    if rivals > 1 { header.repeated = copy column.label }
+    if column.has_part_numbers { header.holds_text[at] = true }
+  }
+
+  check_headings(header, names, rows, columns)
+  header
+}
+
+// A vague heading is only read if no column but a description is ignored, since that other column
+// may be the one that's meant.
+fn check_headings(header: Header, names: [Text], rows: [Row], columns: [Column]) {
+  ignores_column = rows.any(row => any at in 0..min(row.cells.size, header.width) {
+    is_description = names.get(at) is some(name) and description_column.goes_by(name)
+    not row.cells[at].is_empty() and not header.positions.has(at) and not is_description
+  })
+
+  var wanted = List<Text>()
+  for i, column in columns {
+    is_clear = match header.positions[i] {
+      some(at) => column.headings.has(names[at]) or not ignores_column
+      none => column.need is :nothing
+    }
+
+    if not is_clear {
+      wanted.push("{column.title} over the column that has {column.label}")
+    }
+  }
+
+  if not wanted.is_empty() {
+    fail Unreadable { message: "Write the heading {wanted.join(", and ")}." }
+  }
 }
 
 // `has_separator` is about the whole text, and not just this row.
