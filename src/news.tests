@@ -1,4 +1,4 @@
-import calls { ExportCall }
+import calls { ExportCall, Seen }
 import tasks
 import test_tabs { BrowserTab, css }
 import server/scenarios { TestClient, becomes_true, kill, start, wait }
@@ -410,5 +410,79 @@ test "a list with too many steps folds its news too" with test_tabs {
     expect tab.texts(css(".news a")) == ["L2-4", "L2-3", "L2-2"]
     tab.click("Show all 4")
     expect tab.texts(css(".news a")) == ["L2-4", "L2-3", "L2-2", "L2-1"]
+  })
+}
+
+// ## News that's out of sight for a while
+
+test "a change that a wrong notice hid from Mark as read is news once that's corrected"
+    with test_tabs {
+  play(() => {
+    (admin, ann) = (signed_in("admin"), joined("ann"))
+    for number in ["OLD", "NEW", "OTHER"] { add_part(admin, number, 10) }
+    first = admin.send(replacing("OLD", [("NEW", 1)]))
+    id = save_list(ann, "Pumps", [("OLD", 12)])
+    edit_part(admin, "NEW", 500)
+    wrong = admin.send(replacing("OLD", [("OTHER", 1)], seen: first))
+    tab = ann.open_tab("/lists/{id}")
+    expect cards(tab) == ["OLD is replaced by 1 × OTHER"]
+    tab.click("Mark as read")
+    kill()
+    start([])
+
+    _ = admin.send(replacing("OLD", [("NEW", 1)], seen: wrong))
+    tab.reload()
+    expect cards(tab) == ["OLD is replaced by 1 × NEW", "NEW has a new pack size"]
+    expect tab.texts(css(".news dd")) == ["A part · Packs of 10", "A part · Packs of 500"]
+    expect ann.open_tab("/").is_visible("2 new notices and changes")
+    expect order_rows(tab) == ["NEW: 12 500 1 488"]
+    tab.click("Mark as read")
+    expect tab.count(css(".news")) == 0
+  })
+}
+
+test "a notice that was off the list's chain at Mark as read is news once it's back on"
+    with test_tabs {
+  play(() => {
+    (admin, ann) = (signed_in("admin"), joined("ann"))
+    for number in ["P", "Q", "R", "S"] { add_part(admin, number) }
+    first = admin.send(replacing("P", [("Q", 1)]))
+    id = save_list(ann, "Pumps", [("P", 1)])
+    _ = admin.send(replacing("Q", [("R", 1)]))
+    wrong = admin.send(replacing("P", [("S", 1)], seen: first))
+    tab = ann.open_tab("/lists/{id}")
+    expect cards(tab) == ["P is replaced by 1 × S"]
+    tab.click("Mark as read")
+
+    _ = admin.send(replacing("P", [("Q", 1)], seen: wrong))
+    wait(5s)
+    expect cards(tab) == ["P is replaced by 1 × Q", "Q is replaced by 1 × R"]
+  })
+}
+
+fn remove_line(buyer: TestClient, list_id: Text, number: Str) {
+  lines = buyer.send(Server.lists.open(list_id)).lines
+  line = lines.first_where(it => it.number == number) else panic("the list has that line")
+  buyer.send(Server.lists.remove_line(list_id, Seen.of(line)))
+}
+
+test "a line that's removed and added again has the news that's unread, and no other"
+    with test_tabs {
+  play(() => {
+    (admin, ann, numbers) = (signed_in("admin"), joined("ann"), ["A", "B", "C", "D", "E"])
+    for number in numbers { add_part(admin, number) }
+    id = save_list(ann, "Five", numbers.map(it => (Text(it), 1)))
+    for number in numbers { edit_part(admin, number, 5) }
+    remove_line(ann, id, "A")
+    tab = ann.open_tab("/lists/{id}")
+    expect tab.texts(css(".news a")) == ["E", "D", "C"]
+    tab.click("Mark as read")
+
+    remove_line(ann, id, "E")
+    for number in ["A", "E"] {
+      ann.send(Server.lists.add_lines(id, [TypedLine { number, quantity: 1 }]))
+      tab.reload()
+      expect tab.texts(css(".news a")) == ["B", "A"]
+    }
   })
 }
