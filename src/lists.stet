@@ -250,6 +250,12 @@ export query open(user: User, db: State, id: Text) -> OpenList {
 }
 
 export mutation mark_read(edit db: State, edit tx: Tx, id: Text, seen: News) {
+  claim if succeeds {
+    access.own_list(old db, (old tx).user_id, id) returns before
+      and access.own_list(db, (old tx).user_id, id) returns after
+      and news.clears_just(before, after, seen, db.notices.size(), db.changes.size())
+  }
+
   var list = access.own_list(db, tx.user_id, id)
   news.mark_read(db.parts, db.notices, db.changes, edit list, seen)
   access.put_own_list(edit db, tx, id, list)

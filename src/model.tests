@@ -74,7 +74,6 @@ data ModelList {
   last_line_id: Int = 0,
   notices: List<Int> = [],
   changes: List<Int> = [],
-  newest_read: Int = 0,
   screen: News = News { notices: [], changes: [] },
   when_read: Catalog,
 }
@@ -300,14 +299,10 @@ fn import_sheet(
 }
 
 fn read(buyer: TestClient, catalog: Catalog, edit list: ModelList, is_fresh: Bool) {
-  news = catalog.news(list)
-  seen = if is_fresh { copy news } else { copy list.screen }
+  seen = if is_fresh { catalog.news(list) } else { copy list.screen }
   buyer.send(Server.lists.mark_read(list.id, seen))
-  list.newest_read = max(list.newest_read, seen.notices.first() else 0)
-  list.notices.retain(
-    id => id > list.newest_read or (news.notices.has(id) and not seen.notices.has(id))
-  )
-  list.changes.retain(id => news.changes.has(id) and not seen.changes.has(id))
+  list.notices.retain(id => not seen.notices.has(id))
+  list.changes.retain(id => not seen.changes.has(id))
   list.screen = catalog.news(list)
   list.when_read = catalog
 }

@@ -25,16 +25,41 @@ pub spec fn are_news(
 
 // It's unread, and is the latest notice of a part that a line leads to.
 spec fn is_new_notice(parts: Parts, list: PartsList, id: Int) -> Bool {
-  (id > list.last_read_notice or list.unread_notices.has(id)) and any number: Text {
+  is_unread_notice(list, id) and any number: Text {
     is_reached(parts, list.lines, number) and parts.row(number)?.notice_id == id
   }
 }
 
 // It's unread, and a line names its number or leads to it.
 spec fn is_new_change(parts: Parts, changes: Changes, list: PartsList, id: Int) -> Bool {
-  (id > list.last_read_change or list.unread_changes.has(id))
+  is_unread_change(list, id)
     and changes.row(id) is some(change)
     and is_reached(parts, list.lines, change.number)
+}
+
+// These two hold whether or not the list leads to the part, and for ids that are still to come.
+spec fn is_unread_notice(list: PartsList, id: Int) -> Bool {
+  id > list.last_read_notice or list.unread_notices.has(id)
+}
+
+spec fn is_unread_change(list: PartsList, id: Int) -> Bool {
+  id > list.last_read_change or list.unread_changes.has(id)
+}
+
+// What was shown has been read, if it exists yet, and all else is as read or unread as it was.
+pub spec fn clears_just(
+  before: PartsList,
+  after: PartsList,
+  shown: News,
+  notice_count: Int,
+  change_count: Int,
+) -> Bool {
+  after.lines == before.lines and every id: Int {
+    is_unread_notice(after, id)
+        == (is_unread_notice(before, id) and not (shown.notices.has(id) and id <= notice_count))
+      and is_unread_change(after, id)
+        == (is_unread_change(before, id) and not (shown.changes.has(id) and id <= change_count))
+  }
 }
 
 spec fn is_newest_first(ids: [Int]) -> Bool {
@@ -104,21 +129,16 @@ pub fn mark_read(
   edit list: PartsList,
   shown: News,
 ) {
-  claim every id: Int {
-    if is_new_notice(parts, old list, id) and not shown.notices.has(id) {
-      is_new_notice(parts, list, id)
-    }
-  }
+  claim clears_just(old list, list, shown, notices.size(), changes.size())
 
-  claim every id: Int {
-    if is_new_change(parts, changes, old list, id) and not shown.changes.has(id) {
-      is_new_change(parts, changes, list, id)
-    }
-  }
-
-  claim every id in shown.notices { id > notices.size() or not is_new_notice(parts, list, id) }
-  claim every id in shown.changes {
-    id > changes.size() or not is_new_change(parts, changes, list, id)
+  // Whatever the catalog and the lines become, the rest of the news is as if it wasn't pressed.
+  claim every later_parts: Parts, later_changes: Changes, lines: List<Line>, id: Int {
+    (pressed, unpressed) = (PartsList { ..list, lines }, PartsList { ..old list, lines })
+    (shown.notices.has(id)
+        or is_new_notice(later_parts, pressed, id) == is_new_notice(later_parts, unpressed, id))
+      and (shown.changes.has(id)
+        or is_new_change(later_parts, later_changes, pressed, id)
+          == is_new_change(later_parts, later_changes, unpressed, id))
   }
 
   news = unread(parts, changes, list)
