@@ -31,8 +31,8 @@
 
 ### News
 - A *change* is a part's new description or pack size, its deletion, or the entry of a part under a number that was once deleted. A number's first entry isn't one, nor is saving the same details.
-- Whenever a part that a list leads to is changed, the list says so until its owner has marked that change as read. A change only shows while the list leads to its part.
-- "Mark as read" clears only the news that the buyer was shown. While the news is folded, that's the three cards on show.
+- A notice or a change that came after a list was made is unread until its own card is on show when the owner presses "Mark as read". It only shows while the list leads to its part, and a notice only while it's that part's latest.
+- "Mark as read" makes no difference, now or later, to any news but the cards on show. While the news is folded, those are just the newest three.
 - A buyer can read all of a list's news on its page.
 - Folding or unfolding the news saves nothing, and never changes the order.
 
@@ -61,8 +61,9 @@
 - Files are read one at a time, and the person is asked before one replaces what's in the box.
 - A needed column's heading has no digits, and can't be there twice. Nor can two headings for a quantity, such as Qty and Pieces. Of the plain headings for a part, Part number comes first, then Part No., PN and Part.
 - A first row that has a known heading and no number is taken for headings, and any that it lacks are asked for.
-- A notice is new to a list if it came after the list was made and after the newest notice that was marked as read there, and is the latest for a part that one of its lines leads to, even a line that's left out.
-- A change is news to a list that was made or last marked as read before it, if a line names that number or leads to it. Each is shown among the new notices, newest first, with the number, what it was and became, the editor and the date. The number links to its part, if that's in the catalog. "My lists" counts them with the notices.
+- A list leads to each number that a line names, and to all that replace it, even if the line is left out. Removing a line and adding it again changes nothing that's read or unread.
+- What an earlier release cleared from a list stays cleared, even if its card was never on show.
+- Each change is shown among the new notices, newest first, with the number, what it was and became, the editor and the date. The number links to its part, if that's in the catalog. "My lists" counts them with the notices.
 - A list with more than three pieces of news shows the newest three, over a button such as "Show all 60", which then reads "Show fewer". That goes for a list with too many steps too. Among one sheet's notices, the highest number is the newest. The heading and "My lists" give the full count.
 - A list always opens folded. Once it's unfolded, it stays so until the buyer folds it, reloads or leaves that list, even on its other tab, or when more news comes after "Mark as read".
 - A number that was deleted before changes were first recorded counts as never entered.

@@ -84,7 +84,7 @@ The proofs take the word of Stet's libraries for what the store does, and of sig
 **For a buyer's lists:**
 - An owner is never denied access to their list, and any order that they get is for the lines that are saved. But a list with tens of thousands of new notices can run out of memory, and then doesn't open (REVIEWS.md, bug 3).
 - A list's news is just what's unread about the parts that its lines name or lead to: each part's latest notice, and all its changes. A change has the details that were recorded. What a notice's card says is only tested, and so is that news starts out unread on just the older lists.
-- "Mark as read" clears the news that was shown, and keeps the rest of the news that the list has at that moment. This doesn't cover a part that the list has stopped leading to, whose unread news can be lost (REVIEWS.md, bug 2). That the page reports just what it showed, and that the result is saved, is only tested.
+- "Mark as read" saves as read just the notices and changes that it's told were on show. It makes no difference to any other news, whatever the catalog and the list's lines later become. That the page reports just what it showed, and that editing a list leaves what's read alone, is only tested.
 - "My lists" has each of their lists, and any count that it gives is the one that they'd find on opening it.
 - "My lists" only skips a list's counts when the older lists are very large. It may skip them all once those lead to 2,000,000 parts. It may skip the order's counts once there are ten or more older lists, and their steps name 6,000,000 parts in all. Counting the parts that one list's steps name is only tested.
 
@@ -100,7 +100,7 @@ A part's status is what its latest notice says, every part that a notice names i
 ## What's only tested
 - That the calls which the privacy proof leaves out give away nothing when a list is made, changed or deleted, and that no reply gives away an email address. These tests find each call by themselves.
 - That an order is only withheld over the limit on steps, that a list at the limit fits in memory if it has little news, and that "My lists" comes in time and fits in memory, so that any list can be deleted.
-- That a buyer's edits and "Mark as read" save what they asked for, that a notice saves what its editor wrote, and that nothing else is recorded as a change. src/model.tests compares those, the order and the news with a plain model on drawn changes.
+- That a buyer's edits save what they asked for, that a notice saves what its editor wrote, and that nothing else is recorded as a change. src/model.tests compares those, the order and the news with a plain model on drawn changes.
 - Which of a sheet's rows are problems, which reason and description each old part takes, that its notices are in the order of their first rows, and which changes since its preview stop it. src/sheet_model.tests compares drawn sheets with a plain model, and test/long_sheets.py times the longest.
 - How a part number's case and spaces are tidied, which the claims take as given, and the suggestions for a mistyped one.
 - The descriptions, reasons, names and dates beside the figures.

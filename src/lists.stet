@@ -69,7 +69,7 @@ export query mine(user: User, db: State) -> List<ListSummary> {
   summaries_in_turn(db, user.id)
 }
 
-// This holds one list at a time, since each may keep the ids of very many unread notices.
+// This holds one list at a time, since each may keep the ids of very many notices.
 fn summaries_in_turn(db: State, user_id: Text) -> List<ListSummary> {
   claim own_lists(db, user_id) returns lists
     and identical(result, summaries(db.parts, db.changes, lists))
@@ -257,7 +257,7 @@ export mutation mark_read(edit db: State, edit tx: Tx, id: Text, seen: News) {
   }
 
   var list = access.own_list(db, tx.user_id, id)
-  news.mark_read(db.parts, db.notices, db.changes, edit list, seen)
+  news.mark_read(db.notices, db.changes, edit list, seen)
   access.put_own_list(edit db, tx, id, list)
 }
 

@@ -1,4 +1,4 @@
-// The notices and changes that have affected a list since its owner last looked.
+// The notices and changes that affect a list, and that its owner hasn't marked as read.
 import ./loops { is_replaced_by, leads_to }
 import ./state { Changes, Line, Notices, Parts, PartsList }
 
@@ -39,11 +39,11 @@ spec fn is_new_change(parts: Parts, changes: Changes, list: PartsList, id: Int) 
 
 // These two hold whether or not the list leads to the part, and for ids that are still to come.
 spec fn is_unread_notice(list: PartsList, id: Int) -> Bool {
-  id > list.last_read_notice or list.unread_notices.has(id)
+  (id > list.last_read_notice and not list.read_notices.has(id)) or list.unread_notices.has(id)
 }
 
 spec fn is_unread_change(list: PartsList, id: Int) -> Bool {
-  id > list.last_read_change or list.unread_changes.has(id)
+  (id > list.last_read_change and not list.read_changes.has(id)) or list.unread_changes.has(id)
 }
 
 // What was shown has been read, if it exists yet, and all else is as read or unread as it was.
@@ -79,10 +79,14 @@ pub fn unread(parts: Parts, changes: Changes, list: PartsList) -> Unread {
   claim result.reached == count_reached(parts, list.lines)
 
   numbers = reached_by(parts, list.lines).keys()
-  notice_ids = latest_notices(parts, numbers)
-    .filter(id => id > list.last_read_notice or list.unread_notices.has(id))
-  change_ids = changes_to(changes, numbers)
-    .filter(id => id > list.last_read_change or list.unread_changes.has(id))
+  notice_ids = latest_notices(parts, numbers).filter(
+    id => (id > list.last_read_notice and not list.read_notices.has(id))
+      or list.unread_notices.has(id)
+  )
+  change_ids = changes_to(changes, numbers).filter(
+    id => (id > list.last_read_change and not list.read_changes.has(id))
+      or list.unread_changes.has(id)
+  )
   prove every id: Int { notice_ids.has(id) == is_new_notice(parts, list, id) }
   prove every id: Int {
     change_ids.has(id) == is_new_change(parts, changes, list, id)
@@ -121,14 +125,9 @@ fn changes_to(changes: Changes, numbers: [Text]) -> List<Int> {
   ids
 }
 
-// The buyer's screen may be out of date, so any news that it hasn't `shown` stays unread.
-pub fn mark_read(
-  parts: Parts,
-  notices: Notices,
-  changes: Changes,
-  edit list: PartsList,
-  shown: News,
-) {
+// This goes by the cards that were `shown` alone, since the buyer's screen may be out of date, and
+// a list can come to lead to a part again.
+pub fn mark_read(notices: Notices, changes: Changes, edit list: PartsList, shown: News) {
   claim clears_just(old list, list, shown, notices.size(), changes.size())
 
   // Whatever the catalog and the lines become, the rest of the news is as if it wasn't pressed.
@@ -141,17 +140,13 @@ pub fn mark_read(
           == is_new_change(later_parts, later_changes, unpressed, id))
   }
 
-  news = unread(parts, changes, list)
-  newest = shown.notices.max() else 0
-  list.last_read_notice = max(list.last_read_notice, min(newest, notices.size()))
-  list.last_read_change = changes.size()
-  list.unread_notices = left_over(news.notices, shown.notices)
-  list.unread_changes = left_over(news.changes, shown.changes)
-}
+  notice_ids = shown.notices.filter(id => id <= notices.size())
+  list.read_notices.extend(notice_ids.filter(id => id > list.last_read_notice))
+  list.unread_notices.remove_all(Set.of(notice_ids))
 
-fn left_over(ids: [Int], shown: [Int]) -> Set<Int> {
-  cleared = Set.of(shown)
-  Set.of(ids.filter(id => not cleared.has(id)))
+  change_ids = shown.changes.filter(id => id <= changes.size())
+  list.read_changes.extend(change_ids.filter(id => id > list.last_read_change))
+  list.unread_changes.remove_all(Set.of(change_ids))
 }
 
 // This goes by the catalog and not by the order, which has no steps for a line that's too large.

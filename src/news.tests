@@ -12,6 +12,7 @@ import ./notices { declaring, replacing }
 import ./parts { add_part, column, delete_part, edit_part }
 import ./people { invited }
 import ./sample { with_sample }
+import ./state { Change, Part, State }
 
 with scenarios
 
@@ -485,4 +486,48 @@ test "a line that's removed and added again has the news that's unread, and no o
       expect tab.texts(css(".news a")) == ["B", "A"]
     }
   })
+}
+
+test "a card that was on show stays read, though the list had just stopped leading to it" {
+  play(() => {
+    (admin, ann) = (signed_in("admin"), joined("ann"))
+    add_part(admin, "A")
+    id = save_list(ann, "Pumps", [("A", 1)])
+    edit_part(admin, "A", 5)
+    notice = admin.send(declaring("A", :discontinued))
+    remove_line(ann, id, "A")
+    ann.send(reading(id, notices: [notice], changes: [1]))
+    ann.send(Server.lists.add_lines(id, [TypedLine { number: "A", quantity: 1 }]))
+    expect ann.send(Server.lists.mine()).map(it => (it.notice_count, it.change_count)) == [(0, 0)]
+  })
+}
+
+test "a list that an earlier release marked as read has the news that it had" {
+  var db = State {}
+  for i, number in ["A", "B", "C", "D", "E"] {
+    db.parts.put(number, Part { description: "A part", pack_size: 1 })
+    state.force_notice(edit db, number, :discontinued)
+    db.changes.insert(i + 1, Change {
+      number,
+      was: none,
+      became: none,
+      editor_id: "ed",
+      at: Clock.now(),
+    })
+  }
+
+  var list = PartsList {
+    name: "Old",
+    lines: List.filled_by(5, id => Line { id, number: ["A", "B", "C", "D", "E"][id], quantity: 1 }),
+    last_read_notice: 3,
+    unread_notices: Set.of([2, 4]),
+    last_read_change: 4,
+    unread_changes: Set.of([1, 3]),
+    changed_at: Clock.now(),
+  }
+
+  expect unread(db.parts, db.changes, list)
+    == Unread { notices: [5, 4, 2], changes: [5, 3, 1], reached: 5 }
+  mark_read(db.notices, db.changes, edit list, News { notices: [4], changes: [5, 1] })
+  expect unread(db.parts, db.changes, list) == Unread { notices: [5, 2], changes: [3], reached: 5 }
 }

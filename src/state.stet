@@ -81,9 +81,12 @@ pub type Changes = store.Table<Int, Change, store.InMemory, ChangeIndexes>
 // The number needn't be in the catalog, since an old list may have anything on it.
 pub data Line { key id: Int, number: Text, quantity: Quantity }
 
-// `revision` goes up with each change to its name or its lines. A notice or a change is unread if
-// it came after the last that was read, or if it's in one of the sets, which have what was news
-// when the list was marked as read but hadn't been shown.
+// `revision` goes up with each change to its name or its lines. `last_read_notice` is the newest
+// from before the list was made, and a later notice is unread until it's in `read_notices`. Changes
+// go the same way.
+//
+// Earlier releases moved `last_read_notice` on at "Mark as read", and put in `unread_notices` what
+// that passed over. Those stay unread until they're marked, and nothing is added to them.
 pub data PartsList {
   name: ListName,
   lines: List<Line> = [],
@@ -92,6 +95,8 @@ pub data PartsList {
   last_read_change: Int = 0,
   unread_notices: Set<Int> = Set(),
   unread_changes: Set<Int> = Set(),
+  read_notices: Set<Int> = Set(),
+  read_changes: Set<Int> = Set(),
   revision: Int = 0,
   changed_at: Moment,
 }

@@ -110,7 +110,7 @@ def check_whole_catalog():
 
 
 def check_folded_news():
-    """Marking three cards as read leaves each of 100 lists with the ids of 99,997 unread notices."""
+    """Each of 100 lists has three cards marked as read, and then keeps the ids of all 100,000."""
     count = 100_000
     enter([f"N-{count}"])
     ids = [save(["N-0"]) for _ in range(100)]
@@ -121,10 +121,11 @@ def check_folded_news():
         ]
         sheet = {"rows": rows, "reason": "Redesigned"}
         call("importing/publish", sheet=sheet, previewed=call("importing/preview", sheet=sheet)["fingerprint"])
-    newest = [it["id"] for it in call("lists/open", id=ids[0])["notices"][:3]]
-    for it in ids:
-        call("lists/mark_read", id=it, seen={"notices": newest, "changes": []})
-    assert [it.get("notice_count") for it in call("lists/mine")] == [count - 3] * 20 + [None] * 80
+    news = [it["id"] for it in call("lists/open", id=ids[0])["notices"]]
+    for shown in [3, count]:
+        for it in ids:
+            call("lists/mark_read", id=it, seen={"notices": news[:shown], "changes": []})
+        assert [it.get("notice_count") for it in call("lists/mine")] == [count - shown] * 20 + [None] * 80
     delete_all()
 
 
