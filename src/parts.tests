@@ -2,6 +2,8 @@ import tasks
 import test_tabs { BrowserTab, css }
 import server/scenarios { TestClient, anonymous }
 import ./account { joined, signed_in }
+import ./importing { publishing }
+import ./lists { save_list }
 import ./main { play }
 import ./notices { declaring, replacing }
 import ./people { invited }
@@ -330,5 +332,56 @@ test "an editor deletes a mistaken part, but not one that a notice names" with t
     tab.click("Delete")
     tab.click("Delete part")
     expect column(tab, 1) == ["A", "B"]
+  })
+}
+
+// ## A part's address
+
+fn publish_by_form(tab: BrowserTab, verdict: Str) {
+  tab.click(verdict)
+  tab.type("Reason", "The maker decided")
+  tab.click("Publish")
+}
+
+test "a part whose number has a dot alone after a slash has a link, and takes a notice"
+    with test_tabs {
+  set_time_limit(3m)
+  number = each("A/.", "A/..", "A/./B", "A/.5", "A//B", "3/4-NPT #2")
+  play(() => {
+    admin = signed_in("admin")
+    add_part(admin, number)
+    tab = admin.open_tab("/lists/{save_list(admin, "Odd", [(Text(number), 1)])}")
+    tab.click(css("tbody a"))
+    expect tab.texts(css("h1 .part-number")) == [number]
+    tab.click("Write a notice")
+    publish_by_form(tab, "Nothing replaces it")
+    expect tab.texts(css("h1 .badge")) == ["Discontinued"]
+  })
+}
+
+test "so does one that's entered by the form, by an import or by a maker's sheet" with test_tabs {
+  way = each("form", "import", "sheet")
+  play(() => {
+    admin = signed_in("admin")
+    tab = admin.open_tab("/parts")
+    if way == "form" {
+      tab.click("New part")
+      tab.type("Part number", "A/.")
+      tab.type("Description", "Odd")
+      tab.click("Add part")
+    } else if way == "import" {
+      tab.click("Import")
+      tab.paste("Parts to add", "A/., Odd, 1")
+      tab.click("Import 1 part")
+    } else {
+      _ = admin.send(publishing(admin, ["A/.,Odd,,0,"]))
+      tab.reload()
+    }
+
+    tab.click(css("tbody a"))
+    expect tab.is_visible("Odd · Sold singly")
+    tab.click("Write a notice")
+    publish_by_form(tab, "Nothing replaces it")
+    expect tab.texts(css(".notice .reason"))[0] == "The maker decided"
   })
 }
