@@ -385,3 +385,33 @@ test "so does one that's entered by the form, by an import or by a maker's sheet
     expect tab.texts(css(".notice .reason"))[0] == "The maker decided"
   })
 }
+
+// Each mark that a number may have, and the dots that mean something in an address.
+const marks: List<Text> = ["/", ".", "..", " ", "-", "_", "+", "#", "./B"]
+
+test "every way to a part's page and its notice form works, whatever marks its number has"
+    with test_tabs {
+  set_time_limit(5m)
+  first = marks[each(0..marks.size)]
+  play(() => {
+    admin = signed_in("admin")
+    tab = admin.open_tab("/")
+    for number in Set.of(marks.map(it => part_number("A{first}{it}"))) {
+      add_part(admin, number)
+      tab.click("Notices")
+      tab.click("New notice")
+      tab.type("Old part", number)
+      tab.press("enter")
+      expect tab.texts(css("h1")) == ["Notice for {number}"]
+      tab.click("Cancel")
+      tab.click("Write a notice")
+      publish_by_form(tab, "Nothing replaces it")
+      expect tab.texts(css("h1")) == ["{number} Discontinued"]
+
+      tab.click("Notices")
+      tab.click(css(".notice:first-child a"))
+      tab.reload()
+      expect tab.texts(css("h1 .part-number")) == [copy number]
+    }
+  })
+}
