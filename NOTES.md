@@ -48,6 +48,7 @@
 ## Other rules that a user would notice
 - Case and spare spaces in a part number are ignored, but punctuation isn't. A list's number that differs from the catalog's only in punctuation is left out until the buyer accepts the correction.
 - A part number has up to 40 ASCII letters, digits, spaces or `- . / _ + #`, and can't be changed once it's entered.
+- If a number has `.` or `..` alone after a slash, its page's address has `~` for each slash, as in /parts/A~./notice.
 - A list's quantities are pieces and not packs, from 1 to 1,000,000. A pack has up to 100,000 pieces.
 - A notice needs a reason, and takes effect at once. It names up to 20 replacements, with up to 1,000 of each, and they may have been replaced themselves.
 - If only some of a part's replacements can be ordered, those are, and the rest are shown as left out.

@@ -9,6 +9,7 @@ import ../../src/notices
 import ../../src/parts
 import ./layout { Shell }
 import ./notice_card { NoticeCard }
+import ./part_address { notice_address }
 import ./part_field { PartField }
 
 view NoticesScreen(edit page: Int = 1) at "/notices" in Shell {
@@ -48,7 +49,7 @@ view ChoosePartDialog(on.close) {
   // Looking the part up first shows a mistyped number in this form, and not on an error page.
   fn go_on(number: TypedNumber) {
     part = await Server.parts.sheet(number)
-    router.push("/parts/{part.number}/notice")
+    router.push(notice_address(part.number))
   }
 
   <dialog.Dialog aria-label="New notice" on.close={on.close()}>

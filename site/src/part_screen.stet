@@ -7,13 +7,14 @@ import ../../src/account
 import ../../src/parts { PartSheet }
 import ./layout { Shell }
 import ./notice_card { NoticeCard }
+import ./part_address { notice_address, number_in }
 import ./part_forms { EditPartDialog }
 import ./part_lookup { PartLookup }
 import ./part_views { PartLink, StandingBadge, details_text }
 
-view PartScreen(number: Text) at "/parts/{number}" in Shell {
+view PartScreen(segment: Text) at "/parts/{segment}" in Shell {
   live me = await Server.account.me()
-  live part = await Server.parts.sheet(number)
+  live part = await Server.parts.sheet(number_in(segment))
 
   <title>{@part.number}</title>
   <header>
@@ -75,7 +76,7 @@ view EditorButtons(part: PartSheet) {
       <button class="ghost" on.click={delete()}><Icon name={icons.trash}/>"Delete"</button>
     }
     <button class="ghost" on.click={@is_editing = true}><Icon name={icons.pencil}/>"Edit"</button>
-    <a class="button primary" href="/parts/{part.number}/notice">
+    <a class="button primary" href={notice_address(part.number)}>
       <Icon name={icons.megaphone}/>"Write a notice"
     </a>
   </div>

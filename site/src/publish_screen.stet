@@ -9,11 +9,12 @@ import ../../src/notices { Verdict }
 import ../../src/parts { PartSheet }
 import ./layout { Shell }
 import ./notice_card { NoticeCard }
+import ./part_address { number_in, part_address }
 import ./part_field { PartField }
 
-view PublishScreen(number: Text) at "/parts/{number}/notice" in Shell {
+view PublishScreen(segment: Text) at "/parts/{segment}/notice" in Shell {
   live me = await Server.account.me()
-  live part = await Server.parts.sheet(number)
+  live part = await Server.parts.sheet(number_in(segment))
 
   <title>"Notice for {@part.number}"</title>
   <header>
@@ -57,7 +58,7 @@ view NoticeForm(part: PartSheet) {
     on.submit={
       id = await Server.notices.publish(part.number, @decision.seen, form)
       toasts.show("Notice {id} is published.", kind: :success)
-      router.replace("/parts/{part.number}")
+      router.replace(part_address(part.number))
     }
   >
     <fieldset>
@@ -84,7 +85,7 @@ view NoticeForm(part: PartSheet) {
       "Buyers' lists follow a notice at once. It can't be edited afterward, but a newer one can take its place."
     </p>
     <footer>
-      <button type="button" on.click={router.push("/parts/{part.number}")}>"Cancel"</button>
+      <button type="button" on.click={router.push(part_address(part.number))}>"Cancel"</button>
       <button class="primary">"Publish"</button>
     </footer>
   </form>
