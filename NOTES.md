@@ -1,7 +1,7 @@
 # Notes
 
 ## Open questions
-- **Should "Mark as read" on folded news clear all of it?** Here it clears just the three cards on show, and the next three take their place, since it may only clear what the buyer was shown. To clear everything, the buyer presses "Show all" first. The alternative is one press, which would clear notices and changes that they never saw.
+- **Should a comma that may have moved the part number be a problem too?** The rule for commas only looks at the quantity or pack size. So if a price comes after that and before the part, `5,$1,200,A` under Qty,Price,Part,Note is 5 of the part 200, and an import of parts would enter 200. Refusing it would also refuse good rows such as `5,12,608,spare`.
 
 ## Rules that always hold
 
@@ -33,7 +33,7 @@
 - A *change* is a part's new description or pack size, its deletion, or the entry of a part under a number that was once deleted. A number's first entry isn't one, nor is saving the same details.
 - A notice or a change that came after a list was made is unread until its own card is on show when the owner presses "Mark as read". It only shows while the list leads to its part, and a notice only while it's that part's latest.
 - "Mark as read" makes no difference, now or later, to any news but the cards on show. While the news is folded, those are just the newest three.
-- A buyer can read all of a list's news on its page.
+- A buyer can read all of a list's news on its page, unless it's too large to open, as README.md describes.
 - Folding or unfolding the news saves nothing, and never changes the order.
 
 ### Pasting
@@ -79,4 +79,6 @@
 - One person can have 16 calls under way at once. Their page waits and tries any others again.
 - A search or a part field also finds a part whose whole number differs from what's typed only in case, spaces and punctuation, and the field suggests it first.
 - A search of over 4,096 bytes is refused.
+- The downloaded order is for a spreadsheet, so a number such as `00123` has a `'` in front.
+- A part that's brought back keeps its pack size until an editor changes it, even the 1 that a sheet gave it.
 - A part can only be deleted while no notice names it.

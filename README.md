@@ -41,6 +41,13 @@ These rules are the same for a list, an import of parts and a maker's sheet. If 
 - An import of parts takes up to 5,000 parts and 2 MB, counting about 45 bytes for each part besides its text. With long descriptions in a script such as Japanese, 2 MB comes first. Then nothing is added, and the editor is told to split the sheet. 2,000 parts always fit.
 - A maker's sheet has up to 5,000 rows besides its headings, and 2 MB, counting about 100 bytes for each row besides its text. A file can have 2 MB too. Over any of those, the editor is told to split it. An old part has up to 20 replacements, with up to 1,000 of each. A description has up to 120 characters, and a reason 500.
 
+There's no other limit on steps, and none on the catalog, but very large ones are slow or fail. These are the sizes that reviews found, and smaller ones may fail too.
+- "Your list, step by step" is slow to draw. With 1,000 lines it froze the page for 2.5 s at 10 steps each, 11 s at 50, and 71 s at 300.
+- A list runs out of memory, and doesn't open, with 90,000 new notices whose reasons have 500 letters. It takes 40,000 with 500 Japanese characters, or 225,000 with 60 letters.
+- So does a list with no news and 180,000 different steps whose reasons have 500 letters, or 80,000 with 500 Japanese characters.
+- A part's page and its notice form run out of memory once it's named by 170,000 notices whose reasons have 500 letters, or 75,000 with 500 Japanese characters.
+- Sorting the catalog by description runs out of memory from 800,000 parts.
+
 ## Starting it
 It needs Node 22.15 or later.
 
@@ -82,7 +89,7 @@ The proofs take the word of Stet's libraries for what the store does, and of sig
 - A line is set aside just when one of its steps would give over a billion pieces of a part. It then has no steps, and adds nothing to the order.
 
 **For a buyer's lists:**
-- An owner is never denied access to their list, and any order that they get is for the lines that are saved. But a list with tens of thousands of new notices can run out of memory, and then doesn't open (REVIEWS.md, bug 3).
+- An owner is never denied access to their list, and any order that they get is for the lines that are saved. But a very large list can run out of memory, and then doesn't open, as "Limits" above says.
 - A list's news is just what's unread about the parts that its lines name or lead to: each part's latest notice, and all its changes. A change has the details that were recorded. What a notice's card says is only tested, and so is that news starts out unread on just the older lists.
 - "Mark as read" saves as read just the notices and changes that it's told were on show. It makes no difference to any other news, whatever the catalog and the list's lines later become. That the page reports just what it showed, and that editing a list leaves what's read alone, is only tested.
 - "My lists" has each of their lists, and any count that it gives is the one that they'd find on opening it.
@@ -99,7 +106,7 @@ A part's status is what its latest notice says, every part that a notice names i
 
 ## What's only tested
 - That the calls which the privacy proof leaves out give away nothing when a list is made, changed or deleted, and that no reply gives away an email address. These tests find each call by themselves.
-- That an order is only withheld over the limit on steps, that a list at the limit fits in memory if it has little news, and that "My lists" comes in time and fits in memory, so that any list can be deleted.
+- That an order is only withheld over the limit on steps, that three shapes of list at the limit open, each with under 500 different steps, and that "My lists" comes in time and fits in memory, so that any list can be deleted.
 - That a buyer's edits save what they asked for, that a notice saves what its editor wrote, and that nothing else is recorded as a change. src/model.tests compares those, the order and the news with a plain model on drawn changes.
 - Which of a sheet's rows are problems, which reason and description each old part takes, that its notices are in the order of their first rows, and which changes since its preview stop it. src/sheet_model.tests compares drawn sheets with a plain model, and test/long_sheets.py times the longest.
 - How a part number's case and spaces are tidied, which the claims take as given, and the suggestions for a mistyped one.

@@ -1,4 +1,5 @@
 # Reviews
+Bugs 1, 2, 4 and 5 have since been fixed. The owner has accepted 3, 6 and 7 as limits, and has settled the questions. README.md and NOTES.md say what holds today.
 
 ## 2027-01-09, at d64c886
 I read the code, and ran the built server with its page in Chromium.
