@@ -7,7 +7,11 @@ pub fn notice_address(number: Str) -> Href { "/parts/{to_segment(number)}/notice
 // An address can't have . or .. alone after a slash, even one that's escaped. So such a number's
 // slashes are written as ~, which no number has.
 fn to_segment(number: Str) -> Text {
-  if number.split('/').list().any(it => it is "." | "..") { number.replace("/", "~") } else { number }
+  if number.split('/').list().any(it => it is "." | "..") {
+    number.replace("/", "~")
+  } else {
+    number
+  }
 }
 
 pub fn number_in(segment: Str) -> Text { segment.replace("~", "/") }

@@ -3,7 +3,9 @@ import ../../src/shown { ShownAmount, Standing }
 import ../../src/state { Details }
 import ./part_address { part_address }
 
-pub view PartLink(number: Str) { <a class="part-number" href={part_address(number)}>{number}</a> }
+pub view PartLink(number: Str) {
+  <a class="part-number" href={part_address(number)}>{number}</a>
+}
 
 // A number that isn't in the catalog has no page to link to.
 pub view PartNumber(number: Str, is_in_catalog: Bool) {
