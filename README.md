@@ -30,7 +30,7 @@ These rules are the same for a list, an import of parts and a maker's sheet. If 
 - A description is a column that's headed Description or Name. A column with no heading counts as ignored, unless it's empty.
 
 **Commas.** Where commas separate the cells, an unquoted comma between two digits may be inside one number, unless it ends a part number or a description. If the row could then be read with another whole quantity or pack size, alone or before a unit, it's a problem. So `A,$1,200,5` and `A,12,50,5` are problems under Part,Price,Qty,Note, and so is `A,1,500pcs` under Part,Qty,Note.
-- The other reading has to leave a cell for each column that's needed. Its quantity is digits, perhaps with commas before groups of three, and may be over the limit. Whatever follows is taken for a unit, unless it's a currency sign or more of a number, as in `12.50` or `3/4`.
+- Only the columns that are read count as part numbers, so a SKU beside Part doesn't. The other reading has to leave a cell for each column that's needed. Its quantity is digits, perhaps with commas before groups of three, and may be over the limit. Whatever follows is taken for a unit, unless it's a currency sign or more of a number, as in `12.50` or `3/4`.
 - This refuses some good rows, such as `A,10,250` under Part,Qty,Price. What looks just like thousands is also refused between quoted cells or after a description, and where it would move another cell that's read. Put a space after the comma, or paste the cells from a spreadsheet, which avoids all these doubts.
 - These are read as written: `A,1,500.00` under Part,Qty,Note is 1 of A, and `A,Washer, 8,5` under Part,Description,Qty,Note is 8 of A. The rule only looks at the quantity, so `5,$1,200,A` under Qty,Price,Part,Note is 5 of the part 200.
 
