@@ -1,8 +1,5 @@
 # Notes
 
-## Open questions
-- **Should a comma that may have moved the part number be a problem too?** The rule for commas only looks at the quantity or pack size. So if a price comes after that and before the part, `5,$1,200,A` under Qty,Price,Part,Note is 5 of the part 200, and an import of parts would enter 200. Refusing it would also refuse good rows such as `5,12,608,spare`.
-
 ## Rules that always hold
 
 ### Who may see and do what

@@ -6,7 +6,7 @@ A web app, written in Stet, that turns a buyer's old parts list into current par
 - **Editors** enter or import parts, and publish notices that replace a part, discontinue it or bring it back. They can also import a maker's whole sheet of replacements.
 - **Admins** also invite people and give out roles. Any admin can demote or disable any other.
 
-NOTES.md has the rules, and any question that's still open.
+NOTES.md has the rules.
 
 ## A maker's sheet
 "Import notices", on the Notices screen, takes a sheet that's pasted or read from a file:
@@ -41,7 +41,7 @@ These rules are the same for a list, an import of parts and a maker's sheet. If 
 - An import of parts takes up to 5,000 parts and 2 MB, counting about 45 bytes for each part besides its text. With long descriptions in a script such as Japanese, 2 MB comes first. Then nothing is added, and the editor is told to split the sheet. 2,000 parts always fit.
 - A maker's sheet has up to 5,000 rows besides its headings, and 2 MB, counting about 100 bytes for each row besides its text. A file can have 2 MB too. Over any of those, the editor is told to split it. An old part has up to 20 replacements, with up to 1,000 of each. A description has up to 120 characters, and a reason 500.
 
-There's no other limit on steps, and none on the catalog, but very large ones are slow or fail. These are the sizes that reviews found, and smaller ones may fail too.
+There's no other limit on steps, and none on the catalog, but very large ones are slow or fail. These sizes are known to, and smaller ones may too.
 - "Your list, step by step" is slow to draw. With 1,000 lines it froze the page for 2.5 s at 10 steps each, 11 s at 50, and 71 s at 300.
 - A list runs out of memory, and doesn't open, with 90,000 new notices whose reasons have 500 letters. It takes 40,000 with 500 Japanese characters, or 225,000 with 60 letters.
 - So does a list with no news and 180,000 different steps whose reasons have 500 letters, or 80,000 with 500 Japanese characters.
