@@ -158,6 +158,39 @@ test "a buyer pastes an old list, corrects it, and gets one combined order" with
   })
 }
 
+test "README.md's list comes to its order" with test_tabs {
+  play(() => {
+    tab = with_sample().open_tab("/")
+    tab.click("New list")
+    tab.type("Name", "Pump overhaul")
+    tab.paste("Parts and quantities", "KIT-P200, 3\nBRG-204, 4")
+    tab.click("Save and find current parts")
+    expect order_rows(tab) == [
+      "BLT-M8-30-ZN: 24 50 1 26",
+      "BRG-6204-2RS: 10 10 1 0",
+      "ORG-20-FKM: 12 25 1 13",
+      "SEAL-20-M: 3 2 2 1",
+      "WSH-M8: 24 200 1 176",
+    ]
+    expect tab.texts(css(".stats dd")) == ["2", "2 replaced", "5", "6", "216"]
+  })
+}
+
+test "a new list shows its first problems and its first lines, and counts the rest" with test_tabs {
+  play(() => {
+    tab = with_sample().open_tab("/lists/new")
+    tab.type("Name", "Washers")
+    tab.paste("Parts and quantities", "WSH-M8, 1\n".repeat(13) + "FLT-10, two\n".repeat(10))
+    problems =
+      List.filled_by(8, i => "Line {14 + i}: “two” has to be a whole number, in digits alone.")
+    expect tab.texts(css(".problems li")) == problems + ["And 2 more."]
+    expect tab.is_visible("13 lines read") and tab.is_visible("And 1 more.")
+    expect tab.texts(css(".preview li")) == List.filled(12, Text("WSH-M8 × 1"))
+    tab.click("Save and find current parts")
+    expect tab.is_visible("Nothing was saved. Correct or delete 10 lines first.")
+  })
+}
+
 test "a list whose price may have moved its quantity isn't saved until that's quoted"
     with test_tabs {
   play(() => {

@@ -83,6 +83,21 @@ test "a buyer is told of a notice that makes a line too large, however far along
   })
 }
 
+test "marking as read isn't a change to the list, so an older My lists can still delete it" {
+  play(() => {
+    (admin, ann) = (with_sample(), joined("ann"))
+    id = save_list(ann, "Pumps", [("FLT-10", 1)])
+    notice = admin.send(declaring("FLT-10", :discontinued))
+    before = copy ann.send(Server.lists.mine())[0]
+    wait(24h)
+    ann.send(reading(id, notices: [notice]))
+    expect ann.send(Server.lists.mine()).map(it => (it.notice_count, it.changed_at))
+      == [(0, before.changed_at)]
+    ann.send(Server.lists.delete(id, Seen.of(before.revision)))
+    expect ann.send(Server.lists.mine()).is_empty()
+  })
+}
+
 // ## Changes to parts
 
 test "a buyer is told that their oil filter was deleted, and is now a float switch" with test_tabs {
@@ -187,6 +202,19 @@ test "two editors' changes at the same time as Mark as read are both still news"
     changes = ann.send(Server.lists.open(id)).changes
     expect changes.map(it => it.id) == [3, 2]
       and changes.map(it => it.number).sorted() == ["A", "B"]
+  })
+}
+
+test "a change to a part is news once a line's number is corrected to it" with test_tabs {
+  play(() => {
+    (admin, ann) = (with_sample(), joined("ann"))
+    id = save_list(ann, "Washers", [("WSH M8", 450)])
+    edit_part(admin, "WSH-M8", 100, "Flat washer, M8, stainless")
+    tab = ann.open_tab("/lists/{id}")
+    expect tab.count(css(".news")) == 0
+    tab.click("Change it to WSH-M8")
+    expect cards(tab) == ["WSH-M8 has a new pack size"]
+    expect order_rows(tab) == ["WSH-M8: 450 100 5 50"]
   })
 }
 

@@ -7,6 +7,8 @@ import ./account { joined, signed_in }
 import ./main { play }
 import ./parts { add_part }
 import ./people { invited }
+import ./planning { plan_texts, sheet_of }
+import ./importing
 
 with scenarios
 
@@ -45,6 +47,18 @@ test "a notice that would make a loop is refused, and the editor is shown the lo
 
     // Two chains may meet, and a refusal uses up no number.
     expect ed.send(replacing("C", [("D", 1)])) == 3
+  })
+}
+
+test "a notice and a sheet that make the same two loops each name one of them" {
+  play(() => {
+    ed = editor_with_parts()
+    for call in [replacing("B", [("A", 1)]), replacing("C", [("B", 1)])] { _ = ed.send(call) }
+    expect refusal(ed, replacing("A", [("B", 1), ("C", 1)]))
+      == "That would make a loop: A → B → A. Replacements run one way."
+    expect plan_texts(ed.send(Server.importing.preview(sheet_of(["A,,B,1,", "A,,C,1,"]))).plan)
+        .filter(it => it.starts_with("line"))
+      == ["line 3: That would make a loop: A → C → B → A. Replacements run one way."]
   })
 }
 

@@ -129,6 +129,33 @@ test "a comma between digits is a separator if the row has no other whole quanti
   expect read_sheet("Old part,Qty,New part\n607,1,608ZZ") == ["2: 607 [] by 1 × 608ZZ []"]
 }
 
+// The problem that a row on line 2 gets if the comma in `pair` may be inside a number.
+fn doubting(pair: Str) -> List<Text> {
+  [
+    "line 2: If “{pair}” is one number, take out its comma. If not, put a space after it, or paste the cells from a spreadsheet.",
+  ]
+}
+
+test "a row's number may run on into a part number that's digits" {
+  headings = "Item,Part,Qty,Price"
+  expect read("{headings}\n1,6204,5,12") == doubting("1,6204")
+  expect read("{headings}\n{each("2,6204,5,12.50", "4, 6204, 5, 12")}") == ["5 × 6204"]
+  expect read("{headings}\n3,BRG-204,5,12") == ["5 × BRG-204"]
+}
+
+test "between quotes or after a description, only what looks just like thousands is doubted" {
+  expect read("Part,Qty,Note\nA,\"1\",\"500\"") == doubting("1,500")
+  expect read("Part,Qty,Note\nA,1,\"500pcs\"") == ["1 × A"]
+  headings = "Part,Description,Qty,Note"
+  expect read("{headings}\nA,12,500,7") == doubting("12,500")
+  expect read("{headings}\n{each("A,Seal 12,500,7", "A,12,500,spare")}") == ["500 × A"]
+}
+
+test "no comma is doubted where semicolons separate the cells" {
+  expect read("Part;Qty;Price\nA;1;500\nA;5;12,50\nA;1,500;2")
+    == ["1 × A", "5 × A", "line 4: “1,500” has to be a whole number, in digits alone."]
+}
+
 test "the three rows that README.md warns of are read as written" {
   expect read("Part,Qty,Note\nA,1,500.00") == ["1 × A"]
   expect read("Part,Description,Qty,Note\nA,Washer, 8,5") == ["8 × A"]
