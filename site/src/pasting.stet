@@ -6,6 +6,7 @@ import ../../share/values {
   Description, NewPart, PackSize, Quantity, Ratio, Reason, SheetRow, TypedLine, TypedNumber,
   TypedReplacement, part_number, without_punctuation,
 }
+import ./pasting/rows { Row, separators, split_rows }
 
 // Lines count from 1.
 pub data Problem { line: Int, message: Text }
@@ -177,23 +178,6 @@ fn read_rows<T: Owned>(
   Pasted { items, problems }
 }
 
-// `width` also counts the blank cells at its end, which `cells` leaves out. `thousands_marks` has
-// the position of each cell that looks like thousands with the next, as in 1,500. `runs_on` says of
-// each cell whether it ends at an unquoted comma between two digits.
-data Row {
-  line: Int,
-  cells: List<Text>,
-  width: Int,
-  quotes_separator: Bool,
-  has_line_break: Bool,
-  may_be_thousands: Bool,
-  thousands_marks: List<Int>,
-  runs_on: List<Bool>,
-  may_be_several: Bool,
-}
-
-const separators: List<csv.Separator> = ['\t', ',', ';', '|']
-
 // Headings settle it, whatever the cells below them have.
 fn separator_of(text: Str, columns: [Column]) -> csv.Separator {
   first_line = text.lines().first_where(line => not line.is_blank()) else ""
@@ -205,63 +189,11 @@ fn separator_of(text: Str, columns: [Column]) -> csv.Separator {
   if text.has('\t') { '\t' } else { csv.guess_separator(text) }
 }
 
-// Leaves out blank rows.
-fn split_rows(text: Str, separator: csv.Separator) -> List<Row> fails csv.ParseError {
-  // A quote in the middle of a cell is usually inches.
-  leniency = csv.Leniency { quotes: :allow_bare }
-  repaired = csv.repair(text, separator, leniency)
-  marked = csv.repair(with_digits_marked(text), separator, leniency)
-  var reader = csv.reader(repaired, separator), marks = csv.reader(marked, separator)
-  var rows = List<Row>()
-  while reader.next() and marks.next() {
-    cells = reader.row.map(cell => Text(trimmed(cell, separator)))
-    last = cells.find_last_where(cell => not cell.is_empty()) else continue
-    rows.push(Row {
-      line: reader.line,
-      cells: cells[..last + 1],
-      width: cells.size,
-      quotes_separator: reader.row.any(cell => cell.has(separator)),
-      has_line_break: reader.row.any(has_line_break),
-      may_be_thousands: separator == ',' and may_be_thousands(reader.row[..last + 1]),
-      thousands_marks: if separator == ',' { thousands_marks(reader.row) } else { [] },
-      runs_on: marks.row.map(cell => separator == ',' and cell.ends_with("1")),
-      may_be_several: reader.row.any(cell => may_hide_rows(cell, separator)),
-    })
-  }
-
-  rows
-}
-
-// A reader doesn't say which cells were quoted. So this copy has the same cells, but a digit is 1
-// if a comma and another digit come straight after it, and otherwise 0.
-fn with_digits_marked(text: Str) -> Text {
-  var bytes: List<u8> = copy text.bytes
-  for i, byte in text.bytes {
-    if not byte.is_digit() { continue }
-    runs_on = i + 2 < text.size and text[i + 1] == ',' and text[i + 2].is_digit()
-    bytes[i] = if runs_on { '1' } else { '0' }
-  }
-
-  bytes.utf8_lossy()
-}
-
-// A tab that stray quotes have taken into a cell stays there, so that the cell isn't misread.
-fn trimmed(cell: Str, separator: csv.Separator) -> Str {
-  rest = unicode.trim(cell)
-  if separator == '\t' and cell.has('\t') and not rest.is_empty() { cell } else { rest }
-}
-
-// Two ditto marks read as the quotes round one cell, which takes in all that's between them.
-fn may_hide_rows(cell: Str, separator: csv.Separator) -> Bool {
-  has_line_break(cell) and cell.has(separator)
-}
-
-fn has_line_break(cell: Str) -> Bool { cell.has('\n') or cell.has('\r') }
-
 // If a heading's quote ends in the next row's first cell, its other cells widen the headings.
 fn headings_may_hide_row(headings: Row, others: [Row]) -> Bool {
-  is_width_confirmed = others.any(row => row.width >= headings.width and not row.has_line_break)
-  headings.may_be_several or (headings.has_line_break and not is_width_confirmed)
+  is_width_confirmed =
+    others.any(row => row.width() >= headings.width() and not row.runs_over_lines())
+  headings.may_be_several() or (headings.runs_over_lines() and not is_width_confirmed)
 }
 
 // "A 1,500" could be 1,500 of the part A, or 500 of the part "A 1".
@@ -288,7 +220,7 @@ fn make_thousands(before: Str, after: Str) -> Bool {
 // a cell whose comma is one of those, if the row could then have another count.
 fn comma_that_changes_count(row: Row, header: Header, columns: [Column]) -> Int? {
   count_at = try header.positions[columns.size - 1]
-  written = try whole_number(row.cells[count_at])
+  written = try whole_number(row.cell(count_at))
 
   // Each comma that's inside a number before the count moves that one cell along. Taking them all
   // moves it furthest, and it could be at any cell up to there.
@@ -299,19 +231,19 @@ fn comma_that_changes_count(row: Row, header: Header, columns: [Column]) -> Int?
   }
 
   // Only a row that has a count of 0 can leave off its new part.
-  room_with_zero = row.cells.size - 1 - header.last_of(columns, it => it.need is :every_cell)
-  room = row.cells.size - 1 - header.last_of(columns, it => it.need is not :nothing)
+  room_with_zero = row.size - 1 - header.last_of(columns, it => it.need is :every_cell)
+  room = row.size - 1 - header.last_of(columns, it => it.need is not :nothing)
   for moved in 0..=min(joined.size, room_with_zero) {
     at = count_at + moved
-    count = whole_number(row.cells[at]) else continue
+    count = whole_number(row.cell(at)) else continue
     if count != written and (moved <= room or count == "0") { return joined[0] }
-    if moved < room and row.runs_on[at] and whole_number(row.pair_at(at)) is not none { return at }
+    if moved < room and row.runs_on[at] and whole_number(pair_at(row, at)) is not none { return at }
   }
 
   none
 }
 
-fn Row.pair_at(self, at: Int) -> Text { "{@cells[at]},{@cells[at + 1]}" }
+fn pair_at(row: Row, at: Int) -> Text { "{row.cell(at)},{row.cell(at + 1)}" }
 
 // The digits of a whole number that's alone or before a unit, without its thousands marks or any
 // zeros in front. It may be of any size, since 1,500 isn't meant as 1 even where it's over a limit.
@@ -344,12 +276,12 @@ fn is_currency_sign(c: Char) -> Bool { unicode.category(c) is :currency_symbol }
 // it would move another cell into a column that's read. Returns the position of its first half.
 fn doubtful_thousands_mark(row: Row, header: Header, columns: [Column]) -> Int? {
   last_needed_at = header.last_of(columns, it => it.need is not :nothing)
-  if row.cells.size <= last_needed_at + 1 { return none }
+  if row.size <= last_needed_at + 1 { return none }
   count_at = try header.positions[columns.size - 1]
   last_at = header.last_of(columns, _ => true)
   numbers_at = header.positions_of(columns, it => it.has_part_numbers)
-  has_other_count = row.cells[count_at + 1..].any(cell => is_digits(cell.cut(' ').0))
-  row.thousands_marks.first_where(at => {
+  has_other_count = any at in count_at + 1..row.size { is_digits(row.cell(at).cut(' ').0) }
+  thousands_marks(row.written).first_where(at => {
     moves_cells = not numbers_at.has(at) and at < last_at and (at > count_at or has_other_count)
     at == count_at or moves_cells
   })
@@ -388,7 +320,7 @@ fn names_all(cells: [Text], columns: [Column]) -> Bool {
 
 // Returns none if the first row isn't headings, and fails if they leave a needed column in doubt.
 fn read_header(rows: [Row], columns: [Column], no_headings: Str?) -> Header? {
-  cells = rows.first()?.cells else []
+  cells = rows.first()?.cells() else []
   if not names_all(cells, columns) {
     if no_headings is some(message) { fail Unreadable { message } }
 
@@ -400,7 +332,7 @@ fn read_header(rows: [Row], columns: [Column], no_headings: Str?) -> Header? {
   names = cells.map(cell => if cell.chars.any(is_currency_sign) { "" } else { heading_name(cell) })
   var header = Header {
     positions: [],
-    width: rows[0].width,
+    width: rows[0].width(),
     repeated: none,
     holds_text: names.map(it => description_column.goes_by(it)),
   }
@@ -421,9 +353,9 @@ fn read_header(rows: [Row], columns: [Column], no_headings: Str?) -> Header? {
 // A vague heading is only read if no column but a description is ignored, since that other column
 // may be the one that's meant.
 fn check_headings(header: Header, names: [Text], rows: [Row], columns: [Column]) {
-  ignores_column = rows.any(row => any at in 0..min(row.cells.size, header.width) {
+  ignores_column = rows.any(row => any at in 0..min(row.size, header.width) {
     is_description = names.get(at) is some(name) and description_column.goes_by(name)
-    not row.cells[at].is_empty() and not header.positions.has(at) and not is_description
+    not row.cell(at).is_empty() and not header.positions.has(at) and not is_description
   })
 
   var wanted = List<Text>()
@@ -445,13 +377,13 @@ fn check_headings(header: Header, names: [Text], rows: [Row], columns: [Column])
 
 // `has_separator` is about the whole text, and not just this row.
 fn pick_cells(row: Row, header: Header?, columns: [Column], has_separator: Bool) -> List<Text> {
-  if row.may_be_several {
+  if row.may_be_several() {
     fail Unreadable {
       message: "A quote here takes in the next line too. Take out the quote, or the line break.",
     }
   }
 
-  cells = row.cells
+  cells = row.cells()
   if header is some(known) {
     if known.repeated is some(label) {
       fail Unreadable { message: "Two columns could hold {label}. Change one of their headings." }
@@ -459,17 +391,19 @@ fn pick_cells(row: Row, header: Header?, columns: [Column], has_separator: Bool)
 
     // A stray separator moves cells along, and then all that sticks out may be a blank one. Stray
     // quotes move them back, by joining two cells.
-    may_have_moved = row.width > known.width or (row.width < known.width and row.quotes_separator)
+    may_have_moved =
+      row.width() > known.width or (row.width() < known.width and row.quotes_separator())
     filled = known.positions_of(columns, it => it.need is :every_cell)
     if may_have_moved or filled.any(at => at >= cells.size) {
       fail Unreadable { message: "This doesn't fit the headings in the first row." }
     }
 
-    comma = doubtful_thousands_mark(row, known, columns)
-      else comma_that_changes_count(row, known, columns)
-    if comma is some(at) {
+    if row.separator == ','
+        and (doubtful_thousands_mark(row, known, columns)
+            else comma_that_changes_count(row, known, columns))
+          is some(at) {
       fail Unreadable {
-        message: "If “{row.pair_at(at)}” is one number, take out its comma. If not, put a space after it, or paste the cells from a spreadsheet.",
+        message: "If “{pair_at(row, at)}” is one number, take out its comma. If not, put a space after it, or paste the cells from a spreadsheet.",
       }
     }
 
@@ -480,7 +414,7 @@ fn pick_cells(row: Row, header: Header?, columns: [Column], has_separator: Bool)
     })
   }
 
-  if row.may_be_thousands {
+  if row.separator == ',' and may_be_thousands(row.written[..row.size]) {
     fail Unreadable {
       message: "Put a space after the comma, or take it out if it marks thousands.",
     }
