@@ -189,7 +189,7 @@ test "headings that hide a row are a problem even if the next row hides one too"
 }
 
 test "no column is chosen from two that could each be the quantity" {
-  names: List<Text> = quantity_column.headings
+  names: List<Text> = columns.quantity_column.headings
   (first, second) = (names[each(0..names.size)], names[each(0..names.size)])
   text = each(
     "Part,{first},{second}\nA,1,2",

@@ -4,6 +4,9 @@ import unicode
 
 pub const separators: List<csv.Separator> = ['\t', ',', ';', '|']
 
+// A row can't be read, or could mean two things.
+pub data Unreadable { message: Text }
+
 // Lines count from 1. `written` has all the cells with the spaces round them, and `size` counts
 // them up to the last that isn't blank. Where commas separate them, `runs_on` says of each whether
 // it ends at an unquoted comma between two digits.
