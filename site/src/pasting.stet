@@ -1,13 +1,12 @@
 // Reads what's pasted from a spreadsheet, a CSV file or an email. A row that could mean two things
 // is a problem and is never guessed at, since a wrong quantity would be ordered unnoticed.
-import unicode
 import ../../share/values {
   Description, NewPart, PackSize, Quantity, Ratio, Reason, SheetRow, TypedLine, TypedNumber,
   TypedReplacement, part_number,
 }
 import ./pasting/columns { Column, import_columns, list_columns, sheet_columns }
+import ./pasting/commas
 import ./pasting/headings { Headings, may_hide_row, read_headings, separator_of }
-import ./pasting/numbers { is_digits, make_thousands, whole_number }
 import ./pasting/rows { Row, Unreadable, separators, split_rows }
 
 // Lines count from 1.
@@ -115,65 +114,6 @@ fn read_rows<T: Owned>(
   Pasted { items, problems }
 }
 
-// "A 1,500" could be 1,500 of the part A, or 500 of the part "A 1".
-fn may_be_thousands(cells: [Text]) -> Bool {
-  [before, after] = cells else return false
-  (last_word, digits) = (before.cut_last(' ').1 else return false, unicode.trim(after))
-  after.starts_with(digits) and make_thousands(last_word, digits)
-}
-
-fn thousands_marks(cells: [Text]) -> List<Int> {
-  var marks = List<Int>()
-  for i in 1..cells.size {
-    if make_thousands(cells[i - 1].trim_start(), cells[i].cut(' ').0) { marks.push(i - 1) }
-  }
-
-  marks
-}
-
-// A row that leaves off its last cells has room for commas inside numbers. Returns the position of
-// a cell whose comma is one of those, if the row could then have another count.
-fn comma_that_changes_count(row: Row, header: Headings) -> Int? {
-  count_at = try header.position(:count)
-  written = try whole_number(row.cell(count_at))
-
-  // Each comma that's inside a number before the count moves that one cell along. Taking them all
-  // moves it furthest, and it could be at any cell up to there.
-  var joined = List<Int>()
-  for column in 0..count_at {
-    if header.holds_text[column] { continue }
-    while row.runs_on.get(column + joined.size) == true { joined.push(column + joined.size) }
-  }
-
-  // Only a row that has a count of 0 can leave off its new part.
-  room_with_zero = row.size - 1 - header.last_filled
-  room = row.size - 1 - header.last_needed
-  for moved in 0..=min(joined.size, room_with_zero) {
-    at = count_at + moved
-    count = whole_number(row.cell(at)) else continue
-    if count != written and (moved <= room or count == "0") { return joined[0] }
-    if moved < room and row.runs_on[at] and whole_number(pair_at(row, at)) is not none { return at }
-  }
-
-  none
-}
-
-fn pair_at(row: Row, at: Int) -> Text { "{row.cell(at)},{row.cell(at + 1)}" }
-
-// What looks just like thousands is doubted even between quotes or after a description, and also if
-// it would move another cell into a column that's read. Returns the position of its first half.
-fn doubtful_thousands_mark(row: Row, header: Headings) -> Int? {
-  if row.size <= header.last_needed + 1 { return none }
-  count_at = try header.position(:count)
-  has_other_count = any at in count_at + 1..row.size { is_digits(row.cell(at).cut(' ').0) }
-  thousands_marks(row.written).first_where(at => {
-    moves_cells = not header.has_part_numbers(at)
-      and at < header.last_read
-      and (at > count_at or has_other_count)
-    at == count_at or moves_cells
-  })
-}
-
 // `has_separator` is about the whole text, and not just this row.
 fn pick_cells(row: Row, header: Headings?, columns: [Column], has_separator: Bool) -> List<Text> {
   if row.may_be_several() {
@@ -196,14 +136,7 @@ fn pick_cells(row: Row, header: Headings?, columns: [Column], has_separator: Boo
       fail Unreadable { message: "This doesn't fit the headings in the first row." }
     }
 
-    if row.separator == ','
-        and (doubtful_thousands_mark(row, known) else comma_that_changes_count(row, known))
-          is some(at) {
-      fail Unreadable {
-        message: "If “{pair_at(row, at)}” is one number, take out its comma. If not, put a space after it, or paste the cells from a spreadsheet.",
-      }
-    }
-
+    commas.check_under_headings(row, known)
     return columns.map(it => if known.position(it.field) is some(at) and at < cells.size {
       copy cells[at]
     } else {
@@ -211,12 +144,7 @@ fn pick_cells(row: Row, header: Headings?, columns: [Column], has_separator: Boo
     })
   }
 
-  if row.separator == ',' and may_be_thousands(row.written[..row.size]) {
-    fail Unreadable {
-      message: "Put a space after the comma, or take it out if it marks thousands.",
-    }
-  }
-
+  commas.check_without_headings(row)
   if cells.size == columns.size { return copy cells }
 
   // People who type a list often put just a space before each quantity. But in a text that has
