@@ -67,6 +67,12 @@ pub const sheet_columns: List<Column> = [
     need: :heading,
   },
   Column { ..description_column, headings: ["description"], need: :nothing },
-  Column { field: :reason, label: "a reason", title: "Reason", headings: ["reason"], need: :nothing },
+  Column {
+    field: :reason,
+    label: "a reason",
+    title: "Reason",
+    headings: ["reason"],
+    need: :nothing,
+  },
   quantity_column,
 ]

@@ -7,7 +7,9 @@ import ./rows { Row, Unreadable }
 
 pub fn check_without_headings(row: Row) {
   if row.separator == ',' and ends_in_thousands(row) {
-    fail Unreadable { message: "Put a space after the comma, or take it out if it marks thousands." }
+    fail Unreadable {
+      message: "Put a space after the comma, or take it out if it marks thousands.",
+    }
   }
 }
 

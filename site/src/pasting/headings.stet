@@ -38,7 +38,7 @@ pub fn separator_of(text: Str, columns: [Column]) -> csv.Separator {
 }
 
 // Returns none if the first row isn't headings, and fails if they leave a needed column in doubt.
-// If the rows can't be read without headings, `no_headings` is what to say.
+// Given `no_headings`, it fails with that message where it would have returned none.
 pub fn read_headings(rows: [Row], columns: [Column], no_headings: Str?) -> Headings? {
   cells = rows.first()?.cells() else []
   if not names_all(cells, columns) {
@@ -100,7 +100,9 @@ fn check_clear(headings: Headings, names: [Text], rows: [Row], columns: [Column]
       none => column.need is :nothing
     }
 
-    if not is_clear { wanted.push("{column.title} over the column that has {column.label}") }
+    if not is_clear {
+      wanted.push("{column.title} over the column that has {column.label}")
+    }
   }
 
   if not wanted.is_empty() {

@@ -39,7 +39,12 @@ pub fn Row.may_be_several(self) -> Bool {
 // Leaves out blank rows.
 pub fn split_rows(text: Str, separator: csv.Separator) -> List<Row> fails csv.ParseError {
   repaired = with_bare_quotes_repaired(text, separator)
-  marked = if separator == ',' { with_bare_quotes_repaired(with_digits_marked(text), ',') } else { "" }
+  marked = if separator == ',' {
+    with_bare_quotes_repaired(with_digits_marked(text), ',')
+  } else {
+    ""
+  }
+
   var reader = csv.reader(repaired, separator), marks = csv.reader(marked, separator)
   var rows = List<Row>()
   while reader.next() {
