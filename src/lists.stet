@@ -11,7 +11,7 @@ import ./news { News }
 import ./ordering
 import ./right_order { is_right_order }
 import ./shown { ShownChange, ShownNotice }
-import ./state { Changes, Line, Parts, PartsList, State }
+import ./state { Changes, Line, Parts, PartsList, ReadMarks, State }
 import ./tracing
 
 // Whether "My lists" has a list's order. It's `skipped` if the lists before it took too much work.
@@ -274,8 +274,8 @@ export mutation create(
 
   var list = PartsList {
     name,
-    last_read_notice: db.notices.size(),
-    last_read_change: db.changes.size(),
+    notice_marks: ReadMarks { news_after: db.notices.size() },
+    change_marks: ReadMarks { news_after: db.changes.size() },
     changed_at: tx.now,
   }
 

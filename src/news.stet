@@ -1,6 +1,6 @@
 // The notices and changes that affect a list, and that its owner hasn't marked as read.
 import ./loops { is_replaced_by, leads_to }
-import ./state { Changes, Line, Notices, Parts, PartsList }
+import ./state { Changes, Line, Notices, Parts, PartsList, ReadMarks }
 
 // The ids of the notices and changes that a screen showed.
 pub data News { notices: List<Int>, changes: List<Int> }
@@ -25,25 +25,21 @@ pub spec fn are_news(
 
 // It's unread, and is the latest notice of a part that a line leads to.
 spec fn is_new_notice(parts: Parts, list: PartsList, id: Int) -> Bool {
-  is_unread_notice(list, id) and any number: Text {
+  is_unread(list.notice_marks, id) and any number: Text {
     is_reached(parts, list.lines, number) and parts.row(number)?.notice_id == id
   }
 }
 
 // It's unread, and a line names its number or leads to it.
 spec fn is_new_change(parts: Parts, changes: Changes, list: PartsList, id: Int) -> Bool {
-  is_unread_change(list, id)
+  is_unread(list.change_marks, id)
     and changes.row(id) is some(change)
     and is_reached(parts, list.lines, change.number)
 }
 
-// These two hold whether or not the list leads to the part, and for ids that are still to come.
-spec fn is_unread_notice(list: PartsList, id: Int) -> Bool {
-  (id > list.last_read_notice and not list.read_notices.has(id)) or list.unread_notices.has(id)
-}
-
-spec fn is_unread_change(list: PartsList, id: Int) -> Bool {
-  (id > list.last_read_change and not list.read_changes.has(id)) or list.unread_changes.has(id)
+// This holds whether or not the list leads to the part, and for ids that are still to come.
+pub spec fn is_unread(marks: ReadMarks, id: Int) -> Bool {
+  (id > marks.news_after and not marks.read.has(id)) or marks.legacy_unread.has(id)
 }
 
 // What was shown has been read, if it exists yet, and all else is as read or unread as it was.
@@ -54,11 +50,14 @@ pub spec fn clears_just(
   notice_count: Int,
   change_count: Int,
 ) -> Bool {
-  after.lines == before.lines and every id: Int {
-    is_unread_notice(after, id)
-        == (is_unread_notice(before, id) and not (shown.notices.has(id) and id <= notice_count))
-      and is_unread_change(after, id)
-        == (is_unread_change(before, id) and not (shown.changes.has(id) and id <= change_count))
+  after.lines == before.lines
+    and marks_just(before.notice_marks, after.notice_marks, shown.notices, notice_count)
+    and marks_just(before.change_marks, after.change_marks, shown.changes, change_count)
+}
+
+spec fn marks_just(before: ReadMarks, after: ReadMarks, ids: [Int], newest: Int) -> Bool {
+  every id: Int {
+    is_unread(after, id) == (is_unread(before, id) and not (ids.has(id) and id <= newest))
   }
 }
 
@@ -79,24 +78,20 @@ pub fn unread(parts: Parts, changes: Changes, list: PartsList) -> Unread {
   claim result.reached == count_reached(parts, list.lines)
 
   numbers = reached_by(parts, list.lines).keys()
-  notice_ids = latest_notices(parts, numbers).filter(
-    id => (id > list.last_read_notice and not list.read_notices.has(id))
-      or list.unread_notices.has(id)
-  )
-  change_ids = changes_to(changes, numbers).filter(
-    id => (id > list.last_read_change and not list.read_changes.has(id))
-      or list.unread_changes.has(id)
-  )
-  prove every id: Int { notice_ids.has(id) == is_new_notice(parts, list, id) }
-  prove every id: Int {
-    change_ids.has(id) == is_new_change(parts, changes, list, id)
-  }
-
   Unread {
-    notices: notice_ids.sorted_by(id => -id),
-    changes: change_ids.sorted_by(id => -id),
+    notices: unread_among(list.notice_marks, latest_notices(parts, numbers)),
+    changes: unread_among(list.change_marks, changes_to(changes, numbers)),
     reached: numbers.size,
   }
+}
+
+fn unread_among(marks: ReadMarks, ids: [Int]) -> List<Int> {
+  claim every id: Int { result.has(id) == (ids.has(id) and is_unread(marks, id)) }
+  claim is_newest_first(result)
+
+  ids
+    .filter(id => (id > marks.news_after and not marks.read.has(id)) or marks.legacy_unread.has(id))
+    .sorted_by(id => -id)
 }
 
 fn latest_notices(parts: Parts, numbers: [Text]) -> List<Int> {
@@ -140,13 +135,17 @@ pub fn mark_read(notices: Notices, changes: Changes, edit list: PartsList, shown
           == is_new_change(later_parts, later_changes, unpressed, id))
   }
 
-  notice_ids = shown.notices.filter(id => id <= notices.size())
-  list.read_notices.extend(notice_ids.filter(id => id > list.last_read_notice))
-  list.unread_notices.remove_all(Set.of(notice_ids))
+  mark(edit list.notice_marks, shown.notices, notices.size())
+  mark(edit list.change_marks, shown.changes, changes.size())
+}
 
-  change_ids = shown.changes.filter(id => id <= changes.size())
-  list.read_changes.extend(change_ids.filter(id => id > list.last_read_change))
-  list.unread_changes.remove_all(Set.of(change_ids))
+// An id after `newest` is still to come, so it can't have been read.
+fn mark(edit marks: ReadMarks, ids: [Int], newest: Int) {
+  claim marks_just(old marks, marks, ids, newest)
+
+  existing = ids.filter(id => id <= newest)
+  marks.read.extend(existing.filter(id => id > marks.news_after))
+  marks.legacy_unread.remove_all(Set.of(existing))
 }
 
 // This goes by the catalog and not by the order, which has no steps for a line that's too large.

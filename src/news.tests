@@ -13,6 +13,7 @@ import ./parts { add_part, column, delete_part, edit_part }
 import ./people { invited }
 import ./sample { with_sample }
 import ./state { Change, Part, State }
+import ./upgrading { PartsListV1, upgrade_list }
 
 with scenarios
 
@@ -544,7 +545,7 @@ test "a list that an earlier release marked as read has the news that it had" {
     })
   }
 
-  var list = PartsList {
+  saved = PartsListV1 {
     name: "Old",
     lines: List.filled_by(5, id => Line { id, number: ["A", "B", "C", "D", "E"][id], quantity: 1 }),
     last_read_notice: 3,
@@ -554,6 +555,7 @@ test "a list that an earlier release marked as read has the news that it had" {
     changed_at: Clock.now(),
   }
 
+  var list = upgrade_list(saved)
   expect unread(db.parts, db.changes, list)
     == Unread { notices: [5, 4, 2], changes: [5, 3, 1], reached: 5 }
   mark_read(db.notices, db.changes, edit list, News { notices: [4], changes: [5, 1] })

@@ -10,6 +10,7 @@ import ../share/values {
 import ./changes { are_recorded }
 import ./loops
 import ./roles { Role }
+import ./upgrading { PartsListV1 }
 
 // A form shows the message that follows each `where`.
 pub type UserName = Text
@@ -81,24 +82,31 @@ pub type Changes = store.Table<Int, Change, store.InMemory, ChangeIndexes>
 // The number needn't be in the catalog, since an old list may have anything on it.
 pub data Line { key id: Int, number: Text, quantity: Quantity }
 
-// `revision` goes up with each change to its name or its lines. `last_read_notice` is the newest
-// from before the list was made, and a later notice is unread until it's in `read_notices`. Changes
-// go the same way.
-//
-// Earlier releases moved `last_read_notice` on at "Mark as read", and put in `unread_notices` what
-// that passed over. Those stay unread until they're marked, and nothing is added to them.
+// What a list's owner has read of the notices, or of the changes, by their ids. One is unread if
+// it's after `news_after`, which was the newest when the list was made, and isn't in `read`.
+pub data ReadMarks {
+  news_after: Int = 0,
+  read: Set<Int> = Set(),
+
+  // Early releases moved `news_after` on at "Mark as read", and kept here what that skipped. These
+  // stay unread until they're marked. Nothing adds to them, so a new list has none.
+  legacy_unread: Set<Int> = Set(),
+}
+
+// `revision` goes up with each change to its name or its lines.
 pub data PartsList {
   name: ListName,
   lines: List<Line> = [],
   last_line_id: Int = 0,
-  last_read_notice: Int = 0,
-  last_read_change: Int = 0,
-  unread_notices: Set<Int> = Set(),
-  unread_changes: Set<Int> = Set(),
-  read_notices: Set<Int> = Set(),
-  read_changes: Set<Int> = Set(),
+  notice_marks: ReadMarks = ReadMarks {},
+  change_marks: ReadMarks = ReadMarks {},
   revision: Int = 0,
   changed_at: Moment,
+}
+
+pub PartsList is store.Row {
+  version = 2
+  fn upgrade(take old: PartsListV1) -> PartsList { upgrading.upgrade_list(old) }
 }
 
 pub type State {
