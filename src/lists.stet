@@ -7,7 +7,7 @@ import ../share/values { ListName, TypedLine, TypedNumber, max_lines, max_lists,
 import ./access
 import ./amounts { Amount }
 import ./explaining { ShownOrder }
-import ./news { News }
+import ./news { Cards }
 import ./ordering
 import ./right_order { is_right_order }
 import ./shown { ShownChange, ShownNotice }
@@ -249,15 +249,15 @@ export query open(user: User, db: State, id: Text) -> OpenList {
   }
 }
 
-export mutation mark_read(edit db: State, edit tx: Tx, id: Text, seen: News) {
+export mutation mark_read(edit db: State, edit tx: Tx, id: Text, cards: Cards) {
   claim if succeeds {
     access.own_list(old db, (old tx).user_id, id) returns before
       and access.own_list(db, (old tx).user_id, id) returns after
-      and news.clears_just(before, after, seen, db.notices.size(), db.changes.size())
+      and news.clears_just(before, after, cards, db.notices.size(), db.changes.size())
   }
 
   var list = access.own_list(db, tx.user_id, id)
-  news.mark_read(db.notices, db.changes, edit list, seen)
+  news.mark_read(db.notices, db.changes, edit list, cards)
   access.put_own_list(edit db, tx, id, list)
 }
 

@@ -8,7 +8,7 @@ import ./explaining { ShownLine, ShownOrder, Source }
 import ./importing { publishing }
 import ./lists { save_list }
 import ./main { play }
-import ./news { News }
+import ./news { Cards }
 import ./notices { declaring, replacing }
 import ./parts { add_part, delete_part, edit_part }
 import ./shown { ShownAmount }
@@ -74,7 +74,7 @@ data ModelList {
   last_line_id: Int = 0,
   notices: List<Int> = [],
   changes: List<Int> = [],
-  screen: News = News { notices: [], changes: [] },
+  screen: Cards = Cards { notices: [], changes: [] },
   when_read: Catalog,
 }
 
@@ -184,11 +184,11 @@ fn Catalog.outcome(self, lines: [Wanted]) -> List<Text> {
     + ends.filter_map(part => @parts.get(part).map(it => Text(it.description)))
 }
 
-fn Catalog.news(self, list: ModelList) -> News {
+fn Catalog.news(self, list: ModelList) -> Cards {
   reached = Name.all.filter(part => list.lines.any(line => @reaching(line.part, part) > 0))
   notices = list.notices.filter(id => reached.any(part => @latest_id(part) == id))
   changes = list.changes.filter(id => reached.has(@changes[id - 1].part))
-  News { notices: notices.reversed(), changes: changes.reversed() }
+  Cards { notices: notices.reversed(), changes: changes.reversed() }
 }
 
 // ## The same changes on both
@@ -299,10 +299,10 @@ fn import_sheet(
 }
 
 fn read(buyer: TestClient, catalog: Catalog, edit list: ModelList, is_fresh: Bool) {
-  seen = if is_fresh { catalog.news(list) } else { copy list.screen }
-  buyer.send(Server.lists.mark_read(list.id, seen))
-  list.notices.retain(id => not seen.notices.has(id))
-  list.changes.retain(id => not seen.changes.has(id))
+  cards = if is_fresh { catalog.news(list) } else { copy list.screen }
+  buyer.send(Server.lists.mark_read(list.id, cards))
+  list.notices.retain(id => not cards.notices.has(id))
+  list.changes.retain(id => not cards.changes.has(id))
   list.screen = catalog.news(list)
   list.when_read = catalog
 }

@@ -2,8 +2,8 @@
 import ./loops { is_replaced_by, leads_to }
 import ./state { Changes, Line, Notices, Parts, PartsList, ReadMarks }
 
-// The ids of the notices and changes that a screen showed.
-pub data News { notices: List<Int>, changes: List<Int> }
+// The cards that were on show when "Mark as read" was pressed, by their notices' and changes' ids.
+pub data Cards { notices: List<Int>, changes: List<Int> }
 
 // The ids are newest first. `reached` is how many parts had to be looked at.
 pub data Unread { notices: List<Int>, changes: List<Int>, reached: Int }
@@ -42,17 +42,18 @@ pub spec fn is_unread(marks: ReadMarks, id: Int) -> Bool {
   (id > marks.news_after and not marks.read.has(id)) or marks.legacy_unread.has(id)
 }
 
-// What was shown has been read, if it exists yet, and all else is as read or unread as it was.
+// What the cards are for has been read, if it exists yet, and all else is as read or unread as it
+// was.
 pub spec fn clears_just(
   before: PartsList,
   after: PartsList,
-  shown: News,
+  cards: Cards,
   notice_count: Int,
   change_count: Int,
 ) -> Bool {
   after.lines == before.lines
-    and marks_just(before.notice_marks, after.notice_marks, shown.notices, notice_count)
-    and marks_just(before.change_marks, after.change_marks, shown.changes, change_count)
+    and marks_just(before.notice_marks, after.notice_marks, cards.notices, notice_count)
+    and marks_just(before.change_marks, after.change_marks, cards.changes, change_count)
 }
 
 spec fn marks_just(before: ReadMarks, after: ReadMarks, ids: [Int], newest: Int) -> Bool {
@@ -120,23 +121,23 @@ fn changes_to(changes: Changes, numbers: [Text]) -> List<Int> {
   ids
 }
 
-// This goes by the cards that were `shown` alone, since the buyer's screen may be out of date, and
+// This goes by the cards that were on show alone, since the buyer's screen may be out of date, and
 // a list can come to lead to a part again.
-pub fn mark_read(notices: Notices, changes: Changes, edit list: PartsList, shown: News) {
-  claim clears_just(old list, list, shown, notices.size(), changes.size())
+pub fn mark_read(notices: Notices, changes: Changes, edit list: PartsList, cards: Cards) {
+  claim clears_just(old list, list, cards, notices.size(), changes.size())
 
   // Whatever the catalog and the lines become, the rest of the news is as if it wasn't pressed.
   claim every later_parts: Parts, later_changes: Changes, lines: List<Line>, id: Int {
     (pressed, unpressed) = (PartsList { ..list, lines }, PartsList { ..old list, lines })
-    (shown.notices.has(id)
+    (cards.notices.has(id)
         or is_new_notice(later_parts, pressed, id) == is_new_notice(later_parts, unpressed, id))
-      and (shown.changes.has(id)
+      and (cards.changes.has(id)
         or is_new_change(later_parts, later_changes, pressed, id)
           == is_new_change(later_parts, later_changes, unpressed, id))
   }
 
-  mark(edit list.notice_marks, shown.notices, notices.size())
-  mark(edit list.change_marks, shown.changes, changes.size())
+  mark(edit list.notice_marks, cards.notices, notices.size())
+  mark(edit list.change_marks, cards.changes, changes.size())
 }
 
 // An id after `newest` is still to come, so it can't have been read.

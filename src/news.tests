@@ -19,7 +19,7 @@ with scenarios
 
 // "Mark as read", from a screen that showed just these.
 pub fn reading(list_id: Text, notices: List<Int> = [], changes: List<Int> = []) -> ExportCall<()> {
-  Server.lists.mark_read(list_id, News { notices, changes })
+  Server.lists.mark_read(list_id, Cards { notices, changes })
 }
 
 test "an open list follows a new notice, and says so until the buyer has read it" with test_tabs {
@@ -558,6 +558,6 @@ test "a list that an earlier release marked as read has the news that it had" {
   var list = upgrade_list(saved)
   expect unread(db.parts, db.changes, list)
     == Unread { notices: [5, 4, 2], changes: [5, 3, 1], reached: 5 }
-  mark_read(db.notices, db.changes, edit list, News { notices: [4], changes: [5, 1] })
+  mark_read(db.notices, db.changes, edit list, Cards { notices: [4], changes: [5, 1] })
   expect unread(db.parts, db.changes, list) == Unread { notices: [5, 2], changes: [3], reached: 5 }
 }

@@ -9,7 +9,7 @@ import ./account
 import ./explaining
 import ./importing
 import ./lists
-import ./news { News }
+import ./news { Cards }
 import ./notices { NewNotice }
 import ./parts
 import ./planning { Sheet }
@@ -122,7 +122,7 @@ pub type ListWrite =
   | change_line(Text, Int, Edit<TypedLine>)
   | correct(Text, Text, TypedNumber)
   | remove_line(Text, Seen<Line>)
-  | mark_read(Text, News)
+  | mark_read(Text, Cards)
 
 pub fn writes_lists_alike(edit a: World, edit b: World, asked: ListWrite) -> ProofOnly<Bool>
     fails nothing {
@@ -148,8 +148,8 @@ pub fn writes_lists_alike(edit a: World, edit b: World, asked: ListWrite) -> Pro
       agree_on(edit a, edit b, (db, tx) => lists.correct(edit db, edit tx, id, wrong, right))
     :remove_line(id, seen) =>
       agree_on(edit a, edit b, (db, tx) => lists.remove_line(edit db, edit tx, id, seen))
-    :mark_read(id, seen) =>
-      agree_on(edit a, edit b, (db, tx) => lists.mark_read(edit db, edit tx, id, seen))
+    :mark_read(id, cards) =>
+      agree_on(edit a, edit b, (db, tx) => lists.mark_read(edit db, edit tx, id, cards))
   }
 }
 

@@ -65,7 +65,7 @@ def check():
     shown = [(row["number"], row["needed"], row["packs"], row["surplus"]) for row in rows]
     assert shown == expected_rows(lines, pack_sizes, replacements)
     assert opened["changes"]
-    timed("lists/mark_read", id=list_id, seen={"notices": [], "changes": [it["id"] for it in opened["changes"]]})
+    timed("lists/mark_read", id=list_id, cards={"notices": [], "changes": [it["id"] for it in opened["changes"]]})
     mine = timed("lists/mine")
     assert [it["tally"] for it in mine] == ["counted"] * LISTS
     assert [it["id"] for it in mine if it["change_count"] == 0] == [list_id]

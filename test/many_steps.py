@@ -124,7 +124,7 @@ def check_folded_news():
     news = [it["id"] for it in call("lists/open", id=ids[0])["notices"]]
     for shown in [3, count]:
         for it in ids:
-            call("lists/mark_read", id=it, seen={"notices": news[:shown], "changes": []})
+            call("lists/mark_read", id=it, cards={"notices": news[:shown], "changes": []})
         assert [it.get("notice_count") for it in call("lists/mine")] == [count - shown] * 20 + [None] * 80
     delete_all()
 

@@ -36,7 +36,7 @@ def good_calls(part, list_id):
         "lists/correct": {"id": list_id, "wrong": part, "right": "0"},
         "lists/create": {"name": "New", "lines": [line]},
         "lists/delete": {"id": list_id, "revision": 1},
-        "lists/mark_read": {"id": list_id, "seen": {"notices": [1], "changes": [1]}},
+        "lists/mark_read": {"id": list_id, "cards": {"notices": [1], "changes": [1]}},
         "lists/mine": {},
         "lists/open": {"id": list_id},
         "lists/remove_line": {"id": list_id, "line": {"id": 1, **line}},

@@ -1,7 +1,7 @@
 // Tells a buyer which notices and changes have affected their list since they last looked.
 import icons { Icon }
 import ../../src/lists { OpenList }
-import ../../src/news { News }
+import ../../src/news { Cards }
 import ../../src/shown { ShownChange, ShownNotice }
 import ./notice_card { ChangeCard, NoticeCard }
 
@@ -19,12 +19,12 @@ pub view ListNews(list: OpenList) {
   live items = (
     list.changes.map(it => Item.change(it)) + list.notices.map(it => Item.notice(it))
   ).sorted_by(it => -it.at().ms())
-  live cards = @items[..if @is_unfolded { @items.size } else { min(@items.size, folded_size) }]
+  live on_show = @items[..if @is_unfolded { @items.size } else { min(@items.size, folded_size) }]
 
   // News that's folded away hasn't been shown, so it stays unread.
-  live seen = News {
-    notices: @cards.filter_map(item => if item is :notice(it) { it.id } else { none }),
-    changes: @cards.filter_map(item => if item is :change(it) { it.id } else { none }),
+  live cards = Cards {
+    notices: @on_show.filter_map(item => if item is :notice(it) { it.id } else { none }),
+    changes: @on_show.filter_map(item => if item is :change(it) { it.id } else { none }),
   }
 
   if @items.is_empty() { return }
@@ -35,11 +35,11 @@ pub view ListNews(list: OpenList) {
         {news_text(list.notices.size, list.changes.size)}
         if @items.size == 1 { " affects this list" } else { " affect this list" }
       </h2>
-      <button class="small outlined end" on.click={await Server.lists.mark_read(list.id, @seen)}>
+      <button class="small outlined end" on.click={await Server.lists.mark_read(list.id, @cards)}>
         "Mark as read"
       </button>
     </div>
-    for i, item in @cards key i {
+    for i, item in @on_show key i {
       match item {
         :notice(it) => <NoticeCard notice={it}/>
         :change(it) => <ChangeCard change={it}/>
