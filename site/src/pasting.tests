@@ -449,7 +449,25 @@ test "however a sheet is written, a row that isn't reported is saved as it was m
   }
 }
 
-// ## Sheets that are typed by hand
+// ## One row, with its columns in drawn places
+
+data OneRow { headings: List<Text> = [], cells: List<Text> = [] }
+
+// Any `place` will do, since it wraps round.
+fn OneRow.add_column(edit self, place: Int, heading: Str, cell: Str) {
+  at = place % (@headings.size + 1)
+  @headings.insert(at, heading)
+  @cells.insert(at, cell)
+}
+
+// A person leaves off the blank cells at the end of a row.
+fn OneRow.typed_cells(self) -> [Text] {
+  @cells[..@cells.find_last_where(cell => not cell.is_empty()).map(last => last + 1) else 0]
+}
+
+fn OneRow.text(self, gap: Str = ",") -> Text { "{@headings.join(",")}\n{@typed_cells().join(gap)}" }
+
+// ## Rows that are typed by hand
 // Commas mark thousands as well as cells, and the blank notes at the end of a row are left off.
 
 type Filling = number | count | description | price | note
@@ -473,28 +491,26 @@ table Money | before: Str | after: Str {
 data TypedRow { count: PackSize, unit: Unit, price: Quantity, money: Money, has_spaces: Bool }
 
 // `extras` go in among the columns that are needed, each at the place that's given with it.
-fn typed_sheet(needed: [Filling], extras: [(Filling, u8)], row: TypedRow) -> Text {
-  var columns: List<Filling> = copy needed
-  for (filling, place) in extras {
-    if filling is :price | :note { columns.insert(Int(place) % (columns.size + 1), filling) }
+fn typed_text(needed: [Filling], extras: [(Filling, u8)], typed: TypedRow) -> Text {
+  placed = List.filled_by(needed.size, i => (needed[i], i))
+    + extras.filter(it => it.0 is :price | :note).map(it => (it.0, Int(it.1)))
+  var row = OneRow {}
+  for (filling, place) in placed {
+    (heading, cell): (Text, Text) = match filling {
+      :number => ("Part", "A")
+      :count => (
+        if needed.has(:description) { "Pack size" } else { "Qty" },
+        "{typed.count.with_commas()}{typed.unit.text}",
+      )
+      :description => ("description", "Bolt")
+      :price => ("price", "{typed.money.before}{typed.price.with_commas()}{typed.money.after}")
+      :note => ("note", "")
+    }
+
+    row.add_column(place, heading, cell)
   }
 
-  headings = columns.map(column => match column {
-    :number => Text("Part")
-    :count => Text(if needed.has(:description) { "Pack size" } else { "Qty" })
-    else => Text(column.name)
-  })
-
-  var cells = columns.map(column => match column {
-    :number => Text("A")
-    :count => "{row.count.with_commas()}{row.unit.text}"
-    :description => Text("Bolt")
-    :price => "{row.money.before}{row.price.with_commas()}{row.money.after}"
-    :note => Text("")
-  })
-
-  while cells.last() == "" { _ = cells.pop() }
-  "{headings.join(",")}\n{cells.join(if row.has_spaces { ", " } else { "," })}"
+  row.text(gap: if typed.has_spaces { ", " } else { "," })
 }
 
 test "a typed quantity or pack size is read as it was meant, or else is a problem" (
@@ -503,11 +519,11 @@ test "a typed quantity or pack size is read as it was meant, or else is a proble
   is_count_first: Bool,
 ) {
   needed: List<Filling> = if is_count_first { [:count, :number] } else { [:number, :count] }
-  lines = read_lines(typed_sheet(needed, extras, row))
+  lines = read_lines(typed_text(needed, extras, row))
   expect lines.items.size + lines.problems.size == 1
   expect lines.items.all(it => it.quantity == row.count)
 
-  parts = read_parts(typed_sheet(needed + [:description], extras, row))
+  parts = read_parts(typed_text(needed + [:description], extras, row))
   expect parts.items.size + parts.problems.size == 1
   expect parts.items.all(it => it.pack_size == row.count)
 
@@ -555,20 +571,18 @@ data Placing { place: u8, choice: u8, extra: Extra, scribble: Scribble }
 
 fn is_count(heading: Str) -> Bool { heading is "Qty" | "Pack size" }
 
-// The headings, and a row that would be read if every comma were a separator.
-fn drawn_row(needed: [Text], placings: [Placing]) -> (List<Text>, List<Text>) {
-  var columns = List<(Text, Text)>()
+// A row that would be read if every comma were a separator.
+fn drawn_row(needed: [Text], placings: [Placing]) -> OneRow {
+  var row = OneRow {}
   for i, it in placings {
     heading: Text = needed.get(i) else it.extra.heading
-    if heading == "Description" and columns.any(column => column.0 == heading) { continue }
+    if heading == "Description" and row.headings.has(heading) { continue }
     choices = if is_count(heading) { ["1", "5", "200"] } else { ["A", "B 20", "608"] }
     cell = if i < needed.size { choices[it.choice % 3] } else { it.scribble.text }
-    columns.insert(Int(it.place) % (columns.size + 1), (heading, cell))
+    row.add_column(it.place, heading, cell)
   }
 
-  var cells = columns.map(it => it.1)
-  while cells.last() == "" { _ = cells.pop() }
-  (columns.map(it => it.0), cells)
+  row
 }
 
 // The row's cells, for each choice of the commas that are inside numbers.
@@ -599,8 +613,8 @@ test "a row is a problem if its commas could give another count, and otherwise i
   placings: [Placing; 7],
 ) {
   needed = kind.headings.split(',').list().map(it => Text(it))
-  (headings, cells) = drawn_row(needed, placings)
-  text = "{headings.join(",")}\n{cells.join(",")}"
+  row = drawn_row(needed, placings)
+  (headings, cells, text) = (row.headings, row.typed_cells(), row.text())
   (counts, problems) = match kind {
     :list => (read_lines(text).items.map(it => Int(it.quantity)), read_lines(text).problems)
     :parts => (read_parts(text).items.map(it => Int(it.pack_size)), read_parts(text).problems)
@@ -729,11 +743,9 @@ test "a typed row of a maker's sheet is read as it was meant, or else is a probl
     ("Reason", ""),
     ("Price", price.with_commas()),
   ]
-  var columns = List<(Text, Text)>()
-  for i, column in all { columns.insert(Int(places[i]) % (i + 1), column) }
-  var cells = columns.map(it => it.1)
-  while cells.last() == "" { _ = cells.pop() }
-  text = "{columns.map(it => it.0).join(",")}\n{cells.join(",")}"
+  var row = OneRow {}
+  for i, (heading, cell) in all { row.add_column(places[i], heading, cell) }
+  text = row.text()
   read = read_sheet(text)
 
   // A price of three digits just after the quantity could be the end of that.
