@@ -3,24 +3,23 @@ import tasks
 import test_tabs { BrowserTab, css }
 import extra/data_table { Query }
 import server/scenarios { TestClient, kill, start, wait }
-import ./account { joined, signed_in }
+import ./account { joined }
 import ./lists { save_list }
 import ./main { play }
-import ./notices { declaring, replacing }
-import ./parts { add_part, delete_part, edit_part }
+import ./notices { declaring, refusal, replacing }
+import ./parts { add_part, delete_part, edit_part, editor_with }
 import ./people { invited }
 import ./planning { first_rows, plan_texts, sheet_of }
 import ./explaining { order_rows }
 
 with scenarios
 
-// Enters the two parts that each of the ticket's cases begins with, and these others.
-pub fn editor_with(others: [Str] = []) -> TestClient {
-  admin = signed_in("admin")
-  add_part(admin, "BRG-6204", 10, "Sealed bearing")
-  add_part(admin, "ORG-20", 25, "O-ring")
-  for number in others { add_part(admin, number) }
-  admin
+// An editor whose catalog has these parts, and the two that `first_rows` leads to.
+fn sheet_editor(others: [Str] = []) -> TestClient {
+  editor = editor_with(others)
+  add_part(editor, "BRG-6204", 10, "Sealed bearing")
+  add_part(editor, "ORG-20", 25, "O-ring")
+  editor
 }
 
 fn previewed(editor: TestClient, rows: [Str]) -> Preview {
@@ -35,7 +34,7 @@ pub fn catalog_size(client: TestClient) -> (Int, Int) {
 
 test "a preview describes each part, and saves nothing" {
   play(() => {
-    ed = editor_with()
+    ed = sheet_editor()
     seen = previewed(ed, first_rows())
     expect seen.plan.notices.size == 3 and seen.plan.entries.size == 3
     expect seen.descriptions.map((number, text) => "{number}: {text}").sorted() == [
@@ -51,7 +50,7 @@ test "a preview describes each part, and saves nothing" {
 
 test "a preview has each notice that would be overruled, even one that brought its part back" {
   play(() => {
-    ed = editor_with(["A", "B"])
+    ed = sheet_editor(["A", "B"])
     _ = ed.send(replacing("A", [("ORG-20", 2)]))
     _ = ed.send(declaring("B", :current, seen: ed.send(declaring("B", :discontinued))))
     seen = previewed(ed, ["B,,,0,", "A,,ORG-20,3,"])
@@ -64,7 +63,7 @@ test "a preview has each notice that would be overruled, even one that brought i
 
 test "a part to enter has the catalog's numbers that differ from it only in punctuation" {
   play(() => {
-    seen = previewed(editor_with(["BRG 6204"]), ["BRG6204,Bearing,ORG-20,1,", "X,Old,,0,"])
+    seen = previewed(sheet_editor(["BRG 6204"]), ["BRG6204,Bearing,ORG-20,1,", "X,Old,,0,"])
     expect seen.plan.problems.is_empty()
     expect seen.lookalikes["BRG6204"] == ["BRG 6204", "BRG-6204"]
     expect seen.lookalikes["X"].is_empty()
@@ -75,7 +74,7 @@ test "only an editor previews a sheet, of up to 5,000 rows" {
   play(() => {
     expect previewed(joined("bo"), first_rows()) fails e and e.kind is :forbidden
     rows = List.filled_by(5001, i => "D-{i},Old,,0,")
-    expect previewed(editor_with(), rows.map(it => it[..])) fails e
+    expect previewed(sheet_editor(), rows.map(it => it[..])) fails e
       and e.message == "A sheet can have up to 5,000 rows besides its headings. Split the sheet."
   })
 }
@@ -87,11 +86,7 @@ pub fn publishing(editor: TestClient, rows: [Str]) -> ExportCall<Int> {
   Server.importing.publish(sheet_of(rows), Seen.of(previewed(editor, rows).fingerprint))
 }
 
-// "" if the call succeeds, and otherwise its refusal's code or message.
-fn outcome(editor: TestClient, call: ExportCall<Int>) -> Text {
-  _ = editor.send(call) catch error { return error.code else error.message }
-  ""
-}
+const out_of_date = "Nothing was saved, since the catalog has changed in a way that affects this sheet. [{stale_preview}]"
 
 fn ordered(client: TestClient, number: Str) -> List<Text> {
   client.send(Server.explaining.one_part(number, 1)).rows.map(it => "{it.needed} × {it.number}")
@@ -99,7 +94,7 @@ fn ordered(client: TestClient, number: Str) -> List<Text> {
 
 test "a sheet's notices are ordinary ones, in the order of their first rows, and are news" {
   play(() => {
-    (_, (ed, _), ann) = (editor_with(), invited("ed", :editor), joined("ann"))
+    (_, (ed, _), ann) = (sheet_editor(), invited("ed", :editor), joined("ann"))
     id = save_list(ann, "Pumps", [("KIT-1", 4), ("BRG-204", 3), ("SW-3", 1)])
     expect ed.send(publishing(ed, first_rows())) == 3
     list = ann.send(Server.lists.open(id))
@@ -123,7 +118,7 @@ test "a sheet's notices are ordinary ones, in the order of their first rows, and
 
 test "a sheet that's imported again only publishes what differs" {
   play(() => {
-    ed = editor_with()
+    ed = sheet_editor()
     _ = ed.send(publishing(ed, first_rows()))
     again = [
       "kit-1,,ORG-20,3,Split", "SW-3,Switch,,0,", "BRG-204,,BRG-6204,1,ISO", "KIT-1,,BRG-204,2,",
@@ -141,16 +136,16 @@ test "a sheet that's imported again only publishes what differs" {
 
 test "a sheet with a problem saves nothing" {
   play(() => {
-    ed = editor_with()
+    ed = sheet_editor()
     rows = first_rows() + [each("A-1,,ORG-20,1,", "A-1,Old,NOPE,1,", "ORG-20,,KIT-1,1,")]
-    expect outcome(ed, publishing(ed, rows)) == "A sheet with a problem can't be published."
+    expect refusal(ed, publishing(ed, rows)) == "A sheet with a problem can't be published."
     expect catalog_size(ed) == (2, 0)
   })
 }
 
 test "a sheet may turn a replacement round, with its rows in either order" {
   play(() => {
-    ed = editor_with(["A", "B", "C"])
+    ed = sheet_editor(["A", "B", "C"])
     _ = ed.send(replacing("A", [("B", 1)]))
     expect ed.send(publishing(ed, each(["B,,A,1,", "A,,C,1,"], ["A,,C,1,", "B,,A,1,"]))) == 2
     expect ordered(ed, "B") == ["1 × C"]
@@ -159,7 +154,7 @@ test "a sheet may turn a replacement round, with its rows in either order" {
 
 test "a sheet's entry of a number that was once deleted is a change" {
   play(() => {
-    (ed, ann) = (editor_with(["SW-3"]), joined("ann"))
+    (ed, ann) = (sheet_editor(["SW-3"]), joined("ann"))
     delete_part(ed, "SW-3")
     id = save_list(ann, "Switches", [("SW-3", 1)])
     call = publishing(ed, first_rows())
@@ -215,12 +210,12 @@ fn Meanwhile.happen(self, editor: TestClient) {
 test "a sheet is stopped just when a part that it names has been touched since its preview" {
   meanwhile = Meanwhile.all[each(0..Meanwhile.all.size)]
   play(() => {
-    ed = editor_with(["A", "B"])
+    ed = sheet_editor(["A", "B"])
     _ = ed.send(declaring("A", :discontinued))
     call = publishing(ed, first_rows() + ["A,,,0,"])
     meanwhile.happen(ed)
     (part_count, notice_count) = catalog_size(ed)
-    expect outcome(ed, call) == if meanwhile.stops_it { stale_preview } else { "" }
+    expect refusal(ed, call) == if meanwhile.stops_it { out_of_date } else { "" }
     added = if meanwhile.stops_it { 0 } else { 3 }
     expect catalog_size(ed) == (part_count + added, notice_count + added)
   })
@@ -228,17 +223,17 @@ test "a sheet is stopped just when a part that it names has been touched since i
 
 test "a sheet can't be published on another's preview" {
   play(() => {
-    ed = editor_with()
+    ed = sheet_editor()
     seen = Seen.of(previewed(ed, ["A,Old,ORG-20,1,"]).fingerprint)
     other = sheet_of([each("A,Old,ORG-20,2,", "A,Older,ORG-20,1,", "A,Old,ORG-20,1,Worn")])
-    expect outcome(ed, Server.importing.publish(other, seen)) == stale_preview
+    expect refusal(ed, Server.importing.publish(other, seen)) == out_of_date
   })
 }
 
 test "of two sheets, or a sheet and a notice, that make a loop at once, just one is published" {
   is_single = each(false, true)
   play(() => {
-    editors = [editor_with(["P", "Q", "R", "S"]), invited("ed", :editor).0]
+    editors = [sheet_editor(["P", "Q", "R", "S"]), invited("ed", :editor).0]
     for call in [replacing("Q", [("R", 1)]), replacing("S", [("P", 1)])] {
       _ = editors[0].send(call)
     }
@@ -246,13 +241,13 @@ test "of two sheets, or a sheet and a notice, that make a loop at once, just one
     sheets: List<List<Str>> = [["P,,Q,1,", "OWN-0,Old,,0,"], ["R,,S,1,", "OWN-1,Old,,0,"]]
     second = if is_single { replacing("R", [("S", 1)]) } else { publishing(editors[1], sheets[1]) }
     both = [publishing(editors[0], sheets[0]), second]
-    outcomes = simulate(only: [], () => tasks.map_index(2, i => outcome(editors[i], both[i])))
-    expect outcomes.count(it => it == "") == 1
-    loser = if outcomes[0] == "" { 1 } else { 0 }
+    refusals = simulate(only: [], () => tasks.map_index(2, i => refusal(editors[i], both[i])))
+    expect refusals.count(it => it == "") == 1
+    loser = if refusals[0] == "" { 1 } else { 0 }
     expect if is_single and loser == 1 {
-      outcomes[1].starts_with("That would make a loop")
+      refusals[1].starts_with("That would make a loop")
     } else {
-      outcomes[loser] == stale_preview
+      refusals[loser] == out_of_date
     }
 
     expect previewed(editors[loser], sheets[loser]).plan.problems.map(it => it.message) == [
@@ -264,14 +259,14 @@ test "of two sheets, or a sheet and a notice, that make a loop at once, just one
 
 test "a sheet is published whole and once, even if the server crashes" {
   play(() => {
-    ed = editor_with()
+    ed = sheet_editor()
     (call, same_call) = (publishing(ed, first_rows()), ed.with_header("idempotency-key", "sheet"))
     _ = simulate(() => same_call.post_call(call))
     expect catalog_size(ed) is (2, 0) | (5, 3)
     expect same_call.send(call) == 3
     kill()
     start([])
-    expect catalog_size(ed) == (5, 3) and outcome(ed, call) == stale_preview
+    expect catalog_size(ed) == (5, 3) and refusal(ed, call) == out_of_date
   })
 }
 
@@ -300,7 +295,7 @@ fn cells(tab: BrowserTab, title: Str) -> List<Text> {
 test "an editor reads a sheet's preview and publishes it, and a buyer's list follows"
     with test_tabs {
   play(() => {
-    (ed, ann) = (editor_with(), joined("ann"))
+    (ed, ann) = (sheet_editor(), joined("ann"))
     id = save_list(ann, "Pumps", [("KIT-1", 4), ("BRG-204", 3), ("SW-3", 1)])
     (list, tab) = (ann.open_tab("/lists/{id}"), open_preview(ed, first_rows()))
     expect counts(tab) == "0 0 3 3 0" and catalog_size(ed) == (2, 0)
@@ -323,7 +318,7 @@ test "an editor reads a sheet's preview and publishes it, and a buyer's list fol
 
 test "a preview shows what's passed over, what's overruled, and a doubtful number" with test_tabs {
   play(() => {
-    ed = editor_with()
+    ed = sheet_editor()
     _ = ed.send(publishing(ed, first_rows()))
     tab = open_preview(ed, first_rows().reversed())
     expect counts(tab) == "0 0 0 0 3" and tab.is_visible("There's nothing to publish.")
@@ -357,7 +352,7 @@ test "a mistaken row is a problem that names its line, and can't be published" w
     "SW-3,,ORG-20,1,",
   )
   play(() => {
-    ed = editor_with()
+    ed = sheet_editor()
     tab = open_preview(ed, first_rows() + [row])
     expect cells(tab, "Problems").size == 2 and cells(tab, "Problems")[0] == "6"
     expect tab.count(css("button.primary")) == 0 and catalog_size(ed) == (2, 0)
@@ -366,7 +361,7 @@ test "a mistaken row is a problem that names its line, and can't be published" w
 
 test "a loop is shown with its parts and its lines" with test_tabs {
   play(() => {
-    tab = open_preview(editor_with(), first_rows() + ["BRG-6204,,KIT-1,1,"])
+    tab = open_preview(sheet_editor(), first_rows() + ["BRG-6204,,KIT-1,1,"])
     expect cells(tab, "Problems") == [
       "2",
       "That would make a loop: KIT-1 → BRG-204 → BRG-6204 → KIT-1. Replacements run one way. It's on lines 2, 3, 6.",
@@ -378,7 +373,7 @@ test "every problem can be read, however many there are" with test_tabs {
   ending = each("Old,NOPE,1,", "Old,ORG-20,one,")
   play(() => {
     rows = List.filled_by(30, i => "A-{i},{ending}")
-    tab = open_preview(editor_with(), rows.map(it => it[..]))
+    tab = open_preview(sheet_editor(), rows.map(it => it[..]))
     expect tab.texts(css("section h2 .badge")) == ["30"]
     tab.click("Next page")
     expect cells(tab, "Problems").chunks(2).map(it => copy it[0]) == ["27", "28", "29", "30", "31"]
@@ -387,7 +382,7 @@ test "every problem can be read, however many there are" with test_tabs {
 
 test "a preview goes once the sheet or its reason is changed" with test_tabs {
   play(() => {
-    tab = open_preview(editor_with(), first_rows())
+    tab = open_preview(sheet_editor(), first_rows())
     expect tab.is_visible("Publish 3 notices")
     tab.type(each("The maker's sheet", "Reason for parts that have none"), "Another")
     expect not tab.is_visible("Publish 3 notices") and counts(tab) == ""
@@ -397,7 +392,7 @@ test "a preview goes once the sheet or its reason is changed" with test_tabs {
 test "an editor whose preview is out of date is told, keeps their text and gets a new one"
     with test_tabs {
   play(() => {
-    (admin, (ed, _)) = (editor_with(), invited("ed", :editor))
+    (admin, (ed, _)) = (sheet_editor(), invited("ed", :editor))
     tab = open_preview(ed, first_rows())
     add_part(admin, "SW-3", 1, "Float switch")
     wait(5s)
@@ -416,7 +411,7 @@ test "an editor whose preview is out of date is told, keeps their text and gets 
 
 test "a sheet is read from a file, and its reason has the usual limit" with test_tabs {
   play(() => {
-    tab = editor_with().open_tab("/notices/import")
+    tab = sheet_editor().open_tab("/notices/import")
     tab.add_file("maker.csv", "text/csv", text_of(first_rows()))
     tab.drop_files("The maker's sheet", ["maker.csv"])
     tab.click("Preview")
@@ -431,7 +426,7 @@ test "a sheet is read from a file, and its reason has the usual limit" with test
 test "an editor reads to the end of a sheet of 5,000 rows, and publishes it" with test_tabs {
   set_time_limit(3m)
   play(() => {
-    (ed, rows) = (editor_with(["D-5000"]), List.filled_by(5000, i => "D-{i},Old,D-{i + 1},1,"))
+    (ed, rows) = (sheet_editor(["D-5000"]), List.filled_by(5000, i => "D-{i},Old,D-{i + 1},1,"))
     tab = open_preview(ed, rows.map(it => it[..]))
     expect counts(tab) == "0 0 5,000 5,000 0"
     tab.type("Search other notices", "D-4999")
@@ -448,7 +443,7 @@ test "an editor is told to split a sheet that's too long or too large" with test
   (count, reason) = each((5001, Text("")), (2000, "軸".repeat(400)))
   play(() => {
     rows = List.filled_by(count, i => "D-{i},Old,D-{i + 1},1,{reason}")
-    tab = open_preview(editor_with(), rows.map(it => it[..]))
+    tab = open_preview(sheet_editor(), rows.map(it => it[..]))
     expect tab.has_text(css("form"), "Split the sheet.") and counts(tab) == ""
   })
 }

@@ -9,7 +9,7 @@ import ./importing { publishing }
 import ./lists { save_list, with_wide_kit }
 import ./main { play }
 import ./notices { declaring, replacing }
-import ./parts { add_part, column, delete_part, edit_part }
+import ./parts { add_part, column, delete_part, edit_part, editor_with }
 import ./people { invited }
 import ./sample { with_sample }
 import ./state { Change, Part, State }
@@ -130,8 +130,7 @@ test "a buyer is told that their oil filter was deleted, and is now a float swit
 
 test "a change's number links to its part, while that's in the catalog" with test_tabs {
   play(() => {
-    admin = signed_in("admin")
-    for number in ["3/4-A #1", "B"] { add_part(admin, number) }
+    admin = editor_with(["3/4-A #1", "B"])
     id = save_list(admin, "Pumps", [("3/4-A #1", 1), ("B", 1)])
     edit_part(admin, "B", 5)
     for number in ["3/4-A #1", "B"] { delete_part(admin, number) }
@@ -243,8 +242,7 @@ test "the sample announces a number that was once deleted" {
 
 test "notices and changes are shown and counted together, newest first" with test_tabs {
   play(() => {
-    admin = signed_in("admin")
-    for number in ["A", "B"] { add_part(admin, number) }
+    admin = editor_with(["A", "B"])
     id = save_list(admin, "Pumps", [("A", 1)])
     edit_part(admin, "A", 1, "Bolt")
     wait(1m)

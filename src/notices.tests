@@ -3,9 +3,9 @@ import tasks
 import test_tabs { css }
 import extra/data_table { Query }
 import server/scenarios { TestClient, becomes_true, kill, start, wait }
-import ./account { joined, signed_in }
+import ./account { joined }
 import ./main { play }
-import ./parts { add_part }
+import ./parts { editor_with }
 import ./people { invited }
 import ./planning { plan_texts, sheet_of }
 import ./importing
@@ -25,21 +25,20 @@ pub fn declaring(number: Str, verdict: Verdict, seen: Int? = none) -> ExportCall
   Server.notices.publish(number, Seen.of(seen), notice)
 }
 
-// Enters the parts A to D, and returns an editor.
-fn editor_with_parts() -> TestClient {
-  admin = signed_in("admin")
-  for number in ["A", "B", "C", "D"] { add_part(admin, number) }
-  admin
-}
+// "" if the call succeeds, and otherwise its refusal's message, followed by its code if it has one.
+pub fn refusal(editor: TestClient, call: ExportCall<Int>) -> Text {
+  _ = editor.send(call) catch error {
+    return error.message + (error.code.map(code => " [{code}]") else "")
+  }
 
-fn refusal(editor: TestClient, call: ExportCall<Int>) -> Text {
-  _ = editor.send(call) catch error { return error.message }
   ""
 }
 
+const a_to_d: [Str] = ["A", "B", "C", "D"]
+
 test "a notice that would make a loop is refused, and the editor is shown the loop" {
   play(() => {
-    ed = editor_with_parts()
+    ed = editor_with(a_to_d)
     expect ed.send(replacing("A", [("d", 1), ("b", 2)])) == 1
     expect ed.send(replacing("B", [("C", 1)])) == 2
     expect refusal(ed, replacing("C", [("D", 1), ("A", 1)]))
@@ -52,7 +51,7 @@ test "a notice that would make a loop is refused, and the editor is shown the lo
 
 test "a notice and a sheet that make the same two loops each name one of them" {
   play(() => {
-    ed = editor_with_parts()
+    ed = editor_with(a_to_d)
     for call in [replacing("B", [("A", 1)]), replacing("C", [("B", 1)])] { _ = ed.send(call) }
     expect refusal(ed, replacing("A", [("B", 1), ("C", 1)]))
       == "That would make a loop: A → B → A. Replacements run one way."
@@ -64,7 +63,7 @@ test "a notice and a sheet that make the same two loops each name one of them" {
 
 test "a replacement can be turned round once the old part is current again" {
   play(() => {
-    ed = editor_with_parts()
+    ed = editor_with(a_to_d)
     first = ed.send(replacing("A", [("B", 1)]))
     expect refusal(ed, replacing("B", [("A", 1)])).contains("loop")
     _ = ed.send(declaring("A", :current, seen: first))
@@ -87,7 +86,7 @@ test "a drawn notice is refused as a loop just when a replacement leads back to 
   rulings: List<(Letter, Ruling)>,
 ) {
   play(() => {
-    ed = editor_with_parts()
+    ed = editor_with(a_to_d)
     var links = Map<Letter, List<Letter>>(), latest = Map<Letter, Int>()
     for (part, ruling) in rulings {
       seen = latest.get(part)
@@ -123,7 +122,7 @@ test "a drawn notice is refused as a loop just when a replacement leads back to 
 
 test "each mistake in a notice is explained" {
   play(() => {
-    ed = editor_with_parts()
+    ed = editor_with(a_to_d)
     expect refusal(ed, replacing("A", [("a", 1)])) == "A part can't replace itself."
     expect refusal(ed, replacing("A", [("Z", 1)])).starts_with("Z isn't in the catalog.")
     expect refusal(ed, replacing("Z", [("A", 1)])) == "Z isn't in the catalog."
@@ -137,7 +136,7 @@ test "each mistake in a notice is explained" {
 
 test "three editors each publish a third of a loop at once, and just one is refused" {
   play(() => {
-    _ = editor_with_parts()
+    _ = editor_with(a_to_d)
     editors = ["ed", "flo", "gus"].map(name => invited(name, :editor).0)
     notices = [replacing("A", [("B", 1)]), replacing("B", [("C", 1)]), replacing("C", [("A", 1)])]
     refusals = simulate(only: [], () => tasks.map_index(3, i => refusal(editors[i], notices[i])))
@@ -148,7 +147,7 @@ test "three editors each publish a third of a loop at once, and just one is refu
 
 test "of two editors who publish for one part at once, the second is told of the first" {
   play(() => {
-    editors = [editor_with_parts(), invited("ed", :editor).0]
+    editors = [editor_with(a_to_d), invited("ed", :editor).0]
     notices = [replacing("A", [("B", 1)]), declaring("A", :discontinued)]
     refusals = simulate(only: [], () => tasks.map_index(2, i => refusal(editors[i], notices[i])))
     expect refusals.count(it => it == "") == 1
@@ -158,7 +157,7 @@ test "of two editors who publish for one part at once, the second is told of the
 
 test "a notice is published once, even if the server crashes, and still stops a loop afterward" {
   play(() => {
-    ed = editor_with_parts()
+    ed = editor_with(a_to_d)
     same_call = ed.with_header("idempotency-key", "first-notice")
     _ = simulate(() => same_call.post_call(replacing("A", [("B", 1)])))
     expect same_call.send(replacing("A", [("B", 1)])) == 1
@@ -173,7 +172,7 @@ test "a notice is published once, even if the server crashes, and still stops a 
 
 test "an editor replaces a part with two others, and a buyer sees it at once" with test_tabs {
   play(() => {
-    (tab, buyer) = (editor_with_parts().open_tab("/notices"), joined("bo").open_tab("/notices"))
+    (tab, buyer) = (editor_with(a_to_d).open_tab("/notices"), joined("bo").open_tab("/notices"))
     expect buyer.is_visible("No notices have been published yet.")
     tab.click("New notice")
     tab.type("Old part", "z")
@@ -211,7 +210,7 @@ test "an editor replaces a part with two others, and a buyer sees it at once" wi
 test "an editor who picks another verdict and goes back still has their replacements"
     with test_tabs {
   play(() => {
-    tab = editor_with_parts().open_tab("/parts/A/notice")
+    tab = editor_with(a_to_d).open_tab("/parts/A/notice")
     tab.type("Replacement 1", "B")
     tab.click("Add another part")
     tab.type("Replacement 2", "C")
@@ -229,7 +228,7 @@ test "whichever verdicts an editor tries, the notice has the last, with all that
   (tried, last, is_filled_in) = (each(0..3), each(0..3), each(true, false))
   if last == 0 and not is_filled_in { return }
   play(() => {
-    ed = editor_with_parts()
+    ed = editor_with(a_to_d)
     _ = ed.send(replacing("A", [("D", 1)]))
     tab = ed.open_tab("/parts/A/notice")
     tab.click("Add another part")
@@ -254,7 +253,7 @@ test "whichever verdicts an editor tries, the notice has the last, with all that
 
 test "an editor who is writing a notice is stopped once if another gets in first" with test_tabs {
   play(() => {
-    admin = editor_with_parts()
+    admin = editor_with(a_to_d)
     tab = invited("ed", :editor).0.open_tab("/parts/A/notice")
     tab.click("Nothing replaces it")
     tab.type("Reason", "No stock")
@@ -270,7 +269,7 @@ test "an editor who is writing a notice is stopped once if another gets in first
 
 test "a buyer reads the notices a page at a time, and can't write one" with test_tabs {
   play(() => {
-    ed = editor_with_parts()
+    ed = editor_with(a_to_d)
     var latest: Int? = none
     for _ in 0..22 {
       latest = ed.send(declaring("A", :discontinued, seen: latest))

@@ -14,6 +14,13 @@ pub fn add_part(editor: TestClient, number: Str, pack_size: Int = 1, description
   _ = editor.send(Server.parts.add(NewPart { number, description, pack_size }))
 }
 
+// Signs in as the admin, and enters these parts.
+pub fn editor_with(numbers: [Str]) -> TestClient {
+  admin = signed_in("admin")
+  for number in numbers { add_part(admin, number) }
+  admin
+}
+
 pub fn edit_part(editor: TestClient, number: Str, pack_size: Int, description: Str = "A part") {
   was = editor.send(Server.parts.sheet(number)).details
   _ = editor.send(Server.parts.update(number, Edit.of(was, Details { description, pack_size })))
@@ -245,8 +252,7 @@ test "a buyer can't enter a part, and a visitor can't read the catalog" with tes
 
 test "the catalog shows what has become of each part, and filters by that" with test_tabs {
   play(() => {
-    admin = signed_in("admin")
-    for number in ["A", "B", "C"] { add_part(admin, number) }
+    admin = editor_with(["A", "B", "C"])
     _ = admin.send(replacing("A", [("C", 1)]))
     _ = admin.send(declaring("B", :discontinued))
     tab = joined("bo").open_tab("/parts")
@@ -259,8 +265,7 @@ test "the catalog shows what has become of each part, and filters by that" with 
 
 test "a part's page has its notices, and the parts that it replaces now" with test_tabs {
   play(() => {
-    admin = signed_in("admin")
-    for number in ["3/4-A #1", "B", "C"] { add_part(admin, number) }
+    admin = editor_with(["3/4-A #1", "B", "C"])
     first = admin.send(replacing("3/4-A #1", [("B", 1)]))
     _ = admin.send(replacing("3/4-A #1", [("C", 2)], seen: first))
     tab = joined("bo").open_tab("/parts/c")
