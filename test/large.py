@@ -5,28 +5,19 @@ It compares an order with one that's worked out here, and prints how long each s
 """
 import collections
 import random
-import time
 
-from served import as_admin, call
+from catalog import add_parts, part
+from served import as_admin, call, timed
 
 PARTS, NOTICES, CHANGES, LISTS, LINES = 20_000, 2_000, 1_000, 100, 1_000
 
 rng = random.Random(1)
 
 
-def timed(name, **arguments):
-    began = time.monotonic()
-    result = call(name, **arguments)
-    print(f"{name}: {time.monotonic() - began:.3f} s")
-    return result
-
-
 def fill_catalog():
     """Returns each part's pack size, and the replacements of those that have any."""
     pack_sizes = {f"P-{i}": rng.choice([1, 5, 12, 100]) for i in range(PARTS)}
-    parts = [{"number": n, "description": f"Flange {n}", "pack_size": s} for n, s in pack_sizes.items()]
-    for start in range(0, PARTS, 5_000):
-        timed("parts/add_many", parts=parts[start : start + 5_000])
+    add_parts(part(number, f"Flange {number}", size) for number, size in pack_sizes.items())
 
     replacements = {}
     for i in range(NOTICES):

@@ -1,42 +1,18 @@
 #!/usr/bin/env python3
 """Checks that the built server previews and publishes the longest sheets, and the costliest, in time."""
 import tempfile
-import time
 
-from served import as_admin, call, post
+from catalog import add_parts, part, publish, sheet_of
+from served import as_admin, post, timed
 
-# README.md's limit on rows, and the ticket's on time.
-ROWS, MAX_SECONDS = 5_000, 10
+# README.md's limit on a sheet's rows.
+ROWS = 5_000
 
 LONGEST_REASON = "𠮷" * 500
 
 
-def sheet_of(links, reason="2027 price book", **cells):
-    """Each link is an old part and its replacement, or None."""
-    rows = [
-        {"line": i + 2, "old_part": old, "replacement": new and {"number": new, "quantity": 1}, "description": "Old", **cells}
-        for i, (old, new) in enumerate(links)
-    ]
-    return {"rows": rows, "reason": reason}
-
-
-def timed(name, **arguments):
-    began = time.monotonic()
-    result = call(name, **arguments)
-    seconds = time.monotonic() - began
-    print(f"{name}: {seconds:.2f} s")
-    assert seconds < MAX_SECONDS
-    return result
-
-
 def problems(sheet):
     return timed("importing/preview", sheet=sheet)["plan"]["problems"]
-
-
-def publish(sheet):
-    preview = timed("importing/preview", sheet=sheet)
-    assert timed("importing/publish", sheet=sheet, previewed=preview["fingerprint"]) == len(preview["plan"]["notices"])
-    return preview
 
 
 def chain(start, length):
@@ -46,7 +22,7 @@ def chain(start, length):
 def check_chain(is_reversed):
     with tempfile.TemporaryDirectory() as data:
         with as_admin(data):
-            call("parts/add", part={"number": "D-5000", "description": "A part", "pack_size": 1})
+            add_parts([part("D-5000")])
             status, body = post("importing/preview", {"sheet": sheet_of(chain(-1, ROWS + 1))})
             assert status == 400 and b"Split the sheet." in body
             links = chain(0, ROWS)
@@ -72,8 +48,7 @@ def check_loops():
 def check_largest_preview():
     """Each row overrules a notice that's as large as a notice can be."""
     olds, news = ([f"{name}-{i}".ljust(40, "X") for i in range(n)] for name, n in [("OLD", ROWS), ("NEW", 20)])
-    for batch in [news, *(olds[at : at + 1_000] for at in range(0, ROWS, 1_000))]:
-        call("parts/add_many", parts=[{"number": n, "description": "𠮷" * 120, "pack_size": 1} for n in batch])
+    add_parts((part(number, "𠮷" * 120) for number in news + olds), at_once=1_000)
     for at in range(0, ROWS, ROWS // 20):
         publish(sheet_of(((old, new) for old in olds[at : at + ROWS // 20] for new in news), LONGEST_REASON))
     assert len(publish(sheet_of(((old, news[0]) for old in olds), LONGEST_REASON))["overruled"]) == ROWS

@@ -3,14 +3,11 @@
 
 Only the built server has real limits on a request's memory and time.
 """
+from catalog import add_parts, part, publish, sheet_of
 from served import as_admin, call
 
 # README.md's limit, on how many parts a list's steps name.
 LIMIT = 600_000
-
-
-def enter(numbers, description="A part"):
-    call("parts/add_many", parts=[{"number": n, "description": description, "pack_size": 1} for n in numbers])
 
 
 def replace(number, by, reason="Redesigned"):
@@ -30,7 +27,7 @@ def delete_all():
 
 
 def check_long_chain():
-    enter(f"D-{i}" for i in range(701))
+    add_parts(part(f"D-{i}") for i in range(701))
     for i in range(700):
         replace(f"D-{i}", [f"D-{i + 1}"])
 
@@ -46,7 +43,7 @@ def longest(name):
 
 def chain_of(name, length, **reason):
     numbers = [longest(f"{name}-{i}") for i in range(length + 1)]
-    enter(numbers, "𠮷" * 120)
+    add_parts(part(number, "𠮷" * 120) for number in numbers)
     for old, new in zip(numbers, numbers[1:]):
         replace(old, [new], **reason)
     return numbers
@@ -58,15 +55,15 @@ def wordy_chain():
 
 def kit_of_dead_ends():
     boxes = [longest(f"BOX-{i}") for i in range(20)]
-    enter([longest("KIT"), *boxes])
+    add_parts(map(part, [longest("KIT"), *boxes]))
     replace(longest("KIT"), boxes)
     for i, box in enumerate(boxes):
         contents = [longest(f"GONE-{i}-{j}") for j in range(20)]
-        enter(contents)
+        add_parts(map(part, contents))
         replace(box, contents)
         for number in contents:
             replace(number, [])
-    enter([longest("CRATE")])
+    add_parts([part(longest("CRATE"))])
     replace(longest("CRATE"), [longest("KIT")])
     return longest("CRATE"), 2 + 21 * 21 + 400
 
@@ -74,7 +71,7 @@ def kit_of_dead_ends():
 def chains_that_meet():
     """Each tooth leads to the same chain, one step later than the last, so that's followed 30 times."""
     start, teeth = chain_of("BACK", 30)[0], [longest(f"TOOTH-{i}") for i in range(31)]
-    enter(teeth)
+    add_parts(map(part, teeth))
     for old, new in zip(teeth, teeth[1:]):
         replace(old, [new, start])
     return teeth[0], 30 * (3 + 2 * 30)
@@ -100,8 +97,7 @@ def check_limit(number, named):
 
 def check_whole_catalog():
     """Even counting the news is slow if each of 100 lists leads to 100,000 parts."""
-    for start in range(0, 100_000, 5_000):
-        enter(f"T-{i}" for i in range(start, start + 5_000))
+    add_parts(part(f"T-{i}") for i in range(100_000))
     for i in range(4_999):
         replace(f"T-{i}", [f"T-{20 * i + j}" for j in range(1, 21)])
     for i in range(100):
@@ -112,15 +108,10 @@ def check_whole_catalog():
 def check_folded_news():
     """Each of 100 lists has three cards marked as read, and then keeps the ids of all 100,000."""
     count = 100_000
-    enter([f"N-{count}"])
+    add_parts([part(f"N-{count}")])
     ids = [save(["N-0"]) for _ in range(100)]
     for end in range(count, 0, -5_000):
-        rows = [
-            {"line": line, "old_part": f"N-{i}", "replacement": {"number": f"N-{i + 1}", "quantity": 1}, "description": "Old"}
-            for line, i in enumerate(range(end - 5_000, end), 2)
-        ]
-        sheet = {"rows": rows, "reason": "Redesigned"}
-        call("importing/publish", sheet=sheet, previewed=call("importing/preview", sheet=sheet)["fingerprint"])
+        publish(sheet_of(((f"N-{i}", f"N-{i + 1}") for i in range(end - 5_000, end)), "Redesigned"))
     news = [it["id"] for it in call("lists/open", id=ids[0])["notices"]]
     for shown in [3, count]:
         for it in ids:

@@ -8,9 +8,9 @@ import itertools
 import json
 import pathlib
 import re
-import time
 
-from served import as_admin, call, post
+from catalog import add_parts, part
+from served import as_admin, call, post, stopwatch
 
 # A request may have 2,000,000 bytes. These take under 0.2 s, which leaves room for a slow machine.
 SIZE, MAX_SECONDS = 1_900_000, 3
@@ -20,20 +20,20 @@ PARTS = 60_000
 LEFT_OUT = {"account", "people", "reset", "sample"}
 
 
-def good_calls(part, list_id):
-    """The list has `part` on each of its lines."""
-    line, details = {"number": part, "quantity": 1}, {"description": "A part", "pack_size": 1}
-    new_part = {"number": f"{part}-NEW", **details}
+def good_calls(number, list_id):
+    """The list has that part on each of its lines."""
+    line, details = {"number": number, "quantity": 1}, {"description": "A part", "pack_size": 1}
+    new_part = part(f"{number}-NEW")
     notice = {"verdict": "replaced", "replacements": [{"number": "0", "quantity": 1}], "reason": "Old"}
-    row = {"line": 2, "old_part": part, "description": "Old", "replacement": {"number": "0", "quantity": 1}, "reason": "Old"}
+    row = {"line": 2, "old_part": number, "description": "Old", "replacement": {"number": "0", "quantity": 1}, "reason": "Old"}
     sheet = {"rows": [row], "reason": "Old"}
     return {
-        "explaining/one_part": {"typed": part, "quantity": 1},
+        "explaining/one_part": {"typed": number, "quantity": 1},
         "importing/preview": {"sheet": sheet},
         "importing/publish": {"sheet": sheet, "previewed": call("importing/preview", sheet=sheet)["fingerprint"]},
         "lists/add_lines": {"id": list_id, "lines": [line]},
         "lists/change_line": {"id": list_id, "line_id": 1, "change": {"was": line, "now": line}},
-        "lists/correct": {"id": list_id, "wrong": part, "right": "0"},
+        "lists/correct": {"id": list_id, "wrong": number, "right": "0"},
         "lists/create": {"name": "New", "lines": [line]},
         "lists/delete": {"id": list_id, "revision": 1},
         "lists/mark_read": {"id": list_id, "cards": {"notices": [1], "changes": [1]}},
@@ -42,14 +42,14 @@ def good_calls(part, list_id):
         "lists/remove_line": {"id": list_id, "line": {"id": 1, **line}},
         "lists/rename": {"id": list_id, "name": {"was": "Long", "now": "New"}},
         "notices/newest": {"page": 1},
-        "notices/publish": {"number": part, "latest_notice": None, "notice": notice},
+        "notices/publish": {"number": number, "latest_notice": None, "notice": notice},
         "parts/add": {"part": new_part},
         "parts/add_many": {"parts": [new_part]},
         "parts/browse": {"query": {"search": "part", "filter": "standing:current", "sort": "number"}},
-        "parts/delete": {"number": part, "seen": details},
-        "parts/sheet": {"typed": part},
+        "parts/delete": {"number": number, "seen": details},
+        "parts/sheet": {"typed": number},
         "parts/suggest": {"typed": "part"},
-        "parts/update": {"number": part, "change": {"was": details, "now": details}},
+        "parts/update": {"number": number, "change": {"was": details, "now": details}},
     }
 
 
@@ -79,14 +79,12 @@ def swellings(value):
                 yield lambda record, key=key, swell=swell: {**record, key: swell(record[key])}
 
 
-def timed(name, part, swell):
+def send_swollen(name, number, swell):
     """Makes one call, with a part and a list that no earlier call has changed."""
-    call("parts/add", part={"number": part, "description": "A part", "pack_size": 1})
-    list_id = call("lists/create", name="Long", lines=[{"number": part, "quantity": 1}] * 999)
-    arguments = swell(good_calls(part, list_id)[name])
-    began = time.monotonic()
-    status, _ = post(name, arguments)
-    seconds = time.monotonic() - began
+    call("parts/add", part=part(number))
+    list_id = call("lists/create", name="Long", lines=[{"number": number, "quantity": 1}] * 999)
+    arguments = swell(good_calls(number, list_id)[name])
+    (status, _), seconds = stopwatch(lambda: post(name, arguments))
     for it in call("lists/mine"):
         call("lists/delete", id=it["id"], revision=call("lists/open", id=it["id"])["revision"])
     return status, seconds, re.sub(" {3,}", " …", json.dumps(arguments))[:150]
@@ -95,15 +93,13 @@ def timed(name, part, swell):
 def check():
     shapes = good_calls("P", "")
     assert set(shapes) == set(exports()), "Give each export a call in good_calls."
-    for start in range(0, PARTS, 5_000):
-        parts = [{"number": f"{i}", "description": "A part", "pack_size": 1} for i in range(start, start + 5_000)]
-        call("parts/add_many", parts=parts)
+    add_parts(part(f"{i}") for i in range(PARTS))
 
     fresh_parts, slow = (f"P{i}" for i in itertools.count()), []
     for name, shape in shapes.items():
-        assert timed(name, next(fresh_parts), lambda same: same)[0] == 200, f"{name} has no good call."
+        assert send_swollen(name, next(fresh_parts), lambda same: same)[0] == 200, f"{name} has no good call."
         for swell in swellings(shape):
-            status, seconds, sent = timed(name, next(fresh_parts), swell)
+            status, seconds, sent = send_swollen(name, next(fresh_parts), swell)
             assert status < 500 and status != 413, f"{name} gave {status}: {sent}"
             if seconds > MAX_SECONDS:
                 slow.append(f"{name} took {seconds:.1f} s: {sent}")

@@ -12,6 +12,9 @@ import uuid
 URL = os.environ["URL"]
 ADMIN = {"email": "admin@example.com", "password": "a-long-password"}
 
+# The longest that anyone should wait, even to preview or publish the costliest sheet.
+MAX_SECONDS = 10
+
 session = {}
 
 
@@ -34,6 +37,20 @@ def call(name, /, **arguments):
     if status >= 300:
         raise SystemExit(f"{name}: {status} {body.decode()}")
     return json.loads(body or "null")
+
+
+def stopwatch(send):
+    """Returns what `send` does, and how many seconds that took."""
+    began = time.monotonic()
+    return send(), time.monotonic() - began
+
+
+def timed(name, /, **arguments):
+    """Like `call`, but prints how long it took, and fails if that's too long."""
+    result, seconds = stopwatch(lambda: call(name, **arguments))
+    print(f"{name}: {seconds:.3f} s")
+    assert seconds < MAX_SECONDS, f"{name} took {seconds:.1f} s"
+    return result
 
 
 def wait_for_server():
