@@ -13,6 +13,7 @@ import ./news { Cards }
 import ./notices { NewNotice }
 import ./parts
 import ./planning { Sheet }
+import ./right_summaries { own_lists }
 import ./state { Details, Line, State }
 
 // The two are the same, except that everyone else may have any lists at all in each, or none.
@@ -66,8 +67,7 @@ pub fn reads_alike(user: User, db: State, other: State, asked: Read) -> ProofOnl
     :sheet(typed) => agree(db, other, it => parts.sheet(user, it, typed))
     :preview(sheet) => agree(db, other, it => importing.preview(user, it, sheet))
     :mine => {
-      prove if lists.own_lists(db, user.id) returns ours
-          and lists.own_lists(other, user.id) returns theirs {
+      prove if own_lists(db, user.id) returns ours and own_lists(other, user.id) returns theirs {
         identical(ours, theirs)
       }
 

@@ -4,7 +4,8 @@ import icons { Icon }
 import locale
 import router
 import extra/data_table
-import ../../src/lists { ListSummary }
+import ../../src/lists
+import ../../src/summarizing { ListSummary }
 import ./layout { Shell }
 import ./list_deleting { confirm_deleting }
 import ./list_news { news_text }
