@@ -1,14 +1,12 @@
 // Works out what a maker's sheet would do to the catalog, and what's wrong with it.
 import json { Json }
+import ../share/problems { Problem }
 import ../share/values { Description, Reason, SheetRow, max_replacements, part_number }
 import ./loops
 import ./state { Part, Parts, Replacement, Status }
 
 // `reason` is for the old parts whose rows have none.
 pub data Sheet { rows: List<SheetRow>, reason: Reason? }
-
-// Only a loop has several lines.
-pub data Problem { lines: List<Int>, message: Text }
 
 // In each of these, `line` is that of the old part's first row. `overrules` is a notice's id.
 pub data Draft { number: Text, line: Int, status: Status, reason: Reason, overrules: Int? }
@@ -40,7 +38,6 @@ pub fn Plan.to_json(self) -> Text {
   json.encode(problems) + json.encode(entries) + json.encode(drafts) + json.encode(passed_over)
 }
 
-Problem is Json
 Entry is Json
 PassedOver is Json
 
@@ -141,11 +138,13 @@ fn Plan.add(
   }
 
   if saved is none and description is none {
-    problems.push(problem(line, "{number} isn't in the catalog, so it needs a description."))
+    problems.push(Problem.at(line, "{number} isn't in the catalog, so it needs a description."))
   }
 
   if repeated is none and reason is none {
-    problems.push(problem(line, "{number} needs a reason. Give it one, or type one for the sheet."))
+    problems.push(
+      Problem.at(line, "{number} needs a reason. Give it one, or type one for the sheet.")
+    )
   }
 
   if not problems.is_empty() {
@@ -159,8 +158,6 @@ fn Plan.add(
     }
   }
 }
-
-fn problem(line: Int, message: Text) -> Problem { Problem { lines: [line], message } }
 
 pub fn new_part(row: SheetRow) -> Text? { row.replacement.map(it => part_number(it.number)) }
 
@@ -201,22 +198,24 @@ fn replacement_problems(
 
     if i > 0 and (row.replacement is none or rows[0].replacement is none) {
       message = "{number} is on line {rows[0].line} too. A part that nothing replaces can only have one row."
-      problems.push(problem(row.line, message))
+      problems.push(Problem.at(row.line, message))
     } else if i == max_replacements {
-      problems.push(problem(row.line, "{number} can have up to {max_replacements} replacements."))
+      problems.push(
+        Problem.at(row.line, "{number} can have up to {max_replacements} replacements.")
+      )
     }
 
     new = new_part(row) else continue
     if lines.get(new) is some(line) {
       problems.push(
-        problem(row.line, "{new} is listed twice for {number}, here and on line {line}.")
+        Problem.at(row.line, "{new} is listed twice for {number}, here and on line {line}.")
       )
       continue
     }
 
     lines[new] = row.line
     if not parts.has(new) and not old_parts.has(new) {
-      problems.push(problem(row.line, "{new} isn't in the catalog. Enter it as a part first."))
+      problems.push(Problem.at(row.line, "{new} isn't in the catalog. Enter it as a part first."))
     }
   }
 
@@ -233,7 +232,7 @@ fn disagreements(
   first = rows.first_where(it => cell(it) is not none) else return []
   rows
     .filter(it => cell(it) is not none and cell(it) != cell(first))
-    .map(it => problem(it.line, "{number} has two {what}, here and on line {first.line}."))
+    .map(it => Problem.at(it.line, "{number} has two {what}, here and on line {first.line}."))
 }
 
 fn loop_problems(parts: Parts, old_parts: OldParts) -> List<Problem> {

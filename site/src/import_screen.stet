@@ -3,10 +3,11 @@ import calls { CallError, Seen }
 import page { Window }
 import router
 import widgets/toasts
+import ../../share/problems { Problem }
 import ../../share/values { Reason, max_sheet_rows, stale_preview, too_many_rows }
 import ../../src/account
 import ../../src/importing { Preview }
-import ../../src/planning { Problem, Sheet }
+import ../../src/planning { Sheet }
 import ./layout { Field, Shell }
 import ./paste_box { PasteBox, status_too_large }
 import ./pasting
@@ -117,9 +118,7 @@ fn examine(text: Str, typed_reason: Str) -> Finding {
 
   pasted = pasting.read_notices(text)
   if pasted.items.size + pasted.problems.size > max_sheet_rows { fail calls.invalid(too_many_rows) }
-  if not pasted.problems.is_empty() {
-    return :unreadable(pasted.problems.map(it => Problem { lines: [it.line], message: it.message }))
-  }
+  if not pasted.problems.is_empty() { return :unreadable(pasted.problems) }
 
   sheet = Sheet { rows: pasted.items, reason }
   preview = await Server.importing.preview(sheet) catch error { fail explained(error) }

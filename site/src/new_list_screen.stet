@@ -1,10 +1,11 @@
 // Where a buyer pastes in an old list.
 import router
+import ../../share/problems { Problem }
 import ../../share/values { ListName, TypedLine }
 import ../../src/lists
 import ./layout { Field, Shell }
 import ./paste_box { PasteBox, check_all_read }
-import ./pasting { Problem }
+import ./pasting
 
 const max_lines_previewed = 12
 

@@ -4,7 +4,7 @@ import icons { Icon }
 import page { Files }
 import uploads
 import widgets/dialog
-import ./pasting { Problem }
+import ../../share/problems { Problem }
 
 const max_file_bytes = 2_000_000
 const max_problems_shown = 8
@@ -67,8 +67,8 @@ pub view PasteBox(
   </uploads.DropZone>
   if not problems.is_empty() {
     <ul class="problems">
-      for problem in problems[..min(problems.size, max_problems_shown)] key problem.line {
-        <li><strong>"Line {problem.line}: "</strong>{problem.message}</li>
+      for problem in problems[..min(problems.size, max_problems_shown)] key problem.lines[0] {
+        <li><strong>"Line {problem.lines[0]}: "</strong>{problem.message}</li>
       }
       if problems.size > max_problems_shown {
         <li>"And {problems.size - max_problems_shown} more."</li>

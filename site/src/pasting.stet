@@ -2,6 +2,7 @@
 // is a problem and is never guessed at, since a wrong quantity would be ordered unnoticed.
 //
 // The modules in pasting/ find each row's cells, and this one reads the values in them.
+import ../../share/problems { Problem }
 import ../../share/values {
   Description, NewPart, PackSize, Quantity, Ratio, Reason, SheetRow, TypedLine, TypedNumber,
   TypedReplacement, part_number,
@@ -10,9 +11,6 @@ import ./pasting/cells { Cells, cells_under_headings, cells_without_headings }
 import ./pasting/columns { Column, import_columns, list_columns, sheet_columns }
 import ./pasting/headings { may_hide_row, read_headings, separator_of }
 import ./pasting/rows { Unreadable, separators, split_rows }
-
-// Lines count from 1.
-pub data Problem { line: Int, message: Text }
 
 pub data Pasted<T: Owned> { items: List<T>, problems: List<Problem> }
 
@@ -95,18 +93,18 @@ fn read_rows<T: Owned>(
 ) -> Pasted<T> {
   var items = List<T>(), problems = List<Problem>()
   rows = split_rows(text, separator_of(text, columns)) catch error {
-    problems.push(Problem { line: error.line, message: "Here {error.kind.message()}." })
+    problems.push(Problem.at(error.line, "Here {error.kind.message()}."))
     return Pasted { items, problems }
   }
 
   headings = read_headings(rows, columns, no_headings) catch unreadable {
-    problems.push(Problem { line: rows.first()?.line else 1, message: unreadable.message })
+    problems.push(Problem.at(rows.first()?.line else 1, unreadable.message))
     return Pasted { items, problems }
   }
 
   if headings is not none and may_hide_row(rows[0], rows[1..]) {
     message = "A quote in the headings may take in a row. Take out the quote, or the line break."
-    problems.push(Problem { line: rows[0].line, message })
+    problems.push(Problem.at(rows[0].line, message))
   }
 
   has_separator = separators.any(it => text.has(it))
@@ -115,7 +113,7 @@ fn read_rows<T: Owned>(
       some(it) => cells_under_headings(row, it)
       none => cells_without_headings(row, columns, has_separator)
     })) catch unreadable {
-      problems.push(Problem { line: row.line, message: unreadable.message })
+      problems.push(Problem.at(row.line, unreadable.message))
     }
   }
 

@@ -2,7 +2,7 @@
 pub fn read(text: Str) -> List<Text> {
   pasted = read_lines(text)
   pasted.items.map(it => "{it.quantity} × {it.number}")
-    + pasted.problems.map(it => "line {it.line}: {it.message}")
+    + pasted.problems.map(it => "line {it.lines[0]}: {it.message}")
 }
 
 test "two columns are read, however they're separated" {
@@ -29,7 +29,7 @@ test "a row that's unclear is a problem, with its line's number" {
 
 test "a part number with a space isn't taken for a quantity among rows that have commas" {
   pasted = read_lines("BRG 204\nSEAL-20,3")
-  expect pasted.problems.map(it => it.line) == [1]
+  expect pasted.problems.flat_map(it => it.lines) == [1]
     and pasted.items.map(it => it.number) == ["SEAL-20"]
   expect read("BRG-204 4\nSEAL-20   3") == ["4 × BRG-204", "3 × SEAL-20"]
 }
@@ -95,7 +95,7 @@ test "a space sets off a quantity just when no row of the text has a separator" 
   rows = above.map(it => it.text) + ["BRG 204"] + List.filled(gap, "B 1") + below.map(it => it.text)
   pasted = read_lines(rows.join("\n"))
   is_refused = (above + below).any(it => it.has_separator)
-  expect pasted.problems.any(it => it.line == above.size + 1) == is_refused
+  expect pasted.problems.any(it => it.lines == [above.size + 1]) == is_refused
   expect pasted.items.has(TypedLine { number: "BRG", quantity: 204 }) == not is_refused
 }
 
@@ -107,7 +107,7 @@ pub fn read_sheet(text: Str) -> List<Text> {
   pasted.items.map(it => {
     by = it.replacement.map(new => "{new.quantity} × {new.number}") else "nothing"
     "{it.line}: {it.old_part} [{it.description else ""}] by {by} [{it.reason else ""}]"
-  }) + pasted.problems.map(it => "line {it.line}: {it.message}")
+  }) + pasted.problems.map(it => "line {it.lines[0]}: {it.message}")
 }
 
 const all_headings = "Old part,Description,New part,Qty,Reason"
@@ -147,5 +147,5 @@ test "a row of a maker's sheet that's doubtful or over a limit is a problem" {
     "Old part,Description,New part,Description,Qty\nA,Bolt,B,Stud,1",
   )
   pasted = read_notices(text)
-  expect pasted.items.is_empty() and pasted.problems.map(it => it.line) == [2]
+  expect pasted.items.is_empty() and pasted.problems.flat_map(it => it.lines) == [2]
 }

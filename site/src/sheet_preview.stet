@@ -1,8 +1,9 @@
 // What a maker's sheet would do, with a table for each kind of thing.
 import fields
 import extra/data_table { Column }
+import ../../share/problems { Problem }
 import ../../src/importing { Preview }
-import ../../src/planning { Draft, Plan, Problem }
+import ../../src/planning { Draft, Plan }
 import ./notice_card { NoticeCard }
 
 pub view SheetPreview(preview: Preview, on.publish) {

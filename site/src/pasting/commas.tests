@@ -48,7 +48,8 @@ test "a price's comma, or a thousands mark before a unit, doesn't change a quant
     "Part,Qty,Note\nWSH-M8,1,500pcs",
     "Part,Qty,Note\nFLT-10,2,000ea",
   )
-  expect read_lines(text).items.is_empty() and read_lines(text).problems.map(it => it.line) == [2]
+  expect read_lines(text).items.is_empty()
+    and read_lines(text).problems.flat_map(it => it.lines) == [2]
 }
 
 test "nor does either change a pack size, or a quantity on a maker's sheet" {
@@ -58,7 +59,7 @@ test "nor does either change a pack size, or a quantity on a maker's sheet" {
       "Part,Description,Pack size,Note\nRIV-4,Rivet,1,000pcs",
     )
   )
-  expect parts.items.is_empty() and parts.problems.map(it => it.line) == [2]
+  expect parts.items.is_empty() and parts.problems.flat_map(it => it.lines) == [2]
   notices = read_notices(
     each(
       "Old part,New part,Price,Qty,Reason\nFLT-10,WSH-M8,$1,200,5",
@@ -66,7 +67,7 @@ test "nor does either change a pack size, or a quantity on a maker's sheet" {
       "Old part,Price,Qty,New part\nFLT-10,$1,200,0",
     )
   )
-  expect notices.items.is_empty() and notices.problems.map(it => it.line) == [2]
+  expect notices.items.is_empty() and notices.problems.flat_map(it => it.lines) == [2]
 }
 
 test "a comma between digits is a separator if the row has no other whole quantity" {
@@ -333,7 +334,7 @@ test "a row is a problem if its commas could give another count, and otherwise i
     .filter_map(it => meant_count(it[count_at]))
     .filter(it => it != meant_count(cells[count_at]))
   if not others.is_empty() {
-    expect counts.is_empty() and problems.map(it => it.line) == [2]
+    expect counts.is_empty() and problems.flat_map(it => it.lines) == [2]
   } else if problems.is_empty() {
     expect counts.map(it => "{it}") == [copy cells[count_at]]
   } else {

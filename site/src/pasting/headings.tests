@@ -12,7 +12,7 @@ test "headings say which of several columns to read" {
 
 test "headings that hide a row are a problem even if the next row hides one too" {
   text = "Size\tPart\tQty\t\"Note\n3/4\"\tA\t1\t\n\tB\t2\t\"\n3/4\"\tC\t3\t"
-  expect read_lines(text).problems.map(it => it.line) == [1]
+  expect read_lines(text).problems.flat_map(it => it.lines) == [1]
 }
 
 test "no column is chosen from two that could each be the quantity" {
@@ -35,7 +35,7 @@ test "a price isn't read as the pack size, and the editor is told which heading 
   )
   pasted = read_parts(with_tabs(text))
   expect pasted.items.is_empty()
-  expect pasted.problems.map(it => (it.line, copy it.message))
+  expect pasted.problems.map(it => (it.lines[0], copy it.message))
     == [(1, "Write the heading Pack size over the column that has a pack size.")]
 }
 

@@ -161,7 +161,7 @@ test "each row of a sheet becomes its own line, or a problem at its own place" (
   }
 
   pasted = read_lines(text)
-  expect pasted.items == items and pasted.problems.map(it => it.line) == problems
+  expect pasted.items == items and pasted.problems.flat_map(it => it.lines) == problems
 }
 
 // Text is only saved if it has no problems, so a user would take out each row that's reported, or
@@ -179,12 +179,12 @@ test "however a sheet is written, a row that isn't reported is saved as it was m
       return
     }
 
-    if rows.all(((line, _)) => problem.line < line) and sheet.headings != [:plain, :plain] {
+    if rows.all(((line, _)) => problem.lines[0] < line) and sheet.headings != [:plain, :plain] {
       sheet.headings = [:plain, :plain]
       continue
     }
 
-    at = rows.find_last_where(((line, _)) => line <= problem.line) else 0
+    at = rows.find_last_where(((line, _)) => line <= problem.lines[0]) else 0
     sheet.rows = (rows[..at] + rows[at + 1..]).map(((_, row)) => copy row)
   }
 }
