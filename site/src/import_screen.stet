@@ -1,5 +1,5 @@
 // Where an editor previews a maker's sheet of replacements, and publishes it.
-import calls { CallError, Seen }
+import calls { Seen }
 import page { Window }
 import router
 import widgets/toasts
@@ -9,7 +9,7 @@ import ../../src/account
 import ../../src/importing { Preview }
 import ../../src/planning { Sheet }
 import ./layout { Field, Shell }
-import ./paste_box { PasteBox, status_too_large }
+import ./paste_box { PasteBox, with_advice }
 import ./pasting
 import ./sheet_preview { Problems, SheetPreview }
 
@@ -59,7 +59,7 @@ view Importer() {
 
     // allow(unchecked-edit): A preview is only replaced when the editor asks, or is told.
     count = await Server.importing.publish(sheet, Seen.of(preview.fingerprint)) catch error {
-      if error.code != stale_preview { fail explained(error) }
+      if error.code != stale_preview { fail with_advice(error, "saved") }
       @refusal = "{error.message} Read its new preview."
       return await check()
     }
@@ -121,11 +121,6 @@ fn examine(text: Str, typed_reason: Str) -> Finding {
   if not pasted.problems.is_empty() { return :unreadable(pasted.problems) }
 
   sheet = Sheet { rows: pasted.items, reason }
-  preview = await Server.importing.preview(sheet) catch error { fail explained(error) }
+  preview = await Server.importing.preview(sheet) catch error { fail with_advice(error, "saved") }
   :previewed(sheet, preview)
-}
-
-fn explained(error: CallError) -> CallError {
-  if error.status != status_too_large { return error }
-  calls.invalid("Nothing was saved, since this is too much at once. Split the sheet.")
 }

@@ -8,10 +8,9 @@ import ../../share/values { TypedLine }
 import ../../src/explaining { ShownLine }
 import ../../src/lists { OpenList }
 import ../../src/state { Line }
-import ./new_list_screen { LinesBox }
 import ./part_field { PartField }
-import ./part_views { Pieces, StandingBadge }
-import ./paste_box { check_all_read }
+import ./part_views { LinkedPieces, Pieces, StandingBadge }
+import ./paste_box { LinesBox, check_all_read }
 import ./pasting
 import ./steps { Steps }
 
@@ -39,13 +38,11 @@ view LineRow(list_id: Text, line: Line, shown: read ShownLine?, children: view()
       <div class="heading">
         <div class="asked">
           if shown is some(it) {
-            <Pieces amount={it.asked}/>" "
+            <LinkedPieces amount={it.asked}/>" "
             <StandingBadge standing={it.asked.standing}/>" "
             <span class="muted">{it.description}</span>
           } else {
-            <span class="pieces">
-              "{line.quantity.with_commas()} × " <span class="part-number">{line.number}</span>
-            </span>
+            <Pieces count={line.quantity} number={line.number}/>
           }
         </div>
         <button

@@ -1,10 +1,9 @@
 // Where a buyer pastes in an old list.
 import router
-import ../../share/problems { Problem }
 import ../../share/values { ListName, TypedLine }
 import ../../src/lists
 import ./layout { Field, Shell }
-import ./paste_box { PasteBox, check_all_read }
+import ./paste_box { LinesBox, check_all_read }
 import ./pasting
 
 const max_lines_previewed = 12
@@ -46,17 +45,6 @@ view NewListScreen() at "/lists/new" in Shell {
     </section>
     <section><Preview lines={@pasted.items}/></section>
   </div>
-}
-
-pub view LinesBox(edit text: Text, problems: [Problem]) {
-  <PasteBox
-    label="Parts and quantities"
-    example="BRG-204, 12\nSEAL-20, 3"
-    text={edit @text}
-    problems={problems}
-  >
-    "One part on each line, with its quantity in pieces. Or paste a whole sheet that has the headings Part and Quantity."
-  </PasteBox>
 }
 
 view Preview(lines: [TypedLine]) {

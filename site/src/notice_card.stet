@@ -29,7 +29,7 @@ pub view NoticeCard(notice: ShownNotice) {
 pub view ChangeCard(change: ShownChange) {
   <article class="notice change">
     <h3>
-      <PartNumber number={change.number} is_in_catalog={change.is_in_catalog}/>
+      <PartNumber number={change.number} is_linked={change.is_in_catalog}/>
       " {what_happened(change)}"
     </h3>
     <dl>

@@ -2,7 +2,7 @@
 import icons { Icon }
 import extra/data_table
 import ../../src/explaining { Gap, OrderRow, ShownOrder, Source }
-import ./part_views { PartLink, Pieces }
+import ./part_views { LinkedPieces, PartLink }
 
 pub view OrderTable(rows: List<OrderRow>, shows_sources: Bool = true) {
   live columns = [
@@ -63,7 +63,7 @@ pub view Gaps(order: ShownOrder, on.correct: (Text, Text)) {
         <GapRow gap={gap} on.pick={await on.correct((copy gap.missing.number, value))}/>
       }
       for i, line in @too_large key i {
-        <li><Pieces amount={line.asked}/>" comes to more than a billion pieces of one part."</li>
+        <li><LinkedPieces amount={line.asked}/>" comes to more than a billion pieces of one part."</li>
       }
     </ul>
   </div>
@@ -71,7 +71,7 @@ pub view Gaps(order: ShownOrder, on.correct: (Text, Text)) {
 
 view GapRow(gap: Gap, on.pick: Text) {
   <li>
-    <Pieces amount={gap.missing}/>
+    <LinkedPieces amount={gap.missing}/>
     if gap.missing.standing is :unknown {
       " isn't in the catalog."
     } else {

@@ -5,7 +5,7 @@ import widgets/dialog
 import widgets/toasts
 import ../../src/parts { PartSheet }
 import ./layout { Field }
-import ./paste_box { PasteBox, check_all_read, status_too_large }
+import ./paste_box { PasteBox, check_all_read, with_advice }
 import ./pasting
 
 // Many more wouldn't fit in one request, and with long descriptions these may not either.
@@ -45,8 +45,7 @@ pub view ImportPartsDialog(on.close) {
         }
 
         added = await Server.parts.add_many(@pasted.items) catch error {
-          if error.status != status_too_large { fail error }
-          fail calls.invalid("Nothing was added, since this is too much at once. Split the sheet.")
+          fail with_advice(error, "added")
         }
 
         toasts.show("Added {added.with_noun("new part", "new parts")}.", kind: :success)

@@ -8,8 +8,8 @@ pub view PartLink(number: Str) {
 }
 
 // A number that isn't in the catalog has no page to link to.
-pub view PartNumber(number: Str, is_in_catalog: Bool) {
-  if is_in_catalog {
+pub view PartNumber(number: Str, is_linked: Bool) {
+  if is_linked {
     <PartLink number={number}/>
   } else {
     <span class="part-number">{number}</span>
@@ -17,18 +17,21 @@ pub view PartNumber(number: Str, is_in_catalog: Bool) {
 }
 
 // As in "12 × BRG-204".
-pub view Pieces(amount: ShownAmount) {
+pub view Pieces(count: Int, number: Str, is_linked: Bool = false) {
   <span class="pieces">
-    "{amount.pieces.with_commas()} × "
-    <PartNumber number={amount.number} is_in_catalog={amount.standing is not :unknown}/>
+    "{count.with_commas()} × " <PartNumber number={number} is_linked={is_linked}/>
   </span>
+}
+
+pub view LinkedPieces(amount: ShownAmount) {
+  <Pieces count={amount.pieces} number={amount.number} is_linked={amount.standing is not :unknown}/>
 }
 
 // As in "1 × VLV-20 + 2 × ADP-12".
 pub view PiecesTogether(amounts: [ShownAmount]) {
   for i, amount in amounts {
     if i > 0 { " + " }
-    <Pieces amount={amount}/>
+    <LinkedPieces amount={amount}/>
   }
 }
 

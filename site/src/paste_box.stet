@@ -1,5 +1,5 @@
 // A field for rows that are pasted in or read from a file, with what's wrong with them.
-import calls
+import calls { CallError }
 import icons { Icon }
 import page { Files }
 import uploads
@@ -10,7 +10,7 @@ const max_file_bytes = 2_000_000
 const max_problems_shown = 8
 
 // The server's answer to more rows than fit in one request.
-pub const status_too_large = 413
+const status_too_large = 413
 
 // `children` says how to lay the rows out.
 pub view PasteBox(
@@ -77,10 +77,29 @@ pub view PasteBox(
   }
 }
 
+// The box for a buyer's lines.
+pub view LinesBox(edit text: Text, problems: [Problem]) {
+  <PasteBox
+    label="Parts and quantities"
+    example="BRG-204, 12\nSEAL-20, 3"
+    text={edit @text}
+    problems={problems}
+  >
+    "One part on each line, with its quantity in pieces. Or paste a whole sheet that has the headings Part and Quantity."
+  </PasteBox>
+}
+
 // A row that was quietly dropped would be missing from the order, so none is saved until all read.
 pub fn check_all_read(problems: [Problem]) {
   if problems.is_empty() { return }
   fail calls.invalid(
     "Nothing was saved. Correct or delete {problems.size.with_noun("line", "lines")} first."
   )
+}
+
+// If `error` is for too many rows at once, this says what to do. They'd have been `done`, as in
+// "saved".
+pub fn with_advice(error: CallError, done: Str) -> CallError {
+  if error.status != status_too_large { return error }
+  calls.invalid("Nothing was {done}, since this is too much at once. Split the sheet.")
 }

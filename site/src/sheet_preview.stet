@@ -5,6 +5,7 @@ import ../../share/problems { Problem }
 import ../../src/importing { Preview }
 import ../../src/planning { Draft, Plan }
 import ./notice_card { NoticeCard }
+import ./part_views { Pieces }
 
 pub view SheetPreview(preview: Preview, on.publish) {
   live plan = preview.plan
@@ -181,9 +182,7 @@ view Outcome(preview: Preview, draft: Draft) {
     <div>
       for it in replacements {
         <div>
-          <span class="pieces">
-            "{it.quantity.with_commas()} × " <span class="part-number">{it.number}</span>
-          </span>
+          <Pieces count={it.quantity} number={it.number}/>
           " "<small class="muted">{preview.descriptions[it.number]}</small>
         </div>
       }

@@ -1,7 +1,7 @@
 // The substitutions that lead from one line to current parts.
 import locale
 import ../../src/explaining { ShownLine, ShownStep, Why }
-import ./part_views { Pieces, PiecesTogether }
+import ./part_views { LinkedPieces, PiecesTogether }
 
 pub view Steps(line: ShownLine, whys: Map<Int, Why>) {
   if not line.steps.is_empty() {
@@ -14,7 +14,7 @@ pub view Steps(line: ShownLine, whys: Map<Int, Why>) {
 view Step(step: ShownStep, why: Why) {
   <li class.dead-end={step.gives.is_empty()}>
     <p class="substitution">
-      <Pieces amount={step.takes}/>
+      <LinkedPieces amount={step.takes}/>
       <span class="arrow">" → "</span>
       if step.gives.is_empty() {
         <strong class="danger">"nothing replaces it"</strong>
