@@ -101,7 +101,7 @@ test "nobody can tell that another person has made, changed or deleted a list" w
     }
 
     details = Details { description: "A part", pack_size: 1 }
-    _ = admin.post_call(Server.parts.sheet("RARE"))
+    _ = admin.post_call(Server.parts.open("RARE"))
     _ = admin.post_call(Server.parts.delete("RARE", Seen.of(details)))
     _ = admin.post_call(declaring("FLT-10", :current, seen: notice))
     _ = admin.send(publishing(admin, ["RARE,Rare,FLT-10,1,", "X9,Unknown,,0,"]))
@@ -154,7 +154,7 @@ fn change_in_every_way(client: TestClient, id: Text, notice: Int) -> List<Reply>
 // This lists what a buyer may use after `except`, so that a route that's added later is refused.
 const only_for_editors = """
   /_calls/parts/* /_calls/notices/* /_calls/importing/* except /_calls/parts/browse
-  /_calls/parts/sheet /_calls/parts/suggest /_calls/notices/newest
+  /_calls/parts/open /_calls/parts/suggest /_calls/notices/newest
   """
 
 // This is called for each of two users, on one server.

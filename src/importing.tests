@@ -112,7 +112,7 @@ test "a sheet's notices are ordinary ones, in the order of their first rows, and
     expect order.rows.map(it => "{it.number}: {it.needed} {it.packs} {it.surplus}")
       == ["BRG-6204: 11 2 9", "ORG-20: 12 1 13"]
     expect order.gaps.map(it => it.missing.number) == ["SW-3"]
-    expect ann.send(Server.parts.sheet("KIT-1")).details.pack_size == 1
+    expect ann.send(Server.parts.open("KIT-1")).details.pack_size == 1
   })
 }
 
@@ -128,7 +128,7 @@ test "a sheet that's imported again only publishes what differs" {
     expect ed.send(publishing(ed, again)) == 0 and catalog_size(ed) == (5, 3)
 
     expect ed.send(publishing(ed, ["kit-1,Renamed,ORG-20,4,"] + again[1..])) == 1
-    kit = ed.send(Server.parts.sheet("KIT-1"))
+    kit = ed.send(Server.parts.open("KIT-1"))
     expect kit.notices.map(it => it.id) == [4, 1] and kit.details.description == "Pump kit"
     expect ed.send(publishing(ed, ["BRG6204,Bearing,ORG-20,1,"])) == 1
   })
@@ -253,7 +253,7 @@ test "of two sheets, or a sheet and a notice, that make a loop at once, just one
     expect previewed(editors[loser], sheets[loser]).plan.problems.map(it => it.message) == [
       "That would make a loop: {["P → Q → R → S → P", "R → S → P → Q → R"][loser]}. Replacements run one way.",
     ]
-    expect editors[loser].send(Server.parts.sheet("OWN-{loser}")) fails e and e.kind is :not_found
+    expect editors[loser].send(Server.parts.open("OWN-{loser}")) fails e and e.kind is :not_found
   })
 }
 

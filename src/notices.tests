@@ -261,7 +261,7 @@ test "an editor who is writing a notice is stopped once if another gets in first
     expect becomes_true(5s, () => tab.is_visible("A is replaced by 1 × B"))
     wait(1s)
     tab.click("Publish")
-    expect admin.send(Server.parts.sheet("A")).standing is :replaced
+    expect admin.send(Server.parts.open("A")).standing is :replaced
     tab.click("Publish")
     expect tab.texts(css(".notice h3"))[0] == "A is discontinued, and nothing replaces it"
   })

@@ -22,8 +22,9 @@ pub data PartRow {
 
 pub PartRow is fields.Fields
 
-// `notices` are the part's own, newest first, and `replaces` has those in force that lead to it.
-pub data PartSheet {
+// What a part's page shows. `notices` are the part's own, newest first, and `replaces` has those in
+// force that lead to it.
+pub data OpenPart {
   number: Text,
   details: Details,
   standing: Standing,
@@ -101,11 +102,11 @@ export query suggest(_: User, db: State, typed: Text) -> List<PartRow> {
   rows
 }
 
-export query sheet(_: User, db: State, typed: Text) -> PartSheet {
+export query open(_: User, db: State, typed: Text) -> OpenPart {
   number = part_number(typed)
   part = access.part(db, number)
   notices = db.notices_naming(number).map(((id, notice)) => shown.notice(db, id, notice))
-  PartSheet {
+  OpenPart {
     number,
     details: part.details(),
     standing: Standing.of(part.status),
@@ -129,7 +130,7 @@ export mutation add(edit db: State, edit tx: Tx, part: NewPart) -> Text {
 }
 
 // Adds all of the new parts or none, and returns how many were new. A part that's there already
-// with the same details is passed over, so a sheet can be pasted again when it has grown.
+// with the same details is passed over, so an import can be repeated when it has grown.
 export mutation add_many(edit db: State, edit tx: Tx, parts: List<NewPart>) -> Int {
   access.check_editor(tx.role)
   add_new(edit db.parts, edit db.changes, tx, parts)

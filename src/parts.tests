@@ -22,12 +22,12 @@ pub fn editor_with(numbers: [Str]) -> TestClient {
 }
 
 pub fn edit_part(editor: TestClient, number: Str, pack_size: Int, description: Str = "A part") {
-  was = editor.send(Server.parts.sheet(number)).details
+  was = editor.send(Server.parts.open(number)).details
   _ = editor.send(Server.parts.update(number, Edit.of(was, Details { description, pack_size })))
 }
 
 pub fn delete_part(editor: TestClient, number: Str) {
-  editor.send(Server.parts.delete(number, Seen.of(editor.send(Server.parts.sheet(number)).details)))
+  editor.send(Server.parts.delete(number, Seen.of(editor.send(Server.parts.open(number)).details)))
 }
 
 // The texts of one of a table's columns, which count from 1.
@@ -96,8 +96,8 @@ test "an import whose only pack heading is a price's adds nothing, and asks for 
   })
 }
 
-// A sheet of new parts, each of which has the longest description that's allowed.
-fn long_sheet(count: Int, character: Str) -> Text {
+// An import of new parts, each of which has the longest description that's allowed.
+fn long_import(count: Int, character: Str) -> Text {
   List.filled_by(count, i => "P-{i},{character.repeat(120)},1\n").join("")
 }
 
@@ -107,17 +107,17 @@ test "an editor whose import is too large to send is told to split the sheet" wi
     admin = signed_in("admin")
     tab = admin.open_tab("/parts")
     tab.click("Import")
-    sheet = long_sheet(5000, "軸")
-    tab.paste("Parts to add", sheet)
+    text = long_import(5000, "軸")
+    tab.paste("Parts to add", text)
     tab.click("Import 5,000 parts")
     expect tab.is_visible("Nothing was added, since this is too much at once. Split the sheet.")
     expect admin.send(Server.parts.browse(Query {})).total == 0
-    expect tab.value("Parts to add") == sheet
+    expect tab.value("Parts to add") == text
   })
 }
 
 // These characters take 1, 3, 4 and 6 bytes in a request.
-test "a sheet within the limits is added whole, or else the editor is told to split it"
+test "an import within the limits is added whole, or else the editor is told to split it"
     with test_tabs {
   set_time_limit(5m)
   (character, count, is_file) =
@@ -127,10 +127,10 @@ test "a sheet within the limits is added whole, or else the editor is told to sp
     tab = admin.open_tab("/parts")
     tab.click("Import")
     if is_file {
-      tab.add_file("parts.csv", "text/csv", long_sheet(count, character))
+      tab.add_file("parts.csv", "text/csv", long_import(count, character))
       tab.drop_files("Parts to add", ["parts.csv"])
     } else {
-      tab.paste("Parts to add", long_sheet(count, character))
+      tab.paste("Parts to add", long_import(count, character))
     }
 
     if not tab.is_visible("Import 0 parts") { tab.click("Import {count.with_commas()} parts") }
@@ -292,7 +292,7 @@ test "an editor changes a pack size, and is asked before overwriting another's" 
     before = Details { description: "A part", pack_size: 10 }
     _ = admin.send(Server.parts.update("A", Edit.of(before, Details { ..before, pack_size: 12 })))
     tab.click("Save")
-    expect admin.send(Server.parts.sheet("A")).details.pack_size == 12
+    expect admin.send(Server.parts.open("A")).details.pack_size == 12
     tab.click("Keep mine")
     tab.click("Save")
     expect tab.is_visible("A part · Packs of 25")

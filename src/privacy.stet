@@ -46,10 +46,10 @@ pub type Read =
   | newest(Int)
   | browse(Query)
   | suggest(Text)
-  | sheet(Text)
+  | open_part(Text)
   | preview(Sheet)
   | mine
-  | open(Text)
+  | open_list(Text)
 
 pub fn reads_alike(user: User, db: State, other: State, asked: Read) -> ProofOnly<Bool>
     fails nothing {
@@ -64,7 +64,7 @@ pub fn reads_alike(user: User, db: State, other: State, asked: Read) -> ProofOnl
     :newest(page) => agree(db, other, it => notices.newest(user, it, page))
     :browse(query) => agree(db, other, it => parts.browse(user, it, query))
     :suggest(typed) => agree(db, other, it => parts.suggest(user, it, typed))
-    :sheet(typed) => agree(db, other, it => parts.sheet(user, it, typed))
+    :open_part(typed) => agree(db, other, it => parts.open(user, it, typed))
     :preview(sheet) => agree(db, other, it => importing.preview(user, it, sheet))
     :mine => {
       prove if own_lists(db, user.id) returns ours and own_lists(other, user.id) returns theirs {
@@ -73,7 +73,7 @@ pub fn reads_alike(user: User, db: State, other: State, asked: Read) -> ProofOnl
 
       agree(db, other, it => lists.mine(user, it))
     }
-    :open(id) => agree(db, other, it => lists.open(user, it, id))
+    :open_list(id) => agree(db, other, it => lists.open(user, it, id))
   }
 }
 

@@ -47,7 +47,7 @@ def good_calls(number, list_id):
         "parts/add_many": {"parts": [new_part]},
         "parts/browse": {"query": {"search": "part", "filter": "standing:current", "sort": "number"}},
         "parts/delete": {"number": number, "seen": details},
-        "parts/sheet": {"typed": number},
+        "parts/open": {"typed": number},
         "parts/suggest": {"typed": "part"},
         "parts/update": {"number": number, "change": {"was": details, "now": details}},
     }

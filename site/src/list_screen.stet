@@ -12,7 +12,7 @@ import ./layout { Field, Shell }
 import ./list_deleting { confirm_deleting }
 import ./list_lines { ListLines }
 import ./list_news { ListNews }
-import ./order_sheet
+import ./order_file
 import ./order_table { Gaps, OrderTable, TooManySteps }
 
 table ListTab | label: Str {
@@ -30,7 +30,7 @@ view ListScreen(id: Text, edit show: ListTab = :order) at "/lists/{id}" in Shell
       <ListMenu list={@list}/>
       <button class="ghost" on.click={Window.print()}><Icon name={icons.printer}/>"Print"</button>
       if @list.order is some(order) {
-        <button class="primary" on.click={order_sheet.download(@list.name, order)}>
+        <button class="primary" on.click={order_file.download(@list.name, order)}>
           <Icon name={icons.download}/>"Download order"
         </button>
       }

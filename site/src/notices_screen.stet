@@ -48,7 +48,7 @@ view NoticesScreen(edit page: Int = 1) at "/notices" in Shell {
 view ChoosePartDialog(on.close) {
   // Looking the part up first shows a mistyped number in this form, and not on an error page.
   fn go_on(number: TypedNumber) {
-    part = await Server.parts.sheet(number)
+    part = await Server.parts.open(number)
     router.push(notice_address(part.number))
   }
 

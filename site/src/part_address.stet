@@ -14,4 +14,5 @@ fn to_segment(number: Str) -> Text {
   }
 }
 
-pub fn number_in(segment: Str) -> Text { segment.replace("~", "/") }
+// The part number that an address's segment stands for.
+pub fn from_segment(segment: Str) -> Text { segment.replace("~", "/") }

@@ -3,7 +3,7 @@ import calls
 import editing { Draft }
 import widgets/dialog
 import widgets/toasts
-import ../../src/parts { PartSheet }
+import ../../src/parts { OpenPart }
 import ./layout { Field }
 import ./paste_box { PasteBox, check_all_read, with_advice }
 import ./pasting
@@ -71,7 +71,7 @@ pub view ImportPartsDialog(on.close) {
   </dialog.AlertDialog>
 }
 
-pub view EditPartDialog(part: PartSheet, on.close) {
+pub view EditPartDialog(part: OpenPart, on.close) {
   var draft = Draft.of(part.details)
 
   <dialog.Dialog aria-label="Edit part" on.close={on.close()}>

@@ -4,17 +4,17 @@ import icons { Icon }
 import router
 import widgets/dialog
 import ../../src/account
-import ../../src/parts { PartSheet }
+import ../../src/parts { OpenPart }
 import ./layout { Shell }
 import ./notice_card { NoticeCard }
-import ./part_address { notice_address, number_in }
+import ./part_address { from_segment, notice_address }
 import ./part_forms { EditPartDialog }
 import ./part_lookup { PartLookup }
 import ./part_views { PartLink, StandingBadge, details_text }
 
 view PartScreen(segment: Text) at "/parts/{segment}" in Shell {
   live me = await Server.account.me()
-  live part = await Server.parts.sheet(number_in(segment))
+  live part = await Server.parts.open(from_segment(segment))
 
   <title>{@part.number}</title>
   <header>
@@ -53,7 +53,7 @@ view PartScreen(segment: Text) at "/parts/{segment}" in Shell {
   </div>
 }
 
-view EditorButtons(part: PartSheet) {
+view EditorButtons(part: OpenPart) {
   live decision = calls.deciding_on(part.details)
   var is_editing = false
 

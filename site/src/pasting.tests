@@ -55,7 +55,7 @@ test "a row is never dropped or misread without a problem" {
   expect read_lines(text).items.is_empty() and read_lines(text).problems.size == 1
 }
 
-test "a note may have a line break, or another sheet's separator" {
+test "a note may have a line break, or another kind of separator" {
   expect read(each("Part,Note,Qty\nA,\"big\nred\",1", "Part,Qty,Note\nA,1,big\tred")) == ["1 × A"]
   expect read("Part,Qty,\"Shelf\nmark\",Note\nA,1,,") == ["1 × A"]
 }

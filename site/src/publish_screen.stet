@@ -6,15 +6,15 @@ import widgets/toasts
 import ../../share/values { max_replacements }
 import ../../src/account
 import ../../src/notices { Verdict }
-import ../../src/parts { PartSheet }
+import ../../src/parts { OpenPart }
 import ./layout { Shell }
 import ./notice_card { NoticeCard }
-import ./part_address { number_in, part_address }
+import ./part_address { from_segment, part_address }
 import ./part_field { PartField }
 
 view PublishScreen(segment: Text) at "/parts/{segment}/notice" in Shell {
   live me = await Server.account.me()
-  live part = await Server.parts.sheet(number_in(segment))
+  live part = await Server.parts.open(from_segment(segment))
 
   <title>"Notice for {@part.number}"</title>
   <header>
@@ -49,7 +49,7 @@ table verdict_label(verdict: Verdict) -> Str {
   :current      => "It's current again"
 }
 
-view NoticeForm(part: PartSheet) {
+view NoticeForm(part: OpenPart) {
   live decision = calls.deciding_on(part.notices.first()?.id)
   var verdict = Verdict.replaced
 

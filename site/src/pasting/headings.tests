@@ -132,7 +132,7 @@ test "a column is read just when its heading is plain, or nothing else could be 
     [(:part, "Part"), (:description, "Description"), (:pack, "Pack size")]
   }
 
-  // Most topics get a heading, or else few sheets would be read.
+  // Most topics get a heading, or else few texts would be read.
   var drawn: List<Title> = copy others
   for i, (topic, _) in topics {
     fitting = Title.all.filter(it => it.topic == topic)

@@ -70,7 +70,7 @@ table Heading | text: Str {
   two_lines   | "Shelf\nmark"
 }
 
-data Sheet {
+data DrawnList {
   layout: Layout,
   mark: Mark,
   quoting: Quoting,
@@ -79,7 +79,7 @@ data Sheet {
   rows: Rows,
 }
 
-fn Sheet.cells(self, row: DrawnRow) -> List<Text> {
+fn DrawnList.cells(self, row: DrawnRow) -> List<Text> {
   @layout.columns.bytes.map(column => match column {
     'p' => Text(row.number.text)
     'q' => Text(row.quantity.text)
@@ -87,7 +87,7 @@ fn Sheet.cells(self, row: DrawnRow) -> List<Text> {
   })
 }
 
-fn Sheet.line(self, cells: [Text]) -> Text {
+fn DrawnList.line(self, cells: [Text]) -> Text {
   written = cells.map(cell => {
     is_quoted = cell.has('\n') or match @quoting {
       :where_needed => cell.contains(@mark.text) or cell.has('"')
@@ -103,7 +103,7 @@ fn Sheet.line(self, cells: [Text]) -> Text {
 }
 
 // The text, and each row that isn't blank with the line that it begins on.
-fn Sheet.write(self) -> (Text, List<(Int, DrawnRow)>) {
+fn DrawnList.write(self) -> (Text, List<(Int, DrawnRow)>) {
   headings = @layout.columns.bytes.map(column => match column {
     'p' => Text("Part No.")
     'q' => Text("Qty")
@@ -128,14 +128,14 @@ fn DrawnRow.meaning(self) -> TypedLine? {
 }
 
 // "BRG 204,500" could have a thousands mark, and a cell of several lines could be several rows.
-fn Sheet.is_unclear(self, row: DrawnRow) -> Bool {
+fn DrawnList.is_unclear(self, row: DrawnRow) -> Bool {
   (@layout is :bare and @mark is :comma and row.number is :spaced and row.quantity is :hundreds)
     or @cells(row).any(cell => cell.has('\n') and cell.contains(@mark.text))
     or (@mark is :comma and @has_thousands_with_note(row))
 }
 
 // As in "A,1,777" or "1,7,500,spare", either of which might have left off its last note.
-fn Sheet.has_thousands_with_note(self, row: DrawnRow) -> Bool {
+fn DrawnList.has_thousands_with_note(self, row: DrawnRow) -> Bool {
   notes = row.notes.map(note => note.map(it => it.text).join(""))
   joins_quantity = row.quantity is :one and notes[0] == "777"
   joins_number = row.number is :digits and notes[0].trim_start() is "7" | "77" | "777"
@@ -146,14 +146,14 @@ fn Sheet.has_thousands_with_note(self, row: DrawnRow) -> Bool {
   }
 }
 
-test "each row of a sheet becomes its own line, or a problem at its own place" (drawn: Sheet) {
+test "each row of a list becomes its own line, or a problem at its own place" (drawn: DrawnList) {
   quoting: Quoting = if drawn.quoting is :always { :always } else { :where_needed }
-  sheet = Sheet { ..drawn, quoting, headings: [:plain, :plain] }
+  list = DrawnList { ..drawn, quoting, headings: [:plain, :plain] }
 
-  (text, rows) = sheet.write()
+  (text, rows) = list.write()
   var items = List<TypedLine>(), problems = List<Int>()
   for (line, row) in rows {
-    if row.meaning() is some(item) and not sheet.is_unclear(row) {
+    if row.meaning() is some(item) and not list.is_unclear(row) {
       items.push(item)
     } else {
       problems.push(line)
@@ -166,12 +166,12 @@ test "each row of a sheet becomes its own line, or a problem at its own place" (
 
 // Text is only saved if it has no problems, so a user would take out each row that's reported, or
 // put the headings right.
-test "however a sheet is written, a row that isn't reported is saved as it was meant" (
-  drawn: Sheet,
+test "however a list is written, a row that isn't reported is saved as it was meant" (
+  drawn: DrawnList,
 ) {
-  var sheet = copy drawn
+  var list = copy drawn
   loop {
-    (text, rows) = sheet.write()
+    (text, rows) = list.write()
     pasted = read_lines(text)
     problem = pasted.problems.first() else {
       meant = rows.filter(((_, row)) => not (row.number is :blank and row.quantity is :blank))
@@ -179,12 +179,12 @@ test "however a sheet is written, a row that isn't reported is saved as it was m
       return
     }
 
-    if rows.all(((line, _)) => problem.lines[0] < line) and sheet.headings != [:plain, :plain] {
-      sheet.headings = [:plain, :plain]
+    if rows.all(((line, _)) => problem.lines[0] < line) and list.headings != [:plain, :plain] {
+      list.headings = [:plain, :plain]
       continue
     }
 
     at = rows.find_last_where(((line, _)) => line <= problem.lines[0]) else 0
-    sheet.rows = (rows[..at] + rows[at + 1..]).map(((_, row)) => copy row)
+    list.rows = (rows[..at] + rows[at + 1..]).map(((_, row)) => copy row)
   }
 }

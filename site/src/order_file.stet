@@ -1,4 +1,5 @@
-// An order as a file for a spreadsheet or a purchasing system.
+// An order as a CSV file for a spreadsheet. It's no good for a program to read, since a number such
+// as 00123 gets a ' in front.
 import csv
 import page { Files }
 import ../../src/explaining { ShownOrder }
@@ -7,11 +8,11 @@ import ./order_table { sources_text }
 
 pub fn download(list_name: Str, order: ShownOrder) {
   // Without the byte-order mark, Excel garbles letters that aren't ASCII.
-  Files.download(Files.from_bytes("{list_name}.csv", "text/csv", "\u{feff}{sheet(order)}"))
+  Files.download(Files.from_bytes("{list_name}.csv", "text/csv", "\u{feff}{as_csv(order)}"))
 }
 
 // What's left out has rows too, with no packs, so that it isn't forgotten once the file is sent on.
-fn sheet(order: ShownOrder) -> Text {
+fn as_csv(order: ShownOrder) -> Text {
   var out = csv.Writer.for_people(',', [:words, :words])
   out.write_row(["Part", "Description", "Needed", "Pack size", "Packs to order", "Surplus", "Note"])
   for row in order.rows {
