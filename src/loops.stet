@@ -93,6 +93,10 @@ fn later_parts(parts: Parts, start: Text) -> Map<Text, Text> {
 }
 
 // The loop that `number` is on, which begins and ends with it.
+//
+// A single notice uses this and not `loops_from`, which doesn't claim that its loops go through a
+// given part, and `loop_led_back` needs that. Where there are several loops, the two may also find
+// different ones, so merging them would change what an editor is told.
 pub fn loop_through(parts: Parts, number: Text) -> List<Text>? {
   // The search misses no loop, however long.
   claim if is_on_loop(parts, number) { result is not none }
@@ -285,16 +289,6 @@ pub proof fn new_loop_has_changed_parts(before: Parts, after: Parts, numbers: [T
   }
 
   require every number in numbers { not is_on_loop(after, number) }
-  claim if has_no_loop(before) { has_no_loop(after) }
-
-  prove every chain: List<Text> {
-    if is_loop(after, chain) { is_loop(before, chain) }
-  }
-}
-
-// When one part changes, any new loop has to go through it.
-pub proof fn new_loop_has_changed_part(before: Parts, after: Parts, number: Text) {
-  require after.differs_only_at(before, number) and not is_on_loop(after, number)
   claim if has_no_loop(before) { has_no_loop(after) }
 
   prove every chain: List<Text> {

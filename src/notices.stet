@@ -136,7 +136,7 @@ pub fn record(edit db: State, tx: Tx, number: Text, status: Status, reason: Reas
     fail calls.invalid(loops.refusal(chain))
   }
 
-  proof loops.new_loop_has_changed_part(parts_before, db.parts, number)
+  proof loops.new_loop_has_changed_parts(parts_before, db.parts, [number])
   id
 }
 

@@ -63,7 +63,9 @@ pub view Gaps(order: ShownOrder, on.correct: (Text, Text)) {
         <GapRow gap={gap} on.pick={await on.correct((copy gap.missing.number, value))}/>
       }
       for i, line in @too_large key i {
-        <li><LinkedPieces amount={line.asked}/>" comes to more than a billion pieces of one part."</li>
+        <li>
+          <LinkedPieces amount={line.asked}/>" comes to more than a billion pieces of one part."
+        </li>
       }
     </ul>
   </div>
