@@ -10,6 +10,7 @@ import ./notices { declaring, refusal, replacing }
 import ./parts { add_part, delete_part, edit_part, editor_with }
 import ./people { invited }
 import ./planning { first_rows, plan_texts, sheet_of }
+import ./sample { with_sample }
 import ./explaining { order_rows }
 
 with scenarios
@@ -313,6 +314,27 @@ test "an editor reads a sheet's preview and publishes it, and a buyer's list fol
     expect not tab.screen().contains("Old part,Description")
     expect order_rows(list) == ["BRG-6204: 11 10 2 9", "ORG-20: 12 25 1 13"]
     expect list.is_visible("3 new notices affect this list")
+  })
+}
+
+test "README.md's sheet is published on the sample" with test_tabs {
+  play(() => {
+    admin = with_sample()
+    tab = admin.open_tab("/notices/import")
+    tab.paste("The maker's sheet", text_of([
+      "KIT-P100,Overhaul kit for the P100 pump,BRG-204,2,No longer packed",
+      "FLT-9,Oil filter element,FLT-10,1,Renumbered",
+      "SW-HG-2,Mercury float switch,,0,Banned",
+      "KIT-P100,,SEAL-20-M,1,",
+    ]))
+    tab.click("Preview")
+    expect counts(tab) == "0 0 3 3 0"
+    tab.click("Publish 3 notices")
+    expect tab.texts(css(".notice h3"))[..3] == [
+      "SW-HG-2 is discontinued, and nothing replaces it",
+      "FLT-9 is replaced by 1 × FLT-10",
+      "KIT-P100 is replaced by 2 × BRG-204 + 1 × SEAL-20-M",
+    ]
   })
 }
 

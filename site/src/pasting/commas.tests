@@ -116,9 +116,10 @@ test "no comma is doubted where semicolons separate the cells" {
     == ["1 × A", "5 × A", "line 4: “1,500” has to be a whole number, in digits alone."]
 }
 
-test "the three rows that README.md warns of are read as written" {
+test "the rows that README.md warns of are read as written" {
   expect read("Part,Qty,Note\nA,1,500.00") == ["1 × A"]
   expect read("Part,Description,Qty,Note\nA,Washer, 8,5") == ["8 × A"]
+  expect read("Qty,Price,Part,Note\n5,$1,200,A") == ["5 × 200"]
   expect read("BRG 204") == ["204 × BRG"]
 }
 
